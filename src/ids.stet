@@ -1,0 +1,13 @@
+// The names by which processes, jobs and drives are known.
+
+// Process 1 is init, which is never a copy and can't be paused.
+pub type Pid = Int where it > 1
+
+// A pid can be reused, but a pid and a start time together name just one process.
+pub data ProcessId { pid: Pid, start_time: Int }
+
+// A job goes by its oldest process.
+pub type JobId = ProcessId
+
+// The name that the owner gave a drive, or else the device of the one file system that it holds.
+pub type Drive = Text

@@ -1,0 +1,124 @@
+// Decides which jobs run in each turn. It knows nothing of processes or of time.
+import ./ids { Drive, JobId }
+
+// How many turns in a row a job may be passed over.
+pub type Limit = Int where it >= 1
+
+pub data Request { job: JobId, drives: List<Drive> }
+
+// `passed_over` counts the turns in a row that began without the job, so it's 0 for a job that has
+// the current turn.
+pub data Entry { job: JobId, drives: List<Drive>, passed_over: Int }
+
+// The reasons to keep jobs apart.
+pub data Rivalry {
+  // Each item is a set of drives. Two jobs that both use all of one set do better apart.
+  crowded: List<List<Drive>> = [],
+  // These jobs are being measured, and so need their drives to themselves.
+  on_trial: List<JobId> = [],
+}
+
+pub fn share_a_drive(a: Entry, b: Entry) -> Bool {
+  claim result == any drive in a.drives { b.drives.has(drive) }
+
+  a.drives.any(drive => b.drives.has(drive))
+}
+
+pub fn Rivalry.separates(self, a: Entry, b: Entry) -> Bool {
+  share_a_drive(a, b)
+    and (@on_trial.has(a.job)
+      or @on_trial.has(b.job)
+      or @crowded.any(set => set.all(drive => a.drives.has(drive) and b.drives.has(drive))))
+}
+
+// Says for each entry whether it runs. Those that are `entitled` do, and then each of the others,
+// in order, unless a rival of it is running.
+fn admit(entries: [Entry], entitled: [Bool], rivalry: Rivalry) -> List<Bool> {
+  require entitled.size == entries.size
+  claim result.size == entries.size
+  claim every i in 0..entries.size {
+    if entitled[i] { result[i] }
+  }
+
+  claim waits_only_for_rivals(entries, result, rivalry)
+  claim every i in 0..entries.size {
+    every j in 0..entries.size {
+      if i != j and result[i] and result[j] and rivalry.separates(entries[i], entries[j]) {
+        entitled[i] and entitled[j]
+      }
+    }
+  }
+
+  var runs: List<Bool> = copy entitled
+  for at, entry in entries {
+    if not has_running_rival(entry, entries, runs, rivalry) { runs[at] = true }
+  }
+
+  runs
+}
+
+fn has_running_rival(entry: Entry, entries: [Entry], runs: [Bool], rivalry: Rivalry) -> Bool {
+  require runs.size == entries.size
+
+  any other in 0..entries.size { runs[other] and rivalry.separates(entry, entries[other]) }
+}
+
+pub spec fn waits_only_for_rivals(entries: [Entry], runs: [Bool], rivalry: Rivalry) -> Bool {
+  runs.size == entries.size and every i in 0..entries.size {
+    runs[i] or any j in 0..entries.size { runs[j] and rivalry.separates(entries[i], entries[j]) }
+  }
+}
+
+// The jobs that compete for drives, with the one that has waited longest first.
+pub type Rota { pub readonly limit: Limit, pub readonly entries: List<Entry> = [] }
+  // No job is passed over more than the set number of turns.
+  claim every entry in @entries { 0 <= entry.passed_over <= @limit }
+
+pub fn Rota.new(limit: Limit) -> Rota { Rota { limit } }
+
+pub fn Rota.find(self, job: JobId) -> read Entry? {
+  @entries.first_where(entry => entry.job == job)
+}
+
+// Replaces the jobs with these. One that was here already keeps its count, and a newcomer has
+// missed the start of this turn, which counts as being passed over once.
+pub fn Rota.update(edit self, requests: [Request]) {
+  var entries = List<Entry>()
+  for entry in @entries {
+    request = requests.first_where(each => each.job == entry.job) else continue
+    entries.push(Entry { ..entry, drives: request.drives })
+  }
+
+  for request in requests {
+    if @find(request.job) is none {
+      entries.push(Entry { job: request.job, drives: request.drives, passed_over: 1 })
+    }
+  }
+
+  @entries = longest_wait_first(entries)
+}
+
+fn longest_wait_first(entries: [Entry]) -> List<Entry> {
+  entries.sorted_by(entry => -entry.passed_over)
+}
+
+pub fn Rota.is_overdue(self, entry: Entry) -> Bool { entry.passed_over >= @limit }
+
+// Gives the new turn to the jobs that are overdue or on trial, and to as many others as fit.
+pub fn Rota.begin_turn(edit self, rivalry: Rivalry) {
+  entitled = @entries.map(entry => @is_overdue(entry) or rivalry.on_trial.has(entry.job))
+  runs = admit(@entries, entitled, rivalry)
+  counted = List.filled_by(@entries.size, at => Entry {
+    ..@entries[at],
+    passed_over: if runs[at] { 0 } else { @entries[at].passed_over + 1 },
+  })
+
+  @entries = longest_wait_first(counted)
+}
+
+// Says for each entry whether it runs now. Those that have the turn do, apart from one that's
+// `resting` while its partner is measured alone. Others fill in where drives have come free, which
+// doesn't cost them their place.
+pub fn Rota.who_runs(self, rivalry: Rivalry, resting: JobId? = none) -> List<Bool> {
+  admit(@entries, @entries.map(entry => entry.passed_over == 0 and resting != entry.job), rivalry)
+}

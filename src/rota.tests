@@ -1,0 +1,116 @@
+fn job(number: Size) -> JobId { JobId { pid: number + 100, start_time: 0 } }
+
+// Each word is a job, and each of its letters is a drive.
+fn requests_of(words: Str) -> List<Request> {
+  all = words.words().list()
+  List.filled_by(all.size, at => Request {
+    job: job(at),
+    drives: all[at].char_list().map(letter => "{letter}"),
+  })
+}
+
+fn rota_of(words: Str, limit: Limit = 5) -> Rota {
+  var rota = Rota(limit)
+  rota.update(requests_of(words))
+  rota
+}
+
+fn all_crowded() -> Rivalry { Rivalry { crowded: [["a"], ["b"], ["c"], ["d"]] } }
+
+// The numbers of the jobs that run, in order.
+fn running(rota: Rota, rivalry: Rivalry, resting: JobId? = none) -> Text {
+  var numbers = List<Int>()
+  for at, runs in rota.who_runs(rivalry, resting) {
+    if runs { numbers.push(rota.entries[at].job.pid - 100) }
+  }
+
+  numbers.sorted().map(number => "{number}").join("")
+}
+
+fn turns(take rota: Rota, rivalry: Rivalry, count: Size) -> Text {
+  var groups = List<Text>()
+  for _ in 0..count {
+    rota.begin_turn(rivalry)
+    groups.push(running(rota, rivalry))
+  }
+
+  groups.join(" ")
+}
+
+test "six copies among four drives go two at a time" {
+  expect turns(rota_of("ab ac ad bc bd cd"), all_crowded(), 6) == "05 14 23 05 14 23"
+}
+
+test "a job that needs two drives isn't starved by jobs that need one each" {
+  expect turns(rota_of("a b ab"), all_crowded(), 4) == "01 2 01 2"
+}
+
+test "a job with drives of its own runs in every turn" {
+  expect turns(rota_of("ab ab cd"), all_crowded(), 3) == "02 12 02"
+}
+
+test "jobs share drives that aren't crowded" {
+  expect turns(rota_of("ad ad bd"), Rivalry { crowded: [["a"]] }, 2) == "02 12"
+  expect turns(rota_of("ab ab ac"), Rivalry { crowded: [["a", "b"]] }, 2) == "02 12"
+  expect turns(rota_of("ab ab"), Rivalry {}, 2) == "01 01"
+}
+
+test "when there are too many jobs for the limit, the overdue ones run together" {
+  expect turns(rota_of("a a a a", limit: 2), all_crowded(), 5) == "0 123 0 1 23"
+}
+
+test "a waiting job fills in when its rival finishes, and keeps its place" {
+  var rota = rota_of("a a a")
+  rota.begin_turn(all_crowded())
+  rota.update(requests_of("a a a")[1..])
+  expect running(rota, all_crowded()) == "1"
+  expect turns(rota, all_crowded(), 2) == "1 2"
+}
+
+test "jobs on trial have their drives to themselves" {
+  rivalry = Rivalry { on_trial: [job(1), job(2)] }
+  var rota = rota_of("b ab ac d")
+  rota.begin_turn(rivalry)
+  expect running(rota, rivalry) == "123"
+  expect running(rota, rivalry, resting: job(2)) == "13"
+  expect running(rota, rivalry, resting: job(1)) == "023"
+}
+
+type Letter = a | b | c | d
+type SmallLimit = Int where 1 <= it <= 6
+
+fn words_of(jobs: [(Letter, Letter)]) -> Text {
+  jobs.map(((from, to)) => "{from.name}{to.name}").join(" ")
+}
+
+test "counted from outside, no job misses more turns than the limit as jobs come and go" (
+  limit: SmallLimit,
+  rounds: List<List<(Letter, Letter)>>,
+) {
+  var rota = Rota(limit), missed = Map<JobId, Int>()
+  for jobs in rounds {
+    rota.update(requests_of(words_of(jobs)))
+    missed.retain((id, _) => rota.find(id) is not none)
+    for _ in 0..3 {
+      rota.begin_turn(all_crowded())
+      for at, runs in rota.who_runs(all_crowded()) {
+        edit count = missed.get_or_insert(rota.entries[at].job, 0)
+        count = if runs { 0 } else { count + 1 }
+        expect count <= limit
+      }
+    }
+  }
+}
+
+test "with no more jobs than the limit, a crowded drive never has two at once" (
+  jobs: List<(Letter, Letter)>,
+) {
+  var rota = rota_of(words_of(jobs), limit: max(jobs.size, 1))
+  for _ in 0..2 * jobs.size {
+    rota.begin_turn(all_crowded())
+    holders = rota.entries.filter(entry => entry.passed_over == 0)
+    for letter in Letter.all {
+      expect holders.count(entry => entry.drives.has(letter.name)) <= 1
+    }
+  }
+}
