@@ -83,6 +83,16 @@ pub fn Rota.find(self, job: JobId) -> read Entry? {
 // Replaces the jobs with these. One that was here already keeps its count, and a newcomer has
 // missed the start of this turn, which counts as being passed over once.
 pub fn Rota.update(edit self, requests: [Request]) {
+  claim every entry in @entries {
+    (any earlier in old @entries {
+      earlier.job == entry.job and earlier.passed_over == entry.passed_over
+    }) or (entry.passed_over == 1 and every earlier in old @entries { earlier.job != entry.job })
+  }
+
+  claim every entry in @entries {
+    requests.has(Request { job: entry.job, drives: entry.drives })
+  }
+
   var entries = List<Entry>()
   for entry in @entries {
     request = requests.first_where(each => each.job == entry.job) else continue
@@ -106,6 +116,15 @@ pub fn Rota.is_overdue(self, entry: Entry) -> Bool { entry.passed_over >= @limit
 
 // Gives the new turn to the jobs that are overdue or on trial, and to as many others as fit.
 pub fn Rota.begin_turn(edit self, rivalry: Rivalry) {
+  // Each job either has the new turn or has been counted as passed over once more.
+  claim @entries.size == (old @entries).size
+  claim every earlier in old @entries {
+    any entry in @entries {
+      entry.job == earlier.job
+        and (entry.passed_over == 0 or entry.passed_over == earlier.passed_over + 1)
+    }
+  }
+
   entitled = @entries.map(entry => @is_overdue(entry) or rivalry.on_trial.has(entry.job))
   runs = admit(@entries, entitled, rivalry)
   counted = List.filled_by(@entries.size, at => Entry {
@@ -120,5 +139,19 @@ pub fn Rota.begin_turn(edit self, rivalry: Rivalry) {
 // `resting` while its partner is measured alone. Others fill in where drives have come free, which
 // doesn't cost them their place.
 pub fn Rota.who_runs(self, rivalry: Rivalry, resting: JobId? = none) -> List<Bool> {
+  claim result.size == @entries.size
+  claim every i, entry in @entries {
+    if entry.passed_over == 0 and resting != entry.job { result[i] }
+  }
+
+  claim waits_only_for_rivals(@entries, result, rivalry)
+
+  // Whatever the rivalry says, a job only waits while another one is using one of its drives.
+  claim every i, entry in @entries {
+    result[i] or any j, other in @entries {
+      result[j] and any drive in entry.drives { other.drives.has(drive) }
+    }
+  }
+
   admit(@entries, @entries.map(entry => entry.passed_over == 0 and resting != entry.job), rivalry)
 }
