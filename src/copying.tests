@@ -1,0 +1,59 @@
+import ./ids { ProcessId }
+
+// Each word is a descriptor, from 0 up: r, w, a for append or d for a folder, and then its inode.
+// The result has the numbers of the inputs and the outputs.
+fn ends(program: Str, words: Str, inherited: Int? = none) -> Text {
+  var open = List<Descriptor>()
+  for word in words.words() {
+    open.push(Descriptor {
+      number: open.size,
+      mount_id: 1,
+      inode: word[1..].to_int(),
+      reads: word[0] is 'r' | 'd',
+      writes: word[0] is 'w' | 'a',
+      appends: word[0] == 'a',
+      is_folder: word[0] == 'd',
+    })
+  }
+
+  found = ends_of(program, open, file => inherited == file.number)
+  "{found.inputs.map(file => file.number)} {found.outputs.map(file => file.number)}"
+}
+
+test "a log isn't a destination" {
+  expect ends("cp", "r1 w2 w3 r4 w5") == "[3] [4]"      // cp -v a b > log
+  expect ends("cp", "r1 w2 w3") == "[] []"              // the same, between two files
+  expect ends("rsync", "r1 w2 w2 a3 r4") == "[4] []"    // rsync --log-file
+  expect ends("tar", "r1 w2 w3 w4 d5 r6") == "[5] [3]"  // tar -cvf a.tar b > log
+  expect ends("tar", "r1 a2 a2 r3") == "[3] []"         // nohup tar -xf a.tar, between two files
+}
+
+test "a filter copies through its standard streams" {
+  expect ends("dd", "r1 w2 w3") == "[0] [1]"
+  expect ends("cat", "r1 a2 w3 r4") == "[3] [1]"     // cat a >> b
+  expect ends("tar", "r1 w2 w3 d4 w5") == "[0] [4]"  // tar -xC b < a.tar
+  expect ends("my-copier", "r1 w2 w3") == "[0] [1]"
+}
+
+test "a file that the parent left open isn't a source" {
+  expect ends("cp", "r1 w2 w2 r3 r4 w5", inherited: 3) == "[4] [5]"
+}
+
+test "only a shell's own foreground command, or one under sudo, sets off its parent" {
+  shell = Status {
+    id: ProcessId { pid: 10, start_time: 0 },
+    name: "bash",
+    is_stopped: false,
+    parent: 1,
+    group: 10,
+    session: 10,
+    foreground_group: 20,
+  }
+
+  command = Status { ..shell, name: "cp", parent: 10, group: 20 }
+  script = Status { ..shell, group: 20 }
+  expect is_in_foreground(command, shell)
+  expect not is_in_foreground(Status { ..command, foreground_group: 10 }, shell)
+  expect not is_in_foreground(command, script)
+  expect is_in_foreground(command, Status { ..script, name: "sudo" })
+}
