@@ -48,3 +48,6 @@ pub fn DriveMap.drives_of(self, mount: Mount) -> List<Drive> {
   if not mount.is_on_a_disk() { return [] }
   [same.first()?.point else mount.device]
 }
+
+// Sorted and without repeats, so that equal sets of drives are equal lists.
+pub fn distinct(all: [Drive]) -> List<Drive> { Set.of(all).keys().sorted() }

@@ -1,0 +1,133 @@
+// Finds the copies that are running, and the drives that each is using.
+import graph
+import ./copying
+import ./drives { DriveMap, Placement }
+import ./ids { Drive, JobId, Pid, ProcessId }
+import ./mounts { Mount }
+import ./procfs { Descriptor, Status }
+
+// What the owner asked to have watched. With no `pids`, it's every run of the programs.
+pub data Scope { programs: List<Text>, pids: List<Pid> = [], placements: List<Placement> = [] }
+
+pub data Member { id: ProcessId, is_stopped: Bool = false, bytes_moved: Int = 0 }
+
+// The processes that work on one copy, such as the three of an rsync or both ends of a pipeline.
+// The drives are those that it has files open on at this moment.
+pub data Job {
+  id: JobId,
+  members: List<Member>,
+  command: Text,
+  sources: List<Drive>,
+  destinations: List<Drive>,
+  is_in_foreground: Bool = false,
+}
+
+// One process of a copying program. A pipe is known by its inode.
+data Worker {
+  status: Status,
+  command: Text,
+  bytes_moved: Int,
+  sources: List<Drive>,
+  destinations: List<Drive>,
+  reads_pipes: List<Int>,
+  feeds_pipes: List<Int>,
+  is_in_foreground: Bool,
+}
+
+// The kernel keeps only this much of a program's name.
+const max_name_bytes = 15
+
+// Returns the jobs, oldest first.
+pub fn jobs(scope: Scope) -> List<Job> {
+  drive_map = DriveMap(procfs.own_mounts(), scope.placements)
+  everyone = procfs.statuses().sorted_by(status => (status.id.start_time, status.id.pid))
+  workers = everyone
+    .filter(status => scope.programs.any(name => name.first_bytes(max_name_bytes) == status.name))
+    .filter_map(status => inspect(status, everyone, drive_map))
+  teams(workers)
+    .filter(team => scope.pids.is_empty() or team.any(each => scope.pids.has(each.status.id.pid)))
+    .map(team => job_of(team))
+}
+
+fn inspect(status: Status, everyone: [Status], drive_map: DriveMap) -> Worker? {
+  pid = status.id.pid
+  table = try procfs.mounts_of(pid)
+  ends = copying.ends_of(status.name, try procfs.descriptors_of(pid), file => {
+    procfs.descriptor_of(status.parent, file.number) is some(same) and same.is_same_file(file)
+  })
+
+  parent = everyone.first_where(other => other.id.pid == status.parent)
+  Worker {
+    status,
+    command: try procfs.command_of(pid),
+    bytes_moved: try procfs.bytes_moved_by(pid),
+    sources: drives_under(ends.inputs, table, drive_map),
+    destinations: drives_under(ends.outputs, table, drive_map),
+    reads_pipes: pipes_among(ends.inputs, table),
+    feeds_pipes: downstream(pipes_among(ends.outputs, table), status.group, everyone, table),
+    is_in_foreground: parent is some(above) and copying.is_in_foreground(status, above),
+  }
+}
+
+fn drives_under(files: [Descriptor], table: [Mount], drive_map: DriveMap) -> List<Drive> {
+  table
+    .filter(mount => files.any(file => file.mount_id == mount.id))
+    .flat_map(mount => drive_map.drives_of(mount))
+}
+
+// A pipe belongs to no mount that's listed. Nor does a socket, but that's open in both directions.
+fn pipes_among(files: [Descriptor], table: [Mount]) -> List<Int> {
+  files
+    .filter(file => file.reads != file.writes and not table.any(mount => mount.id == file.mount_id))
+    .filter_map(file => file.inode)
+}
+
+// The given pipes, and those that they lead to through the rest of a pipeline, such as a gzip.
+fn downstream(pipes: [Int], group: Int, everyone: [Status], table: [Mount]) -> List<Int> {
+  if pipes.is_empty() { return [] }
+  relays = everyone.filter(status => status.group == group).filter_map(status => {
+    streams = [
+      try procfs.descriptor_of(status.id.pid, 0),
+      try procfs.descriptor_of(status.id.pid, 1),
+    ]
+    [input, output] = pipes_among(streams, table) else return none
+    (input, output)
+  })
+
+  graph
+    .reachable(pipes, pipe => relays.filter(relay => relay.0 == pipe).map(relay => relay.1))
+    .keys()
+}
+
+// Processes that depend on each other have to be paused together, or neither would get anywhere.
+fn teams(workers: [Worker]) -> List<List<Worker>> {
+  var linked = graph.UnionFind.new()
+  for i, a in workers {
+    for j, b in workers {
+      if b.status.parent == a.status.id.pid or a.feeds_pipes.any(pipe => b.reads_pipes.has(pipe)) {
+        _ = linked.union(i, j)
+      }
+    }
+  }
+
+  var by_team = Map<Int, List<Worker>>()
+  for i, worker in workers { by_team.get_or_insert(linked.find(i), []).push(worker) }
+  by_team.values()
+}
+
+fn job_of(team: [Worker]) -> Job {
+  var commands = team.map(worker => worker.command)
+  commands.dedup()
+  Job {
+    id: team[0].status.id,
+    members: team.map(worker => Member {
+      id: worker.status.id,
+      is_stopped: worker.status.is_stopped,
+      bytes_moved: worker.bytes_moved,
+    }),
+    command: commands.join(" | "),
+    sources: drives.distinct(team.flat_map(worker => worker.sources)),
+    destinations: drives.distinct(team.flat_map(worker => worker.destinations)),
+    is_in_foreground: team.any(worker => worker.is_in_foreground),
+  }
+}

@@ -1,0 +1,89 @@
+import system { FakeDisk }
+import unix { FakeProcess, Process }
+
+const table = """
+  30 1 8:1 / / rw - ext4 /dev/sda1 rw
+  31 30 8:17 / /b rw - ext4 /dev/sdb1 rw
+  32 30 8:33 / /c rw - ext4 /dev/sdc1 rw
+  33 30 8:34 / /d rw - ext4 /dev/sdc2 rw
+  """
+
+fn disk_with_mounts() -> FakeDisk {
+  var disk = FakeDisk.new()
+  disk.files["/proc/self/mountinfo"] = table.bytes
+  disk
+}
+
+with Fs, Disk, FileInfo, FileControl = disk_with_mounts(), Process = FakeProcess.new()
+
+// Each of `files` is a digit for the descriptor, < or >, one of the mounts / b c d or | for a pipe,
+// and an inode. Every process is in the same group, as when a script starts them.
+fn start(pid: Int, name: Str, files: Str, parent: Int = 1) {
+  stat = "{pid} ({name}) S {parent} 5 5 0 -1 0 0 0 0 0 0 0 0 0 20 0 1 0 {pid}"
+  for (file, text) in [
+    ("stat", stat),
+    ("cmdline", name),
+    ("io", "rchar: 0"),
+    ("mountinfo", table),
+  ] {
+    Fs.files["/proc/{pid}/{file}"] = text.bytes
+  }
+
+  for word in files.words() {
+    mount = 30 + ("/bcd|".find(word[2]) else panic("no such mount"))
+    info = "flags: {Int(word[1] == '>')}\nmnt_id: {mount}\nino: {word[3..]}\n"
+    Fs.files["/proc/{pid}/fdinfo/{word[..1]}"] = info.bytes
+  }
+}
+
+fn found(scope: Scope = Scope { programs: copying.usual_programs() }) -> List<Text> {
+  jobs(scope).map(job => {
+    "{job.members.map(member => member.id.pid)} {job.sources.join("+")}>{job.destinations.join("+")}"
+  })
+}
+
+test "copies that only share a log are separate jobs, and other programs aren't jobs" {
+  start(10, "cp", "1>|9 3<b1 4>c2")
+  start(11, "cp", "1>|9 3<d1 4>d2")
+  start(12, "cat", "0<|9 1>/1")
+  start(13, "vlc", "3<b1")
+  expect found() == ["[10] /b>/c", "[11] /d>/d", "[12] >/"]
+}
+
+test "the processes of an rsync are one job" {
+  start(10, "rsync", "3<b1")
+  start(11, "rsync", "0<|1", parent: 10)
+  start(12, "rsync", "3>c1", parent: 11)
+  expect found() == ["[10, 11, 12] /b>/c"]
+}
+
+test "the ends of a pipeline are one job, whatever is between them" {
+  start(10, "tar", "1>|1 3<b1")
+  start(11, "gzip", "0<|1 1>|2")
+  start(12, "gunzip", "0<|2 1>|3")
+  start(13, "tar", "0<|3 3>c1")
+  start(14, "tar", "1>|4 3<d1")
+  start(15, "dd", "0<|4 1>c2")
+  expect found() == ["[10, 13] /b>/c", "[14, 15] /d>/c"]
+}
+
+test "a file that flock holds for a copy isn't one of its drives" {
+  start(9, "flock", "3</7")
+  start(10, "cp", "3</7 4<b1 5>c1", parent: 9)
+  expect found() == ["[10] /b>/c"]
+}
+
+test "the owner says which file systems share a drive, and what to watch" {
+  start(10, "cp", "3<c1 4>d1")
+  start(11, "cp", "3<b1 4>d2")
+  start(12, "a-very-long-nam", "3<b1 4>/1")
+  placements = [Placement { drive: "old", place: "/c" }, Placement { drive: "old", place: "/d" }]
+  expect found(Scope { programs: ["cp"], pids: [10], placements }) == ["[10] old>old"]
+  expect found(Scope { programs: ["a-very-long-name"] }) == ["[12] /b>/"]
+}
+
+test "a process that can't be read is left out" {
+  start(10, "cp", "3<b1 4>c1")
+  Fs.denied = ["/proc/10/io"]
+  expect found() == []
+}
