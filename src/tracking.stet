@@ -1,0 +1,79 @@
+// Follows one job from look to look: its drives, its speed and whether it's doing anything.
+import ./drives
+import ./ids { Drive }
+import ./survey { Job }
+
+// A job that moves less than this, in the time that it's allowed, isn't competing for anything. It
+// may be waiting at a prompt, or be a cat that's saving a log.
+const busy_bytes = 64 << 10
+
+// The speed is the average over this many looks.
+const speed_samples = 6
+
+data Sample { time: Duration = 0s, bytes: Int = 0 }
+
+pub type Tracker {
+  pub readonly job: Job,
+  pub readonly is_busy: Bool = false,
+  pub readonly latest_bytes: Int = 0,  // moved between the last two looks
+  undecided: Sample = Sample {},       // what's been seen since `is_busy` was last set
+  recent: Deque<Sample> = Deque(),
+}
+
+pub fn Tracker.new(job: Job) -> Tracker { Tracker { job } }
+
+pub fn Tracker.drives(self) -> List<Drive> { drives.distinct(@job.sources + @job.destinations) }
+
+// Takes in a new look at the job, which was either paused or free to run for all of `elapsed`.
+pub fn Tracker.observe(
+  edit self,
+  job: Job,
+  elapsed: Duration,
+  was_paused: Bool,
+  patience: Duration,
+) {
+  @latest_bytes = bytes_between(@job, job)
+
+  // A job that's between two files has nothing open, but is about to use the same drives again.
+  @job = Job {
+    ..job,
+    sources: if job.sources.is_empty() { @job.sources } else { job.sources },
+    destinations: if job.destinations.is_empty() { @job.destinations } else { job.destinations },
+  }
+
+  if was_paused {
+    @recent.clear()
+    return
+  }
+
+  @recent.push_back(Sample { time: elapsed, bytes: @latest_bytes })
+  if @recent.size > speed_samples { _ = @recent.pop_front() }
+
+  @undecided.time += elapsed
+  @undecided.bytes += @latest_bytes
+  if @undecided.bytes >= busy_bytes or @undecided.time >= patience {
+    @is_busy = @undecided.bytes >= busy_bytes
+    @undecided = Sample {}
+  }
+}
+
+// The same bytes pass through each of a job's processes, so only the busiest is counted.
+fn bytes_between(before: Job, after: Job) -> Int {
+  var most = 0
+  for member in after.members {
+    earlier = before.members.first_where(each => each.id == member.id) else continue
+    most = max(most, member.bytes_moved - earlier.bytes_moved)
+  }
+
+  most
+}
+
+pub fn Tracker.bytes_per_second(self) -> F64 {
+  var total = Sample {}
+  for sample in @recent {
+    total.time += sample.time
+    total.bytes += sample.bytes
+  }
+
+  if total.time > 0s { F64(total.bytes) / total.time.float_seconds() } else { 0.0 }
+}
