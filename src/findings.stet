@@ -1,0 +1,70 @@
+// Remembers what trials have shown, and picks the next one. A finding is about a set of drives and
+// not about two jobs, so it outlasts them and spares every other pair there a trial.
+import ./ids { Drive }
+import ./rota { Entry, Rota, share_a_drive }
+import ./trial { Trial, is_better_apart }
+
+// How many turns a finding is trusted for, since the files being copied change.
+const lifetime_turns = 60
+const unclear_lifetime_turns = 10
+
+pub data Finding {
+  drives: List<Drive>,
+  together_percent: Int?,  // none if the trial was unclear
+  time_left: Duration,
+}
+
+pub fn Finding.is_crowded(self) -> Bool { @together_percent is some(n) and is_better_apart(n) }
+
+pub type Findings { pub readonly all: List<Finding> = [] }
+
+pub fn Findings.new() -> Findings { Findings {} }
+
+pub fn Findings.add(edit self, drives: [Drive], together_percent: Int?, turn: Duration) {
+  turns = if together_percent is none { unclear_lifetime_turns } else { lifetime_turns }
+  @all.push(Finding { drives, together_percent, time_left: turn * turns })
+}
+
+pub fn Findings.pass_time(edit self, elapsed: Duration) {
+  for edit finding in @all { finding.time_left -= elapsed }
+}
+
+pub fn Findings.forget_expired(edit self) { @all.retain(finding => finding.time_left > 0s) }
+
+pub fn Findings.crowded(self) -> List<List<Drive>> {
+  @all.filter(finding => finding.is_crowded()).map(finding => finding.drives)
+}
+
+// Jobs that crowd each other on some drives can only do worse by sharing more.
+fn Findings.settles(self, drives: [Drive]) -> Bool {
+  @all.any(finding => {
+    finding.drives == drives
+      or (finding.is_crowded() and finding.drives.all(drive => drives.has(drive)))
+  })
+}
+
+pub fn common_drives(a: Entry, b: Entry) -> List<Drive> {
+  a.drives.filter(drive => b.drives.has(drive))
+}
+
+// Whether a third job would spoil the trial of these two by running.
+pub fn disturbs(other: Entry, a: Entry, b: Entry) -> Bool {
+  other.job != a.job and other.job != b.job and (share_a_drive(other, a) or share_a_drive(other, b))
+}
+
+// Picks the two that have waited longest among the jobs that share drives with no finding. An
+// overdue job runs whatever happens, so its neighbors have to be measured in another turn.
+pub fn Findings.next_trial(self, queue: Rota, turn: Duration) -> Trial? {
+  overdue = queue.entries.filter(entry => queue.is_overdue(entry))
+  for at, a in queue.entries {
+    for b in queue.entries[at + 1..] {
+      common = common_drives(a, b)
+      if common.is_empty() or @settles(common) { continue }
+      if not overdue.any(other => disturbs(other, a, b)) {
+        return Trial(a.job, b.job, common, turn)
+      }
+    }
+  }
+
+  none
+}

@@ -1,0 +1,54 @@
+import ./ids { JobId }
+import ./rota { Request }
+
+// Each word is a job, and each of its letters is a drive.
+fn rota_of(words: Str, limit: rota.Limit = 5) -> Rota {
+  all = words.words().list()
+  var queue = Rota(limit)
+  queue.update(List.filled_by(all.size, at => Request {
+    job: JobId { pid: 100 + at, start_time: 0 },
+    drives: all[at].char_list().map(letter => "{letter}"),
+  }))
+
+  queue
+}
+
+fn Findings.next(self, queue: Rota) -> Text {
+  chosen = @next_trial(queue, 30s) else return "nothing"
+  "{chosen.first.pid} and {chosen.second.pid} on {chosen.drives.join("")}"
+}
+
+test "each set of shared drives is measured once" {
+  queue = rota_of("ad bd cd ae f")
+  var findings = Findings()
+  expect findings.next(queue) == "100 and 101 on d"
+  findings.add(["d"], 180, 30s)
+  expect findings.next(queue) == "100 and 103 on a"
+  findings.add(["a"], 40, 30s)
+  expect findings.next(queue) == "nothing" and findings.crowded() == [["a"]]
+}
+
+test "a crowded drive settles a larger set, and a roomy one doesn't" {
+  var findings = Findings()
+  findings.add(["a"], 180, 30s)
+  expect findings.next(rota_of("ab ab")) == "100 and 101 on ab"
+  findings.add(["b"], 40, 30s)
+  expect findings.next(rota_of("ab ab")) == "nothing"
+}
+
+test "a trial isn't held beside an overdue job" {
+  expect Findings().next(rota_of("ab ac cd", limit: 1)) == "nothing"
+  expect Findings().next(rota_of("ab ac de", limit: 1)) == "100 and 101 on a"
+}
+
+test "findings expire, and an unclear one separates nobody and goes first" {
+  var findings = Findings()
+  findings.add(["a"], 40, 30s)
+  findings.add(["b"], none, 30s)
+  expect findings.crowded() == [["a"]]
+  for (wait, left) in [(299s, 2), (1s, 1), (25m, 0)] {
+    findings.pass_time(wait)
+    findings.forget_expired()
+    expect findings.all.size == left
+  }
+}
