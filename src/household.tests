@@ -1,0 +1,81 @@
+// A model of some copies and their drives, for a Planner to manage.
+import ./ids { JobId, ProcessId }
+import ./planner { Pauses, Planner, Rules }
+import ./survey { Job, Member }
+
+pub const usual_rules = Rules { turn: 30s, max_wait: 5 }
+
+pub type Household {
+  pub plan: Planner,
+  pub jobs: List<Job> = [],
+  pub pauses: Pauses = Pauses {},
+  pub stalled: List<Int> = [],  // the pids of jobs that move nothing
+  started: Int = 0,
+}
+
+pub fn Household.new(words: Str, rules: Rules = usual_rules) -> Household {
+  var house = Household { plan: Planner(rules) }
+  for word in words.words() { house.start(word) }
+  house
+}
+
+// Starts a copy from the first letter's drive to the second's. Pids count up from 100.
+pub fn Household.start(edit self, word: Str) {
+  id = JobId { pid: 100 + @started, start_time: 0 }
+  helper = ProcessId { pid: id.pid + 1000, start_time: 0 }
+  @started += 1
+  @jobs.push(Job {
+    id,
+    members: [Member { id }, Member { id: helper }],
+    command: "cp {word[..1]} {word[1..]}",
+    sources: [word[..1]],
+    destinations: [word[1..]],
+  })
+}
+
+pub fn Household.is_paused(self, job: Job) -> Bool { @pauses.held.has(job.id) }
+
+pub fn Household.paused(self) -> List<Int> {
+  @jobs.filter(job => @is_paused(job)).map(job => job.id.pid)
+}
+
+pub fn uses(job: Job, drive: Str) -> Bool { job.sources.has(drive) or job.destinations.has(drive) }
+
+fn Household.is_moving(self, job: Job) -> Bool {
+  not job.members[0].is_stopped and not @stalled.has(job.id.pid)
+}
+
+// A drive with a capital letter is fast enough for everyone. Any other gives one job 60 MB/s, and
+// loses two thirds of that to seeking when it has more.
+pub fn Household.speed(self, job: Job) -> Int {
+  if not @is_moving(job) { return 0 }
+  var slowest = 60_000_000
+  for drive in job.sources + job.destinations {
+    users = @jobs.count(other => @is_moving(other) and uses(other, drive))
+    if users > 1 and drive[0] is 'a'..='z' { slowest = min(slowest, 20_000_000 / users) }
+  }
+
+  slowest
+}
+
+// Lets a second pass, and then does as the planner says.
+pub fn Household.tick(edit self) {
+  speeds = @jobs.map(job => @speed(job))
+  for at, speed in speeds {
+    for edit member in @jobs[at].members { member.bytes_moved += speed }
+  }
+
+  @plan.step(@jobs, 1s, @pauses)
+  wanted = Set.of(@plan.to_pause().flat_map(members => members))
+  for edit job in @jobs {
+    for edit member in job.members {
+      if wanted.has(member.id) or @pauses.held.has(member.id) { member.is_stopped = wanted.has(member.id) }
+    }
+  }
+
+  @pauses.held = wanted
+}
+
+pub fn Household.run(edit self, time: Duration) {
+  for _ in 0..time.seconds() { @tick() }
+}

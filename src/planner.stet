@@ -1,0 +1,159 @@
+// Turns a series of looks at the jobs into turns. It touches neither the system nor the clock.
+import ./findings { Findings, common_drives, disturbs }
+import ./ids { JobId, ProcessId }
+import ./rota { Limit, Request, Rivalry, Rota }
+import ./survey { Job }
+import ./tracking { Tracker }
+import ./trial { Trial }
+
+pub data Rules { turn: Duration, max_wait: Limit, pauses_foreground: Bool = false }
+
+// What has come of pausing so far.
+pub data Pauses { held: Set<ProcessId> = Set(), refused: Set<ProcessId> = Set() }
+
+// The reasons for a job to be left as it is.
+pub type Exemption = stopped_by_another | protected | idle | in_foreground
+
+// How many turns are remembered for the display.
+const history_size = 200
+
+pub type Planner {
+  pub readonly rules: Rules,
+  pub readonly trackers: Map<JobId, Tracker> = Map(),
+  pub readonly exempt: Map<JobId, Exemption> = Map(),
+  pub readonly queue: Rota,
+  pub readonly known: Findings = Findings(),
+  pub readonly on_trial: Trial? = none,
+  pub readonly turn_age: Duration = 0s,
+  // These leave out the times when nobody had to wait.
+  pub readonly turn_number: Int = 0,
+  pub readonly history: Deque<List<rota.Entry>> = Deque(),
+}
+
+pub fn Planner.new(rules: Rules) -> Planner { Planner { rules, queue: Rota(rules.max_wait) } }
+
+// Takes in the jobs as they are now, `elapsed` after the last look.
+pub fn Planner.step(edit self, jobs: [Job], elapsed: Duration, pauses: Pauses) {
+  @observe(jobs, elapsed, pauses)
+  @continue_trial(elapsed)
+  @pass_time(elapsed)
+
+  // Ending a turn early costs nothing if nobody is waiting, and lets a trial begin at once.
+  if @turn_age >= @rules.turn or not @is_taking_turns() {
+    @begin_turn()
+    if @is_taking_turns() { @record_turn() }
+  }
+}
+
+// The jobs that should be paused now.
+pub fn Planner.waiting(self) -> List<JobId> {
+  runs = @queue.who_runs(@rivalry(), @on_trial?.resting())
+  var jobs = List<JobId>()
+  for at, entry in @queue.entries {
+    if not runs[at] { jobs.push(entry.job) }
+  }
+
+  jobs
+}
+
+// The processes that should be paused now, job by job.
+pub fn Planner.to_pause(self) -> List<List<ProcessId>> {
+  @waiting().map(id => @tracker(id).job.members.map(member => member.id))
+}
+
+pub fn Planner.tracker(self, id: JobId) -> read Tracker {
+  @trackers.get(id) else panic("every job in the queue is tracked")
+}
+
+pub fn Planner.is_taking_turns(self) -> Bool { @on_trial is not none or not @waiting().is_empty() }
+
+// The jobs that will have the next turn, if nothing changes and a trial doesn't surprise us.
+pub fn Planner.next_turn(self) -> List<JobId> {
+  var future = copy self
+  future.pass_time(@rules.turn - @turn_age)
+  future.begin_turn()
+  future.queue.entries.filter(entry => entry.passed_over == 0).map(entry => entry.job)
+}
+
+fn Planner.observe(edit self, jobs: [Job], elapsed: Duration, pauses: Pauses) {
+  var requests = List<Request>()
+  @trackers.retain((id, _) => jobs.any(job => job.id == id))
+  @exempt.clear()
+  for job in jobs {
+    edit followed = @trackers.get_or_insert(job.id, Tracker(job))
+    was_paused = job.members.any(member => pauses.held.has(member.id))
+
+    // The patience is longer than a part of a trial, in which one job may starve the other.
+    followed.observe(job, elapsed, was_paused, patience: @rules.turn / 2)
+    if exemption(followed, pauses, @rules) is some(reason) {
+      @exempt[job.id] = reason
+    } else {
+      requests.push(Request { job: job.id, drives: followed.drives() })
+    }
+  }
+
+  @queue.update(requests)
+}
+
+fn exemption(followed: Tracker, pauses: Pauses, rules: Rules) -> Exemption? {
+  members = followed.job.members
+  if members.any(member => member.is_stopped and not pauses.held.has(member.id)) {
+    :stopped_by_another
+  } else if members.any(member => pauses.refused.has(member.id)) {
+    :protected
+  } else if not followed.is_busy {
+    :idle
+  } else if followed.job.is_in_foreground and not rules.pauses_foreground {
+    :in_foreground
+  } else {
+    none
+  }
+}
+
+fn Planner.continue_trial(edit self, elapsed: Duration) {
+  var current = @on_trial.take() else return
+  if not is_undisturbed(current, @queue) { return }
+  current.record(
+    elapsed,
+    @tracker(current.first).latest_bytes,
+    @tracker(current.second).latest_bytes,
+  )
+  @on_trial = current
+}
+
+// A trial is worthless once one of its jobs has gone or changed drives, or a third job that has
+// the turn has moved onto theirs.
+fn is_undisturbed(current: Trial, queue: Rota) -> Bool {
+  (some(a), some(b)) = (queue.find(current.first), queue.find(current.second)) else return false
+  common_drives(a, b) == current.drives
+    and not queue.entries.any(other => other.passed_over == 0 and disturbs(other, a, b))
+}
+
+fn Planner.pass_time(edit self, elapsed: Duration) {
+  @turn_age += elapsed
+  @known.pass_time(elapsed)
+}
+
+fn Planner.begin_turn(edit self) {
+  if @on_trial is some(ended) {
+    @known.add(ended.drives, ended.together_percent(), @rules.turn)
+  }
+
+  @known.forget_expired()
+  @on_trial = @known.next_trial(@queue, @rules.turn)
+  @queue.begin_turn(@rivalry())
+  @turn_age = 0s
+}
+
+fn Planner.record_turn(edit self) {
+  @turn_number += 1
+  @history.push_back(@queue.entries)
+  if @history.size > history_size { _ = @history.pop_front() }
+}
+
+fn Planner.rivalry(self) -> Rivalry {
+  Rivalry {
+    crowded: @known.crowded(),
+    on_trial: if @on_trial is some(current) { [current.first, current.second] } else { [] },
+  }
+}

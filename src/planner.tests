@@ -1,0 +1,145 @@
+import ./household { Household, usual_rules }
+
+fn Household.results(self) -> List<Text> {
+  @plan.known.all.map(finding => "{finding.drives.join("")} {finding.together_percent else -1}")
+}
+
+test "two copies that crowd a drive are measured, and then take turns" {
+  var house = Household("aB aC"), paused = List<List<Int>>()
+  house.run(7s)
+  for wait in [10s, 10s, 10s, 30s, 30s, 0s] {
+    paused.push(house.paused())
+    house.run(wait)
+  }
+
+  expect paused == [[101], [100], [], [101], [100], [101]]
+  expect house.results() == ["a 33"]
+}
+
+test "copies that do well together aren't paused again" {
+  var house = Household("aD bD cD")
+  house.run(32s)
+  expect house.results() == ["D 200"]
+  for _ in 0..300 {
+    house.tick()
+    expect house.paused() == []
+  }
+}
+
+test "six copies among four old drives go several times faster" {
+  var house = Household("ab ac ad bc bd cd")
+  crawling = house.jobs.sum(job => house.speed(job))
+  house.run(10m)
+  expect crawling < 40_000_000 and house.jobs.sum(job => house.speed(job)) == 120_000_000
+
+  // That includes the time spent on trials, and every copy has had its share.
+  expect house.jobs.all(job => job.members[0].bytes_moved > 600 * 15_000_000)
+}
+
+test "a fast drive that everyone shares doesn't make everyone take turns" {
+  var house = Household("aD aD bD bD")
+  house.run(3m)
+  expect house.plan.known.crowded().sorted() == [["D", "a"], ["D", "b"]]
+  expect house.paused().size == 2
+}
+
+test "the drives go to a waiting copy as soon as its rival ends" {
+  var house = Household("aB aC aD")
+  house.run(65s)
+  house.jobs = house.jobs.filter(job => house.is_paused(job))
+  house.tick()
+  expect house.jobs.size == 2 and house.paused().size == 1
+}
+
+test "a copy that stands still gives up its turn" {
+  var house = Household("aB aC")
+  house.run(33s)
+  house.stalled = [100]
+  house.run(16s)
+  expect house.paused() == [] and house.plan.exempt.values() == [:idle]
+}
+
+test "a trial is dropped when a job ends or a third moves in" (ends: Bool) {
+  var house = Household("aB aC eF")
+  house.run(15s)
+  if ends { _ = house.jobs.remove(0) } else { house.jobs[2].sources = ["a"] }
+  house.run(20s)
+  expect house.results() == []
+}
+
+test "a copy that's stopped, protected or in the foreground is left as it is" {
+  var house = Household("aB aB aB aB")
+  house.jobs[0].members[1].is_stopped = true
+  house.pauses.refused.add(house.jobs[1].members[1].id)
+  house.jobs[2].is_in_foreground = true
+  for _ in 0..60 {
+    house.tick()
+    expect house.paused() == []
+  }
+
+  expect house.plan.exempt.values() == [:stopped_by_another, :protected, :in_foreground]
+}
+
+test "the owner can have foreground copies paused" {
+  var house = Household("aB aC", Rules { ..usual_rules, pauses_foreground: true })
+  for edit job in house.jobs { job.is_in_foreground = true }
+  house.run(5s)
+  expect house.paused() == [101]
+}
+
+test "the jobs that are said to go next do" {
+  var house = Household("ab ac ad bc bd")
+  house.run(5m)
+  for _ in 0..5 {
+    next = house.plan.next_turn()
+    house.run(30s)
+    expect Set.of(next)
+      == Set.of(house.jobs.filter(job => not house.is_paused(job)).map(job => job.id))
+  }
+}
+
+table Disk | letter: Str {
+  a        | "a"
+  b        | "b"
+  c        | "c"
+  fast     | "D"
+}
+
+type Event = start(Disk, Disk) | finish(u8) | move(u8, Disk) | stall(u8) | wait
+type SmallLimit = Int where 1 <= it <= 3
+
+fn Household.apply(edit self, event: Event) {
+  count = @jobs.size
+  match event {
+    :start(from, to) => @start("{from.letter}{to.letter}")
+    :finish(n) if count > 0 => _ = @jobs.remove(Int(n) % count)
+    :move(n, to) if count > 0 => @jobs[Int(n) % count].sources = [to.letter]
+    :stall(n) if count > 0 => @stalled = [@jobs[Int(n) % count].id.pid]
+    else => {}
+  }
+}
+
+test "whatever the copies do, each is paused whole, for a rival, and within the limit" (
+  max_wait: SmallLimit,
+  events: List<Event>,
+) {
+  var house = Household("ab ac ab", Rules { turn: 9s, max_wait }), waited = Map<JobId, Int>()
+  for event in events {
+    house.apply(event)
+    for _ in 0..7 {
+      house.tick()
+      for job in house.jobs {
+        expect job.members.all(member => member.is_stopped == house.is_paused(job))
+        edit seconds = waited.get_or_insert(job.id, 0)
+        seconds = if house.is_paused(job) { seconds + 1 } else { 0 }
+
+        // A job may also rest for the first third of a turn in which it's on trial.
+        expect seconds <= 9 * max_wait + 3
+        expect not house.is_paused(job) or house.jobs.any(other => {
+          not house.is_paused(other)
+            and (job.sources + job.destinations).any(drive => household.uses(other, drive))
+        })
+      }
+    }
+  }
+}
