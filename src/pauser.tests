@@ -1,0 +1,68 @@
+import unix { FakeProcess, Process }
+
+shared type FakeGuardian { watched: Set<ProcessId> = Set() }
+
+FakeGuardian is Guardian {
+  fn watch(edit self, id: ProcessId) -> Guardian.watch {
+    @watched.add(id)
+    :noted
+  }
+
+  fn forget(edit self, id: ProcessId) -> Guardian.forget {
+    @watched.swap_remove(id)
+    :noted
+  }
+}
+
+with Guardian = FakeGuardian {},
+  Process, ProcessControl = FakeProcess { live_pids: [10, 11, 20, 30] }
+
+fn job(pids: [ids.Pid]) -> List<ProcessId> { pids.map(pid => ProcessId { pid, start_time: 7 }) }
+
+fn signals() -> Text {
+  Process.sent_signals.map(sent => "{sent.what.name} {sent.pid}").join(", ")
+}
+
+test "the next job is paused before the last is resumed, and quitting resumes the rest" {
+  var pauser = Pauser()
+  pauser.hold([job([10, 11])])
+  pauser.hold([job([20])])
+  expect Guardian.watched == Set.of(job([20]))
+  pauser.resume_all()
+  expect signals() == "stop 10, stop 11, stop 20, cont 10, cont 11, cont 20"
+  expect pauser.held.is_empty() and Guardian.watched.is_empty()
+}
+
+test "a job that can only be paused in part is resumed" {
+  var pauser = Pauser()
+  ProcessControl.signal_exact.answer_next(:failed(:denied))
+  pauser.hold([job([10, 11]), job([20])])
+  expect signals() == "stop 11, stop 20, cont 11"
+  expect pauser.refused == Set.of(job([10])) and Guardian.watched == Set.of(job([20]))
+}
+
+test "a stranger that's given a paused job's pid gets no signal" {
+  var pauser = Pauser()
+  pauser.hold([job([10])])
+  Process.start_times[10] = 8
+  pauser.hold([job([10])])
+  pauser.resume_all()
+  expect signals() == "stop 10" and pauser.held.is_empty() and pauser.refused.is_empty()
+}
+
+test "a process that couldn't be resumed is tried again" {
+  var pauser = Pauser()
+  pauser.hold([job([10])])
+  ProcessControl.signal_exact.answer_next(:failed(:other))
+  pauser.hold([])
+  expect Guardian.watched == Set.of(job([10]))
+  pauser.hold([])
+  expect signals() == "stop 10, cont 10"
+}
+
+test "nothing is paused that the guardian doesn't know of" {
+  var pauser = Pauser()
+  Guardian.watch.answer_next(each(:gone, :timed_out, :canceled))
+  expect pauser.hold([job([10])]) fails NoGuardian {}
+  expect signals() == ""
+}
