@@ -6,11 +6,11 @@ import ./mounts { Mount }
 // a mount point or a device.
 pub data Placement { drive: Drive, place: Text }
 
-Placement is Shown {
+pub Placement is Shown {
   fn text(self) -> Text { "{@drive}={@place}" }
 }
 
-Placement is FromText {
+pub Placement is FromText {
   misfit = "must be NAME=MOUNT, with no slash or colon in the name"
 
   fn read(text: Str) -> Placement? {

@@ -69,7 +69,9 @@ pub fn Household.tick(edit self) {
   wanted = Set.of(@plan.to_pause().flat_map(members => members))
   for edit job in @jobs {
     for edit member in job.members {
-      if wanted.has(member.id) or @pauses.held.has(member.id) { member.is_stopped = wanted.has(member.id) }
+      if wanted.has(member.id) or @pauses.held.has(member.id) {
+        member.is_stopped = wanted.has(member.id)
+      }
     }
   }
 

@@ -22,6 +22,15 @@ pub data Job {
   is_in_foreground: Bool = false,
 }
 
+pub fn Job.has_drives(self) -> Bool { not @sources.is_empty() or not @destinations.is_empty() }
+
+// Such as `attic → usb`. A dash is an end that isn't on a drive.
+pub fn Job.route(self) -> Text { "{end_name(@sources)} → {end_name(@destinations)}" }
+
+fn end_name(names: [Drive]) -> Text {
+  if names.is_empty() { "-" } else { names.join("+") }
+}
+
 // One process of a copying program. A pipe is known by its inode.
 data Worker {
   status: Status,
