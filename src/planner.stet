@@ -15,7 +15,7 @@ pub data Pauses { held: Set<ProcessId> = Set(), refused: Set<ProcessId> = Set() 
 pub type Exemption = stopped_by_another | protected | idle | in_foreground
 
 // How many turns are remembered for the display.
-const history_size = 200
+const history_size = 12
 
 pub type Planner {
   pub readonly rules: Rules,

@@ -41,13 +41,9 @@ pub fn Tracker.observe(
     destinations: if job.destinations.is_empty() { @job.destinations } else { job.destinations },
   }
 
-  if was_paused {
-    @recent.clear()
-    return
-  }
-
   @recent.push_back(Sample { time: elapsed, bytes: @latest_bytes })
   if @recent.size > speed_samples { _ = @recent.pop_front() }
+  if was_paused { return }
 
   @undecided.time += elapsed
   @undecided.bytes += @latest_bytes

@@ -40,9 +40,12 @@ test "a job is busy once it moves data, and until it has stood still for a while
   expect busy == [false, true, true, true, false, true]
 }
 
-test "a paused job stays busy, and has no speed" {
+test "a paused job stays busy, and its speed falls to nothing" {
   var tracker = Tracker(look([0]))
   tracker.run(look([megabyte]))
-  tracker.observe(look([megabyte]), 1h, was_paused: true, patience: 3s)
+  for _ in 0..speed_samples {
+    tracker.observe(look([megabyte]), 1s, was_paused: true, patience: 3s)
+  }
+
   expect tracker.is_busy and tracker.bytes_per_second() == 0.0
 }

@@ -1,0 +1,132 @@
+// Words the state of the turns as lines of text, for a screen or a log.
+import printf
+import unicode
+import ./findings { Finding }
+import ./ids { JobId }
+import ./planner { Exemption, Planner }
+import ./tracking { Tracker }
+
+pub type Tone = title | plain | running | waiting | faint
+
+pub data Line { text: Text, tone: Tone = :plain }
+
+pub fn lines(plan: Planner) -> List<Line> {
+  shown = plan.trackers.values().filter(followed => followed.job.has_drives())
+  if shown.is_empty() {
+    return [Line { text: "No copies are running.", tone: :title }]
+  }
+
+  waiting = plan.waiting()
+  var page: List<Line> = [Line { text: headline(plan, shown), tone: :title }]
+  if plan.is_taking_turns() { page.push(Line { text: "Next: {names(plan.next_turn())}" }) }
+  page.push(Line { text: "" })
+  page.append(job_table(plan, shown, waiting))
+
+  notes = remarks(plan)
+  if not notes.is_empty() { page.push(Line { text: "" }) }
+  page + notes.map(text => Line { text })
+}
+
+fn headline(plan: Planner, shown: [Tracker]) -> Text {
+  var combined = 0.0
+  for followed in shown { combined += followed.bytes_per_second() }
+
+  seconds_left = (plan.rules.turn - plan.turn_age).round_up(1s).seconds()
+  turn = if plan.is_taking_turns() {
+    "Turn {plan.turn_number}, {seconds_left} s left"
+  } else {
+    "Nobody is waiting"
+  }
+
+  "{turn}. Combined speed: {speed_text(combined)}"
+}
+
+fn speed_text(bytes_per_second: F64) -> Text {
+  "{printf.format_size(bytes_per_second.to_int_clamped(0, Int.max_value()), :decimal)}/s"
+}
+
+fn names(jobs: [JobId]) -> Text {
+  jobs.sorted_by(id => id.pid).map(id => "{id.pid}").join(", ")
+}
+
+table exempt_state(reason: Exemption) -> Str {
+  :stopped_by_another => "stopped"
+  :protected          => "protected"
+  :idle               => "idle"
+  :in_foreground      => "foreground"
+}
+
+fn job_table(plan: Planner, shown: [Tracker], waiting: [JobId]) -> List<Line> {
+  var rows: List<List<Text>> = [["PID", "STATE", "SPEED", "DRIVES", "TURNS", "PASSED", "COMMAND"]]
+  var tones: List<Tone> = [:faint]
+  for followed in shown {
+    id = followed.job.id
+    (state, tone) = if plan.exempt.get(id) is some(reason) {
+      (exempt_state(reason), Tone.faint)
+    } else if waiting.has(id) {
+      ("waiting", Tone.waiting)
+    } else {
+      ("running", Tone.running)
+    }
+
+    tones.push(tone)
+    rows.push([
+      "{id.pid}",
+      state,
+      if tone is :waiting { "-" } else { speed_text(followed.bytes_per_second()).pad_start(10) },
+      followed.job.route(),
+      turn_marks(plan, id),
+      if plan.queue.find(id) is some(entry) {
+        "{entry.passed_over} of {plan.queue.limit}"
+      } else {
+        ""
+      },
+      followed.job.command,
+    ])
+  }
+
+  texts = unicode.format_table(rows, [:right, :left, :right]).lines()
+  List.filled_by(tones.size, at => Line { text: texts[at], tone: tones[at] })
+}
+
+// A block for each turn that the job had, and a dot for each that it missed.
+fn turn_marks(plan: Planner, id: JobId) -> Text {
+  var marks = ""
+  for turn in plan.history {
+    entry = turn.first_where(each => each.job == id)
+    marks.add(
+      if entry is some(seen) {
+        if seen.passed_over == 0 { "■" } else { "·" }
+      } else {
+        " "
+      }
+    )
+  }
+
+  marks
+}
+
+fn remarks(plan: Planner) -> List<Text> {
+  var notes = plan.known.all.map(finding => "{finding.drives.join("+")}: {verdict(finding)}")
+  if plan.on_trial is some(current) {
+    part = match current.part() {
+      :first_alone => "{current.first.pid} alone"
+      :second_alone => "{current.second.pid} alone"
+      :both => "{names([current.first, current.second])} together"
+    }
+
+    notes.push("{current.drives.join("+")}: measuring {part}")
+  }
+
+  if plan.exempt.values().has(:in_foreground) {
+    notes.push("A foreground copy isn't paused. Use Ctrl-Z and bg on it, or see --foreground.")
+  }
+
+  notes
+}
+
+fn verdict(finding: Finding) -> Text {
+  percent = finding.together_percent else return "unclear, so shared until it's measured again"
+  advice = if finding.is_crowded() { "better apart" } else { "fine together" }
+  "{advice} (sharing gets {percent}% as much done as taking turns)"
+}

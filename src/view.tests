@@ -1,0 +1,48 @@
+import ./household { Household }
+
+fn page(house: Household) -> Text { lines(house.plan).map(line => line.text).join("\n") }
+
+test "the display has the turns, the combined speed and who goes next" {
+  var house = Household("aB aC aD eF")
+  house.run(140s)
+  expect page(house) == """
+    Turn 5, 12 s left. Combined speed: 120.0 MB/s
+    Next: 100, 103
+
+    PID  STATE         SPEED  DRIVES  TURNS  PASSED  COMMAND
+    100  waiting           -  a → B   ■·■··  2 of 5  cp a B
+    101  waiting           -  a → C   ■··■·  1 of 5  cp a C
+    102  running   60.0 MB/s  a → D   ·■··■  0 of 5  cp a D
+    103  running   60.0 MB/s  e → F   ■■■■■  0 of 5  cp e F
+
+    a: better apart (sharing gets 33% as much done as taking turns)
+    """
+}
+
+test "the display says what's being measured" {
+  var house = Household("aB aC")
+  for part in ["100 alone", "101 alone", "100, 101 together"] {
+    house.run(10s)
+    expect page(house).ends_with("\na: measuring {part}")
+  }
+}
+
+test "the display says why a copy is left alone" {
+  var house = Household("aB aC aD")
+  house.jobs[0].is_in_foreground = true
+  house.jobs[1].members[0].is_stopped = true
+  house.stalled = [102]
+  house.run(10s)
+  expect page(house) == """
+    Nobody is waiting. Combined speed: 60.0 MB/s
+
+    PID  STATE            SPEED  DRIVES  TURNS  PASSED  COMMAND
+    100  foreground   60.0 MB/s  a → B                  cp a B
+    101  stopped          0 B/s  a → C                  cp a C
+    102  idle             0 B/s  a → D                  cp a D
+
+    A foreground copy isn't paused. Use Ctrl-Z and bg on it, or see --foreground.
+    """
+}
+
+expect page(Household("")) == "No copies are running."
