@@ -3,24 +3,47 @@
 // Finds the copies that compete for the same drives, and has them take turns if that's faster.
 import cli
 import io
+import settings
+import sockets
 import system
+import tasks
+import unix
 import ./copying
+import ./display
 import ./drives { DriveMap, Placement }
+import ./guardian
 import ./ids { Pid }
 import ./listing
+import ./pauser { Guardian }
+import ./planner { Rules }
 import ./procfs
+import ./rota
+import ./session { Board }
 import ./survey { Scope }
 
 // Has copies that slow each other down take turns at their drives.
 data Options {
   drive: List<Placement>,  // say that a file system is on the drive of this name
-  program: List<Text>,     // watch this program, in place of cp, rsync and the like
-  pid: List<Pid>,          // watch only the copy that this process is part of
+  turn: TurnLength = 30s,  // how long a turn lasts
+  max_wait: rota.Limit = 5,  // how many turns in a row a copy may be passed over
+  program: List<Text>,  // watch this program, in place of cp, rsync and the like
+  pid: List<Pid>,  // watch only the copy that this process is part of
+  foreground: Bool,  // also pause foreground copies, whose shells then go on to the next command
+  list: Bool,  // print the file systems and the copies, and pause nothing
 }
 
 Options is cli.Cli {
-  drive as "--drive NAME=MOUNT", program as "--program NAME", pid as "--pid PID"
+  drive as "--drive NAME=MOUNT"
+  turn as "--turn DURATION"
+  max_wait as "--max-wait TURNS"
+  program as "--program NAME"
+  pid as "--pid PID"
 }
+
+type TurnLength = Duration where it >= 1s, "must be at least 1s"
+
+// How long there is to resume everything after a signal, before that's left to the guardian.
+const grace = 10s
 
 fn Options.scope(self) -> Scope {
   programs = if @program.is_empty() { copying.usual_programs() } else { @program }
@@ -37,11 +60,65 @@ fn run(options: Options) -> u8 {
     return report_error(2, "{wrong.place} isn't a mount point or a mounted device (see --list)")
   }
 
-  io.write_stdout(listing.report(drive_map, survey.jobs(options.scope())))
+  if options.list {
+    io.write_stdout(listing.report(drive_map, survey.jobs(options.scope())))
+    return 0
+  }
+
+  // Two runs would each take the other's pauses for the owner's.
+  folder = settings.path("HOME/.cache/turns") else return report_error(2, "HOME isn't set")
+  io.make_folders(folder)
+  _lock = io.lock("{folder}/", 0s) catch io.Error { reason: :busy, .. } {
+    return report_error(1, "another turns is already running")
+  }
+
+  rules = Rules {
+    turn: options.turn,
+    max_wait: options.max_wait,
+    pauses_foreground: options.foreground,
+  }
+
+  with Guardian = guardian.start(), Board = session.Latest() {
+    // Ctrl-Z is dropped, since the paused copies would get no turns while this was suspended.
+    received = sockets.receive_signals([:tstp], _ => run_plainly(options.scope(), rules))
+    if received is some(signal) { Signals.exit_with_signal(signal) }
+  }
+
   0
 }
 
+fn run_plainly(scope: Scope, rules: Rules) -> unix.SignalKind? {
+  (_, received) = sockets.until_signal([:int, :term, :hup, :quit], grace, () => {
+    conduct_and_show(scope, rules, () => display.print_reports(rules.turn / 3))
+  })
+
+  received
+}
+
+// Whichever of the two ends first ends the other.
+fn conduct_and_show(scope: Scope, rules: Rules, show: concurrent fn() fails io.Error) {
+  (turns_failure, display_failure) =
+    tasks.race(() => failure_of(() => session.conduct(scope, rules)), () => failure_of(show))
+  if (turns_failure else display_failure) is some(message) { fail Failure { message } }
+}
+
+fn failure_of<E: Shown>(work: fn() fails E) -> Text? {
+  work() catch e { return "{e}" }
+  none
+}
+
+data Failure { message: Text }
+
+Failure is Shown {
+  fn text(self) -> Text { @message }
+}
+
 fn main() -> u8 {
+  if Env.args() is [only] and only == guardian.argument {
+    guardian.serve()
+    return 0
+  }
+
   options = cli.read<Options>("turns") catch e { return cli.report(e) }
   run(options) catch e { report_error(1, "{e}") }
 }

@@ -25,7 +25,7 @@ fn with_one_copy(scene: fn()) {
 test "the list has the file systems and the copies, and a file's name can't drive the terminal"
     with scenarios {
   with_one_copy(() => {
-    expect run_command("--drive old=/media/tapes --drive old=/dev/sdb2") == CommandResult {
+    expect run_command("--list --drive old=/media/tapes --drive old=/dev/sdb2") == CommandResult {
       stdout: """
         FILE SYSTEM   DEVICE     DRIVE
         /             /dev/sda1  /
@@ -38,7 +38,7 @@ test "the list has the file systems and the copies, and a file's name can't driv
         """,
     }
 
-    expect run_command("--program rsync").stdout.ends_with("No copies are running.\n")
+    expect run_command("--list --program rsync").stdout.ends_with("No copies are running.\n")
   })
 }
 
@@ -49,7 +49,7 @@ test "a mistake in the options is refused" with scenarios {
       stderr: "turns: /media isn't a mount point or a mounted device (see --list)\n",
     }
 
-    for mistake in ["--drive /media/tapes", "--pid 1"] {
+    for mistake in ["--drive /media/tapes", "--pid 1", "--turn 0s", "--max-wait 0"] {
       expect run_command(mistake).exit_code == 2
     }
   })

@@ -13,7 +13,7 @@ cp, dd, tar = (alias(shutil.which(name), name) for name in ("cp", "dd", "tar"))
 
 def found():
     """Returns the drives of each job, by its pid."""
-    listing = subprocess.check_output([PROGRAM, *watching(cp, dd, tar)], text=True)
+    listing = subprocess.check_output([PROGRAM, "--list", *watching(cp, dd, tar)], text=True)
     return {int(pid): route for pid, route in re.findall(r"^(\d+) +(\S+ → \S+)", listing, re.M)}
 
 

@@ -6,10 +6,12 @@ import atexit
 import os
 import shutil
 import subprocess
+import sys
 import tempfile
 import time
 
 PROGRAM = os.environ["PROGRAM"]
+os.environ["HOME"] = os.getcwd()  # The program's lock is there, and scripts run side by side.
 
 
 def mount_point(path):
@@ -45,3 +47,38 @@ def wait_until(condition, what, seconds=40):
     while not condition():
         assert time.monotonic() < deadline, f"gave up waiting until {what}"
         time.sleep(0.02)
+
+
+COPIER = alias(sys.executable, "py")
+
+
+def copier_command(folder, heads, slot):
+    """A copy within the folder, which slows down the others that have the same heads."""
+    for name, size in (("source", 131_072), (heads, 8 * 16)):
+        if not os.path.exists(f"{folder}/{name}"):
+            with open(f"{folder}/{name}", "wb") as file:
+                file.write(bytes(size))
+
+    script = os.path.join(os.path.dirname(os.path.abspath(__file__)), "copier.py")
+    files = [f"{folder}/{name}" for name in ("source", f"{heads}.{slot}.out", heads)]
+    return [COPIER, script, *files, str(slot)]
+
+
+def start_copier(folder, heads, slot):
+    return start(copier_command(folder, heads, slot)).pid
+
+
+def start_turns(*arguments, **options):
+    with open("report", "w") as report:
+        command = [PROGRAM, *watching(COPIER), "--turn", "2s", *arguments]
+        return start(command, **{"stdout": report, **options})
+
+
+def report():
+    with open("report") as file:
+        return file.read()
+
+
+def is_stopped(pid):
+    with open(f"/proc/{pid}/stat") as file:
+        return file.read().rpartition(")")[2].split()[0] == "T"

@@ -1,0 +1,65 @@
+// The loop that looks at the copies, asks the planner, and pauses and resumes them.
+import tasks
+import ./ids { ProcessId }
+import ./pauser { Pauser }
+import ./planner { Pauses, Planner, Rules }
+import ./survey { Scope }
+import ./view { Line }
+
+// The display is another task, which reads from here. So output that's stuck can't hold up a turn.
+pub shared port Board = Latest { post, read }
+
+pub type Latest { lines: List<Line> = [] }
+
+pub fn Latest.new() -> Latest { Latest {} }
+
+pub fn Latest.post(edit self, take lines: List<Line>) { @lines = lines }
+
+pub fn Latest.read(self) -> List<Line> { @lines }
+
+pub data LeftPaused { processes: List<ProcessId> }
+
+pub LeftPaused is Shown {
+  fn text(self) -> Text {
+    "couldn't resume everything, so run kill -CONT {@processes.map(id => "{id.pid}").join(" ")}"
+  }
+}
+
+// Each part of a trial needs several looks, however short the turns are.
+pub fn time_between_looks(rules: Rules) -> Duration { min(rules.turn / 30, 500ms) }
+
+// Runs until it's canceled or something fails, and then resumes everything that it paused.
+pub fn conduct(scope: Scope, rules: Rules) {
+  var pauses = Pauser()
+  take_turns(edit pauses, scope, rules) catch e {
+    // A cancel makes whatever was under way fail, which is only the way out.
+    if not tasks.is_canceled() {
+      finish(edit pauses)
+      fail e
+    }
+  }
+
+  finish(edit pauses)
+}
+
+fn take_turns(edit pauses: Pauser, scope: Scope, rules: Rules) {
+  var plan = Planner(rules), last_look = Clock.monotonic()
+  loop {
+    jobs = survey.jobs(scope)
+    now = Clock.monotonic()
+    plan.step(jobs, now - last_look, Pauses {
+      held: copy pauses.held,
+      refused: copy pauses.refused,
+    })
+
+    last_look = now
+    pauses.hold(plan.to_pause())
+    Board.post(view.lines(plan))
+    if tasks.sleep(time_between_looks(rules)) is not :woke { return }
+  }
+}
+
+fn finish(edit pauses: Pauser) {
+  as_cleanup(() => pauses.resume_all())
+  if not pauses.held.is_empty() { fail LeftPaused { processes: pauses.held.keys() } }
+}
