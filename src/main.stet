@@ -7,7 +7,8 @@ import settings
 import sockets
 import system
 import tasks
-import unix
+import terminal
+import unix { Terminal }
 import ./copying
 import ./display
 import ./drives { DriveMap, Placement }
@@ -80,11 +81,28 @@ fn run(options: Options) -> u8 {
 
   with Guardian = guardian.start(), Board = session.Latest() {
     // Ctrl-Z is dropped, since the paused copies would get no turns while this was suspended.
-    received = sockets.receive_signals([:tstp], _ => run_plainly(options.scope(), rules))
+    received = sockets.receive_signals([:tstp], _ => {
+      has_screen = Terminal.is_terminal(:input) and Terminal.is_terminal(:output)
+      if has_screen {
+        run_on_screen(options.scope(), rules)
+      } else {
+        run_plainly(options.scope(), rules)
+      }
+    })
+
     if received is some(signal) { Signals.exit_with_signal(signal) }
   }
 
   0
+}
+
+// These two return the signal that ended the run, if one did.
+fn run_on_screen(scope: Scope, rules: Rules) -> unix.SignalKind? {
+  (_, received) = terminal.full_screen(grace, screen => {
+    conduct_and_show(scope, rules, () => display.run_screen(screen))
+  })
+
+  received
 }
 
 fn run_plainly(scope: Scope, rules: Rules) -> unix.SignalKind? {

@@ -119,7 +119,7 @@ fn remarks(plan: Planner) -> List<Text> {
   }
 
   if plan.exempt.values().has(:in_foreground) {
-    notes.push("A foreground copy isn't paused. Use Ctrl-Z and bg on it, or see --foreground.")
+    notes.push("A foreground copy isn't paused, as its shell would move on. See --foreground.")
   }
 
   notes

@@ -41,7 +41,7 @@ test "the display says why a copy is left alone" {
     101  stopped          0 B/s  a → C                  cp a C
     102  idle             0 B/s  a → D                  cp a D
 
-    A foreground copy isn't paused. Use Ctrl-Z and bg on it, or see --foreground.
+    A foreground copy isn't paused, as its shell would move on. See --foreground.
     """
 }
 
