@@ -1,5 +1,6 @@
 // The loop that looks at the copies, asks the planner, and pauses and resumes them.
 import tasks
+import unix { ProcessControl }
 import ./ids { ProcessId }
 import ./pauser { Pauser }
 import ./planner { Pauses, Planner, Rules }
@@ -30,6 +31,11 @@ pub fn time_between_looks(rules: Rules) -> Duration { min(rules.turn / 30, 500ms
 
 // Runs until it's canceled or something fails, and then resumes everything that it paused.
 pub fn conduct(scope: Scope, rules: Rules) {
+  // Whether it returns or fails, each process that it stopped has since been sent SIGCONT.
+  claim after ProcessControl.signal_exact(pid, start_time, what) returned :done {
+    if what is :stop { ProcessControl.signal_exact(pid, start_time, :cont) called }
+  }
+
   var pauses = Pauser()
   take_turns(edit pauses, scope, rules) catch e {
     // A cancel makes whatever was under way fail, which is only the way out.
@@ -43,8 +49,12 @@ pub fn conduct(scope: Scope, rules: Rules) {
 }
 
 fn take_turns(edit pauses: Pauser, scope: Scope, rules: Rules) {
+  claim pauses.accounts_for_every_stop()
+
   var plan = Planner(rules), last_look = Clock.monotonic()
   loop {
+    invariant pauses.accounts_for_every_stop()
+
     jobs = survey.jobs(scope)
     now = Clock.monotonic()
     plan.step(jobs, now - last_look, Pauses {
@@ -60,6 +70,12 @@ fn take_turns(edit pauses: Pauser, scope: Scope, rules: Rules) {
 }
 
 fn finish(edit pauses: Pauser) {
+  claim every id in (old pauses).held {
+    ProcessControl.signal_exact(id.pid, id.start_time, :cont) called
+  }
+
+  claim ProcessControl.signal_exact(_, _, :stop) never called
+
   as_cleanup(() => pauses.resume_all())
   if not pauses.held.is_empty() { fail LeftPaused { processes: pauses.held.keys() } }
 }
