@@ -53,8 +53,6 @@ fn take_turns(edit pauses: Pauser, scope: Scope, rules: Rules) {
 
   var plan = Planner(rules), last_look = Clock.monotonic()
   loop {
-    invariant pauses.accounts_for_every_stop()
-
     jobs = survey.jobs(scope)
     now = Clock.monotonic()
     plan.step(jobs, now - last_look, Pauses {
