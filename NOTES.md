@@ -2,7 +2,7 @@
 
 ## Open questions about the spec
 - **What if the limit on waiting can't be met one group at a time?** Seven copies on one drive can't each have it alone within five turns. The limit wins: copies that have reached it run, even beside each other.
-- **Should a copy in a terminal's foreground be paused?** Its shell would take the pause for Ctrl-Z and go on to its next command, which in `cp -r a b; rm -r a` loses files. So such a copy is shown but left running, unless the owner passes `--foreground`.
+- **Should a copy in a terminal's foreground be paused?** Its shell would take the pause for Ctrl-Z and go on to its next command, which in `cp -r a b; rm -r a` loses files. The same goes for `cp -r a b & wait; rm -r a`. So such a copy is shown but left running, unless the owner passes `--foreground`.
 
 ## Rules that must always hold
 1. A copy gets all its drives together or none of them.

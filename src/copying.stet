@@ -50,11 +50,13 @@ fn data_stream(open: [Descriptor], number: Int) -> Descriptor? {
   stream
 }
 
-// Whether pausing the process would set off its parent. A shell takes the pause of its foreground
-// command for Ctrl-Z, and goes on to the next one. sudo and su stop themselves, and stay stopped.
-pub fn is_in_foreground(process: Status, parent: Status) -> Bool {
-  parent.name is "sudo" | "su" | "runuser"
-    or (process.group == process.foreground_group
-      and parent.session == process.session
-      and parent.group != process.group)
+// Whether pausing the process would set off its parent. A shell on a terminal takes the pause for
+// Ctrl-Z, and goes on to its next command, both after a foreground command and after `wait`. sudo
+// and su stop themselves, and stay stopped.
+pub fn is_in_foreground(process: Status, parent: Status, is_parent_waiting: Bool) -> Bool {
+  if parent.name is "sudo" | "su" | "runuser" { return true }
+
+  is_shell_job = parent.session == process.session and parent.group != process.group
+  is_awaited = is_parent_waiting and parent.group == process.foreground_group
+  is_shell_job and (process.group == process.foreground_group or is_awaited)
 }

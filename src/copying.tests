@@ -39,7 +39,7 @@ test "a file that the parent left open isn't a source" {
   expect ends("cp", "r1 w2 w2 r3 r4 w5", inherited: 3) == "[4] [5]"
 }
 
-test "only a shell's own foreground command, or one under sudo, sets off its parent" {
+test "only a command that a shell is waiting for, or one under sudo, sets off its parent" {
   shell = Status {
     id: ProcessId { pid: 10, start_time: 0 },
     name: "bash",
@@ -52,8 +52,12 @@ test "only a shell's own foreground command, or one under sudo, sets off its par
 
   command = Status { ..shell, name: "cp", parent: 10, group: 20 }
   script = Status { ..shell, group: 20 }
-  expect is_in_foreground(command, shell)
-  expect not is_in_foreground(Status { ..command, foreground_group: 10 }, shell)
-  expect not is_in_foreground(command, script)
-  expect is_in_foreground(command, Status { ..script, name: "sudo" })
+  expect is_in_foreground(command, shell, true)
+  expect not is_in_foreground(command, script, true)
+  expect is_in_foreground(command, Status { ..script, name: "sudo" }, false)
+
+  at_prompt = Status { ..command, foreground_group: 10 }
+  expect not is_in_foreground(at_prompt, shell, false)
+  expect is_in_foreground(at_prompt, shell, true)
+  expect not is_in_foreground(Status { ..command, foreground_group: 30 }, shell, true)
 }

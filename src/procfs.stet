@@ -55,6 +55,11 @@ pub fn command_of(pid: Pid) -> Text? {
 
 pub fn bytes_moved_by(pid: Pid) -> Int? { parse_bytes_moved(try read("/proc/{pid}/io")) }
 
+// Whether it's blocked until a child ends. A kernel without symbols never says so.
+pub fn is_waiting_for_child(pid: Pid) -> Bool {
+  read("/proc/{pid}/wchan") is some(place) and place.starts_with("do_wait")
+}
+
 pub fn descriptors_of(pid: Pid) -> List<Descriptor>? {
   names = io.list_names("/proc/{pid}/fdinfo") catch _ { return none }
   names.filter_map(name => descriptor_of(pid, try name.parse_digits(10)))

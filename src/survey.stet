@@ -74,7 +74,8 @@ fn inspect(status: Status, everyone: [Status], drive_map: DriveMap) -> Worker? {
     destinations: drives_under(ends.outputs, table, drive_map),
     reads_pipes: pipes_among(ends.inputs, table),
     feeds_pipes: downstream(pipes_among(ends.outputs, table), status.group, everyone, table),
-    is_in_foreground: parent is some(above) and copying.is_in_foreground(status, above),
+    is_in_foreground: parent is some(above)
+      and copying.is_in_foreground(status, above, procfs.is_waiting_for_child(above.id.pid)),
   }
 }
 

@@ -13,8 +13,9 @@ heads = memoryview(mmap.mmap(os.open(heads_path, os.O_RDWR), 0)).cast("d")
 reading = os.open(source, os.O_RDONLY)
 writing = os.open(destination, os.O_WRONLY | os.O_CREAT)
 
+# It ends by itself once the test has removed its files.
 give_up = time.monotonic() + 300
-while (now := time.monotonic()) < give_up:
+while (now := time.monotonic()) < give_up and os.path.exists(source):
     heads[int(slot)] = now
     is_crowded = sum(now - latest < 0.1 for latest in heads) > 1
     os.pwrite(writing, os.pread(reading, 16_384 if is_crowded else 131_072, 0), 0)

@@ -38,14 +38,17 @@ class Terminal:
 
 copies = [start_copier(MEMORY, "heads", slot) for slot in range(2)]
 
-shell = Terminal()
-start(["bash", "--norc", "-i"], **shell.options)
-shell.type(shlex.join(copier_command(MEMORY, "own-heads", 0)) + "; touch went-on\n")
+# These two crowd the same drive, and would be paused if their shells weren't waiting for them.
+shells = [Terminal(), Terminal()]
+for slot, (shell, rest) in enumerate(zip(shells, ["", " & wait"])):
+    start(["bash", "--norc", "-i"], **shell.options)
+    shell.type(shlex.join(copier_command(MEMORY, "own-heads", slot)) + rest + "; touch went-on\n")
+    wait_until(lambda: os.path.exists(f"{MEMORY}/own-heads.{slot}.out"), "the copy has begun")
 
 for quit_keys in ("q", "\x03", None):
     terminal = Terminal()
     turns = start_turns(**terminal.options)
-    for text in ("Next:", "A foreground copy isn't paused"):
+    for text in ("better apart", "Next:", "A foreground copy isn't paused"):
         wait_until(lambda: terminal.shows(text, turns), f"the screen says {text}")
 
     wait_until(lambda: terminal.has_shown("") and any(map(is_stopped, copies)), "a copy is paused")
@@ -60,5 +63,5 @@ for quit_keys in ("q", "\x03", None):
     assert not any(map(is_stopped, copies))
 
 assert not os.path.exists("went-on"), "the shell went on to its next command"
-shell.type("\x03")
-wait_until(lambda: shell.has_shown("KeyboardInterrupt"), "the foreground copy has ended")
+for shell in shells:
+    os.close(shell.master)
