@@ -87,7 +87,7 @@ fn Planner.observe(edit self, jobs: [Job], elapsed: Duration, pauses: Pauses) {
     followed.observe(job, elapsed, was_paused, patience: @rules.turn / 2)
     if exemption(followed, pauses, @rules) is some(reason) {
       @exempt[job.id] = reason
-    } else {
+    } else if followed.job.has_drives() {
       requests.push(Request { job: job.id, drives: followed.drives() })
     }
   }

@@ -19,6 +19,14 @@ test "the display has the turns, the combined speed and who goes next" {
     """
 }
 
+test "a busy process that uses no drive isn't shown, even as going next" {
+  var house = Household("aB aC eF")
+  house.jobs[2].sources = []
+  house.jobs[2].destinations = []
+  house.run(40s)
+  expect page(house).contains("Next: 101\n") and not page(house).contains("102")
+}
+
 test "the display says what's being measured" {
   var house = Household("aB aC")
   for part in ["100 alone", "101 alone", "100, 101 together"] {
