@@ -93,13 +93,29 @@ pub fn Rota.update(edit self, requests: [Request]) {
     requests.has(Request { job: entry.job, drives: entry.drives })
   }
 
+  claim every request in requests {
+    any entry in @entries { entry.job == request.job }
+  }
+
   var entries = List<Entry>()
-  for entry in @entries {
+  for at, entry in @entries {
+    invariant every earlier in @entries[..at] {
+      if requests.any(each => each.job == earlier.job) {
+        entries.any(kept => kept.job == earlier.job)
+      }
+    }
+
     request = requests.first_where(each => each.job == entry.job) else continue
     entries.push(Entry { ..entry, drives: request.drives })
   }
 
-  for request in requests {
+  for at, request in requests {
+    invariant every i, each in requests {
+      if i < at or @entries.any(earlier => earlier.job == each.job) {
+        entries.any(kept => kept.job == each.job)
+      }
+    }
+
     if @find(request.job) is none {
       entries.push(Entry { job: request.job, drives: request.drives, passed_over: 1 })
     }
