@@ -11,3 +11,15 @@
 4. Quitting resumes everything that was paused, however the program ends.
 5. Copies are kept apart only while they're being measured, or because a measurement showed that they do better apart.
 6. A copy that someone else stopped is never resumed, and no signal reaches a stranger that was given a finished copy's process id.
+
+## Other rules
+- Processes are one copy if one started the other, as in rsync, or if one feeds the other through pipes. Linux before 5.14 doesn't say which pipe is which, and there the ends of a pipeline are separate copies.
+- A copy's drives are those of the files that it has open, apart from logs and files that its parent holds. It keeps its last source and destination until it's seen to open others.
+- Network and memory file systems are on no drive, unless `--drive` names them. One file system can be named under several drives, as for a RAID.
+- A copy that moves under 64 KiB in half a turn is `idle`, and is neither paused nor waited for. One that the system won't let us pause is `protected`, and is left alone too.
+- A copy that appears during a turn counts as passed over once. When drives come free during a turn, waiting copies fill in without losing their place.
+- A trial counts as a turn for its two copies, though each rests for a third of it. Copies that share a drive with them wait.
+- A finding applies to every pair of copies that shares those drives, and lasts 60 turns, or 10 if the trial was unclear. Until drives have a finding, they're shared.
+- If someone resumes a paused copy, it's paused again until its turn. If someone stops a copy that's already paused, that can't be seen, and it's resumed at its turn.
+- Only one `turns` runs for each home folder, by a lock on ~/.cache/turns. Ctrl-Z doesn't suspend it.
+- It keeps running when the last copy ends. It exits with 0 after q or when its reader goes away, with 2 for a wrong option, with 1 for any other failure, and by the signal if one ended it.
