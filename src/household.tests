@@ -5,11 +5,19 @@ import ./survey { Job, Member }
 
 pub const usual_rules = Rules { turn: 30s, max_wait: 5 }
 
+const full_speed = 60_000_000
+
+// Copies one file after another, each by a new job.
+pub data Loop { word: Text, file_time: Duration, current: JobId, files_done: Int = 0 }
+
 pub type Household {
   pub plan: Planner,
   pub jobs: List<Job> = [],
   pub pauses: Pauses = Pauses {},
   pub stalled: List<Int> = [],  // the pids of jobs that move nothing
+  pub loops: List<Loop> = [],
+  pub longest_pause: Duration = 0s,
+  paused_for: Map<JobId, Duration> = Map(),
   started: Int = 0,
 }
 
@@ -22,7 +30,7 @@ pub fn Household.new(words: Str, rules: Rules = usual_rules) -> Household {
 // Starts a copy from the first letter's drive to the second's. Pids count up from 100.
 pub fn Household.start(edit self, word: Str) {
   id = JobId { pid: 100 + @started, start_time: 0 }
-  helper = ProcessId { pid: id.pid + 1000, start_time: 0 }
+  helper = ProcessId { pid: id.pid + 1000, start_time: 1 }
   @started += 1
   @jobs.push(Job {
     id,
@@ -31,6 +39,24 @@ pub fn Household.start(edit self, word: Str) {
     sources: [word[..1]],
     destinations: [word[1..]],
   })
+}
+
+// Each of the loop's files takes `file_time` at full speed.
+pub fn Household.start_loop(edit self, word: Str, file_time: Duration = 6s) {
+  @start(word)
+  @loops.push(Loop { word, file_time, current: @jobs[@jobs.size - 1].id })
+}
+
+fn Household.start_next_files(edit self) {
+  for at in 0..@loops.size {
+    Loop { word, file_time, current, .. } = @loops[at]
+    place = @jobs.find_where(job => job.id == current) else continue
+    if @jobs[place].members[0].bytes_moved < full_speed * file_time.seconds() { continue }
+    _ = @jobs.remove(place)
+    @start(word)
+    @loops[at].current = @jobs[@jobs.size - 1].id
+    @loops[at].files_done += 1
+  }
 }
 
 pub fn Household.is_paused(self, job: Job) -> Bool { @pauses.held.has(job.id) }
@@ -49,7 +75,7 @@ fn Household.is_moving(self, job: Job) -> Bool {
 // loses two thirds of that to seeking when it has more.
 pub fn Household.speed(self, job: Job) -> Int {
   if not @is_moving(job) { return 0 }
-  var slowest = 60_000_000
+  var slowest = full_speed
   for drive in job.sources + job.destinations {
     users = @jobs.count(other => @is_moving(other) and uses(other, drive))
     if users > 1 and drive[0] is 'a'..='z' { slowest = min(slowest, 20_000_000 / users) }
@@ -65,6 +91,7 @@ pub fn Household.tick(edit self) {
     for edit member in @jobs[at].members { member.bytes_moved += speed }
   }
 
+  @start_next_files()
   @plan.step(@jobs, 1s, @pauses)
   wanted = Set.of(@plan.to_pause().flat_map(members => members))
   for edit job in @jobs {
@@ -76,6 +103,11 @@ pub fn Household.tick(edit self) {
   }
 
   @pauses.held = wanted
+  for job in @jobs {
+    edit time = @paused_for.get_or_insert(job.id, 0s)
+    time = if wanted.has(job.id) { time + 1s } else { 0s }
+    @longest_pause = max(@longest_pause, time)
+  }
 }
 
 pub fn Household.run(edit self, time: Duration) {

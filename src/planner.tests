@@ -98,6 +98,23 @@ test "the jobs that are said to go next do" {
   }
 }
 
+test "a result that long copies earned applies to a loop's copies, and all of them get on" {
+  var house = Household("ab ab")
+  house.run(35s)
+  house.start_loop("ab")
+  house.run(1s)
+  for _ in 0..600 {
+    house.tick()
+    expect house.results() == ["ab 33"] and house.plan.on_trial is none
+
+    // A new copy runs until it has been seen to be busy.
+    expect house.jobs.size - house.paused().size == 1 + house.plan.exempt.size
+  }
+
+  expect house.loops[0].files_done >= 5
+  expect house.jobs[..2].all(job => job.members[0].bytes_moved > 150 * 60_000_000)
+}
+
 table Disk | letter: Str {
   a        | "a"
   b        | "b"
