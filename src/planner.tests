@@ -115,6 +115,28 @@ test "a result that long copies earned applies to a loop's copies, and all of th
   expect house.jobs[..2].all(job => job.members[0].bytes_moved > 150 * 60_000_000)
 }
 
+test "a long copy beside two loops isn't paused beyond the limit" {
+  (max_wait, longest) = each((5, 160s), (1, 40s))
+  var house = Household("AB", Rules { ..usual_rules, max_wait })
+  house.start_loop("AB")
+  house.run(each(0s, 3s))
+  house.start_loop("AB")
+  house.run(10m)
+  expect house.longest_pause <= longest
+}
+
+test "each of three loops gets on" {
+  var house = Household("")
+  for _ in 0..3 {
+    house.start_loop("ab")
+    house.run(1s)
+  }
+
+  house.run(10m)
+  expect house.longest_pause <= 160s
+  expect house.loops.all(each => each.files_done >= 5)
+}
+
 table Disk | letter: Str {
   a        | "a"
   b        | "b"

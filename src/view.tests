@@ -35,6 +35,21 @@ test "the display says what's being measured" {
   }
 }
 
+test "a copy that was paused until its partner ended is resumed, and has a dot for that turn" {
+  var house = Household("ab ab")
+  house.run(6s)
+  expect house.paused() == [101]
+  _ = house.jobs.remove(0)
+  house.tick()
+  expect house.paused() == []
+  expect page(house) == """
+    Nobody is waiting. Combined speed: 1.7 MB/s
+
+    PID  STATE         SPEED  DRIVES  TURNS  PASSED  COMMAND
+    101  running    1.7 MB/s  a → b   ·      0 of 5  cp a b
+    """
+}
+
 test "the display says why a copy is left alone" {
   var house = Household("aB aC aD")
   house.jobs[0].is_in_foreground = true
