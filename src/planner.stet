@@ -34,6 +34,15 @@ pub fn Planner.new(rules: Rules) -> Planner { Planner { rules, queue: Rota(rules
 
 // Takes in the jobs as they are now, `elapsed` after the last look.
 pub fn Planner.step(edit self, jobs: [Job], elapsed: Duration, pauses: Pauses) {
+  // A job that's to be paused is counted as passed over, unless it already had this same turn.
+  claim every i, entry in @queue.entries {
+    if entry.passed_over == 0 and not @who_runs()[i] {
+      @turn_age == old @turn_age + elapsed and any earlier in old @queue.entries {
+        earlier.job == entry.job and earlier.passed_over == 0
+      }
+    }
+  }
+
   @observe(jobs, elapsed, pauses)
   @continue_trial(elapsed)
   @pass_time(elapsed)
@@ -45,9 +54,12 @@ pub fn Planner.step(edit self, jobs: [Job], elapsed: Duration, pauses: Pauses) {
   }
 }
 
+// Says for each entry of the queue whether it should run now.
+fn Planner.who_runs(self) -> List<Bool> { @queue.who_runs(@rivalry(), @on_trial?.resting()) }
+
 // The jobs that should be paused now.
 pub fn Planner.waiting(self) -> List<JobId> {
-  runs = @queue.who_runs(@rivalry(), @on_trial?.resting())
+  runs = @who_runs()
   var jobs = List<JobId>()
   for at, entry in @queue.entries {
     if not runs[at] { jobs.push(entry.job) }
@@ -135,6 +147,11 @@ fn Planner.pass_time(edit self, elapsed: Duration) {
 }
 
 fn Planner.begin_turn(edit self) {
+  // Any turn may end at the next look, so it only counts for the jobs that run from its start.
+  claim every i, entry in @queue.entries {
+    if entry.passed_over == 0 { @who_runs()[i] }
+  }
+
   if @on_trial is some(ended) {
     @known.add(ended.drives, ended.together_percent(), @rules.turn)
   }

@@ -144,13 +144,22 @@ table Disk | letter: Str {
   fast     | "D"
 }
 
-type Event = start(Disk, Disk) | finish(u8) | move(u8, Disk) | stall(u8) | wait
+type Event =
+  | start(Disk, Disk)
+  | start_loop(Disk, Disk, Seconds)
+  | finish(u8)
+  | move(u8, Disk)
+  | stall(u8)
+  | wait
+
+type Seconds = Int where 1 <= it <= 9
 type SmallLimit = Int where 1 <= it <= 3
 
 fn Household.apply(edit self, event: Event) {
   count = @jobs.size
   match event {
     :start(from, to) => @start("{from.letter}{to.letter}")
+    :start_loop(from, to, seconds) => @start_loop("{from.letter}{to.letter}", 1s * seconds)
     :finish(n) if count > 0 => _ = @jobs.remove(Int(n) % count)
     :move(n, to) if count > 0 => @jobs[Int(n) % count].sources = [to.letter]
     :stall(n) if count > 0 => @stalled = [@jobs[Int(n) % count].id.pid]
@@ -181,4 +190,46 @@ test "whatever the copies do, each is paused whole, for a rival, and within the 
       }
     }
   }
+}
+
+// Events that may come in any part of a turn, each with the time until the next.
+type Story = List<(Event, Seconds)> where it.size <= 12
+
+// Plays the story, and then lets any loops go on for a while.
+fn Household.play(edit self, story: Story, after_each_look: fn(Household)) {
+  for (event, seconds) in story + [(Event.wait, 9); 12] {
+    @apply(event)
+    for _ in 0..seconds {
+      @tick()
+      after_each_look(self)
+    }
+  }
+}
+
+// What a bystander has seen of one copy.
+data Witness { has_run_in_turn: Bool = true, turns_missed: Int = 0 }
+
+test "seen from outside, a copy is passed over in every turn that it doesn't run in" (
+  max_wait: SmallLimit,
+  story: Story,
+) {
+  var house = Household("ab ab", Rules { turn: 9s, max_wait }), seen = Map<JobId, Witness>()
+  house.play(story, now => {
+    expect now.longest_pause <= 9s * max_wait + 3s
+    for job in now.jobs {
+      edit witness = seen.get_or_insert(job.id, Witness {})
+      if not now.is_paused(job) {
+        witness = Witness {}
+      } else if now.plan.turn_age == 0s {
+        witness = Witness { has_run_in_turn: false, turns_missed: witness.turns_missed + 1 }
+      }
+
+      if witness.has_run_in_turn { continue }
+      counted = now.plan.queue.find(job.id) else panic("a paused job is in the queue")
+      expect witness.turns_missed <= counted.passed_over <= max_wait
+      for turn in now.plan.history.map(turn => turn).last_items(witness.turns_missed) {
+        expect turn.any(entry => entry.job == job.id and entry.passed_over > 0)
+      }
+    }
+  })
 }
