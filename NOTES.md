@@ -6,7 +6,7 @@
 
 ## Rules that must always hold
 1. A copy gets all its drives together or none of them.
-2. No copy is passed over more than the set number of turns in a row.
+2. No copy is passed over more than the set number of turns in a row, and a turn counts as a copy's only if it really ran in it. So no pause lasts longer than that many turns and a third, give or take the moment needed to notice.
 3. Copies that share no drive are never paused for each other.
 4. Quitting resumes everything that was paused, however the program ends.
 5. Copies are kept apart only while they're being measured, or because a measurement showed that they do better apart.
@@ -18,7 +18,8 @@
 - Network and memory file systems are on no drive, unless `--drive` names them. One file system can be named under several drives, as for a RAID.
 - A copy that moves under 64 KiB in half a turn is `idle`, and is neither paused nor waited for. One that the system won't let us pause is `protected`, and is left alone too.
 - A copy that appears during a turn counts as passed over once. When drives come free during a turn, waiting copies fill in without losing their place.
-- A trial counts as a turn for its two copies, though each rests for a third of it. Copies that share a drive with them wait.
+- A trial counts as a turn for each of its two copies once that copy has run, though each rests for a third of it. Until then the second is shown as passed over, and it stays so if the turn ends first. Copies that share a drive with them wait.
+- A copy that has reached the limit is never the second of a trial, which might pass it over once more. If both copies have reached it, they're measured in a later turn.
 - A finding applies to every pair of copies that shares those drives, and lasts 60 turns, or 10 if the trial was unclear. Until drives have a finding, they're shared.
 - If someone resumes a paused copy, it's paused again until its turn. If someone stops a copy that's already paused, that can't be seen, and it's resumed at its turn.
 - Only one `turns` runs for each home folder, by a lock on ~/.cache/turns. Ctrl-Z doesn't suspend it.

@@ -53,14 +53,15 @@ pub fn disturbs(other: Entry, a: Entry, b: Entry) -> Bool {
 }
 
 // Picks the two that have waited longest among the jobs that share drives with no finding. An
-// overdue job runs whatever happens, so its neighbors have to be measured in another turn.
+// overdue job runs whatever happens, so it can't be the one that rests first, and its neighbors
+// have to be measured in another turn.
 pub fn Findings.next_trial(self, queue: Rota, turn: Duration) -> Trial? {
   overdue = queue.entries.filter(entry => queue.is_overdue(entry))
   for at, a in queue.entries {
     for b in queue.entries[at + 1..] {
       common = common_drives(a, b)
       if common.is_empty() or @settles(common) { continue }
-      if not overdue.any(other => disturbs(other, a, b)) {
+      if not overdue.any(other => other.job == b.job or disturbs(other, a, b)) {
         return Trial(a.job, b.job, common, turn)
       }
     }

@@ -38,7 +38,17 @@ test "a crowded drive settles a larger set, and a roomy one doesn't" {
 
 test "a trial isn't held beside an overdue job" {
   expect Findings().next(rota_of("ab ac cd", limit: 1)) == "nothing"
-  expect Findings().next(rota_of("ab ac de", limit: 1)) == "100 and 101 on a"
+
+  var queue = rota_of("ab ac de", limit: 1)
+  queue.give_turn(queue.entries[1].job)
+  expect Findings().next(queue) == "100 and 101 on a"
+}
+
+test "an overdue job doesn't begin a trial by resting" {
+  var queue = rota_of("ab ac de", limit: 1)
+  expect Findings().next(queue) == "nothing"
+  queue.give_turn(queue.entries[0].job)
+  expect Findings().next(queue) == "101 and 100 on a"
 }
 
 test "findings expire, and an unclear one separates nobody and goes first" {

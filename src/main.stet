@@ -16,7 +16,7 @@ import ./guardian
 import ./ids { Pid }
 import ./listing
 import ./pauser { Guardian }
-import ./planner { Rules }
+import ./planner { Rules, TurnLength }
 import ./procfs
 import ./rota
 import ./session { Board }
@@ -40,8 +40,6 @@ Options is cli.Cli {
   program as "--program NAME"
   pid as "--pid PID"
 }
-
-type TurnLength = Duration where it >= 1s, "must be at least 1s"
 
 // How long there is to resume everything after a signal, before that's left to the guardian.
 const grace = 10s

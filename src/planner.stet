@@ -6,7 +6,9 @@ import ./survey { Job }
 import ./tracking { Tracker }
 import ./trial { Trial }
 
-pub data Rules { turn: Duration, max_wait: Limit, pauses_foreground: Bool = false }
+pub type TurnLength = Duration where it >= 1s, "must be at least 1s"
+
+pub data Rules { turn: TurnLength, max_wait: Limit, pauses_foreground: Bool = false }
 
 // What has come of pausing so far.
 pub data Pauses { held: Set<ProcessId> = Set(), refused: Set<ProcessId> = Set() }
@@ -43,6 +45,7 @@ pub fn Planner.step(edit self, jobs: [Job], elapsed: Duration, pauses: Pauses) {
     }
   }
 
+  late_starter = @on_trial?.second
   @observe(jobs, elapsed, pauses)
   @continue_trial(elapsed)
   @pass_time(elapsed)
@@ -51,6 +54,8 @@ pub fn Planner.step(edit self, jobs: [Job], elapsed: Duration, pauses: Pauses) {
   if @turn_age >= @rules.turn or not @is_taking_turns() {
     @begin_turn()
     if @is_taking_turns() { @record_turn() }
+  } else if late_starter is some(job) and @on_trial?.resting() != job {
+    @give_turn(job)
   }
 }
 
@@ -82,8 +87,10 @@ pub fn Planner.is_taking_turns(self) -> Bool { @on_trial is not none or not @wai
 // The jobs that will have the next turn, if nothing changes and a trial doesn't surprise us.
 pub fn Planner.next_turn(self) -> List<JobId> {
   var future = copy self
+  if @on_trial is some(current) { future.queue.give_turn(current.second) }
   future.pass_time(@rules.turn - @turn_age)
   future.begin_turn()
+  if future.on_trial is some(next) { future.queue.give_turn(next.second) }
   future.queue.entries.filter(entry => entry.passed_over == 0).map(entry => entry.job)
 }
 
@@ -158,7 +165,7 @@ fn Planner.begin_turn(edit self) {
 
   @known.forget_expired()
   @on_trial = @known.next_trial(@queue, @rules.turn)
-  @queue.begin_turn(@rivalry())
+  @queue.begin_turn(@rivalry(), @on_trial?.resting())
   @turn_age = 0s
 }
 
@@ -166,6 +173,14 @@ fn Planner.record_turn(edit self) {
   @turn_number += 1
   @history.push_back(@queue.entries)
   if @history.size > history_size { _ = @history.pop_front() }
+}
+
+// The second job of a trial only has the turn once it's let run. A trial's turn is always recorded.
+fn Planner.give_turn(edit self, job: JobId) {
+  @queue.give_turn(job)
+  for edit entry in @history[@history.size - 1] {
+    if entry.job == job { entry.passed_over = 0 }
+  }
 }
 
 fn Planner.rivalry(self) -> Rivalry {

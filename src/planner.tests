@@ -125,6 +125,17 @@ test "a long copy beside two loops isn't paused beyond the limit" {
   expect house.longest_pause <= longest
 }
 
+test "a copy whose trial is cut short still has the turn if that goes on" {
+  var house = Household("aB aB cD cD")
+  house.run(37s)
+  expect house.paused() == [101, 103]
+  _ = house.jobs.remove(2)
+  house.tick()
+  expect house.paused() == [101] and house.plan.turn_age == 6s
+  expect house.plan.history[1].filter(entry => entry.passed_over > 0).map(entry => entry.job.pid)
+    == [101]
+}
+
 test "each of three loops gets on" {
   var house = Household("")
   for _ in 0..3 {
@@ -144,22 +155,13 @@ table Disk | letter: Str {
   fast     | "D"
 }
 
-type Event =
-  | start(Disk, Disk)
-  | start_loop(Disk, Disk, Seconds)
-  | finish(u8)
-  | move(u8, Disk)
-  | stall(u8)
-  | wait
-
-type Seconds = Int where 1 <= it <= 9
+type Event = start(Disk, Disk) | finish(u8) | move(u8, Disk) | stall(u8) | wait
 type SmallLimit = Int where 1 <= it <= 3
 
 fn Household.apply(edit self, event: Event) {
   count = @jobs.size
   match event {
     :start(from, to) => @start("{from.letter}{to.letter}")
-    :start_loop(from, to, seconds) => @start_loop("{from.letter}{to.letter}", 1s * seconds)
     :finish(n) if count > 0 => _ = @jobs.remove(Int(n) % count)
     :move(n, to) if count > 0 => @jobs[Int(n) % count].sources = [to.letter]
     :stall(n) if count > 0 => @stalled = [@jobs[Int(n) % count].id.pid]
@@ -192,13 +194,20 @@ test "whatever the copies do, each is paused whole, for a rival, and within the 
   }
 }
 
-// Events that may come in any part of a turn, each with the time until the next.
-type Story = List<(Event, Seconds)> where it.size <= 12
+type Seconds = Int where 1 <= it <= 9
+type Scene = event(Event) | start_loop(Disk, Disk, Seconds)
+
+// Things that may happen in any part of a turn, each with the time until the next.
+type Story = List<(Scene, Seconds)> where it.size <= 12
 
 // Plays the story, and then lets any loops go on for a while.
 fn Household.play(edit self, story: Story, after_each_look: fn(Household)) {
-  for (event, seconds) in story + [(Event.wait, 9); 12] {
-    @apply(event)
+  for (scene, seconds) in story + [(Scene.event(:wait), 9); 12] {
+    match scene {
+      :event(event) => @apply(event)
+      :start_loop(from, to, length) => @start_loop("{from.letter}{to.letter}", 1s * length)
+    }
+
     for _ in 0..seconds {
       @tick()
       after_each_look(self)

@@ -6,8 +6,8 @@ pub type Limit = Int where it >= 1
 
 pub data Request { job: JobId, drives: List<Drive> }
 
-// `passed_over` counts the turns in a row that began without the job, so it's 0 for a job that has
-// the current turn.
+// `passed_over` counts the turns in a row that the job hasn't had, including the current one, so
+// it's 0 for a job that has the current turn.
 pub data Entry { job: JobId, drives: List<Drive>, passed_over: Int }
 
 // The reasons to keep jobs apart.
@@ -130,8 +130,18 @@ fn longest_wait_first(entries: [Entry]) -> List<Entry> {
 
 pub fn Rota.is_overdue(self, entry: Entry) -> Bool { entry.passed_over >= @limit }
 
-// Gives the new turn to the jobs that are overdue or on trial, and to as many others as fit.
-pub fn Rota.begin_turn(edit self, rivalry: Rivalry) {
+// Gives the new turn to the jobs that are overdue or on trial, and to as many others as fit. One
+// that begins by `resting` has its drives kept for it, but is passed over until `give_turn`, since
+// the turn may end before it has run.
+pub fn Rota.begin_turn(edit self, rivalry: Rivalry, resting: JobId? = none) {
+  proved require every entry in @entries {
+    if resting == entry.job { not @is_overdue(entry) }
+  }
+
+  claim every entry in @entries {
+    if resting == entry.job { entry.passed_over > 0 }
+  }
+
   // Each job either has the new turn or has been counted as passed over once more.
   claim @entries.size == (old @entries).size
   claim every earlier in old @entries {
@@ -145,10 +155,28 @@ pub fn Rota.begin_turn(edit self, rivalry: Rivalry) {
   runs = admit(@entries, entitled, rivalry)
   counted = List.filled_by(@entries.size, at => Entry {
     ..@entries[at],
-    passed_over: if runs[at] { 0 } else { @entries[at].passed_over + 1 },
+    passed_over: if runs[at] and resting != @entries[at].job {
+      0
+    } else {
+      @entries[at].passed_over + 1
+    },
   })
 
   @entries = longest_wait_first(counted)
+}
+
+// Gives the rest of this turn to a job that began it by resting, if it's still here.
+pub fn Rota.give_turn(edit self, job: JobId) {
+  // No job is dropped, and no other job's count changes.
+  claim @entries.size == (old @entries).size
+  claim every earlier in old @entries {
+    @entries.has(earlier)
+      or (earlier.job == job and @entries.has(Entry { ..earlier, passed_over: 0 }))
+  }
+
+  at = @entries.find_where(entry => entry.job == job) else return
+  entry = @entries.remove(at)
+  @entries.push(Entry { ..entry, passed_over: 0 })
 }
 
 // Says for each entry whether it runs now. Those that have the turn do, apart from one that's

@@ -50,6 +50,20 @@ test "a copy that was paused until its partner ended is resumed, and has a dot f
     """
 }
 
+test "the second copy of a trial is shown as passed over until it has run" {
+  var house = Household("aB aC")
+  house.run(11s)
+  expect page(house).contains("a → C   ·      2 of 5")
+  house.tick()
+  expect page(house).contains("a → C   ■      0 of 5")
+}
+
+test "both copies of a coming trial are said to go next" {
+  var house = Household("aB aC dE dF")
+  house.run(5s)
+  expect page(house).contains("Next: 100, 101, 102, 103\n")
+}
+
 test "the display says why a copy is left alone" {
   var house = Household("aB aC aD")
   house.jobs[0].is_in_foreground = true
