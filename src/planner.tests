@@ -148,6 +148,107 @@ test "each of three loops gets on" {
   expect house.loops.all(each => each.files_done >= 5)
 }
 
+// Runs until there's a result, and returns how many trials began meanwhile.
+fn Household.trials_until_result(edit self) -> Int {
+  var trials = 0
+  for _ in 0..600 {
+    if not @results().is_empty() { break }
+    if @plan.on_trial is not none and @plan.turn_age == 0s { trials += 1 }
+    @tick()
+  }
+
+  trials
+}
+
+test "a long copy beside two loops is free to run for most of the time" {
+  var house = Household("AB"), was_unclear = false, free = 0
+  house.start_loop("AB")
+  house.run(each(0s, 3s))
+  house.start_loop("AB")
+  for _ in 0..600 {
+    house.tick()
+    if house.results() == ["AB -1"] { was_unclear = true }
+    if not house.paused().has(100) { free += 1 }
+  }
+
+  expect was_unclear and free >= 400
+}
+
+test "three trials that are cut short are unclear, and after ten turns there are three more" {
+  var house = Household("AB")
+  house.start_loop("AB")
+  for _ in 0..3 {
+    expect house.trials_until_result() == 3 and house.results() == ["AB -1"]
+    for _ in 0..300 {
+      expect house.paused() == [] and house.results() == ["AB -1"]
+      house.tick()
+    }
+
+    expect house.results() == []
+  }
+}
+
+type Upset = ends | goes_idle | is_stopped | changes_drives | is_joined
+
+test "a trial counts as cut short whatever the reason" {
+  upset = each(Upset.all)
+  var house = Household("")
+  for _ in 0..3 {
+    expect house.results() == []
+    house.jobs = []
+    for word in ["aB", "aC", "eF"] { house.start(word) }
+    house.run(2s)
+    match upset {
+      :ends => _ = house.jobs.remove(0)
+      :goes_idle => house.stalled = [house.jobs[0].id.pid]
+      :is_stopped => house.jobs[0].members[0].is_stopped = true
+      :changes_drives => house.jobs[0].sources = ["g"]
+      :is_joined => house.jobs[2].sources = ["a"]
+    }
+
+    house.run(if upset is :goes_idle { 26s } else { 1s })
+  }
+
+  expect house.results() == ["a -1"]
+}
+
+// Ends the copy that's running alone, and expects the next trial to begin at once.
+fn Household.cut_trial_short(edit self) {
+  current = @plan.on_trial else panic("there's a trial")
+  @jobs.retain(job => job.id != current.first)
+  @tick()
+  expect @results() == [] and @plan.on_trial is some(next) and next.first != current.first
+}
+
+test "a result makes the count of trials that were cut short begin again" {
+  var house = Household("ab ab ab ab")
+  house.run(5s)
+  for _ in 0..2 { house.cut_trial_short() }
+  house.run(30s)
+  expect house.results() == ["ab 33"]
+
+  for _ in 0..2 { house.start("ab") }
+  house.run(30m)
+  for _ in 0..2 { house.cut_trial_short() }
+}
+
+test "a loop's trials don't keep copies on other drives from their result" {
+  var house = Household("AB")
+  lead = each(0s, 1s, 5s, 20s, 40s)
+  if each(true, false) {
+    house.start_loop("AB")
+    house.run(lead)
+    for _ in 0..2 { house.start("cd") }
+  } else {
+    for _ in 0..2 { house.start("cd") }
+    house.run(lead)
+    house.start_loop("AB")
+  }
+
+  house.run(150s)
+  expect house.results().sorted() == ["AB -1", "cd 33"]
+}
+
 table Disk | letter: Str {
   a        | "a"
   b        | "b"

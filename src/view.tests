@@ -64,6 +64,13 @@ test "both copies of a coming trial are said to go next" {
   expect page(house).contains("Next: 100, 101, 102, 103\n")
 }
 
+test "the display says that drives are unclear when their copies are too short to measure" {
+  var house = Household("AB")
+  house.start_loop("AB")
+  house.run(1m)
+  expect page(house).ends_with("\nA+B: unclear, so shared until it's measured again")
+}
+
 test "the display says why a copy is left alone" {
   var house = Household("aB aC aD")
   house.jobs[0].is_in_foreground = true
