@@ -343,3 +343,33 @@ test "seen from outside, a copy is passed over in every turn that it doesn't run
     }
   })
 }
+
+// The trials of one set of drives, with times in seconds.
+data Logbook { starts: List<Int> = [], since_result: Int = 0 }
+
+test "whatever the copies do, drives get a result within three trials, and then ten turns' peace" (
+  max_wait: SmallLimit,
+  story: Story,
+) {
+  var house = Household("", Rules { turn: 9s, max_wait }), books = Map<List<Text>, Logbook>()
+  var clock = 0, settled = List<List<Text>>()
+  house.start("ab")
+  house.play(story, now => {
+    clock += 1
+    for finding in now.plan.known.all {
+      if settled.has(finding.drives) { continue }
+      edit book = books.get(finding.drives) else panic("a result comes from trials")
+      was_completed = clock - book.starts[book.starts.size - 1] == 9
+      expect was_completed or (book.since_result == 3 and finding.together_percent is none)
+      book.since_result = 0
+    }
+
+    settled = now.plan.known.all.map(finding => finding.drives)
+    if now.plan.on_trial is some(current) and now.plan.turn_age == 0s {
+      edit book = books.get_or_insert(current.drives, Logbook {})
+      book.starts.push(clock)
+      book.since_result += 1
+      expect book.since_result <= 3 and book.starts.count(start => clock - start < 90) <= 3
+    }
+  })
+}
