@@ -11,6 +11,7 @@
 4. Quitting resumes everything that was paused, however the program ends.
 5. Copies are kept apart only while they're being measured, or because a measurement showed that they do better apart.
 6. A copy that someone else stopped is never resumed, and no signal reaches a stranger that was given a finished copy's process id.
+7. Copies are never held up by measuring that goes on without end.
 
 ## Other rules
 - Processes are one copy if one started the other, as in rsync, or if one feeds the other through pipes. Linux before 5.14 doesn't say which pipe is which, and there the ends of a pipeline are separate copies.
@@ -21,6 +22,7 @@
 - A trial counts as a turn for each of its two copies once that copy has run, though each rests for a third of it. Until then the second is shown as passed over, and it stays so if the turn ends first. Copies that share a drive with them wait.
 - A copy that has reached the limit is never the second of a trial, which might pass it over once more. If both copies have reached it, they're measured in a later turn.
 - A finding applies to every pair of copies that shares those drives, and lasts 60 turns, or 10 if the trial was unclear. Until drives have a finding, they're shared.
+- A trial is cut short if one of its copies ends, comes to be left alone (as when it's idle) or changes which drives the two share, or if a copy that has the turn moves onto their drives. Each exact set of drives has its own count of these, which only a finding for that set clears, and time doesn't.
 - If someone resumes a paused copy, it's paused again until its turn. If someone stops a copy that's already paused, that can't be seen, and it's resumed at its turn.
 - Only one `turns` runs for each home folder, by a lock on ~/.cache/turns. Ctrl-Z doesn't suspend it.
 - It keeps running when the last copy ends. It exits with 0 after q or when its reader goes away, with 2 for a wrong option, with 1 for any other failure, and by the signal if one ended it.

@@ -8,6 +8,9 @@ import ./trial { Trial, is_better_apart }
 const lifetime_turns = 60
 const unclear_lifetime_turns = 10
 
+// When this many trials of a set of drives are cut short in a row, its finding is unclear.
+const max_tries = 3
+
 pub data Finding {
   drives: List<Drive>,
   together_percent: Int?,  // none if the trial was unclear
@@ -16,13 +19,24 @@ pub data Finding {
 
 pub fn Finding.is_crowded(self) -> Bool { @together_percent is some(n) and is_better_apart(n) }
 
-pub type Findings { pub readonly all: List<Finding> = [] }
+pub type Findings {
+  pub readonly all: List<Finding> = [],
+  // For each set of drives, the trials that were cut short since it last got a finding.
+  cut_short: Map<List<Drive>, Int> = Map(),
+}
 
 pub fn Findings.new() -> Findings { Findings {} }
 
 pub fn Findings.add(edit self, drives: [Drive], together_percent: Int?, turn: Duration) {
   turns = if together_percent is none { unclear_lifetime_turns } else { lifetime_turns }
   @all.push(Finding { drives, together_percent, time_left: turn * turns })
+  @cut_short.swap_remove(drives)
+}
+
+pub fn Findings.note_cut_short(edit self, drives: [Drive], turn: Duration) {
+  edit tries = @cut_short.get_or_insert(drives, 0)
+  tries += 1
+  if tries >= max_tries { @add(drives, none, turn) }
 }
 
 pub fn Findings.pass_time(edit self, elapsed: Duration) {

@@ -62,3 +62,18 @@ test "findings expire, and an unclear one separates nobody and goes first" {
     expect findings.all.size == left
   }
 }
+
+test "each set of drives has its own count of trials cut short, until it gets any finding" {
+  var findings = Findings()
+  for drives in ["a", "a b", "b", "a", "a b", "b"] {
+    findings.note_cut_short(drives.words().map(word => "{word}"), 30s)
+  }
+
+  expect findings.all == []
+  findings.add(["a"], each<Int?>(40, 180, none), 30s)
+  findings.pass_time(30m)
+  findings.forget_expired()
+  for _ in 0..2 { findings.note_cut_short(["a"], 30s) }
+  findings.note_cut_short(["a", "b"], 30s)
+  expect findings.all == [Finding { drives: ["a", "b"], together_percent: none, time_left: 300s }]
+}

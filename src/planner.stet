@@ -47,8 +47,8 @@ pub fn Planner.step(edit self, jobs: [Job], elapsed: Duration, pauses: Pauses) {
 
   late_starter = @on_trial?.second
   @observe(jobs, elapsed, pauses)
+  @pass_time(elapsed)  // This comes first, so that a new finding gets its whole lifetime.
   @continue_trial(elapsed)
-  @pass_time(elapsed)
 
   // Ending a turn early costs nothing if nobody is waiting, and lets a trial begin at once.
   if @turn_age >= @rules.turn or not @is_taking_turns() {
@@ -131,7 +131,11 @@ fn exemption(followed: Tracker, pauses: Pauses, rules: Rules) -> Exemption? {
 
 fn Planner.continue_trial(edit self, elapsed: Duration) {
   var current = @on_trial.take() else return
-  if not is_undisturbed(current, @queue) { return }
+  if not is_undisturbed(current, @queue) {
+    @known.note_cut_short(current.drives, @rules.turn)
+    return
+  }
+
   current.record(
     elapsed,
     @tracker(current.first).latest_bytes,

@@ -191,24 +191,19 @@ test "three trials that are cut short are unclear, and after ten turns there are
 type Upset = ends | goes_idle | is_stopped | changes_drives | is_joined
 
 test "a trial counts as cut short whatever the reason" {
+  var house = Household("aB aC aD aE eF")
+  house.run(2s)
+  for _ in 0..2 { house.cut_trial_short() }
   upset = each(Upset.all)
-  var house = Household("")
-  for _ in 0..3 {
-    expect house.results() == []
-    house.jobs = []
-    for word in ["aB", "aC", "eF"] { house.start(word) }
-    house.run(2s)
-    match upset {
-      :ends => _ = house.jobs.remove(0)
-      :goes_idle => house.stalled = [house.jobs[0].id.pid]
-      :is_stopped => house.jobs[0].members[0].is_stopped = true
-      :changes_drives => house.jobs[0].sources = ["g"]
-      :is_joined => house.jobs[2].sources = ["a"]
-    }
-
-    house.run(if upset is :goes_idle { 26s } else { 1s })
+  match upset {
+    :ends => _ = house.jobs.remove(0)
+    :goes_idle => house.stalled = [house.jobs[0].id.pid]
+    :is_stopped => house.jobs[0].members[0].is_stopped = true
+    :changes_drives => house.jobs[0].sources = ["g"]
+    :is_joined => house.jobs[2].sources = ["a"]
   }
 
+  house.run(if upset is :goes_idle { 26s } else { 1s })
   expect house.results() == ["a -1"]
 }
 
@@ -246,7 +241,13 @@ test "a loop's trials don't keep copies on other drives from their result" {
   }
 
   house.run(150s)
-  expect house.results().sorted() == ["AB -1", "cd 33"]
+  expect house.results().filter(result => result != "AB -1") == ["cd 33"]
+
+  // The loop's drives are unclear by now, or else unmeasured since each turn begins between files.
+  for _ in 0..120 {
+    expect house.jobs.all(job => not house.is_paused(job) or household.uses(job, "c"))
+    house.tick()
+  }
 }
 
 table Disk | letter: Str {
