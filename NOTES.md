@@ -1,8 +1,7 @@
 # Notes
 
 ## Open questions about the spec
-- **What if the limit on waiting can't be met one group at a time?** Seven copies on one drive can't each have it alone within five turns. The limit wins: copies that have reached it run, even beside each other.
-- **Should a copy in a terminal's foreground be paused?** Its shell would take the pause for Ctrl-Z and go on to its next command, which in `cp -r a b; rm -r a` loses files. The same goes for `cp -r a b & wait; rm -r a`. So such a copy is shown but left running, unless the owner passes `--foreground`.
+None.
 
 ## Rules that must always hold
 1. A copy gets all its drives together or none of them.
@@ -14,6 +13,8 @@
 7. Copies are never held up by measuring that goes on without end.
 
 ## Other rules
+- When the limit on waiting can't be met one group at a time, as with seven copies on one drive and a limit of five, the limit wins: copies that have reached it run, even beside each other.
+- A copy that a terminal's shell is waiting for, in the foreground or by `& wait`, is shown but paused only with `--foreground`.
 - Processes are one copy if one started the other, as in rsync, or if one feeds the other through pipes. Linux before 5.14 doesn't say which pipe is which, and there the ends of a pipeline are separate copies.
 - A copy's drives are those of the files that it has open, apart from logs and files that its parent holds. It keeps its last source and destination until it's seen to open others.
 - Network and memory file systems are on no drive, unless `--drive` names them. One file system can be named under several drives, as for a RAID.
@@ -21,6 +22,7 @@
 - A copy that appears during a turn counts as passed over once. When drives come free during a turn, waiting copies fill in without losing their place.
 - A trial counts as a turn for each of its two copies once that copy has run, though each rests for a third of it. Until then the second is shown as passed over, and it stays so if the turn ends first. Copies that share a drive with them wait.
 - A copy that has reached the limit is never the second of a trial, which might pass it over once more. If both copies have reached it, they're measured in a later turn.
+- TURNS leaves out the turns that began with nobody waiting, so two dots side by side needn't be turns in a row.
 - A finding applies to every pair of copies that shares those drives, and lasts 60 turns, or 10 if the trial was unclear. Until drives have a finding, they're shared.
 - A trial is cut short if one of its copies ends, comes to be left alone (as when it's idle) or changes which drives the two share, or if a copy that has the turn moves onto their drives. Each exact set of drives has its own count of these, which only a finding for that set clears, and time doesn't.
 - If someone resumes a paused copy, it's paused again until its turn. If someone stops a copy that's already paused, that can't be seen, and it's resumed at its turn.
