@@ -1,5 +1,7 @@
 #!/usr/bin/env python3
 """Beside two loops of copies that are too short to measure, a long copy is soon left to run."""
+import atexit
+import os
 import shlex
 import signal
 import time
@@ -10,7 +12,9 @@ from harness import (MEMORY, copier_command, is_stopped, report, start, start_co
 long_copy = start_copier(MEMORY, "long", 0)
 for heads in ("left", "right"):
     one_file = shlex.join(copier_command(MEMORY, heads, 0) + ["0.4"])
-    start(["sh", "-c", f"for file in $(seq 200); do {one_file} || exit; done"])
+    script = f"for file in $(seq 200); do {one_file} || exit; done"
+    loop = start(["sh", "-c", script], start_new_session=True)
+    atexit.register(os.killpg, loop.pid, signal.SIGKILL)
 
 turns = start_turns()
 wait_until(lambda: "memory: unclear, so shared" in report(), "the measuring is given up")
