@@ -167,12 +167,14 @@ pub fn Rota.begin_turn(edit self, rivalry: Rivalry, resting: JobId? = none) {
 
 // Gives the rest of this turn to a job that began it by resting, if it's still here.
 pub fn Rota.give_turn(edit self, job: JobId) {
-  // No job is dropped, and no other job's count changes.
+  // No job is dropped or added, and no other job's count changes.
   claim @entries.size == (old @entries).size
   claim every earlier in old @entries {
     @entries.has(earlier)
       or (earlier.job == job and @entries.has(Entry { ..earlier, passed_over: 0 }))
   }
+
+  claim every entry in @entries { entry.job == job or (old @entries).has(entry) }
 
   at = @entries.find_where(entry => entry.job == job) else return
   entry = @entries.remove(at)
