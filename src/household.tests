@@ -1,6 +1,9 @@
-// A model of some copies and their drives, for a Planner to manage.
+// A model of some copies and their drives, for the real Planner and Pauser to manage.
+import unix { ProcessControl, SignalKind }
 import ./ids { JobId, ProcessId }
-import ./planner { Pauses, Planner, Rules }
+import ./pauser { Guardian, Pauser }
+import ./planner { Planner, Rules }
+import ./session
 import ./survey { Job, Member }
 
 pub const usual_rules = Rules { turn: 30s, max_wait: 5 }
@@ -10,13 +13,59 @@ const full_speed = 60_000_000
 // Copies one file after another, each by a new job.
 pub data Loop { word: Text, file_time: Duration, current: JobId, files_done: Int = 0 }
 
+// Takes the signals. A process that's stopped and isn't in `paused` was stopped by its owner.
+pub type Kernel {
+  pub protected: Set<ProcessId> = Set(),
+  pub paused: Set<ProcessId> = Set(),
+  is_stopped: Map<ProcessId, Bool> = Map(),  // for each process that's alive
+}
+
+Kernel is ProcessControl {
+  fn signal_exact(
+    edit self,
+    pid: Int,
+    start_time: Int,
+    what: SignalKind,
+  ) -> ProcessControl.signal_exact {
+    id = ProcessId { pid, start_time }
+    was_stopped = @is_stopped.get(id) else return :failed(:missing)
+    if @protected.has(id) { return :failed(:denied) }
+    if was_stopped and not @paused.has(id) { panic("{pid} was stopped by its owner") }
+    match what {
+      :stop => _ = @paused.add(id)
+      :cont => _ = @paused.swap_remove(id)
+      else => panic("{pid} was sent {what.name}")
+    }
+
+    @is_stopped[id] = what is :stop
+    :done
+  }
+
+  forward signal,
+    signal_group,
+    wait_for_exit,
+    set_resource_limit,
+    nice,
+    set_affinity,
+    lock_memory,
+    umask
+}
+
+type Sentry {}
+
+Sentry is Guardian {
+  fn watch(self, _id: ProcessId) -> Guardian.watch { :noted }
+  fn forget(self, _id: ProcessId) -> Guardian.forget { :noted }
+}
+
 pub type Household {
   pub plan: Planner,
   pub jobs: List<Job> = [],
-  pub pauses: Pauses = Pauses {},
+  pub kernel: Kernel = Kernel {},
   pub stalled: List<Int> = [],  // the pids of jobs that move nothing
   pub loops: List<Loop> = [],
   pub longest_pause: Duration = 0s,
+  pauser: Pauser = Pauser(),
   paused_for: Map<JobId, Duration> = Map(),
   started: Int = 0,
 }
@@ -59,7 +108,9 @@ fn Household.start_next_files(edit self) {
   }
 }
 
-pub fn Household.is_paused(self, job: Job) -> Bool { @pauses.held.has(job.id) }
+pub fn Household.is_paused(self, job: Job) -> Bool {
+  job.members.any(member => @kernel.paused.has(member.id))
+}
 
 pub fn Household.paused(self) -> List<Int> {
   @jobs.filter(job => @is_paused(job)).map(job => job.id.pid)
@@ -92,21 +143,23 @@ pub fn Household.tick(edit self) {
   }
 
   @start_next_files()
-  @plan.step(@jobs, 1s, @pauses)
-  wanted = Set.of(@plan.to_pause().flat_map(members => members))
-  for edit job in @jobs {
-    for edit member in job.members {
-      if wanted.has(member.id) or @pauses.held.has(member.id) {
-        member.is_stopped = wanted.has(member.id)
-      }
-    }
-  }
-
-  @pauses.held = wanted
+  @look(1s)
   for job in @jobs {
     edit time = @paused_for.get_or_insert(job.id, 0s)
-    time = if wanted.has(job.id) { time + 1s } else { 0s }
+    time = if @kernel.paused.has(job.id) { time + 1s } else { 0s }
     @longest_pause = max(@longest_pause, time)
+  }
+}
+
+fn Household.look(edit self, elapsed: Duration) {
+  @kernel.is_stopped =
+    Map.of(@jobs.flat_map(job => job.members), each => (each.id, each.is_stopped))
+  with ProcessControl = edit @kernel, Guardian = Sentry {} {
+    session.act_on(@jobs, elapsed, edit @plan, edit @pauser)
+  }
+
+  for edit job in @jobs {
+    for edit member in job.members { member.is_stopped = @kernel.is_stopped[member.id] }
   }
 }
 

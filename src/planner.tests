@@ -70,14 +70,14 @@ test "a trial is dropped when a job ends or a third moves in" (ends: Bool) {
 test "a copy that's stopped, protected or in the foreground is left as it is" {
   var house = Household("aB aB aB aB")
   house.jobs[0].members[1].is_stopped = true
-  house.pauses.refused.add(house.jobs[1].members[1].id)
-  house.jobs[2].is_in_foreground = true
+  house.jobs[1].is_in_foreground = true
+  house.kernel.protected.add(house.jobs[3].members[1].id)
   for _ in 0..60 {
     house.tick()
     expect house.paused() == []
   }
 
-  expect house.plan.exempt.values() == [:stopped_by_another, :protected, :in_foreground]
+  expect house.plan.exempt.values() == [:stopped_by_another, :in_foreground, :protected]
 }
 
 test "the owner can have foreground copies paused" {

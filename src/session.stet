@@ -4,7 +4,7 @@ import unix { ProcessControl }
 import ./ids { ProcessId }
 import ./pauser { Pauser }
 import ./planner { Pauses, Planner, Rules }
-import ./survey { Scope }
+import ./survey { Job, Scope }
 import ./view { Line }
 
 // The display is another task, which reads from here. So output that's stuck can't hold up a turn.
@@ -55,16 +55,17 @@ fn take_turns(edit pauses: Pauser, scope: Scope, rules: Rules) {
   loop {
     jobs = survey.jobs(scope)
     now = Clock.monotonic()
-    plan.step(jobs, now - last_look, Pauses {
-      held: copy pauses.held,
-      refused: copy pauses.refused,
-    })
-
+    act_on(jobs, now - last_look, edit plan, edit pauses)
     last_look = now
-    pauses.hold(plan.to_pause())
     Board.post(view.lines(plan))
     if tasks.sleep(time_between_looks(rules)) is not :woke { return }
   }
+}
+
+// Asks the planner about one look at the jobs, and pauses and resumes them as it says.
+pub fn act_on(jobs: [Job], elapsed: Duration, edit plan: Planner, edit pauses: Pauser) {
+  plan.step(jobs, elapsed, Pauses { held: copy pauses.held, refused: copy pauses.refused })
+  pauses.hold(plan.to_pause())
 }
 
 fn finish(edit pauses: Pauser) {
