@@ -65,8 +65,9 @@ pub type Household {
   pub stalled: List<Int> = [],  // the pids of jobs that move nothing
   pub loops: List<Loop> = [],
   pub longest_pause: Duration = 0s,
+  // For each paused process, the times between the looks since it last ran.
+  pub pauses: Map<ProcessId, List<Duration>> = Map(),
   pauser: Pauser = Pauser(),
-  paused_for: Map<JobId, Duration> = Map(),
   started: Int = 0,
 }
 
@@ -135,20 +136,22 @@ pub fn Household.speed(self, job: Job) -> Int {
   slowest
 }
 
-// Lets a second pass, and then does as the planner says.
-pub fn Household.tick(edit self) {
+// Lets the time pass, and then does as the planner says.
+pub fn Household.tick(edit self, elapsed: Duration = 1s) {
   speeds = @jobs.map(job => @speed(job))
   for at, speed in speeds {
-    for edit member in @jobs[at].members { member.bytes_moved += speed }
+    for edit member in @jobs[at].members { member.bytes_moved += speed * elapsed.ms() / 1000 }
+  }
+
+  for id in @kernel.paused {
+    edit gaps = @pauses.get_or_insert(id, [])
+    gaps.push(elapsed)
+    @longest_pause = max(@longest_pause, gaps.sum(gap => gap.ms()) * 1ms)
   }
 
   @start_next_files()
-  @look(1s)
-  for job in @jobs {
-    edit time = @paused_for.get_or_insert(job.id, 0s)
-    time = if @kernel.paused.has(job.id) { time + 1s } else { 0s }
-    @longest_pause = max(@longest_pause, time)
-  }
+  @look(elapsed)
+  @pauses.retain((id, _) => @kernel.paused.has(id))
 }
 
 fn Household.look(edit self, elapsed: Duration) {
@@ -158,6 +161,7 @@ fn Household.look(edit self, elapsed: Duration) {
     session.act_on(@jobs, elapsed, edit @plan, edit @pauser)
   }
 
+  @kernel.paused.retain(id => @kernel.is_stopped.has(id))
   for edit job in @jobs {
     for edit member in job.members { member.is_stopped = @kernel.is_stopped[member.id] }
   }

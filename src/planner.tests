@@ -299,20 +299,44 @@ test "whatever the copies do, each is paused whole, for a rival, and within the 
 type Seconds = Int where 1 <= it <= 9
 type Scene = event(Event) | start_loop(Disk, Disk, Seconds)
 
-// Things that may happen in any part of a turn, each with the time until the next.
+// Things that may happen in any part of a turn, each with the number of looks until the next.
 type Story = List<(Scene, Seconds)> where it.size <= 12
+
+table Gap    | time: Duration {
+  usual      | 1s
+  early      | 130ms
+  odd        | 1700ms
+  late       | 4s
+  whole_turn | 9s
+  long_sleep | 40s
+}
+
+// The times between looks, which repeat.
+type Pace = List<Gap> where 1 <= it.size <= 7
 
 // Plays the story, and then lets any loops go on for a while.
 fn Household.play(edit self, story: Story, after_each_look: fn(Household)) {
-  for (scene, seconds) in story + [(Scene.event(:wait), 9); 12] {
+  @play_at([:usual], story, (now, _) => after_each_look(now))
+}
+
+fn Household.play_at(
+  edit self,
+  pace: Pace,
+  story: Story,
+  after_each_look: fn(Household, Duration),
+) {
+  var looks = 0
+  for (scene, count) in story + [(Scene.event(:wait), 9); 12] {
     match scene {
       :event(event) => @apply(event)
       :start_loop(from, to, length) => @start_loop("{from.letter}{to.letter}", 1s * length)
     }
 
-    for _ in 0..seconds {
-      @tick()
-      after_each_look(self)
+    for _ in 0..count {
+      elapsed = pace[looks % pace.size].time
+      looks += 1
+      @tick(elapsed)
+      after_each_look(self, elapsed)
     }
   }
 }
@@ -371,6 +395,37 @@ test "whatever the copies do, drives get a result within three trials, and then 
       book.starts.push(clock)
       book.since_result += 1
       expect book.since_result <= 3 and book.starts.count(start => clock - start < 90) <= 3
+    }
+  })
+}
+
+test "a turn ends at the first look after its time is up" {
+  (gap, looks_in_a_turn) = each((100ms, 90), (2999ms, 4), (3s, 3), (4s, 3), (9s, 1), (1m, 1))
+  var house = Household("ab ab", Rules { turn: 9s, max_wait: 5 })
+  house.run(11s)
+  for _ in 0..4 {
+    paused = house.paused()
+    for _ in 0..looks_in_a_turn {
+      expect paused.size == 1 and house.paused() == paused
+      house.tick(gap)
+    }
+
+    expect house.paused() != paused
+  }
+}
+
+test "however late and uneven the looks are, each turn of a pause runs over by one look at most" (
+  max_wait: SmallLimit,
+  pace: Pace,
+  story: Story,
+) {
+  // With a result to begin with, there are long pauses even if no trial can be measured.
+  var house = Household("ab ab ab ac ac", Rules { turn: 9s, max_wait })
+  house.run(each(0s, 30s))
+  house.play_at(pace, story, (now, _) => {
+    for _, gaps in now.pauses {
+      others = gaps.sorted().first_items(max(gaps.size - max_wait - 1, 0))
+      expect others.sum(gap => gap.ms()) * 1ms < 9s * max_wait + 3s
     }
   })
 }
