@@ -69,6 +69,7 @@ pub type Household {
   pub pauses: Map<ProcessId, List<Duration>> = Map(),
   pauser: Pauser = Pauser(),
   started: Int = 0,
+  forked: Int = 0,
 }
 
 pub fn Household.new(words: Str, rules: Rules = usual_rules) -> Household {
@@ -109,6 +110,51 @@ fn Household.start_next_files(edit self) {
   }
 }
 
+pub type Place = first | last
+
+// What may be done to one copy, whether it's running or paused.
+pub type Meddling =
+  | changes_foreground
+  | is_stopped(Place)
+  | is_resumed
+  | is_protected(Place)
+  | gains_process
+  | gains_stopped_process
+  | gains_protected_process
+  | loses_process(Place)
+
+fn place_in(job: Job, place: Place) -> Int {
+  if place is :first { 0 } else { job.members.size - 1 }
+}
+
+pub fn Household.meddle(edit self, at: Int, meddling: Meddling) {
+  edit job = @jobs[at]
+  match meddling {
+    :changes_foreground => job.is_in_foreground = not job.is_in_foreground
+    :is_stopped(place) => job.members[place_in(job, place)].is_stopped = true
+    :is_resumed => for edit member in job.members {
+      member.is_stopped = false
+      @kernel.paused.swap_remove(member.id)
+      @pauses.swap_remove(member.id)
+    }
+    :is_protected(place) => {
+      // A process has to run to change its user.
+      member = job.members[place_in(job, place)]
+      if not member.is_stopped { @kernel.protected.add(member.id) }
+    }
+    :gains_process | :gains_stopped_process | :gains_protected_process => {
+      id = ProcessId { pid: 2000 + @forked, start_time: 2 }
+      @forked += 1
+      job.members.push(Member { id, is_stopped: meddling is :gains_stopped_process })
+      if meddling is :gains_protected_process { @kernel.protected.add(id) }
+    }
+    :loses_process(place) => if job.members.size > 1 {
+      _ = job.members.remove(place_in(job, place))
+      job.id = job.members[0].id
+    }
+  }
+}
+
 pub fn Household.is_paused(self, job: Job) -> Bool {
   job.members.any(member => @kernel.paused.has(member.id))
 }
@@ -120,7 +166,7 @@ pub fn Household.paused(self) -> List<Int> {
 pub fn uses(job: Job, drive: Str) -> Bool { job.sources.has(drive) or job.destinations.has(drive) }
 
 fn Household.is_moving(self, job: Job) -> Bool {
-  not job.members[0].is_stopped and not @stalled.has(job.id.pid)
+  not job.members.any(member => member.is_stopped) and not @stalled.has(job.id.pid)
 }
 
 // A drive with a capital letter is fast enough for everyone. Any other gives one job 60 MB/s, and

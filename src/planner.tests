@@ -1,4 +1,4 @@
-import ./household { Household, usual_rules }
+import ./household { Household, Meddling, usual_rules }
 
 fn Household.results(self) -> List<Text> {
   @plan.known.all.map(finding => "{finding.drives.join("")} {finding.together_percent else -1}")
@@ -250,6 +250,28 @@ test "a loop's trials don't keep copies on other drives from their result" {
   }
 }
 
+test "a paused copy stays paused whole, or is let go whole, whatever is done to it" {
+  (meddling, stays_paused, reason) = each<(Meddling, Bool, Exemption?)>(
+    (:gains_process, true, none),
+    (:loses_process(:last), true, none),
+    (:is_resumed, true, none),
+    (:is_stopped(:last), true, none),       // This can't be seen.
+    (:loses_process(:first), false, none),  // The rest is a new copy.
+    (:changes_foreground, false, :in_foreground),
+    (:gains_stopped_process, false, :stopped_by_another),
+    (:gains_protected_process, false, :protected),
+  )
+  var house = Household("ab ab")
+  house.run(35s)
+  expect house.paused() == [101]
+  house.meddle(1, meddling)
+  house.tick()
+  expect house.kernel.paused
+    == if stays_paused { Set.of(house.jobs[1].members.map(member => member.id)) } else { Set() }
+  house.tick()
+  expect house.plan.exempt.get(house.jobs[1].id) == reason
+}
+
 table Disk | letter: Str {
   a        | "a"
   b        | "b"
@@ -257,7 +279,15 @@ table Disk | letter: Str {
   fast     | "D"
 }
 
-type Event = start(Disk, Disk) | finish(u8) | move(u8, Disk) | stall(u8) | wait
+type Event =
+  | start(Disk, Disk)
+  | finish(u8)
+  | move(u8, Disk)
+  | stall(u8)
+  | meddle(u8, Meddling)
+  | wait
+
+type Events = List<Event> where it.size <= 80
 type SmallLimit = Int where 1 <= it <= 3
 
 fn Household.apply(edit self, event: Event) {
@@ -267,13 +297,14 @@ fn Household.apply(edit self, event: Event) {
     :finish(n) if count > 0 => _ = @jobs.remove(Int(n) % count)
     :move(n, to) if count > 0 => @jobs[Int(n) % count].sources = [to.letter]
     :stall(n) if count > 0 => @stalled = [@jobs[Int(n) % count].id.pid]
+    :meddle(n, meddling) if count > 0 => @meddle(Int(n) % count, meddling)
     else => {}
   }
 }
 
 test "whatever the copies do, each is paused whole, for a rival, and within the limit" (
   max_wait: SmallLimit,
-  events: List<Event>,
+  events: Events,
 ) {
   var house = Household("ab ac ab", Rules { turn: 9s, max_wait }), waited = Map<JobId, Int>()
   for event in events {
@@ -281,7 +312,7 @@ test "whatever the copies do, each is paused whole, for a rival, and within the 
     for _ in 0..7 {
       house.tick()
       for job in house.jobs {
-        expect job.members.all(member => member.is_stopped == house.is_paused(job))
+        expect job.members.all(member => house.kernel.paused.has(member.id) == house.is_paused(job))
         edit seconds = waited.get_or_insert(job.id, 0)
         seconds = if house.is_paused(job) { seconds + 1 } else { 0 }
 
@@ -426,6 +457,27 @@ test "however late and uneven the looks are, each turn of a pause runs over by o
     for _, gaps in now.pauses {
       others = gaps.sorted().first_items(max(gaps.size - max_wait - 1, 0))
       expect others.sum(gap => gap.ms()) * 1ms < 9s * max_wait + 3s
+    }
+  })
+}
+
+// Things that are done to copies, each with the number of looks until the next.
+type Meddlings = List<(u8, Meddling, Seconds)> where it.size <= 12
+
+// The model's kernel also panics at any signal for a process that its owner stopped.
+test "whatever is done to the copies, each is paused whole or left alone whole" (
+  pauses_foreground: Bool,
+  pace: Pace,
+  meddlings: Meddlings,
+) {
+  var house = Household("ab ab ab ac", Rules { turn: 9s, max_wait: 3, pauses_foreground })
+  house.run(each(2s, 30s))
+  story = meddlings.map(((n, meddling, looks)) => (Scene.event(:meddle(n, meddling)), looks))
+  house.play_at(pace, story, (now, _) => {
+    for job in now.jobs {
+      if not now.is_paused(job) { continue }
+      expect job.members.all(member => now.kernel.paused.has(member.id))
+      expect pauses_foreground or not job.is_in_foreground
     }
   })
 }
