@@ -63,6 +63,7 @@ pub type Household {
   pub jobs: List<Job> = [],
   pub kernel: Kernel = Kernel {},
   pub stalled: List<Int> = [],  // the pids of jobs that move nothing
+  pub has_only_fast_drives: Bool = false,
   pub loops: List<Loop> = [],
   pub longest_pause: Duration = 0s,
   // For each paused process, the times between the looks since it last ran.
@@ -173,6 +174,7 @@ fn Household.is_moving(self, job: Job) -> Bool {
 // loses two thirds of that to seeking when it has more.
 pub fn Household.speed(self, job: Job) -> Int {
   if not @is_moving(job) { return 0 }
+  if @has_only_fast_drives { return full_speed }
   var slowest = full_speed
   for drive in job.sources + job.destinations {
     users = @jobs.count(other => @is_moving(other) and uses(other, drive))

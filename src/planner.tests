@@ -481,3 +481,103 @@ test "whatever is done to the copies, each is paused whole or left alone whole" 
     }
   })
 }
+
+fn shared_drives(a: Job, b: Job) -> List<Text> {
+  (a.sources + a.destinations).filter(drive => household.uses(b, drive))
+}
+
+// Whether it's one of a trial's two copies, or shares a drive with one.
+fn Household.is_near_trial(self, job: Job) -> Bool {
+  current = @plan.on_trial else return false
+  @jobs.any(other => {
+    [current.first, current.second].has(other.id) and not shared_drives(job, other).is_empty()
+  })
+}
+
+test "where sharing costs nothing, copies are only paused to be measured" (
+  max_wait: SmallLimit,
+  pace: Pace,
+  story: Story,
+) {
+  var house = Household("ab ab ac", Rules { turn: 9s, max_wait })
+  house.has_only_fast_drives = true
+  house.play_at(pace, story, (now, _) => {
+    expect now.jobs.all(job => not now.is_paused(job) or now.is_near_trial(job))
+  })
+}
+
+// What a bystander has noted of a trial. Each part has its time, and what each copy moved in it.
+data Notebook {
+  pair: List<JobId>,
+  drives: List<Text>,
+  age: Duration = 0s,
+  parts: [(F64, F64, F64); 3] = [(0.0, 0.0, 0.0); 3],
+}
+
+// A turn of 9 s has three parts, and the first second of each is left out.
+fn Notebook.note(edit self, elapsed: Duration, moved: [Int]) {
+  if @age.seconds() % 3 > 0 {
+    edit part = @parts[@age.seconds() / 3]
+    part = (part.0 + elapsed.float_seconds(), part.1 + F64(moved[0]), part.2 + F64(moved[1]))
+  }
+
+  @age += elapsed
+}
+
+// If a part is missing or a copy moved nothing alone, the sum isn't a number or is infinite.
+fn Notebook.shows_better_apart(self) -> Bool {
+  [first, second, both] = @parts
+  (both.1 / both.0) / (first.1 / first.0) + (both.2 / both.0) / (second.2 / second.0) < 0.9
+}
+
+fn Household.counters(self) -> Map<ProcessId, Int> {
+  Map.of(@jobs.flat_map(job => job.members), member => (member.id, member.bytes_moved))
+}
+
+fn moved_since(counters: Map<ProcessId, Int>, job: Job) -> Int {
+  member = job.members.first_where(each => counters.has(each.id)) else return 0
+  member.bytes_moved - counters[member.id]
+}
+
+test "a copy is only paused for a trial, or by a result that a bystander would have got too" (
+  max_wait: SmallLimit,
+  pace: Pace,
+  story: Story,
+) {
+  var house = Household(each("ab ab ac", "aD bD aD cD"), Rules { turn: 9s, max_wait })
+  var notebook: Notebook? = none, crowded = Set<List<Text>>(), counters = house.counters()
+  house.play_at(pace, story, (now, elapsed) => {
+    if notebook.take() is some(so_far) {
+      var book = copy so_far
+      pair = book.pair.flat_map(id => now.jobs.filter(job => job.id == id))
+      if pair.size == 2 {
+        book.note(elapsed, pair.map(job => moved_since(counters, job)))
+        if book.age < 9s {
+          notebook = book
+        } else if book.shows_better_apart() {
+          crowded.add(book.drives)
+        }
+      }
+    }
+
+    counters = now.counters()
+    if now.plan.on_trial is some(current) {
+      if now.plan.turn_age == 0s {
+        pair = [current.first, current.second].flat_map(id => now.jobs.filter(job => job.id == id))
+        notebook = Notebook {
+          pair: pair.map(job => job.id),
+          drives: shared_drives(pair[0], pair[1]),
+        }
+      }
+    } else {
+      notebook = none
+    }
+
+    for job in now.jobs {
+      expect not now.is_paused(job) or now.is_near_trial(job) or now.jobs.any(other => {
+        common = shared_drives(job, other)
+        not now.is_paused(other) and crowded.any(set => set.all(drive => common.has(drive)))
+      })
+    }
+  })
+}
