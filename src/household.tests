@@ -123,6 +123,8 @@ pub type Meddling =
   | gains_stopped_process
   | gains_protected_process
   | loses_process(Place)
+  | splits
+  | joins_next
 
 fn place_in(job: Job, place: Place) -> Int {
   if place is :first { 0 } else { job.members.size - 1 }
@@ -152,6 +154,15 @@ pub fn Household.meddle(edit self, at: Int, meddling: Meddling) {
     :loses_process(place) => if job.members.size > 1 {
       _ = job.members.remove(place_in(job, place))
       job.id = job.members[0].id
+    }
+    :splits => if job.members.size > 1 {
+      member = job.members.remove(job.members.size - 1)
+      other = Job { ..job, id: member.id, members: [member] }
+      @jobs.push(other)
+    }
+    :joins_next => if at + 1 < @jobs.size {
+      next = @jobs.remove(at + 1)
+      @jobs[at].members.extend(next.members)
     }
   }
 }

@@ -102,6 +102,12 @@ fn Planner.observe(edit self, jobs: [Job], elapsed: Duration, pauses: Pauses) {
     edit followed = @trackers.get_or_insert(job.id, Tracker(job))
     was_paused = job.members.any(member => pauses.held.has(member.id))
 
+    // A process that was paused as part of another job may have waited for longer than this job's
+    // count says. So the two are a new job, which runs until it has been seen to be busy.
+    if job.members.any(member => pauses.held.has(member.id) and not followed.job.has(member.id)) {
+      followed = Tracker(job)
+    }
+
     // The patience is longer than a part of a trial, in which one job may starve the other.
     followed.observe(job, elapsed, was_paused, patience: @rules.turn / 2)
     if exemption(followed, pauses, @rules) is some(reason) {

@@ -272,6 +272,16 @@ test "a paused copy stays paused whole, or is let go whole, whatever is done to 
   expect house.plan.exempt.get(house.jobs[1].id) == reason
 }
 
+test "a paused copy that becomes part of another doesn't begin its wait again" {
+  var house = Household("ab ab ab ab", Rules { ..usual_rules, max_wait: 3 })
+  house.run(10m)
+  while house.paused() != [100, 102, 103] { house.tick() }
+  house.run(29s)
+  house.meddle(1, :joins_next)
+  house.run(5m)
+  expect house.longest_pause <= 100s
+}
+
 table Disk | letter: Str {
   a        | "a"
   b        | "b"
@@ -445,6 +455,15 @@ test "a turn ends at the first look after its time is up" {
   }
 }
 
+// Each of the turns, and the third of one, may have ended during a wait for a look.
+fn Household.expect_pauses_within_limit(self) {
+  Rules { turn, max_wait, .. } = @plan.rules
+  for _, gaps in @pauses {
+    others = gaps.sorted().first_items(max(gaps.size - max_wait - 1, 0))
+    expect others.sum(gap => gap.ms()) * 1ms < turn * max_wait + turn / 3
+  }
+}
+
 test "however late and uneven the looks are, each turn of a pause runs over by one look at most" (
   max_wait: SmallLimit,
   pace: Pace,
@@ -453,12 +472,7 @@ test "however late and uneven the looks are, each turn of a pause runs over by o
   // With a result to begin with, there are long pauses even if no trial can be measured.
   var house = Household("ab ab ab ac ac", Rules { turn: 9s, max_wait })
   house.run(each(0s, 30s))
-  house.play_at(pace, story, (now, _) => {
-    for _, gaps in now.pauses {
-      others = gaps.sorted().first_items(max(gaps.size - max_wait - 1, 0))
-      expect others.sum(gap => gap.ms()) * 1ms < 9s * max_wait + 3s
-    }
-  })
+  house.play_at(pace, story, (now, _) => now.expect_pauses_within_limit())
 }
 
 // Things that are done to copies, each with the number of looks until the next.
@@ -474,6 +488,7 @@ test "whatever is done to the copies, each is paused whole or left alone whole" 
   house.run(each(2s, 30s))
   story = meddlings.map(((n, meddling, looks)) => (Scene.event(:meddle(n, meddling)), looks))
   house.play_at(pace, story, (now, _) => {
+    now.expect_pauses_within_limit()
     for job in now.jobs {
       if not now.is_paused(job) { continue }
       expect job.members.all(member => now.kernel.paused.has(member.id))

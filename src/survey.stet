@@ -22,6 +22,8 @@ pub data Job {
   is_in_foreground: Bool = false,
 }
 
+pub fn Job.has(self, id: ProcessId) -> Bool { @members.any(member => member.id == id) }
+
 pub fn Job.has_drives(self) -> Bool { not @sources.is_empty() or not @destinations.is_empty() }
 
 // Such as `attic → usb`. A dash is an end that isn't on a drive.
