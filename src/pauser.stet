@@ -1,5 +1,5 @@
 // Pauses and resumes processes, and keeps the list of those that have to be resumed.
-import unix { ProcessControl }
+import unix { ProcessControl, SignalKind }
 import ./ids { ProcessId }
 
 // Something that outlives this program, and then resumes each process that it's watching.
@@ -31,6 +31,32 @@ pub spec fn Pauser.accounts_for_every_stop(self) -> Bool {
   }
 }
 
+pub spec fn was_sent(id: ProcessId, what: SignalKind) -> Bool {
+  ProcessControl.signal_exact(id.pid, id.start_time, what) called
+}
+
+pub spec fn has_received(id: ProcessId, what: SignalKind) -> Bool {
+  ProcessControl.signal_exact(id.pid, id.start_time, what) returned :done
+}
+
+// It has received the signal, or else it has ended.
+pub spec fn has_obeyed(id: ProcessId, what: SignalKind) -> Bool {
+  ProcessControl.signal_exact(id.pid, id.start_time, what) returned :done | :failed(:missing)
+}
+
+pub spec fn was_refused(id: ProcessId) -> Bool {
+  any ProcessControl.signal_exact(pid, start_time, what) returned :failed(reason) {
+    pid == id.pid and start_time == id.start_time and what is :stop and reason is not :missing
+  }
+}
+
+// Whether it's part of one of these jobs, all of whose processes the system lets us pause.
+pub spec fn Pauser.can_hold(self, id: ProcessId, jobs: [List<ProcessId>]) -> Bool {
+  any members in jobs {
+    members.has(id) and every each in members { not @refused.has(each) }
+  }
+}
+
 // Pauses each of these jobs, and then resumes every other process that it had paused.
 pub fn Pauser.hold(edit self, jobs: [List<ProcessId>]) {
   claim @accounts_for_every_stop()
@@ -38,15 +64,78 @@ pub fn Pauser.hold(edit self, jobs: [List<ProcessId>]) {
     @held.has(id) or ProcessControl.signal_exact(id.pid, id.start_time, :cont) called
   }
 
-  var paused = Set<ProcessId>()
-  for members in jobs {
-    for id in members { @pause(id) }
-
-    // A job that can't be paused whole isn't paused at all.
-    if not members.any(id => @refused.has(id)) { paused.extend(members) }
+  // It stops no process but these.
+  claim before ProcessControl.signal_exact(pid, start_time, what) {
+    if what is not :cont {
+      what is :stop and any members in jobs {
+        any id in members { id.pid == pid and id.start_time == start_time }
+      }
+    }
   }
 
+  // A job is paused whole, and isn't resumed even for a moment.
+  claim if succeeds {
+    every id: ProcessId {
+      if @can_hold(id, jobs) { has_obeyed(id, :stop) and not was_sent(id, :cont) }
+    }
+  }
+
+  // Every other process is resumed, and only stays on the list if the system wouldn't do that.
+  claim if succeeds {
+    every id: ProcessId {
+      if not @can_hold(id, jobs) and ((old @held).has(id) or has_received(id, :stop)) {
+        was_sent(id, :cont) and @held.has(id) != has_obeyed(id, :cont)
+      }
+    }
+  }
+
+  // A job is only let off because the system refused to stop one of its processes.
+  claim every id: ProcessId {
+    @refused.has(id) == ((old @refused).has(id) or was_refused(id))
+  }
+
+  claim if fails {
+    any Guardian.watch(_) returned answer { answer is not :noted }
+  }
+
+  @pause_each(jobs.flat_map(members => members))
+  paused = @whole_jobs_among(jobs)
   @resume(@held.difference(paused).keys())
+}
+
+// A job that can't be paused whole isn't paused at all.
+fn Pauser.whole_jobs_among(self, jobs: [List<ProcessId>]) -> Set<ProcessId> {
+  claim every id: ProcessId { result.has(id) == @can_hold(id, jobs) }
+
+  var whole = Set<ProcessId>()
+  for at, members in jobs {
+    invariant every id: ProcessId { whole.has(id) == @can_hold(id, jobs[..at]) }
+
+    if not members.any(id => @refused.has(id)) { whole.extend(members) }
+  }
+
+  whole
+}
+
+fn Pauser.pause_each(edit self, processes: [ProcessId]) {
+  claim ProcessControl.signal_exact(_, _, :cont) never called
+  claim every id: ProcessId {
+    @held.has(id) == ((old @held).has(id) or has_received(id, :stop))
+  }
+
+  claim every id: ProcessId {
+    @refused.has(id) == ((old @refused).has(id) or was_refused(id))
+  }
+
+  claim if succeeds {
+    every id in processes { has_obeyed(id, :stop) or @refused.has(id) }
+  }
+
+  for at, id in processes {
+    invariant every each in processes[..at] { has_obeyed(each, :stop) or @refused.has(each) }
+
+    @pause(id)
+  }
 }
 
 pub fn Pauser.resume_all(edit self) {
@@ -80,6 +169,14 @@ fn Pauser.pause(edit self, id: ProcessId) {
 // One that can't be resumed stays on the list, to be tried again. The guardian is told last, so
 // that nothing waits for it.
 fn Pauser.resume(edit self, processes: [ProcessId]) {
+  claim ProcessControl.signal_exact(_, _, :stop) never called
+  claim every id: ProcessId { was_sent(id, :cont) == processes.has(id) }
+  claim every id: ProcessId {
+    @held.has(id) == ((old @held).has(id) and not has_obeyed(id, :cont))
+  }
+
+  claim identical(@refused, old @refused)
+
   for id in processes {
     if ProcessControl.signal_exact(id.pid, id.start_time, :cont) is :done | :failed(:missing) {
       @held.swap_remove(id)
