@@ -44,6 +44,13 @@ Options is cli.Cli {
 // How long there is to resume everything after a signal, before that's left to the guardian.
 const grace = 10s
 
+// A signal always names a process by its start time too, so it can't reach a stranger that has been
+// given the same pid.
+claim never uses ProcessControl except [ProcessControl.signal_exact]
+
+// Besides the guardian, only the loop of turns sends any.
+claim never uses ProcessControl except [session.conduct, guardian.serve]
+
 fn Options.scope(self) -> Scope {
   programs = if @program.is_empty() { copying.usual_programs() } else { @program }
   Scope { programs, pids: @pid, placements: @drive }

@@ -50,6 +50,16 @@ pub spec fn was_refused(id: ProcessId) -> Bool {
   }
 }
 
+// This program stopped it, and hasn't resumed it since.
+pub spec fn is_paused_by_us(pid: Int, start_time: Int) -> Bool {
+  ProcessControl.signal_exact(pid, start_time, :stop) returned :done
+    and after ProcessControl.signal_exact(other_pid, other_start_time, what) returned :done {
+      if what is :cont and other_pid == pid and other_start_time == start_time {
+        ProcessControl.signal_exact(pid, start_time, :stop) returned :done
+      }
+    }
+}
+
 // Whether it's part of one of these jobs, all of whose processes the system lets us pause.
 pub spec fn Pauser.can_hold(self, id: ProcessId, jobs: [List<ProcessId>]) -> Bool {
   any members in jobs {
@@ -62,6 +72,20 @@ pub fn Pauser.hold(edit self, jobs: [List<ProcessId>]) {
   claim @accounts_for_every_stop()
   claim every id in old @held {
     @held.has(id) or ProcessControl.signal_exact(id.pid, id.start_time, :cont) called
+  }
+
+  // A process only gets on the list by being stopped, and is taken off when it's resumed.
+  claim every id in @held {
+    ((old @held).has(id) or has_received(id, :stop)) and not has_received(id, :cont)
+  }
+
+  // It resumes no process that it hadn't stopped, and none twice.
+  claim before ProcessControl.signal_exact(pid, start_time, what) {
+    if what is :cont {
+      not ProcessControl.signal_exact(pid, start_time, :cont) called
+        and (ProcessControl.signal_exact(pid, start_time, :stop) returned :done
+          or any id in old @held { id.pid == pid and id.start_time == start_time })
+    }
   }
 
   // It stops no process but these.
@@ -100,7 +124,7 @@ pub fn Pauser.hold(edit self, jobs: [List<ProcessId>]) {
 
   @pause_each(jobs.flat_map(members => members))
   paused = @whole_jobs_among(jobs)
-  @resume(@held.difference(paused).keys())
+  @resume(@held.difference(paused))
 }
 
 // A job that can't be paused whole isn't paused at all.
@@ -143,7 +167,7 @@ pub fn Pauser.resume_all(edit self) {
     ProcessControl.signal_exact(id.pid, id.start_time, :cont) called
   }
 
-  @resume(@held.keys())
+  @resume(@held)
 }
 
 // One that's already held is signaled again, in case something else has woken it.
@@ -168,7 +192,13 @@ fn Pauser.pause(edit self, id: ProcessId) {
 
 // One that can't be resumed stays on the list, to be tried again. The guardian is told last, so
 // that nothing waits for it.
-fn Pauser.resume(edit self, processes: [ProcessId]) {
+fn Pauser.resume(edit self, processes: Set<ProcessId>) {
+  claim before ProcessControl.signal_exact(pid, start_time, what) {
+    what is :cont
+      and not ProcessControl.signal_exact(pid, start_time, :cont) called
+      and any id in processes { id.pid == pid and id.start_time == start_time }
+  }
+
   claim ProcessControl.signal_exact(_, _, :stop) never called
   claim every id: ProcessId { was_sent(id, :cont) == processes.has(id) }
   claim every id: ProcessId {

@@ -36,6 +36,11 @@ pub fn conduct(scope: Scope, rules: Rules) {
     if what is :stop { ProcessControl.signal_exact(pid, start_time, :cont) called }
   }
 
+  // SIGCONT only ever undoes a stop of its own, and no other signal is sent.
+  claim before ProcessControl.signal_exact(pid, start_time, what) {
+    what is :stop or (what is :cont and pauser.is_paused_by_us(pid, start_time))
+  }
+
   var pauses = Pauser()
   take_turns(edit pauses, scope, rules) catch e {
     // A cancel makes whatever was under way fail, which is only the way out.
@@ -49,10 +54,17 @@ pub fn conduct(scope: Scope, rules: Rules) {
 }
 
 fn take_turns(edit pauses: Pauser, scope: Scope, rules: Rules) {
+  proved require pauses.held.is_empty()
   claim pauses.accounts_for_every_stop()
+  claim every id in pauses.held { pauser.is_paused_by_us(id.pid, id.start_time) }
+  claim before ProcessControl.signal_exact(pid, start_time, what) {
+    what is :stop or (what is :cont and pauser.is_paused_by_us(pid, start_time))
+  }
 
   var plan = Planner(rules), last_look = Clock.monotonic()
   loop {
+    invariant every id in pauses.held { pauser.is_paused_by_us(id.pid, id.start_time) }
+
     jobs = survey.jobs(scope)
     now = Clock.monotonic()
     act_on(jobs, now - last_look, edit plan, edit pauses)
