@@ -62,8 +62,23 @@ pub fn Planner.step(edit self, jobs: [Job], elapsed: Duration, pauses: Pauses) {
 // Says for each entry of the queue whether it should run now.
 fn Planner.who_runs(self) -> List<Bool> { @queue.who_runs(@rivalry(), @on_trial?.resting()) }
 
+pub spec fn Planner.is_waiting(self, job: JobId) -> Bool {
+  any i, entry in @queue.entries { entry.job == job and not @who_runs()[i] }
+}
+
 // The jobs that should be paused now.
 pub fn Planner.waiting(self) -> List<JobId> {
+  claim every job: JobId { result.has(job) == @is_waiting(job) }
+
+  // A job only waits for one that's left running on one of its drives.
+  claim every entry in @queue.entries {
+    if result.has(entry.job) {
+      any other in @queue.entries {
+        not result.has(other.job) and any drive in entry.drives { other.drives.has(drive) }
+      }
+    }
+  }
+
   runs = @who_runs()
   var jobs = List<JobId>()
   for at, entry in @queue.entries {
@@ -75,7 +90,15 @@ pub fn Planner.waiting(self) -> List<JobId> {
 
 // The processes that should be paused now, job by job.
 pub fn Planner.to_pause(self) -> List<List<ProcessId>> {
-  @waiting().map(id => @tracker(id).job.members.map(member => member.id))
+  claim every processes in result {
+    any id, followed in @trackers { @is_waiting(id) and processes == followed.job.processes() }
+  }
+
+  claim every id, followed in @trackers {
+    if @is_waiting(id) { result.has(followed.job.processes()) }
+  }
+
+  @waiting().map(id => @tracker(id).job.processes())
 }
 
 pub fn Planner.tracker(self, id: JobId) -> read Tracker {

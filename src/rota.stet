@@ -73,6 +73,13 @@ pub spec fn waits_only_for_rivals(entries: [Entry], runs: [Bool], rivalry: Rival
 pub type Rota { pub readonly limit: Limit, pub readonly entries: List<Entry> = [] }
   // No job is passed over more than the set number of turns.
   claim every entry in @entries { 0 <= entry.passed_over <= @limit }
+  claim has_each_job_once(@entries)
+
+pub spec fn has_each_job_once(entries: [Entry]) -> Bool {
+  every i, a in entries {
+    every j, b in entries { i == j or a.job != b.job }
+  }
+}
 
 pub fn Rota.new(limit: Limit) -> Rota { Rota { limit } }
 
@@ -99,6 +106,11 @@ pub fn Rota.update(edit self, requests: [Request]) {
 
   var entries = List<Entry>()
   for at, entry in @entries {
+    invariant has_each_job_once(entries)
+    invariant every kept in entries {
+      any i in 0..at { @entries[i].job == kept.job }
+    }
+
     invariant every earlier in @entries[..at] {
       if requests.any(each => each.job == earlier.job) {
         entries.any(kept => kept.job == earlier.job)
@@ -110,13 +122,14 @@ pub fn Rota.update(edit self, requests: [Request]) {
   }
 
   for at, request in requests {
+    invariant has_each_job_once(entries)
     invariant every i, each in requests {
       if i < at or @entries.any(earlier => earlier.job == each.job) {
         entries.any(kept => kept.job == each.job)
       }
     }
 
-    if @find(request.job) is none {
+    if not entries.any(entry => entry.job == request.job) {
       entries.push(Entry { job: request.job, drives: request.drives, passed_over: 1 })
     }
   }
@@ -125,6 +138,9 @@ pub fn Rota.update(edit self, requests: [Request]) {
 }
 
 fn longest_wait_first(entries: [Entry]) -> List<Entry> {
+  claim is_permutation(result, entries)
+  claim if has_each_job_once(entries) { has_each_job_once(result) }
+
   entries.sorted_by(entry => -entry.passed_over)
 }
 

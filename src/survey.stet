@@ -22,6 +22,14 @@ pub data Job {
   is_in_foreground: Bool = false,
 }
 
+pub fn Job.processes(self) -> List<ProcessId> {
+  claim every id: ProcessId {
+    result.has(id) == any member in @members { member.id == id }
+  }
+
+  @members.map(member => member.id)
+}
+
 pub fn Job.has(self, id: ProcessId) -> Bool { @members.any(member => member.id == id) }
 
 pub fn Job.has_drives(self) -> Bool { not @sources.is_empty() or not @destinations.is_empty() }
