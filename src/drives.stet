@@ -50,4 +50,8 @@ pub fn DriveMap.drives_of(self, mount: Mount) -> List<Drive> {
 }
 
 // Sorted and without repeats, so that equal sets of drives are equal lists.
-pub fn distinct(all: [Drive]) -> List<Drive> { Set.of(all).keys().sorted() }
+pub fn distinct(all: [Drive]) -> List<Drive> {
+  claim every drive: Drive { result.has(drive) == all.has(drive) }
+
+  Set.of(all).keys().sorted()
+}

@@ -1,6 +1,6 @@
 // Turns a series of looks at the jobs into turns. It touches neither the system nor the clock.
 import ./findings { Findings, common_drives, disturbs }
-import ./ids { JobId, ProcessId }
+import ./ids { Drive, JobId, ProcessId }
 import ./rota { Limit, Request, Rivalry, Rota }
 import ./survey { Job }
 import ./tracking { Tracker }
@@ -36,6 +36,8 @@ pub fn Planner.new(rules: Rules) -> Planner { Planner { rules, queue: Rota(rules
 
 // Takes in the jobs as they are now, `elapsed` after the last look.
 pub fn Planner.step(edit self, jobs: [Job], elapsed: Duration, pauses: Pauses) {
+  claim @has_seen(jobs) and @has_fair_queue(pauses) and @rules == old @rules
+
   // A job that's to be paused is counted as passed over, unless it already had this same turn.
   claim every i, entry in @queue.entries {
     if entry.passed_over == 0 and not @who_runs()[i] {
@@ -46,9 +48,30 @@ pub fn Planner.step(edit self, jobs: [Job], elapsed: Duration, pauses: Pauses) {
   }
 
   late_starter = @on_trial?.second
-  @observe(jobs, elapsed, pauses)
+  @track(jobs, elapsed, pauses)
+  @update_queue(pauses)
   @pass_time(elapsed)  // This comes first, so that a new finding gets its whole lifetime.
   @continue_trial(elapsed)
+  spec observed = self
+  @deal_turns(late_starter)
+  proof fairness_is_kept(observed, self, pauses)
+}
+
+proof fn fairness_is_kept(before: Planner, after: Planner, pauses: Pauses) {
+  require before.has_fair_queue(pauses) and after.queue.has_jobs_of(before.queue)
+  require identical(after.trackers, before.trackers) and after.rules == before.rules
+  claim after.has_fair_queue(pauses)
+}
+
+// `late_starter` was the second job of a trial at the last look.
+fn Planner.deal_turns(edit self, late_starter: JobId?) {
+  claim identical(@trackers, old @trackers) and @rules == old @rules
+  claim @queue.has_jobs_of(old @queue)
+  claim every i, entry in @queue.entries {
+    if entry.passed_over == 0 and not @who_runs()[i] {
+      @turn_age == old @turn_age and (old @queue.entries).has(entry)
+    }
+  }
 
   // Ending a turn early costs nothing if nobody is waiting, and lets a trial begin at once.
   if @turn_age >= @rules.turn or not @is_taking_turns() {
@@ -117,11 +140,46 @@ pub fn Planner.next_turn(self) -> List<JobId> {
   future.queue.entries.filter(entry => entry.passed_over == 0).map(entry => entry.job)
 }
 
-fn Planner.observe(edit self, jobs: [Job], elapsed: Duration, pauses: Pauses) {
-  var requests = List<Request>()
+// It has a tracker for each of these jobs, and for no other.
+pub spec fn Planner.has_seen(self, jobs: [Job]) -> Bool {
+  (every job in jobs { @trackers.has(job.id) }) and every id, followed in @trackers {
+    any job in jobs { job.id == id and followed.has_seen(job) }
+  }
+}
+
+// Nobody else has stopped any of it, and its shell won't move on unless the owner accepts that.
+pub spec fn may_be_paused(job: Job, pauses: Pauses, rules: Rules) -> Bool {
+  (rules.pauses_foreground or not job.is_in_foreground) and every member in job.members {
+    (pauses.held.has(member.id) or not member.is_stopped) and not pauses.refused.has(member.id)
+  }
+}
+
+// Each job in the queue may be paused, and is there with all of its drives and no others.
+pub spec fn Planner.has_fair_queue(self, pauses: Pauses) -> Bool {
+  every entry in @queue.entries {
+    @trackers.get(entry.job) is some(followed)
+      and is_fair(entry.drives, followed.job, pauses, @rules)
+  }
+}
+
+pub spec fn is_fair(drives: [Drive], job: Job, pauses: Pauses, rules: Rules) -> Bool {
+  may_be_paused(job, pauses, rules) and every drive: Drive {
+    drives.has(drive) == (job.sources.has(drive) or job.destinations.has(drive))
+  }
+}
+
+fn Planner.track(edit self, jobs: [Job], elapsed: Duration, pauses: Pauses) {
+  claim @has_seen(jobs)
+  claim identical(self, Planner { ..old self, trackers: @trackers })
+
   @trackers.retain((id, _) => jobs.any(job => job.id == id))
-  @exempt.clear()
-  for job in jobs {
+  for at, job in jobs {
+    invariant every each in jobs[..at] { @trackers.has(each.id) }
+    invariant every id, followed in @trackers {
+      (any each in jobs[..at] { each.id == id and followed.has_seen(each) })
+        or any each in jobs[at..] { each.id == id }
+    }
+
     edit followed = @trackers.get_or_insert(job.id, Tracker(job))
     was_paused = job.members.any(member => pauses.held.has(member.id))
 
@@ -133,10 +191,31 @@ fn Planner.observe(edit self, jobs: [Job], elapsed: Duration, pauses: Pauses) {
 
     // The patience is longer than a part of a trial, in which one job may starve the other.
     followed.observe(job, elapsed, was_paused, patience: @rules.turn / 2)
+  }
+}
+
+fn Planner.update_queue(edit self, pauses: Pauses) {
+  claim @has_fair_queue(pauses)
+  claim identical(self, Planner { ..old self, exempt: @exempt, queue: @queue })
+  claim every entry in @queue.entries {
+    (any earlier in old @queue.entries {
+      earlier.job == entry.job and earlier.passed_over == entry.passed_over
+    })
+      or (entry.passed_over == 1
+        and every earlier in old @queue.entries { earlier.job != entry.job })
+  }
+
+  var requests = List<Request>()
+  @exempt.clear()
+  for id, followed in @trackers {
+    invariant every request in requests {
+      @trackers.get(request.job) is some(each) and is_fair(request.drives, each.job, pauses, @rules)
+    }
+
     if exemption(followed, pauses, @rules) is some(reason) {
-      @exempt[job.id] = reason
+      @exempt[id] = reason
     } else if followed.job.has_drives() {
-      requests.push(Request { job: job.id, drives: followed.drives() })
+      requests.push(Request { job: id, drives: followed.drives() })
     }
   }
 
@@ -144,6 +223,8 @@ fn Planner.observe(edit self, jobs: [Job], elapsed: Duration, pauses: Pauses) {
 }
 
 fn exemption(followed: Tracker, pauses: Pauses, rules: Rules) -> Exemption? {
+  claim (result is none) == (followed.is_busy and may_be_paused(followed.job, pauses, rules))
+
   members = followed.job.members
   if members.any(member => member.is_stopped and not pauses.held.has(member.id)) {
     :stopped_by_another
@@ -159,6 +240,8 @@ fn exemption(followed: Tracker, pauses: Pauses, rules: Rules) -> Exemption? {
 }
 
 fn Planner.continue_trial(edit self, elapsed: Duration) {
+  claim identical(self, Planner { ..old self, known: @known, on_trial: @on_trial })
+
   var current = @on_trial.take() else return
   if not is_undisturbed(current, @queue) {
     @known.note_cut_short(current.drives, @rules.turn)
@@ -187,6 +270,8 @@ fn Planner.pass_time(edit self, elapsed: Duration) {
 }
 
 fn Planner.begin_turn(edit self) {
+  claim @queue.has_jobs_of(old @queue)
+
   // Any turn may end at the next look, so it only counts for the jobs that run from its start.
   claim every i, entry in @queue.entries {
     if entry.passed_over == 0 { @who_runs()[i] }

@@ -81,6 +81,13 @@ pub spec fn has_each_job_once(entries: [Entry]) -> Bool {
   }
 }
 
+// It has no job that the other hasn't, and each has the same drives.
+pub spec fn Rota.has_jobs_of(self, other: Rota) -> Bool {
+  every entry in @entries {
+    any earlier in other.entries { earlier.job == entry.job and earlier.drives == entry.drives }
+  }
+}
+
 pub fn Rota.new(limit: Limit) -> Rota { Rota { limit } }
 
 pub fn Rota.find(self, job: JobId) -> read Entry? {
@@ -158,6 +165,8 @@ pub fn Rota.begin_turn(edit self, rivalry: Rivalry, resting: JobId? = none) {
     if resting == entry.job { entry.passed_over > 0 }
   }
 
+  claim @has_jobs_of(old self)
+
   // Each job either has the new turn or has been counted as passed over once more.
   claim @entries.size == (old @entries).size
   claim every earlier in old @entries {
@@ -183,6 +192,9 @@ pub fn Rota.begin_turn(edit self, rivalry: Rivalry, resting: JobId? = none) {
 
 // Gives the rest of this turn to a job that began it by resting, if it's still here.
 pub fn Rota.give_turn(edit self, job: JobId) {
+  claim @has_jobs_of(old self)
+  claim every entry in @entries { entry.job != job or entry.passed_over == 0 }
+
   // No job is dropped or added, and no other job's count changes.
   claim @entries.size == (old @entries).size
   claim every earlier in old @entries {

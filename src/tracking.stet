@@ -22,7 +22,22 @@ pub type Tracker {
 
 pub fn Tracker.new(job: Job) -> Tracker { Tracker { job } }
 
-pub fn Tracker.drives(self) -> List<Drive> { drives.distinct(@job.sources + @job.destinations) }
+pub fn Tracker.drives(self) -> List<Drive> {
+  claim every drive: Drive {
+    result.has(drive) == (@job.sources.has(drive) or @job.destinations.has(drive))
+  }
+
+  drives.distinct(@job.sources + @job.destinations)
+}
+
+// It has the job as it was seen, apart from an end at which nothing was open.
+pub spec fn Tracker.has_seen(self, job: Job) -> Bool {
+  @job.id == job.id
+    and @job.members == job.members
+    and @job.is_in_foreground == job.is_in_foreground
+    and (job.sources.is_empty() or @job.sources == job.sources)
+    and (job.destinations.is_empty() or @job.destinations == job.destinations)
+}
 
 // Takes in a new look at the job, which was either paused or free to run for all of `elapsed`.
 pub fn Tracker.observe(
@@ -32,6 +47,10 @@ pub fn Tracker.observe(
   was_paused: Bool,
   patience: Duration,
 ) {
+  claim @has_seen(job)
+  claim if job.sources.is_empty() { @job.sources == old @job.sources }
+  claim if job.destinations.is_empty() { @job.destinations == old @job.destinations }
+
   @latest_bytes = bytes_between(@job, job)
 
   // A job that's between two files has nothing open, but is about to use the same drives again.
