@@ -31,6 +31,13 @@ pub spec fn Pauser.accounts_for_every_stop(self) -> Bool {
   }
 }
 
+// A process only gets on the list by being stopped, and is taken off when it's resumed.
+pub spec fn Pauser.is_up_to_date(self, earlier: Pauser) -> Bool {
+  (every id in earlier.held { @held.has(id) or was_sent(id, :cont) }) and every id in @held {
+    (earlier.held.has(id) or has_received(id, :stop)) and not has_received(id, :cont)
+  }
+}
+
 pub spec fn was_sent(id: ProcessId, what: SignalKind) -> Bool {
   ProcessControl.signal_exact(id.pid, id.start_time, what) called
 }
@@ -69,15 +76,7 @@ pub spec fn Pauser.can_hold(self, id: ProcessId, jobs: [List<ProcessId>]) -> Boo
 
 // Pauses each of these jobs, and then resumes every other process that it had paused.
 pub fn Pauser.hold(edit self, jobs: [List<ProcessId>]) {
-  claim @accounts_for_every_stop()
-  claim every id in old @held {
-    @held.has(id) or ProcessControl.signal_exact(id.pid, id.start_time, :cont) called
-  }
-
-  // A process only gets on the list by being stopped, and is taken off when it's resumed.
-  claim every id in @held {
-    ((old @held).has(id) or has_received(id, :stop)) and not has_received(id, :cont)
-  }
+  claim @accounts_for_every_stop() and @is_up_to_date(old self)
 
   // It resumes no process that it hadn't stopped, and none twice.
   claim before ProcessControl.signal_exact(pid, start_time, what) {
@@ -94,6 +93,12 @@ pub fn Pauser.hold(edit self, jobs: [List<ProcessId>]) {
       what is :stop and any members in jobs {
         any id in members { id.pid == pid and id.start_time == start_time }
       }
+    }
+  }
+
+  claim every id: ProcessId {
+    if was_sent(id, :stop) {
+      any members in jobs { members.has(id) }
     }
   }
 

@@ -86,6 +86,12 @@ fn Planner.deal_turns(edit self, late_starter: JobId?) {
 fn Planner.who_runs(self) -> List<Bool> { @queue.who_runs(@rivalry(), @on_trial?.resting()) }
 
 pub spec fn Planner.is_waiting(self, job: JobId) -> Bool {
+  opaque
+
+  claim if result {
+    any entry in @queue.entries { entry.job == job }
+  }
+
   any i, entry in @queue.entries { entry.job == job and not @who_runs()[i] }
 }
 
@@ -111,15 +117,19 @@ pub fn Planner.waiting(self) -> List<JobId> {
   jobs
 }
 
+// Each group is the processes of a job that has to wait, and each such job has a group.
+pub spec fn Planner.has_waiting_processes(self, groups: [List<ProcessId>]) -> Bool {
+  (every group in groups {
+    any id, followed in @trackers { @is_waiting(id) and group == followed.job.processes() }
+  })
+    and every id, followed in @trackers {
+      if @is_waiting(id) { groups.has(followed.job.processes()) }
+    }
+}
+
 // The processes that should be paused now, job by job.
 pub fn Planner.to_pause(self) -> List<List<ProcessId>> {
-  claim every processes in result {
-    any id, followed in @trackers { @is_waiting(id) and processes == followed.job.processes() }
-  }
-
-  claim every id, followed in @trackers {
-    if @is_waiting(id) { result.has(followed.job.processes()) }
-  }
+  claim @has_waiting_processes(result)
 
   @waiting().map(id => @tracker(id).job.processes())
 }

@@ -2,7 +2,7 @@
 import tasks
 import unix { ProcessControl }
 import ./ids { ProcessId }
-import ./pauser { Pauser }
+import ./pauser { Pauser, has_obeyed, has_received, is_paused_by_us, was_sent }
 import ./planner { Pauses, Planner, Rules }
 import ./survey { Job, Scope }
 import ./view { Line }
@@ -38,7 +38,7 @@ pub fn conduct(scope: Scope, rules: Rules) {
 
   // SIGCONT only ever undoes a stop of its own, and no other signal is sent.
   claim before ProcessControl.signal_exact(pid, start_time, what) {
-    what is :stop or (what is :cont and pauser.is_paused_by_us(pid, start_time))
+    what is :stop or (what is :cont and is_paused_by_us(pid, start_time))
   }
 
   var pauses = Pauser()
@@ -56,14 +56,19 @@ pub fn conduct(scope: Scope, rules: Rules) {
 fn take_turns(edit pauses: Pauser, scope: Scope, rules: Rules) {
   proved require pauses.held.is_empty()
   claim pauses.accounts_for_every_stop()
-  claim every id in pauses.held { pauser.is_paused_by_us(id.pid, id.start_time) }
+  claim every id in pauses.held { is_paused_by_us(id.pid, id.start_time) }
   claim before ProcessControl.signal_exact(pid, start_time, what) {
-    what is :stop or (what is :cont and pauser.is_paused_by_us(pid, start_time))
+    what is :stop or (what is :cont and is_paused_by_us(pid, start_time))
   }
+
+  // Each look is acted on once, and nothing else here sends a signal.
+  claim never uses ProcessControl except [act_on]
+  claim before act_on(jobs, _, _, _) { last survey.jobs returned jobs_seen and jobs_seen == jobs }
+  claim before survey.jobs(_) { act_on.calls.size == survey.jobs.calls.size }
 
   var plan = Planner(rules), last_look = Clock.monotonic()
   loop {
-    invariant every id in pauses.held { pauser.is_paused_by_us(id.pid, id.start_time) }
+    invariant every id in pauses.held { is_paused_by_us(id.pid, id.start_time) }
 
     jobs = survey.jobs(scope)
     now = Clock.monotonic()
@@ -74,10 +79,71 @@ fn take_turns(edit pauses: Pauser, scope: Scope, rules: Rules) {
   }
 }
 
+// Whether it's part of a job that has to wait, all of whose processes the system lets us pause.
+spec fn is_to_be_held(id: ProcessId, plan: Planner, pauses: Pauser) -> Bool {
+  any job, followed in plan.trackers {
+    plan.is_waiting(job)
+      and followed.job.has(id)
+      and every member in followed.job.members { not pauses.refused.has(member.id) }
+  }
+}
+
 // Asks the planner about one look at the jobs, and pauses and resumes them as it says.
 pub fn act_on(jobs: [Job], elapsed: Duration, edit plan: Planner, edit pauses: Pauser) {
+  claim plan.has_seen(jobs) and plan.rules == (old plan).rules
+  claim pauses.accounts_for_every_stop() and pauses.is_up_to_date(old pauses)
+
+  // It only stops the processes of jobs that have to wait.
+  claim every id: ProcessId {
+    if was_sent(id, :stop) {
+      any job in jobs { job.has(id) and plan.is_waiting(job.id) }
+    }
+  }
+
+  // It leaves alone all of a job that someone else has stopped, or whose shell would move on.
+  claim before ProcessControl.signal_exact(pid, start_time, what) {
+    if what is :stop {
+      any job in jobs {
+        (any member in job.members { member.id.pid == pid and member.id.start_time == start_time })
+          and (every member in job.members {
+            not member.is_stopped or (old pauses).held.has(member.id)
+          })
+          and (not job.is_in_foreground or (old plan).rules.pauses_foreground)
+      }
+    }
+  }
+
+  // It pauses the whole of each job that has to wait, and resumes every other process.
+  claim if succeeds {
+    every id: ProcessId {
+      if is_to_be_held(id, plan, pauses) {
+        has_obeyed(id, :stop) and not was_sent(id, :cont)
+      } else if (old pauses).held.has(id) or has_received(id, :stop) {
+        was_sent(id, :cont)
+      }
+    }
+  }
+
   plan.step(jobs, elapsed, Pauses { held: copy pauses.held, refused: copy pauses.refused })
-  pauses.hold(plan.to_pause())
+  groups = plan.to_pause()
+  prove every members in groups {
+    any job in jobs {
+      members == job.processes()
+        and plan.is_waiting(job.id)
+        and (every member in job.members { not member.is_stopped or pauses.held.has(member.id) })
+        and (not job.is_in_foreground or plan.rules.pauses_foreground)
+    }
+  }
+
+  pauses.hold(groups)
+  proof holding_follows_the_plan(plan, groups, pauses)
+}
+
+proof fn holding_follows_the_plan(plan: Planner, groups: [List<ProcessId>], pauses: Pauser) {
+  require plan.has_waiting_processes(groups)
+  claim every id: ProcessId {
+    is_to_be_held(id, plan, pauses) == pauses.can_hold(id, groups)
+  }
 }
 
 fn finish(edit pauses: Pauser) {
