@@ -70,6 +70,12 @@ pub fn disturbs(other: Entry, a: Entry, b: Entry) -> Bool {
 // overdue job runs whatever happens, so it can't be the one that rests first, and its neighbors
 // have to be measured in another turn.
 pub fn Findings.next_trial(self, queue: Rota, turn: Duration) -> Trial? {
+  claim if result is some(next) {
+    next.age == 0s and next.length == turn and every entry in queue.entries {
+      if entry.job == next.second { not queue.is_overdue(entry) }
+    }
+  }
+
   overdue = queue.entries.filter(entry => queue.is_overdue(entry))
   for at, a in queue.entries {
     for b in queue.entries[at + 1..] {

@@ -32,11 +32,51 @@ pub type Planner {
   pub readonly history: Deque<List<rota.Entry>> = Deque(),
 }
 
-pub fn Planner.new(rules: Rules) -> Planner { Planner { rules, queue: Rota(rules.max_wait) } }
+pub fn Planner.new(rules: Rules) -> Planner {
+  claim result.keeps_time() and result.rules == rules
+
+  Planner { rules, queue: Rota(rules.max_wait) }
+}
+
+// What holds between any two steps. Above all, no turn or trial has outlasted its time.
+pub spec fn Planner.keeps_time(self) -> Bool { 0s <= @turn_age < @rules.turn and @is_wound_up() }
+
+// The queue has the owner's limit, and a trial's clock is the turn's.
+pub spec fn Planner.is_wound_up(self) -> Bool {
+  @queue.limit == @rules.max_wait
+    and if @on_trial is some(current) {
+      current.length == @rules.turn and current.age == @turn_age and every entry in @queue.entries {
+        if entry.job == current.second and @turn_age < @rules.turn / 3 { entry.passed_over > 0 }
+      }
+    }
+}
+
+// Each job that's waiting has been passed over this many more times than it had been.
+pub spec fn Planner.has_counted(self, earlier: Rota, turns: Int) -> Bool {
+  every i, entry in @queue.entries {
+    every before in earlier.entries {
+      if before.job == entry.job and not @who_runs()[i] {
+        entry.passed_over == before.passed_over + turns
+      }
+    }
+  }
+}
+
+// Either the same turn goes on, and is older by all of `elapsed`, or a new one has just begun.
+pub spec fn Planner.follows(self, earlier: Planner, elapsed: Duration) -> Bool {
+  @rules == earlier.rules
+    and ((@turn_age == earlier.turn_age + elapsed and @has_counted(earlier.queue, 0))
+      or (@turn_age == 0s and @has_counted(earlier.queue, 1)))
+}
 
 // Takes in the jobs as they are now, `elapsed` after the last look.
 pub fn Planner.step(edit self, jobs: [Job], elapsed: Duration, pauses: Pauses) {
-  claim @has_seen(jobs) and @has_fair_queue(pauses) and @rules == old @rules
+  require elapsed >= 0s
+  proved require @keeps_time()
+  claim @has_seen(jobs) and @has_fair_queue(pauses)
+
+  // A turn ends at the first look after its time is up, however late that is.
+  claim @keeps_time() and @follows(old self, elapsed)
 
   // A job that's to be paused is counted as passed over, unless it already had this same turn.
   claim every i, entry in @queue.entries {
@@ -65,6 +105,11 @@ proof fn fairness_is_kept(before: Planner, after: Planner, pauses: Pauses) {
 
 // `late_starter` was the second job of a trial at the last look.
 fn Planner.deal_turns(edit self, late_starter: JobId?) {
+  proved require @turn_age >= 0s and @is_wound_up()
+  proved require if @on_trial is some(current) { late_starter == current.second }
+  claim @keeps_time()
+  claim (@turn_age == old @turn_age and @has_counted(old @queue, 0))
+    or (@turn_age == 0s and @has_counted(old @queue, 1))
   claim identical(@trackers, old @trackers) and @rules == old @rules
   claim @queue.has_jobs_of(old @queue)
   claim every i, entry in @queue.entries {
@@ -207,6 +252,7 @@ fn Planner.track(edit self, jobs: [Job], elapsed: Duration, pauses: Pauses) {
 fn Planner.update_queue(edit self, pauses: Pauses) {
   claim @has_fair_queue(pauses)
   claim identical(self, Planner { ..old self, exempt: @exempt, queue: @queue })
+  claim @queue.limit == old @queue.limit
   claim every entry in @queue.entries {
     (any earlier in old @queue.entries {
       earlier.job == entry.job and earlier.passed_over == entry.passed_over
@@ -251,6 +297,12 @@ fn exemption(followed: Tracker, pauses: Pauses, rules: Rules) -> Exemption? {
 
 fn Planner.continue_trial(edit self, elapsed: Duration) {
   claim identical(self, Planner { ..old self, known: @known, on_trial: @on_trial })
+  claim if @on_trial is some(current) {
+    old @on_trial is some(earlier)
+      and current.age == earlier.age + elapsed
+      and (current.second, current.drives, current.length)
+        == (earlier.second, earlier.drives, earlier.length)
+  }
 
   var current = @on_trial.take() else return
   if not is_undisturbed(current, @queue) {
@@ -280,7 +332,8 @@ fn Planner.pass_time(edit self, elapsed: Duration) {
 }
 
 fn Planner.begin_turn(edit self) {
-  claim @queue.has_jobs_of(old @queue)
+  claim @queue.has_jobs_of(old @queue) and @has_counted(old @queue, 1)
+  claim @turn_age == 0s and if old @queue.limit == @rules.max_wait { @is_wound_up() }
 
   // Any turn may end at the next look, so it only counts for the jobs that run from its start.
   claim every i, entry in @queue.entries {

@@ -165,7 +165,12 @@ pub fn Rota.begin_turn(edit self, rivalry: Rivalry, resting: JobId? = none) {
     if resting == entry.job { entry.passed_over > 0 }
   }
 
-  claim @has_jobs_of(old self)
+  claim @has_jobs_of(old self) and @limit == old @limit
+  claim every entry in @entries {
+    entry.passed_over == 0 or any earlier in old @entries {
+      earlier.job == entry.job and entry.passed_over == earlier.passed_over + 1
+    }
+  }
 
   // Each job either has the new turn or has been counted as passed over once more.
   claim @entries.size == (old @entries).size

@@ -11,8 +11,8 @@ pub type Trial {
   pub readonly first: JobId,
   pub readonly second: JobId,
   pub readonly drives: List<Drive>,  // the drives that both of them use
-  length: Duration,
-  age: Duration = 0s,
+  pub readonly length: Duration,
+  pub readonly age: Duration = 0s,
   tallies: [Tally; 3] = [Tally {}; 3],
 }
 
@@ -41,6 +41,9 @@ pub fn Trial.resting(self) -> JobId? {
 // Adds what the two jobs have moved since the last call. The first third of each part is left out,
 // since a drive is then still spinning up, or writing out what a paused job left in the cache.
 pub fn Trial.record(edit self, elapsed: Duration, first_bytes: Int, second_bytes: Int) {
+  claim @age == old @age + elapsed and @length == old @length
+  claim @first == old @first and @second == old @second and @drives == old @drives
+
   index = Int(@part())
   if @age >= @length * (3 * index + 1) / 9 {
     edit tally = @tallies[index]
