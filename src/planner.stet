@@ -1,4 +1,6 @@
 // Turns a series of looks at the jobs into turns. It touches neither the system nor the clock.
+part proofs/longest_pause
+
 import ./findings { Findings, common_drives, disturbs }
 import ./ids { Drive, JobId, ProcessId }
 import ./rota { Limit, Request, Rivalry, Rota }
@@ -51,6 +53,15 @@ pub spec fn Planner.is_wound_up(self) -> Bool {
     }
 }
 
+// A job that has the turn only waits in the middle third of it, while its partner is measured.
+pub spec fn Planner.rests_for_a_third(self) -> Bool {
+  every entry in @queue.entries {
+    if entry.passed_over == 0 and @is_waiting(entry.job) {
+      @rules.turn / 3 <= @turn_age < @rules.turn * 2 / 3
+    }
+  }
+}
+
 // Each job that's waiting has been passed over this many more times than it had been.
 pub spec fn Planner.has_counted(self, earlier: Rota, turns: Int) -> Bool {
   every i, entry in @queue.entries {
@@ -77,6 +88,7 @@ pub fn Planner.step(edit self, jobs: [Job], elapsed: Duration, pauses: Pauses) {
 
   // A turn ends at the first look after its time is up, however late that is.
   claim @keeps_time() and @follows(old self, elapsed)
+  claim @rests_for_a_third()
 
   // A job that's to be paused is counted as passed over, unless it already had this same turn.
   claim every i, entry in @queue.entries {

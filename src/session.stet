@@ -92,7 +92,8 @@ spec fn is_to_be_held(id: ProcessId, plan: Planner, pauses: Pauser) -> Bool {
 // Asks the planner about one look at the jobs, and pauses and resumes them as it says.
 pub fn act_on(jobs: [Job], elapsed: Duration, edit plan: Planner, edit pauses: Pauser) {
   proved require plan.keeps_time()
-  claim plan.has_seen(jobs) and plan.keeps_time() and plan.follows(old plan, elapsed)
+  claim plan.has_seen(jobs)
+  claim plan.keeps_time() and plan.follows(old plan, elapsed) and plan.rests_for_a_third()
   claim pauses.accounts_for_every_stop() and pauses.is_up_to_date(old pauses)
 
   // It only stops the processes of jobs that have to wait.
