@@ -45,8 +45,27 @@ pub fn Findings.pass_time(edit self, elapsed: Duration) {
 
 pub fn Findings.forget_expired(edit self) { @all.retain(finding => finding.time_left > 0s) }
 
+// Sharing these drives was measured to get under 90% as much done as taking turns.
+pub spec fn Finding.is_better_apart(self) -> Bool { @together_percent is some(n) and n < 90 }
+
 pub fn Findings.crowded(self) -> List<List<Drive>> {
+  claim every drives: List<Drive> {
+    result.has(drives)
+      == any finding in @all { finding.drives == drives and finding.is_better_apart() }
+  }
+
   @all.filter(finding => finding.is_crowded()).map(finding => finding.drives)
+}
+
+// Each finding that keeps jobs apart is an earlier one, or else is the result of this trial.
+pub spec fn Findings.has_evidence(self, earlier: Findings, completed: Trial?) -> Bool {
+  every finding in @all {
+    finding.together_percent is none
+      or (any each in earlier.all {
+        each.drives == finding.drives and each.together_percent == finding.together_percent
+      })
+      or (completed is some(done) and done.drives == finding.drives)
+  }
 }
 
 // Jobs that crowd each other on some drives can only do worse by sharing more.

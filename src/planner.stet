@@ -3,7 +3,7 @@ part proofs/longest_pause
 
 import ./findings { Findings, common_drives, disturbs }
 import ./ids { Drive, JobId, ProcessId }
-import ./rota { Limit, Request, Rivalry, Rota }
+import ./rota { Entry, Limit, Request, Rivalry, Rota }
 import ./survey { Job }
 import ./tracking { Tracker }
 import ./trial { Trial }
@@ -31,7 +31,7 @@ pub type Planner {
   pub readonly turn_age: Duration = 0s,
   // These leave out the times when nobody had to wait.
   pub readonly turn_number: Int = 0,
-  pub readonly history: Deque<List<rota.Entry>> = Deque(),
+  pub readonly history: Deque<List<Entry>> = Deque(),
 }
 
 pub fn Planner.new(rules: Rules) -> Planner {
@@ -90,6 +90,12 @@ pub fn Planner.step(edit self, jobs: [Job], elapsed: Duration, pauses: Pauses) {
   claim @keeps_time() and @follows(old self, elapsed)
   claim @rests_for_a_third()
 
+  // A result only comes from a trial of just those drives that has lasted for its whole turn.
+  claim @known.has_evidence(
+    old @known,
+    if old @turn_age + elapsed >= @rules.turn { old @on_trial } else { none },
+  )
+
   // A job that's to be paused is counted as passed over, unless it already had this same turn.
   claim every i, entry in @queue.entries {
     if entry.passed_over == 0 and not @who_runs()[i] {
@@ -120,6 +126,10 @@ fn Planner.deal_turns(edit self, late_starter: JobId?) {
   proved require @turn_age >= 0s and @is_wound_up()
   proved require if @on_trial is some(current) { late_starter == current.second }
   claim @keeps_time()
+  claim @known.has_evidence(
+    old @known,
+    if old @turn_age >= @rules.turn { old @on_trial } else { none },
+  )
   claim (@turn_age == old @turn_age and @has_counted(old @queue, 0))
     or (@turn_age == 0s and @has_counted(old @queue, 1))
   claim identical(@trackers, old @trackers) and @rules == old @rules
@@ -152,9 +162,29 @@ pub spec fn Planner.is_waiting(self, job: JobId) -> Bool {
   any i, entry in @queue.entries { entry.job == job and not @who_runs()[i] }
 }
 
+// The two share a drive, and one of them is being measured or their drives are better used apart.
+pub spec fn Planner.has_reason_to_part(self, a: Entry, b: Entry) -> Bool {
+  (any drive in a.drives { b.drives.has(drive) })
+    and ((@on_trial is some(current)
+        and any job in [current.first, current.second] { job == a.job or job == b.job })
+      or any finding in @known.all {
+        finding.is_better_apart()
+          and every drive in finding.drives { a.drives.has(drive) and b.drives.has(drive) }
+      })
+}
+
 // The jobs that should be paused now.
 pub fn Planner.waiting(self) -> List<JobId> {
   claim every job: JobId { result.has(job) == @is_waiting(job) }
+
+  // It only waits for a job that's left running, and that it has a reason to be kept apart from.
+  claim every entry in @queue.entries {
+    if result.has(entry.job) {
+      any other in @queue.entries {
+        not result.has(other.job) and @has_reason_to_part(entry, other)
+      }
+    }
+  }
 
   // A job only waits for one that's left running on one of its drives.
   claim every entry in @queue.entries {
@@ -309,6 +339,7 @@ fn exemption(followed: Tracker, pauses: Pauses, rules: Rules) -> Exemption? {
 
 fn Planner.continue_trial(edit self, elapsed: Duration) {
   claim identical(self, Planner { ..old self, known: @known, on_trial: @on_trial })
+  claim @known.has_evidence(old @known, none)
   claim if @on_trial is some(current) {
     old @on_trial is some(earlier)
       and current.age == earlier.age + elapsed
@@ -339,6 +370,8 @@ fn is_undisturbed(current: Trial, queue: Rota) -> Bool {
 }
 
 fn Planner.pass_time(edit self, elapsed: Duration) {
+  claim @known.has_evidence(old @known, none)
+
   @turn_age += elapsed
   @known.pass_time(elapsed)
 }
@@ -346,6 +379,15 @@ fn Planner.pass_time(edit self, elapsed: Duration) {
 fn Planner.begin_turn(edit self) {
   claim @queue.has_jobs_of(old @queue) and @has_counted(old @queue, 1)
   claim @turn_age == 0s and if old @queue.limit == @rules.max_wait { @is_wound_up() }
+
+  // The one new finding is what the trial measured, and none is kept once its time is up.
+  claim every finding in @known.all {
+    finding.time_left > 0s
+      and ((old @known.all).has(finding)
+        or (old @on_trial is some(ended)
+          and finding.drives == ended.drives
+          and finding.together_percent == ended.together_percent()))
+  }
 
   // Any turn may end at the next look, so it only counts for the jobs that run from its start.
   claim every i, entry in @queue.entries {
