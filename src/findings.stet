@@ -22,7 +22,42 @@ pub fn Finding.is_crowded(self) -> Bool { @together_percent is some(n) and is_be
 pub type Findings {
   pub readonly all: List<Finding> = [],
   // For each set of drives, the trials that were cut short since it last got a finding.
-  cut_short: Map<List<Drive>, Int> = Map(),
+  pub readonly cut_short: Map<List<Drive>, Int> = Map(),
+}
+  // The third in a row always gives a finding.
+  claim every _, tries in @cut_short { 1 <= tries <= 2 }
+
+pub spec fn Findings.tries(self, drives: List<Drive>) -> Int { @cut_short.get(drives) else 0 }
+
+pub spec fn Findings.has_finding(self, drives: List<Drive>) -> Bool {
+  any finding in @all { finding.drives == drives }
+}
+
+// The drives have a finding that will last for ten turns or more.
+pub spec fn Findings.has_lasting_finding(self, drives: List<Drive>, turn: Duration) -> Bool {
+  any finding in @all { finding.drives == drives and finding.time_left >= turn * 10 }
+}
+
+// A trial of these drives has ended since `earlier`, and has brought a finding nearer.
+pub spec fn Findings.has_progressed(
+  self,
+  earlier: Findings,
+  drives: List<Drive>,
+  turn: Duration,
+) -> Bool {
+  @has_lasting_finding(drives, turn) or @tries(drives) == earlier.tries(drives) + 1
+}
+
+// No finding has gone before its time, and no count has gone down without a new finding.
+pub spec fn Findings.remembers(self, earlier: Findings, elapsed: Duration, turn: Duration) -> Bool {
+  (every finding in earlier.all {
+    finding.time_left - elapsed <= 0s or any kept in @all {
+      kept.drives == finding.drives and kept.time_left == finding.time_left - elapsed
+    }
+  })
+    and every drives: List<Drive> {
+      @tries(drives) >= earlier.tries(drives) or @has_lasting_finding(drives, turn)
+    }
 }
 
 pub fn Findings.new() -> Findings { Findings {} }
@@ -34,9 +69,8 @@ pub fn Findings.add(edit self, drives: [Drive], together_percent: Int?, turn: Du
 }
 
 pub fn Findings.note_cut_short(edit self, drives: [Drive], turn: Duration) {
-  edit tries = @cut_short.get_or_insert(drives, 0)
-  tries += 1
-  if tries >= max_tries { @add(drives, none, turn) }
+  tries = (@cut_short.get(drives) else 0) + 1
+  if tries < max_tries { @cut_short[drives] = tries } else { @add(drives, none, turn) }
 }
 
 pub fn Findings.pass_time(edit self, elapsed: Duration) {
@@ -89,6 +123,7 @@ pub fn disturbs(other: Entry, a: Entry, b: Entry) -> Bool {
 // overdue job runs whatever happens, so it can't be the one that rests first, and its neighbors
 // have to be measured in another turn.
 pub fn Findings.next_trial(self, queue: Rota, turn: Duration) -> Trial? {
+  claim if result is some(next) { not @has_finding(next.drives) }
   claim if result is some(next) {
     next.age == 0s and next.length == turn and every entry in queue.entries {
       if entry.job == next.second { not queue.is_overdue(entry) }

@@ -41,15 +41,18 @@ pub fn Planner.new(rules: Rules) -> Planner {
 }
 
 // What holds between any two steps. Above all, no turn or trial has outlasted its time.
-pub spec fn Planner.keeps_time(self) -> Bool { 0s <= @turn_age < @rules.turn and @is_wound_up() }
+pub spec fn Planner.keeps_time(self) -> Bool { 0s <= @turn_age < @rules.turn and @is_consistent() }
 
-// The queue has the owner's limit, and a trial's clock is the turn's.
-pub spec fn Planner.is_wound_up(self) -> Bool {
+// The queue has the owner's limit. A trial runs on the turn's clock, and on drives with no finding.
+pub spec fn Planner.is_consistent(self) -> Bool {
   @queue.limit == @rules.max_wait
     and if @on_trial is some(current) {
-      current.length == @rules.turn and current.age == @turn_age and every entry in @queue.entries {
-        if entry.job == current.second and @turn_age < @rules.turn / 3 { entry.passed_over > 0 }
-      }
+      not @known.has_finding(current.drives)
+        and current.length == @rules.turn
+        and current.age == @turn_age
+        and every entry in @queue.entries {
+          if entry.job == current.second and @turn_age < @rules.turn / 3 { entry.passed_over > 0 }
+        }
     }
 }
 
@@ -90,6 +93,17 @@ pub fn Planner.step(edit self, jobs: [Job], elapsed: Duration, pauses: Pauses) {
   claim @keeps_time() and @follows(old self, elapsed)
   claim @rests_for_a_third()
 
+  // A trial goes on with its turn, or else counts toward a finding, which is then kept for its
+  // time.
+  claim if old @on_trial is some(earlier) {
+    (@on_trial is some(current)
+        and current.drives == earlier.drives
+        and current.age == earlier.age + elapsed)
+      or @known.has_progressed(old @known, earlier.drives, @rules.turn)
+  }
+
+  claim @known.remembers(old @known, elapsed, @rules.turn)
+
   // A result only comes from a trial of just those drives that has lasted for its whole turn.
   claim @known.has_evidence(
     old @known,
@@ -123,9 +137,14 @@ proof fn fairness_is_kept(before: Planner, after: Planner, pauses: Pauses) {
 
 // `late_starter` was the second job of a trial at the last look.
 fn Planner.deal_turns(edit self, late_starter: JobId?) {
-  proved require @turn_age >= 0s and @is_wound_up()
+  proved require @turn_age >= 0s and @is_consistent()
   proved require if @on_trial is some(current) { late_starter == current.second }
   claim @keeps_time()
+  claim @known.remembers(old @known, 0s, @rules.turn)
+  claim if old @on_trial is some(earlier) {
+    @on_trial == earlier or @known.has_lasting_finding(earlier.drives, @rules.turn)
+  }
+
   claim @known.has_evidence(
     old @known,
     if old @turn_age >= @rules.turn { old @on_trial } else { none },
@@ -339,6 +358,13 @@ fn exemption(followed: Tracker, pauses: Pauses, rules: Rules) -> Exemption? {
 
 fn Planner.continue_trial(edit self, elapsed: Duration) {
   claim identical(self, Planner { ..old self, known: @known, on_trial: @on_trial })
+  claim @known.remembers(old @known, 0s, @rules.turn)
+  claim if old @on_trial is some(earlier) and @on_trial is none {
+    @known.has_progressed(old @known, earlier.drives, @rules.turn)
+  } else {
+    identical(@known, old @known)
+  }
+
   claim @known.has_evidence(old @known, none)
   claim if @on_trial is some(current) {
     old @on_trial is some(earlier)
@@ -370,6 +396,12 @@ fn is_undisturbed(current: Trial, queue: Rota) -> Bool {
 }
 
 fn Planner.pass_time(edit self, elapsed: Duration) {
+  claim @known.remembers(old @known, elapsed, @rules.turn)
+    and identical(@known.cut_short, old @known.cut_short)
+  claim every drives: List<Drive> {
+    @known.has_finding(drives) == (old @known).has_finding(drives)
+  }
+
   claim @known.has_evidence(old @known, none)
 
   @turn_age += elapsed
@@ -378,7 +410,10 @@ fn Planner.pass_time(edit self, elapsed: Duration) {
 
 fn Planner.begin_turn(edit self) {
   claim @queue.has_jobs_of(old @queue) and @has_counted(old @queue, 1)
-  claim @turn_age == 0s and if old @queue.limit == @rules.max_wait { @is_wound_up() }
+  claim @turn_age == 0s and if old @queue.limit == @rules.max_wait { @is_consistent() }
+
+  claim @known.remembers(old @known, 0s, @rules.turn)
+  claim if old @on_trial is some(ended) { @known.has_lasting_finding(ended.drives, @rules.turn) }
 
   // The one new finding is what the trial measured, and none is kept once its time is up.
   claim every finding in @known.all {
