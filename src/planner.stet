@@ -1,5 +1,5 @@
 // Turns a series of looks at the jobs into turns. It touches neither the system nor the clock.
-part proofs/longest_pause
+part planner_terms, proofs/longest_pause
 
 import ./findings { Findings, common_drives, disturbs }
 import ./ids { Drive, JobId, ProcessId }
@@ -35,62 +35,19 @@ pub type Planner {
 }
 
 pub fn Planner.new(rules: Rules) -> Planner {
-  claim result.keeps_time() and result.rules == rules
+  claim result.is_sound() and result.rules == rules
 
   Planner { rules, queue: Rota(rules.max_wait) }
-}
-
-// What holds between any two steps. Above all, no turn or trial has outlasted its time.
-pub spec fn Planner.keeps_time(self) -> Bool { 0s <= @turn_age < @rules.turn and @is_consistent() }
-
-// The queue has the owner's limit. A trial runs on the turn's clock, and on drives with no finding.
-pub spec fn Planner.is_consistent(self) -> Bool {
-  @queue.limit == @rules.max_wait
-    and if @on_trial is some(current) {
-      not @known.has_finding(current.drives)
-        and current.length == @rules.turn
-        and current.age == @turn_age
-        and every entry in @queue.entries {
-          if entry.job == current.second and @turn_age < @rules.turn / 3 { entry.passed_over > 0 }
-        }
-    }
-}
-
-// A job that has the turn only waits in the middle third of it, while its partner is measured.
-pub spec fn Planner.rests_for_a_third(self) -> Bool {
-  every entry in @queue.entries {
-    if entry.passed_over == 0 and @is_waiting(entry.job) {
-      @rules.turn / 3 <= @turn_age < @rules.turn * 2 / 3
-    }
-  }
-}
-
-// Each job that's waiting has been passed over this many more times than it had been.
-pub spec fn Planner.has_counted(self, earlier: Rota, turns: Int) -> Bool {
-  every i, entry in @queue.entries {
-    every before in earlier.entries {
-      if before.job == entry.job and not @who_runs()[i] {
-        entry.passed_over == before.passed_over + turns
-      }
-    }
-  }
-}
-
-// Either the same turn goes on, and is older by all of `elapsed`, or a new one has just begun.
-pub spec fn Planner.follows(self, earlier: Planner, elapsed: Duration) -> Bool {
-  @rules == earlier.rules
-    and ((@turn_age == earlier.turn_age + elapsed and @has_counted(earlier.queue, 0))
-      or (@turn_age == 0s and @has_counted(earlier.queue, 1)))
 }
 
 // Takes in the jobs as they are now, `elapsed` after the last look.
 pub fn Planner.step(edit self, jobs: [Job], elapsed: Duration, pauses: Pauses) {
   require elapsed >= 0s
-  proved require @keeps_time()
-  claim @has_seen(jobs) and @has_fair_queue(pauses)
+  proved require @is_sound()
+  claim @has_seen(jobs) and @has_valid_queue(pauses)
 
   // A turn ends at the first look after its time is up, however late that is.
-  claim @keeps_time() and @follows(old self, elapsed)
+  claim @is_sound() and @follows(old self, elapsed)
   claim @rests_for_a_third()
 
   // A trial goes on with its turn, or else counts toward a finding, which is then kept for its
@@ -126,20 +83,20 @@ pub fn Planner.step(edit self, jobs: [Job], elapsed: Duration, pauses: Pauses) {
   @continue_trial(elapsed)
   spec observed = self
   @deal_turns(late_starter)
-  proof fairness_is_kept(observed, self, pauses)
+  proof queue_stays_valid(observed, self, pauses)
 }
 
-proof fn fairness_is_kept(before: Planner, after: Planner, pauses: Pauses) {
-  require before.has_fair_queue(pauses) and after.queue.has_jobs_of(before.queue)
+proof fn queue_stays_valid(before: Planner, after: Planner, pauses: Pauses) {
+  require before.has_valid_queue(pauses) and after.queue.has_jobs_of(before.queue)
   require identical(after.trackers, before.trackers) and after.rules == before.rules
-  claim after.has_fair_queue(pauses)
+  claim after.has_valid_queue(pauses)
 }
 
 // `late_starter` was the second job of a trial at the last look.
 fn Planner.deal_turns(edit self, late_starter: JobId?) {
   proved require @turn_age >= 0s and @is_consistent()
   proved require if @on_trial is some(current) { late_starter == current.second }
-  claim @keeps_time()
+  claim @is_sound()
   claim @known.remembers(old @known, 0s, @rules.turn)
   claim if old @on_trial is some(earlier) {
     @on_trial == earlier or @known.has_lasting_finding(earlier.drives, @rules.turn)
@@ -170,27 +127,6 @@ fn Planner.deal_turns(edit self, late_starter: JobId?) {
 
 // Says for each entry of the queue whether it should run now.
 fn Planner.who_runs(self) -> List<Bool> { @queue.who_runs(@rivalry(), @on_trial?.resting()) }
-
-pub spec fn Planner.is_waiting(self, job: JobId) -> Bool {
-  opaque
-
-  claim if result {
-    any entry in @queue.entries { entry.job == job }
-  }
-
-  any i, entry in @queue.entries { entry.job == job and not @who_runs()[i] }
-}
-
-// The two share a drive, and one of them is being measured or their drives are better used apart.
-pub spec fn Planner.has_reason_to_part(self, a: Entry, b: Entry) -> Bool {
-  (any drive in a.drives { b.drives.has(drive) })
-    and ((@on_trial is some(current)
-        and any job in [current.first, current.second] { job == a.job or job == b.job })
-      or any finding in @known.all {
-        finding.is_better_apart()
-          and every drive in finding.drives { a.drives.has(drive) and b.drives.has(drive) }
-      })
-}
 
 // The jobs that should be paused now.
 pub fn Planner.waiting(self) -> List<JobId> {
@@ -223,16 +159,6 @@ pub fn Planner.waiting(self) -> List<JobId> {
   jobs
 }
 
-// Each group is the processes of a job that has to wait, and each such job has a group.
-pub spec fn Planner.has_waiting_processes(self, groups: [List<ProcessId>]) -> Bool {
-  (every group in groups {
-    any id, followed in @trackers { @is_waiting(id) and group == followed.job.processes() }
-  })
-    and every id, followed in @trackers {
-      if @is_waiting(id) { groups.has(followed.job.processes()) }
-    }
-}
-
 // The processes that should be paused now, job by job.
 pub fn Planner.to_pause(self) -> List<List<ProcessId>> {
   claim @has_waiting_processes(result)
@@ -254,34 +180,6 @@ pub fn Planner.next_turn(self) -> List<JobId> {
   future.begin_turn()
   if future.on_trial is some(next) { future.queue.give_turn(next.second) }
   future.queue.entries.filter(entry => entry.passed_over == 0).map(entry => entry.job)
-}
-
-// It has a tracker for each of these jobs, and for no other.
-pub spec fn Planner.has_seen(self, jobs: [Job]) -> Bool {
-  (every job in jobs { @trackers.has(job.id) }) and every id, followed in @trackers {
-    any job in jobs { job.id == id and followed.has_seen(job) }
-  }
-}
-
-// Nobody else has stopped any of it, and its shell won't move on unless the owner accepts that.
-pub spec fn may_be_paused(job: Job, pauses: Pauses, rules: Rules) -> Bool {
-  (rules.pauses_foreground or not job.is_in_foreground) and every member in job.members {
-    (pauses.held.has(member.id) or not member.is_stopped) and not pauses.refused.has(member.id)
-  }
-}
-
-// Each job in the queue may be paused, and is there with all of its drives and no others.
-pub spec fn Planner.has_fair_queue(self, pauses: Pauses) -> Bool {
-  every entry in @queue.entries {
-    @trackers.get(entry.job) is some(followed)
-      and is_fair(entry.drives, followed.job, pauses, @rules)
-  }
-}
-
-pub spec fn is_fair(drives: [Drive], job: Job, pauses: Pauses, rules: Rules) -> Bool {
-  may_be_paused(job, pauses, rules) and every drive: Drive {
-    drives.has(drive) == (job.sources.has(drive) or job.destinations.has(drive))
-  }
 }
 
 fn Planner.track(edit self, jobs: [Job], elapsed: Duration, pauses: Pauses) {
@@ -311,7 +209,7 @@ fn Planner.track(edit self, jobs: [Job], elapsed: Duration, pauses: Pauses) {
 }
 
 fn Planner.update_queue(edit self, pauses: Pauses) {
-  claim @has_fair_queue(pauses)
+  claim @has_valid_queue(pauses)
   claim identical(self, Planner { ..old self, exempt: @exempt, queue: @queue })
   claim @queue.limit == old @queue.limit
   claim every entry in @queue.entries {
@@ -326,7 +224,8 @@ fn Planner.update_queue(edit self, pauses: Pauses) {
   @exempt.clear()
   for id, followed in @trackers {
     invariant every request in requests {
-      @trackers.get(request.job) is some(each) and is_fair(request.drives, each.job, pauses, @rules)
+      @trackers.get(request.job) is some(each)
+        and may_be_queued(request.drives, each.job, pauses, @rules)
     }
 
     if exemption(followed, pauses, @rules) is some(reason) {

@@ -68,7 +68,7 @@ fn take_turns(edit pauses: Pauser, scope: Scope, rules: Rules) {
 
   var plan = Planner(rules), last_look = Clock.monotonic()
   loop {
-    invariant plan.keeps_time()
+    invariant plan.is_sound()
     invariant every id in pauses.held { is_paused_by_us(id.pid, id.start_time) }
 
     jobs = survey.jobs(scope)
@@ -91,9 +91,9 @@ spec fn is_to_be_held(id: ProcessId, plan: Planner, pauses: Pauser) -> Bool {
 
 // Asks the planner about one look at the jobs, and pauses and resumes them as it says.
 pub fn act_on(jobs: [Job], elapsed: Duration, edit plan: Planner, edit pauses: Pauser) {
-  proved require plan.keeps_time()
+  proved require plan.is_sound()
   claim plan.has_seen(jobs)
-  claim plan.keeps_time() and plan.follows(old plan, elapsed) and plan.rests_for_a_third()
+  claim plan.is_sound() and plan.follows(old plan, elapsed) and plan.rests_for_a_third()
   claim pauses.accounts_for_every_stop() and pauses.is_up_to_date(old pauses)
 
   // It only stops the processes of jobs that have to wait.

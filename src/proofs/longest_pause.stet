@@ -2,10 +2,10 @@
 part of planner
 
 // `plans` are the planner after each of a series of looks, and `gaps` the time from each look to
-// the next. `step` claims that they keep time and follow each other.
+// the next. `step` claims that they are sound and follow each other.
 pub spec fn is_series(plans: [Planner], gaps: [Duration]) -> Bool {
   gaps.size == plans.size
-    and (every plan in plans { plan.keeps_time() and plan.rests_for_a_third() })
+    and (every plan in plans { plan.is_sound() and plan.rests_for_a_third() })
     and every i in 1..plans.size { plans[i].follows(plans[i - 1], gaps[i - 1]) }
 }
 
@@ -51,7 +51,7 @@ spec fn allowance_in(plan: Planner, job: JobId, longest_gap: Int) -> Int {
 }
 
 proof fn count_is_in_range(plan: Planner, job: JobId) {
-  require plan.keeps_time() and plan.rests_for_a_third() and plan.is_waiting(job)
+  require plan.is_sound() and plan.rests_for_a_third() and plan.is_waiting(job)
   claim 0 <= count_of(plan, job) <= plan.rules.max_wait
   claim if count_of(plan, job) == 0 {
     0 <= plan.turn_age.micros() - plan.rules.turn.micros() / 3 <= plan.rules.turn.micros() / 3
@@ -59,10 +59,7 @@ proof fn count_is_in_range(plan: Planner, job: JobId) {
 }
 
 proof fn allowance_is_limited(plan: Planner, job: JobId, longest_gap: Int) {
-  require plan.keeps_time()
-    and plan.rests_for_a_third()
-    and plan.is_waiting(job)
-    and longest_gap >= 0
+  require plan.is_sound() and plan.rests_for_a_third() and plan.is_waiting(job) and longest_gap >= 0
 
   spec turn = plan.rules.turn.micros()
   claim 0
@@ -79,8 +76,8 @@ proof fn allowance_grows(
   job: JobId,
   longest_gap: Int,
 ) {
-  require before.keeps_time() and before.rests_for_a_third() and before.is_waiting(job)
-  require after.keeps_time() and after.follows(before, gap) and after.is_waiting(job)
+  require before.is_sound() and before.rests_for_a_third() and before.is_waiting(job)
+  require after.is_sound() and after.follows(before, gap) and after.is_waiting(job)
   require 0 <= gap.micros() <= longest_gap
   claim allowance_in(after, job, longest_gap)
     >= allowance_in(before, job, longest_gap) + gap.micros()

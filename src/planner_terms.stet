@@ -1,0 +1,104 @@
+// The terms that the planner's claims use. They're part of what's claimed, so read them with it.
+part of planner
+
+// What holds between any two steps. Above all, no turn or trial has outlasted its time.
+pub spec fn Planner.is_sound(self) -> Bool { 0s <= @turn_age < @rules.turn and @is_consistent() }
+
+// The queue has the owner's limit. A trial runs on the turn's clock, and on drives with no finding.
+pub spec fn Planner.is_consistent(self) -> Bool {
+  @queue.limit == @rules.max_wait
+    and if @on_trial is some(current) {
+      not @known.has_finding(current.drives)
+        and current.length == @rules.turn
+        and current.age == @turn_age
+        and every entry in @queue.entries {
+          if entry.job == current.second and @turn_age < @rules.turn / 3 { entry.passed_over > 0 }
+        }
+    }
+}
+
+// A job that has the turn only waits in the middle third of it, while its partner is measured.
+pub spec fn Planner.rests_for_a_third(self) -> Bool {
+  every entry in @queue.entries {
+    if entry.passed_over == 0 and @is_waiting(entry.job) {
+      @rules.turn / 3 <= @turn_age < @rules.turn * 2 / 3
+    }
+  }
+}
+
+// Each job that's waiting has been passed over this many more times than it had been.
+pub spec fn Planner.has_counted(self, earlier: Rota, turns: Int) -> Bool {
+  every i, entry in @queue.entries {
+    every before in earlier.entries {
+      if before.job == entry.job and not @who_runs()[i] {
+        entry.passed_over == before.passed_over + turns
+      }
+    }
+  }
+}
+
+// Either the same turn goes on, and is older by all of `elapsed`, or a new one has just begun.
+pub spec fn Planner.follows(self, earlier: Planner, elapsed: Duration) -> Bool {
+  @rules == earlier.rules
+    and ((@turn_age == earlier.turn_age + elapsed and @has_counted(earlier.queue, 0))
+      or (@turn_age == 0s and @has_counted(earlier.queue, 1)))
+}
+
+pub spec fn Planner.is_waiting(self, job: JobId) -> Bool {
+  opaque
+
+  claim if result {
+    any entry in @queue.entries { entry.job == job }
+  }
+
+  any i, entry in @queue.entries { entry.job == job and not @who_runs()[i] }
+}
+
+// The two share a drive, and one of them is being measured or their drives are better used apart.
+pub spec fn Planner.has_reason_to_part(self, a: Entry, b: Entry) -> Bool {
+  (any drive in a.drives { b.drives.has(drive) })
+    and ((@on_trial is some(current)
+        and any job in [current.first, current.second] { job == a.job or job == b.job })
+      or any finding in @known.all {
+        finding.is_better_apart()
+          and every drive in finding.drives { a.drives.has(drive) and b.drives.has(drive) }
+      })
+}
+
+// Each group is the processes of a job that has to wait, and each such job has a group.
+pub spec fn Planner.has_waiting_processes(self, groups: [List<ProcessId>]) -> Bool {
+  (every group in groups {
+    any id, followed in @trackers { @is_waiting(id) and group == followed.job.processes() }
+  })
+    and every id, followed in @trackers {
+      if @is_waiting(id) { groups.has(followed.job.processes()) }
+    }
+}
+
+// It has a tracker for each of these jobs, and for no other.
+pub spec fn Planner.has_seen(self, jobs: [Job]) -> Bool {
+  (every job in jobs { @trackers.has(job.id) }) and every id, followed in @trackers {
+    any job in jobs { job.id == id and followed.has_seen(job) }
+  }
+}
+
+// Nobody else has stopped any of it, and its shell won't move on unless the owner accepts that.
+pub spec fn may_be_paused(job: Job, pauses: Pauses, rules: Rules) -> Bool {
+  (rules.pauses_foreground or not job.is_in_foreground) and every member in job.members {
+    (pauses.held.has(member.id) or not member.is_stopped) and not pauses.refused.has(member.id)
+  }
+}
+
+// Each job in the queue may be paused, and is there with all of its drives and no others.
+pub spec fn Planner.has_valid_queue(self, pauses: Pauses) -> Bool {
+  every entry in @queue.entries {
+    @trackers.get(entry.job) is some(followed)
+      and may_be_queued(entry.drives, followed.job, pauses, @rules)
+  }
+}
+
+pub spec fn may_be_queued(drives: [Drive], job: Job, pauses: Pauses, rules: Rules) -> Bool {
+  may_be_paused(job, pauses, rules) and every drive: Drive {
+    drives.has(drive) == (job.sources.has(drive) or job.destinations.has(drive))
+  }
+}
