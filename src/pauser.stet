@@ -72,6 +72,14 @@ pub fn Pauser.hold(edit self, jobs: [List<ProcessId>]) {
     @refused.has(id) == ((old @refused).has(id) or was_refused(id))
   }
 
+  // The guardian is told to forget a process only when it isn't paused, and always once it's
+  // resumed.
+  claim before Guardian.forget(id) {
+    has_obeyed(id, :cont) or not ((old @held).has(id) or has_received(id, :stop))
+  }
+
+  claim every id: ProcessId { not has_obeyed(id, :cont) or Guardian.forget(id) called }
+
   claim if fails {
     any Guardian.watch(_) returned answer { answer is not :noted }
   }
@@ -97,6 +105,7 @@ fn Pauser.whole_jobs_among(self, jobs: [List<ProcessId>]) -> Set<ProcessId> {
 
 fn Pauser.pause_each(edit self, processes: [ProcessId]) {
   claim ProcessControl.signal_exact(_, _, :cont) never called
+  claim before Guardian.forget(id) { not (old @held).has(id) and not has_received(id, :stop) }
   claim every id: ProcessId {
     @held.has(id) == ((old @held).has(id) or has_received(id, :stop))
   }
@@ -110,6 +119,10 @@ fn Pauser.pause_each(edit self, processes: [ProcessId]) {
   }
 
   for at, id in processes {
+    invariant every each: ProcessId {
+      @held.has(each) == ((old @held).has(each) or has_received(each, :stop))
+    }
+
     invariant every each in processes[..at] { has_obeyed(each, :stop) or @refused.has(each) }
 
     @pause(id)
@@ -160,6 +173,11 @@ fn Pauser.resume(edit self, processes: Set<ProcessId>) {
   }
 
   claim identical(@refused, old @refused)
+  claim before Guardian.forget(id) {
+    processes.has(id) and (has_obeyed(id, :cont) or not (old @held).has(id))
+  }
+
+  claim every id in processes { @held.has(id) or Guardian.forget(id) called }
 
   for id in processes {
     if ProcessControl.signal_exact(id.pid, id.start_time, :cont) is :done | :failed(:missing) {
