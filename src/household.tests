@@ -51,9 +51,9 @@ Kernel is ProcessControl {
     umask
 }
 
-type Sentry {}
+pub data Sentry {}
 
-Sentry is Guardian {
+pub Sentry is Guardian {
   fn watch(self, _id: ProcessId) -> Guardian.watch { :noted }
   fn forget(self, _id: ProcessId) -> Guardian.forget { :noted }
 }
