@@ -22,3 +22,21 @@ test "when its input ends, the guardian resumes just what's still paused"
   serve()
   expect Process.sent_signals.map(sent => (sent.pid, sent.what)) == [(20, :cont)]
 }
+
+type Suspect = Int where 10 <= it <= 12
+
+test "the guardian resumes each process that it was last told to watch, and no stranger" (
+  messages: List<(Bool, Suspect)>,
+) {
+  input = messages.map(((is_watch, pid)) => "{if is_watch { "watch" } else { "forget" }} {pid} 7\n")
+
+  // Process 12 has ended, and its pid has been given to another.
+  start_times = Map.of_pairs([(10, 7), (11, 7), (12, 8)])
+  with Stdin = FakeStdin.new(input.join("")),
+      Process, ProcessControl = FakeProcess { live_pids: [10, 11, 12], start_times } {
+    serve()
+    expect Process.sent_signals.all(sent => sent.what is :cont)
+    expect Process.sent_signals.map(sent => sent.pid).sorted()
+      == [10, 11].filter(pid => messages.last_where(message => message.1 == pid)?.0 else false)
+  }
+}

@@ -87,3 +87,25 @@ test "a process that can't be read is left out" {
   Fs.denied = ["/proc/10/io"]
   expect found() == []
 }
+
+type Few = Int where 0 <= it <= 3
+type Family = List<(Few, Few, Few)> where it.size <= 6
+
+// The proof that a copy is paused whole relies on this.
+test "however processes are related, each is in just one job, with its parent and what it feeds" (
+  family: Family,
+) {
+  for at, (parent, reads, feeds) in family {
+    start(10 + at, "cat", "0<|{reads} 1>|{feeds + 2}", parent: 8 + parent * 2)
+  }
+
+  teams =
+    jobs(Scope { programs: ["cat"] }).map(job => job.members.map(member => Int(member.id.pid)))
+  expect teams.flat_map(team => team).sorted() == List.filled_by(family.size, at => 10 + at)
+  for at, (parent, reads, _) in family {
+    team = teams.first_where(each => each.has(10 + at)) else panic("it's in a job")
+    for other, (_, _, feeds) in family {
+      expect team.has(10 + other) or (10 + other != 8 + parent * 2 and feeds + 2 != reads)
+    }
+  }
+}
