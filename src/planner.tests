@@ -275,7 +275,11 @@ test "a paused copy stays paused whole, or is let go whole, whatever is done to 
 test "a paused copy that becomes part of another doesn't begin its wait again" {
   var house = Household("ab ab ab ab", Rules { ..usual_rules, max_wait: 3 })
   house.run(10m)
-  while house.paused() != [100, 102, 103] { house.tick() }
+  for _ in 0..120 {
+    if house.paused() != [100, 102, 103] { house.tick() }
+  }
+
+  expect house.paused() == [100, 102, 103]
   house.run(29s)
   house.meddle(1, :joins_next)
   house.run(5m)

@@ -93,6 +93,7 @@ pub spec fn may_be_paused(job: Job, pauses: Pauses, rules: Rules) -> Bool {
 pub spec fn Planner.has_valid_queue(self, pauses: Pauses) -> Bool {
   every entry in @queue.entries {
     @trackers.get(entry.job) is some(followed)
+      and followed.is_busy
       and may_be_queued(entry.drives, followed.job, pauses, @rules)
   }
 }
@@ -100,5 +101,17 @@ pub spec fn Planner.has_valid_queue(self, pauses: Pauses) -> Bool {
 pub spec fn may_be_queued(drives: [Drive], job: Job, pauses: Pauses, rules: Rules) -> Bool {
   may_be_paused(job, pauses, rules) and every drive: Drive {
     drives.has(drive) == (job.sources.has(drive) or job.destinations.has(drive))
+  }
+}
+
+// Each paused process of a busy job was in that same job at the last look, so the job's wait covers
+// the process's.
+pub spec fn Planner.keeps_teams(self, earlier: Planner, pauses: Pauses) -> Bool {
+  every id, followed in @trackers {
+    every member in followed.job.members {
+      if followed.is_busy and pauses.held.has(member.id) {
+        earlier.trackers.get(id) is some(before) and before.job.has(member.id)
+      }
+    }
   }
 }
