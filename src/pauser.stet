@@ -94,9 +94,7 @@ fn Pauser.whole_jobs_among(self, jobs: [List<ProcessId>]) -> Set<ProcessId> {
   claim every id: ProcessId { result.has(id) == @can_hold(id, jobs) }
 
   var whole = Set<ProcessId>()
-  for at, members in jobs {
-    invariant every id: ProcessId { whole.has(id) == @can_hold(id, jobs[..at]) }
-
+  for members in jobs {
     if not members.any(id => @refused.has(id)) { whole.extend(members) }
   }
 

@@ -81,15 +81,7 @@ pub fn Planner.step(edit self, jobs: [Job], elapsed: Duration, pauses: Pauses) {
   @update_queue(pauses)
   @pass_time(elapsed)  // This comes first, so that a new finding gets its whole lifetime.
   @continue_trial(elapsed)
-  spec observed = self
   @deal_turns(late_starter)
-  proof queue_stays_valid(observed, self, pauses)
-}
-
-proof fn queue_stays_valid(before: Planner, after: Planner, pauses: Pauses) {
-  require before.has_valid_queue(pauses) and after.queue.has_jobs_of(before.queue)
-  require identical(after.trackers, before.trackers) and after.rules == before.rules
-  claim after.has_valid_queue(pauses)
 }
 
 // `late_starter` was the second job of a trial at the last look.

@@ -113,6 +113,7 @@ pub fn Rota.update(edit self, requests: [Request]) {
 
   var entries = List<Entry>()
   for at, entry in @entries {
+    // The old entries have each job once, and each is kept at most once.
     invariant has_each_job_once(entries)
     invariant every kept in entries {
       any i in 0..at { @entries[i].job == kept.job }

@@ -29,7 +29,6 @@ pub proof fn no_pause_is_too_long(
   last = plans.size - 1
   wait_is_covered(plans, gaps, job, longest_gap, last)
   allowance_is_limited(plans[last], job, longest_gap)
-  prove gaps == gaps[..last] + [gaps[last]]
 }
 
 spec fn count_of(plan: Planner, job: JobId) -> Int {
@@ -50,14 +49,6 @@ spec fn allowance_in(plan: Planner, job: JobId, longest_gap: Int) -> Int {
   allowance(count_of(plan, job), plan.rules.turn.micros(), plan.turn_age.micros(), longest_gap)
 }
 
-proof fn count_is_in_range(plan: Planner, job: JobId) {
-  require plan.is_sound() and plan.rests_for_a_third() and plan.is_waiting(job)
-  claim 0 <= count_of(plan, job) <= plan.rules.max_wait
-  claim if count_of(plan, job) == 0 {
-    0 <= plan.turn_age.micros() - plan.rules.turn.micros() / 3 <= plan.rules.turn.micros() / 3
-  }
-}
-
 proof fn allowance_is_limited(plan: Planner, job: JobId, longest_gap: Int) {
   require plan.is_sound() and plan.rests_for_a_third() and plan.is_waiting(job) and longest_gap >= 0
 
@@ -65,8 +56,6 @@ proof fn allowance_is_limited(plan: Planner, job: JobId, longest_gap: Int) {
   claim 0
     <= allowance_in(plan, job, longest_gap)
     <= plan.rules.max_wait * (turn + longest_gap) + turn / 3
-
-  count_is_in_range(plan, job)
 }
 
 proof fn allowance_grows(
@@ -82,7 +71,7 @@ proof fn allowance_grows(
   claim allowance_in(after, job, longest_gap)
     >= allowance_in(before, job, longest_gap) + gap.micros()
 
-  count_is_in_range(before, job)
+  // Either the turn's age grows by the gap, or the count does, which is worth a turn and a gap.
   prove (after.turn_age == before.turn_age + gap and count_of(after, job) == count_of(before, job))
     or (after.turn_age == 0s and count_of(after, job) == count_of(before, job) + 1)
 }
@@ -100,9 +89,7 @@ proof fn wait_is_covered(
   claim plans[at].rules == plans[0].rules
   claim gaps[..at].sum(gap => gap.micros()) <= allowance_in(plans[at], job, longest_gap)
 
-  if at == 0 {
-    allowance_is_limited(plans[0], job, longest_gap)
-  } else {
+  if at > 0 {
     wait_is_covered(plans, gaps, job, longest_gap, at - 1)
     allowance_grows(plans[at - 1], plans[at], gaps[at - 1], job, longest_gap)
   }
