@@ -72,6 +72,14 @@ pub fn Pauser.hold(edit self, jobs: [List<ProcessId>]) {
     @refused.has(id) == ((old @refused).has(id) or was_refused(id))
   }
 
+  // However it comes to stop a process, the guardian has heard of that first.
+  claim before ProcessControl.signal_exact(pid, start_time, what) {
+    if what is :stop {
+      (any id in old @held { id.pid == pid and id.start_time == start_time })
+        or any Guardian.watch(id) returned :noted { id.pid == pid and id.start_time == start_time }
+    }
+  }
+
   // The guardian is told to forget a process only when it isn't paused, and always once it's
   // resumed.
   claim before Guardian.forget(id) {
@@ -119,6 +127,10 @@ fn Pauser.pause_each(edit self, processes: [ProcessId]) {
   for at, id in processes {
     invariant every each: ProcessId {
       @held.has(each) == ((old @held).has(each) or has_received(each, :stop))
+    }
+
+    invariant every each in @held {
+      (old @held).has(each) or Guardian.watch(each) returned :noted
     }
 
     invariant every each in processes[..at] { has_obeyed(each, :stop) or @refused.has(each) }

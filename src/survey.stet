@@ -30,7 +30,11 @@ pub fn Job.processes(self) -> List<ProcessId> {
   @members.map(member => member.id)
 }
 
-pub fn Job.has(self, id: ProcessId) -> Bool { @members.any(member => member.id == id) }
+pub fn Job.has(self, id: ProcessId) -> Bool {
+  claim result == any member in @members { member.id == id }
+
+  @members.any(member => member.id == id)
+}
 
 pub fn Job.has_drives(self) -> Bool { not @sources.is_empty() or not @destinations.is_empty() }
 
