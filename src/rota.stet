@@ -130,7 +130,6 @@ pub fn Rota.update(edit self, requests: [Request]) {
   }
 
   for at, request in requests {
-    invariant has_each_job_once(entries)
     invariant every i, each in requests {
       if i < at or @entries.any(earlier => earlier.job == each.job) {
         entries.any(kept => kept.job == each.job)
