@@ -36,6 +36,14 @@ fn start(pid: Int, name: Str, files: Str, parent: Int = 1) {
   }
 }
 
+// A process that leads a group of its own, and ignores Ctrl-Z if it's a shell.
+fn stat_on_terminal(pid: Int, name: Str, parent: Int, foreground_group: Int) -> List<u8> {
+  concat([
+    "{pid} ({name}) S {parent} {pid} 1 34816 {foreground_group} 0 0 0 0 0 0 0 0 0 20 0 1 0 {pid}",
+    " 0 0 0 0 0 0 0 0 0 0 {if name == "bash" { 3686404 } else { 0 }} 0",
+  ])
+}
+
 fn found(scope: Scope = Scope { programs: copying.usual_programs() }) -> List<Text> {
   jobs(scope).map(job => {
     "{job.members.map(member => member.id.pid)} {job.sources.join("+")}>{job.destinations.join("+")}"
@@ -80,6 +88,15 @@ test "the owner says which file systems share a drive, and what to watch" {
   placements = [Placement { drive: "old", place: "/c" }, Placement { drive: "old", place: "/d" }]
   expect found(Scope { programs: ["cp"], pids: [10], placements }) == ["[10] old>old"]
   expect found(Scope { programs: ["a-very-long-name"] }) == ["[12] /b>/"]
+}
+
+test "a foreground copy is known as one if its shell is process 1 or can't be read" {
+  shell = each(1, 9)
+  start(10, "cp", "3<b1 4>c1")
+  Fs.files["/proc/10/stat"] = stat_on_terminal(10, "cp", shell, foreground_group: 10)
+  Fs.files["/proc/{shell}/stat"] = stat_on_terminal(shell, "bash", 0, foreground_group: 10)
+  if each(false, true) { Fs.denied = ["/proc/{shell}/stat"] }
+  expect jobs(Scope { programs: ["cp"] }).map(job => job.is_in_foreground) == [true]
 }
 
 test "a process that can't be read is left out" {
