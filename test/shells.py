@@ -1,11 +1,12 @@
 #!/usr/bin/env python3
-"""A pause never makes a real shell go on to its next command."""
+"""A copy is left alone just when a pause would set off the real shell that started it."""
 import atexit
 import contextlib
 import fcntl
 import os
 import pty
 import re
+import shlex
 import shutil
 import signal
 import subprocess
@@ -24,9 +25,27 @@ def typed(shell, line):
     os.write(master, f"{line}\n".encode())
 
 
+def script_in_foreground(shell, line):
+    typed("bash", shlex.join([shell, "-c", line]))
+
+
+def script_in_background(shell, line):
+    typed("bash", shlex.join([shell, "-c", line]) + " </dev/null &")
+
+
 def script_without_terminal(shell, line):
     start([shell, "-c", line], stdout=subprocess.DEVNULL, stderr=subprocess.DEVNULL,
           start_new_session=True)
+
+
+def kill(process):
+    with contextlib.suppress(ProcessLookupError):
+        signal.pidfd_send_signal(process, signal.SIGKILL)
+
+
+def is_there_and_stopped(pid):
+    with contextlib.suppress(FileNotFoundError, ProcessLookupError):
+        return is_stopped(pid)
 
 
 class Copy:
@@ -41,40 +60,34 @@ class Copy:
         run(shell, form.replace("COPY", f"{CP} {self.source} /dev/null") + f"; : >{self.went_on}")
 
     def find(self, listing):
-        found = re.search(rf"^ *(\d+) .* {self.source} ", listing, re.M)
-        self.pid = found and int(found[1])
-        return self.pid
+        self.pid = int(re.search(rf"^(\d+) .* {self.source} ", listing, re.M)[1])
+        with open(f"/proc/{self.pid}/status") as file:
+            self.parent = int(re.search(r"PPid:\s+(\d+)", file.read())[1])
+        for pid in (self.pid, self.parent):
+            atexit.register(kill, os.pidfd_open(pid))
 
     def is_left_alone(self, page):
         return re.search(rf"^ *{self.pid} +foreground", page, re.M)
 
     def has_set_off_its_shell(self):
-        return os.path.exists(self.went_on)
-
-    def parent(self):
-        with open(f"/proc/{self.pid}/status") as file:
-            return int(re.search(r"PPid:\s+(\d+)", file.read())[1])
-
-    def end(self):
-        with contextlib.suppress(FileNotFoundError, ProcessLookupError):
-            parent = self.parent()
-            os.kill(self.pid, signal.SIGKILL)
-            if is_stopped(parent):
-                os.kill(parent, signal.SIGCONT)
+        return os.path.exists(self.went_on) or is_there_and_stopped(self.parent)
 
 
-cases = [
-    ("dash", typed, "COPY & wait"),
-    ("bash", typed, "answer=$(exec COPY >/dev/null)"),
-    ("bash", typed, "script -qc 'exec COPY' /dev/null"),
-    ("bash", script_without_terminal, "set -m; COPY"),
-]
+FORMS = ["COPY", "COPY & wait", "COPY & wait $!", "(COPY; :)", "(COPY & wait)", "timeout 99 COPY",
+         "answer=$(exec COPY >/dev/null)", "script -qc 'exec COPY' /dev/null"]
+
+# With `set -m`, dash won't even begin in the background.
+cases = [(shell, run, options + form)
+         for shell in ("bash", "dash")
+         for run in (typed, script_in_foreground, script_in_background, script_without_terminal)
+         for options in ("", "set -m; ")
+         for form in FORMS
+         if not options or (run != typed and (shell, run) != ("dash", script_in_background))]
 copies = [Copy(number, *case) for number, case in enumerate(cases)]
 
 
-def have_all_begun():
-    listing = subprocess.check_output([PROGRAM, "--list", *watching(CP)], text=True)
-    return all(copy.find(listing) for copy in copies)
+def listing():
+    return subprocess.check_output([PROGRAM, "--list", *watching(CP)], text=True)
 
 
 def is_each_paused_or_left_alone():
@@ -82,24 +95,32 @@ def is_each_paused_or_left_alone():
     for copy in copies:
         with contextlib.suppress(BlockingIOError):
             os.write(copy.feed, bytes(65_536))
-        with contextlib.suppress(FileNotFoundError, ProcessLookupError):
-            copy.was_paused |= is_stopped(copy.pid)
+        copy.was_paused = copy.was_paused or is_there_and_stopped(copy.pid)
 
-    return all(copy.was_paused or copy.is_left_alone(page) or copy.has_set_off_its_shell()
+    return all(copy.was_paused or copy.is_left_alone(page) or os.path.exists(copy.went_on)
                for copy in copies)
 
 
-wait_until(have_all_begun, "every copy has begun")
+wait_until(lambda: listing().count(CP) == len(copies), "every copy has begun")
+everyone = listing()
 for copy in copies:
-    atexit.register(copy.end)
+    copy.find(everyone)
 
 # They're all on one drive, so the first trial pauses every one that may be paused.
 with open("report", "w") as output:
     turns = start([PROGRAM, *watching(CP), "--turn", "6s"], stdout=output)
 wait_until(is_each_paused_or_left_alone, "each copy has been paused or is left alone")
 time.sleep(0.5)
+harmed = [copy.name for copy in copies if copy.has_set_off_its_shell()]
+assert not harmed, "\n".join(["these set off their shells:", *harmed])
 turns.terminate()
 turns.wait(10)
 
-harmed = [copy.name for copy in copies if copy.has_set_off_its_shell()]
-assert not harmed, "\n".join(["these went on to their next command:", *harmed])
+# Each of the others was left alone for a reason.
+spared = [copy for copy in copies if not copy.was_paused]
+for copy in spared:
+    os.kill(copy.pid, signal.SIGSTOP)
+try:
+    wait_until(lambda: all(copy.has_set_off_its_shell() for copy in spared), "the shells go on", 10)
+finally:
+    print(*(copy.name for copy in spared if not copy.has_set_off_its_shell()), sep="\n")
