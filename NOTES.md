@@ -14,7 +14,7 @@ None.
 
 ## Other rules
 - When the limit on waiting can't be met one group at a time, as with seven copies on one drive and a limit of five, the limit wins: copies that have reached it run, even beside each other.
-- A copy that a terminal's shell is waiting for, in the foreground or by `& wait`, is shown but paused only with `--foreground`.
+- A copy that a shell with job control is waiting for, in the foreground, in `$(...)` or by `& wait`, is shown but paused only with `--foreground`. So is one in a terminal's foreground whose parent can't be seen, and one whose parent acts like such a shell, by giving it a process group of its own and waiting.
 - Processes are one copy if one started the other, as in rsync, or if one feeds the other through pipes. Linux before 5.14 doesn't say which pipe is which, and there the ends of a pipeline are separate copies.
 - A copy counts as a new one when its oldest process ends, or when a process that was paused as part of another copy turns out to belong to it. Like any new copy, it's `idle` and runs until it has been seen to be busy.
 - A copy's drives are those of the files that it has open, apart from logs and files that its parent holds. It keeps its last source and destination until it's seen to open others.

@@ -50,13 +50,22 @@ fn data_stream(open: [Descriptor], number: Int) -> Descriptor? {
   stream
 }
 
-// Whether pausing the process would set off its parent. A shell on a terminal takes the pause for
-// Ctrl-Z, and goes on to its next command, both after a foreground command and after `wait`. sudo
-// and su stop themselves, and stay stopped.
-pub fn is_in_foreground(process: Status, parent: Status, is_parent_waiting: Bool) -> Bool {
-  if parent.name is "sudo" | "su" | "runuser" { return true }
+// These stop themselves when their child stops, and stay stopped.
+const wrappers: List<Text> = ["sudo", "su", "runuser", "script", "nsenter"]
 
-  is_shell_job = parent.session == process.session and parent.group != process.group
-  is_awaited = is_parent_waiting and parent.group == process.foreground_group
-  is_shell_job and (process.group == process.foreground_group or is_awaited)
+// Whether pausing the process would set off its parent. A shell with job control takes the pause
+// for Ctrl-Z, and goes on to its next command, both after a foreground command and after `wait`.
+pub fn is_in_foreground(process: Status, parent: Status?, is_parent_waiting: Bool) -> Bool {
+  has_terminal = process.group == process.foreground_group
+  shell = parent else return has_terminal  // It's hidden from us, and might be one.
+  if wrappers.has(shell.name) { return true }
+
+  // Such a shell gives a command a group of its own, except in $(...), where Ctrl-Z is ignored.
+  is_shell_job = shell.session == process.session
+    and (shell.group != process.group or shell.ignores_ctrl_z or process.ignores_ctrl_z)
+
+  // Once an interactive shell, which ignores Ctrl-Z, has handed over its terminal, it's waiting for
+  // that other command, which may well be this program. A script needn't have a terminal at all.
+  is_busy_elsewhere = shell.ignores_ctrl_z and shell.group != process.foreground_group
+  is_shell_job and (has_terminal or (is_parent_waiting and not is_busy_elsewhere))
 }

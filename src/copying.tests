@@ -1,5 +1,3 @@
-import ./ids { ProcessId }
-
 // Each word is a descriptor, from 0 up: r, w, a for append or d for a folder, and then its inode.
 // The result has the numbers of the inputs and the outputs.
 fn ends(program: Str, words: Str, inherited: Int? = none) -> Text {
@@ -41,17 +39,19 @@ test "a file that the parent left open isn't a source" {
 
 test "only a command that a shell is waiting for, or one under sudo, sets off its parent" {
   shell = Status {
-    id: ProcessId { pid: 10, start_time: 0 },
+    pid: 10,
+    start_time: 0,
     name: "bash",
     is_stopped: false,
     parent: 1,
     group: 10,
     session: 10,
     foreground_group: 20,
+    ignores_ctrl_z: true,
   }
 
-  command = Status { ..shell, name: "cp", parent: 10, group: 20 }
-  script = Status { ..shell, group: 20 }
+  command = Status { ..shell, name: "cp", parent: 10, group: 20, ignores_ctrl_z: false }
+  script = Status { ..shell, group: 20, ignores_ctrl_z: false }
   expect is_in_foreground(command, shell, true)
   expect not is_in_foreground(command, script, true)
   expect is_in_foreground(command, Status { ..script, name: "sudo" }, false)

@@ -12,7 +12,10 @@ fn with_one_copy(scene: fn()) {
   files = [
     ("/proc/self/mountinfo", mount_table),
     ("/proc/70/mountinfo", mount_table),
-    ("/proc/70/stat", "70 (cp) S 1 70 70 0 -1 0 0 0 0 0 0 0 0 0 20 0 1 0 500"),
+    (
+      "/proc/70/stat",
+      "70 (cp) S 1 70 70 0 -1 0 0 0 0 0 0 0 0 0 20 0 1 0 500 0 0 0 0 0 0 0 0 0 0 0",
+    ),
     ("/proc/70/cmdline", "cp\u{0}1998.dv\u{0}\u{1b}[2J\u{0}"),
     ("/proc/70/io", "rchar: 0\n"),
     ("/proc/70/fdinfo/3", "flags: 0\nmnt_id: 31\nino: 1\n"),

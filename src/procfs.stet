@@ -2,18 +2,20 @@
 import io
 import system
 import unix
-import ./ids { Pid, ProcessId }
+import ./ids { Pid }
 import ./mounts { Mount }
 
 // The fields of /proc/PID/stat that matter here.
 pub data Status {
-  id: ProcessId,
+  pid: Int,
+  start_time: Int,
   name: Text,
   is_stopped: Bool,
   parent: Int,
   group: Int,
   session: Int,
   foreground_group: Int,  // of its terminal
+  ignores_ctrl_z: Bool,
 }
 
 pub data Descriptor {
@@ -38,10 +40,10 @@ fn read(path: Path) -> List<u8>? {
 
 pub fn own_mounts() -> List<Mount> { mounts.parse(io.read("/proc/self/mountinfo")) }
 
-// Every process that hasn't ended.
+// Every process that hasn't ended. That includes process 1, which in a container may be a shell.
 pub fn statuses() -> List<Status> {
   io.list_names("/proc").filter_map(name => {
-    pid = try Pid.of(try name.parse_digits(10))
+    pid = try name.parse_digits(10)
     parse_status(pid, try read("/proc/{pid}/stat"))
   })
 }
@@ -55,9 +57,11 @@ pub fn command_of(pid: Pid) -> Text? {
 
 pub fn bytes_moved_by(pid: Pid) -> Int? { parse_bytes_moved(try read("/proc/{pid}/io")) }
 
-// Whether it's blocked until a child ends. A kernel without symbols never says so.
-pub fn is_waiting_for_child(pid: Pid) -> Bool {
-  read("/proc/{pid}/wchan") is some(place) and place.starts_with("do_wait")
+// Whether it's blocked as a shell is until a child ends: in wait4 like bash, or in sigsuspend like
+// dash. A kernel without symbols never says so.
+pub fn is_waiting_for_child(pid: Int) -> Bool {
+  place = read("/proc/{pid}/wchan") else return false
+  place.starts_with("do_wait") or place.contains("sigsuspend")
 }
 
 pub fn descriptors_of(pid: Pid) -> List<Descriptor>? {
@@ -69,21 +73,26 @@ pub fn descriptor_of(pid: Int, number: Int) -> Descriptor? {
   parse_descriptor(number, try read("/proc/{pid}/fdinfo/{number}"), folder_flag())
 }
 
+// SIGTSTP is signal 20, and a set of signals has signal 1 in its lowest bit.
+const ctrl_z_bit = 1 << 19
+
 // The name is in parentheses, and may itself have spaces and parentheses.
-fn parse_status(pid: Pid, line: [u8]) -> Status? {
+fn parse_status(pid: Int, line: [u8]) -> Status? {
   (front, some(back)) = line.cut_last(')') else return none
   (_, some(name)) = front.cut('(') else return none
   fields = back.words().list()
   [state, parent, group, session, _, foreground_group, ..] = fields else return none
   if state == "Z" or state == "X" { return none }
   Status {
-    id: ProcessId { pid, start_time: try fields.get(19)?.to_int() },
+    pid,
+    start_time: try fields.get(19)?.to_int(),
     name: name.utf8_lossy(),
     is_stopped: state == "T" or state == "t",
     parent: try parent.to_int(),
     group: try group.to_int(),
     session: try session.to_int(),
     foreground_group: try foreground_group.to_int(),
+    ignores_ctrl_z: ((try fields.get(30)?.to_int()) & ctrl_z_bit) != 0,
   }
 }
 

@@ -5,29 +5,32 @@ with Fs, Disk, FileInfo, FileControl = FakeDisk.new(), Process = FakeProcess.new
 
 fn stat(name: Str, state: Str) -> List<u8> {
   concat([
-    "7 ({name}) {state} 5 7 3 34816 9 4194304 134 0 0 0 0 0 0 0 20 0 1 0 11186 2990080 410\n",
+    "7 ({name}) {state} 5 7 3 34816 9 4194304 134 0 0 0 0 0 0 0 20 0 1 0 11186 2990080 410",
+    " 18446744073709551615 1 2 3 0 0 0 65536 3686404 1266761467 1 0 0 17 0 0 0 0 0 0\n",
   ])
 }
 
 test "a process can't pass off its name as other fields" {
   expect parse_status(7, stat("a) T 1 (b", "D")) == Status {
-    id: ProcessId { pid: 7, start_time: 11186 },
+    pid: 7,
+    start_time: 11186,
     name: "a) T 1 (b",
     is_stopped: false,
     parent: 5,
     group: 7,
     session: 3,
     foreground_group: 9,
+    ignores_ctrl_z: true,
   }
 }
 
-test "init, zombies and processes that have just ended aren't listed" {
+test "zombies and processes that have just ended aren't listed" {
   Fs.files["/proc/1/stat"] = stat("init", "S")
   Fs.files["/proc/7/stat"] = stat("cp", "T")
   Fs.files["/proc/8/stat"] = stat("cp", "Z")
   Fs.files["/proc/9/io"] = []
   Fs.files["/proc/uptime"] = []
-  expect statuses().map(status => (status.id.pid, status.is_stopped)) == [(7, true)]
+  expect statuses().map(status => (status.pid, status.is_stopped)) == [(1, false), (7, true)]
 }
 
 test "a descriptor says how its file was opened" {

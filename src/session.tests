@@ -64,7 +64,7 @@ fn copy_for_a_minute() -> List<Duration> {
       if not is_stopped(pid) { counters[at] += moved }
       Fs.files["/proc/{pid}/io"] = "rchar: {counters[at]}\n".bytes
       Fs.files["/proc/{pid}/stat"] =
-        "{pid} (cp) {state} 1 5 5 0 -1 0 0 0 0 0 0 0 0 0 20 0 1 0 7".bytes
+        "{pid} (cp) {state} 1 5 5 0 -1 0 0 0 0 0 0 0 0 0 20 0 1 0 7 0 0 0 0 0 0 0 0 0 0 0".bytes
     }
 
     if is_stopped(10) {

@@ -47,6 +47,7 @@ fn end_name(names: [Drive]) -> Text {
 
 // One process of a copying program. A pipe is known by its inode.
 data Worker {
+  id: ProcessId,
   status: Status,
   command: Text,
   bytes_moved: Int,
@@ -63,24 +64,26 @@ const max_name_bytes = 15
 // Returns the jobs, oldest first.
 pub fn jobs(scope: Scope) -> List<Job> {
   drive_map = DriveMap(procfs.own_mounts(), scope.placements)
-  everyone = procfs.statuses().sorted_by(status => (status.id.start_time, status.id.pid))
+  everyone = procfs.statuses().sorted_by(status => (status.start_time, status.pid))
   workers = everyone
     .filter(status => scope.programs.any(name => name.first_bytes(max_name_bytes) == status.name))
     .filter_map(status => inspect(status, everyone, drive_map))
   teams(workers)
-    .filter(team => scope.pids.is_empty() or team.any(each => scope.pids.has(each.status.id.pid)))
+    .filter(team => scope.pids.is_empty() or team.any(each => scope.pids.has(each.id.pid)))
     .map(team => job_of(team))
 }
 
 fn inspect(status: Status, everyone: [Status], drive_map: DriveMap) -> Worker? {
-  pid = status.id.pid
+  pid = try Pid.of(status.pid)
   table = try procfs.mounts_of(pid)
   ends = copying.ends_of(status.name, try procfs.descriptors_of(pid), file => {
     procfs.descriptor_of(status.parent, file.number) is some(same) and same.is_same_file(file)
   })
 
-  parent = everyone.first_where(other => other.id.pid == status.parent)
+  parent = everyone.first_where(other => other.pid == status.parent)
+  is_parent_waiting = procfs.is_waiting_for_child(status.parent)
   Worker {
+    id: ProcessId { pid, start_time: status.start_time },
     status,
     command: try procfs.command_of(pid),
     bytes_moved: try procfs.bytes_moved_by(pid),
@@ -88,8 +91,7 @@ fn inspect(status: Status, everyone: [Status], drive_map: DriveMap) -> Worker? {
     destinations: drives_under(ends.outputs, table, drive_map),
     reads_pipes: pipes_among(ends.inputs, table),
     feeds_pipes: downstream(pipes_among(ends.outputs, table), status.group, everyone, table),
-    is_in_foreground: parent is some(above)
-      and copying.is_in_foreground(status, above, procfs.is_waiting_for_child(above.id.pid)),
+    is_in_foreground: copying.is_in_foreground(status, parent, is_parent_waiting),
   }
 }
 
@@ -110,10 +112,7 @@ fn pipes_among(files: [Descriptor], table: [Mount]) -> List<Int> {
 fn downstream(pipes: [Int], group: Int, everyone: [Status], table: [Mount]) -> List<Int> {
   if pipes.is_empty() { return [] }
   relays = everyone.filter(status => status.group == group).filter_map(status => {
-    streams = [
-      try procfs.descriptor_of(status.id.pid, 0),
-      try procfs.descriptor_of(status.id.pid, 1),
-    ]
+    streams = [try procfs.descriptor_of(status.pid, 0), try procfs.descriptor_of(status.pid, 1)]
     [input, output] = pipes_among(streams, table) else return none
     (input, output)
   })
@@ -128,7 +127,7 @@ fn teams(workers: [Worker]) -> List<List<Worker>> {
   var linked = graph.UnionFind.new()
   for i, a in workers {
     for j, b in workers {
-      if b.status.parent == a.status.id.pid or a.feeds_pipes.any(pipe => b.reads_pipes.has(pipe)) {
+      if b.status.parent == a.id.pid or a.feeds_pipes.any(pipe => b.reads_pipes.has(pipe)) {
         _ = linked.union(i, j)
       }
     }
@@ -143,9 +142,9 @@ fn job_of(team: [Worker]) -> Job {
   var commands = team.map(worker => worker.command)
   commands.dedup()
   Job {
-    id: team[0].status.id,
+    id: team[0].id,
     members: team.map(worker => Member {
-      id: worker.status.id,
+      id: worker.id,
       is_stopped: worker.status.is_stopped,
       bytes_moved: worker.bytes_moved,
     }),

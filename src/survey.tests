@@ -19,7 +19,7 @@ with Fs, Disk, FileInfo, FileControl = disk_with_mounts(), Process = FakeProcess
 // Each of `files` is a digit for the descriptor, < or >, one of the mounts / b c d or | for a pipe,
 // and an inode. Every process is in the same group, as when a script starts them.
 fn start(pid: Int, name: Str, files: Str, parent: Int = 1) {
-  stat = "{pid} ({name}) S {parent} 5 5 0 -1 0 0 0 0 0 0 0 0 0 20 0 1 0 {pid}"
+  stat = "{pid} ({name}) S {parent} 5 5 0 -1 0 0 0 0 0 0 0 0 0 20 0 1 0 {pid}{" 0".repeat(11)}"
   for (file, text) in [
     ("stat", stat),
     ("cmdline", name),
@@ -97,6 +97,11 @@ test "a foreground copy is known as one if its shell is process 1 or can't be re
   Fs.files["/proc/{shell}/stat"] = stat_on_terminal(shell, "bash", 0, foreground_group: 10)
   if each(false, true) { Fs.denied = ["/proc/{shell}/stat"] }
   expect jobs(Scope { programs: ["cp"] }).map(job => job.is_in_foreground) == [true]
+}
+
+test "process 1 is never a job" {
+  start(1, "cp", "3<b1 4>c1", parent: 0)
+  expect found() == []
 }
 
 test "a process that can't be read is left out" {

@@ -15,7 +15,8 @@ import time
 
 from harness import MEMORY, PROGRAM, alias, is_stopped, report, start, wait_until, watching
 
-CP = alias(shutil.which("cp"), "cp")
+DD = alias(shutil.which("dd"), "dd")
+signal.signal(signal.SIGTSTP, signal.SIG_DFL)  # The shells inherit this.
 
 
 def typed(shell, line):
@@ -49,7 +50,7 @@ def is_there_and_stopped(pid):
 
 
 class Copy:
-    """A cp that goes on for as long as it's fed. The command after it leaves a file."""
+    """A dd that goes on for as long as it's fed. The command after it leaves a file."""
 
     def __init__(self, number, shell, run, form):
         self.name = f"{shell}, {run.__name__}: {form}"
@@ -57,10 +58,11 @@ class Copy:
         self.was_paused = False
         os.mkfifo(self.source)
         self.feed = os.open(self.source, os.O_RDWR | os.O_NONBLOCK)
-        run(shell, form.replace("COPY", f"{CP} {self.source} /dev/null") + f"; : >{self.went_on}")
+        command = f"{DD} if={self.source} of=/dev/null bs=64k"
+        run(shell, form.replace("COPY", command) + f"; : >{self.went_on}")
 
     def find(self, listing):
-        self.pid = int(re.search(rf"^(\d+) .* {self.source} ", listing, re.M)[1])
+        self.pid = int(re.search(rf"^(\d+) .* if={self.source} ", listing, re.M)[1])
         with open(f"/proc/{self.pid}/status") as file:
             self.parent = int(re.search(r"PPid:\s+(\d+)", file.read())[1])
         for pid in (self.pid, self.parent):
@@ -74,20 +76,32 @@ class Copy:
 
 
 FORMS = ["COPY", "COPY & wait", "COPY & wait $!", "(COPY; :)", "(COPY & wait)", "timeout 99 COPY",
-         "answer=$(exec COPY >/dev/null)", "script -qc 'exec COPY' /dev/null"]
+         "answer=$(COPY)", "answer=$(exec COPY)", "script -qc 'exec COPY' /dev/null"]
 
-# With `set -m`, dash won't even begin in the background.
+
+def can_be_tried(shell, run, line):
+    if not line.startswith("set -m"):
+        return True
+    if shell == "dash":
+        return run not in (typed, script_in_background)  # It won't begin in the background.
+    # After that exec, /proc shows no difference from a script with no job control.
+    return run != typed and "$(exec" not in line
+
+
 cases = [(shell, run, options + form)
          for shell in ("bash", "dash")
          for run in (typed, script_in_foreground, script_in_background, script_without_terminal)
          for options in ("", "set -m; ")
          for form in FORMS
-         if not options or (run != typed and (shell, run) != ("dash", script_in_background))]
+         if can_be_tried(shell, run, options + form)]
+cases += [(shell, typed, f"COPY & {other}")
+          for shell in ("bash", "dash")
+          for other in ("read line", "sleep 99")]
 copies = [Copy(number, *case) for number, case in enumerate(cases)]
 
 
 def listing():
-    return subprocess.check_output([PROGRAM, "--list", *watching(CP)], text=True)
+    return subprocess.check_output([PROGRAM, "--list", *watching(DD)], text=True)
 
 
 def is_each_paused_or_left_alone():
@@ -101,14 +115,14 @@ def is_each_paused_or_left_alone():
                for copy in copies)
 
 
-wait_until(lambda: listing().count(CP) == len(copies), "every copy has begun")
+wait_until(lambda: listing().count(DD) == len(copies), "every copy has begun")
 everyone = listing()
 for copy in copies:
     copy.find(everyone)
 
 # They're all on one drive, so the first trial pauses every one that may be paused.
 with open("report", "w") as output:
-    turns = start([PROGRAM, *watching(CP), "--turn", "6s"], stdout=output)
+    turns = start([PROGRAM, *watching(DD), "--turn", "6s"], stdout=output)
 wait_until(is_each_paused_or_left_alone, "each copy has been paused or is left alone")
 time.sleep(0.5)
 harmed = [copy.name for copy in copies if copy.has_set_off_its_shell()]
