@@ -18,11 +18,12 @@ with Fs, Disk, FileInfo, FileControl = disk_with_mounts(), Process = FakeProcess
 
 // Each of `files` is a digit for the descriptor, < or >, one of the mounts / b c d or | for a pipe,
 // and an inode. Every process is in the same group, as when a script starts them.
-fn start(pid: Int, name: Str, files: Str, parent: Int = 1) {
+fn start(pid: Int, command: Str, files: Str, parent: Int = 1) {
+  (name, _) = command.cut(' ')
   stat = "{pid} ({name}) S {parent} 5 5 0 -1 0 0 0 0 0 0 0 0 0 20 0 1 0 {pid}{" 0".repeat(11)}"
   for (file, text) in [
     ("stat", stat),
-    ("cmdline", name),
+    ("cmdline", "{command} ".replace(" ", "\u{0}")),
     ("io", "rchar: 0"),
     ("mountinfo", table),
   ] {
@@ -56,6 +57,18 @@ test "copies that only share a log are separate jobs, and other programs aren't 
   start(12, "cat", "0<|9 1>/1")
   start(13, "vlc", "3<b1")
   expect found() == ["[10] /b>/c", "[11] /d>/d", "[12] >/"]
+}
+
+test "nohup, which sends errors to standard output, doesn't hide a destination" {
+  start(10, "cat 1.dv 2.dv", "1>c1 2>c1 3<b1")
+  start(11, "tar cf - .", "1>|1 2>|1 3<b2")
+  start(12, "tar xf -", "0<|1 3>d1")
+  expect found() == ["[10] /b>/c", "[11, 12] /b>/d"]
+}
+
+test "a tar that's between two files isn't copying to its log" {
+  start(10, "tar -xvf tapes.tar", "1>/1 3<b1")
+  expect found() == ["[10] /b>"]
 }
 
 test "the processes of an rsync are one job" {
