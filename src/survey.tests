@@ -71,6 +71,49 @@ test "a tar that's between two files isn't copying to its log" {
   expect found() == ["[10] /b>"]
 }
 
+// Commands that copy from /b to /c, with the descriptors that they do it by. 3 and 4 are for one
+// file after another, and the rest stay open.
+const usages: List<(Text, Text)> = [
+  ("cp -v a b", "3<b1 4>c1"),
+  ("mv a b", "3<b1 4>c1"),
+  ("rsync -av a b", "3<b1 4>c1"),
+  ("ddrescue a b", "8<b1 9>c1"),
+  ("dd if=a", "0<b1 1>c1"),
+  ("cat a b", "3<b1 1>c1"),
+  ("cat -u", "0<b1 1>c1"),
+  ("cat a -", "0<b1 1>c1"),
+  ("pv", "0<b1 1>c1"),
+  ("tar cf - a", "3<b1 1>c1"),
+  ("tar -C x -c -T -", "3<b1 1>c1"),
+  ("tar --create a", "3<b1 1>c1"),
+  ("tar --cre a", "3<b1 1>c1"),
+  ("tar fcv x.tar a", "3<b1 9>c1"),
+  ("tar xv", "0<b1 4>c1"),
+  ("tar -xv -Cclips -- -c", "0<b1 4>c1"),
+  ("tar -xvfclips.tar", "8<b1 4>c1"),
+  ("tar --extract --verbose --checkpoint --file a.tar clips", "8<b1 4>c1"),
+  ("tar -xOf a.tar", "8<b1 1>c1"),
+  ("tar x --to-stdout", "0<b1 1>c1"),
+  ("cpio -oH newc", "3<b1 1>c1"),
+  ("cpio -iv -Hodc", "0<b1 4>c1"),
+  ("cpio -i --to-stdout", "0<b1 1>c1"),
+  ("cpio -pdv copies", "3<b1 4>c1"),
+]
+
+test "a copy's drives are those of its data, wherever its other streams lead" {
+  (command, data) = each(usages)
+  closed = each("", "3", "4", "34")
+  var open = data.words().filter(word => not closed.has(word[0])).map(word => "{word}")
+  output = data.words().first_where(word => word[0] == '1') else "1>d2"
+  if not data.contains("0<") { open.push("0<d1") }
+  open.append([output, each("2>d3", "2{output[1..]}")])
+  start(10, command, open.join(" "))
+
+  source = if open.any(word => word.ends_with("b1")) { "/b" } else { "" }
+  destination = if open.any(word => word.ends_with("c1")) { "/c" } else { "" }
+  expect found() == ["[10] {source}>{destination}"]
+}
+
 test "the processes of an rsync are one job" {
   start(10, "rsync", "3<b1")
   start(11, "rsync", "0<|1", parent: 10)
