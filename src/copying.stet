@@ -1,19 +1,8 @@
 // Tells which of a process's open files it's copying between, as opposed to its logs and the like.
 import ./procfs { Descriptor, Status }
 
-// The programs that count as copies, unless the owner names others. A *filter* may copy from its
-// standard input or to its standard output. The rest only print messages there.
-table Program | is_filter: Bool {
-  cp          | false
-  mv          | false
-  rsync       | false
-  ddrescue    | false
-  dd          | true
-  cat         | true
-  pv          | true
-  tar         | true
-  cpio        | true
-}
+// The programs that count as copies, unless the owner names others.
+type Program = cp | mv | rsync | ddrescue | dd | cat | pv | tar | cpio
 
 pub fn usual_programs() -> List<Text> { Program.all.map(program => copy program.name) }
 
@@ -24,7 +13,12 @@ const standard_error = 2
 pub data Ends { inputs: List<Descriptor>, outputs: List<Descriptor> }
 
 // `is_inherited` says whether the parent has the same descriptor, as it does for flock's lock.
-pub fn ends_of(program: Str, open: [Descriptor], is_inherited: fn(Descriptor) -> Bool) -> Ends {
+pub fn ends_of(
+  program: Str,
+  arguments: [Text],
+  open: [Descriptor],
+  is_inherited: fn(Descriptor) -> Bool,
+) -> Ends {
   own = open.filter(file => {
     file.number > standard_error
       and not file.is_folder
@@ -32,22 +26,82 @@ pub fn ends_of(program: Str, open: [Descriptor], is_inherited: fn(Descriptor) ->
       and not is_inherited(file)
   })
 
+  streams = if Program.from_name(program) is some(known) {
+    streams_of(known, arguments)
+  } else {
+    Streams { input: not is_log(open, standard_input), output: not is_log(open, standard_output) }
+  }
+
   var inputs = own.filter(file => not file.writes), outputs = own.filter(file => file.writes)
-  if Program.from_name(program)?.is_filter else true {
-    if inputs.is_empty() and data_stream(open, standard_input) is some(file) { inputs.push(file) }
-    if outputs.is_empty() and data_stream(open, standard_output) is some(file) {
-      outputs.push(file)
-    }
+  if inputs.is_empty() and streams.input {
+    inputs = open.filter(file => file.number == standard_input)
+  }
+
+  if outputs.is_empty() and streams.output {
+    outputs = open.filter(file => file.number == standard_output)
   }
 
   Ends { inputs, outputs }
 }
 
-// A stream that goes where the errors go is a log or a terminal.
-fn data_stream(open: [Descriptor], number: Int) -> Descriptor? {
-  stream = try open.first_where(file => file.number == number)
-  if open.any(file => file.number == standard_error and file.is_same_file(stream)) { return none }
-  stream
+// Which standard streams carry a program's data when it has no file of its own open at that end.
+// The others may be anything, such as a list of names or a log.
+data Streams { input: Bool, output: Bool }
+
+fn streams_of(program: Program, arguments: [Text]) -> Streams {
+  match program {
+    :cp | :mv | :rsync | :ddrescue => Streams { input: false, output: false }
+    :dd | :pv => Streams { input: true, output: true }
+    :cat => Streams {
+      input: arguments.has("-") or arguments.all(word => word.starts_with("-")),
+      output: true,
+    }
+    :tar => {
+      var options = options_in(arguments, with_value: "bCfFgHIKLNTVX")
+      if arguments is [first, ..] and not first.starts_with("-") { options.letters.add(first) }
+      packs = options.has('c', "--create")
+      Streams { input: not packs, output: packs or options.has('O', "--to-stdout") }
+    }
+    :cpio => {
+      options = options_in(arguments, with_value: "CDEFHIMOR")
+      Streams {
+        input: options.has('i', "--extract"),
+        output: options.has('o', "--create") or options.has_long("--to-stdout"),
+      }
+    }
+  }
+}
+
+data Options { letters: Text = "", names: List<Text> = [] }
+
+// After a letter that takes a value, the rest of its word is that value.
+fn options_in(arguments: [Text], with_value: Str) -> Options {
+  var options = Options {}
+  for word in arguments {
+    if word == "--" { break }
+    if word.starts_with("--") {
+      options.names.push(word)
+    } else if word.strip_prefix("-") is some(letters) {
+      for letter in letters.chars {
+        if with_value.chars.has(letter) { break }
+        options.letters.push_char(letter)
+      }
+    }
+  }
+
+  options
+}
+
+fn Options.has(self, letter: u8, name: Str) -> Bool { @letters.has(letter) or @has_long(name) }
+
+// A long option may be cut short.
+fn Options.has_long(self, name: Str) -> Bool { @names.any(given => name.starts_with(given)) }
+
+// All that can be said of an unknown program: a stream that goes where the errors go is a log or a
+// terminal.
+fn is_log(open: [Descriptor], number: Int) -> Bool {
+  stream = open.first_where(file => file.number == number) else return false
+  open.any(file => file.number == standard_error and file.is_same_file(stream))
 }
 
 // These stop themselves when their child stops, and stay stopped.

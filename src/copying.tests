@@ -1,6 +1,6 @@
 // Each word is a descriptor, from 0 up: r, w, a for append or d for a folder, and then its inode.
 // The result has the numbers of the inputs and the outputs.
-fn ends(program: Str, words: Str, inherited: Int? = none) -> Text {
+fn ends(command: Str, words: Str, inherited: Int? = none) -> Text {
   var open = List<Descriptor>()
   for word in words.words() {
     open.push(Descriptor {
@@ -14,22 +14,24 @@ fn ends(program: Str, words: Str, inherited: Int? = none) -> Text {
     })
   }
 
-  found = ends_of(program, open, file => inherited == file.number)
+  line = command.words().map(word => "{word}")
+  found = ends_of(line[0], line[1..], open, file => inherited == file.number)
   "{found.inputs.map(file => file.number)} {found.outputs.map(file => file.number)}"
 }
 
 test "a log isn't a destination" {
-  expect ends("cp", "r1 w2 w3 r4 w5") == "[3] [4]"      // cp -v a b > log
-  expect ends("cp", "r1 w2 w3") == "[] []"              // the same, between two files
-  expect ends("rsync", "r1 w2 w2 a3 r4") == "[4] []"    // rsync --log-file
-  expect ends("tar", "r1 w2 w3 w4 d5 r6") == "[5] [3]"  // tar -cvf a.tar b > log
-  expect ends("tar", "r1 a2 a2 r3") == "[3] []"         // nohup tar -xf a.tar, between two files
+  expect ends("cp", "r1 w2 w3 r4 w5") == "[3] [4]"  // cp -v a b > log
+  expect ends("cp", "r1 w2 w3") == "[] []"  // the same, between two files
+  expect ends("rsync", "r1 w2 w2 a3 r4") == "[4] []"  // rsync --log-file
+  expect ends("tar -cvf a.tar b", "r1 w2 w3 w4 d5 r6") == "[5] [3]"  // > log
+  expect ends("tar -xf a.tar", "r1 a2 a2 r3") == "[3] []"  // under nohup, between two files
+  expect ends("my-copier", "r1 a2 a2 r3") == "[3] []"
 }
 
 test "a filter copies through its standard streams" {
   expect ends("dd", "r1 w2 w3") == "[0] [1]"
-  expect ends("cat", "r1 a2 w3 r4") == "[3] [1]"     // cat a >> b
-  expect ends("tar", "r1 w2 w3 d4 w5") == "[0] [4]"  // tar -xC b < a.tar
+  expect ends("cat a", "r1 a2 w3 r4") == "[3] [1]"         // >> b
+  expect ends("tar -xC b", "r1 w2 w3 d4 w5") == "[0] [4]"  // < a.tar
   expect ends("my-copier", "r1 w2 w3") == "[0] [1]"
 }
 

@@ -50,9 +50,10 @@ pub fn statuses() -> List<Status> {
 
 pub fn mounts_of(pid: Pid) -> List<Mount>? { mounts.parse(try read("/proc/{pid}/mountinfo")) }
 
-pub fn command_of(pid: Pid) -> Text? {
-  words = try read("/proc/{pid}/cmdline")
-  words.utf8_lossy().replace("\u{0}", " ").trim()
+// The program as it was named, and then its arguments.
+pub fn command_of(pid: Pid) -> List<Text>? {
+  words = (try read("/proc/{pid}/cmdline")).utf8_lossy()
+  words.trim_suffix("\u{0}").split(0).map(word => "{word}")
 }
 
 pub fn bytes_moved_by(pid: Pid) -> Int? { parse_bytes_moved(try read("/proc/{pid}/io")) }

@@ -50,7 +50,7 @@ test "a descriptor says how its file was opened" {
 
 test "a command's arguments needn't be UTF-8" {
   Fs.files["/proc/7/cmdline"] = ['c', 'p', 0, 0xff, 0]
-  expect command_of(7) == "cp \u{fffd}"
+  expect command_of(7) == ["cp", "\u{fffd}"]
 }
 
 expect parse_bytes_moved("rchar: 5\nwchar: 4\nsyscr: 999\nread_bytes: 0\nwrite_bytes: 80\n") == 80

@@ -76,7 +76,9 @@ pub fn jobs(scope: Scope) -> List<Job> {
 fn inspect(status: Status, everyone: [Status], drive_map: DriveMap) -> Worker? {
   pid = try Pid.of(status.pid)
   table = try procfs.mounts_of(pid)
-  ends = copying.ends_of(status.name, try procfs.descriptors_of(pid), file => {
+  command = try procfs.command_of(pid)
+  arguments = command.last_items(command.size - 1)
+  ends = copying.ends_of(status.name, arguments, try procfs.descriptors_of(pid), file => {
     procfs.descriptor_of(status.parent, file.number) is some(same) and same.is_same_file(file)
   })
 
@@ -85,7 +87,7 @@ fn inspect(status: Status, everyone: [Status], drive_map: DriveMap) -> Worker? {
   Worker {
     id: ProcessId { pid, start_time: status.start_time },
     status,
-    command: try procfs.command_of(pid),
+    command: command.join(" "),
     bytes_moved: try procfs.bytes_moved_by(pid),
     sources: drives_under(ends.inputs, table, drive_map),
     destinations: drives_under(ends.outputs, table, drive_map),

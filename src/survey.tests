@@ -122,11 +122,11 @@ test "the processes of an rsync are one job" {
 }
 
 test "the ends of a pipeline are one job, whatever is between them" {
-  start(10, "tar", "1>|1 3<b1")
+  start(10, "tar c .", "1>|1 3<b1")
   start(11, "gzip", "0<|1 1>|2")
   start(12, "gunzip", "0<|2 1>|3")
-  start(13, "tar", "0<|3 3>c1")
-  start(14, "tar", "1>|4 3<d1")
+  start(13, "tar x", "0<|3 3>c1")
+  start(14, "tar c .", "1>|4 3<d1")
   start(15, "dd", "0<|4 1>c2")
   expect found() == ["[10, 13] /b>/c", "[14, 15] /d>/c"]
 }
