@@ -17,10 +17,13 @@ fn disk_with_mounts() -> FakeDisk {
 with Fs, Disk, FileInfo, FileControl = disk_with_mounts(), Process = FakeProcess.new()
 
 // Each of `files` is a digit for the descriptor, < or >, one of the mounts / b c d or | for a pipe,
-// and an inode. Every process is in the same group, as when a script starts them.
-fn start(pid: Int, command: Str, files: Str, parent: Int = 1) {
+// and an inode. Every process is in the same group, as when a script starts them. A fork is
+// one that still runs its parent's program.
+fn start(pid: Int, command: Str, files: Str, parent: Int = 1, is_fork: Bool = false) {
   (name, _) = command.cut(' ')
-  stat = "{pid} ({name}) S {parent} 5 5 0 -1 0 0 0 0 0 0 0 0 0 20 0 1 0 {pid}{" 0".repeat(11)}"
+  flags = if is_fork { 4194368 } else { 4194304 }
+  stat =
+    "{pid} ({name}) S {parent} 5 5 0 -1 {flags} 0 0 0 0 0 0 0 0 20 0 1 0 {pid}{" 0".repeat(11)}"
   for (file, text) in [
     ("stat", stat),
     ("cmdline", "{command} ".replace(" ", "\u{0}")),
@@ -116,9 +119,16 @@ test "a copy's drives are those of its data, wherever its other streams lead" {
 
 test "the processes of an rsync are one job" {
   start(10, "rsync", "3<b1")
-  start(11, "rsync", "0<|1", parent: 10)
-  start(12, "rsync", "3>c1", parent: 11)
+  start(11, "rsync", "0<|1", parent: 10, is_fork: true)
+  start(12, "rsync", "3>c1", parent: 11, is_fork: true)
   expect found() == ["[10, 11, 12] /b>/c"]
+}
+
+// In `(cp a b & cp c d)`, dash starts the first cp and then becomes the second.
+test "a copy isn't part of another just because its shell became that one" {
+  start(10, "cp", "3<b1 4>b2")
+  start(11, "cp", "3<c1 4>d1", parent: 10)
+  expect found() == ["[10] /b>/b", "[11] /c>/d"]
 }
 
 test "the ends of a pipeline are one job, whatever is between them" {
