@@ -179,6 +179,30 @@ test "a process that can't be read is left out" {
 type Few = Int where 0 <= it <= 3
 type Family = List<(Few, Few, Few)> where it.size <= 6
 
+// Each is a program, which earlier copy its shell became, if any, and how many
+// processes it has forked, one from another.
+type Neighbors = List<(u8, Few, Few)> where it.size <= 5
+
+test "copies that have nothing to do with each other are separate jobs, each with its forks" (
+  neighbors: Neighbors,
+) {
+  programs = copying.usual_programs()
+  var expected = List<List<Int>>()
+  for at, (choice, parent, forks) in neighbors {
+    name = programs[Int(choice) % programs.size]
+    pid = 10 + at * 10
+    start(pid, name, "3<b{pid}", parent: if parent < at { 10 + parent * 10 } else { 1 })
+    for n in 1..=forks {
+      start(pid + n, name, "4>c{pid}", parent: pid + n - 1, is_fork: true)
+    }
+
+    expected.push(List.filled_by(forks + 1, n => pid + n))
+  }
+
+  expect jobs(Scope { programs }).map(job => job.members.map(member => Int(member.id.pid)))
+    == expected
+}
+
 // The proof that a copy is paused whole relies on this.
 test "however processes are related, each is in just one job, with its parent and what it feeds" (
   family: Family,
