@@ -104,6 +104,12 @@ fn is_log(open: [Descriptor], number: Int) -> Bool {
   open.any(file => file.number == standard_error and file.is_same_file(stream))
 }
 
+// The usual programs only share their work with forks of themselves, or through pipes. Any other
+// child was started by the shell that they replaced, as in `(cp a b & cp c d)`.
+pub fn is_helper_of(process: Status, other: Status) -> Bool {
+  process.parent == other.pid and (process.is_fork or Program.from_name(other.name) is none)
+}
+
 // These stop themselves when their child stops, and stay stopped.
 const wrappers: List<Text> = ["sudo", "su", "runuser", "script", "nsenter"]
 

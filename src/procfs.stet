@@ -11,6 +11,7 @@ pub data Status {
   start_time: Int,
   name: Text,
   is_stopped: Bool,
+  is_fork: Bool,  // It still runs the program that started it.
   parent: Int,
   group: Int,
   session: Int,
@@ -76,19 +77,21 @@ pub fn descriptor_of(pid: Int, number: Int) -> Descriptor? {
 
 // SIGTSTP is signal 20, and a set of signals has signal 1 in its lowest bit.
 const ctrl_z_bit = 1 << 19
+const fork_without_exec_flag = 0x40
 
 // The name is in parentheses, and may itself have spaces and parentheses.
 fn parse_status(pid: Int, line: [u8]) -> Status? {
   (front, some(back)) = line.cut_last(')') else return none
   (_, some(name)) = front.cut('(') else return none
   fields = back.words().list()
-  [state, parent, group, session, _, foreground_group, ..] = fields else return none
+  [state, parent, group, session, _, foreground_group, flags, ..] = fields else return none
   if state == "Z" or state == "X" { return none }
   Status {
     pid,
     start_time: try fields.get(19)?.to_int(),
     name: name.utf8_lossy(),
     is_stopped: state == "T" or state == "t",
+    is_fork: ((try flags.to_int()) & fork_without_exec_flag) != 0,
     parent: try parent.to_int(),
     group: try group.to_int(),
     session: try session.to_int(),

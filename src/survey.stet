@@ -129,7 +129,8 @@ fn teams(workers: [Worker]) -> List<List<Worker>> {
   var linked = graph.UnionFind.new()
   for i, a in workers {
     for j, b in workers {
-      if b.status.parent == a.id.pid or a.feeds_pipes.any(pipe => b.reads_pipes.has(pipe)) {
+      if copying.is_helper_of(b.status, a.status)
+          or a.feeds_pipes.any(pipe => b.reads_pipes.has(pipe)) {
         _ = linked.union(i, j)
       }
     }

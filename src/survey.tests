@@ -131,6 +131,12 @@ test "a copy isn't part of another just because its shell became that one" {
   expect found() == ["[10] /b>/b", "[11] /c>/d"]
 }
 
+test "a program that the owner names is one job with the copies that it starts" {
+  start(10, "backup", "3<b1")
+  start(11, "cp", "3<b2 4>c1", parent: 10)
+  expect found(Scope { programs: ["backup", "cp"] }) == ["[10, 11] /b>/c"]
+}
+
 test "the ends of a pipeline are one job, whatever is between them" {
   start(10, "tar c .", "1>|1 3<b1")
   start(11, "gzip", "0<|1 1>|2")
@@ -208,7 +214,7 @@ test "however processes are related, each is in just one job, with its parent an
   family: Family,
 ) {
   for at, (parent, reads, feeds) in family {
-    start(10 + at, "cat", "0<|{reads} 1>|{feeds + 2}", parent: 8 + parent * 2)
+    start(10 + at, "cat", "0<|{reads} 1>|{feeds + 2}", parent: 8 + parent * 2, is_fork: true)
   }
 
   teams =
