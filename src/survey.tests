@@ -1,11 +1,13 @@
 import system { FakeDisk }
 import unix { FakeProcess, Process }
+import ./tracking { Tracker }
 
 const table = """
   30 1 8:1 / / rw - ext4 /dev/sda1 rw
   31 30 8:17 / /b rw - ext4 /dev/sdb1 rw
   32 30 8:33 / /c rw - ext4 /dev/sdc1 rw
   33 30 8:34 / /d rw - ext4 /dev/sdc2 rw
+  34 30 0:50 / /n rw - nfs4 nas:/videos rw
   """
 
 fn disk_with_mounts() -> FakeDisk {
@@ -16,8 +18,8 @@ fn disk_with_mounts() -> FakeDisk {
 
 with Fs, Disk, FileInfo, FileControl = disk_with_mounts(), Process = FakeProcess.new()
 
-// Each of `files` is a digit for the descriptor, < or >, one of the mounts / b c d or | for a pipe,
-// and an inode. Every process is in the same group, as when a script starts them. A fork is
+// Each of `files` is a digit for the descriptor, < or >, one of the mounts / b c d n or | for a
+// pipe, and an inode. Every process is in the same group, as when a script starts them. A fork is
 // one that still runs its parent's program.
 fn start(pid: Int, command: Str, files: Str, parent: Int = 1, is_fork: Bool = false) {
   (name, _) = command.cut(' ')
@@ -34,7 +36,7 @@ fn start(pid: Int, command: Str, files: Str, parent: Int = 1, is_fork: Bool = fa
   }
 
   for word in files.words() {
-    mount = 30 + ("/bcd|".find(word[2]) else panic("no such mount"))
+    mount = 30 + ("/bcdn|".find(word[2]) else panic("no such mount"))
     info = "flags: {Int(word[1] == '>')}\nmnt_id: {mount}\nino: {word[3..]}\n"
     Fs.files["/proc/{pid}/fdinfo/{word[..1]}"] = info.bytes
   }
@@ -174,6 +176,25 @@ test "a foreground copy is known as one if its shell is process 1 or can't be re
 test "process 1 is never a job" {
   start(1, "cp", "3<b1 4>c1", parent: 0)
   expect found() == []
+}
+
+// Looks at one process with each of these sets of files in turn, and gives its route at the end.
+fn route_after(command: Str, looks: [Text]) -> Text {
+  var followed: Tracker? = none
+  for files in looks {
+    Fs.files.retain((path, _) => not path.contains("fdinfo"))
+    start(10, command, files)
+    [job] = jobs(Scope { programs: [command] }) else panic("there's one job")
+    var next = followed else Tracker(job)
+    next.observe(job, 1s, was_paused: false, patience: 1s)
+    followed = next
+  }
+
+  followed?.job.route() else ""
+}
+
+test "a copy that moves on to a network file system gives up its drive" {
+  expect route_after("cp", ["3<b1 4>c1", "3<n1 4>c2"]) == "- → /c"
 }
 
 test "a process that can't be read is left out" {
