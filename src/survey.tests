@@ -8,6 +8,7 @@ const table = """
   32 30 8:33 / /c rw - ext4 /dev/sdc1 rw
   33 30 8:34 / /d rw - ext4 /dev/sdc2 rw
   34 30 0:50 / /n rw - nfs4 nas:/videos rw
+  35 30 0:5 / /dev rw - devtmpfs udev rw
   """
 
 fn disk_with_mounts() -> FakeDisk {
@@ -18,9 +19,9 @@ fn disk_with_mounts() -> FakeDisk {
 
 with Fs, Disk, FileInfo, FileControl = disk_with_mounts(), Process = FakeProcess.new()
 
-// Each of `files` is a digit for the descriptor, < or >, one of the mounts / b c d n or | for a
-// pipe, and an inode. Every process is in the same group, as when a script starts them. A fork is
-// one that still runs its parent's program.
+// Each of `files` is a digit for the descriptor, < or >, one of the mounts / b c d n, v for /dev
+// or | for a pipe, and an inode. Every process is in the same group, as when a script starts them.
+// A fork is one that still runs its parent's program.
 fn start(pid: Int, command: Str, files: Str, parent: Int = 1, is_fork: Bool = false) {
   (name, _) = command.cut(' ')
   flags = if is_fork { 4194368 } else { 4194304 }
@@ -36,7 +37,7 @@ fn start(pid: Int, command: Str, files: Str, parent: Int = 1, is_fork: Bool = fa
   }
 
   for word in files.words() {
-    mount = 30 + ("/bcdn|".find(word[2]) else panic("no such mount"))
+    mount = 30 + ("/bcdnv|".find(word[2]) else panic("no such mount"))
     info = "flags: {Int(word[1] == '>')}\nmnt_id: {mount}\nino: {word[3..]}\n"
     Fs.files["/proc/{pid}/fdinfo/{word[..1]}"] = info.bytes
   }
@@ -195,6 +196,27 @@ fn route_after(command: Str, looks: [Text]) -> Text {
 
 test "a copy that moves on to a network file system gives up its drive" {
   expect route_after("cp", ["3<b1 4>c1", "3<n1 4>c2"]) == "- → /c"
+}
+
+// Where a file may be open, if it is, and what that says of the copy's drive.
+table Whereabouts | mount: Str | drive: Str? {
+  closed          | ""         | none
+  device          | "v"        | none
+  first_disk      | "b"        | "/b"
+  second_disk     | "c"        | "/c"
+  network         | "n"        | "-"
+}
+
+type Journey = List<(Whereabouts, Whereabouts)> where 1 <= it.size <= 5
+
+test "each end of a copy is wherever it last had a file open" (journey: Journey) {
+  looks = journey.map(((from, to)) => {
+    ["3<{from.mount}1", "4>{to.mount}2"].filter(word => word.size == 4).join(" ")
+  })
+
+  source = journey.last_where(look => look.0.drive is not none)?.0.drive else "-"
+  destination = journey.last_where(look => look.1.drive is not none)?.1.drive else "-"
+  expect route_after("cp", looks) == "{source} → {destination}"
 }
 
 test "a process that can't be read is left out" {
