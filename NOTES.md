@@ -17,7 +17,7 @@ None.
 - A copy that a shell with job control is waiting for, in the foreground, in `$(...)` or by `& wait`, is shown but paused only with `--foreground`. So is one in a terminal's foreground whose parent can't be seen, and one whose parent acts like such a shell, by giving it a process group of its own and waiting.
 - Processes are one copy if one started the other, as in rsync, or if one feeds the other through pipes. Linux before 5.14 doesn't say which pipe is which, and there the ends of a pipeline are separate copies.
 - A copy counts as a new one when its oldest process ends, or when a process that was paused as part of another copy turns out to belong to it. Like any new copy, it's `idle` and runs until it has been seen to be busy.
-- A copy's drives are those of the files that it has open, apart from logs and files that its parent holds. Whether a standard stream has its data or a log goes by its command line, or for a program that isn't one of the usual ones, by whether errors go there too. It keeps its last source and destination until it's seen to open others.
+- A copy's drives are those of the files that it has open, apart from logs and files that its parent holds. Whether a standard stream has its data or a log goes by its command line, or for a program that isn't one of the usual ones, by whether errors go there too. It keeps its last source and destination until it's seen to open others, even on no drive.
 - Network and memory file systems are on no drive, unless `--drive` names them. One file system can be named under several drives, as for a RAID.
 - A copy that moves under 64 KiB in half a turn is `idle`, and is neither paused nor waited for. One that the system won't let us pause is `protected`, and is left alone too.
 - A turn ends at the first look after its time is up, and the next is a whole turn from then.

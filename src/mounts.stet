@@ -50,6 +50,11 @@ pub fn Mount.is_on_a_disk(self) -> Bool {
   @source.starts_with("/dev/") and @source != "/dev/fuse" and @kind is not "tmpfs" | "devtmpfs"
 }
 
+// Nothing that's open on the others says where a copy's files are.
+pub fn Mount.holds_files(self) -> Bool {
+  @point != "/dev" and @kind is not "devtmpfs" | "devpts" | "proc" | "sysfs"
+}
+
 // Leaves out each mount that a later one covers.
 pub fn visible(table: [Mount]) -> List<Mount> {
   Map.of(table, mount => (mount.point, mount)).values()

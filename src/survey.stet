@@ -12,13 +12,16 @@ pub data Scope { programs: List<Text>, pids: List<Pid> = [], placements: List<Pl
 pub data Member { id: ProcessId, is_stopped: Bool = false, bytes_moved: Int = 0 }
 
 // The processes that work on one copy, such as the three of an rsync or both ends of a pipeline.
-// The drives are those that it has files open on at this moment.
+// The drives are those that it has files open on at this moment. An end with no drives is either
+// between two files, or has one open on something like a network file system.
 pub data Job {
   id: JobId,
   members: List<Member>,
   command: Text,
   sources: List<Drive>,
   destinations: List<Drive>,
+  has_source_open: Bool = false,
+  has_destination_open: Bool = false,
   is_in_foreground: Bool = false,
 }
 
@@ -51,8 +54,8 @@ data Worker {
   status: Status,
   command: Text,
   bytes_moved: Int,
-  sources: List<Drive>,
-  destinations: List<Drive>,
+  sources: List<Mount>,
+  destinations: List<Mount>,
   reads_pipes: List<Int>,
   feeds_pipes: List<Int>,
   is_in_foreground: Bool,
@@ -67,13 +70,13 @@ pub fn jobs(scope: Scope) -> List<Job> {
   everyone = procfs.statuses().sorted_by(status => (status.start_time, status.pid))
   workers = everyone
     .filter(status => scope.programs.any(name => name.first_bytes(max_name_bytes) == status.name))
-    .filter_map(status => inspect(status, everyone, drive_map))
+    .filter_map(status => inspect(status, everyone))
   teams(workers)
     .filter(team => scope.pids.is_empty() or team.any(each => scope.pids.has(each.id.pid)))
-    .map(team => job_of(team))
+    .map(team => job_of(team, drive_map))
 }
 
-fn inspect(status: Status, everyone: [Status], drive_map: DriveMap) -> Worker? {
+fn inspect(status: Status, everyone: [Status]) -> Worker? {
   pid = try Pid.of(status.pid)
   table = try procfs.mounts_of(pid)
   command = try procfs.command_of(pid)
@@ -89,18 +92,16 @@ fn inspect(status: Status, everyone: [Status], drive_map: DriveMap) -> Worker? {
     status,
     command: command.join(" "),
     bytes_moved: try procfs.bytes_moved_by(pid),
-    sources: drives_under(ends.inputs, table, drive_map),
-    destinations: drives_under(ends.outputs, table, drive_map),
+    sources: mounts_under(ends.inputs, table),
+    destinations: mounts_under(ends.outputs, table),
     reads_pipes: pipes_among(ends.inputs, table),
     feeds_pipes: downstream(pipes_among(ends.outputs, table), status.group, everyone, table),
     is_in_foreground: copying.is_in_foreground(status, parent, is_parent_waiting),
   }
 }
 
-fn drives_under(files: [Descriptor], table: [Mount], drive_map: DriveMap) -> List<Drive> {
-  table
-    .filter(mount => files.any(file => file.mount_id == mount.id))
-    .flat_map(mount => drive_map.drives_of(mount))
+fn mounts_under(files: [Descriptor], table: [Mount]) -> List<Mount> {
+  table.filter(mount => files.any(file => file.mount_id == mount.id))
 }
 
 // A pipe belongs to no mount that's listed. Nor does a socket, but that's open in both directions.
@@ -141,9 +142,11 @@ fn teams(workers: [Worker]) -> List<List<Worker>> {
   by_team.values()
 }
 
-fn job_of(team: [Worker]) -> Job {
+fn job_of(team: [Worker], drive_map: DriveMap) -> Job {
   var commands = team.map(worker => worker.command)
   commands.dedup()
+  sources = team.flat_map(worker => worker.sources)
+  destinations = team.flat_map(worker => worker.destinations)
   Job {
     id: team[0].id,
     members: team.map(worker => Member {
@@ -152,8 +155,10 @@ fn job_of(team: [Worker]) -> Job {
       bytes_moved: worker.bytes_moved,
     }),
     command: commands.join(" | "),
-    sources: drives.distinct(team.flat_map(worker => worker.sources)),
-    destinations: drives.distinct(team.flat_map(worker => worker.destinations)),
+    sources: drives.distinct(sources.flat_map(mount => drive_map.drives_of(mount))),
+    destinations: drives.distinct(destinations.flat_map(mount => drive_map.drives_of(mount))),
+    has_source_open: sources.any(mount => mount.holds_files()),
+    has_destination_open: destinations.any(mount => mount.holds_files()),
     is_in_foreground: team.any(worker => worker.is_in_foreground),
   }
 }

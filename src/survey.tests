@@ -184,7 +184,7 @@ fn route_after(command: Str, looks: [Text]) -> Text {
   var followed: Tracker? = none
   for files in looks {
     Fs.files.retain((path, _) => not path.contains("fdinfo"))
-    start(10, command, files)
+    start(10, command, "2>v9 {files}")
     [job] = jobs(Scope { programs: [command] }) else panic("there's one job")
     var next = followed else Tracker(job)
     next.observe(job, 1s, was_paused: false, patience: 1s)

@@ -30,13 +30,18 @@ pub fn Tracker.drives(self) -> List<Drive> {
   drives.distinct(@job.sources + @job.destinations)
 }
 
+spec fn is_closed(end: [Drive], has_file_open: Bool) -> Bool {
+  end.is_empty() and not has_file_open
+}
+
 // It has the job as it was seen, apart from an end at which nothing was open.
 pub spec fn Tracker.has_seen(self, job: Job) -> Bool {
   @job.id == job.id
     and @job.members == job.members
     and @job.is_in_foreground == job.is_in_foreground
-    and (job.sources.is_empty() or @job.sources == job.sources)
-    and (job.destinations.is_empty() or @job.destinations == job.destinations)
+    and (is_closed(job.sources, job.has_source_open) or @job.sources == job.sources)
+    and (is_closed(job.destinations, job.has_destination_open)
+      or @job.destinations == job.destinations)
 }
 
 // Takes in a new look at the job, which was either paused or free to run for all of `elapsed`.
@@ -48,16 +53,20 @@ pub fn Tracker.observe(
   patience: Duration,
 ) {
   claim @has_seen(job)
-  claim if job.sources.is_empty() { @job.sources == old @job.sources }
-  claim if job.destinations.is_empty() { @job.destinations == old @job.destinations }
+  claim if is_closed(job.sources, job.has_source_open) { @job.sources == old @job.sources }
+  claim if is_closed(job.destinations, job.has_destination_open) {
+    @job.destinations == old @job.destinations
+  }
 
   @latest_bytes = bytes_between(@job, job)
 
   // A job that's between two files has nothing open, but is about to use the same drives again.
+  keeps_sources = job.sources.is_empty() and not job.has_source_open
+  keeps_destinations = job.destinations.is_empty() and not job.has_destination_open
   @job = Job {
     ..job,
-    sources: if job.sources.is_empty() { @job.sources } else { job.sources },
-    destinations: if job.destinations.is_empty() { @job.destinations } else { job.destinations },
+    sources: if keeps_sources { @job.sources } else { job.sources },
+    destinations: if keeps_destinations { @job.destinations } else { job.destinations },
   }
 
   @recent.push_back(Sample { time: elapsed, bytes: @latest_bytes })
