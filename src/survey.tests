@@ -165,6 +165,20 @@ test "the owner says which file systems share a drive, and what to watch" {
   expect found(Scope { programs: ["a-very-long-name"] }) == ["[12] /b>/"]
 }
 
+// Gives the pid to a copy that has only just begun.
+fn start_later(pid: Int) {
+  start(pid, "cp", "3<b1 4>c1")
+  Fs.files["/proc/{pid}/stat"] = Fs.files["/proc/{pid}/stat"].replace(" 1 0 {pid} ", " 1 0 999 ")
+}
+
+test "--pid doesn't pass to a stranger that's given the pid" {
+  start(10, "cp", "3<b1 4>c1")
+  scope = Scope { programs: ["cp"], pids: [10] }
+  expect found(scope) == ["[10] /b>/c"]
+  start_later(10)
+  expect found(scope) == []
+}
+
 test "a foreground copy is known as one if its shell is process 1 or can't be read" {
   shell = each(1, 9)
   start(10, "cp", "3<b1 4>c1")
