@@ -179,6 +179,32 @@ test "--pid doesn't pass to a stranger that's given the pid" {
   expect found(scope) == []
 }
 
+type Fate = lasts | ends | is_replaced | begins_later
+type Candidates = List<(Bool, Fate)> where 1 <= it.size <= 4
+
+test "with --pid, just the processes that had those pids at the start are ever watched" (
+  candidates: Candidates,
+) {
+  var pids = List<Pid>(), expected = List<Text>()
+  pids.push(99)  // It's never running, so this may be a --pid that names nothing.
+  for at, (is_named, fate) in candidates {
+    if is_named { pids.push(10 + at) }
+    if is_named and fate is :lasts { expected.push("[{10 + at}] /b>/c") }
+    if fate is not :begins_later { start(10 + at, "cp", "3<b1 4>c1") }
+  }
+
+  scope = Scope { programs: ["cp"], pids }
+  for at, (_, fate) in candidates {
+    match fate {
+      :lasts => {}
+      :ends => Fs.files.retain((path, _) => not path.starts_with("/proc/{10 + at}/"))
+      :is_replaced | :begins_later => start_later(10 + at)
+    }
+  }
+
+  expect found(scope) == expected
+}
+
 test "a foreground copy is known as one if its shell is process 1 or can't be read" {
   shell = each(1, 9)
   start(10, "cp", "3<b1 4>c1")
