@@ -53,7 +53,8 @@ claim never uses ProcessControl except [session.conduct, guardian.serve]
 
 fn Options.scope(self) -> Scope {
   programs = if @program.is_empty() { copying.usual_programs() } else { @program }
-  Scope { programs, pids: @pid, placements: @drive }
+  chosen = if @pid.is_empty() { none } else { some(survey.processes_with(@pid)) }
+  Scope { programs, chosen, placements: @drive }
 }
 
 fn report_error(exit_code: u8, message: Str) -> u8 {

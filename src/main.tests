@@ -41,6 +41,8 @@ test "the list has the file systems and the copies, and a file's name can't driv
         """,
     }
 
+    expect run_command("--list --pid 70").stdout.contains("\n70 ")
+    expect run_command("--list --pid 71").stdout.ends_with("No copies are running.\n")
     expect run_command("--list --program rsync").stdout.ends_with("No copies are running.\n")
   })
 }

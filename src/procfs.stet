@@ -2,7 +2,7 @@
 import io
 import system
 import unix
-import ./ids { Pid }
+import ./ids { Pid, ProcessId }
 import ./mounts { Mount }
 
 // The fields of /proc/PID/stat that matter here.
@@ -17,6 +17,11 @@ pub data Status {
   session: Int,
   foreground_group: Int,  // of its terminal
   ignores_ctrl_z: Bool,
+}
+
+// Process 1 has none, since it can't be part of a job.
+pub fn Status.id(self) -> ProcessId? {
+  ProcessId { pid: try Pid.of(@pid), start_time: @start_time }
 }
 
 pub data Descriptor {

@@ -6,8 +6,17 @@ import ./ids { Drive, JobId, Pid, ProcessId }
 import ./mounts { Mount }
 import ./procfs { Descriptor, Status }
 
-// What the owner asked to have watched. With no `pids`, it's every run of the programs.
-pub data Scope { programs: List<Text>, pids: List<Pid> = [], placements: List<Placement> = [] }
+// What the owner asked to have watched. It's every run of the programs, unless some are `chosen`.
+pub data Scope {
+  programs: List<Text>,
+  chosen: List<ProcessId>? = none,
+  placements: List<Placement> = [],
+}
+
+// The processes that have these pids now. Any that's given one of them later is a stranger.
+pub fn processes_with(pids: [Pid]) -> List<ProcessId> {
+  procfs.statuses().filter_map(status => status.id()).filter(id => pids.has(id.pid))
+}
 
 pub data Member { id: ProcessId, is_stopped: Bool = false, bytes_moved: Int = 0 }
 
@@ -72,12 +81,13 @@ pub fn jobs(scope: Scope) -> List<Job> {
     .filter(status => scope.programs.any(name => name.first_bytes(max_name_bytes) == status.name))
     .filter_map(status => inspect(status, everyone))
   teams(workers)
-    .filter(team => scope.pids.is_empty() or team.any(each => scope.pids.has(each.id.pid)))
+    .filter(team => scope.chosen is not some(ids) or team.any(worker => ids.has(worker.id)))
     .map(team => job_of(team, drive_map))
 }
 
 fn inspect(status: Status, everyone: [Status]) -> Worker? {
-  pid = try Pid.of(status.pid)
+  id = try status.id()
+  pid = id.pid
   table = try procfs.mounts_of(pid)
   command = try procfs.command_of(pid)
   arguments = command.last_items(command.size - 1)
@@ -88,7 +98,7 @@ fn inspect(status: Status, everyone: [Status]) -> Worker? {
   parent = everyone.first_where(other => other.pid == status.parent)
   is_parent_waiting = procfs.is_waiting_for_child(status.parent)
   Worker {
-    id: ProcessId { pid, start_time: status.start_time },
+    id,
     status,
     command: command.join(" "),
     bytes_moved: try procfs.bytes_moved_by(pid),

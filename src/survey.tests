@@ -161,7 +161,8 @@ test "the owner says which file systems share a drive, and what to watch" {
   start(11, "cp", "3<b1 4>d2")
   start(12, "a-very-long-nam", "3<b1 4>/1")
   placements = [Placement { drive: "old", place: "/c" }, Placement { drive: "old", place: "/d" }]
-  expect found(Scope { programs: ["cp"], pids: [10], placements }) == ["[10] old>old"]
+  expect found(Scope { programs: ["cp"], chosen: processes_with([10]), placements })
+    == ["[10] old>old"]
   expect found(Scope { programs: ["a-very-long-name"] }) == ["[12] /b>/"]
 }
 
@@ -173,7 +174,7 @@ fn start_later(pid: Int) {
 
 test "--pid doesn't pass to a stranger that's given the pid" {
   start(10, "cp", "3<b1 4>c1")
-  scope = Scope { programs: ["cp"], pids: [10] }
+  scope = Scope { programs: ["cp"], chosen: processes_with([10]) }
   expect found(scope) == ["[10] /b>/c"]
   start_later(10)
   expect found(scope) == []
@@ -186,14 +187,13 @@ test "with --pid, just the processes that had those pids at the start are ever w
   candidates: Candidates,
 ) {
   var pids = List<Pid>(), expected = List<Text>()
-  pids.push(99)  // It's never running, so this may be a --pid that names nothing.
   for at, (is_named, fate) in candidates {
     if is_named { pids.push(10 + at) }
     if is_named and fate is :lasts { expected.push("[{10 + at}] /b>/c") }
     if fate is not :begins_later { start(10 + at, "cp", "3<b1 4>c1") }
   }
 
-  scope = Scope { programs: ["cp"], pids }
+  scope = Scope { programs: ["cp"], chosen: processes_with(pids) }
   for at, (_, fate) in candidates {
     match fate {
       :lasts => {}
