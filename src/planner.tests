@@ -67,6 +67,15 @@ test "a trial is dropped when a job ends or a third moves in" (ends: Bool) {
   expect house.results() == []
 }
 
+test "a fast drive isn't blamed for a foreground copy that begins during its trial" {
+  var house = Household("aD bD")
+  house.run(22s)
+  house.start("ab")
+  house.jobs[2].is_in_foreground = true
+  house.run(1m)
+  expect house.results() == ["D 200"]
+}
+
 test "a copy that's stopped, protected or in the foreground is left as it is" {
   var house = Household("aB aB aB aB")
   house.jobs[0].members[1].is_stopped = true
