@@ -609,3 +609,35 @@ test "a copy is only paused for a trial, or by a result that a bystander would h
     }
   })
 }
+
+// Where a third copy goes, and for how many looks. With no disk, its owner stops it for that time.
+type Visits = List<(Disk?, Seconds)> where it.size <= 8
+
+// The two only share a fast drive, so together they do twice as much, whatever slows them steadily.
+test "whatever a copy that can't be paused does, a result is the true one" (
+  is_protected: Bool,
+  visits: Visits,
+) {
+  var house = Household("aD bD cE", Rules { turn: 18s, max_wait: 5 })
+  if is_protected {
+    house.meddle(2, :is_protected(:first))
+  } else {
+    house.meddle(2, :changes_foreground)
+  }
+
+  house.run(each(2s, 11s))
+  for (disk, looks) in visits {
+    if disk is some(from) {
+      house.jobs[2].sources = [from.letter]
+      if not house.is_paused(house.jobs[2]) { house.meddle(2, :is_resumed) }
+    } else {
+      house.meddle(2, :is_stopped(:first))
+    }
+
+    house.run(1s * looks)
+  }
+
+  house.run(1m)
+  expect house.results().filter(result => result.starts_with("D ")) is ["D 200"] | ["D -1"]
+  if visits.size < 3 and not is_protected { expect house.results().has("D 200") }
+}
