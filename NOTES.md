@@ -26,7 +26,7 @@ None.
 - A copy that has reached the limit is never the second of a trial, which might pass it over once more. If both copies have reached it, they're measured in a later turn.
 - TURNS leaves out the turns that began with nobody waiting, so two dots side by side needn't be turns in a row.
 - A finding applies to every pair of copies that shares those drives, and lasts 60 turns, or 10 if the trial was unclear. Until drives have a finding, they're shared.
-- A trial is cut short if one of its copies ends, comes to be left alone (as when it's idle) or changes which drives the two share, or if a copy that has the turn moves onto their drives. Each exact set of drives has its own count of these, which only a finding for that set clears, and time doesn't.
+- A trial is cut short if one of its copies ends, comes to be left alone (as when it's idle) or changes which drives the two share, if a copy that has the turn moves onto their drives, or if a foreground or protected copy begins or ceases to be busy on them. Each exact set of drives has its own count of these, which only a finding for that set clears, and time doesn't.
 - If someone resumes a paused copy, it's paused again until its turn. If someone stops a copy that's already paused, that can't be seen, and it's resumed at its turn.
 - Only one `turns` runs for each home folder, by a lock on ~/.cache/turns. Ctrl-Z doesn't suspend it.
 - It keeps running when the last copy ends. It exits with 0 after q or when its reader goes away, with 2 for a wrong option, with 1 for any other failure, and by the signal if one ended it.

@@ -77,10 +77,11 @@ pub fn Planner.step(edit self, jobs: [Job], elapsed: Duration, pauses: Pauses) {
   }
 
   late_starter = @on_trial?.second
+  earlier_load = @outside_load()
   @track(jobs, elapsed, pauses)
   @update_queue(pauses)
   @pass_time(elapsed)  // This comes first, so that a new finding gets its whole lifetime.
-  @continue_trial(elapsed)
+  @continue_trial(elapsed, is_load_steady: @outside_load() == earlier_load)
   @deal_turns(late_starter)
 }
 
@@ -248,7 +249,7 @@ fn exemption(followed: Tracker, pauses: Pauses, rules: Rules) -> Exemption? {
   }
 }
 
-fn Planner.continue_trial(edit self, elapsed: Duration) {
+fn Planner.continue_trial(edit self, elapsed: Duration, is_load_steady: Bool) {
   claim identical(self, Planner { ..old self, known: @known, on_trial: @on_trial })
   claim @known.remembers(old @known, 0s, @rules.turn)
   claim if old @on_trial is some(earlier) and @on_trial is none {
@@ -266,7 +267,7 @@ fn Planner.continue_trial(edit self, elapsed: Duration) {
   }
 
   var current = @on_trial.take() else return
-  if not is_undisturbed(current, @queue) {
+  if not is_load_steady or not is_undisturbed(current, @queue) {
     @known.note_cut_short(current.drives, @rules.turn)
     return
   }
@@ -277,6 +278,22 @@ fn Planner.continue_trial(edit self, elapsed: Duration) {
     @tracker(current.second).latest_bytes,
   )
   @on_trial = current
+}
+
+// The copies that are busy on the drives of a trial's jobs and can't be made to wait. The parts of
+// the trial can only be compared while this stays the same.
+fn Planner.outside_load(self) -> Set<(JobId, Drive)> {
+  current = @on_trial else return Set()
+  measured = [current.first, current.second].filter_map(job => @queue.find(job)?.drives)
+  var load = Set<(JobId, Drive)>()
+  for id, followed in @trackers {
+    if not followed.is_busy or @exempt.get(id) is not some(:protected | :in_foreground) { continue }
+    for drive in followed.drives() {
+      if measured.any(drives => drives.has(drive)) { load.add((id, drive)) }
+    }
+  }
+
+  load
 }
 
 // A trial is worthless once one of its jobs has gone or changed drives, or a third job that has

@@ -620,7 +620,11 @@ test "whatever a copy that can't be paused does, a result is the true one" (
 ) {
   var house = Household("aD bD cE", Rules { turn: 18s, max_wait: 5 })
   if is_protected {
+    // Until a stop has been refused, it's like any copy that runs for a look before it's paused.
     house.meddle(2, :is_protected(:first))
+    house.jobs[2].sources = ["a"]
+    house.run(3s)
+    expect house.plan.exempt.values() == [:protected]
   } else {
     house.meddle(2, :changes_foreground)
   }
