@@ -89,4 +89,11 @@ test "the display says why a copy is left alone" {
     """
 }
 
+test "a drive's name can't drive the terminal" {
+  var house = Household("aB aC")
+  for edit job in house.jobs { job.sources = ["/media/\u{1b}[2J"] }
+  house.run(each(5s, 40s))
+  expect page(house).contains("\n/media/\u{fffd}[2J: ") and not page(house).contains("\u{1b}")
+}
+
 expect page(Household("")) == "No copies are running."
