@@ -24,7 +24,7 @@ pub fn lines(plan: Planner) -> List<Line> {
 
   notes = remarks(plan)
   if not notes.is_empty() { page.push(Line { text: "" }) }
-  page + notes.map(text => Line { text })
+  page + notes.map(note => Line { text: printf.replace_control_chars(note) })
 }
 
 fn headline(plan: Planner, shown: [Tracker]) -> Text {
