@@ -68,12 +68,13 @@ fn run(options: Options) -> u8 {
   }
 
   if options.list {
-    io.write_stdout(listing.report(drive_map, survey.jobs(options.scope())))
+    report = listing.report(drive_map, survey.jobs(options.scope()))
+    io.write_stdout(report) catch io.Error { reason: :closed, .. } {}
     return 0
   }
 
   // Two runs would each take the other's pauses for the owner's.
-  folder = settings.path("HOME/.cache/turns") else return report_error(2, "HOME isn't set")
+  folder = settings.path("HOME/.cache/turns") else return report_error(1, "HOME isn't set")
   io.make_folders(folder)
   _lock = io.lock("{folder}/", 0s) catch io.Error { reason: :busy, .. } {
     return report_error(1, "another turns is already running")
