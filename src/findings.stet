@@ -130,6 +130,17 @@ pub fn Findings.next_trial(self, queue: Rota, turn: Duration) -> Trial? {
     }
   }
 
+  // It's a trial of two jobs in the queue, and of just the drives that they share.
+  claim if result is some(next) {
+    next.first != next.second and not next.drives.is_empty() and any a in queue.entries {
+      any b in queue.entries {
+        a.job == next.first and b.job == next.second and every drive: Drive {
+          next.drives.has(drive) == (a.drives.has(drive) and b.drives.has(drive))
+        }
+      }
+    }
+  }
+
   overdue = queue.entries.filter(entry => queue.is_overdue(entry))
   for at, a in queue.entries {
     for b in queue.entries[at + 1..] {
