@@ -66,9 +66,12 @@ fn take_turns(edit pauses: Pauser, scope: Scope, rules: Rules) {
   claim before act_on(jobs, _, _, _) { last survey.jobs returned jobs_seen and jobs_seen == jobs }
   claim before survey.jobs(_) { act_on.calls.size == survey.jobs.calls.size }
 
+  // The limit on waiting and the say over foreground copies are the ones that it was given.
+  claim before act_on(_, _, planner, _) { planner.rules == rules }
+
   var plan = Planner(rules), last_look = Clock.monotonic()
   loop {
-    invariant plan.is_sound()
+    invariant plan.is_sound() and plan.rules == rules
     invariant every id in pauses.held { is_paused_by_us(id.pid, id.start_time) }
 
     jobs = survey.jobs(scope)

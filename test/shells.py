@@ -104,11 +104,24 @@ def listing():
     return subprocess.check_output([PROGRAM, "--list", *watching(DD)], text=True)
 
 
+def feed_until(condition, what):
+    def feed_and_check():
+        for copy in copies:
+            with contextlib.suppress(BlockingIOError):
+                os.write(copy.feed, bytes(65_536))
+        return condition()
+
+    wait_until(feed_and_check, what)
+
+
+def start_turns(*options):
+    with open("report", "w") as output:
+        return start([PROGRAM, *watching(DD), "--turn", "6s", *options], stdout=output)
+
+
 def is_each_paused_or_left_alone():
     page = report()
     for copy in copies:
-        with contextlib.suppress(BlockingIOError):
-            os.write(copy.feed, bytes(65_536))
         copy.was_paused = copy.was_paused or is_there_and_stopped(copy.pid)
 
     return all(copy.was_paused or copy.is_left_alone(page) or os.path.exists(copy.went_on)
@@ -121,17 +134,25 @@ for copy in copies:
     copy.find(everyone)
 
 # They're all on one drive, so the first trial pauses every one that may be paused.
-with open("report", "w") as output:
-    turns = start([PROGRAM, *watching(DD), "--turn", "6s"], stdout=output)
-wait_until(is_each_paused_or_left_alone, "each copy has been paused or is left alone")
+turns = start_turns()
+feed_until(is_each_paused_or_left_alone, "each copy has been paused or is left alone")
 time.sleep(0.5)
 harmed = [copy.name for copy in copies if copy.has_set_off_its_shell()]
 assert not harmed, "\n".join(["these set off their shells:", *harmed])
 turns.terminate()
 turns.wait(10)
-
-# Each of the others was left alone for a reason.
 spared = [copy for copy in copies if not copy.was_paused]
+
+# The owner can have such copies paused all the same. One of these two has to rest for a trial.
+pair = [copy for copy in spared if copy.name.endswith("typed: COPY")]
+turns = start_turns("--foreground", "--max-wait", "4", *(f"--pid={copy.pid}" for copy in pair))
+feed_until(lambda: " of 4" in report(), "the limit is shown")
+feed_until(lambda: any(copy.has_set_off_its_shell() for copy in pair), "one is paused")
+turns.terminate()
+turns.wait(10)
+assert [copy for copy in copies if f" if={copy.source} " in report()] == pair
+
+# Each one that was left alone was so for a reason.
 for copy in spared:
     os.kill(copy.pid, signal.SIGSTOP)
 try:
