@@ -1,7 +1,13 @@
 # Notes
 
 ## Open questions about the spec
-None.
+1. **Should a script's background copies be paused at all?** If a script that was started from a terminal ends while one is paused, Linux hangs up all of that script's copies, which kills them. They're paused today, and README.md says to end the script with `wait`. Leaving them alone would be safe, but most scripts' copies would then get no turns.
+2. **Should a copy be paused while its shell runs another command?** In `cp a b & sleep 60; wait; rm -r a`, `wait` doesn't wait for the paused copy. It's paused today, since that looks just like `cp a b & turns`. The alternative is to pause it only while its shell is at the prompt or running `turns`.
+3. **Should a compressor or a named pipe be part of a copy?** The drive that only gzip has open, as in `tar -czf`, isn't one of the copy's, and two copies joined by a named pipe are separate. Following them would mean pausing programs that weren't named, and reading outside /proc.
+4. **Should a result end when a foreground copy that ran throughout its trial does?** It lasts its 60 turns today, so a drive that seemed fine only because it was already crawling stays shared for that long.
+5. **Should measuring have an overall limit?** Rule 7 is kept for each set of drives. Six loops of 19 s files among four fast drives are measured for 40 to 60% of the time, for as long as they run. Waiting longer after each unclear result would cut that, and be slower to notice a change.
+6. **Should the groups be planned ahead?** They're picked one turn at a time. With six copies that's enough at the default limit, but at `--max-wait 2` rivals can keep reaching the limit together, though three groups would do.
+7. **Should a trial look past the system's cache?** The first copy has the emptiest cache, so on a machine with much memory its speed alone can be far above the drive's. Measuring the drives themselves would need /proc/diskstats and each drive's device.
 
 ## Rules that must always hold
 1. A copy gets all its drives together or none of them.
@@ -13,7 +19,7 @@ None.
 7. Copies are never held up by measuring that goes on without end.
 
 ## Other rules
-- When the limit on waiting can't be met one group at a time, as with seven copies on one drive and a limit of five, the limit wins: copies that have reached it run, even beside each other.
+- Each turn goes to the copies that have waited longest. When that doesn't meet the limit on waiting, as with seven copies on one drive and a limit of five, the limit wins: copies that have reached it run, even beside each other.
 - A copy that a shell with job control is waiting for, in the foreground, in `$(...)` or by `& wait`, is shown but paused only with `--foreground`. So is one in a terminal's foreground whose parent can't be seen, and one whose parent acts like such a shell, by giving it a process group of its own and waiting.
 - Processes are one copy if one started the other, as in rsync, or if one feeds the other through pipes. Linux before 5.14 doesn't say which pipe is which, and there the ends of a pipeline are separate copies.
 - A copy counts as a new one when its oldest process ends, or when a process that was paused as part of another copy turns out to belong to it. Like any new copy, it's `idle` and runs until it has been seen to be busy.
