@@ -114,6 +114,17 @@ pub fn common_drives(a: Entry, b: Entry) -> List<Drive> {
   a.drives.filter(drive => b.drives.has(drive))
 }
 
+// It's a trial of two jobs in the queue, and of just the drives that they share.
+pub spec fn is_of_shared_drives(current: Trial, queue: Rota) -> Bool {
+  current.first != current.second and not current.drives.is_empty() and any a in queue.entries {
+    any b in queue.entries {
+      a.job == current.first and b.job == current.second and every drive: Drive {
+        current.drives.has(drive) == (a.drives.has(drive) and b.drives.has(drive))
+      }
+    }
+  }
+}
+
 // Whether a third job would spoil the trial of these two by running.
 pub fn disturbs(other: Entry, a: Entry, b: Entry) -> Bool {
   other.job != a.job and other.job != b.job and (share_a_drive(other, a) or share_a_drive(other, b))
@@ -130,16 +141,7 @@ pub fn Findings.next_trial(self, queue: Rota, turn: Duration) -> Trial? {
     }
   }
 
-  // It's a trial of two jobs in the queue, and of just the drives that they share.
-  claim if result is some(next) {
-    next.first != next.second and not next.drives.is_empty() and any a in queue.entries {
-      any b in queue.entries {
-        a.job == next.first and b.job == next.second and every drive: Drive {
-          next.drives.has(drive) == (a.drives.has(drive) and b.drives.has(drive))
-        }
-      }
-    }
-  }
+  claim if result is some(next) { is_of_shared_drives(next, queue) }
 
   overdue = queue.entries.filter(entry => queue.is_overdue(entry))
   for at, a in queue.entries {

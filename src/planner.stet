@@ -1,7 +1,7 @@
 // Turns a series of looks at the jobs into turns. It touches neither the system nor the clock.
 part planner_terms, proofs/longest_pause
 
-import ./findings { Findings, common_drives, disturbs }
+import ./findings { Findings, common_drives, disturbs, is_of_shared_drives }
 import ./ids { Drive, JobId, ProcessId }
 import ./rota { Entry, Limit, Request, Rivalry, Rota }
 import ./survey { Job }
@@ -262,8 +262,8 @@ fn Planner.continue_trial(edit self, elapsed: Duration, is_load_steady: Bool) {
   claim if @on_trial is some(current) {
     old @on_trial is some(earlier)
       and current.age == earlier.age + elapsed
-      and (current.second, current.drives, current.length)
-        == (earlier.second, earlier.drives, earlier.length)
+      and (current.first, current.second, current.drives, current.length)
+        == (earlier.first, earlier.second, earlier.drives, earlier.length)
   }
 
   var current = @on_trial.take() else return
@@ -323,6 +323,8 @@ fn Planner.begin_turn(edit self) {
 
   claim @known.remembers(old @known, 0s, @rules.turn)
   claim if old @on_trial is some(ended) { @known.has_lasting_finding(ended.drives, @rules.turn) }
+
+  claim if @on_trial is some(next) { is_of_shared_drives(next, old @queue) }
 
   // The one new finding is what the trial measured, and none is kept once its time is up.
   claim every finding in @known.all {
