@@ -2,28 +2,15 @@
 """A copy is left alone just when a pause would set off the real shell that started it."""
 import atexit
 import contextlib
-import fcntl
 import os
-import pty
 import re
 import shlex
-import shutil
 import signal
 import subprocess
-import termios
 import time
 
-from harness import MEMORY, PROGRAM, alias, is_stopped, report, start, wait_until, watching
-
-DD = alias(shutil.which("dd"), "dd")
-signal.signal(signal.SIGTSTP, signal.SIG_DFL)  # The shells inherit this.
-
-
-def typed(shell, line):
-    master, slave = pty.openpty()
-    start([shell, "-i"], stdin=slave, stdout=slave, stderr=slave, start_new_session=True,
-          preexec_fn=lambda: fcntl.ioctl(0, termios.TIOCSCTTY, 0))
-    os.write(master, f"{line}\n".encode())
+from harness import MEMORY, PROGRAM, report, start, wait_until, watching
+from terminals import DD, is_there_and_stopped, typed
 
 
 def script_in_foreground(shell, line):
@@ -42,11 +29,6 @@ def script_without_terminal(shell, line):
 def kill(process):
     with contextlib.suppress(ProcessLookupError):
         signal.pidfd_send_signal(process, signal.SIGKILL)
-
-
-def is_there_and_stopped(pid):
-    with contextlib.suppress(FileNotFoundError, ProcessLookupError):
-        return is_stopped(pid)
 
 
 class Copy:

@@ -1,0 +1,40 @@
+#!/usr/bin/env python3
+"""A copy that would be hung up if its script ended is only paused while the script waits for it."""
+from harness import report, wait_until
+from terminals import (Case, begin, crowd_the_drive, end_sleeps, expect_of_each, feed_until_each,
+                       finish, watch)
+
+
+def cases_of(*lines):
+    return [Case(shell, line.replace("SH", shell)) for shell in ("bash", "dash") for line in lines]
+
+
+turns = crowd_the_drive()
+unsafe = cases_of("SH -c 'COPY & SLEEP'", "SH -c 'COPY && MARK & SLEEP'", "(COPY & SLEEP) &",
+                  """SH -c 'SH -c "COPY &"; SLEEP'""")
+waited_for_later = cases_of("SH -c 'COPY & SLEEP; wait'")
+safe = cases_of("SH -c 'COPY & wait'", "SH -c 'COPY; MARK'", "SH -c 'nohup COPY & SLEEP'",
+                "setsid SH -c 'COPY & SLEEP'", "COPY && MARK &", "SH -c 'COPY &'")
+cases = unsafe + waited_for_later + safe
+begin(cases)
+
+feed_until_each(cases, lambda case, page: case.was_paused or (
+    case not in safe and case.state(page) == "unsafe"), "each copy is paused or unsafe")
+expect_of_each(unsafe + waited_for_later, lambda case: not case.was_paused, "these were paused:")
+assert "its script" in report()
+
+end_sleeps()
+feed_until_each(waited_for_later, lambda case, _: case.was_paused, "a copy takes turns after all")
+turns.terminate()
+turns.wait(10)
+expect_of_each(cases, lambda case: not case.has_left_mark(), "these went on too soon:")
+finish(cases)
+marking = [case for case in cases if "MARK" in case.name]
+wait_until(lambda: all(case.has_left_mark() for case in marking), "the next commands have run")
+
+# The owner can have such copies paused all the same.
+cases = cases_of("SH -c 'COPY & SLEEP'")
+begin(cases)
+watch("--foreground")
+feed_until_each(cases, lambda case, page: case.is_paused() and case.state(page) == "waiting",
+                "each copy is paused")

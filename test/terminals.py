@@ -1,0 +1,164 @@
+"""Helpers for the scripts that type copies into real shells."""
+import atexit
+import contextlib
+import fcntl
+import itertools
+import os
+import pty
+import re
+import shutil
+import signal
+import termios
+
+from harness import (COPIER, MEMORY, alias, is_stopped, report, start, start_copier, start_turns,
+                     wait_until)
+
+DD = alias(shutil.which("dd"), "dd")
+SLEEP = alias(shutil.which("sleep"), "sleep")
+BLOCK = 16_384
+
+# The shells inherit these.
+for inherited in (signal.SIGHUP, signal.SIGINT, signal.SIGQUIT, signal.SIGTSTP):
+    signal.signal(inherited, signal.SIG_DFL)
+
+
+def typed(shell, line):
+    """Returns the terminal, to which more can be written."""
+    master, slave = pty.openpty()
+    start([*shell.split(), "-i"], stdin=slave, stdout=slave, stderr=slave, start_new_session=True,
+          preexec_fn=lambda: fcntl.ioctl(0, termios.TIOCSCTTY, 0))
+    os.close(slave)
+    os.write(master, f"{line}\n".encode())
+    return master
+
+
+def commands():
+    """Returns the words of each process's command, by its pid."""
+    found = {}
+    for name in filter(str.isdigit, os.listdir("/proc")):
+        with contextlib.suppress(OSError), open(f"/proc/{name}/cmdline", errors="replace") as file:
+            found[int(name)] = file.read().split("\0")
+    return found
+
+
+def send(pid, what):
+    with contextlib.suppress(ProcessLookupError):
+        os.kill(pid, what)
+
+
+def is_there_and_stopped(pid):
+    with contextlib.suppress(FileNotFoundError, ProcessLookupError):
+        return is_stopped(pid)
+
+
+def end_sleeps():
+    for pid, words in commands().items():
+        if words[0] == SLEEP:
+            send(pid, signal.SIGTERM)
+
+
+@atexit.register
+def end_what_was_typed():
+    for pid, words in commands().items():
+        if any(name in word for name in (DD, SLEEP, COPIER) for word in words):
+            send(pid, signal.SIGKILL)
+
+
+class Case:
+    """A line typed in a shell. Each COPY in it is a dd that goes on until the script finishes it,
+    SLEEP lasts until end_sleeps, and MARK leaves a file. The first COPY is the one on test."""
+
+    numbers = itertools.count()
+
+    def __init__(self, shell, line):
+        self.name = f"{shell}: {line}"
+        self.feeds, self.fed, self.was_paused = {}, {}, False
+        self.mark = f"mark.{next(self.numbers)}"
+        line = re.sub("COPY", self.add_copy, line)
+        self.source = next(iter(self.feeds))
+        self.terminal = typed(shell, line.replace("SLEEP", f"{SLEEP} 200")
+                              .replace("MARK", f"touch {self.mark}"))
+
+    def add_copy(self, _):
+        source = f"{MEMORY}/{next(self.numbers)}"
+        os.mkfifo(source)
+        self.feeds[source], self.fed[source] = os.open(source, os.O_RDWR | os.O_NONBLOCK), 0
+        return f"{DD} if={source} of={source}.out bs=64k status=none"
+
+    def type(self, line):
+        os.write(self.terminal, f"{line}\n".encode())
+
+    def has_begun(self):
+        return all(os.path.exists(f"{source}.out") for source in self.feeds)
+
+    def feed(self):
+        for source, feed in self.feeds.items():
+            with contextlib.suppress(BlockingIOError):
+                self.fed[source] += os.write(feed, bytes(BLOCK))
+
+    def is_paused(self):
+        return is_there_and_stopped(self.pid)
+
+    def is_whole(self):
+        return all(os.path.getsize(f"{source}.out") == size for source, size in self.fed.items())
+
+    def has_left_mark(self):
+        return os.path.exists(self.mark)
+
+    def state(self, page):
+        row = re.search(rf"^ *{self.pid} +(\w+)", page, re.M)
+        return row and row[1]
+
+
+def begin(cases):
+    wait_until(lambda: all(case.has_begun() for case in cases), "every copy has begun")
+    pids = {words[1]: pid for pid, words in commands().items() if words[0] == DD}
+    for case in cases:
+        case.pid = pids[f"if={case.source}"]
+
+
+def watch(*options):
+    return start_turns("--program", os.path.basename(DD), "--max-wait", "999", *options)
+
+
+def crowd_the_drive():
+    """Starts turns, and has two copies earn a result by which any other would have to wait."""
+    for slot in range(2):
+        start_copier(MEMORY, "heads", slot)
+    turns = watch()
+    wait_until(lambda: "memory: better apart" in report(), "the drive is measured")
+    return turns
+
+
+def feed_until_each(cases, condition, what):
+    """Keeps the copies busy until the condition has held for each, given the latest report."""
+    left = set(cases)
+
+    def feed_and_check():
+        page = report().rpartition("Combined speed")[2]
+        for case in cases:
+            case.feed()
+            case.was_paused = case.was_paused or case.is_paused()
+        left.difference_update([case for case in left if condition(case, page)])
+        return not left
+
+    try:
+        wait_until(feed_and_check, what)
+    except AssertionError:
+        print(*sorted(case.name for case in left), sep="\n")
+        raise
+
+
+def expect_of_each(cases, condition, complaint):
+    wrong = [case.name for case in cases if not condition(case)]
+    assert not wrong, "\n".join([complaint, *wrong])
+
+
+def finish(cases):
+    """Lets each copy come to the end of its source, and expects it to be whole."""
+    for case in cases:
+        for feed in case.feeds.values():
+            os.close(feed)
+    with contextlib.suppress(AssertionError):
+        wait_until(lambda: all(case.is_whole() for case in cases), "the copies are whole", 10)
+    expect_of_each(cases, Case.is_whole, "these copies were killed:")
