@@ -66,7 +66,8 @@ def end_what_was_typed():
 
 class Case:
     """A line typed in a shell. Each COPY in it is a dd that goes on until the script finishes it,
-    SLEEP lasts until end_sleeps, and MARK leaves a file. The first COPY is the one on test."""
+    and the first is the one on test. READ is one that writes to a pipe, which has to lead to OUT.
+    SLEEP lasts until end_sleeps, and MARK leaves a file."""
 
     numbers = itertools.count()
 
@@ -74,16 +75,17 @@ class Case:
         self.name = f"{shell}: {line}"
         self.feeds, self.fed, self.was_paused = {}, {}, False
         self.mark = f"mark.{next(self.numbers)}"
-        line = re.sub("COPY", self.add_copy, line)
+        line = re.sub("COPY|READ", self.add_copy, line)
         self.source = next(iter(self.feeds))
-        self.terminal = typed(shell, line.replace("SLEEP", f"{SLEEP} 200")
-                              .replace("MARK", f"touch {self.mark}"))
+        line = line.replace("OUT", f"{self.source}.out").replace("MARK", f"touch {self.mark}")
+        self.terminal = typed(shell, line.replace("SLEEP", f"{SLEEP} 200"))
 
-    def add_copy(self, _):
+    def add_copy(self, word):
         source = f"{MEMORY}/{next(self.numbers)}"
         os.mkfifo(source)
         self.feeds[source], self.fed[source] = os.open(source, os.O_RDWR | os.O_NONBLOCK), 0
-        return f"{DD} if={source} of={source}.out bs=64k status=none"
+        output = f"of={source}.out" if word[0] == "COPY" else ""
+        return f"{DD} if={source} {output} bs=64k status=none"
 
     def type(self, line):
         os.write(self.terminal, f"{line}\n".encode())
@@ -99,6 +101,9 @@ class Case:
     def is_paused(self):
         return is_there_and_stopped(self.pid)
 
+    def has_ended(self):
+        return not os.path.exists(f"/proc/{self.pid}/exe")
+
     def is_whole(self):
         return all(os.path.getsize(f"{source}.out") == size for source, size in self.fed.items())
 
@@ -111,10 +116,13 @@ class Case:
 
 
 def begin(cases):
-    wait_until(lambda: all(case.has_begun() for case in cases), "every copy has begun")
-    pids = {words[1]: pid for pid, words in commands().items() if words[0] == DD}
-    for case in cases:
-        case.pid = pids[f"if={case.source}"]
+    def are_all_found():
+        pids = {words[1]: pid for pid, words in commands().items() if words[0] == DD}
+        for case in cases:
+            case.pid = pids.get(f"if={case.source}")
+        return all(case.pid and case.has_begun() for case in cases)
+
+    wait_until(are_all_found, "every copy has begun")
 
 
 def watch(*options):
