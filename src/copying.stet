@@ -109,23 +109,3 @@ fn is_log(open: [Descriptor], number: Int) -> Bool {
 pub fn is_helper_of(process: Status, other: Status) -> Bool {
   process.parent == other.pid and (process.is_fork or Program.from_name(other.name) is none)
 }
-
-// These stop themselves when their child stops, and stay stopped.
-const wrappers: List<Text> = ["sudo", "su", "runuser", "script", "nsenter"]
-
-// Whether pausing the process would set off its parent. A shell with job control takes the pause
-// for Ctrl-Z, and goes on to its next command, both after a foreground command and after `wait`.
-pub fn is_in_foreground(process: Status, parent: Status?, is_parent_waiting: Bool) -> Bool {
-  has_terminal = process.group == process.foreground_group
-  shell = parent else return has_terminal  // It's hidden from us, and might be one.
-  if wrappers.has(shell.name) { return true }
-
-  // Such a shell gives a command a group of its own, except in $(...), where Ctrl-Z is ignored.
-  is_shell_job = shell.session == process.session
-    and (shell.group != process.group or shell.ignores_ctrl_z or process.ignores_ctrl_z)
-
-  // Once an interactive shell, which ignores Ctrl-Z, has handed over its terminal, it's waiting for
-  // that other command, which may well be this program. A script needn't have a terminal at all.
-  is_busy_elsewhere = shell.ignores_ctrl_z and shell.group != process.foreground_group
-  is_shell_job and (has_terminal or (is_parent_waiting and not is_busy_elsewhere))
-}

@@ -38,29 +38,3 @@ test "a filter copies through its standard streams" {
 test "a file that the parent left open isn't a source" {
   expect ends("cp", "r1 w2 w2 r3 r4 w5", inherited: 3) == "[4] [5]"
 }
-
-test "only a command that a shell is waiting for, or one under sudo, sets off its parent" {
-  shell = Status {
-    pid: 10,
-    start_time: 0,
-    name: "bash",
-    is_stopped: false,
-    is_fork: false,
-    parent: 1,
-    group: 10,
-    session: 10,
-    foreground_group: 20,
-    ignores_ctrl_z: true,
-  }
-
-  command = Status { ..shell, name: "cp", parent: 10, group: 20, ignores_ctrl_z: false }
-  script = Status { ..shell, group: 20, ignores_ctrl_z: false }
-  expect is_in_foreground(command, shell, true)
-  expect not is_in_foreground(command, script, true)
-  expect is_in_foreground(command, Status { ..script, name: "sudo" }, false)
-
-  at_prompt = Status { ..command, foreground_group: 10 }
-  expect not is_in_foreground(at_prompt, shell, false)
-  expect is_in_foreground(at_prompt, shell, true)
-  expect not is_in_foreground(Status { ..command, foreground_group: 30 }, shell, true)
-}

@@ -133,7 +133,7 @@ fn place_in(job: Job, place: Place) -> Int {
 pub fn Household.meddle(edit self, at: Int, meddling: Meddling) {
   edit job = @jobs[at]
   match meddling {
-    :changes_foreground => job.is_in_foreground = not job.is_in_foreground
+    :changes_foreground => job.hazard = if job.hazard is none { :in_foreground } else { none }
     :is_stopped(place) => job.members[place_in(job, place)].is_stopped = true
     :is_resumed => for edit member in job.members {
       member.is_stopped = false

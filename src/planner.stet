@@ -2,6 +2,7 @@
 part planner_terms, proofs/longest_pause
 
 import ./findings { Findings, common_drives, disturbs, is_of_shared_drives }
+import ./hazards { Hazard }
 import ./ids { Drive, JobId, ProcessId }
 import ./rota { Entry, Limit, Request, Rivalry, Rota }
 import ./survey { Job }
@@ -16,7 +17,7 @@ pub data Rules { turn: TurnLength, max_wait: Limit, pauses_foreground: Bool = fa
 pub data Pauses { held: Set<ProcessId> = Set(), refused: Set<ProcessId> = Set() }
 
 // The reasons for a job to be left as it is.
-pub type Exemption = stopped_by_another | protected | idle | in_foreground
+pub type Exemption = stopped_by_another | protected | idle | at_risk(Hazard)
 
 // How many turns are remembered for the display.
 const history_size = 12
@@ -242,8 +243,8 @@ fn exemption(followed: Tracker, pauses: Pauses, rules: Rules) -> Exemption? {
     :protected
   } else if not followed.is_busy {
     :idle
-  } else if followed.job.is_in_foreground and not rules.pauses_foreground {
-    :in_foreground
+  } else if followed.job.hazard is some(hazard) and not rules.pauses_foreground {
+    :at_risk(hazard)
   } else {
     none
   }
@@ -287,7 +288,7 @@ fn Planner.outside_load(self) -> Set<(JobId, Drive)> {
   measured = [current.first, current.second].filter_map(job => @queue.find(job)?.drives)
   var load = Set<(JobId, Drive)>()
   for id, followed in @trackers {
-    if not followed.is_busy or @exempt.get(id) is not some(:protected | :in_foreground) { continue }
+    if not followed.is_busy or @exempt.get(id) is not some(:protected | :at_risk(_)) { continue }
     for drive in followed.drives() {
       if measured.any(drives => drives.has(drive)) { load.add((id, drive)) }
     }

@@ -71,7 +71,7 @@ test "a fast drive isn't blamed for a foreground copy that begins during its tri
   var house = Household("aD bD")
   house.run(22s)
   house.start("ab")
-  house.jobs[2].is_in_foreground = true
+  house.jobs[2].hazard = :in_foreground
   house.run(1m)
   expect house.results() == ["D 200"]
 }
@@ -79,19 +79,19 @@ test "a fast drive isn't blamed for a foreground copy that begins during its tri
 test "a copy that's stopped, protected or in the foreground is left as it is" {
   var house = Household("aB aB aB aB")
   house.jobs[0].members[1].is_stopped = true
-  house.jobs[1].is_in_foreground = true
+  house.jobs[1].hazard = :in_foreground
   house.kernel.protected.add(house.jobs[3].members[1].id)
   for _ in 0..60 {
     house.tick()
     expect house.paused() == []
   }
 
-  expect house.plan.exempt.values() == [:stopped_by_another, :in_foreground, :protected]
+  expect house.plan.exempt.values() == [:stopped_by_another, :at_risk(:in_foreground), :protected]
 }
 
 test "the owner can have foreground copies paused" {
   var house = Household("aB aC", Rules { ..usual_rules, pauses_foreground: true })
-  for edit job in house.jobs { job.is_in_foreground = true }
+  for edit job in house.jobs { job.hazard = :in_foreground }
   house.run(5s)
   expect house.paused() == [101]
 }
@@ -266,7 +266,7 @@ test "a paused copy stays paused whole, or is let go whole, whatever is done to 
     (:is_resumed, true, none),
     (:is_stopped(:last), true, none),       // This can't be seen.
     (:loses_process(:first), false, none),  // The rest is a new copy.
-    (:changes_foreground, false, :in_foreground),
+    (:changes_foreground, false, :at_risk(:in_foreground)),
     (:gains_stopped_process, false, :stopped_by_another),
     (:gains_protected_process, false, :protected),
   )
@@ -505,7 +505,7 @@ test "whatever is done to the copies, each is paused whole or left alone whole" 
     for job in now.jobs {
       if not now.is_paused(job) { continue }
       expect job.members.all(member => now.kernel.paused.has(member.id))
-      expect pauses_foreground or not job.is_in_foreground
+      expect pauses_foreground or job.hazard is none
     }
   })
 }

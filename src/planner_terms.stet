@@ -82,9 +82,9 @@ pub spec fn Planner.has_seen(self, jobs: [Job]) -> Bool {
   }
 }
 
-// Nobody else has stopped any of it, and its shell won't move on unless the owner accepts that.
+// Nobody else has stopped any of it, and a pause can't harm it unless the owner accepts that.
 pub spec fn may_be_paused(job: Job, pauses: Pauses, rules: Rules) -> Bool {
-  (rules.pauses_foreground or not job.is_in_foreground) and every member in job.members {
+  (rules.pauses_foreground or job.hazard is none) and every member in job.members {
     (pauses.held.has(member.id) or not member.is_stopped) and not pauses.refused.has(member.id)
   }
 }

@@ -106,7 +106,7 @@ pub fn act_on(jobs: [Job], elapsed: Duration, edit plan: Planner, edit pauses: P
     }
   }
 
-  // It leaves alone all of a job that someone else has stopped, or whose shell would move on.
+  // It leaves alone all of a job that someone else has stopped, or that a pause could harm.
   claim before ProcessControl.signal_exact(pid, start_time, what) {
     if what is :stop {
       any job in jobs {
@@ -114,7 +114,7 @@ pub fn act_on(jobs: [Job], elapsed: Duration, edit plan: Planner, edit pauses: P
           and (every member in job.members {
             not member.is_stopped or (old pauses).held.has(member.id)
           })
-          and (not job.is_in_foreground or (old plan).rules.pauses_foreground)
+          and (job.hazard is none or (old plan).rules.pauses_foreground)
       }
     }
   }
@@ -137,7 +137,7 @@ pub fn act_on(jobs: [Job], elapsed: Duration, edit plan: Planner, edit pauses: P
       members == job.processes()
         and plan.is_waiting(job.id)
         and (every member in job.members { not member.is_stopped or pauses.held.has(member.id) })
-        and (not job.is_in_foreground or plan.rules.pauses_foreground)
+        and (job.hazard is none or plan.rules.pauses_foreground)
     }
   }
 

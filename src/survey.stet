@@ -2,6 +2,7 @@
 import graph
 import ./copying
 import ./drives { DriveMap, Placement }
+import ./hazards { Hazard }
 import ./ids { Drive, JobId, Pid, ProcessId }
 import ./mounts { Mount }
 import ./procfs { Descriptor, Status }
@@ -31,7 +32,7 @@ pub data Job {
   destinations: List<Drive>,
   has_source_open: Bool = false,
   has_destination_open: Bool = false,
-  is_in_foreground: Bool = false,
+  hazard: Hazard? = none,
 }
 
 pub fn Job.processes(self) -> List<ProcessId> {
@@ -67,7 +68,6 @@ data Worker {
   destinations: List<Mount>,
   reads_pipes: List<Int>,
   feeds_pipes: List<Int>,
-  is_in_foreground: Bool,
 }
 
 // The kernel keeps only this much of a program's name.
@@ -82,7 +82,7 @@ pub fn jobs(scope: Scope) -> List<Job> {
     .filter_map(status => inspect(status, everyone))
   teams(workers)
     .filter(team => scope.chosen is not some(ids) or team.any(worker => ids.has(worker.id)))
-    .map(team => job_of(team, drive_map))
+    .map(team => job_of(team, drive_map, everyone))
 }
 
 fn inspect(status: Status, everyone: [Status]) -> Worker? {
@@ -95,8 +95,6 @@ fn inspect(status: Status, everyone: [Status]) -> Worker? {
     procfs.descriptor_of(status.parent, file.number) is some(same) and same.is_same_file(file)
   })
 
-  parent = everyone.first_where(other => other.pid == status.parent)
-  is_parent_waiting = procfs.is_waiting_for_child(status.parent)
   Worker {
     id,
     status,
@@ -106,7 +104,6 @@ fn inspect(status: Status, everyone: [Status]) -> Worker? {
     destinations: mounts_under(ends.outputs, table),
     reads_pipes: pipes_among(ends.inputs, table),
     feeds_pipes: downstream(pipes_among(ends.outputs, table), status.group, everyone, table),
-    is_in_foreground: copying.is_in_foreground(status, parent, is_parent_waiting),
   }
 }
 
@@ -152,7 +149,7 @@ fn teams(workers: [Worker]) -> List<List<Worker>> {
   by_team.values()
 }
 
-fn job_of(team: [Worker], drive_map: DriveMap) -> Job {
+fn job_of(team: [Worker], drive_map: DriveMap, everyone: [Status]) -> Job {
   var commands = team.map(worker => worker.command)
   commands.dedup()
   sources = team.flat_map(worker => worker.sources)
@@ -169,6 +166,6 @@ fn job_of(team: [Worker], drive_map: DriveMap) -> Job {
     destinations: drives.distinct(destinations.flat_map(mount => drive_map.drives_of(mount))),
     has_source_open: sources.any(mount => mount.holds_files()),
     has_destination_open: destinations.any(mount => mount.holds_files()),
-    is_in_foreground: team.any(worker => worker.is_in_foreground),
+    hazard: hazards.hazard_of(team.map(worker => worker.status), everyone),
   }
 }

@@ -211,7 +211,7 @@ test "a foreground copy is known as one if its shell is process 1 or can't be re
   Fs.files["/proc/10/stat"] = stat_on_terminal(10, "cp", shell, foreground_group: 10)
   Fs.files["/proc/{shell}/stat"] = stat_on_terminal(shell, "bash", 0, foreground_group: 10)
   if each(false, true) { Fs.denied = ["/proc/{shell}/stat"] }
-  expect jobs(Scope { programs: ["cp"] }).map(job => job.is_in_foreground) == [true]
+  expect jobs(Scope { programs: ["cp"] }).map(job => job.hazard) == [:in_foreground]
 }
 
 test "process 1 is never a job" {

@@ -38,7 +38,7 @@ spec fn is_closed(end: [Drive], has_file_open: Bool) -> Bool {
 pub spec fn Tracker.has_seen(self, job: Job) -> Bool {
   @job.id == job.id
     and @job.members == job.members
-    and @job.is_in_foreground == job.is_in_foreground
+    and @job.hazard == job.hazard
     and (is_closed(job.sources, job.has_source_open) or @job.sources == job.sources)
     and (is_closed(job.destinations, job.has_destination_open)
       or @job.destinations == job.destinations)

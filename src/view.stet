@@ -50,10 +50,10 @@ fn names(jobs: [JobId]) -> Text {
 }
 
 table exempt_state(reason: Exemption) -> Str {
-  :stopped_by_another => "stopped"
-  :protected          => "protected"
-  :idle               => "idle"
-  :in_foreground      => "foreground"
+  :stopped_by_another      => "stopped"
+  :protected               => "protected"
+  :idle                    => "idle"
+  :at_risk(:in_foreground) => "foreground"
 }
 
 fn job_table(plan: Planner, shown: [Tracker], waiting: [JobId]) -> List<Line> {
@@ -118,7 +118,7 @@ fn remarks(plan: Planner) -> List<Text> {
     notes.push("{current.drives.join("+")}: measuring {part}")
   }
 
-  if plan.exempt.values().has(:in_foreground) {
+  if plan.exempt.values().has(:at_risk(:in_foreground)) {
     notes.push("A foreground copy isn't paused, as its shell would move on. See --foreground.")
   }
 

@@ -73,7 +73,7 @@ test "the display says that drives are unclear when their copies are too short t
 
 test "the display says why a copy is left alone" {
   var house = Household("aB aC aD")
-  house.jobs[0].is_in_foreground = true
+  house.jobs[0].hazard = :in_foreground
   house.jobs[1].members[0].is_stopped = true
   house.stalled = [102]
   house.run(10s)
