@@ -1,7 +1,6 @@
 # Notes
 
 ## Open questions about the spec
-1. **Should a script's background copies be paused at all?** If a script that was started from a terminal ends while one is paused, Linux hangs up all of that script's copies, which kills them. They're paused today, and README.md says to end the script with `wait`. Leaving them alone would be safe, but most scripts' copies would then get no turns.
 2. **Should a copy be paused while its shell runs another command?** In `cp a b & sleep 60; wait; rm -r a`, `wait` doesn't wait for the paused copy. It's paused today, since that looks just like `cp a b & turns`. The alternative is to pause it only while its shell is at the prompt or running `turns`.
 3. **Should a compressor or a named pipe be part of a copy?** The drive that only gzip has open, as in `tar -czf`, isn't one of the copy's, and two copies joined by a named pipe are separate. Following them would mean pausing programs that weren't named, and reading outside /proc.
 4. **Should a result end when a foreground copy that ran throughout its trial does?** It lasts its 60 turns today, so a drive that seemed fine only because it was already crawling stays shared for that long.
@@ -17,10 +16,14 @@
 5. Copies are kept apart only while they're being measured, or because a measurement showed that they do better apart.
 6. A copy that someone else stopped is never resumed, and no signal reaches a stranger that was given a finished copy's process id.
 7. Copies are never held up by measuring that goes on without end.
+8. Outside README.md's limits, and without `--foreground`, a pause never kills a copy or starts the command after it early.
 
 ## Other rules
 - Each turn goes to the copies that have waited longest. When that doesn't meet the limit on waiting, as with seven copies on one drive and a limit of five, the limit wins: copies that have reached it run, even beside each other.
 - A copy that a shell with job control is waiting for, in the foreground, in `$(...)` or by `& wait`, is shown but paused only with `--foreground`. So is one in a terminal's foreground whose parent can't be seen, and one whose parent acts like such a shell, by giving it a process group of its own and waiting.
+- A copy's script is whichever process would have it hung up by ending, which needn't be its parent, or a shell. `nohup` only counts if it covers every copy in the process group, and whatever they're piped to.
+- A script whose wait can't be seen is taken not to be waiting. That's so of a program that polls, of one other than xargs that has started another child since, and of bash when its latest job looks like a foreground command, as in `cp a b & sleep 9 & wait` on one line.
+- A shell that has left `turns` in the background isn't running it.
 - Processes are one copy if one started the other, as in rsync, or if one feeds the other through pipes. Linux before 5.14 doesn't say which pipe is which, and there the ends of a pipeline are separate copies.
 - A copy counts as a new one when its oldest process ends, or when a process that was paused as part of another copy turns out to belong to it. Like any new copy, it's `idle` and runs until it has been seen to be busy.
 - A copy's drives are those of the files that it has open, apart from logs and files that its parent holds. Whether a standard stream has its data or a log goes by its command line, or for a program that isn't one of the usual ones, by whether errors go there too. It keeps its last source and destination until it's seen to open others, even on no drive.

@@ -9,11 +9,11 @@ test "only a command that a shell is waiting for, or one under sudo, sets off it
     group: 10,
     session: 10,
     foreground_group: 20,
-    ignores_ctrl_z: true,
+    ignored_signals: 0x384004,
   }
 
-  command = Status { ..shell, name: "cp", parent: 10, group: 20, ignores_ctrl_z: false }
-  script = Status { ..shell, group: 20, ignores_ctrl_z: false }
+  command = Status { ..shell, name: "cp", parent: 10, group: 20, ignored_signals: 0 }
+  script = Status { ..shell, group: 20, ignored_signals: 0 }
   expect is_in_foreground(command, shell, true)
   expect not is_in_foreground(command, script, true)
   expect is_in_foreground(command, Status { ..script, name: "sudo" }, false)

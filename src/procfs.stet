@@ -16,7 +16,25 @@ pub data Status {
   group: Int,
   session: Int,
   foreground_group: Int,  // of its terminal
-  ignores_ctrl_z: Bool,
+  ignored_signals: Int,
+}
+
+pub table Signal | number: Int {
+  hup            | 1
+  int            | 2
+  quit           | 3
+  term           | 15
+  tstp           | 20
+}
+
+// A set of signals has signal 1 in its lowest bit.
+pub fn Status.ignores(self, signal: Signal) -> Bool {
+  (@ignored_signals & (1 << (signal.number - 1))) != 0
+}
+
+// Whether its child is in another group of its session, as the job of a shell with job control is.
+pub fn Status.controls(self, child: Status) -> Bool {
+  @session == child.session and @group != child.group
 }
 
 // Process 1 has none, since it can't be part of a job.
@@ -46,6 +64,10 @@ fn read(path: Path) -> List<u8>? {
 
 pub fn own_mounts() -> List<Mount> { mounts.parse(io.read("/proc/self/mountinfo")) }
 
+pub fn own_pid() -> Int? {
+  (try read("/proc/self/stat")).words().first()?.parse_digits(10)
+}
+
 // Every process that hasn't ended. That includes process 1, which in a container may be a shell.
 pub fn statuses() -> List<Status> {
   io.list_names("/proc").filter_map(name => {
@@ -54,24 +76,40 @@ pub fn statuses() -> List<Status> {
   })
 }
 
-pub fn mounts_of(pid: Pid) -> List<Mount>? { mounts.parse(try read("/proc/{pid}/mountinfo")) }
+pub fn mounts_of(pid: Int) -> List<Mount>? { mounts.parse(try read("/proc/{pid}/mountinfo")) }
 
 // The program as it was named, and then its arguments.
-pub fn command_of(pid: Pid) -> List<Text>? {
+pub fn command_of(pid: Int) -> List<Text>? {
   words = (try read("/proc/{pid}/cmdline")).utf8_lossy()
   words.trim_suffix("\u{0}").split(0).map(word => "{word}")
 }
 
 pub fn bytes_moved_by(pid: Pid) -> Int? { parse_bytes_moved(try read("/proc/{pid}/io")) }
 
-// Whether it's blocked as a shell is until a child ends: in wait4 like bash, or in sigsuspend like
-// dash. A kernel without symbols never says so.
-pub fn is_waiting_for_child(pid: Int) -> Bool {
-  place = read("/proc/{pid}/wchan") else return false
-  place.starts_with("do_wait") or place.contains("sigsuspend")
+// What a process is blocked in: wait4, sigsuspend or a read from a pipe.
+pub type Wait = for_child | for_signal | on_pipe
+
+// It's none for anything else, and on a kernel without symbols.
+pub fn wait_of(pid: Int) -> Wait? {
+  place = try read("/proc/{pid}/wchan")
+  if place.starts_with("do_wait") { return :for_child }
+  if place.contains("sigsuspend") { return :for_signal }
+  if place.contains("pipe_read") { return :on_pipe }
+  none
 }
 
-pub fn descriptors_of(pid: Pid) -> List<Descriptor>? {
+// What it's blocked in, and the children that it has meanwhile, oldest first. It's none if the
+// process stirred between those two reads, as a script does between two commands. Starting or
+// reaping a child changes its counts of page faults.
+pub fn wait_and_children_of(pid: Int) -> (Wait, List<Int>)? {
+  before = try read("/proc/{pid}/stat")
+  wait = try wait_of(pid)
+  children = try read("/proc/{pid}/task/{pid}/children")
+  if read("/proc/{pid}/stat") != before { return none }
+  (wait, children.words().filter_map(word => word.parse_digits(10)))
+}
+
+pub fn descriptors_of(pid: Int) -> List<Descriptor>? {
   names = io.list_names("/proc/{pid}/fdinfo") catch _ { return none }
   names.filter_map(name => descriptor_of(pid, try name.parse_digits(10)))
 }
@@ -80,8 +118,6 @@ pub fn descriptor_of(pid: Int, number: Int) -> Descriptor? {
   parse_descriptor(number, try read("/proc/{pid}/fdinfo/{number}"), folder_flag())
 }
 
-// SIGTSTP is signal 20, and a set of signals has signal 1 in its lowest bit.
-const ctrl_z_bit = 1 << 19
 const fork_without_exec_flag = 0x40
 
 // The name is in parentheses, and may itself have spaces and parentheses.
@@ -101,7 +137,7 @@ fn parse_status(pid: Int, line: [u8]) -> Status? {
     group: try group.to_int(),
     session: try session.to_int(),
     foreground_group: try foreground_group.to_int(),
-    ignores_ctrl_z: ((try fields.get(30)?.to_int()) & ctrl_z_bit) != 0,
+    ignored_signals: try fields.get(30)?.to_int(),
   }
 }
 

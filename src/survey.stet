@@ -2,9 +2,10 @@
 import graph
 import ./copying
 import ./drives { DriveMap, Placement }
-import ./hazards { Hazard }
+import ./hazards { Hazard, Surroundings }
 import ./ids { Drive, JobId, Pid, ProcessId }
 import ./mounts { Mount }
+import ./pipes
 import ./procfs { Descriptor, Status }
 
 // What the owner asked to have watched. It's every run of the programs, unless some are `chosen`.
@@ -80,9 +81,10 @@ pub fn jobs(scope: Scope) -> List<Job> {
   workers = everyone
     .filter(status => scope.programs.any(name => name.first_bytes(max_name_bytes) == status.name))
     .filter_map(status => inspect(status, everyone))
+  surroundings = Surroundings(everyone, workers.map(worker => worker.status))
   teams(workers)
     .filter(team => scope.chosen is not some(ids) or team.any(worker => ids.has(worker.id)))
-    .map(team => job_of(team, drive_map, everyone))
+    .map(team => job_of(team, drive_map, surroundings))
 }
 
 fn inspect(status: Status, everyone: [Status]) -> Worker? {
@@ -102,8 +104,8 @@ fn inspect(status: Status, everyone: [Status]) -> Worker? {
     bytes_moved: try procfs.bytes_moved_by(pid),
     sources: mounts_under(ends.inputs, table),
     destinations: mounts_under(ends.outputs, table),
-    reads_pipes: pipes_among(ends.inputs, table),
-    feeds_pipes: downstream(pipes_among(ends.outputs, table), status.group, everyone, table),
+    reads_pipes: pipes.among(ends.inputs, table),
+    feeds_pipes: downstream(pipes.among(ends.outputs, table), status.group, everyone, table),
   }
 }
 
@@ -111,24 +113,17 @@ fn mounts_under(files: [Descriptor], table: [Mount]) -> List<Mount> {
   table.filter(mount => files.any(file => file.mount_id == mount.id))
 }
 
-// A pipe belongs to no mount that's listed. Nor does a socket, but that's open in both directions.
-fn pipes_among(files: [Descriptor], table: [Mount]) -> List<Int> {
-  files
-    .filter(file => file.reads != file.writes and not table.any(mount => mount.id == file.mount_id))
-    .filter_map(file => file.inode)
-}
-
 // The given pipes, and those that they lead to through the rest of a pipeline, such as a gzip.
-fn downstream(pipes: [Int], group: Int, everyone: [Status], table: [Mount]) -> List<Int> {
-  if pipes.is_empty() { return [] }
+fn downstream(starts: [Int], group: Int, everyone: [Status], table: [Mount]) -> List<Int> {
+  if starts.is_empty() { return [] }
   relays = everyone.filter(status => status.group == group).filter_map(status => {
     streams = [try procfs.descriptor_of(status.pid, 0), try procfs.descriptor_of(status.pid, 1)]
-    [input, output] = pipes_among(streams, table) else return none
+    [input, output] = pipes.among(streams, table) else return none
     (input, output)
   })
 
   graph
-    .reachable(pipes, pipe => relays.filter(relay => relay.0 == pipe).map(relay => relay.1))
+    .reachable(starts, pipe => relays.filter(relay => relay.0 == pipe).map(relay => relay.1))
     .keys()
 }
 
@@ -149,7 +144,7 @@ fn teams(workers: [Worker]) -> List<List<Worker>> {
   by_team.values()
 }
 
-fn job_of(team: [Worker], drive_map: DriveMap, everyone: [Status]) -> Job {
+fn job_of(team: [Worker], drive_map: DriveMap, surroundings: Surroundings) -> Job {
   var commands = team.map(worker => worker.command)
   commands.dedup()
   sources = team.flat_map(worker => worker.sources)
@@ -166,6 +161,6 @@ fn job_of(team: [Worker], drive_map: DriveMap, everyone: [Status]) -> Job {
     destinations: drives.distinct(destinations.flat_map(mount => drive_map.drives_of(mount))),
     has_source_open: sources.any(mount => mount.holds_files()),
     has_destination_open: destinations.any(mount => mount.holds_files()),
-    hazard: hazards.hazard_of(team.map(worker => worker.status), everyone),
+    hazard: surroundings.hazard_of(team.map(worker => worker.status)),
   }
 }

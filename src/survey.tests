@@ -310,3 +310,25 @@ test "however processes are related, each is in just one job, with its parent an
     }
   }
 }
+
+// Puts the process in the group of the script 9, which the shell 8 started.
+fn start_in_script(pid: Int, name: Str, parent: Int, ignored: Int) {
+  start(pid, name, "0<v1 3<b{pid}")
+  Fs.files["/proc/{pid}/stat"] = concat([
+    "{pid} ({name}) S {parent} {min(pid, 9)} 8 34816 9 0 0 0 0 0 0 0 0 0 20 0 1 0 {pid}",
+    " 0 0 0 0 0 0 0 0 0 0 {ignored} 0",
+  ])
+}
+
+test "bash is known to be in `wait` though its last rsync catches SIGINT, if the kernel says enough" {
+  start_in_script(8, "bash", parent: 1, ignored: 0x384004)
+  start_in_script(9, "backup.sh", parent: 8, ignored: 4)
+  for pid in [10, 11] { start_in_script(pid, "rsync", parent: 9, ignored: 4) }
+  Fs.files["/proc/9/wchan"] = "do_wait".bytes
+  Fs.files["/proc/9/task/9/children"] = "10 11 ".bytes
+  scope = Scope { programs: ["rsync"] }
+  expect jobs(scope).map(job => job.hazard) == [none, none]
+
+  Fs.denied = [each("/proc/9/wchan", "/proc/9/task/9/children", "/proc/8/stat")]
+  expect jobs(scope).map(job => job.hazard) == [:hang_up, :hang_up]
+}

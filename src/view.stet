@@ -2,6 +2,7 @@
 import printf
 import unicode
 import ./findings { Finding }
+import ./hazards { Hazard }
 import ./ids { JobId }
 import ./planner { Exemption, Planner }
 import ./tracking { Tracker }
@@ -54,6 +55,7 @@ table exempt_state(reason: Exemption) -> Str {
   :protected               => "protected"
   :idle                    => "idle"
   :at_risk(:in_foreground) => "foreground"
+  :at_risk(:hang_up)       => "unsafe"
 }
 
 fn job_table(plan: Planner, shown: [Tracker], waiting: [JobId]) -> List<Line> {
@@ -118,11 +120,16 @@ fn remarks(plan: Planner) -> List<Text> {
     notes.push("{current.drives.join("+")}: measuring {part}")
   }
 
-  if plan.exempt.values().has(:at_risk(:in_foreground)) {
-    notes.push("A foreground copy isn't paused, as its shell would move on. See --foreground.")
+  for hazard in Hazard.all {
+    if plan.exempt.values().has(:at_risk(hazard)) { notes.push(explanation(hazard)) }
   }
 
   notes
+}
+
+table explanation(hazard: Hazard) -> Str {
+  :in_foreground => "A foreground copy isn't paused, as its shell would move on. See --foreground."
+  :hang_up       => "An unsafe copy could die with its script. For turns, `wait` for it or use nohup."
 }
 
 fn verdict(finding: Finding) -> Text {

@@ -3,6 +3,7 @@
 pause would have it hung up. The real kernel is the judge of that."""
 import shlex
 import signal
+import sys
 import time
 
 from harness import wait_until
@@ -10,7 +11,7 @@ from terminals import Case, begin, crowd_the_drive, end_sleeps, feed_until_each,
 
 STARTS = ["COPY &", "COPY && : &", "(COPY &);", "COPY & COPY &", "timeout 200 COPY &",
           "setsid COPY &", "nohup COPY &"]
-SEQUELS = ["SLEEP", "SLEEP; :", "answer=$(SLEEP)", "SLEEP & wait", "wait"]
+SEQUELS = ["SLEEP", "SLEEP; :", "answer=$(SLEEP)", ":; SLEEP & wait", "wait"]
 scripts = [f"{start} {sequel}" for start in STARTS for sequel in SEQUELS]
 scripts += [
     # A foreground command that looks like a background one, and one that's never the same twice.
@@ -20,9 +21,16 @@ scripts += [
     # Other ways to wait, and not to.
     "READ | cat | cat >OUT; :", "READ | cat >OUT & SLEEP; :", "answer=$(COPY 2>&1); :",
     "timeout 200 COPY; :", "COPY & timeout 200 SLEEP; :", "COPY & SLEEP | cat; :",
+    "COPY & COPY && : & wait",
+    f"""COPY & {sys.executable} -c 'import os; os.system("SLEEP")' </dev/null; :""",
     "COPY >/dev/null & SLEEP </dev/null; :", 'dash -c "COPY & COPY & wait" & wait',
     """printf '%s\\n' "COPY" "COPY" | xargs -P2 -L1 env; :""",
 ]
+
+# These are waiting, but /proc shows nothing to tell bash's last job from a foreground command.
+UNTELLABLE = ["bash: bash -c 'set -m; COPY && : & :; SLEEP & wait'",
+              "bash: bash -c 'COPY & SLEEP & wait'"]
+scripts.append("COPY & SLEEP & wait")
 
 turns = crowd_the_drive()
 cases = [Case(shell, line.replace("SH", shell))
@@ -34,17 +42,17 @@ begin(cases)
 
 feed_until_each(cases, lambda case, page: case.was_paused or case.state(page) == "unsafe",
                 "each copy is paused or unsafe")
-spared = [case for case in cases if not case.was_paused]
-paused = [case for case in cases if case.was_paused]
+spared = [case for case in cases if not case.was_paused and case.name not in UNTELLABLE]
+others = [case for case in cases if case not in spared]
 
 # Each one that was left alone was so for a reason.
 for case in spared:
     send(case.pid, signal.SIGSTOP)
-wait_until(lambda: all(case.is_paused() for case in spared), "the others are paused too")
+wait_until(lambda: all(case.is_paused() for case in spared), "they are paused too")
 end_sleeps()
 feed_until_each(spared, lambda case, _: case.has_ended(), "the system has killed them")
 time.sleep(1)  # Nothing shows that every other script has had its chance to end.
 
 turns.terminate()
 turns.wait(10)
-finish(paused)
+finish(others)

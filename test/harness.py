@@ -65,7 +65,8 @@ def copier_command(folder, heads, slot):
 
 
 def start_copier(folder, heads, slot):
-    return start(copier_command(folder, heads, slot)).pid
+    # In a session of its own, it can't be hung up, however this script was started.
+    return start(copier_command(folder, heads, slot), start_new_session=True).pid
 
 
 def start_turns(*arguments, **options):

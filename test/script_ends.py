@@ -12,6 +12,9 @@ def cases_of(*lines):
 turns = crowd_the_drive()
 unsafe = cases_of("SH -c 'COPY & SLEEP'", "SH -c 'COPY && MARK & SLEEP'", "(COPY & SLEEP) &",
                   """SH -c 'SH -c "COPY &"; SLEEP'""")
+# nohup doesn't cover the copy beside this one, or the end of its pipe. Not every kernel hangs up
+# those that are running, so hangups.py can't judge these.
+unsafe += cases_of("SH -c 'nohup COPY & COPY & SLEEP'", "SH -c 'nohup READ | cat >OUT & SLEEP'")
 waited_for_later = cases_of("SH -c 'COPY & SLEEP; wait'")
 safe = cases_of("SH -c 'COPY & wait'", "SH -c 'COPY; MARK'", "SH -c 'nohup COPY & SLEEP'",
                 "setsid SH -c 'COPY & SLEEP'", "COPY && MARK &", "SH -c 'COPY &'")

@@ -1,0 +1,25 @@
+// Finds the pipes that join processes. A pipe is known by its inode.
+import ./mounts { Mount }
+import ./procfs { Descriptor }
+
+// A pipe belongs to no mount that's listed. Nor does a socket, but that's open in both directions.
+pub fn among(files: [Descriptor], table: [Mount]) -> List<Int> {
+  files
+    .filter(file => file.reads != file.writes and not table.any(mount => mount.id == file.mount_id))
+    .filter_map(file => file.inode)
+}
+
+// The pipes that one process has open. `input` is the one at its standard input, if any is.
+pub data Held { input: List<Int> = [], read: List<Int> = [], written: List<Int> = [] }
+
+pub fn held_by(pid: Int) -> Held {
+  table = procfs.mounts_of(pid) else return Held {}
+  open = procfs.descriptors_of(pid) else return Held {}
+  Held {
+    input: among(open.filter(file => file.number == 0), table),
+    read: among(open.filter(file => file.reads), table),
+    written: among(open.filter(file => file.writes), table),
+  }
+}
+
+pub fn Held.feeds(self, others: [Int]) -> Bool { @written.any(pipe => others.has(pipe)) }

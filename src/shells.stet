@@ -1,0 +1,99 @@
+// Works out what a shell, or any other parent of a copy, is waiting for. Linux only says that it's
+// waiting for some child, so which one goes by how shells behave.
+import ./pipes
+import ./procfs { Status }
+
+// These wait for their child, and if that stops they stop themselves, and stay stopped.
+pub const wrappers: List<Text> = ["sudo", "su", "runuser", "script", "nsenter"]
+
+// A script with job control may ignore Ctrl-Z too, but not SIGTERM.
+pub fn is_interactive(process: Status) -> Bool { process.ignores(:tstp) and process.ignores(:term) }
+
+// A script's process is named after the script, so this goes by its command line.
+fn program_of(process: Status) -> Text {
+  some([path, ..]) = procfs.command_of(process.pid) else return ""
+  (name, after_slash) = path.cut_last('/')
+  after_slash else name
+}
+
+fn is_shell(process: Status) -> Bool {
+  program_of(process) is "sh" | "dash" | "ash" | "bash" | "ksh" | "zsh"
+}
+
+// Every process by its pid, and the pids of those that run a copying program.
+pub data Tree { processes: Map<Int, Status>, copies: Set<Int> }
+
+pub fn Tree.parent_of(self, process: Status) -> read Status? { @processes.get(process.parent) }
+
+// Whether the parent stays where it is for as long as this child is paused.
+pub fn Tree.is_waiting_for(self, parent: Status, child: Status) -> Bool {
+  if wrappers.has(parent.name) or parent.name == "xargs" { return true }
+  (wait, children) = procfs.wait_and_children_of(parent.pid) else return false
+  at = children.find(child.pid) else return false
+  newest = children[children.size - 1]
+
+  // dash's `wait` is its only use of sigsuspend. bash's looks like any other command, but if a
+  // shell has one in the foreground, that's its newest child.
+  match wait {
+    :for_signal if program_of(parent) is "sh" | "dash" => true
+    :for_child | :for_signal => @is_bash_job(newest, parent) or is_one_pipeline(children[at..])
+    :on_pipe => {
+      is_one_pipeline(children[at..])
+        and pipes.held_by(newest).feeds(pipes.held_by(parent.pid).read)
+    }
+  }
+}
+
+fn is_one_pipeline(pids: [Int]) -> Bool {
+  for at in 1..pids.size {
+    if not pipes.held_by(pids[at - 1]).feeds(pipes.held_by(pids[at]).input) { return false }
+  }
+
+  true
+}
+
+// Whether it's clear that a bash script started the process with `&`, and so had it ignore SIGINT
+// and SIGQUIT. A script that ignores SIGINT itself passes both on to every command.
+fn Tree.is_bash_job(self, pid: Int, script: Status) -> Bool {
+  process = @processes.get(pid) else return false
+  is_bash = script.name == "bash" or script.ignores(:quit)  // as bash does under any name
+  if not is_bash or script.ignores(:int) or not process.ignores(:quit) { return false }
+
+  // A background subshell doesn't pass them on. Nor does a foreground program such as time, which
+  // ignores them itself.
+  if @processes.any((_, other) => other.parent == pid and not other.ignores(:quit)) {
+    return process.is_fork and process.ignores(:int)
+  }
+
+  // No copying program does that, though rsync catches SIGINT. Any other has to have lost the
+  // terminal too.
+  @copies.has(pid)
+    or (process.ignores(:int)
+      and not (procfs.descriptor_of(pid, 0) is some(input) and input.reads and input.writes))
+}
+
+// This process, and each above it that's running it, however indirectly. One that has left it in
+// the background isn't running it, and nor are any above that.
+pub fn Tree.running_turns(self) -> List<Status> {
+  var line = List<Status>()
+  var next = @processes.get(procfs.own_pid() else return [])
+  while next is some(process) and not line.has(process) {
+    if line.last() is some(child) and not @is_running(process, child, line) { break }
+    line.push(process)
+    next = @parent_of(process)
+  }
+
+  line
+}
+
+fn Tree.is_running(self, parent: Status, child: Status, line: [Status]) -> Bool {
+  has_terminal = line.any(process => process.group == parent.foreground_group)
+  if is_interactive(parent) { return has_terminal }
+  if @is_waiting_for(parent, child) { return true }
+
+  // Other programs have ways to wait that can't be seen. But one may be a script's last command,
+  // which has taken over what the script left in the background.
+  is_in_background = (child.ignores(:int) and child.ignores(:quit) and not parent.ignores(:int))
+    or (parent.controls(child) and parent.foreground_group > 0 and not has_terminal)
+  not is_shell(parent) and not is_in_background
+}
