@@ -1,13 +1,8 @@
 #!/usr/bin/env python3
 """A copy that would be hung up if its script ended is only paused while the script waits for it."""
 from harness import report, wait_until
-from terminals import (Case, begin, crowd_the_drive, end_sleeps, expect_of_each, feed_until_each,
-                       finish, watch)
-
-
-def cases_of(*lines):
-    return [Case(shell, line.replace("SH", shell)) for shell in ("bash", "dash") for line in lines]
-
+from terminals import (begin, cases_of, crowd_the_drive, end_sleeps, expect_of_each,
+                       feed_until_each, finish, watch)
 
 turns = crowd_the_drive()
 unsafe = cases_of("SH -c 'COPY & SLEEP'", "SH -c 'COPY && MARK & SLEEP'", "(COPY & SLEEP) &",

@@ -88,7 +88,7 @@ class Case:
         return f"{DD} if={source} {output} bs=64k status=none"
 
     def type(self, line):
-        os.write(self.terminal, f"{line}\n".encode())
+        os.write(self.terminal, line.replace("SLEEP", f"{SLEEP} 200").encode() + b"\n")
 
     def has_begun(self):
         return all(os.path.exists(f"{source}.out") for source in self.feeds)
@@ -113,6 +113,10 @@ class Case:
     def state(self, page):
         row = re.search(rf"^ *{self.pid} +(\w+)", page, re.M)
         return row and row[1]
+
+
+def cases_of(*lines):
+    return [Case(shell, line.replace("SH", shell)) for shell in ("bash", "dash") for line in lines]
 
 
 def begin(cases):
