@@ -1,7 +1,6 @@
 # Notes
 
 ## Open questions about the spec
-2. **Should a copy be paused while its shell runs another command?** In `cp a b & sleep 60; wait; rm -r a`, `wait` doesn't wait for the paused copy. It's paused today, since that looks just like `cp a b & turns`. The alternative is to pause it only while its shell is at the prompt or running `turns`.
 3. **Should a compressor or a named pipe be part of a copy?** The drive that only gzip has open, as in `tar -czf`, isn't one of the copy's, and two copies joined by a named pipe are separate. Following them would mean pausing programs that weren't named, and reading outside /proc.
 4. **Should a result end when a foreground copy that ran throughout its trial does?** It lasts its 60 turns today, so a drive that seemed fine only because it was already crawling stays shared for that long.
 5. **Should measuring have an overall limit?** Rule 7 is kept for each set of drives. Six loops of 19 s files among four fast drives are measured for 40 to 60% of the time, for as long as they run. Waiting longer after each unclear result would cut that, and be slower to notice a change.
@@ -23,6 +22,7 @@
 - A copy that a shell with job control is waiting for, in the foreground, in `$(...)` or by `& wait`, is shown but paused only with `--foreground`. So is one in a terminal's foreground whose parent can't be seen, and one whose parent acts like such a shell, by giving it a process group of its own and waiting.
 - A copy's script is whichever process would have it hung up by ending, which needn't be its parent, or a shell. `nohup` only counts if it covers every copy in the process group, and whatever they're piped to.
 - A script whose wait can't be seen is taken not to be waiting. That's so of a program that polls, of one other than xargs that has started another child since, and of bash when its latest job looks like a foreground command, as in `cp a b & sleep 9 & wait` on one line.
+- A shell in `read` or `$(...)` isn't at its prompt, and a script with `set -m` never is. A prompt or a wait can't be seen on a kernel without symbols, nor a script's wait on one that doesn't list a process's children, and the copy is then `unsafe`. So it is at a prompt that doesn't poll, such as dash's, where `turns` may not trace the shell.
 - A shell that has left `turns` in the background isn't running it.
 - Processes are one copy if one started the other, as in rsync, or if one feeds the other through pipes. Linux before 5.14 doesn't say which pipe is which, and there the ends of a pipeline are separate copies.
 - A copy counts as a new one when its oldest process ends, or when a process that was paused as part of another copy turns out to belong to it. Like any new copy, it's `idle` and runs until it has been seen to be busy.

@@ -7,6 +7,7 @@ import ./shells { Tree }
 // The reasons that a pause could lose work.
 pub type Hazard =
   | in_foreground  // Its shell would go on to the next command.
+  | busy_shell     // Its shell might come to a `wait`, which wouldn't wait for it.
   | hang_up        // The system would kill it if its script ended.
 
 // What one look found out about the processes that aren't copies.
@@ -46,6 +47,7 @@ fn is_fragile(group: [Status], copies: Set<Int>) -> Bool {
 // `team` is the processes of one copy.
 pub fn Surroundings.hazard_of(self, team: [Status]) -> Hazard? {
   if team.any(process => @sets_off_parent(process)) { return :in_foreground }
+  if team.any(process => @has_busy_shell(process)) { return :busy_shell }
   if team.any(process => @may_be_hung_up(process.group, team)) { return :hang_up }
   none
 }
@@ -53,6 +55,13 @@ pub fn Surroundings.hazard_of(self, team: [Status]) -> Hazard? {
 fn Surroundings.sets_off_parent(self, process: Status) -> Bool {
   is_parent_waiting = procfs.wait_of(process.parent) is some(:for_child | :for_signal)
   is_in_foreground(process, copy @tree.parent_of(process), is_parent_waiting)
+}
+
+fn Surroundings.has_busy_shell(self, process: Status) -> Bool {
+  shell = @tree.parent_of(process) else return false
+  shells.has_job(shell, process)
+    and not @running_turns.has(shell.pid)
+    and not shells.is_at_prompt(shell)
 }
 
 // Linux hangs up a group that has a stopped process once it has lost its last tie, which is a

@@ -9,6 +9,7 @@ test "only a command that a shell is waiting for, or one under sudo, sets off it
     group: 10,
     session: 10,
     foreground_group: 20,
+    blocked_signals: 0,
     ignored_signals: 0x384004,
   }
 

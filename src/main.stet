@@ -24,13 +24,13 @@ import ./survey { Scope }
 
 // Has copies that slow each other down take turns at their drives.
 data Options {
-  drive: List<Placement>,  // say that a file system is on the drive of this name
-  turn: TurnLength = 30s,  // how long a turn lasts
+  drive: List<Placement>,    // say that a file system is on the drive of this name
+  turn: TurnLength = 30s,    // how long a turn lasts
   max_wait: rota.Limit = 5,  // how many turns in a row a copy may be passed over
-  program: List<Text>,  // watch this program, in place of cp, rsync and the like
-  pid: List<Pid>,  // watch only the copy that this process is part of
-  foreground: Bool,  // also pause foreground copies, whose shells then go on to the next command
-  list: Bool,  // print the file systems and the copies, and pause nothing
+  program: List<Text>,       // watch this program, in place of cp, rsync and the like
+  pid: List<Pid>,            // watch only the copy that this process is part of
+  foreground: Bool,          // also pause foreground and unsafe copies, which may lose their files
+  list: Bool,                // print the file systems and the copies, and pause nothing
 }
 
 Options is cli.Cli {

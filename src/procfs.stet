@@ -16,6 +16,7 @@ pub data Status {
   group: Int,
   session: Int,
   foreground_group: Int,  // of its terminal
+  blocked_signals: Int,
   ignored_signals: Int,
 }
 
@@ -24,13 +25,16 @@ pub table Signal | number: Int {
   int            | 2
   quit           | 3
   term           | 15
+  chld           | 17
   tstp           | 20
 }
 
 // A set of signals has signal 1 in its lowest bit.
-pub fn Status.ignores(self, signal: Signal) -> Bool {
-  (@ignored_signals & (1 << (signal.number - 1))) != 0
-}
+fn Signal.is_in(self, set: Int) -> Bool { (set & (1 << (@number - 1))) != 0 }
+
+pub fn Status.blocks(self, signal: Signal) -> Bool { signal.is_in(@blocked_signals) }
+
+pub fn Status.ignores(self, signal: Signal) -> Bool { signal.is_in(@ignored_signals) }
 
 // Whether its child is in another group of its session, as the job of a shell with job control is.
 pub fn Status.controls(self, child: Status) -> Bool {
@@ -86,8 +90,8 @@ pub fn command_of(pid: Int) -> List<Text>? {
 
 pub fn bytes_moved_by(pid: Pid) -> Int? { parse_bytes_moved(try read("/proc/{pid}/io")) }
 
-// What a process is blocked in: wait4, sigsuspend or a read from a pipe.
-pub type Wait = for_child | for_signal | on_pipe
+// What a process is blocked in: wait4, sigsuspend, a read from a pipe or a terminal, or a poll.
+pub type Wait = for_child | for_signal | on_pipe | on_terminal | polling
 
 // It's none for anything else, and on a kernel without symbols.
 pub fn wait_of(pid: Int) -> Wait? {
@@ -95,7 +99,18 @@ pub fn wait_of(pid: Int) -> Wait? {
   if place.starts_with("do_wait") { return :for_child }
   if place.contains("sigsuspend") { return :for_signal }
   if place.contains("pipe_read") { return :on_pipe }
+  if place == "wait_woken" or place == "n_tty_read" { return :on_terminal }
+  if place.contains("select") or place.contains("poll") { return :polling }
   none
+}
+
+// The descriptor and the size of the read that it's blocked in. Only a process that may trace it
+// can see these.
+pub fn pending_read_of(pid: Int) -> (Int, Int)? {
+  call = try read("/proc/{pid}/syscall")
+  numbers = call.words().filter_map(word => word.strip_prefix("0x")?.parse_digits(16))
+  [descriptor, _, size, ..] = numbers else return none
+  (descriptor, size)
 }
 
 // What it's blocked in, and the children that it has meanwhile, oldest first. It's none if the
@@ -137,6 +152,7 @@ fn parse_status(pid: Int, line: [u8]) -> Status? {
     group: try group.to_int(),
     session: try session.to_int(),
     foreground_group: try foreground_group.to_int(),
+    blocked_signals: try fields.get(29)?.to_int(),
     ignored_signals: try fields.get(30)?.to_int(),
   }
 }

@@ -21,6 +21,7 @@ test "a process can't pass off its name as other fields" {
     group: 7,
     session: 3,
     foreground_group: 9,
+    blocked_signals: 0x10000,
     ignored_signals: 0x384004,
   }
 }

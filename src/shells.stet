@@ -20,6 +20,22 @@ fn is_shell(process: Status) -> Bool {
   program_of(process) is "sh" | "dash" | "ash" | "bash" | "ksh" | "zsh"
 }
 
+// Whether the parent is a shell with job control, and the child is one of its jobs.
+pub fn has_job(parent: Status, child: Status) -> Bool {
+  parent.controls(child) and (is_interactive(parent) or is_shell(parent))
+}
+
+// `read` waits for the terminal too, but not in quite the same way. dash's asks for one byte of its
+// standard input, and bash's for one or for 4096, or else polls with SIGCHLD blocked.
+pub fn is_at_prompt(shell: Status) -> Bool {
+  if not is_interactive(shell) or shell.group != shell.foreground_group { return false }
+  match procfs.wait_of(shell.pid) {
+    some(:polling) => not shell.blocks(:chld)
+    some(:on_terminal) => procfs.pending_read_of(shell.pid) is not (none | some((0, 1) | (_, 4096)))
+    else => false
+  }
+}
+
 // Every process by its pid, and the pids of those that run a copying program.
 pub data Tree { processes: Map<Int, Status>, copies: Set<Int> }
 
@@ -41,6 +57,7 @@ pub fn Tree.is_waiting_for(self, parent: Status, child: Status) -> Bool {
       is_one_pipeline(children[at..])
         and pipes.held_by(newest).feeds(pipes.held_by(parent.pid).read)
     }
+    :on_terminal | :polling => false
   }
 }
 

@@ -51,11 +51,11 @@ fn names(jobs: [JobId]) -> Text {
 }
 
 table exempt_state(reason: Exemption) -> Str {
-  :stopped_by_another      => "stopped"
-  :protected               => "protected"
-  :idle                    => "idle"
-  :at_risk(:in_foreground) => "foreground"
-  :at_risk(:hang_up)       => "unsafe"
+  :stopped_by_another              => "stopped"
+  :protected                       => "protected"
+  :idle                            => "idle"
+  :at_risk(:in_foreground)         => "foreground"
+  :at_risk(:busy_shell | :hang_up) => "unsafe"
 }
 
 fn job_table(plan: Planner, shown: [Tracker], waiting: [JobId]) -> List<Line> {
@@ -129,6 +129,7 @@ fn remarks(plan: Planner) -> List<Text> {
 
 table explanation(hazard: Hazard) -> Str {
   :in_foreground => "A foreground copy isn't paused, as its shell would move on. See --foreground."
+  :busy_shell    => "An unsafe copy's shell could move on. For turns, leave that shell at its prompt."
   :hang_up       => "An unsafe copy could die with its script. For turns, `wait` for it or use nohup."
 }
 

@@ -89,6 +89,23 @@ test "the display says why a copy is left alone" {
     """
 }
 
+test "the display says why each kind of unsafe copy is, and what to do" {
+  var house = Household("aB aC")
+  house.jobs[0].hazard = :hang_up
+  house.jobs[1].hazard = :busy_shell
+  house.run(10s)
+  expect page(house) == """
+    Nobody is waiting. Combined speed: 20.0 MB/s
+
+    PID  STATE        SPEED  DRIVES  TURNS  PASSED  COMMAND
+    100  unsafe   10.0 MB/s  a → B                  cp a B
+    101  unsafe   10.0 MB/s  a → C                  cp a C
+
+    An unsafe copy's shell could move on. For turns, leave that shell at its prompt.
+    An unsafe copy could die with its script. For turns, `wait` for it or use nohup.
+    """
+}
+
 test "a drive's name can't drive the terminal" {
   var house = Household("aB aC")
   for edit job in house.jobs { job.sources = ["/media/\u{1b}[2J"] }

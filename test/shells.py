@@ -76,9 +76,6 @@ cases = [(shell, run, options + form)
          for options in ("", "set -m; ")
          for form in FORMS
          if can_be_tried(shell, run, options + form)]
-cases += [(shell, typed, f"COPY & {other}")
-          for shell in ("bash", "dash")
-          for other in ("read line", "sleep 99")]
 copies = [Copy(number, *case) for number, case in enumerate(cases)]
 
 

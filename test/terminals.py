@@ -10,8 +10,7 @@ import shutil
 import signal
 import termios
 
-from harness import (COPIER, MEMORY, alias, is_stopped, report, start, start_copier, start_turns,
-                     wait_until)
+from harness import MEMORY, alias, is_stopped, report, start, start_copier, start_turns, wait_until
 
 DD = alias(shutil.which("dd"), "dd")
 SLEEP = alias(shutil.which("sleep"), "sleep")
@@ -60,7 +59,8 @@ def end_sleeps():
 @atexit.register
 def end_what_was_typed():
     for pid, words in commands().items():
-        if any(name in word for name in (DD, SLEEP, COPIER) for word in words):
+        if any(os.path.basename(path) == os.path.basename(word)
+               for path in (DD, SLEEP) for word in " ".join(words).split()):
             send(pid, signal.SIGKILL)
 
 
@@ -147,7 +147,7 @@ def feed_until_each(cases, condition, what):
     left = set(cases)
 
     def feed_and_check():
-        page = report().rpartition("Combined speed")[2]
+        page = report().rpartition("Combined speed")[2] if os.path.exists("report") else ""
         for case in cases:
             case.feed()
             case.was_paused = case.was_paused or case.is_paused()
