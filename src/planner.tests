@@ -645,3 +645,21 @@ test "whatever a copy that can't be paused does, a result is the true one" (
   expect house.results().filter(result => result.starts_with("D ")) is ["D 200"] | ["D -1"]
   if visits.size < 3 and not is_protected { expect house.results().has("D 200") }
 }
+
+test "a copy that's unsafe for a moment now and then still gets its share of the turns" {
+  var house = Household(each("ab ab", "ab ab ab"))
+  house.run(65s)
+  (unsafe_for, safe_for) = each((1s, 19s), (2s, 18s), (2s, 28s))
+  before = house.jobs.map(job => job.members[0].bytes_moved)
+  for _ in 0..40 {
+    house.jobs[1].hazard = :busy_shell
+    house.tick()
+    expect not house.is_paused(house.jobs[1])
+    house.run(unsafe_for - 1s)
+    house.jobs[1].hazard = none
+    house.run(safe_for)
+  }
+
+  moved = List.filled_by(before.size, at => house.jobs[at].members[0].bytes_moved - before[at])
+  expect moved.all(each => each * moved.size * 4 >= moved.sum() * 3)
+}
