@@ -663,3 +663,37 @@ test "a copy that's unsafe for a moment now and then still gets its share of the
   moved = List.filled_by(before.size, at => house.jobs[at].members[0].bytes_moved - before[at])
   expect moved.all(each => each * moved.size * 4 >= moved.sum() * 3)
 }
+
+// Which copy changes, to what, and the number of looks until the next change. They repeat.
+type Changes = List<(u8, Hazard?, Seconds)> where 1 <= it.size <= 6
+
+test "however copies become unsafe and safe again, each runs for a whole turn within the limit" (
+  max_wait: SmallLimit,
+  changes: Changes,
+) {
+  // With a result, no trial takes part of a turn.
+  var house = Household("ab ab", Rules { turn: 9s, max_wait })
+  house.run(11s)
+  for _ in 0..each(0..3) { house.start("ab") }
+  house.run(2s)
+
+  var missed = Map<Int, Int>(), paused_in_turn = Set<Int>()
+  for at in 0..30 {
+    (n, hazard, looks) = changes[at % changes.size]
+    house.jobs[Int(n) % house.jobs.size].hazard = hazard
+    for _ in 0..looks {
+      house.tick()
+      if house.plan.turn_age == 0s {
+        missed.retain((pid, _) => paused_in_turn.has(pid))
+        paused_in_turn.clear()
+      }
+
+      for pid in house.paused() {
+        if paused_in_turn.add(pid) { missed.increment(pid) }
+        expect missed[pid] <= max_wait
+      }
+
+      expect house.jobs.all(job => job.hazard is none or not house.is_paused(job))
+    }
+  }
+}
