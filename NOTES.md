@@ -9,7 +9,7 @@
 
 ## Rules that must always hold
 1. A copy gets all its drives together or none of them.
-2. No copy is passed over more than the set number of turns in a row, and a turn counts as a copy's only if it really ran in it. So no pause lasts longer than that many turns and a third, give or take the moment needed to notice the end of each.
+2. No copy is passed over more than the set number of turns in a row, and a turn counts as a copy's only if it really ran in it. That holds however often it becomes unsafe and safe again. So no pause lasts longer than that many turns and a third, give or take the moment needed to notice the end of each.
 3. Copies that share no drive are never paused for each other.
 4. Quitting resumes everything that was paused, however the program ends.
 5. Copies are kept apart only while they're being measured, or because a measurement showed that they do better apart.
@@ -31,6 +31,7 @@
 - A copy that moves under 64 KiB in half a turn is `idle`, and is neither paused nor waited for. One that the system won't let us pause is `protected`, and is left alone too.
 - A turn ends at the first look after its time is up, and the next is a whole turn from then.
 - A copy that appears during a turn counts as passed over once. When drives come free during a turn, waiting copies fill in without losing their place.
+- A copy that becomes `unsafe` or `foreground` keeps its place, and goes on being counted, until it has run for one whole turn. Until then a turn doesn't end early for want of anyone waiting, except to begin a trial.
 - A trial counts as a turn for each of its two copies once that copy has run, though each rests for a third of it. Until then the second is shown as passed over, and it stays so if the turn ends first. Copies that share a drive with them wait.
 - A copy that has reached the limit is never the second of a trial, which might pass it over once more. If both copies have reached it, they're measured in a later turn.
 - TURNS leaves out the turns that began with nobody waiting, so two dots side by side needn't be turns in a row.

@@ -110,13 +110,19 @@ fn Planner.deal_turns(edit self, late_starter: JobId?) {
     }
   }
 
-  // Ending a turn early costs nothing if nobody is waiting, and lets a trial begin at once.
-  if @turn_age >= @rules.turn or not @is_taking_turns() {
+  if @turn_age >= @rules.turn or @may_end_turn_early() {
     @begin_turn()
     if @is_taking_turns() { @record_turn() }
   } else if late_starter is some(job) and @on_trial?.resting() != job {
     @give_turn(job)
   }
+}
+
+// That costs nothing if nobody is waiting, and lets a trial begin at once. But a job that's aside
+// may be about to wait again, and mustn't find that its rival's turn has begun afresh each time.
+fn Planner.may_end_turn_early(self) -> Bool {
+  not @is_taking_turns()
+    and (@queue.aside.is_empty() or @known.next_trial(@queue, @rules.turn) is not none)
 }
 
 // Says for each entry of the queue whether it should run now.
@@ -211,7 +217,7 @@ fn Planner.update_queue(edit self, pauses: Pauses) {
     (any earlier in old @queue.entries {
       earlier.job == entry.job and earlier.passed_over == entry.passed_over
     })
-      or (entry.passed_over == 1
+      or (entry.passed_over == (old @queue).count_on_arrival(entry.job)
         and every earlier in old @queue.entries { earlier.job != entry.job })
   }
 
@@ -230,7 +236,7 @@ fn Planner.update_queue(edit self, pauses: Pauses) {
     }
   }
 
-  @queue.update(requests)
+  @queue.update(requests, set_aside: @exempt.filter((_, reason) => reason is :at_risk(_)).keys())
 }
 
 fn exemption(followed: Tracker, pauses: Pauses, rules: Rules) -> Exemption? {

@@ -10,6 +10,9 @@ pub data Request { job: JobId, drives: List<Drive> }
 // it's 0 for a job that has the current turn.
 pub data Entry { job: JobId, drives: List<Drive>, passed_over: Int }
 
+// What's kept of a job that has to be left running for the moment.
+pub data Place { passed_over: Int, has_run_all_turn: Bool }
+
 // The reasons to keep jobs apart.
 pub data Rivalry {
   // Each item is a set of drives. Two jobs that both use all of one set do better apart.
@@ -70,10 +73,18 @@ pub spec fn waits_only_for_rivals(entries: [Entry], runs: [Bool], rivalry: Rival
 }
 
 // The jobs that compete for drives, with the one that has waited longest first.
-pub type Rota { pub readonly limit: Limit, pub readonly entries: List<Entry> = [] }
+pub type Rota {
+  pub readonly limit: Limit,
+  pub readonly entries: List<Entry> = [],
+  // These have left the queue and may be back. They're still counted, until they've run for a whole
+  // turn.
+  pub readonly aside: Map<JobId, Place> = Map(),
+}
   // No job is passed over more than the set number of turns.
   claim every entry in @entries { 0 <= entry.passed_over <= @limit }
+  claim every _, place in @aside { 0 <= place.passed_over <= @limit }
   claim has_each_job_once(@entries)
+  claim every entry in @entries { not @aside.has(entry.job) }
 
 pub spec fn has_each_job_once(entries: [Entry]) -> Bool {
   every i, a in entries {
@@ -94,13 +105,16 @@ pub fn Rota.find(self, job: JobId) -> read Entry? {
   @entries.first_where(entry => entry.job == job)
 }
 
-// Replaces the jobs with these. One that was here already keeps its count, and a newcomer has
-// missed the start of this turn, which counts as being passed over once.
-pub fn Rota.update(edit self, requests: [Request]) {
+// Replaces the jobs with these, and keeps the places of those that are `set_aside`. One that was
+// here already keeps its count, and a newcomer has missed the start of this turn, which counts as
+// being passed over once.
+pub fn Rota.update(edit self, requests: [Request], set_aside: [JobId] = []) {
   claim every entry in @entries {
     (any earlier in old @entries {
       earlier.job == entry.job and earlier.passed_over == entry.passed_over
-    }) or (entry.passed_over == 1 and every earlier in old @entries { earlier.job != entry.job })
+    })
+      or (entry.passed_over == (old self).count_on_arrival(entry.job)
+        and every earlier in old @entries { earlier.job != entry.job })
   }
 
   claim every entry in @entries {
@@ -137,11 +151,30 @@ pub fn Rota.update(edit self, requests: [Request]) {
     }
 
     if not entries.any(entry => entry.job == request.job) {
-      entries.push(Entry { job: request.job, drives: request.drives, passed_over: 1 })
+      // One that's back goes ahead of its equals, since it may have been owed this turn.
+      entries.insert(if @aside.has(request.job) { 0 } else { entries.size }, Entry {
+        job: request.job,
+        drives: request.drives,
+        passed_over: @count_on_arrival(request.job),
+      })
     }
   }
 
+  @aside = @places_of(set_aside.filter(job => not requests.any(request => request.job == job)))
   @entries = longest_wait_first(entries)
+}
+
+pub fn Rota.count_on_arrival(self, job: JobId) -> Int { @aside.get(job)?.passed_over else 1 }
+
+fn Rota.places_of(self, jobs: [JobId]) -> Map<JobId, Place> {
+  var places = @aside.filter((job, _) => jobs.has(job))
+  for entry in @entries {
+    if jobs.has(entry.job) {
+      places[entry.job] = Place { passed_over: entry.passed_over, has_run_all_turn: false }
+    }
+  }
+
+  places
 }
 
 fn longest_wait_first(entries: [Entry]) -> List<Entry> {
@@ -193,6 +226,19 @@ pub fn Rota.begin_turn(edit self, rivalry: Rivalry, resting: JobId? = none) {
   })
 
   @entries = longest_wait_first(counted)
+  @aside = counted_on(@aside, @limit)
+}
+
+// A job that's aside may be back at any moment, so it's only given a turn when it's overdue.
+fn counted_on(aside: Map<JobId, Place>, limit: Limit) -> Map<JobId, Place> {
+  var places = Map<JobId, Place>()
+  for job, place in aside {
+    if place.has_run_all_turn { continue }
+    passed_over = if place.passed_over < limit { place.passed_over + 1 } else { 0 }
+    places[job] = Place { passed_over, has_run_all_turn: true }
+  }
+
+  places
 }
 
 // Gives the rest of this turn to a job that began it by resting, if it's still here.
