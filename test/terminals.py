@@ -133,11 +133,11 @@ def watch(*options):
     return start_turns("--program", os.path.basename(DD), "--max-wait", "999", *options)
 
 
-def crowd_the_drive():
+def crowd_the_drive(*options):
     """Starts turns, and has two copies earn a result by which any other would have to wait."""
     for slot in range(2):
         start_copier(MEMORY, "heads", slot)
-    turns = watch()
+    turns = watch(*options)
     wait_until(lambda: "memory: better apart" in report(), "the drive is measured")
     return turns
 
