@@ -150,6 +150,54 @@ test "the ends of a pipeline are one job, whatever is between them" {
   expect found() == ["[10, 13] /b>/c", "[14, 15] /d>/c"]
 }
 
+const compressor_names = """
+  gzip gunzip zcat uncompress bzip2 bunzip2 bzcat xz unxz xzcat lzma unlzma lzcat zstd unzstd
+  zstdcat zstdmt
+  """
+
+// What's between a copy and the file at one end. It's nothing, or some other programs and then a
+// compressor, which may have opened the file itself, and may have a pipe of its own as xz does.
+data Stages { others: Few, name: u8, opens_file: Bool, has_own_pipe: Bool }
+
+// Starts the stages from the file on one of the mounts, with pids and pipes that count up from
+// `first`. Returns what the copy has open at that end.
+fn start_stages(stages: Stages?, first: Int, mount: Str, is_source: Bool) -> Text {
+  (toward_file, toward_copy) = if is_source { ("0<", "1>") } else { ("1>", "0<") }
+  Stages { others, name, opens_file, has_own_pipe } = stages else return "{toward_file}{mount}1"
+  names = compressor_names.words().list()
+  file = if opens_file {
+    "{toward_file}d1 5{toward_file[1..]}{mount}1"
+  } else {
+    "{toward_file}{mount}1"
+  }
+
+  own_pipe = if has_own_pipe { "3<|{first + 9} 4>|{first + 9}" } else { "" }
+  start(first, names[Int(name) % names.size], "{file} {toward_copy}|{first} 2>d2 {own_pipe}")
+  for at in first + 1..=first + others {
+    start(at, "gpg", "{toward_file}|{at - 1} {toward_copy}|{at}")
+  }
+
+  "{toward_file}|{first + others}"
+}
+
+test "a copy has the drives at both ends of its data, whatever compresses that or its log" (
+  before: Stages?,
+  after: Stages?,
+  log: Stages,
+) {
+  input = start_stages(before, 20, "b", is_source: true)
+  output = start_stages(after, 30, "c", is_source: false)
+  logged = start_stages(log, 40, "d", is_source: false)
+  (commands, expected) = each<(List<(Text, Text)>, Text)>(
+    ([("dd", "{input} {output} 2{logged[1..]}")], "[10]"),
+    ([("tar xvf a", "3{input[1..]} 4{output[1..]} {logged}")], "[10]"),
+    ([("cat", "{input} 1>|1"), ("tar xv", "0<|1 4{output[1..]} {logged}")], "[10, 11]"),
+  )
+
+  for at, (command, files) in commands { start(10 + at, command, files) }
+  expect found() == ["{expected} /b>/c"]
+}
+
 test "a file that flock holds for a copy isn't one of its drives" {
   start(9, "flock", "3</7")
   start(10, "cp", "3</7 4<b1 5>c1", parent: 9)
