@@ -1,14 +1,13 @@
 # Notes
 
 ## Open questions about the spec
-3. **Should a compressor or a named pipe be part of a copy?** The drive that only gzip has open, as in `tar -czf`, isn't one of the copy's, and two copies joined by a named pipe are separate. Following them would mean pausing programs that weren't named, and reading outside /proc.
 4. **Should a result end when a foreground copy that ran throughout its trial does?** It lasts its 60 turns today, so a drive that seemed fine only because it was already crawling stays shared for that long.
 5. **Should measuring have an overall limit?** Rule 7 is kept for each set of drives. Six loops of 19 s files among four fast drives are measured for 40 to 60% of the time, for as long as they run. Waiting longer after each unclear result would cut that, and be slower to notice a change.
 6. **Should the groups be planned ahead?** They're picked one turn at a time. With six copies that's enough at the default limit, but at `--max-wait 2` rivals can keep reaching the limit together, though three groups would do.
 7. **Should a trial look past the system's cache?** The first copy has the emptiest cache, so on a machine with much memory its speed alone can be far above the drive's. Measuring the drives themselves would need /proc/diskstats and each drive's device.
 
 ## Rules that must always hold
-1. A copy gets all its drives together or none of them.
+1. A copy gets all its drives together or none of them, its compressor's included.
 2. No copy is passed over more than the set number of turns in a row, and a turn counts as a copy's only if it really ran in it. That holds however often it becomes unsafe and safe again. So no pause lasts longer than that many turns and a third, give or take the moment needed to notice the end of each.
 3. Copies that share no drive are never paused for each other.
 4. Quitting resumes everything that was paused, however the program ends.
@@ -24,9 +23,10 @@
 - A script whose wait can't be seen is taken not to be waiting. That's so of a program that polls, of one other than xargs that has started another child since, and of bash when its latest job looks like a foreground command, as in `cp a b & sleep 9 & wait` on one line.
 - A shell in `read` or `$(...)` isn't at its prompt, and a script with `set -m` never is. A prompt or a wait can't be seen on a kernel without symbols, nor a script's wait on one that doesn't list a process's children, and the copy is then `unsafe`. So it is at a prompt that doesn't poll, such as dash's, where `turns` may not trace the shell.
 - A shell that has left `turns` in the background isn't running it.
-- Processes are one copy if one started the other, as in rsync, or if one feeds the other through pipes. Linux before 5.14 doesn't say which pipe is which, and there the ends of a pipeline are separate copies.
+- Processes are one copy if one started the other, as in rsync, or if one feeds the other through pipes, but not named ones. Linux before 5.14 doesn't say which pipe is which, and there the ends of a pipeline are separate copies, and a compressor's file isn't seen.
 - A copy counts as a new one when its oldest process ends, or when a process that was paused as part of another copy turns out to belong to it. Like any new copy, it's `idle` and runs until it has been seen to be busy.
 - A copy's drives are those of the files that it has open, apart from logs and files that its parent holds. Whether a standard stream has its data or a log goes by its command line, or for a program that isn't one of the usual ones, by whether errors go there too. It keeps its last source and destination until it's seen to open others, even on no drive.
+- A compressor is known by the names that its own package installs, such as zcat and unxz, so pigz isn't one. One that `--program` names is watched and paused like any other program.
 - Network and memory file systems are on no drive, unless `--drive` names them. One file system can be named under several drives, as for a RAID.
 - A copy that moves under 64 KiB in half a turn is `idle`, and is neither paused nor waited for. One that the system won't let us pause is `protected`, and is left alone too.
 - A turn ends at the first look after its time is up, and the next is a whole turn from then.

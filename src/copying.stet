@@ -6,6 +6,16 @@ type Program = cp | mv | rsync | ddrescue | dd | cat | pv | tar | cpio
 
 pub fn usual_programs() -> List<Text> { Program.all.map(program => copy program.name) }
 
+// These are never copies, but the file that one reads or writes for a copy is that copy's.
+const compressors: List<Text> = [
+  "gzip", "gunzip", "zcat", "uncompress",
+  "bzip2", "bunzip2", "bzcat",
+  "xz", "unxz", "xzcat", "lzma", "unlzma", "lzcat",
+  "zstd", "unzstd", "zstdcat", "zstdmt",
+]
+
+pub fn is_compressor(program: Str) -> Bool { compressors.has(program) }
+
 const standard_input = 0
 const standard_output = 1
 const standard_error = 2
@@ -24,10 +34,13 @@ pub fn ends_of(
       and not file.is_folder
       and not file.appends
       and not is_inherited(file)
+      and not (is_compressor(program) and is_own_pipe(file, open))
   })
 
   streams = if Program.from_name(program) is some(known) {
     streams_of(known, arguments)
+  } else if is_compressor(program) {
+    Streams { input: true, output: true }
   } else {
     Streams { input: not is_log(open, standard_input), output: not is_log(open, standard_output) }
   }
@@ -42,6 +55,11 @@ pub fn ends_of(
   }
 
   Ends { inputs, outputs }
+}
+
+// xz has both ends of a pipe, by which its signal handler wakes it.
+fn is_own_pipe(file: Descriptor, open: [Descriptor]) -> Bool {
+  open.any(other => other.is_same_file(file) and other.writes != file.writes)
 }
 
 // Which standard streams carry a program's data when it has no file of its own open at that end.

@@ -1,4 +1,5 @@
 // Finds the pipes that join processes. A pipe is known by its inode.
+import graph
 import ./mounts { Mount }
 import ./procfs { Descriptor }
 
@@ -23,3 +24,20 @@ pub fn held_by(pid: Int) -> Held {
 }
 
 pub fn Held.feeds(self, others: [Int]) -> Bool { @written.any(pipe => others.has(pipe)) }
+
+// A process in the middle of a pipeline, such as a gzip.
+pub data Relay { input: Int, output: Int }
+
+pub fn relay_of(pid: Int, table: [Mount]) -> Relay? {
+  streams = [try procfs.descriptor_of(pid, 0), try procfs.descriptor_of(pid, 1)]
+  [input, output] = among(streams, table) else return none
+  Relay { input, output }
+}
+
+// The given pipes, and those that they lead to.
+pub fn downstream(starts: [Int], relays: [Relay]) -> Set<Int> {
+  graph.reachable(
+    starts,
+    pipe => relays.filter(relay => relay.input == pipe).map(relay => relay.output),
+  )
+}

@@ -5,7 +5,7 @@ import ./drives { DriveMap, Placement }
 import ./hazards { Hazard, Surroundings }
 import ./ids { Drive, JobId, Pid, ProcessId }
 import ./mounts { Mount }
-import ./pipes
+import ./pipes { Relay }
 import ./procfs { Descriptor, Status }
 
 // What the owner asked to have watched. It's every run of the programs, unless some are `chosen`.
@@ -23,8 +23,8 @@ pub fn processes_with(pids: [Pid]) -> List<ProcessId> {
 pub data Member { id: ProcessId, is_stopped: Bool = false, bytes_moved: Int = 0 }
 
 // The processes that work on one copy, such as the three of an rsync or both ends of a pipeline.
-// The drives are those that it has files open on at this moment. An end with no drives is either
-// between two files, or has one open on something like a network file system.
+// The drives are those that it, or its compressor, has files open on at this moment. An end with no
+// drives is either between two files, or has one open on something like a network file system.
 pub data Job {
   id: JobId,
   members: List<Member>,
@@ -59,7 +59,7 @@ fn end_name(names: [Drive]) -> Text {
   if names.is_empty() { "-" } else { names.join("+") }
 }
 
-// One process of a copying program. A pipe is known by its inode.
+// One process of a copying program, or of a compressor.
 data Worker {
   id: ProcessId,
   status: Status,
@@ -71,23 +71,33 @@ data Worker {
   feeds_pipes: List<Int>,
 }
 
+fn Worker.reads_any(self, reached: Set<Int>) -> Bool { @reads_pipes.any(pipe => reached.has(pipe)) }
+
 // The kernel keeps only this much of a program's name.
 const max_name_bytes = 15
+
+fn Scope.watches(self, process: Status) -> Bool {
+  @programs.any(name => name.first_bytes(max_name_bytes) == process.name)
+}
 
 // Returns the jobs, oldest first.
 pub fn jobs(scope: Scope) -> List<Job> {
   drive_map = DriveMap(procfs.own_mounts(), scope.placements)
   everyone = procfs.statuses().sorted_by(status => (status.start_time, status.pid))
-  workers = everyone
-    .filter(status => scope.programs.any(name => name.first_bytes(max_name_bytes) == status.name))
-    .filter_map(status => inspect(status, everyone))
+  var workers =
+    everyone.filter(status => scope.watches(status)).filter_map(status => inspect(status))
+  compressors = everyone
+    .filter(status => copying.is_compressor(status.name) and not scope.watches(status))
+    .filter_map(status => inspect(status))
+  relays = relays_around(workers, everyone)
+  add_compressed_files(edit workers, compressors, relays)
   surroundings = Surroundings(everyone, workers.map(worker => worker.status))
-  teams(workers)
+  teams(workers, relays)
     .filter(team => scope.chosen is not some(ids) or team.any(worker => ids.has(worker.id)))
     .map(team => job_of(team, drive_map, surroundings))
 }
 
-fn inspect(status: Status, everyone: [Status]) -> Worker? {
+fn inspect(status: Status) -> Worker? {
   id = try status.id()
   pid = id.pid
   table = try procfs.mounts_of(pid)
@@ -105,7 +115,7 @@ fn inspect(status: Status, everyone: [Status]) -> Worker? {
     sources: mounts_under(ends.inputs, table),
     destinations: mounts_under(ends.outputs, table),
     reads_pipes: pipes.among(ends.inputs, table),
-    feeds_pipes: downstream(pipes.among(ends.outputs, table), status.group, everyone, table),
+    feeds_pipes: pipes.among(ends.outputs, table),
   }
 }
 
@@ -113,29 +123,38 @@ fn mounts_under(files: [Descriptor], table: [Mount]) -> List<Mount> {
   table.filter(mount => files.any(file => file.mount_id == mount.id))
 }
 
-// The given pipes, and those that they lead to through the rest of a pipeline, such as a gzip.
-fn downstream(starts: [Int], group: Int, everyone: [Status], table: [Mount]) -> List<Int> {
-  if starts.is_empty() { return [] }
-  relays = everyone.filter(status => status.group == group).filter_map(status => {
-    streams = [try procfs.descriptor_of(status.pid, 0), try procfs.descriptor_of(status.pid, 1)]
-    [input, output] = pipes.among(streams, table) else return none
-    (input, output)
+// The relays in the process group of each worker that uses a pipe.
+fn relays_around(workers: [Worker], everyone: [Status]) -> List<Relay> {
+  piped = workers.filter(worker => not (worker.reads_pipes + worker.feeds_pipes).is_empty())
+  Map.of(piped, worker => (worker.status.group, worker.id.pid)).entry_list().flat_map(group => {
+    table = procfs.mounts_of(group.value) else return []
+    everyone
+      .filter(status => status.group == group.key)
+      .filter_map(status => pipes.relay_of(status.pid, table))
   })
+}
 
-  graph
-    .reachable(starts, pipe => relays.filter(relay => relay.0 == pipe).map(relay => relay.1))
-    .keys()
+// Gives each worker the files that a compressor reads or writes at the far end of its pipes.
+fn add_compressed_files(edit workers: List<Worker>, compressors: [Worker], relays: [Relay]) {
+  // What comes out of another copy may be its log, as from `tar xv`.
+  filters = relays.filter(relay => not workers.any(worker => worker.reads_pipes.has(relay.input)))
+  reached_by_compressors = compressors.map(each => pipes.downstream(each.feeds_pipes, filters))
+  for edit worker in workers {
+    reached = pipes.downstream(worker.feeds_pipes, filters)
+    for at, compressor in compressors {
+      if worker.reads_any(reached_by_compressors[at]) { worker.sources.extend(compressor.sources) }
+      if compressor.reads_any(reached) { worker.destinations.extend(compressor.destinations) }
+    }
+  }
 }
 
 // Processes that depend on each other have to be paused together, or neither would get anywhere.
-fn teams(workers: [Worker]) -> List<List<Worker>> {
+fn teams(workers: [Worker], relays: [Relay]) -> List<List<Worker>> {
   var linked = graph.UnionFind.new()
   for i, a in workers {
+    reached = pipes.downstream(a.feeds_pipes, relays)
     for j, b in workers {
-      if copying.is_helper_of(b.status, a.status)
-          or a.feeds_pipes.any(pipe => b.reads_pipes.has(pipe)) {
-        _ = linked.union(i, j)
-      }
+      if copying.is_helper_of(b.status, a.status) or b.reads_any(reached) { _ = linked.union(i, j) }
     }
   }
 

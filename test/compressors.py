@@ -12,20 +12,16 @@ import tempfile
 from harness import DRIVES, HERE, MEMORY, PROGRAM, alias, is_stopped, start, wait_until
 from terminals import commands, crowd_the_drive
 
-
-def stall(path):
-    """Makes a named pipe that keeps its reader or its writer waiting."""
-    os.mkfifo(path)
-    os.open(path, os.O_RDWR)
+# With these, tar stands still after its first megabyte.
+STALLING = {**os.environ, "TAR_OPTIONS": "--checkpoint=100 --checkpoint-action=sleep=200"}
 
 
-def run(line):
+def run(line, **options):
     """Runs it in a session of its own, in which old is the drive `here` and new is `memory`."""
     folder = tempfile.mkdtemp(dir=MEMORY)
-    stall(f"{folder}/short.dv")
     paths = {"old": HERE, "new": folder}
     shell = start(["sh", "-c", re.sub(r"\b(old|new)\b", lambda word: paths[word[0]], line)],
-                  stderr=subprocess.DEVNULL, start_new_session=True)
+                  stderr=subprocess.DEVNULL, start_new_session=True, **options)
     atexit.register(end, shell.pid)
     return shell.pid
 
@@ -53,7 +49,8 @@ for name, size in (("videos/long.dv", 1 << 40), ("short.dv", 8 << 20)):
         video.truncate(size)
 for name in ("a.tar.xz", "a.tbz", "a.tgz", "a.tar.zst"):
     subprocess.check_call(["tar", "-caf", name, "short.dv"])
-stall("a")
+os.mkfifo("a")  # This keeps its reader waiting.
+os.open("a", os.O_RDWR)
 
 ACROSS = ["here → memory"]
 for line, expected in [
@@ -62,16 +59,17 @@ for line, expected in [
     ("tar -cf - old/videos | gzip >new/a.tgz", ACROSS),
     ("dd if=old/a | xz >new/a.xz", ACROSS),
     ("dd if=old/videos/long.dv | zstd -o new/a.zst >old/log", ACROSS),
-    ("tar -xf old/a.tar.xz -C new --overwrite", ACROSS),
-    ("tar -xz -C new --overwrite <old/a.tgz", ACROSS),
-    ("bzcat old/a.tbz | tar -x -C new --overwrite", ACROSS),
-    ("zcat old/a.tgz | tar -x -C new --overwrite", ACROSS),
-    ("unzstd <old/a.tar.zst | tar -x -C new --overwrite", ACROSS),
+    ("tar -xf old/a.tar.xz -C new", ACROSS),
+    ("tar -xz -C new <old/a.tgz", ACROSS),
+    ("bzcat old/a.tbz | tar -x -C new", ACROSS),
+    ("zcat old/a.tgz | tar -x -C new", ACROSS),
+    ("unzstd <old/a.tar.zst | tar -x -C new", ACROSS),
     ("cp -v old/a old/b | gzip >new/log.gz", ["here → here"]),
-    ("tar -cf - -C old short.dv | tar -xv -C new --overwrite | gzip >old/log.gz", ACROSS),
+    ("tar -cf - -C old short.dv | tar -xv -C new | gzip >old/log.gz", ACROSS),
+    ("tar -cf - -C old short.dv | (cd new; tar -xv; :) | gzip >old/log.gz", ACROSS),
     ("gzip -c old/videos/long.dv >new/a.gz", []),
 ]:
-    session = run(line)
+    session = run(line, env=STALLING)
     try:
         wait_until(lambda: routes(session) == expected and any(
             session_of(pid) == session and re.search("zip|xz|zstd|zcat", words[0])
