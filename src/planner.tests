@@ -697,3 +697,50 @@ test "however copies become unsafe and safe again, each runs for a whole turn wi
     }
   }
 }
+
+// Runs until the results are different, and returns how long that took.
+fn Household.time_until_results_change(edit self) -> Duration {
+  first = @results()
+  var time = 0s
+  while @results() == first and time < 1h {
+    @tick()
+    time += 1s
+  }
+
+  time
+}
+
+// Two copies on a drive whose true figure is 33%, just after they've been measured beside a third
+// that couldn't be paused. With no hazard, that one is protected.
+fn measured_beside(hazard: Hazard?, rules: Rules = usual_rules) -> Household {
+  var house = Household("aB aC aD", rules)
+  house.jobs[2].hazard = hazard
+  if hazard is none { house.meddle(2, :is_protected(:first)) }
+  _ = house.time_until_results_change()
+  expect house.results() == ["a 133"]
+  house
+}
+
+test "a result ends with the copy that skewed it, though not before its tenth turn" {
+  var house = measured_beside(each<Hazard?>(:in_foreground, :busy_shell, :hang_up, none))
+  (stays, lasts) = each((3, 10), (25, 25))
+  house.run(30s * stays - 1s)
+  _ = house.jobs.remove(2)
+  expect house.time_until_results_change() == 30s * (lasts - stays) + 1s
+  expect house.time_until_results_change() == 30s and house.results() == ["a 33"]
+}
+
+test "a result lasts its sixty turns if the copy that skewed it stays busy" {
+  var house = measured_beside(:in_foreground)
+  expect house.time_until_results_change() == 30s * 60
+}
+
+test "a result that nothing skewed lasts its sixty turns, whatever comes and goes" {
+  var house = Household("aB aC eF")
+  house.jobs[2].hazard = :in_foreground
+  _ = house.time_until_results_change()
+  house.jobs[2].sources = ["a"]
+  house.run(30s * 15)
+  _ = house.jobs.remove(2)
+  expect house.results() == ["a 33"] and house.time_until_results_change() == 30s * 45
+}
