@@ -744,3 +744,35 @@ test "a result that nothing skewed lasts its sixty turns, whatever comes and goe
   _ = house.jobs.remove(2)
   expect house.results() == ["a 33"] and house.time_until_results_change() == 30s * 45
 }
+
+// Where the third copy reads from, and whether that's one of the measured copies' drives.
+table Errand   | drive: Str | is_near: Bool {
+  shared_drive | "a"        | true
+  own_drive    | "B"        | true
+  elsewhere    | "e"        | false
+}
+
+// Each has whether it stands still, and for how many looks it lasts.
+type Errands = List<(Errand, Bool, u8)> where it.size <= 6
+
+test "whatever the third copy does, a result lasts for as long as it stays busy, within its limits" (
+  hazard: Hazard?,
+  errands: Errands,
+) {
+  var house = measured_beside(hazard, Rules { turn: 6s, max_wait: 5 })
+  var age = 0s, lifetime = 6s * 60
+  for (errand, stands_still, looks) in errands + [(Errand.shared_drive, false, u8(255)); 2] {
+    house.jobs[2].sources = [errand.drive]
+    house.stalled = if stands_still { [102] } else { [] }
+    for _ in 0..looks {
+      house.tick()
+      age += 1s
+      if not errand.is_near or house.plan.exempt.values() == [:idle] {
+        lifetime = min(lifetime, max(age, 6s * 10))
+      }
+
+      expect house.results().is_empty() == (age == lifetime)
+      if age == lifetime { return }
+    }
+  }
+}
