@@ -1,7 +1,6 @@
 # Notes
 
 ## Open questions about the spec
-4. **Should a result end when a foreground copy that ran throughout its trial does?** It lasts its 60 turns today, so a drive that seemed fine only because it was already crawling stays shared for that long.
 5. **Should measuring have an overall limit?** Rule 7 is kept for each set of drives. Six loops of 19 s files among four fast drives are measured for 40 to 60% of the time, for as long as they run. Waiting longer after each unclear result would cut that, and be slower to notice a change.
 6. **Should the groups be planned ahead?** They're picked one turn at a time. With six copies that's enough at the default limit, but at `--max-wait 2` rivals can keep reaching the limit together, though three groups would do.
 7. **Should a trial look past the system's cache?** The first copy has the emptiest cache, so on a machine with much memory its speed alone can be far above the drive's. Measuring the drives themselves would need /proc/diskstats and each drive's device.
@@ -36,7 +35,8 @@
 - A copy that has reached the limit is never the second of a trial, which might pass it over once more. If both copies have reached it, they're measured in a later turn.
 - TURNS leaves out the turns that began with nobody waiting, so two dots side by side needn't be turns in a row.
 - A finding applies to every pair of copies that shares those drives, and lasts 60 turns, or 10 if the trial was unclear. Until drives have a finding, they're shared.
-- A trial is cut short if one of its copies ends, comes to be left alone (as when it's idle) or changes which drives the two share, if a copy that has the turn moves onto their drives, or if a foreground or protected copy begins or ceases to be busy on them. Each exact set of drives has its own count of these, which only a finding for that set clears, and time doesn't.
+- A result, even `unclear`, that was measured beside several copies that couldn't be paused ends with the first of them to end, be idle or leave all of the measured copies' drives, even if that one comes back. Like any result, it's dropped as a turn begins.
+- A trial is cut short if one of its copies ends, comes to be left alone (as when it's idle) or changes which drives the two share, if a copy that has the turn moves onto their drives, or if a foreground, unsafe or protected copy begins or ceases to be busy on them. Each exact set of drives has its own count of these, which only a finding for that set clears, and time doesn't.
 - If someone resumes a paused copy, it's paused again until its turn. If someone stops a copy that's already paused, that can't be seen, and it's resumed at its turn.
 - Only one `turns` runs for each home folder, by a lock on ~/.cache/turns. Ctrl-Z doesn't suspend it.
 - It keeps running when the last copy ends. It exits with 0 after q or when its reader goes away, with 2 for a wrong option, with 1 for any other failure, and by the signal if one ended it.

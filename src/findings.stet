@@ -1,20 +1,25 @@
 // Remembers what trials have shown, and picks the next one. A finding is about a set of drives and
 // not about two jobs, so it outlasts them and spares every other pair there a trial.
-import ./ids { Drive }
+import ./ids { Drive, JobId }
 import ./rota { Entry, Rota, share_a_drive }
 import ./trial { Trial, is_better_apart }
 
 // How many turns a finding is trusted for, since the files being copied change.
 const lifetime_turns = 60
-const unclear_lifetime_turns = 10
+const shortest_lifetime_turns = 10
 
 // When this many trials of a set of drives are cut short in a row, its finding is unclear.
 const max_tries = 3
+
+// The drives of a trial's two jobs, and each copy that's busy on one and can't be made to wait.
+pub data OutsideLoad { drives: List<Drive> = [], copies: List<(JobId, Drive)> = [] }
 
 pub data Finding {
   drives: List<Drive>,
   together_percent: Int?,  // none if the trial was unclear
   time_left: Duration,
+  load: OutsideLoad,          // what it was measured beside
+  least_time_left: Duration,  // what's left if that load goes away
 }
 
 pub fn Finding.is_crowded(self) -> Bool { @together_percent is some(n) and is_better_apart(n) }
@@ -35,7 +40,11 @@ pub spec fn Findings.has_finding(self, drives: List<Drive>) -> Bool {
 
 // The drives have a finding that will last for ten turns or more.
 pub spec fn Findings.has_lasting_finding(self, drives: List<Drive>, turn: Duration) -> Bool {
-  any finding in @all { finding.drives == drives and finding.time_left >= turn * 10 }
+  any finding in @all {
+    finding.drives == drives
+      and finding.time_left >= turn * 10
+      and finding.least_time_left == turn * 10
+  }
 }
 
 // A trial of these drives has ended since `earlier`, and has brought a finding nearer.
@@ -50,31 +59,69 @@ pub spec fn Findings.has_progressed(
 
 // No finding has gone before its time, and no count has gone down without a new finding.
 pub spec fn Findings.remembers(self, earlier: Findings, elapsed: Duration, turn: Duration) -> Bool {
-  (every finding in earlier.all {
-    finding.time_left - elapsed <= 0s or any kept in @all {
-      kept.drives == finding.drives and kept.time_left == finding.time_left - elapsed
-    }
-  })
-    and every drives: List<Drive> {
-      @tries(drives) >= earlier.tries(drives) or @has_lasting_finding(drives, turn)
-    }
+  (every finding in earlier.all { @keeps(finding, finding.time_left, elapsed) })
+    and @keeps_tries(earlier, turn)
+}
+
+// The finding is still here if it had more than `elapsed` left, and is that much older.
+pub spec fn Findings.keeps(self, finding: Finding, time_left: Duration, elapsed: Duration) -> Bool {
+  time_left - elapsed <= 0s or any kept in @all {
+    kept.drives == finding.drives
+      and kept.load == finding.load
+      and kept.time_left == time_left - elapsed
+      and kept.least_time_left == finding.least_time_left - elapsed
+  }
+}
+
+pub spec fn Findings.keeps_tries(self, earlier: Findings, turn: Duration) -> Bool {
+  every drives: List<Drive> {
+    @tries(drives) >= earlier.tries(drives) or @has_lasting_finding(drives, turn)
+  }
 }
 
 pub fn Findings.new() -> Findings { Findings {} }
 
-pub fn Findings.add(edit self, drives: [Drive], together_percent: Int?, turn: Duration) {
-  turns = if together_percent is none { unclear_lifetime_turns } else { lifetime_turns }
-  @all.push(Finding { drives, together_percent, time_left: turn * turns })
+pub fn Findings.add(
+  edit self,
+  drives: [Drive],
+  together_percent: Int?,
+  turn: Duration,
+  load: OutsideLoad = OutsideLoad {},
+) {
+  turns = if together_percent is none { shortest_lifetime_turns } else { lifetime_turns }
+  @all.push(Finding {
+    drives,
+    together_percent,
+    time_left: turn * turns,
+    load,
+    least_time_left: turn * shortest_lifetime_turns,
+  })
+
   @cut_short.swap_remove(drives)
 }
 
-pub fn Findings.note_cut_short(edit self, drives: [Drive], turn: Duration) {
+pub fn Findings.note_cut_short(
+  edit self,
+  drives: [Drive],
+  turn: Duration,
+  load: OutsideLoad = OutsideLoad {},
+) {
   tries = (@cut_short.get(drives) else 0) + 1
-  if tries < max_tries { @cut_short[drives] = tries } else { @add(drives, none, turn) }
+  if tries < max_tries { @cut_short[drives] = tries } else { @add(drives, none, turn, load) }
 }
 
 pub fn Findings.pass_time(edit self, elapsed: Duration) {
-  for edit finding in @all { finding.time_left -= elapsed }
+  for edit finding in @all {
+    finding.time_left -= elapsed
+    finding.least_time_left -= elapsed
+  }
+}
+
+// What was measured beside a load says little about the drives without it.
+pub fn Findings.shorten_unless(edit self, is_still_there: fn(OutsideLoad) -> Bool) {
+  for edit finding in @all {
+    if not is_still_there(finding.load) { finding.time_left = finding.least_time_left }
+  }
 }
 
 pub fn Findings.forget_expired(edit self) { @all.retain(finding => finding.time_left > 0s) }

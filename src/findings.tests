@@ -75,5 +75,13 @@ test "each set of drives has its own count of trials cut short, until it gets an
   findings.forget_expired()
   for _ in 0..2 { findings.note_cut_short(["a"], 30s) }
   findings.note_cut_short(["a", "b"], 30s)
-  expect findings.all == [Finding { drives: ["a", "b"], together_percent: none, time_left: 300s }]
+  expect findings.all == [
+    Finding {
+      drives: ["a", "b"],
+      together_percent: none,
+      time_left: 300s,
+      load: OutsideLoad {},
+      least_time_left: 300s,
+    },
+  ]
 }

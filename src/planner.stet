@@ -1,7 +1,7 @@
 // Turns a series of looks at the jobs into turns. It touches neither the system nor the clock.
 part planner_terms, proofs/longest_pause
 
-import ./findings { Findings, common_drives, disturbs, is_of_shared_drives }
+import ./findings { Findings, OutsideLoad, common_drives, disturbs, is_of_shared_drives }
 import ./hazards { Hazard }
 import ./ids { Drive, JobId, ProcessId }
 import ./rota { Entry, Limit, Request, Rivalry, Rota }
@@ -60,7 +60,17 @@ pub fn Planner.step(edit self, jobs: [Job], elapsed: Duration, pauses: Pauses) {
       or @known.has_progressed(old @known, earlier.drives, @rules.turn)
   }
 
-  claim @known.remembers(old @known, elapsed, @rules.turn)
+  claim @known.keeps_tries(old @known, @rules.turn)
+
+  // A finding's time is cut to the rest of its first ten turns just when a copy that it was
+  // measured beside is no longer busy on those drives.
+  claim every finding in old @known.all {
+    @known.keeps(
+      finding,
+      if @has_lost(finding.load) { finding.least_time_left } else { finding.time_left },
+      elapsed,
+    )
+  }
 
   // A result only comes from a trial of just those drives that has lasted for its whole turn.
   claim @known.has_evidence(
@@ -81,8 +91,9 @@ pub fn Planner.step(edit self, jobs: [Job], elapsed: Duration, pauses: Pauses) {
   earlier_load = @outside_load()
   @track(jobs, elapsed, pauses)
   @update_queue(pauses)
+  @known.shorten_unless(load => is_still_busy(load, @trackers))
   @pass_time(elapsed)  // This comes first, so that a new finding gets its whole lifetime.
-  @continue_trial(elapsed, is_load_steady: @outside_load() == earlier_load)
+  @continue_trial(elapsed, earlier_load)
   @deal_turns(late_starter)
 }
 
@@ -256,7 +267,7 @@ fn exemption(followed: Tracker, pauses: Pauses, rules: Rules) -> Exemption? {
   }
 }
 
-fn Planner.continue_trial(edit self, elapsed: Duration, is_load_steady: Bool) {
+fn Planner.continue_trial(edit self, elapsed: Duration, earlier_load: OutsideLoad) {
   claim identical(self, Planner { ..old self, known: @known, on_trial: @on_trial })
   claim @known.remembers(old @known, 0s, @rules.turn)
   claim if old @on_trial is some(earlier) and @on_trial is none {
@@ -273,9 +284,10 @@ fn Planner.continue_trial(edit self, elapsed: Duration, is_load_steady: Bool) {
         == (earlier.first, earlier.second, earlier.drives, earlier.length)
   }
 
+  is_load_steady = @outside_load().copies == earlier_load.copies
   var current = @on_trial.take() else return
   if not is_load_steady or not is_undisturbed(current, @queue) {
-    @known.note_cut_short(current.drives, @rules.turn)
+    @known.note_cut_short(current.drives, @rules.turn, earlier_load)
     return
   }
 
@@ -287,20 +299,27 @@ fn Planner.continue_trial(edit self, elapsed: Duration, is_load_steady: Bool) {
   @on_trial = current
 }
 
-// The copies that are busy on the drives of a trial's jobs and can't be made to wait. The parts of
-// the trial can only be compared while this stays the same.
-fn Planner.outside_load(self) -> Set<(JobId, Drive)> {
-  current = @on_trial else return Set()
+// The parts of a trial can only be compared while the same copies are in this.
+fn Planner.outside_load(self) -> OutsideLoad {
+  current = @on_trial else return OutsideLoad {}
   measured = [current.first, current.second].filter_map(job => @queue.find(job)?.drives)
-  var load = Set<(JobId, Drive)>()
+  var load = OutsideLoad { drives: measured.flat_map(drives => drives) }
   for id, followed in @trackers {
     if not followed.is_busy or @exempt.get(id) is not some(:protected | :at_risk(_)) { continue }
     for drive in followed.drives() {
-      if measured.any(drives => drives.has(drive)) { load.add((id, drive)) }
+      if load.drives.has(drive) { load.copies.push((id, drive)) }
     }
   }
 
   load
+}
+
+fn is_still_busy(load: OutsideLoad, trackers: Map<JobId, Tracker>) -> Bool {
+  load.copies.all(((id, _)) => {
+    trackers.get(id) is some(followed)
+      and followed.is_busy
+      and followed.drives().any(drive => load.drives.has(drive))
+  })
 }
 
 // A trial is worthless once one of its jobs has gone or changed drives, or a third job that has
@@ -348,7 +367,7 @@ fn Planner.begin_turn(edit self) {
   }
 
   if @on_trial is some(ended) {
-    @known.add(ended.drives, ended.together_percent(), @rules.turn)
+    @known.add(ended.drives, ended.together_percent(), @rules.turn, @outside_load())
   }
 
   @known.forget_expired()

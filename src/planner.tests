@@ -767,7 +767,7 @@ test "whatever the third copy does, a result lasts for as long as it stays busy,
     for _ in 0..looks {
       house.tick()
       age += 1s
-      if not errand.is_near or house.plan.exempt.values() == [:idle] {
+      if not errand.is_near or not house.plan.tracker(house.jobs[2].id).is_busy {
         lifetime = min(lifetime, max(age, 6s * 10))
       }
 
@@ -775,4 +775,10 @@ test "whatever the third copy does, a result lasts for as long as it stays busy,
       if age == lifetime { return }
     }
   }
+}
+
+test "a result doesn't end just because the copy that skewed it has become safe" {
+  var house = measured_beside(:hang_up)
+  house.jobs[2].hazard = none
+  expect house.time_until_results_change() == 30s * 60
 }

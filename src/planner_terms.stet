@@ -115,3 +115,12 @@ pub spec fn Planner.keeps_teams(self, earlier: Planner, pauses: Pauses) -> Bool 
     }
   }
 }
+
+// One of the copies in the load has ended, is idle or has left all of its drives.
+pub spec fn Planner.has_lost(self, load: OutsideLoad) -> Bool {
+  any (id, _) in load.copies {
+    not (@trackers.get(id) is some(followed) and followed.is_busy and any drive in load.drives {
+      followed.job.sources.has(drive) or followed.job.destinations.has(drive)
+    })
+  }
+}
