@@ -782,3 +782,37 @@ test "a result doesn't end just because the copy that skewed it has become safe"
   house.jobs[2].hazard = none
   expect house.time_until_results_change() == 30s * 60
 }
+
+// Runs until these drives have had a result and lost it, and returns it with the turns it lasted.
+fn Household.next_result(edit self, drives: Str) -> (Text, Int) {
+  var latest: Text? = none, time = 0s
+  for _ in 0..3000 {
+    if @results().first_where(result => result.starts_with("{drives} ")) is some(result) {
+      latest = result
+      time += 1s
+    } else if latest is not none {
+      break
+    }
+
+    @tick()
+  }
+
+  (latest else "", time.seconds() / @plan.rules.turn.seconds())
+}
+
+test "each unclear in a row lasts longer, until those drives get a clear result" {
+  var house = Household("")
+  for _ in 0..2 { house.start_loop("AA") }
+  for turns in [10, 20, 40, 60] { expect house.next_result("A") == ("A -1", turns) }
+
+  var other = copy house
+  for _ in 0..2 { other.start_loop("BB") }
+  expect other.next_result("B") == ("B -1", 10)
+  expect house.next_result("A") == ("A -1", 60)
+
+  house.loops = []
+  expect house.next_result("A") == ("A 200", 60)
+  house.jobs = []
+  for _ in 0..2 { house.start_loop("AA") }
+  expect house.next_result("A") == ("A -1", 10)
+}
