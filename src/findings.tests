@@ -85,3 +85,43 @@ test "each set of drives has its own count of trials cut short, until it gets an
     },
   ]
 }
+
+table Outcome      | percent: Int? {
+  better_apart     | 40
+  fine_together    | 180
+  unclear          | none
+  cut_short_thrice | none
+}
+
+table DriveSet | names: Str {
+  a            | "a"
+  b            | "b"
+  both         | "a b"
+}
+
+test "a result's life goes by how many in a row have been unclear for just those drives" (
+  results: List<(DriveSet, Outcome)>,
+) {
+  var findings = Findings()
+  for at, (set, outcome) in results {
+    drives = set.names.words().map(word => "{word}")
+    if outcome is :cut_short_thrice {
+      for _ in 0..3 { findings.note_cut_short(drives, 1s) }
+    } else {
+      findings.add(drives, outcome.percent, 1s)
+    }
+
+    so_far = results[..at + 1].filter(result => result.0 == set).reversed()
+    in_a_row = so_far.find_where(result => result.1.percent is not none) else so_far.size
+    expected = match in_a_row {
+      1 => 10s
+      2 => 20s
+      3 => 40s
+      else => 60s
+    }
+
+    expect findings.all.map(finding => finding.time_left) == [expected]
+    findings.pass_time(1h)
+    findings.forget_expired()
+  }
+}

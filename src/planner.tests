@@ -816,3 +816,19 @@ test "each unclear in a row lasts longer, until those drives get a clear result"
   for _ in 0..2 { house.start_loop("AA") }
   expect house.next_result("A") == ("A -1", 10)
 }
+
+test "six loops among four fast drives are soon measured for little of the time" {
+  var house = Household(""), measuring = 0
+  for word in ["AB", "AC", "AD", "BC", "BD", "CD"] {
+    house.start_loop(word, 19s)
+    house.run(3s)
+  }
+
+  house.run(30s * 100)
+  for _ in 0..30 * 140 {
+    house.tick()
+    if house.plan.on_trial is not none { measuring += 1 }
+  }
+
+  expect measuring < 30 * 140 / 5
+}
