@@ -1,9 +1,8 @@
 # Notes
 
 ## Open questions about the spec
-5. **Should measuring have an overall limit?** Rule 7 is kept for each set of drives. Six loops of 19 s files among four fast drives are measured for 40 to 60% of the time, for as long as they run. Waiting longer after each unclear result would cut that, and be slower to notice a change.
-6. **Should the groups be planned ahead?** They're picked one turn at a time. With six copies that's enough at the default limit, but at `--max-wait 2` rivals can keep reaching the limit together, though three groups would do.
-7. **Should a trial look past the system's cache?** The first copy has the emptiest cache, so on a machine with much memory its speed alone can be far above the drive's. Measuring the drives themselves would need /proc/diskstats and each drive's device.
+1. **Should a result end when the unsafe copy that skewed it becomes safe, but stays busy?** It doesn't today, since the rule is that it ends once that copy is no longer busy there. So after `cp a b & sleep 60; wait` in a script, three copies can share a drive as `fine together` for the rest of the 60 turns. Ending it would cost one more trial.
+2. **Does `nohup` make a copy safe when a subshell is waiting for it?** In a script's `nohup cp a b && rm a &`, the copy can't be hung up, so it takes turns. But if the script ends during a pause, the subshell is hung up, and the commands after the copy never run.
 
 ## Rules that must always hold
 1. A copy gets all its drives together or none of them, its compressor's included.
@@ -16,7 +15,7 @@
 8. Outside README.md's limits, and without `--foreground`, a pause never kills a copy or starts the command after it early.
 
 ## Other rules
-- Each turn goes to the copies that have waited longest. When that doesn't meet the limit on waiting, as with seven copies on one drive and a limit of five, the limit wins: copies that have reached it run, even beside each other.
+- Each turn goes to the copies that have waited longest, and the groups are picked one turn at a time. When that doesn't meet the limit on waiting, as with seven copies on one drive and a limit of five, the limit wins: copies that have reached it run, even beside each other.
 - A copy that a shell with job control is waiting for, in the foreground, in `$(...)` or by `& wait`, is shown but paused only with `--foreground`. So is one in a terminal's foreground whose parent can't be seen, and one whose parent acts like such a shell, by giving it a process group of its own and waiting.
 - A copy's script is whichever process would have it hung up by ending, which needn't be its parent, or a shell. `nohup` only counts if it covers every copy in the process group, and whatever they're piped to.
 - A script whose wait can't be seen is taken not to be waiting. That's so of a program that polls, of one other than xargs that has started another child since, and of bash when its latest job looks like a foreground command, as in `cp a b & sleep 9 & wait` on one line.
@@ -34,7 +33,7 @@
 - A trial counts as a turn for each of its two copies once that copy has run, though each rests for a third of it. Until then the second is shown as passed over, and it stays so if the turn ends first. Copies that share a drive with them wait.
 - A copy that has reached the limit is never the second of a trial, which might pass it over once more. If both copies have reached it, they're measured in a later turn.
 - TURNS leaves out the turns that began with nobody waiting, so two dots side by side needn't be turns in a row.
-- A finding applies to every pair of copies that shares those drives, and lasts 60 turns, or 10 if the trial was unclear. Until drives have a finding, they're shared.
+- A finding applies to every pair of copies that shares those drives. Each exact set of drives has its own row of unclear ones, which time doesn't clear. Until drives have a finding, they're shared.
 - A result, even `unclear`, that was measured beside several copies that couldn't be paused ends with the first of them to end, be idle or leave all of the measured copies' drives, even if that one comes back. Like any result, it's dropped as a turn begins.
 - A trial is cut short if one of its copies ends, comes to be left alone (as when it's idle) or changes which drives the two share, if a copy that has the turn moves onto their drives, or if a foreground, unsafe or protected copy begins or ceases to be busy on them. Each exact set of drives has its own count of these, which only a finding for that set clears, and time doesn't.
 - If someone resumes a paused copy, it's paused again until its turn. If someone stops a copy that's already paused, that can't be seen, and it's resumed at its turn.

@@ -28,9 +28,12 @@ pub type Findings {
   pub readonly all: List<Finding> = [],
   // For each set of drives, the trials that were cut short since it last got a finding.
   pub readonly cut_short: Map<List<Drive>, Int> = Map(),
+  // For each set of drives whose latest finding was unclear, how many turns that was given.
+  pub readonly unclear_turns: Map<List<Drive>, Int> = Map(),
 }
   // The third in a row always gives a finding.
   claim every _, tries in @cut_short { 1 <= tries <= 2 }
+  claim every _, turns in @unclear_turns { 10 <= turns <= 60 }
 
 pub spec fn Findings.tries(self, drives: List<Drive>) -> Int { @cut_short.get(drives) else 0 }
 
@@ -88,7 +91,14 @@ pub fn Findings.add(
   turn: Duration,
   load: OutsideLoad = OutsideLoad {},
 ) {
-  turns = if together_percent is none { shortest_lifetime_turns } else { lifetime_turns }
+  var turns = lifetime_turns
+  if together_percent is none {
+    turns = @next_unclear_turns(drives)
+    @unclear_turns[drives] = turns
+  } else {
+    @unclear_turns.swap_remove(drives)
+  }
+
   @all.push(Finding {
     drives,
     together_percent,
@@ -98,6 +108,13 @@ pub fn Findings.add(
   })
 
   @cut_short.swap_remove(drives)
+}
+
+// Each in a row lasts twice as long, so that drives which can't be measured are mostly left in
+// peace.
+fn Findings.next_unclear_turns(self, drives: [Drive]) -> Int {
+  latest = @unclear_turns.get(drives) else return shortest_lifetime_turns
+  min(latest * 2, lifetime_turns)
 }
 
 pub fn Findings.note_cut_short(

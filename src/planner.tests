@@ -183,12 +183,12 @@ test "a long copy beside two loops is free to run for most of the time" {
   expect was_unclear and free >= 400
 }
 
-test "three trials that are cut short are unclear, and after ten turns there are three more" {
+test "three trials that are cut short are unclear, and when that's over there are three more" {
   var house = Household("AB")
   house.start_loop("AB")
-  for _ in 0..3 {
+  for turns in [10, 20, 40] {
     expect house.trials_until_result() == 3 and house.results() == ["AB -1"]
-    for _ in 0..300 {
+    for _ in 0..30 * turns {
       expect house.paused() == [] and house.results() == ["AB -1"]
       house.tick()
     }
