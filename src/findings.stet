@@ -33,7 +33,7 @@ pub type Findings {
 }
   // The third in a row always gives a finding.
   claim every _, tries in @cut_short { 1 <= tries <= 2 }
-  claim every _, turns in @unclear_turns { 10 <= turns <= 60 }
+  claim every _, turns in @unclear_turns { turns is 10 | 20 | 40 | 60 }
 
 pub spec fn Findings.tries(self, drives: List<Drive>) -> Int { @cut_short.get(drives) else 0 }
 
@@ -91,6 +91,16 @@ pub fn Findings.add(
   turn: Duration,
   load: OutsideLoad = OutsideLoad {},
 ) {
+  // A clear finding lasts 60 turns. Unclear ones in a row last 10, 20, 40, and then 60.
+  claim @all.size == (old @all).size + 1
+    and @all.last()?.time_left
+      == turn * match (together_percent, (old @unclear_turns).get(drives)) {
+        (none, none) => 10
+        (none, some(10)) => 20
+        (none, some(20)) => 40
+        else => 60
+      }
+
   var turns = lifetime_turns
   if together_percent is none {
     turns = @next_unclear_turns(drives)
@@ -135,9 +145,19 @@ pub fn Findings.pass_time(edit self, elapsed: Duration) {
 }
 
 // What was measured beside a load says little about the drives without it.
-pub fn Findings.shorten_unless(edit self, is_still_there: fn(OutsideLoad) -> Bool) {
+pub fn Findings.shorten(edit self, gone: [OutsideLoad]) {
+  claim identical(self, Findings { ..old self, all: @all }) and @all.size == (old @all).size
+  claim every i, before in old @all {
+    @all[i]
+      == if gone.has(before.load) {
+        Finding { ..before, time_left: before.least_time_left }
+      } else {
+        before
+      }
+  }
+
   for edit finding in @all {
-    if not is_still_there(finding.load) { finding.time_left = finding.least_time_left }
+    if gone.has(finding.load) { finding.time_left = finding.least_time_left }
   }
 }
 

@@ -1,7 +1,7 @@
 // Turns a series of looks at the jobs into turns. It touches neither the system nor the clock.
 part planner_terms, proofs/longest_pause
 
-import ./findings { Findings, OutsideLoad, common_drives, disturbs, is_of_shared_drives }
+import ./findings { Finding, Findings, OutsideLoad, common_drives, disturbs, is_of_shared_drives }
 import ./hazards { Hazard }
 import ./ids { Drive, JobId, ProcessId }
 import ./rota { Entry, Limit, Request, Rivalry, Rota }
@@ -64,13 +64,7 @@ pub fn Planner.step(edit self, jobs: [Job], elapsed: Duration, pauses: Pauses) {
 
   // A finding's time is cut to the rest of its first ten turns just when a copy that it was
   // measured beside is no longer busy on those drives.
-  claim every finding in old @known.all {
-    @known.keeps(
-      finding,
-      if @has_lost(finding.load) { finding.least_time_left } else { finding.time_left },
-      elapsed,
-    )
-  }
+  claim every finding in old @known.all { @known.keeps(finding, @time_due(finding), elapsed) }
 
   // A result only comes from a trial of just those drives that has lasted for its whole turn.
   claim @known.has_evidence(
@@ -87,11 +81,15 @@ pub fn Planner.step(edit self, jobs: [Job], elapsed: Duration, pauses: Pauses) {
     }
   }
 
+  // Nor does a job begin its count again by becoming unsafe, or safe.
+  claim (@turn_age == old @turn_age + elapsed and @has_kept_places(old @queue, 0))
+    or (@turn_age == 0s and @has_kept_places(old @queue, 1))
+
   late_starter = @on_trial?.second
   earlier_load = @outside_load()
   @track(jobs, elapsed, pauses)
   @update_queue(pauses)
-  @known.shorten_unless(load => is_still_busy(load, @trackers))
+  @shorten_skewed_findings()
   @pass_time(elapsed)  // This comes first, so that a new finding gets its whole lifetime.
   @continue_trial(elapsed, earlier_load)
   @deal_turns(late_starter)
@@ -113,11 +111,16 @@ fn Planner.deal_turns(edit self, late_starter: JobId?) {
   )
   claim (@turn_age == old @turn_age and @has_counted(old @queue, 0))
     or (@turn_age == 0s and @has_counted(old @queue, 1))
+  claim (@turn_age == old @turn_age and @queue.is_in_turn_of(old @queue))
+    or (@turn_age == 0s and @queue.is_turn_after(old @queue))
+  claim identical(@exempt, old @exempt)
   claim identical(@trackers, old @trackers) and @rules == old @rules
   claim @queue.has_jobs_of(old @queue)
   claim every i, entry in @queue.entries {
     if entry.passed_over == 0 and not @who_runs()[i] {
-      @turn_age == old @turn_age and (old @queue.entries).has(entry)
+      @turn_age == old @turn_age
+        and (old @queue.entries).has(entry)
+        and old @on_trial?.resting() == entry.job
     }
   }
 
@@ -232,12 +235,21 @@ fn Planner.update_queue(edit self, pauses: Pauses) {
         and every earlier in old @queue.entries { earlier.job != entry.job })
   }
 
+  claim every job, reason in @exempt {
+    if reason is :at_risk(_) { @queue.aside.get(job) == (old @queue).place_of(job) }
+  }
+
   var requests = List<Request>()
   @exempt.clear()
   for id, followed in @trackers {
     invariant every request in requests {
       @trackers.get(request.job) is some(each)
         and may_be_queued(request.drives, each.job, pauses, @rules)
+    }
+
+    invariant every job, _ in @exempt { not _rest.has(job) }
+    invariant every request in requests {
+      not _rest.has(request.job) and not @exempt.has(request.job)
     }
 
     if exemption(followed, pauses, @rules) is some(reason) {
@@ -314,9 +326,23 @@ fn Planner.outside_load(self) -> OutsideLoad {
   load
 }
 
-fn is_still_busy(load: OutsideLoad, trackers: Map<JobId, Tracker>) -> Bool {
+fn Planner.shorten_skewed_findings(edit self) {
+  claim identical(self, Planner { ..old self, known: @known })
+  claim identical(@known.cut_short, old @known.cut_short) and @known.has_evidence(old @known, none)
+  claim every drives: List<Drive> {
+    @known.has_finding(drives) == (old @known).has_finding(drives)
+  }
+
+  claim every finding in old @known.all { @known.keeps(finding, @time_due(finding), 0s) }
+
+  @known.shorten(@known.all.map(finding => finding.load).filter(load => not @is_still_busy(load)))
+}
+
+fn Planner.is_still_busy(self, load: OutsideLoad) -> Bool {
+  claim result != @has_lost(load)
+
   load.copies.all(((id, _)) => {
-    trackers.get(id) is some(followed)
+    @trackers.get(id) is some(followed)
       and followed.is_busy
       and followed.drives().any(drive => load.drives.has(drive))
   })
@@ -345,6 +371,7 @@ fn Planner.pass_time(edit self, elapsed: Duration) {
 
 fn Planner.begin_turn(edit self) {
   claim @queue.has_jobs_of(old @queue) and @has_counted(old @queue, 1)
+  claim @queue.is_turn_after(old @queue)
   claim @turn_age == 0s and if old @queue.limit == @rules.max_wait { @is_consistent() }
 
   claim @known.remembers(old @known, 0s, @rules.turn)

@@ -11,6 +11,8 @@ pub spec fn Planner.is_consistent(self) -> Bool {
       not @known.has_finding(current.drives)
         and current.length == @rules.turn
         and current.age == @turn_age
+        and (any entry in @queue.entries { entry.job == current.first })
+        and (any entry in @queue.entries { entry.job == current.second })
         and every entry in @queue.entries {
           if entry.job == current.second and @turn_age < @rules.turn / 3 { entry.passed_over > 0 }
         }
@@ -114,6 +116,29 @@ pub spec fn Planner.keeps_teams(self, earlier: Planner, pauses: Pauses) -> Bool 
       }
     }
   }
+}
+
+// Each job that's back from being aside, or is aside now, has the turn or has been passed over this
+// many more times than it had been. It only loses its place by running for all of a turn.
+pub spec fn Planner.has_kept_places(self, earlier: Rota, turns: Int) -> Bool {
+  (every entry in @queue.entries {
+    if earlier.aside.get(entry.job) is some(before) {
+      entry.passed_over == 0 or entry.passed_over == before.passed_over + turns
+    }
+  })
+    and every job, reason in @exempt {
+      if reason is :at_risk(_) and earlier.place_of(job) is some(before) {
+        if @queue.aside.get(job) is some(place) {
+          place.passed_over == 0 or place.passed_over == before.passed_over + turns
+        } else {
+          turns == 1 and before.has_run_all_turn
+        }
+      }
+    }
+}
+
+pub spec fn Planner.time_due(self, finding: Finding) -> Duration {
+  if @has_lost(finding.load) { finding.least_time_left } else { finding.time_left }
 }
 
 // One of the copies in the load has ended, is idle or has left all of its drives.

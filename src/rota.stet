@@ -99,6 +99,21 @@ pub spec fn Rota.has_jobs_of(self, other: Rota) -> Bool {
   }
 }
 
+// No count has changed, unless that job has been given the turn.
+pub spec fn Rota.is_in_turn_of(self, earlier: Rota) -> Bool {
+  identical(@aside, earlier.aside)
+    and every entry in @entries { entry.passed_over == 0 or earlier.entries.has(entry) }
+}
+
+// Each job has the turn, or has been passed over once more.
+pub spec fn Rota.is_turn_after(self, earlier: Rota) -> Bool {
+  has_counted_places(@aside, earlier.aside, earlier.limit) and every entry in @entries {
+    entry.passed_over == 0 or any before in earlier.entries {
+      before.job == entry.job and entry.passed_over == before.passed_over + 1
+    }
+  }
+}
+
 pub fn Rota.new(limit: Limit) -> Rota { Rota { limit } }
 
 pub fn Rota.find(self, job: JobId) -> read Entry? {
@@ -123,6 +138,10 @@ pub fn Rota.update(edit self, requests: [Request], set_aside: [JobId] = []) {
 
   claim every request in requests {
     any entry in @entries { entry.job == request.job }
+  }
+
+  claim every job in set_aside {
+    (any request in requests { request.job == job }) or @aside.get(job) == (old self).place_of(job)
   }
 
   var entries = List<Entry>()
@@ -150,38 +169,61 @@ pub fn Rota.update(edit self, requests: [Request], set_aside: [JobId] = []) {
       }
     }
 
+    invariant every entry in entries {
+      requests.has(Request { job: entry.job, drives: entry.drives })
+        and ((any earlier in @entries {
+          earlier.job == entry.job and earlier.passed_over == entry.passed_over
+        })
+          or (entry.passed_over == @count_on_arrival(entry.job)
+            and every earlier in @entries { earlier.job != entry.job }))
+    }
+
     if not entries.any(entry => entry.job == request.job) {
-      // One that's back goes ahead of its equals, since it may have been owed this turn.
-      entries.insert(if @aside.has(request.job) { 0 } else { entries.size }, Entry {
-        job: request.job,
-        drives: request.drives,
-        passed_over: @count_on_arrival(request.job),
-      })
+      passed_over = @count_on_arrival(request.job)
+      entries.push(Entry { job: request.job, drives: request.drives, passed_over })
     }
   }
 
-  @aside = @places_of(set_aside.filter(job => not requests.any(request => request.job == job)))
-  @entries = longest_wait_first(entries)
+  places = @places_of(set_aside.filter(job => not requests.any(request => request.job == job)))
+  @entries = longest_wait_first(entries, @aside)
+  @aside = places
 }
 
 pub fn Rota.count_on_arrival(self, job: JobId) -> Int { @aside.get(job)?.passed_over else 1 }
 
-fn Rota.places_of(self, jobs: [JobId]) -> Map<JobId, Place> {
-  var places = @aside.filter((job, _) => jobs.has(job))
-  for entry in @entries {
-    if jobs.has(entry.job) {
-      places[entry.job] = Place { passed_over: entry.passed_over, has_run_all_turn: false }
+// What's kept of the job if it's set aside now.
+pub fn Rota.place_of(self, job: JobId) -> Place? {
+  claim every entry in @entries {
+    if entry.job == job {
+      result == Place { passed_over: entry.passed_over, has_run_all_turn: false }
     }
+  }
+
+  claim (any entry in @entries { entry.job == job }) or result == @aside.get(job)
+
+  entry = @find(job) else return @aside.get(job)
+  Place { passed_over: entry.passed_over, has_run_all_turn: false }
+}
+
+fn Rota.places_of(self, jobs: [JobId]) -> Map<JobId, Place> {
+  claim every job: JobId {
+    result.get(job) == if jobs.has(job) { @place_of(job) } else { none }
+  }
+
+  var places = Map<JobId, Place>()
+  for job in jobs {
+    if @place_of(job) is some(place) { places[job] = place }
   }
 
   places
 }
 
-fn longest_wait_first(entries: [Entry]) -> List<Entry> {
+// One that has been aside goes ahead of its equals, since it may have been owed this turn.
+fn longest_wait_first(entries: [Entry], aside: Map<JobId, Place>) -> List<Entry> {
   claim is_permutation(result, entries)
   claim if has_each_job_once(entries) { has_each_job_once(result) }
 
-  entries.sorted_by(entry => -entry.passed_over)
+  entries.sorted_by(entry => (-entry.passed_over, not aside.has(entry.job)))
 }
 
 pub fn Rota.is_overdue(self, entry: Entry) -> Bool { entry.passed_over >= @limit }
@@ -199,11 +241,7 @@ pub fn Rota.begin_turn(edit self, rivalry: Rivalry, resting: JobId? = none) {
   }
 
   claim @has_jobs_of(old self) and @limit == old @limit
-  claim every entry in @entries {
-    entry.passed_over == 0 or any earlier in old @entries {
-      earlier.job == entry.job and entry.passed_over == earlier.passed_over + 1
-    }
-  }
+  claim @is_turn_after(old self)
 
   // Each job either has the new turn or has been counted as passed over once more.
   claim @entries.size == (old @entries).size
@@ -225,12 +263,29 @@ pub fn Rota.begin_turn(edit self, rivalry: Rivalry, resting: JobId? = none) {
     },
   })
 
-  @entries = longest_wait_first(counted)
+  @entries = longest_wait_first(counted, @aside)
   @aside = counted_on(@aside, @limit)
+}
+
+// A turn has begun. A place is only given up by a job that ran for all of the last one.
+pub spec fn has_counted_places(
+  now: Map<JobId, Place>,
+  earlier: Map<JobId, Place>,
+  limit: Limit,
+) -> Bool {
+  (every job, _ in now { earlier.has(job) }) and every job, before in earlier {
+    if now.get(job) is some(place) {
+      place.passed_over == if before.passed_over >= limit { 0 } else { before.passed_over + 1 }
+    } else {
+      before.has_run_all_turn
+    }
+  }
 }
 
 // A job that's aside may be back at any moment, so it's only given a turn when it's overdue.
 fn counted_on(aside: Map<JobId, Place>, limit: Limit) -> Map<JobId, Place> {
+  claim has_counted_places(result, aside, limit)
+
   var places = Map<JobId, Place>()
   for job, place in aside {
     if place.has_run_all_turn { continue }
@@ -243,7 +298,7 @@ fn counted_on(aside: Map<JobId, Place>, limit: Limit) -> Map<JobId, Place> {
 
 // Gives the rest of this turn to a job that began it by resting, if it's still here.
 pub fn Rota.give_turn(edit self, job: JobId) {
-  claim @has_jobs_of(old self)
+  claim @has_jobs_of(old self) and identical(@aside, old @aside)
   claim every entry in @entries { entry.job != job or entry.passed_over == 0 }
 
   // No job is dropped or added, and no other job's count changes.
