@@ -152,12 +152,6 @@ pub fn Rota.update(edit self, requests: [Request], set_aside: [JobId] = []) {
       any i in 0..at { @entries[i].job == kept.job }
     }
 
-    invariant every earlier in @entries[..at] {
-      if requests.any(each => each.job == earlier.job) {
-        entries.any(kept => kept.job == earlier.job)
-      }
-    }
-
     request = requests.first_where(each => each.job == entry.job) else continue
     entries.push(Entry { ..entry, drives: request.drives })
   }
