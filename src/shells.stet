@@ -82,11 +82,14 @@ fn Tree.is_bash_job(self, pid: Int, script: Status) -> Bool {
     return process.is_fork and process.ignores(:int)
   }
 
-  // No copying program does that, though rsync catches SIGINT. Any other has to have lost the
-  // terminal too.
-  @copies.has(pid)
-    or (process.ignores(:int)
-      and not (procfs.descriptor_of(pid, 0) is some(input) and input.reads and input.writes))
+  // No copying program does that, though some catch SIGINT even when they're told to ignore it. Any
+  // other program has to have lost the terminal too.
+  if @copies.has(pid) {
+    return process.ignores(:int) or process.name is "rsync" | "ddrescue" | "pv"
+  }
+
+  process.ignores(:int)
+    and not (procfs.descriptor_of(pid, 0) is some(input) and input.reads and input.writes)
 }
 
 // This process, and each above it that's running it, however indirectly. One that has left it in

@@ -10,6 +10,8 @@ unsafe = cases_of("SH -c 'COPY & SLEEP'", "SH -c 'COPY && MARK & SLEEP'", "(COPY
 # nohup doesn't cover the copy beside this one, or the end of its pipe. Not every kernel hangs up
 # those that are running, so hangups.py can't judge these.
 unsafe += cases_of("SH -c 'nohup COPY & COPY & SLEEP'", "SH -c 'nohup READ | cat >OUT & SLEEP'")
+# The second copy ignores SIGQUIT as a background one would, but the script ends when that one does.
+unsafe += cases_of("""SH -c 'trap "" QUIT; COPY & COPY; :'""")
 waited_for_later = cases_of("SH -c 'COPY & SLEEP; wait'")
 safe = cases_of("SH -c 'COPY & wait'", "SH -c 'COPY; MARK'", "SH -c 'nohup COPY & SLEEP'",
                 "setsid SH -c 'COPY & SLEEP'", "COPY && MARK &", "SH -c 'COPY &'")
