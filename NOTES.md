@@ -19,7 +19,7 @@
 - A copy that a shell with job control is waiting for, in the foreground, in `$(...)` or by `& wait`, is shown but paused only with `--foreground`. So is one in a terminal's foreground whose parent can't be seen, and one whose parent acts like such a shell, by giving it a process group of its own and waiting.
 - A copy's script is whichever process would have it hung up by ending, which needn't be its parent, or a shell. `nohup` only counts if it covers every copy in the process group, and whatever they're piped to.
 - A script whose wait can't be seen is taken not to be waiting. That's so of a program that polls, of one other than xargs that has started another child since, and of bash when its latest job looks like a foreground command, as in `cp a b & sleep 9 & wait` on one line.
-- A shell in `read` or `$(...)` isn't at its prompt, and a script with `set -m` never is. A prompt or a wait can't be seen on a kernel without symbols, nor a script's wait on one that doesn't list a process's children, and the copy is then `unsafe`. So it is at a prompt that doesn't poll, such as dash's, where `turns` may not trace the shell.
+- A shell in `read` or `$(...)` isn't at its prompt, and a script with `set -m` never is. A prompt or a wait can't be seen on a kernel without symbols, nor a script's wait on one that doesn't list a process's children, and the copy is then `unsafe`. The same goes for a prompt with no line editing, such as dash's, where the system doesn't let `turns` trace the shell.
 - A shell that has left `turns` in the background isn't running it.
 - Processes are one copy if one started the other, as in rsync, or if one feeds the other through pipes, but not named ones. Linux before 5.14 doesn't say which pipe is which, and there the ends of a pipeline are separate copies, and a compressor's file isn't seen.
 - A copy counts as a new one when its oldest process ends, or when a process that was paused as part of another copy turns out to belong to it. Like any new copy, it's `idle` and runs until it has been seen to be busy.
