@@ -9,11 +9,12 @@ pub const wrappers: List<Text> = ["sudo", "su", "runuser", "script", "nsenter"]
 // A script with job control may ignore Ctrl-Z too, but not SIGTERM.
 pub fn is_interactive(process: Status) -> Bool { process.ignores(:tstp) and process.ignores(:term) }
 
-// A script's process is named after the script, so this goes by its command line.
+// A script's process is named after the script, so this goes by its command line. A login shell's
+// begins with a dash.
 fn program_of(process: Status) -> Text {
   some([path, ..]) = procfs.command_of(process.pid) else return ""
   (name, after_slash) = path.cut_last('/')
-  after_slash else name
+  after_slash else name.trim_prefix("-")
 }
 
 fn is_shell(process: Status) -> Bool {

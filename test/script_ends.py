@@ -15,6 +15,7 @@ unsafe += cases_of("""SH -c 'trap "" QUIT; COPY & COPY; :'""")
 waited_for_later = cases_of("SH -c 'COPY & SLEEP; wait'")
 safe = cases_of("SH -c 'COPY & wait'", "SH -c 'COPY; MARK'", "SH -c 'nohup COPY & SLEEP'",
                 "setsid SH -c 'COPY & SLEEP'", "COPY && MARK &", "SH -c 'COPY &'")
+safe += cases_of("""exec bash -c "exec -a -SH SH -i"\n(COPY & COPY & wait) &""")  # a login shell
 cases = unsafe + waited_for_later + safe
 begin(cases)
 
