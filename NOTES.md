@@ -1,23 +1,25 @@
 # Notes
 
-## Open questions about the spec
-1. **Should a result end when the unsafe copy that skewed it becomes safe, but stays busy?** It doesn't today, since the rule is that it ends once that copy is no longer busy there. So after `cp a b & sleep 60; wait` in a script, three copies can share a drive as `fine together` for the rest of the 60 turns. Ending it would cost one more trial.
-2. **Does `nohup` make a copy safe when a subshell is waiting for it?** In a script's `nohup cp a b && rm a &`, the copy can't be hung up, so it takes turns. But if the script ends during a pause, the subshell is hung up, and the commands after the copy never run.
-
 ## Rules that must always hold
 1. A copy gets all its drives together or none of them, its compressor's included.
 2. No copy is passed over more than the set number of turns in a row, and a turn counts as a copy's only if it really ran in it. That holds however often it becomes unsafe and safe again. So no pause lasts longer than that many turns and a third, give or take the moment needed to notice the end of each.
 3. Copies that share no drive are never paused for each other.
-4. Quitting resumes everything that was paused, however the program ends.
+4. Quitting resumes everything that was paused, shells included, however the program ends. What got a Ctrl-Z meanwhile then stops for that.
 5. Copies are kept apart only while they're being measured, or because a measurement showed that they do better apart.
-6. A copy that someone else stopped is never resumed, and no signal reaches a stranger that was given a finished copy's process id.
+6. Outside README.md's limits, a copy or a shell that someone else stopped, before a pause or by Ctrl-Z during one, is never left running. No signal reaches a stranger that was given a finished copy's process id.
 7. Copies are never held up by measuring that goes on without end.
 8. Outside README.md's limits, and without `--foreground`, a pause never kills a copy or starts the command after it early.
+9. Outside those limits, and without `--foreground`, a shell that's waiting for a copy never notices its pause, even while `turns` quits, crashes or is killed.
+10. A shell is held only while a copy that it's waiting for is paused, give or take a look.
 
 ## Other rules
 - Each turn goes to the copies that have waited longest, and the groups are picked one turn at a time. When that doesn't meet the limit on waiting, as with seven copies on one drive and a limit of five, the limit wins: copies that have reached it run, even beside each other.
-- A copy that a shell with job control is waiting for, in the foreground, in `$(...)` or by `& wait`, is shown but paused only with `--foreground`. So is one in a terminal's foreground whose parent can't be seen, and one whose parent acts like such a shell, by giving it a process group of its own and waiting.
-- A copy's script is whichever process would have it hung up by ending, which needn't be its parent, or a shell. `nohup` only counts if it covers every copy in the process group, and whatever they're piped to.
+- A copy that a shell with job control is waiting for, in the foreground, in `$(...)` or by `& wait`, is `foreground`. So is one whose parent acts like such a shell, by giving it a process group of its own and waiting, and `--hold-shells` holds that parent as it would a shell.
+- A copy in a terminal's foreground whose parent can't be seen is `foreground` even with `--hold-shells`. So is any copy directly under tmux or screen, which would wake it.
+- A copy also stays `foreground` if its shell seems to be waiting for some other command, or if a pause of that shell would be `unsafe` for a copy in its place.
+- A paused copy whose held shell is woken stays `foreground` for good, since that shell has gone on without it.
+- After Ctrl-C, Ctrl-\, Ctrl-Z or `kill`, a paused copy is left to run for two seconds, and then until it moves data again. If only its shell got the signal, it runs for one look. Either way it keeps its place. Other signals wait for its turn.
+- A copy's script is whichever process would have it hung up by ending, which needn't be its parent, or a shell. `nohup` only counts if it covers every copy in the process group, whatever they're piped to, and any subshell or inner script that's seen to be waiting for one of them.
 - A script whose wait can't be seen is taken not to be waiting. That's so of a program that polls, of one other than xargs that has started another child since, and of bash when its latest job looks like a foreground command, as in `cp a b & sleep 9 & wait` on one line.
 - A shell in `read` or `$(...)` isn't at its prompt, and a script with `set -m` never is. A prompt or a wait can't be seen on a kernel without symbols, nor a script's wait on one that doesn't list a process's children, and the copy is then `unsafe`. The same goes for a prompt with no line editing, such as dash's, where the system doesn't let `turns` trace the shell.
 - A shell that has left `turns` in the background isn't running it.
@@ -34,8 +36,8 @@
 - A copy that has reached the limit is never the second of a trial, which might pass it over once more. If both copies have reached it, they're measured in a later turn.
 - TURNS leaves out the turns that began with nobody waiting, so two dots side by side needn't be turns in a row.
 - A finding applies to every pair of copies that shares those drives. Each exact set of drives has its own row of unclear ones, which time doesn't clear. Until drives have a finding, they're shared.
-- A result, even `unclear`, that was measured beside several copies that couldn't be paused ends with the first of them to end, be idle or leave all of the measured copies' drives, even if that one comes back. Like any result, it's dropped as a turn begins.
+- A result, even `unclear`, that was measured beside several copies that couldn't be paused ends with the first of them to end, be idle, become one that can be paused, or leave all of the measured copies' drives, even if that one comes back. Like any result, it's dropped as a turn begins.
 - A trial is cut short if one of its copies ends, comes to be left alone (as when it's idle) or changes which drives the two share, if a copy that has the turn moves onto their drives, or if a foreground, unsafe or protected copy begins or ceases to be busy on them. Each exact set of drives has its own count of these, which only a finding for that set clears, and time doesn't.
-- If someone resumes a paused copy, it's paused again until its turn. If someone stops a copy that's already paused, that can't be seen, and it's resumed at its turn.
+- If someone resumes a paused copy, it's paused again until its turn. If someone sends SIGSTOP to a copy that's already paused, or to a held shell, that can't be seen, and it's resumed at its turn.
 - Only one `turns` runs for each home folder, by a lock on ~/.cache/turns. Ctrl-Z doesn't suspend it.
 - It keeps running when the last copy ends. It exits with 0 after q or when its reader goes away, with 2 for a wrong option, with 1 for any other failure, and by the signal if one ended it.
