@@ -63,7 +63,7 @@ pub fn Planner.step(edit self, jobs: [Job], elapsed: Duration, pauses: Pauses) {
   claim @known.keeps_tries(old @known, @rules.turn)
 
   // A finding's time is cut to the rest of its first ten turns just when a copy that it was
-  // measured beside is no longer busy on those drives.
+  // measured beside is no longer busy on those drives, or can be paused.
   claim every finding in old @known.all { @known.keeps(finding, @time_due(finding), elapsed) }
 
   // A result only comes from a trial of just those drives that has lasted for its whole turn.
@@ -335,15 +335,16 @@ fn Planner.shorten_skewed_findings(edit self) {
 
   claim every finding in old @known.all { @known.keeps(finding, @time_due(finding), 0s) }
 
-  @known.shorten(@known.all.map(finding => finding.load).filter(load => not @is_still_busy(load)))
+  @known.shorten(@known.all.map(finding => finding.load).filter(load => not @is_still_there(load)))
 }
 
-fn Planner.is_still_busy(self, load: OutsideLoad) -> Bool {
+fn Planner.is_still_there(self, load: OutsideLoad) -> Bool {
   claim result != @has_lost(load)
 
   load.copies.all(((id, _)) => {
     @trackers.get(id) is some(followed)
       and followed.is_busy
+      and @exempt.has(id)
       and followed.drives().any(drive => load.drives.has(drive))
   })
 }

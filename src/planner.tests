@@ -777,9 +777,18 @@ test "whatever the third copy does, a result lasts for as long as it stays busy,
   }
 }
 
-test "a result doesn't end just because the copy that skewed it has become safe" {
+test "a result ends once the copy that skewed it can be paused, though not before its tenth turn" {
   var house = measured_beside(:hang_up)
+  (stays, lasts) = each((3, 10), (25, 25))
+  house.run(30s * stays - 1s)
   house.jobs[2].hazard = none
+  expect house.time_until_results_change() == 30s * (lasts - stays) + 1s
+  expect house.time_until_results_change() == 30s and house.results() == ["a 33"]
+}
+
+test "a result doesn't end because the copy that skewed it is left alone for another reason" {
+  var house = measured_beside(:hang_up)
+  house.jobs[2].hazard = :in_foreground
   expect house.time_until_results_change() == 30s * 60
 }
 
