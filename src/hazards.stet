@@ -1,5 +1,4 @@
 // Tells whether pausing a copy could do it harm, from the processes around it.
-import graph
 import ./pipes
 import ./procfs { Status }
 import ./shells { Tree }
@@ -14,7 +13,7 @@ pub type Hazard =
 pub type Surroundings {
   tree: Tree,
   running_turns: Set<Int>,
-  fragile_groups: Set<Int>,  // the process groups in which a hang-up would kill a copy
+  fragile_groups: Set<Int>,  // the process groups in which a hang-up would lose work
 }
 
 pub fn Surroundings.new(everyone: [Status], copies: [Status]) -> Surroundings {
@@ -26,7 +25,8 @@ pub fn Surroundings.new(everyone: [Status], copies: [Status]) -> Surroundings {
   Surroundings {
     running_turns: Set.of(tree.running_turns().map(process => process.pid)),
     fragile_groups: Set.of(copies.map(process => process.group)).filter(group => {
-      is_fragile(everyone.filter(process => process.group == group), tree.copies)
+      members = everyone.filter(process => process.group == group)
+      is_fragile(members, tree.copies) or has_mortal_subshell(members, tree)
     }),
     tree,
   }
@@ -41,6 +41,20 @@ fn is_fragile(group: [Status], copies: Set<Int>) -> Bool {
   mortal.any(process => {
     held = pipes.held_by(process.pid)
     survivors.any(other => other.feeds(held.read) or held.feeds(other.read))
+  })
+}
+
+// Nor is it enough while a subshell waits for a copy, since the commands after that would be lost.
+// The group of an interactive shell's job isn't hung up before that job's own process has ended.
+fn has_mortal_subshell(group: [Status], tree: Tree) -> Bool {
+  waiting = tree.waiting_for(group.filter(process => tree.copies.has(process.pid)))
+  group.any(process => {
+    waiting.has(process.pid)
+      and not process.ignores(:hup)
+      and shells.is_shell(process)
+      and not (tree.parent_of(process) is some(parent)
+        and parent.controls(process)
+        and shells.is_interactive(parent))
   })
 }
 
@@ -90,13 +104,7 @@ fn Surroundings.is_tie(self, process: Status) -> Bool {
 // The processes that won't end while the copy is paused: its own, those that are waiting for it,
 // and those that are running this program, which resumes it before it ends.
 fn Surroundings.outlasting_pause_of(self, team: [Status]) -> Set<Int> {
-  waiting = graph.reachable(team.map(process => process.pid), pid => {
-    child = @tree.processes[pid]
-    parent = @tree.parent_of(child) else return []
-    if @tree.is_waiting_for(parent, child) { [parent.pid] } else { [] }
-  })
-
-  waiting.union(@running_turns)
+  @tree.waiting_for(team).union(@running_turns)
 }
 
 // Whether pausing the process would set off its parent. A shell with job control takes the pause

@@ -1,5 +1,6 @@
 // Works out what a shell, or any other parent of a copy, is waiting for. Linux only says that it's
 // waiting for some child, so which one goes by how shells behave.
+import graph
 import ./pipes
 import ./procfs { Status }
 
@@ -17,7 +18,7 @@ fn program_of(process: Status) -> Text {
   after_slash else name.trim_prefix("-")
 }
 
-fn is_shell(process: Status) -> Bool {
+pub fn is_shell(process: Status) -> Bool {
   program_of(process) is "sh" | "dash" | "ash" | "bash" | "ksh" | "zsh"
 }
 
@@ -41,6 +42,15 @@ pub fn is_at_prompt(shell: Status) -> Bool {
 pub data Tree { processes: Map<Int, Status>, copies: Set<Int> }
 
 pub fn Tree.parent_of(self, process: Status) -> read Status? { @processes.get(process.parent) }
+
+// The pids of these processes, and of those that are waiting for them, however indirectly.
+pub fn Tree.waiting_for(self, awaited: [Status]) -> Set<Int> {
+  graph.reachable(awaited.map(process => process.pid), pid => {
+    child = @processes[pid]
+    parent = @parent_of(child) else return []
+    if @is_waiting_for(parent, child) { [parent.pid] } else { [] }
+  })
+}
 
 // Whether the parent stays where it is for as long as this child is paused.
 pub fn Tree.is_waiting_for(self, parent: Status, child: Status) -> Bool {

@@ -10,11 +10,16 @@ unsafe = cases_of("SH -c 'COPY & SLEEP'", "SH -c 'COPY && MARK & SLEEP'", "(COPY
 # nohup doesn't cover the copy beside this one, or the end of its pipe. Not every kernel hangs up
 # those that are running, so hangups.py can't judge these.
 unsafe += cases_of("SH -c 'nohup COPY & COPY & SLEEP'", "SH -c 'nohup READ | cat >OUT & SLEEP'")
+# Nor does it cover a subshell or an inner script that has more to do after the copy.
+unsafe += cases_of("SH -c 'nohup COPY && MARK & SLEEP'", "SH -c 'nohup COPY & nohup COPY && : & SLEEP'",
+                   """SH -c 'SH -c "nohup COPY; MARK" & SLEEP'""")
 # The second copy ignores SIGQUIT as a background one would, but the script ends when that one does.
 unsafe += cases_of("""SH -c 'trap "" QUIT; COPY & COPY; :'""")
-waited_for_later = cases_of("SH -c 'COPY & SLEEP; wait'")
+waited_for_later = cases_of("SH -c 'COPY & SLEEP; wait'", "SH -c 'nohup COPY && MARK & SLEEP; wait'")
 safe = cases_of("SH -c 'COPY & wait'", "SH -c 'COPY; MARK'", "SH -c 'nohup COPY & SLEEP'",
                 "setsid SH -c 'COPY & SLEEP'", "COPY && MARK &", "SH -c 'COPY &'")
+safe += cases_of("SH -c 'nohup COPY; MARK'", "SH -c 'nohup COPY & nohup COPY; :'",
+                 """SH -c 'nohup SH -c "COPY; MARK" & SLEEP'""")
 safe += cases_of("""exec bash -c "exec -a -SH SH -i"\n(COPY & COPY & wait) &""")  # a login shell
 cases = unsafe + waited_for_later + safe
 begin(cases)
