@@ -3,7 +3,6 @@
 import exec
 import io
 import net
-import unix { ProcessControl }
 import ./ids { Pid, ProcessId }
 import ./pauser { Guardian, NoGuardian }
 
@@ -44,9 +43,7 @@ pub fn serve() {
     none => {}
   }) catch _ {}
 
-  for id in watched {
-    _ = ProcessControl.signal_exact(id.pid, id.start_time, :cont)
-  }
+  for id in watched { _ = pauser.end_pause(id) }
 }
 
 type Message = watch(ProcessId) | forget(ProcessId)

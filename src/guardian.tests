@@ -1,6 +1,10 @@
 import exec { FakeExec, FakeStreams, Script, Scripts }
 import system { FakeStdin }
-import unix { FakeProcess, Process }
+import unix { FakeProcess, Process, ProcessControl }
+import ./household { Sights }
+import ./onlooker { Glance, Onlooker }
+
+with Onlooker = Sights {}
 
 const conversation = "watch 10 7\nwatch 20 8\nforget 10 7\n"
 
@@ -21,6 +25,14 @@ test "when its input ends, the guardian resumes just what's still paused"
       Process, ProcessControl = FakeProcess { live_pids: [10, 20] } {
   serve()
   expect Process.sent_signals.map(sent => (sent.pid, sent.what)) == [(20, :cont)]
+}
+
+test "the guardian passes on a Ctrl-Z that was typed during the pause"
+    with Stdin = FakeStdin.new(conversation),
+      Process, ProcessControl = FakeProcess { live_pids: [10, 20] } {
+  Onlooker.by_pid[20] = Glance { has_ctrl_z: true }
+  serve()
+  expect Process.sent_signals.map(sent => (sent.pid, sent.what)) == [(20, :cont), (20, :tstp)]
 }
 
 type Suspect = Int where 10 <= it <= 12

@@ -1,6 +1,7 @@
 // A model of some copies and their drives, for the real Planner and Pauser to manage.
 import unix { ProcessControl, SignalKind }
 import ./ids { JobId, ProcessId }
+import ./onlooker { Glance, Onlooker }
 import ./pauser { Guardian, Pauser }
 import ./planner { Planner, Rules }
 import ./session
@@ -56,6 +57,13 @@ pub data Sentry {}
 pub Sentry is Guardian {
   fn watch(self, _id: ProcessId) -> Guardian.watch { :noted }
   fn forget(self, _id: ProcessId) -> Guardian.forget { :noted }
+}
+
+// What a fresh look finds of each process.
+pub type Sights { pub by_pid: Map<Int, Glance> = Map() }
+
+pub Sights is Onlooker {
+  fn glance(self, id: ProcessId) -> Onlooker.glance { :seen(@by_pid.get(id.pid) else Glance {}) }
 }
 
 pub type Household {
@@ -216,7 +224,7 @@ pub fn Household.tick(edit self, elapsed: Duration = 1s) {
 fn Household.look(edit self, elapsed: Duration) {
   @kernel.is_stopped =
     Map.of(@jobs.flat_map(job => job.members), each => (each.id, each.is_stopped))
-  with ProcessControl = edit @kernel, Guardian = Sentry {} {
+  with ProcessControl = edit @kernel, Guardian = Sentry {}, Onlooker = Sights {} {
     session.act_on(@jobs, elapsed, edit @plan, edit @pauser)
   }
 

@@ -3,6 +3,7 @@ part pauser_terms
 
 import unix { ProcessControl, SignalKind }
 import ./ids { ProcessId }
+import ./onlooker
 
 // Something that outlives this program, and then resumes each process that it's watching.
 pub port Guardian {
@@ -190,12 +191,23 @@ fn Pauser.resume(edit self, processes: Set<ProcessId>) {
   claim every id in processes { @held.has(id) or Guardian.forget(id) called }
 
   for id in processes {
-    if ProcessControl.signal_exact(id.pid, id.start_time, :cont) is :done | :failed(:missing) {
-      @held.swap_remove(id)
-    }
+    if end_pause(id) { @held.swap_remove(id) }
   }
 
   for id in processes {
     if not @held.has(id) { _ = Guardian.forget(id) }
   }
+}
+
+// Returns false if the system wouldn't resume it. SIGCONT wipes out a Ctrl-Z that was typed during
+// the pause, so that's sent again. Just leaving the process stopped wouldn't do, since it may catch
+// the signal, and bash only breaks out of a loop for SIGTSTP.
+pub fn end_pause(id: ProcessId) -> Bool {
+  has_ctrl_z = onlooker.glance_at(id)?.has_ctrl_z else false
+  answer = ProcessControl.signal_exact(id.pid, id.start_time, :cont)
+  if answer is :done and has_ctrl_z {
+    _ = ProcessControl.signal_exact(id.pid, id.start_time, :tstp)
+  }
+
+  answer is :done | :failed(:missing)
 }

@@ -1,4 +1,6 @@
 import unix { FakeProcess, Process }
+import ./household { Sights }
+import ./onlooker { Glance, Onlooker }
 
 shared type FakeGuardian { watched: Set<ProcessId> = Set() }
 
@@ -15,6 +17,7 @@ FakeGuardian is Guardian {
 }
 
 with Guardian = FakeGuardian {},
+  Onlooker = Sights {},
   Process, ProcessControl = FakeProcess { live_pids: [10, 11, 20, 30] }
 
 fn job(pids: [ids.Pid]) -> List<ProcessId> { pids.map(pid => ProcessId { pid, start_time: 7 }) }
@@ -65,4 +68,13 @@ test "nothing is paused that the guardian doesn't know of" {
   Guardian.watch.answer_next(each(:gone, :timed_out, :canceled))
   expect pauser.hold([job([10])]) fails NoGuardian {}
   expect signals() == ""
+}
+
+test "a Ctrl-Z that was typed during a pause is passed on, however the pause ends" {
+  var pauser = Pauser()
+  pauser.hold([job([10, 11])])
+  Onlooker.by_pid[10] = Glance { has_ctrl_z: true }
+  if each(true, false) { pauser.hold([]) } else { pauser.resume_all() }
+  expect signals() == "stop 10, stop 11, cont 10, tstp 10, cont 11"
+  expect pauser.held.is_empty() and Guardian.watched.is_empty()
 }

@@ -74,9 +74,22 @@ pub fn own_pid() -> Int? {
 
 // Every process that hasn't ended. That includes process 1, which in a container may be a shell.
 pub fn statuses() -> List<Status> {
-  io.list_names("/proc").filter_map(name => {
-    pid = try name.parse_digits(10)
-    parse_status(pid, try read("/proc/{pid}/stat"))
+  io.list_names("/proc").filter_map(name => status_of(try name.parse_digits(10)))
+}
+
+pub fn status_of(pid: Int) -> Status? { parse_status(pid, try read("/proc/{pid}/stat")) }
+
+// The signals that it has been sent, and will act on as soon as it runs.
+pub fn signals_due_to(process: Status) -> List<Signal> {
+  text = read("/proc/{process.pid}/status") else return []
+
+  // One set is the main thread's own. The real-time signals are left out, as they overflow an Int.
+  sets =
+    ["SigPnd", "ShdPnd"].filter_map(name => value_of(text, name)?.last_items(8).parse_digits(16))
+  Signal.all.filter(signal => {
+    sets.any(set => signal.is_in(set))
+      and not process.blocks(signal)
+      and not process.ignores(signal)
   })
 }
 
@@ -188,10 +201,12 @@ fn parse_descriptor(number: Int, text: [u8], folder_bit: Int) -> Descriptor? {
 
 // Finds the number on a line such as `mnt_id: 32`.
 fn field(text: [u8], name: Str, radix: Int = 10) -> Int? {
+  value_of(text, name)?.parse_digits(radix)
+}
+
+fn value_of(text: [u8], name: Str) -> [u8]? {
   for line in text.split('\n') {
-    if line.cut(':') is (key, some(value)) and key == name {
-      return value.trim().parse_digits(radix)
-    }
+    if line.cut(':') is (key, some(value)) and key == name { return value.trim() }
   }
 
   none

@@ -35,6 +35,12 @@ test "zombies and processes that have just ended aren't listed" {
   expect statuses().map(status => (status.pid, status.is_stopped)) == [(1, false), (7, true)]
 }
 
+test "a signal that's blocked or ignored isn't due" {
+  Fs.files["/proc/7/stat"] = stat("cp", "T")
+  Fs.files["/proc/7/status"] = "SigPnd:\t0000000000000001\nShdPnd:\t8000000000090002\n".bytes
+  expect signals_due_to(status_of(7) else panic("it's there")) == [:hup, :int]
+}
+
 test "a descriptor says how its file was opened" {
   for number, flags in ["0100000", "02102001", "0300000", "010200000"] {
     Fs.files["/proc/7/fdinfo/{number}"] =

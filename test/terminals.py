@@ -6,6 +6,7 @@ import itertools
 import os
 import pty
 import re
+import select
 import shutil
 import signal
 import termios
@@ -74,6 +75,7 @@ class Case:
     def __init__(self, shell, line):
         self.name = f"{shell}: {line}"
         self.feeds, self.fed, self.was_paused = {}, {}, False
+        self.screen = b""
         self.mark = f"mark.{next(self.numbers)}"
         line = re.sub("COPY|READ", self.add_copy, line)
         self.source = next(iter(self.feeds))
@@ -89,6 +91,15 @@ class Case:
 
     def type(self, line):
         os.write(self.terminal, line.replace("SLEEP", f"{SLEEP} 200").encode() + b"\n")
+
+    def press(self, key):
+        os.write(self.terminal, key.encode())
+
+    def shown(self):
+        with contextlib.suppress(OSError):
+            while select.select([self.terminal], [], [], 0)[0]:
+                self.screen += os.read(self.terminal, 65536)
+        return self.screen.decode(errors="replace")
 
     def has_begun(self):
         return all(os.path.exists(f"{source}.out") for source in self.feeds)
@@ -133,10 +144,13 @@ def watch(*options):
     return start_turns("--program", os.path.basename(DD), "--max-wait", "999", *options)
 
 
+crowd = []
+
+
 def crowd_the_drive(*options):
     """Starts turns, and has two copies earn a result by which any other would have to wait."""
-    for slot in range(2):
-        start_copier(MEMORY, "heads", slot)
+    if not crowd:
+        crowd.extend(start_copier(MEMORY, "heads", slot) for slot in range(2))
     turns = watch(*options)
     wait_until(lambda: "memory: better apart" in report(), "the drive is measured")
     return turns
@@ -171,6 +185,7 @@ def finish(cases):
     for case in cases:
         for feed in case.feeds.values():
             os.close(feed)
+        case.feeds = {}
     with contextlib.suppress(AssertionError):
         wait_until(lambda: all(case.is_whole() for case in cases), "the copies are whole", 10)
     expect_of_each(cases, Case.is_whole, "these copies were killed:")
