@@ -3,6 +3,7 @@ import ./ids { ProcessId }
 import ./procfs
 
 pub data Glance {
+  is_stopped: Bool = false,
   has_ctrl_z: Bool = false,  // It has been sent SIGTSTP, and has yet to act on that.
 }
 
@@ -18,7 +19,10 @@ pub ProcFiles is Onlooker {
   fn glance(self, id: ProcessId) -> Onlooker.glance {
     status = procfs.status_of(id.pid) else return :gone
     if status.id() != id { return :gone }
-    :seen(Glance { has_ctrl_z: procfs.signals_due_to(status).has(:tstp) })
+    :seen(Glance {
+      is_stopped: status.is_stopped,
+      has_ctrl_z: procfs.signals_due_to(status).has(:tstp),
+    })
   }
 }
 

@@ -20,6 +20,7 @@ NoGuardian is Shown {
 pub type Pauser {
   pub readonly held: Set<ProcessId> = Set(),
   pub readonly refused: Set<ProcessId> = Set(),  // The system won't let these be paused.
+  pub readonly put_off: Set<ProcessId> = Set(),  // These weren't as the latest look had found them.
 }
 
 pub fn Pauser.new() -> Pauser { Pauser {} }
@@ -93,6 +94,7 @@ pub fn Pauser.hold(edit self, jobs: [List<ProcessId>]) {
     any Guardian.watch(_) returned answer { answer is not :noted }
   }
 
+  @put_off.clear()
   @pause_each(jobs.flat_map(members => members))
   paused = @whole_jobs_among(jobs)
   @resume(@held.difference(paused))
@@ -104,11 +106,13 @@ fn Pauser.whole_jobs_among(self, jobs: [List<ProcessId>]) -> Set<ProcessId> {
 
   var whole = Set<ProcessId>()
   for members in jobs {
-    if not members.any(id => @refused.has(id)) { whole.extend(members) }
+    if not members.any(id => @is_let_off(id)) { whole.extend(members) }
   }
 
   whole
 }
+
+fn Pauser.is_let_off(self, id: ProcessId) -> Bool { @refused.has(id) or @put_off.has(id) }
 
 fn Pauser.pause_each(edit self, processes: [ProcessId]) {
   claim ProcessControl.signal_exact(_, _, :cont) never called
@@ -136,7 +140,12 @@ fn Pauser.pause_each(edit self, processes: [ProcessId]) {
 
     invariant every each in processes[..at] { has_obeyed(each, :stop) or @refused.has(each) }
 
-    @pause(id)
+    // If its owner has stopped it since the look, the end of a pause would undo that.
+    if not @held.has(id) and onlooker.glance_at(id)?.is_stopped == true {
+      @put_off.add(id)
+    } else {
+      @pause(id)
+    }
   }
 }
 

@@ -78,3 +78,13 @@ test "a Ctrl-Z that was typed during a pause is passed on, however the pause end
   expect signals() == "stop 10, stop 11, cont 10, tstp 10, cont 11"
   expect pauser.held.is_empty() and Guardian.watched.is_empty()
 }
+
+test "a process that its owner has stopped since the look gets no signal, nor is its job paused" {
+  var pauser = Pauser()
+  Onlooker.by_pid[11] = Glance { is_stopped: true }
+  pauser.hold([job([10, 11]), job([20])])
+  expect signals() == "stop 10, stop 20, cont 10"
+  Onlooker.by_pid.clear()
+  pauser.hold([job([10, 11])])
+  expect pauser.held == Set.of(job([10, 11]))
+}
