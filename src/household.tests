@@ -126,6 +126,7 @@ pub type Meddling =
   | changes_foreground
   | is_stopped(Place)
   | is_resumed
+  | is_signaled(Place)  // It catches the signal, and carries on.
   | is_protected(Place)
   | gains_process
   | gains_stopped_process
@@ -145,8 +146,13 @@ pub fn Household.meddle(edit self, at: Int, meddling: Meddling) {
     :is_stopped(place) => job.members[place_in(job, place)].is_stopped = true
     :is_resumed => for edit member in job.members {
       member.is_stopped = false
+      member.has_signal = false
       @kernel.paused.swap_remove(member.id)
       @pauses.swap_remove(member.id)
+    }
+    :is_signaled(place) => {
+      edit member = job.members[place_in(job, place)]
+      member.has_signal = member.is_stopped
     }
     :is_protected(place) => {
       // A process has to run to change its user.
@@ -230,7 +236,10 @@ fn Household.look(edit self, elapsed: Duration) {
 
   @kernel.paused.retain(id => @kernel.is_stopped.has(id))
   for edit job in @jobs {
-    for edit member in job.members { member.is_stopped = @kernel.is_stopped[member.id] }
+    for edit member in job.members {
+      member.is_stopped = @kernel.is_stopped[member.id]
+      if not member.is_stopped { member.has_signal = false }
+    }
   }
 }
 

@@ -17,7 +17,10 @@ pub data Rules { turn: TurnLength, max_wait: Limit, pauses_foreground: Bool = fa
 pub data Pauses { held: Set<ProcessId> = Set(), refused: Set<ProcessId> = Set() }
 
 // The reasons for a job to be left as it is.
-pub type Exemption = stopped_by_another | protected | idle | at_risk(Hazard)
+pub type Exemption = stopped_by_another | protected | idle | at_risk(Hazard) | signaled
+
+// Such a job may be back at any moment, so it keeps its place in the queue.
+fn Exemption.is_passing(self) -> Bool { self is :at_risk(_) | :signaled }
 
 // How many turns are remembered for the display.
 const history_size = 12
@@ -236,7 +239,7 @@ fn Planner.update_queue(edit self, pauses: Pauses) {
   }
 
   claim every job, reason in @exempt {
-    if reason is :at_risk(_) { @queue.aside.get(job) == (old @queue).place_of(job) }
+    if reason is :at_risk(_) | :signaled { @queue.aside.get(job) == (old @queue).place_of(job) }
   }
 
   var requests = List<Request>()
@@ -259,11 +262,14 @@ fn Planner.update_queue(edit self, pauses: Pauses) {
     }
   }
 
-  @queue.update(requests, set_aside: @exempt.filter((_, reason) => reason is :at_risk(_)).keys())
+  @queue.update(requests, set_aside: @exempt.filter((_, reason) => reason.is_passing()).keys())
 }
 
 fn exemption(followed: Tracker, pauses: Pauses, rules: Rules) -> Exemption? {
-  claim (result is none) == (followed.is_busy and may_be_paused(followed.job, pauses, rules))
+  claim (result is none)
+    == (followed.is_busy
+      and not followed.is_answering()
+      and may_be_paused(followed.job, pauses, rules))
 
   members = followed.job.members
   if members.any(member => member.is_stopped and not pauses.held.has(member.id)) {
@@ -274,6 +280,8 @@ fn exemption(followed: Tracker, pauses: Pauses, rules: Rules) -> Exemption? {
     :idle
   } else if followed.job.hazard is some(hazard) and not rules.pauses_foreground {
     :at_risk(hazard)
+  } else if followed.is_answering() {
+    :signaled
   } else {
     none
   }
@@ -317,7 +325,8 @@ fn Planner.outside_load(self) -> OutsideLoad {
   measured = [current.first, current.second].filter_map(job => @queue.find(job)?.drives)
   var load = OutsideLoad { drives: measured.flat_map(drives => drives) }
   for id, followed in @trackers {
-    if not followed.is_busy or @exempt.get(id) is not some(:protected | :at_risk(_)) { continue }
+    cannot_wait = @exempt.get(id) is some(:protected | :at_risk(_) | :signaled)
+    if not cannot_wait or not followed.is_competing() { continue }
     for drive in followed.drives() {
       if load.drives.has(drive) { load.copies.push((id, drive)) }
     }

@@ -281,6 +281,39 @@ test "a paused copy stays paused whole, or is let go whole, whatever is done to 
   expect house.plan.exempt.get(house.jobs[1].id) == reason
 }
 
+test "a paused copy that's signaled runs for two seconds, and keeps its place" {
+  var house = Household("ab ab ab")
+  house.run(65s)
+  at = house.jobs.find_where(job => house.plan.queue.find(job.id)?.passed_over == 2)
+    else panic("one has waited for longest")
+  house.meddle(at, :is_signaled(each(household.Place.all)))
+  for _ in 0..4 {
+    house.tick(500ms)
+    expect not house.is_paused(house.jobs[at])
+  }
+
+  house.tick(500ms)
+  expect house.is_paused(house.jobs[at]) and house.plan.next_turn() == [house.jobs[at].id]
+}
+
+test "a signaled copy isn't paused until it's copying again, and only then spoils a trial" {
+  var house = Household("ab ab ab")
+  house.run(3s)
+  house.meddle(2, :is_signaled(:first))
+  house.stalled = [102]
+  for _ in 0..5 {
+    house.tick()
+    expect house.paused() == [101] and house.plan.known.cut_short.is_empty()
+  }
+
+  house.stalled = []
+  house.tick()
+  expect house.paused() == [101, 102]
+  house.meddle(2, :is_signaled(:first))
+  house.run(2s)
+  expect house.plan.known.cut_short.values() == [1]
+}
+
 test "a paused copy that becomes part of another doesn't begin its wait again" {
   var house = Household("ab ab ab ab", Rules { ..usual_rules, max_wait: 3 })
   house.run(10m)
@@ -506,6 +539,7 @@ test "whatever is done to the copies, each is paused whole or left alone whole" 
       if not now.is_paused(job) { continue }
       expect job.members.all(member => now.kernel.paused.has(member.id))
       expect pauses_foreground or job.hazard is none
+      expect job.members.all(member => not member.has_signal)
     }
   })
 }

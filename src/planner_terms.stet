@@ -84,10 +84,13 @@ pub spec fn Planner.has_seen(self, jobs: [Job]) -> Bool {
   }
 }
 
-// Nobody else has stopped any of it, and a pause can't harm it unless the owner accepts that.
+// Nobody else has stopped any of it, no signal is waiting for it, and a pause can't harm it unless
+// the owner accepts that.
 pub spec fn may_be_paused(job: Job, pauses: Pauses, rules: Rules) -> Bool {
   (rules.pauses_foreground or job.hazard is none) and every member in job.members {
-    (pauses.held.has(member.id) or not member.is_stopped) and not pauses.refused.has(member.id)
+    (pauses.held.has(member.id) or not member.is_stopped)
+      and not pauses.refused.has(member.id)
+      and not member.has_signal
   }
 }
 
@@ -127,7 +130,7 @@ pub spec fn Planner.has_kept_places(self, earlier: Rota, turns: Int) -> Bool {
     }
   })
     and every job, reason in @exempt {
-      if reason is :at_risk(_) and earlier.place_of(job) is some(before) {
+      if reason is :at_risk(_) | :signaled and earlier.place_of(job) is some(before) {
         if @queue.aside.get(job) is some(place) {
           place.passed_over == 0 or place.passed_over == before.passed_over + turns
         } else {

@@ -79,6 +79,12 @@ pub fn statuses() -> List<Status> {
 
 pub fn status_of(pid: Int) -> Status? { parse_status(pid, try read("/proc/{pid}/stat")) }
 
+// Whether it's stopped, and so can't act on a Ctrl-C, Ctrl-\, Ctrl-Z or plain `kill` that has come.
+pub fn has_signal_waiting(process: Status) -> Bool {
+  process.is_stopped
+    and signals_due_to(process).any(signal => signal is :int | :quit | :tstp | :term)
+}
+
 // The signals that it has been sent, and will act on as soon as it runs.
 pub fn signals_due_to(process: Status) -> List<Signal> {
   text = read("/proc/{process.pid}/status") else return []

@@ -20,7 +20,12 @@ pub fn processes_with(pids: [Pid]) -> List<ProcessId> {
   procfs.statuses().filter_map(status => status.id()).filter(id => pids.has(id.pid))
 }
 
-pub data Member { id: ProcessId, is_stopped: Bool = false, bytes_moved: Int = 0 }
+pub data Member {
+  id: ProcessId,
+  is_stopped: Bool = false,
+  has_signal: Bool = false,  // A key or a `kill` is waiting for it to run.
+  bytes_moved: Int = 0,
+}
 
 // The processes that work on one copy, such as the three of an rsync or both ends of a pipeline.
 // The drives are those that it, or its compressor, has files open on at this moment. An end with no
@@ -49,6 +54,8 @@ pub fn Job.has(self, id: ProcessId) -> Bool {
 
   @members.any(member => member.id == id)
 }
+
+pub fn Job.has_signal(self) -> Bool { @members.any(member => member.has_signal) }
 
 pub fn Job.has_drives(self) -> Bool { not @sources.is_empty() or not @destinations.is_empty() }
 
@@ -173,6 +180,7 @@ fn job_of(team: [Worker], drive_map: DriveMap, surroundings: Surroundings) -> Jo
     members: team.map(worker => Member {
       id: worker.id,
       is_stopped: worker.status.is_stopped,
+      has_signal: procfs.has_signal_waiting(worker.status),
       bytes_moved: worker.bytes_moved,
     }),
     command: commands.join(" | "),

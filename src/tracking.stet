@@ -10,6 +10,9 @@ const busy_bytes = 64 << 10
 // The speed is the average over this many looks.
 const speed_samples = 6
 
+// A job may catch a signal and take a while to end, as rsync does.
+const time_to_answer = 2s
+
 data Sample { time: Duration = 0s, bytes: Int = 0 }
 
 pub type Tracker {
@@ -18,6 +21,7 @@ pub type Tracker {
   pub readonly latest_bytes: Int = 0,  // moved between the last two looks
   undecided: Sample = Sample {},       // what's been seen since `is_busy` was last set
   recent: Deque<Sample> = Deque(),
+  since_signal: Duration? = none,  // until it has gone back to copying
 }
 
 pub fn Tracker.new(job: Job) -> Tracker { Tracker { job } }
@@ -59,6 +63,7 @@ pub fn Tracker.observe(
   }
 
   @latest_bytes = bytes_between(@job, job)
+  @follow_signal(job, elapsed)
 
   // A job that's between two files has nothing open, but is about to use the same drives again.
   keeps_sources = job.sources.is_empty() and not job.has_source_open
@@ -79,6 +84,23 @@ pub fn Tracker.observe(
     @is_busy = @undecided.bytes >= busy_bytes
     @undecided = Sample {}
   }
+}
+
+fn Tracker.follow_signal(edit self, job: Job, elapsed: Duration) {
+  if job.members.any(member => member.has_signal) {
+    @since_signal = 0s
+  } else if @since_signal is some(time) {
+    has_gone_back = time + elapsed >= time_to_answer and @latest_bytes > 0
+    @since_signal = if has_gone_back { none } else { time + elapsed }
+  }
+}
+
+// Whether it has to run, so as to act on a key or a `kill`.
+pub fn Tracker.is_answering(self) -> Bool { @job.has_signal() or @since_signal is not none }
+
+// Most jobs that are resumed for a signal end or stop at once, without moving any more.
+pub fn Tracker.is_competing(self) -> Bool {
+  @is_busy and not @job.has_signal() and (@since_signal is none or @latest_bytes > 0)
 }
 
 // The same bytes pass through each of a job's processes, so only the busiest is counted.

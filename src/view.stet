@@ -56,6 +56,7 @@ table exempt_state(reason: Exemption) -> Str {
   :idle                            => "idle"
   :at_risk(:in_foreground)         => "foreground"
   :at_risk(:busy_shell | :hang_up) => "unsafe"
+  :signaled                        => "running"
 }
 
 fn job_table(plan: Planner, shown: [Tracker], waiting: [JobId]) -> List<Line> {

@@ -10,6 +10,7 @@ import select
 import shutil
 import signal
 import termios
+import time
 
 from harness import MEMORY, alias, is_stopped, report, start, start_copier, start_turns, wait_until
 
@@ -115,6 +116,9 @@ class Case:
     def has_ended(self):
         return not os.path.exists(f"/proc/{self.pid}/exe")
 
+    def size(self):
+        return os.path.getsize(f"{self.source}.out")
+
     def is_whole(self):
         return all(os.path.getsize(f"{source}.out") == size for source, size in self.fed.items())
 
@@ -147,16 +151,27 @@ def watch(*options):
 crowd = []
 
 
-def crowd_the_drive(*options):
-    """Starts turns, and has two copies earn a result by which any other would have to wait."""
+def watch_a_crowd(*options):
     if not crowd:
         crowd.extend(start_copier(MEMORY, "heads", slot) for slot in range(2))
-    turns = watch(*options)
+    return watch(*options)
+
+
+def measure_the_drive(*options):
+    """Starts turns on a trial of two copies, for which any other would wait for minutes."""
+    turns = watch_a_crowd("--turn", "600s", *options)
+    wait_until(lambda: any(map(is_stopped, crowd)), "the trial has begun")
+    return turns
+
+
+def crowd_the_drive(*options):
+    """Starts turns, and has two copies earn a result by which any other would have to wait."""
+    turns = watch_a_crowd(*options)
     wait_until(lambda: "memory: better apart" in report(), "the drive is measured")
     return turns
 
 
-def feed_until_each(cases, condition, what):
+def feed_until_each(cases, condition, what, seconds=40):
     """Keeps the copies busy until the condition has held for each, given the latest report."""
     left = set(cases)
 
@@ -169,10 +184,21 @@ def feed_until_each(cases, condition, what):
         return not left
 
     try:
-        wait_until(feed_and_check, what)
+        wait_until(feed_and_check, what, seconds)
     except AssertionError:
         print(*sorted(case.name for case in left), sep="\n")
         raise
+
+
+def pause(cases):
+    begin(cases)
+    feed_until_each(cases, lambda case, _: case.is_paused(), "each copy is paused")
+    return cases
+
+
+def feed_for(cases, seconds):
+    end = time.monotonic() + seconds
+    feed_until_each(cases, lambda *_: time.monotonic() > end, "the time is up")
 
 
 def expect_of_each(cases, condition, complaint):
