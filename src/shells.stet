@@ -1,11 +1,21 @@
 // Works out what a shell, or any other parent of a copy, is waiting for. Linux only says that it's
 // waiting for some child, so which one goes by how shells behave.
 import graph
+import ./ids { ProcessId }
 import ./pipes
-import ./procfs { Status }
+import ./procfs { Status, Wait }
 
 // These wait for their child, and if that stops they stop themselves, and stay stopped.
 pub const wrappers: List<Text> = ["sudo", "su", "runuser", "script", "nsenter"]
+
+// Names the process if it's one of those, or is tmux or screen, which wake a child that stops.
+pub fn meddler_name(process: Status) -> Text? {
+  (name, _) = process.name.lower_ascii().cut(':')  // as in "tmux: server"
+  if wrappers.has(process.name) or name is "tmux" | "screen" { name } else { none }
+}
+
+// A shell that would notice a copy's pause, unless it's paused first.
+pub data Shell { id: ProcessId, wait: Wait? = none, is_stopped: Bool = false }
 
 // A script with job control may ignore Ctrl-Z too, but not SIGTERM.
 pub fn is_interactive(process: Status) -> Bool { process.ignores(:tstp) and process.ignores(:term) }

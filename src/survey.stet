@@ -7,6 +7,7 @@ import ./ids { Drive, JobId, Pid, ProcessId }
 import ./mounts { Mount }
 import ./pipes { Relay }
 import ./procfs { Descriptor, Status }
+import ./shells { Shell }
 
 // What the owner asked to have watched. It's every run of the programs, unless some are `chosen`.
 pub data Scope {
@@ -39,6 +40,7 @@ pub data Job {
   has_source_open: Bool = false,
   has_destination_open: Bool = false,
   hazard: Hazard? = none,
+  shells: List<Shell> = [],  // those to hold if it's in the foreground, outermost first
 }
 
 pub fn Job.processes(self) -> List<ProcessId> {
@@ -175,6 +177,7 @@ fn job_of(team: [Worker], drive_map: DriveMap, surroundings: Surroundings) -> Jo
   commands.dedup()
   sources = team.flat_map(worker => worker.sources)
   destinations = team.flat_map(worker => worker.destinations)
+  (hazard, to_hold) = surroundings.hazard_of(team.map(worker => worker.status))
   Job {
     id: team[0].id,
     members: team.map(worker => Member {
@@ -188,6 +191,7 @@ fn job_of(team: [Worker], drive_map: DriveMap, surroundings: Surroundings) -> Jo
     destinations: drives.distinct(destinations.flat_map(mount => drive_map.drives_of(mount))),
     has_source_open: sources.any(mount => mount.holds_files()),
     has_destination_open: destinations.any(mount => mount.holds_files()),
-    hazard: surroundings.hazard_of(team.map(worker => worker.status)),
+    hazard,
+    shells: to_hold,
   }
 }

@@ -1,5 +1,6 @@
 import system { FakeDisk }
 import unix { FakeProcess, Process }
+import ./hazards { Obstacle }
 import ./tracking { Tracker }
 
 const table = """
@@ -258,8 +259,70 @@ test "a foreground copy is known as one if its shell is process 1 or can't be re
   start(10, "cp", "3<b1 4>c1")
   Fs.files["/proc/10/stat"] = stat_on_terminal(10, "cp", shell, foreground_group: 10)
   Fs.files["/proc/{shell}/stat"] = stat_on_terminal(shell, "bash", 0, foreground_group: 10)
-  if each(false, true) { Fs.denied = ["/proc/{shell}/stat"] }
-  expect jobs(Scope { programs: ["cp"] }).map(job => job.hazard) == [:in_foreground]
+  is_hidden = each(false, true)
+  if is_hidden { Fs.denied = ["/proc/{shell}/stat"] }
+
+  // The shell 9 has a parent that can't be seen.
+  obstacle: Obstacle = if is_hidden or shell == 9 { :hidden_parent } else { :protected_shell }
+  expect jobs(Scope { programs: ["cp"] }).map(job => job.hazard) == [:cannot_hold(obstacle)]
+}
+
+// Starts the copy 20 under these, of which the first is the parent of a terminal's session. Each
+// has a group of its own, and each bash is waiting.
+fn start_under(names: [Text], foreground_group: Int = 20) {
+  start(10, names[0], "", parent: 0)
+  for at in 1..names.size {
+    start(10 + at, names[at], "")
+    Fs.files["/proc/{10 + at}/stat"] =
+      stat_on_terminal(10 + at, names[at], 9 + at, foreground_group)
+    Fs.files["/proc/{10 + at}/wchan"] = "do_wait".bytes
+  }
+
+  start(20, "cp", "3<b1 4>c1")
+  Fs.files["/proc/20/stat"] = stat_on_terminal(20, "cp", 9 + names.size, foreground_group)
+}
+
+fn hazard_and_shells() -> (Hazard?, List<Int>) {
+  [job] = jobs(Scope { programs: ["cp"] }) else panic("there's one job")
+  (job.hazard, job.shells.map(shell => Int(shell.id.pid)))
+}
+
+test "a foreground copy comes with each shell that's waiting, from the outside in" {
+  start_under(["xterm", "bash", "bash", "bash"], foreground_group: each(20, 13))
+  expect hazard_and_shells() == (:in_foreground, [11, 12, 13])
+}
+
+test "no shell is held if it or the copy is directly under a program that would meddle" {
+  name = each("tmux", "screen", "sudo", "su", "runuser", "script", "nsenter")
+  start_under(
+    each<List<Text>>(
+      [name],
+      [name, "bash"],
+      [name, "bash", "bash"],
+      ["xterm", "bash", name, "bash"],
+    )
+  )
+  expect hazard_and_shells() == (:cannot_hold(:under(name)), [])
+}
+
+test "tmux and screen are known by the names of their servers" {
+  (server, name) = each(("tmux: server", "tmux"), ("SCREEN", "screen"))
+  start_under(["xterm", "bash"])
+  Fs.files["/proc/10/stat"] = Fs.files["/proc/10/stat"].replace("xterm", server)
+  expect hazard_and_shells() == (:cannot_hold(:under(name)), [])
+}
+
+test "a shell isn't held if that would be unsafe, or if it's waiting for something else" {
+  // The script 12 has job control, and is in the background unless it has a command of its own.
+  start_under(["xterm", "bash", "sh"], foreground_group: 30)
+  Fs.files["/proc/12/task/12/children"] = each("20 ", "20 30 ").bytes
+  expect hazard_and_shells() == (:cannot_hold(:distracted_shell), [])
+}
+
+test "a shell that has become this program isn't held" {
+  start_under(["xterm", "bash"])
+  Fs.files["/proc/self/stat"] = Fs.files["/proc/11/stat"]
+  expect hazard_and_shells() == (:cannot_hold(:distracted_shell), [])
 }
 
 test "process 1 is never a job" {

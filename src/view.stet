@@ -2,7 +2,7 @@
 import printf
 import unicode
 import ./findings { Finding }
-import ./hazards { Hazard }
+import ./hazards { Hazard, Obstacle }
 import ./ids { JobId }
 import ./planner { Exemption, Planner }
 import ./tracking { Tracker }
@@ -51,12 +51,12 @@ fn names(jobs: [JobId]) -> Text {
 }
 
 table exempt_state(reason: Exemption) -> Str {
-  :stopped_by_another              => "stopped"
-  :protected                       => "protected"
-  :idle                            => "idle"
-  :at_risk(:in_foreground)         => "foreground"
-  :at_risk(:busy_shell | :hang_up) => "unsafe"
-  :signaled                        => "running"
+  :stopped_by_another                        => "stopped"
+  :protected                                 => "protected"
+  :idle                                      => "idle"
+  :at_risk(:in_foreground | :cannot_hold(_)) => "foreground"
+  :at_risk(:busy_shell | :hang_up)           => "unsafe"
+  :signaled                                  => "running"
 }
 
 fn job_table(plan: Planner, shown: [Tracker], waiting: [JobId]) -> List<Line> {
@@ -121,17 +121,34 @@ fn remarks(plan: Planner) -> List<Text> {
     notes.push("{current.drives.join("+")}: measuring {part}")
   }
 
-  for hazard in Hazard.all {
-    if plan.exempt.values().has(:at_risk(hazard)) { notes.push(explanation(hazard)) }
+  risks =
+    plan.exempt.filter_map((_, reason) => if reason is :at_risk(hazard) { hazard } else { none })
+  for hazard in risks.sorted_by(each => (each is :hang_up, each is :busy_shell)) {
+    notes.push_unique(explanation(hazard))
   }
 
   notes
 }
 
-table explanation(hazard: Hazard) -> Str {
-  :in_foreground => "A foreground copy isn't paused, as its shell would move on. See --foreground."
-  :busy_shell    => "An unsafe copy's shell could move on. For turns, leave that shell at its prompt."
-  :hang_up       => "An unsafe copy could die with its script. For turns, `wait` for it or use nohup."
+fn explanation(hazard: Hazard) -> Text {
+  match hazard {
+    :in_foreground =>
+      "A foreground copy isn't paused, as its shell would move on. See --foreground."
+    :cannot_hold(obstacle) => "{trouble(obstacle)} Start the copy with `&`."
+    :busy_shell =>
+      "An unsafe copy's shell could move on. For turns, leave that shell at its prompt."
+    :hang_up => "An unsafe copy could die with its script. For turns, `wait` for it or use nohup."
+  }
+}
+
+fn trouble(obstacle: Obstacle) -> Text {
+  match obstacle {
+    :under(program) => "A foreground copy can't be paused under {program}."
+    :hidden_parent => "A foreground copy is under a process that's hidden."
+    :distracted_shell => "A foreground copy is under a shell that could move on."
+    :stopped_shell => "A foreground copy's shell was stopped by someone else."
+    :protected_shell => "A foreground copy's shell can't be paused."
+  }
 }
 
 fn verdict(finding: Finding) -> Text {

@@ -106,6 +106,22 @@ test "the display says why each kind of unsafe copy is, and what to do" {
     """
 }
 
+test "the display says once why each kind of copy can't have its shell held, and what to do" {
+  var house = Household("aB aC aD aE")
+  house.jobs[0].hazard = :cannot_hold(:under("tmux"))
+  house.jobs[1].hazard = :cannot_hold(:hidden_parent)
+  house.jobs[2].hazard = :cannot_hold(:under("tmux"))
+  house.jobs[3].hazard = :cannot_hold(:under("script"))
+  house.run(10s)
+  expect page(house).count(" foreground  ") == 4 and page(house).ends_with("""
+    cp a E
+
+    A foreground copy can't be paused under tmux. Start the copy with `&`.
+    A foreground copy is under a process that's hidden. Start the copy with `&`.
+    A foreground copy can't be paused under script. Start the copy with `&`.
+    """)
+}
+
 test "a drive's name can't drive the terminal" {
   var house = Household("aB aC")
   for edit job in house.jobs { job.sources = ["/media/\u{1b}[2J"] }
