@@ -4,7 +4,7 @@ import exec
 import io
 import net
 import ./ids { Pid, ProcessId }
-import ./pauser { Guardian, NoGuardian }
+import ./pauser { Guardian, NoGuardian, Role }
 
 // The argument that makes this program act as the guardian.
 pub const argument = "--guardian"
@@ -21,8 +21,9 @@ pub fn start() -> Pipe {
 
 // Each line is short enough for the kernel to deliver it whole or not at all.
 pub Pipe is Guardian {
-  fn watch(self, id: ProcessId) -> Guardian.watch {
-    @input.add("watch {id.pid} {id.start_time}\n") catch _ { return :gone }
+  fn watch(self, id: ProcessId, role: Role) -> Guardian.watch {
+    verb = if role is :shell { "hold" } else { "watch" }
+    @input.add("{verb} {id.pid} {id.start_time}\n") catch _ { return :gone }
     :noted
   }
 
@@ -34,25 +35,33 @@ pub Pipe is Guardian {
 
 // The guardian's own main.
 pub fn serve() {
-  var watched = Set<ProcessId>()
+  var watched = Set<ProcessId>(), shells = List<ProcessId>()
 
   // Input that can't be read any more has ended, as far as the paused processes are concerned.
   _ = io.each_stdin_line(line => match parse(line) {
     some(:watch(id)) => _ = watched.add(id)
-    some(:forget(id)) => _ = watched.swap_remove(id)
+    some(:hold(id)) => {
+      watched.add(id)
+      shells.push(id)
+    }
+    some(:forget(id)) => {
+      watched.swap_remove(id)
+      shells.retain(each => each != id)
+    }
     none => {}
   }) catch _ {}
 
-  for id in watched { _ = pauser.end_pause(id) }
+  for id in pauser.shells_last(watched, shells) { _ = pauser.end_pause(id) }
 }
 
-type Message = watch(ProcessId) | forget(ProcessId)
+type Message = watch(ProcessId) | hold(ProcessId) | forget(ProcessId)
 
 fn parse(line: [u8]) -> Message? {
   [verb, pid, start_time] = (try line.utf8()).words().list() else return none
   id = ProcessId { pid: try Pid.of(try pid.to_int()), start_time: try start_time.to_int() }
   match verb {
     "watch" => :watch(id)
+    "hold" => :hold(id)
     "forget" => :forget(id)
     else => none
   }

@@ -6,14 +6,14 @@ import ./onlooker { Glance, Onlooker }
 
 with Onlooker = Sights {}
 
-const conversation = "watch 10 7\nwatch 20 8\nforget 10 7\n"
+const conversation = "hold 10 7\nwatch 20 8\nforget 10 7\n"
 
 test "the guardian is told of each change"
     with Exec, Scripts = FakeExec.new(), Net = FakeStreams.new() {
   Exec.register("/proc/self/exe", Script { steps: [:read_to_end] }, [argument])
   with Guardian = start() {
-    expect Guardian.watch(ProcessId { pid: 10, start_time: 7 }) is :noted
-    expect Guardian.watch(ProcessId { pid: 20, start_time: 8 }) is :noted
+    expect Guardian.watch(ProcessId { pid: 10, start_time: 7 }, :shell) is :noted
+    expect Guardian.watch(ProcessId { pid: 20, start_time: 8 }, :member) is :noted
     expect Guardian.forget(ProcessId { pid: 10, start_time: 7 }) is :noted
   }
 
@@ -33,6 +33,14 @@ test "the guardian passes on a Ctrl-Z that was typed during the pause"
   Onlooker.by_pid[20] = Glance { has_ctrl_z: true }
   serve()
   expect Process.sent_signals.map(sent => (sent.pid, sent.what)) == [(20, :cont), (20, :tstp)]
+}
+
+test "the guardian resumes the copies before their shells, and those from the inside out"
+    with Stdin =
+        FakeStdin.new("hold 5 7\nwatch 6 7\nhold 10 7\nhold 11 7\nforget 5 7\nwatch 12 7\n"),
+      Process, ProcessControl = FakeProcess { live_pids: [5, 6, 10, 11, 12] } {
+  serve()
+  expect Process.sent_signals.map(sent => sent.pid) == [6, 12, 11, 10]
 }
 
 type Suspect = Int where 10 <= it <= 12

@@ -4,6 +4,7 @@ test "only a command that a shell is waiting for, or one under sudo, sets off it
     start_time: 0,
     name: "bash",
     is_stopped: false,
+    is_asleep: true,
     is_fork: false,
     parent: 1,
     group: 10,

@@ -2,7 +2,7 @@
 import unix { ProcessControl, SignalKind }
 import ./ids { JobId, ProcessId }
 import ./onlooker { Glance, Onlooker }
-import ./pauser { Guardian, Pauser }
+import ./pauser { Guardian, Pauser, Role }
 import ./planner { Planner, Rules }
 import ./session
 import ./survey { Job, Member }
@@ -55,7 +55,7 @@ Kernel is ProcessControl {
 pub data Sentry {}
 
 pub Sentry is Guardian {
-  fn watch(self, _id: ProcessId) -> Guardian.watch { :noted }
+  fn watch(self, _id: ProcessId, _role: Role) -> Guardian.watch { :noted }
   fn forget(self, _id: ProcessId) -> Guardian.forget { :noted }
 }
 

@@ -1,9 +1,11 @@
 // Looks afresh at one process, just as it's signaled. The survey's news is too old by then.
 import ./ids { ProcessId }
-import ./procfs
+import ./procfs { Wait }
 
 pub data Glance {
   is_stopped: Bool = false,
+  is_asleep: Bool = false,
+  wait: Wait? = none,
   has_ctrl_z: Bool = false,  // It has been sent SIGTSTP, and has yet to act on that.
 }
 
@@ -21,6 +23,8 @@ pub ProcFiles is Onlooker {
     if status.id() != id { return :gone }
     :seen(Glance {
       is_stopped: status.is_stopped,
+      is_asleep: status.is_asleep,
+      wait: procfs.wait_of(id.pid),
       has_ctrl_z: procfs.signals_due_to(status).has(:tstp),
     })
   }

@@ -1,13 +1,23 @@
 // Pauses and resumes processes, and keeps the list of those that have to be resumed.
 part pauser_terms
 
+import tasks
 import unix { ProcessControl, SignalKind }
 import ./ids { ProcessId }
 import ./onlooker
+import ./procfs { Wait }
+import ./shells { Shell }
+
+// The processes of a job, and the shells to hold while they're paused, outermost first.
+pub data Team { members: List<ProcessId>, shells: List<Shell> = [] }
+
+pub fn Team.processes(self) -> List<ProcessId> { @shells.map(shell => shell.id) + @members }
+
+pub type Role = member | shell
 
 // Something that outlives this program, and then resumes each process that it's watching.
 pub port Guardian {
-  watch(id: ProcessId) within 5s -> noted | gone
+  watch(id: ProcessId, role: Role) within 5s -> noted | gone
   forget(id: ProcessId) within 5s -> noted | gone
 }
 
@@ -19,6 +29,8 @@ NoGuardian is Shown {
 
 pub type Pauser {
   pub readonly held: Set<ProcessId> = Set(),
+  // Those of them that are shells, in the order that they stopped, and what each was waiting in.
+  pub readonly shells: Map<ProcessId, Wait?> = Map(),
   pub readonly refused: Set<ProcessId> = Set(),  // The system won't let these be paused.
   pub readonly put_off: Set<ProcessId> = Set(),  // These weren't as the latest look had found them.
 }
@@ -26,7 +38,7 @@ pub type Pauser {
 pub fn Pauser.new() -> Pauser { Pauser {} }
 
 // Pauses each of these jobs, and then resumes every other process that it had paused.
-pub fn Pauser.hold(edit self, jobs: [List<ProcessId>]) {
+pub fn Pauser.hold(edit self, jobs: [Team]) {
   claim @accounts_for_every_stop() and @is_up_to_date(old self)
 
   // It resumes no process that it hadn't stopped, and none twice.
@@ -41,15 +53,15 @@ pub fn Pauser.hold(edit self, jobs: [List<ProcessId>]) {
   // It stops no process but these.
   claim before ProcessControl.signal_exact(pid, start_time, what) {
     if what is not :cont {
-      what is :stop and any members in jobs {
-        any id in members { id.pid == pid and id.start_time == start_time }
+      what is :stop and any job in jobs {
+        any id in job.processes() { id.pid == pid and id.start_time == start_time }
       }
     }
   }
 
   claim every id: ProcessId {
     if was_sent(id, :stop) {
-      any members in jobs { members.has(id) }
+      any job in jobs { job.processes().has(id) }
     }
   }
 
@@ -78,7 +90,9 @@ pub fn Pauser.hold(edit self, jobs: [List<ProcessId>]) {
   claim before ProcessControl.signal_exact(pid, start_time, what) {
     if what is :stop {
       (any id in old @held { id.pid == pid and id.start_time == start_time })
-        or any Guardian.watch(id) returned :noted { id.pid == pid and id.start_time == start_time }
+        or any Guardian.watch(id, _) returned :noted {
+          id.pid == pid and id.start_time == start_time
+        }
     }
   }
 
@@ -91,28 +105,64 @@ pub fn Pauser.hold(edit self, jobs: [List<ProcessId>]) {
   claim every id: ProcessId { not has_obeyed(id, :cont) or Guardian.forget(id) called }
 
   claim if fails {
-    any Guardian.watch(_) returned answer { answer is not :noted }
+    any Guardian.watch(_, _) returned answer { answer is not :noted }
   }
 
   @put_off.clear()
-  @pause_each(jobs.flat_map(members => members))
+  for job in jobs { @hold_shells(job.shells) }
+  ready = jobs.filter(job => job.shells.all(shell => @shells.has(shell.id)))
+  @pause_each(ready.flat_map(job => job.members))
   paused = @whole_jobs_among(jobs)
   @resume(@held.difference(paused))
 }
 
 // A job that can't be paused whole isn't paused at all.
-fn Pauser.whole_jobs_among(self, jobs: [List<ProcessId>]) -> Set<ProcessId> {
+fn Pauser.whole_jobs_among(self, jobs: [Team]) -> Set<ProcessId> {
   claim every id: ProcessId { result.has(id) == @can_hold(id, jobs) }
 
   var whole = Set<ProcessId>()
-  for members in jobs {
-    if not members.any(id => @is_let_off(id)) { whole.extend(members) }
+  for job in jobs {
+    if not job.processes().any(id => @is_let_off(id)) { whole.extend(job.processes()) }
   }
 
   whole
 }
 
 fn Pauser.is_let_off(self, id: ProcessId) -> Bool { @refused.has(id) or @put_off.has(id) }
+
+// A shell that's still on its way to a stop would see its child stop, so each has to get there
+// before anything below it is signaled.
+fn Pauser.hold_shells(edit self, line: [Shell]) {
+  for shell in line {
+    if @shells.has(shell.id) { continue }
+    if @is_let_off(shell.id) { return }
+    if is_still_waiting(shell) { @pause(shell.id, :shell) }
+    if not @held.has(shell.id) or not comes_to_a_stop(shell.id) {
+      @put_off.add(shell.id)
+      return
+    }
+
+    @shells[shell.id] = shell.wait
+  }
+}
+
+// Since the look, it may have gone back to its prompt, or been stopped by its owner.
+fn is_still_waiting(shell: Shell) -> Bool {
+  onlooker.glance_at(shell.id) is some(glance) and glance.is_asleep and glance.wait == shell.wait
+}
+
+// A shell only has to be scheduled. One that takes longer is let go, and tried at the next look.
+const time_to_stop = 500ms
+
+fn comes_to_a_stop(id: ProcessId) -> Bool {
+  deadline = Clock.monotonic() + time_to_stop
+  while onlooker.glance_at(id) is some(glance) {
+    if glance.is_stopped { return true }
+    if Clock.monotonic() >= deadline or tasks.sleep(1ms) is not :woke { break }
+  }
+
+  false
+}
 
 fn Pauser.pause_each(edit self, processes: [ProcessId]) {
   claim ProcessControl.signal_exact(_, _, :cont) never called
@@ -135,7 +185,7 @@ fn Pauser.pause_each(edit self, processes: [ProcessId]) {
     }
 
     invariant every each in @held {
-      (old @held).has(each) or Guardian.watch(each) returned :noted
+      (old @held).has(each) or Guardian.watch(each, _) returned :noted
     }
 
     invariant every each in processes[..at] { has_obeyed(each, :stop) or @refused.has(each) }
@@ -144,7 +194,7 @@ fn Pauser.pause_each(edit self, processes: [ProcessId]) {
     if not @held.has(id) and onlooker.glance_at(id)?.is_stopped == true {
       @put_off.add(id)
     } else {
-      @pause(id)
+      @pause(id, :member)
     }
   }
 }
@@ -158,16 +208,16 @@ pub fn Pauser.resume_all(edit self) {
 }
 
 // One that's already held is signaled again, in case something else has woken it.
-fn Pauser.pause(edit self, id: ProcessId) {
+fn Pauser.pause(edit self, id: ProcessId, role: Role) {
   // The guardian has heard of a process before it's first stopped.
   claim before ProcessControl.signal_exact(pid, start_time, _) {
     pid == id.pid
       and start_time == id.start_time
-      and ((old @held).has(id) or Guardian.watch(id) returned :noted)
+      and ((old @held).has(id) or Guardian.watch(id, _) returned :noted)
   }
 
   is_new = not @held.has(id)
-  if is_new and Guardian.watch(id) is not :noted { fail NoGuardian {} }
+  if is_new and Guardian.watch(id, role) is not :noted { fail NoGuardian {} }
   match ProcessControl.signal_exact(id.pid, id.start_time, :stop) {
     :done => _ = @held.add(id)
     :failed(reason) => {
@@ -199,13 +249,21 @@ fn Pauser.resume(edit self, processes: Set<ProcessId>) {
 
   claim every id in processes { @held.has(id) or Guardian.forget(id) called }
 
-  for id in processes {
+  for id in shells_last(processes, @shells.keys()) {
     if end_pause(id) { @held.swap_remove(id) }
   }
 
+  @shells.retain((id, _) => @held.has(id))
   for id in processes {
     if not @held.has(id) { _ = Guardian.forget(id) }
   }
+}
+
+// The order in which to resume these, so that no shell finds a child stopped. `held_shells` are in
+// the order that they stopped.
+pub fn shells_last(processes: Set<ProcessId>, held_shells: [ProcessId]) -> List<ProcessId> {
+  processes.keys().filter(id => not held_shells.has(id))
+    + held_shells.reversed().filter(id => processes.has(id))
 }
 
 // Returns false if the system wouldn't resume it. SIGCONT wipes out a Ctrl-Z that was typed during

@@ -48,8 +48,8 @@ pub spec fn is_paused_by_us(pid: Int, start_time: Int) -> Bool {
 }
 
 // Whether it's part of one of these jobs, all of whose processes the system lets us pause.
-pub spec fn Pauser.can_hold(self, id: ProcessId, jobs: [List<ProcessId>]) -> Bool {
-  any members in jobs {
-    members.has(id) and every each in members { not @refused.has(each) }
+pub spec fn Pauser.can_hold(self, id: ProcessId, jobs: [Team]) -> Bool {
+  any job in jobs {
+    job.processes().has(id) and every each in job.processes() { not @is_let_off(each) }
   }
 }

@@ -4,6 +4,7 @@ part planner_terms, proofs/longest_pause
 import ./findings { Finding, Findings, OutsideLoad, common_drives, disturbs, is_of_shared_drives }
 import ./hazards { Hazard }
 import ./ids { Drive, JobId, ProcessId }
+import ./pauser { Team }
 import ./rota { Entry, Limit, Request, Rivalry, Rota }
 import ./survey { Job }
 import ./tracking { Tracker }
@@ -177,10 +178,10 @@ pub fn Planner.waiting(self) -> List<JobId> {
 }
 
 // The processes that should be paused now, job by job.
-pub fn Planner.to_pause(self) -> List<List<ProcessId>> {
+pub fn Planner.to_pause(self) -> List<Team> {
   claim @has_waiting_processes(result)
 
-  @waiting().map(id => @tracker(id).job.processes())
+  @waiting().map(id => Team { members: @tracker(id).job.processes() })
 }
 
 pub fn Planner.tracker(self, id: JobId) -> read Tracker {

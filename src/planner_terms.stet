@@ -68,12 +68,16 @@ pub spec fn Planner.has_reason_to_part(self, a: Entry, b: Entry) -> Bool {
 }
 
 // Each group is the processes of a job that has to wait, and each such job has a group.
-pub spec fn Planner.has_waiting_processes(self, groups: [List<ProcessId>]) -> Bool {
+pub spec fn Planner.has_waiting_processes(self, groups: [Team]) -> Bool {
   (every group in groups {
-    any id, followed in @trackers { @is_waiting(id) and group == followed.job.processes() }
+    any id, followed in @trackers {
+      @is_waiting(id) and group.members == followed.job.processes()
+    }
   })
     and every id, followed in @trackers {
-      if @is_waiting(id) { groups.has(followed.job.processes()) }
+      if @is_waiting(id) {
+        any group in groups { group.members == followed.job.processes() }
+      }
     }
 }
 

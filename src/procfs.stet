@@ -11,6 +11,7 @@ pub data Status {
   start_time: Int,
   name: Text,
   is_stopped: Bool,
+  is_asleep: Bool,
   is_fork: Bool,  // It still runs the program that started it.
   parent: Int,
   group: Int,
@@ -166,6 +167,7 @@ fn parse_status(pid: Int, line: [u8]) -> Status? {
     start_time: try fields.get(19)?.to_int(),
     name: name.utf8_lossy(),
     is_stopped: state == "T" or state == "t",
+    is_asleep: state == "S",
     is_fork: ((try flags.to_int()) & fork_without_exec_flag) != 0,
     parent: try parent.to_int(),
     group: try group.to_int(),

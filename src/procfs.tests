@@ -16,6 +16,7 @@ test "a process can't pass off its name as other fields" {
     start_time: 11186,
     name: "a) T 1 (b",
     is_stopped: false,
+    is_asleep: false,
     is_fork: false,
     parent: 5,
     group: 7,

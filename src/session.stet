@@ -2,7 +2,7 @@
 import tasks
 import unix { ProcessControl }
 import ./ids { ProcessId }
-import ./pauser { Pauser, has_obeyed, has_received, is_paused_by_us, was_sent }
+import ./pauser { Pauser, Team, has_obeyed, has_received, is_paused_by_us, was_sent }
 import ./planner { Pauses, Planner, Rules }
 import ./survey { Job, Scope }
 import ./view { Line }
@@ -132,9 +132,9 @@ pub fn act_on(jobs: [Job], elapsed: Duration, edit plan: Planner, edit pauses: P
 
   plan.step(jobs, elapsed, Pauses { held: copy pauses.held, refused: copy pauses.refused })
   groups = plan.to_pause()
-  prove every members in groups {
+  prove every group in groups {
     any job in jobs {
-      members == job.processes()
+      group.members == job.processes()
         and plan.is_waiting(job.id)
         and (every member in job.members { not member.is_stopped or pauses.held.has(member.id) })
         and (job.hazard is none or plan.rules.pauses_foreground)
@@ -145,7 +145,7 @@ pub fn act_on(jobs: [Job], elapsed: Duration, edit plan: Planner, edit pauses: P
   proof holding_follows_the_plan(plan, groups, pauses)
 }
 
-proof fn holding_follows_the_plan(plan: Planner, groups: [List<ProcessId>], pauses: Pauser) {
+proof fn holding_follows_the_plan(plan: Planner, groups: [Team], pauses: Pauser) {
   require plan.has_waiting_processes(groups)
   claim every id: ProcessId {
     is_to_be_held(id, plan, pauses) == pauses.can_hold(id, groups)
