@@ -1,4 +1,5 @@
 // Tells whether pausing a copy could do it harm, from the processes around it.
+import ./ids { ProcessId }
 import ./pipes
 import ./procfs { Status, Wait }
 import ./shells { Shell, Tree }
@@ -25,10 +26,15 @@ pub type Surroundings {
   fragile_groups: Set<Int>,  // the process groups in which a hang-up would lose work
 }
 
-pub fn Surroundings.new(everyone: [Status], copies: [Status]) -> Surroundings {
+pub fn Surroundings.new(
+  everyone: [Status],
+  copies: [Status],
+  held_shells: Map<ProcessId, Wait?>,
+) -> Surroundings {
   tree = Tree {
     processes: Map.of(everyone, process => (process.pid, process)),
     copies: Set.of(copies.map(process => process.pid)),
+    held_shells,
   }
 
   Surroundings {
@@ -70,7 +76,7 @@ fn has_mortal_subshell(group: [Status], tree: Tree) -> Bool {
 // `team` is the processes of one copy. One that's in the foreground comes with the shells that
 // would have to be held, each after any that's waiting for it.
 pub fn Surroundings.hazard_of(self, team: [Status]) -> (Hazard?, List<Shell>) {
-  is_foreground = team.any(process => @sets_off_parent([process], procfs.wait_of(process.parent)))
+  is_foreground = team.any(process => @sets_off_parent([process], @tree.wait_of(process.parent)))
   if not is_foreground { return (@hazard_beyond(team, []), []) }
 
   var to_hold = List<Shell>()
@@ -104,7 +110,7 @@ fn Surroundings.shells_above(self, process: Status, team: [Status]) -> List<Shel
   var line: List<Status> = [process], found = List<Shell>()
   loop {
     child = copy line[line.size - 1]
-    wait = procfs.wait_of(child.parent)
+    wait = @tree.wait_of(child.parent)
     if not @sets_off_parent(line, wait) { return found }
     parent = @tree.parent_of(child) else fail Obstacle.hidden_parent
     if shells.meddler_name(parent) is some(name) { fail Obstacle.under(name) }

@@ -1,13 +1,16 @@
 // A model of some copies and their drives, for the real Planner and Pauser to manage.
 import unix { ProcessControl, SignalKind }
-import ./ids { JobId, ProcessId }
+import ./ids { JobId, Pid, ProcessId }
 import ./onlooker { Glance, Onlooker }
 import ./pauser { Guardian, Pauser, Role }
 import ./planner { Planner, Rules }
 import ./session
+import ./shells { Shell }
 import ./survey { Job, Member }
 
 pub const usual_rules = Rules { turn: 30s, max_wait: 5 }
+
+pub const holding_rules = Rules { ..usual_rules, holds_shells: true }
 
 const full_speed = 60_000_000
 
@@ -18,7 +21,22 @@ pub data Loop { word: Text, file_time: Duration, current: JobId, files_done: Int
 pub type Kernel {
   pub protected: Set<ProcessId> = Set(),
   pub paused: Set<ProcessId> = Set(),
+  pub lets_shells_notice: Bool = false,
+  pub shell_lag: Int = 2,  // how many times a shell can be glanced at before it has stopped
   is_stopped: Map<ProcessId, Bool> = Map(),  // for each process that's alive
+  shell_of: Map<ProcessId, ProcessId> = Map(),  // the shell that's waiting for each process
+  stopping: Map<ProcessId, Int> = Map(),  // the lag that's left
+}
+
+Kernel is Onlooker {
+  fn glance(edit self, id: ProcessId) -> Onlooker.glance {
+    if @stopping.swap_remove(id) is some(lag) {
+      if lag > 0 { @stopping[id] = lag - 1 } else { @is_stopped[id] = true }
+    }
+
+    is_stopped = @is_stopped.get(id) else return :gone
+    :seen(Glance { is_stopped, is_asleep: not is_stopped })
+  }
 }
 
 Kernel is ProcessControl {
@@ -38,7 +56,21 @@ Kernel is ProcessControl {
       else => panic("{pid} was sent {what.name}")
     }
 
-    @is_stopped[id] = what is :stop
+    @stopping.swap_remove(id)
+    if what is :stop and @shell_of.values().has(id) {
+      @stopping[id] = @shell_lag
+    } else {
+      @is_stopped[id] = what is :stop
+    }
+
+    // This holds after every signal, so it doesn't matter where the program is killed.
+    for child, shell in @shell_of {
+      is_touched = id == (if what is :stop { child } else { shell })
+      if is_touched and @paused.has(child) and not @is_stopped[shell] and not @lets_shells_notice {
+        panic("{shell.pid} could notice that {child.pid} is paused")
+      }
+    }
+
     :done
   }
 
@@ -100,6 +132,14 @@ pub fn Household.start(edit self, word: Str) {
     destinations: [word[1..]],
   })
 }
+
+// Has the copy be in the foreground of these shells, of which the first is the outermost.
+pub fn Household.put_under(edit self, at: Int, shells: [Pid]) {
+  @jobs[at].hazard = :in_foreground
+  @jobs[at].shells = shells.map(pid => Shell { id: ProcessId { pid, start_time: 0 } })
+}
+
+pub fn Household.held_shells(self) -> List<ProcessId> { @pauser.shells.keys() }
 
 // Each of the loop's files takes `file_time` at full speed.
 pub fn Household.start_loop(edit self, word: Str, file_time: Duration = 6s) {
@@ -216,7 +256,7 @@ pub fn Household.tick(edit self, elapsed: Duration = 1s) {
     for edit member in @jobs[at].members { member.bytes_moved += speed * elapsed.ms() / 1000 }
   }
 
-  for id in @kernel.paused {
+  for id in @kernel.paused.difference(Set.of(@held_shells())) {
     edit gaps = @pauses.get_or_insert(id, [])
     gaps.push(elapsed)
     @longest_pause = max(@longest_pause, gaps.sum(gap => gap.ms()) * 1ms)
@@ -230,7 +270,20 @@ pub fn Household.tick(edit self, elapsed: Duration = 1s) {
 fn Household.look(edit self, elapsed: Duration) {
   @kernel.is_stopped =
     Map.of(@jobs.flat_map(job => job.members), each => (each.id, each.is_stopped))
-  with ProcessControl = edit @kernel, Guardian = Sentry {}, Onlooker = Sights {} {
+
+  // A shell outlives its copies.
+  for id in @held_shells() { @kernel.is_stopped[id] = @kernel.paused.has(id) }
+  @kernel.shell_of.clear()
+  for job in @jobs {
+    var children = job.processes()
+    for _, shell in reverse job.shells {
+      @kernel.is_stopped[shell.id] = shell.is_stopped
+      for child in children { @kernel.shell_of[child] = shell.id }
+      children = [shell.id]
+    }
+  }
+
+  with ProcessControl, Onlooker = edit @kernel, Guardian = Sentry {} {
     session.act_on(@jobs, elapsed, edit @plan, edit @pauser)
   }
 
@@ -240,6 +293,8 @@ fn Household.look(edit self, elapsed: Duration) {
       member.is_stopped = @kernel.is_stopped[member.id]
       if not member.is_stopped { member.has_signal = false }
     }
+
+    for edit shell in job.shells { shell.is_stopped = @kernel.is_stopped[shell.id] }
   }
 }
 

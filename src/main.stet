@@ -29,9 +29,10 @@ data Options {
   max_wait: rota.Limit = 5,  // how many turns in a row a copy may be passed over
   program: List<Text>,       // watch this program, in place of cp, rsync and the like
   pid: List<Pid>,            // watch only the copy that this process is part of
+  hold_shells: Bool,         // also pause copies that were typed plainly, along with their shells
   foreground: Bool,          // also pause foreground and unsafe copies, which may lose their files
   list: Bool,                // print the file systems and the copies, and pause nothing
-}
+} where not (hold_shells and foreground), "--hold-shells can't be used with --foreground"
 
 Options is cli.Cli {
   drive as "--drive NAME=MOUNT"
@@ -83,6 +84,7 @@ fn run(options: Options) -> u8 {
   rules = Rules {
     turn: options.turn,
     max_wait: options.max_wait,
+    holds_shells: options.hold_shells,
     pauses_foreground: options.foreground,
   }
 

@@ -54,7 +54,13 @@ test "a mistake in the options is refused" with scenarios {
       stderr: "turns: /media isn't a mount point or a mounted device (see --list)\n",
     }
 
-    for mistake in ["--drive /media/tapes", "--pid 1", "--turn 0s", "--max-wait 0"] {
+    for mistake in [
+      "--drive /media/tapes",
+      "--pid 1",
+      "--turn 0s",
+      "--max-wait 0",
+      "--hold-shells --foreground",
+    ] {
       expect run_command(mistake).exit_code == 2
     }
   })

@@ -12,7 +12,12 @@ import ./trial { Trial }
 
 pub type TurnLength = Duration where it >= 1s, "must be at least 1s"
 
-pub data Rules { turn: TurnLength, max_wait: Limit, pauses_foreground: Bool = false }
+pub data Rules {
+  turn: TurnLength,
+  max_wait: Limit,
+  holds_shells: Bool = false,
+  pauses_foreground: Bool = false,
+}
 
 // What has come of pausing so far.
 pub data Pauses { held: Set<ProcessId> = Set(), refused: Set<ProcessId> = Set() }
@@ -181,7 +186,11 @@ pub fn Planner.waiting(self) -> List<JobId> {
 pub fn Planner.to_pause(self) -> List<Team> {
   claim @has_waiting_processes(result)
 
-  @waiting().map(id => Team { members: @tracker(id).job.processes() })
+  @waiting().map(id => @rules.team_of(@tracker(id).job))
+}
+
+pub fn Rules.team_of(self, job: Job) -> Team {
+  Team { members: job.processes(), shells: if @holds_shells { job.shells } else { [] } }
 }
 
 pub fn Planner.tracker(self, id: JobId) -> read Tracker {
@@ -279,13 +288,28 @@ fn exemption(followed: Tracker, pauses: Pauses, rules: Rules) -> Exemption? {
     :protected
   } else if not followed.is_busy {
     :idle
-  } else if followed.job.hazard is some(hazard) and not rules.pauses_foreground {
+  } else if hazard_of(followed.job, pauses) is some(hazard) and not rules.accepts(hazard) {
     :at_risk(hazard)
   } else if followed.is_answering() {
     :signaled
   } else {
     none
   }
+}
+
+// The survey can't tell who stopped a shell, or what has come of trying to.
+fn hazard_of(job: Job, pauses: Pauses) -> Hazard? {
+  if job.shells.any(shell => shell.is_stopped and not pauses.held.has(shell.id)) {
+    :cannot_hold(:stopped_shell)
+  } else if job.shells.any(shell => pauses.refused.has(shell.id)) {
+    :cannot_hold(:protected_shell)
+  } else {
+    job.hazard
+  }
+}
+
+fn Rules.accepts(self, hazard: Hazard) -> Bool {
+  @pauses_foreground or (@holds_shells and hazard is :in_foreground)
 }
 
 fn Planner.continue_trial(edit self, elapsed: Duration, earlier_load: OutsideLoad) {

@@ -136,9 +136,9 @@ pub fn pending_read_of(pid: Int) -> (Int, Int)? {
 // What it's blocked in, and the children that it has meanwhile, oldest first. It's none if the
 // process stirred between those two reads, as a script does between two commands. Starting or
 // reaping a child changes its counts of page faults.
-pub fn wait_and_children_of(pid: Int) -> (Wait, List<Int>)? {
+pub fn wait_and_children_of(pid: Int, known_wait: Wait?) -> (Wait, List<Int>)? {
   before = try read("/proc/{pid}/stat")
-  wait = try wait_of(pid)
+  wait = try (known_wait else wait_of(pid))
   children = try read("/proc/{pid}/task/{pid}/children")
   if read("/proc/{pid}/stat") != before { return none }
   (wait, children.words().filter_map(word => word.parse_digits(10)))

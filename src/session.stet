@@ -64,7 +64,7 @@ fn take_turns(edit pauses: Pauser, scope: Scope, rules: Rules) {
   // Each look is acted on once, and nothing else here sends a signal.
   claim never uses ProcessControl except [act_on]
   claim before act_on(jobs, _, _, _) { last survey.jobs returned jobs_seen and jobs_seen == jobs }
-  claim before survey.jobs(_) { act_on.calls.size == survey.jobs.calls.size }
+  claim before survey.jobs(_, _) { act_on.calls.size == survey.jobs.calls.size }
 
   // The limit on waiting and the say over foreground copies are the ones that it was given.
   claim before act_on(_, _, planner, _) { planner.rules == rules }
@@ -74,11 +74,11 @@ fn take_turns(edit pauses: Pauser, scope: Scope, rules: Rules) {
     invariant plan.is_sound() and plan.rules == rules
     invariant every id in pauses.held { is_paused_by_us(id.pid, id.start_time) }
 
-    jobs = survey.jobs(scope)
+    jobs = survey.jobs(scope, pauses.shells)
     now = Clock.monotonic()
     act_on(jobs, now - last_look, edit plan, edit pauses)
     last_look = now
-    Board.post(view.lines(plan))
+    Board.post(view.lines(plan, pauses.shells.keys()))
     if tasks.sleep(time_between_looks(rules)) is not :woke { return }
   }
 }

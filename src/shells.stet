@@ -48,8 +48,19 @@ pub fn is_at_prompt(shell: Status) -> Bool {
   }
 }
 
-// Every process by its pid, and the pids of those that run a copying program.
-pub data Tree { processes: Map<Int, Status>, copies: Set<Int> }
+pub data Tree {
+  processes: Map<Int, Status>,  // by pid
+  copies: Set<Int>,             // the pids of those that run a copying program
+  held_shells: Map<ProcessId, Wait?>,
+}
+
+pub fn Tree.wait_of(self, pid: Int) -> Wait? { @wait_when_held(pid) else procfs.wait_of(pid) }
+
+// /proc doesn't show the wait that a stopped process will go back to.
+fn Tree.wait_when_held(self, pid: Int) -> Wait? {
+  process = try @processes.get(pid)
+  if process.is_stopped { try @held_shells.get(try process.id()) } else { none }
+}
 
 pub fn Tree.parent_of(self, process: Status) -> read Status? { @processes.get(process.parent) }
 
@@ -65,7 +76,8 @@ pub fn Tree.waiting_for(self, awaited: [Status]) -> Set<Int> {
 // Whether the parent stays where it is for as long as this child is paused.
 pub fn Tree.is_waiting_for(self, parent: Status, child: Status) -> Bool {
   if wrappers.has(parent.name) or parent.name == "xargs" { return true }
-  (wait, children) = procfs.wait_and_children_of(parent.pid) else return false
+  (wait, children) =
+    procfs.wait_and_children_of(parent.pid, @wait_when_held(parent.pid)) else return false
   at = children.find(child.pid) else return false
   newest = children[children.size - 1]
 

@@ -6,7 +6,7 @@ import ./hazards { Hazard, Surroundings }
 import ./ids { Drive, JobId, Pid, ProcessId }
 import ./mounts { Mount }
 import ./pipes { Relay }
-import ./procfs { Descriptor, Status }
+import ./procfs { Descriptor, Status, Wait }
 import ./shells { Shell }
 
 // What the owner asked to have watched. It's every run of the programs, unless some are `chosen`.
@@ -89,8 +89,8 @@ fn Scope.watches(self, process: Status) -> Bool {
   @programs.any(name => name.first_bytes(max_name_bytes) == process.name)
 }
 
-// Returns the jobs, oldest first.
-pub fn jobs(scope: Scope) -> List<Job> {
+// Returns the jobs, oldest first. `held_shells` has what each was waiting in when it was held.
+pub fn jobs(scope: Scope, held_shells: Map<ProcessId, Wait?> = Map()) -> List<Job> {
   drive_map = DriveMap(procfs.own_mounts(), scope.placements)
   everyone = procfs.statuses().sorted_by(status => (status.start_time, status.pid))
   var workers =
@@ -100,7 +100,7 @@ pub fn jobs(scope: Scope) -> List<Job> {
     .filter_map(status => inspect(status))
   relays = relays_around(workers, everyone)
   add_compressed_files(edit workers, compressors, relays)
-  surroundings = Surroundings(everyone, workers.map(worker => worker.status))
+  surroundings = Surroundings(everyone, workers.map(worker => worker.status), held_shells)
   teams(workers, relays)
     .filter(team => scope.chosen is not some(ids) or team.any(worker => ids.has(worker.id)))
     .map(team => job_of(team, drive_map, surroundings))

@@ -292,6 +292,16 @@ test "a foreground copy comes with each shell that's waiting, from the outside i
   expect hazard_and_shells() == (:in_foreground, [11, 12, 13])
 }
 
+test "a held shell is still in the wait that it was held in" {
+  start_under(["xterm", "bash"], foreground_group: 11)
+  Fs.files["/proc/11/stat"] = Fs.files["/proc/11/stat"].replace(") S ", ") T ")
+  Fs.files["/proc/11/wchan"] = "do_signal_stop".bytes
+  (wait, hazard) = each<(Wait, Hazard)>((:for_child, :in_foreground), (:on_pipe, :busy_shell))
+  var held_shells = Map<ProcessId, Wait?>()
+  held_shells[ProcessId { pid: 11, start_time: 11 }] = wait
+  expect jobs(Scope { programs: ["cp"] }, held_shells).map(job => job.hazard) == [hazard]
+}
+
 test "no shell is held if it or the copy is directly under a program that would meddle" {
   name = each("tmux", "screen", "sudo", "su", "runuser", "script", "nsenter")
   start_under(

@@ -3,7 +3,7 @@ import printf
 import unicode
 import ./findings { Finding }
 import ./hazards { Hazard, Obstacle }
-import ./ids { JobId }
+import ./ids { JobId, ProcessId }
 import ./planner { Exemption, Planner }
 import ./tracking { Tracker }
 
@@ -11,7 +11,7 @@ pub type Tone = title | plain | running | waiting | faint
 
 pub data Line { text: Text, tone: Tone = :plain }
 
-pub fn lines(plan: Planner) -> List<Line> {
+pub fn lines(plan: Planner, held_shells: [ProcessId]) -> List<Line> {
   shown = plan.trackers.values().filter(followed => followed.job.has_drives())
   if shown.is_empty() {
     return [Line { text: "No copies are running.", tone: :title }]
@@ -23,7 +23,8 @@ pub fn lines(plan: Planner) -> List<Line> {
   page.push(Line { text: "" })
   page.append(job_table(plan, shown, waiting))
 
-  notes = remarks(plan)
+  var notes = remarks(plan)
+  if not held_shells.is_empty() { notes.insert(0, "Held shells: {names(held_shells)}") }
   if not notes.is_empty() { page.push(Line { text: "" }) }
   page + notes.map(note => Line { text: printf.replace_control_chars(note) })
 }
@@ -46,8 +47,8 @@ fn speed_text(bytes_per_second: F64) -> Text {
   "{printf.format_size(bytes_per_second.to_int_clamped(0, Int.max_value()), :decimal)}/s"
 }
 
-fn names(jobs: [JobId]) -> Text {
-  jobs.sorted_by(id => id.pid).map(id => "{id.pid}").join(", ")
+fn names(processes: [ProcessId]) -> Text {
+  processes.sorted_by(id => id.pid).map(id => "{id.pid}").join(", ")
 }
 
 table exempt_state(reason: Exemption) -> Str {
@@ -133,7 +134,7 @@ fn remarks(plan: Planner) -> List<Text> {
 fn explanation(hazard: Hazard) -> Text {
   match hazard {
     :in_foreground =>
-      "A foreground copy isn't paused, as its shell would move on. See --foreground."
+      "A foreground copy isn't paused, as its shell would move on. See --hold-shells."
     :cannot_hold(obstacle) => "{trouble(obstacle)} Start the copy with `&`."
     :busy_shell =>
       "An unsafe copy's shell could move on. For turns, leave that shell at its prompt."

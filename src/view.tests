@@ -1,6 +1,8 @@
-import ./household { Household }
+import ./household { Household, holding_rules, usual_rules }
 
-fn page(house: Household) -> Text { lines(house.plan).map(line => line.text).join("\n") }
+fn page(house: Household) -> Text {
+  lines(house.plan, house.held_shells()).map(line => line.text).join("\n")
+}
 
 test "the display has the turns, the combined speed and who goes next" {
   var house = Household("aB aC aD eF")
@@ -85,7 +87,7 @@ test "the display says why a copy is left alone" {
     101  stopped          0 B/s  a → C                  cp a C
     102  idle             0 B/s  a → D                  cp a D
 
-    A foreground copy isn't paused, as its shell would move on. See --foreground.
+    A foreground copy isn't paused, as its shell would move on. See --hold-shells.
     """
 }
 
@@ -120,6 +122,24 @@ test "the display says once why each kind of copy can't have its shell held, and
     A foreground copy is under a process that's hidden. Start the copy with `&`.
     A foreground copy can't be paused under script. Start the copy with `&`.
     """)
+}
+
+test "the display lists the shells that are held, lowest first" {
+  var house = Household("aB aC", holding_rules)
+  house.put_under(1, [95, 90])
+  house.run(5s)
+  expect page(house).contains("101  waiting") and page(house).contains("\n\nHeld shells: 90, 95\n")
+  house.run(10s)
+  expect page(house).contains("101  running") and not page(house).contains("Held")
+}
+
+test "the option isn't suggested for a copy whose shell someone else has stopped" {
+  var house = Household("aB", each(usual_rules, holding_rules))
+  house.put_under(0, [90])
+  house.jobs[0].shells[0].is_stopped = true
+  house.run(5s)
+  expect page(house).contains("100  foreground") and not page(house).contains("--hold-shells")
+  expect page(house).ends_with("stopped by someone else. Start the copy with `&`.")
 }
 
 test "a drive's name can't drive the terminal" {

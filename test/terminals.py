@@ -52,6 +52,19 @@ def is_there_and_stopped(pid):
         return is_stopped(pid)
 
 
+def ancestors_in_session(pid):
+    with contextlib.suppress(OSError), open(f"/proc/{pid}/stat") as file:
+        parent = int(file.read().rpartition(")")[2].split()[1])
+        if parent > 1 and os.getsid(parent) == os.getsid(pid):
+            return [parent, *ancestors_in_session(parent)]
+    return []
+
+
+def held_shells(page):
+    line = re.search("^Held shells: (.*)", page, re.M)
+    return set(map(int, line[1].split(", "))) if line else set()
+
+
 def end_sleeps():
     for pid, words in commands().items():
         if words[0] == SLEEP:
@@ -69,7 +82,7 @@ def end_what_was_typed():
 class Case:
     """A line typed in a shell. Each COPY in it is a dd that goes on until the script finishes it,
     and the first is the one on test. READ is one that writes to a pipe, which has to lead to OUT.
-    SLEEP lasts until end_sleeps, and MARK leaves a file."""
+    SLEEP lasts until end_sleeps, MARK leaves a file, and STATUS leaves $? in that file."""
 
     numbers = itertools.count()
 
@@ -81,14 +94,21 @@ class Case:
         line = re.sub("COPY|READ", self.add_copy, line)
         self.source = next(iter(self.feeds))
         line = line.replace("OUT", f"{self.source}.out").replace("MARK", f"touch {self.mark}")
+        line = line.replace("STATUS", f"echo $? >{self.mark}")
         self.terminal = typed(shell, line.replace("SLEEP", f"{SLEEP} 200"))
 
     def add_copy(self, word):
         source = f"{MEMORY}/{next(self.numbers)}"
         os.mkfifo(source)
         self.feeds[source], self.fed[source] = os.open(source, os.O_RDWR | os.O_NONBLOCK), 0
-        output = f"of={source}.out" if word[0] == "COPY" else ""
+        return self.command_for(word[0], source)
+
+    def command_for(self, word, source):
+        output = f"of={source}.out" if word == "COPY" else ""
         return f"{DD} if={source} {output} bs=64k status=none"
+
+    def is_run_by(self, words):
+        return words[:2] == [DD, f"if={self.source}"]
 
     def type(self, line):
         os.write(self.terminal, line.replace("SLEEP", f"{SLEEP} 200").encode() + b"\n")
@@ -125,6 +145,10 @@ class Case:
     def has_left_mark(self):
         return os.path.exists(self.mark)
 
+    def status(self):
+        with contextlib.suppress(FileNotFoundError), open(self.mark) as file:
+            return file.read().strip()
+
     def state(self, page):
         row = re.search(rf"^ *{self.pid} +(\w+)", page, re.M)
         return row and row[1]
@@ -136,12 +160,14 @@ def cases_of(*lines):
 
 def begin(cases):
     def are_all_found():
-        pids = {words[1]: pid for pid, words in commands().items() if words[0] == DD}
+        running = commands().items()
         for case in cases:
-            case.pid = pids.get(f"if={case.source}")
+            case.pid = min((pid for pid, words in running if case.is_run_by(words)), default=None)
         return all(case.pid and case.has_begun() for case in cases)
 
     wait_until(are_all_found, "every copy has begun")
+    for case in cases:
+        case.shells = ancestors_in_session(case.pid)
 
 
 def watch(*options):
@@ -214,4 +240,12 @@ def finish(cases):
         case.feeds = {}
     with contextlib.suppress(AssertionError):
         wait_until(lambda: all(case.is_whole() for case in cases), "the copies are whole", 10)
-    expect_of_each(cases, Case.is_whole, "these copies were killed:")
+    expect_of_each(cases, lambda case: case.is_whole(), "these copies were killed:")
+
+
+def finish_unnoticed(cases):
+    """Expects each line's STATUS to wait for its copies and to be 0, with no word of a stop."""
+    expect_of_each(cases, lambda case: not case.has_left_mark(), "these went on too soon:")
+    finish(cases)
+    feed_until_each(cases, lambda case, _: case.status() == "0", "each status is 0")
+    expect_of_each(cases, lambda case: "Stopped" not in case.shown(), "these shells noticed:")

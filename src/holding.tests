@@ -1,0 +1,63 @@
+// Copies whose shells are held. The model's kernel panics at any pause that a shell could notice.
+import ./hazards { Hazard }
+import ./household { Household, holding_rules, usual_rules }
+import ./planner { Rules }
+
+fn Household.held(self) -> List<Int> { @held_shells().map(id => Int(id.pid)).sorted() }
+
+test "six copies that are typed plainly take the same turns as if they'd been started with &" {
+  var typed = Household("ab ab ac cd bd cd", holding_rules), plain = Household("ab ab ac cd bd cd")
+  for at in 0..6 { typed.put_under(at, [50 + at]) }
+  var runs = List<List<Int>>()
+  for second in 0..900 {
+    typed.tick()
+    plain.tick()
+    expect typed.paused() == plain.paused() and typed.held() == typed.paused().map(pid => pid - 50)
+    if second >= 600 and second % 30 == 0 {
+      runs.push(List.filled_by(6, at => 100 + at).filter(pid => not typed.paused().has(pid)))
+    }
+  }
+
+  for at in 3..runs.size { expect runs[at].size == 2 and runs[at] == runs[at - 3] }
+  expect Set.of(runs[..3].flat_map(pids => pids)).size == 6
+}
+
+test "two copies of one shell take turns, and it's held until one of them has ended" {
+  var house = Household("ab ab", holding_rules), waited = Set<Int>()
+  for at in 0..2 { house.put_under(at, [50]) }
+  house.run(32s)
+  for _ in 0..90 {
+    house.tick()
+    expect house.paused().size == 1 and house.held() == [50]
+    waited.extend(house.paused())
+  }
+
+  expect waited.size == 2
+  _ = house.jobs.remove(each(0, 1))
+  house.tick()
+  expect house.kernel.paused.is_empty()
+}
+
+test "without the option, no shell is held" {
+  var house = Household("ab ab", Rules { ..usual_rules, pauses_foreground: each(false, true) })
+  for at in 0..2 { house.put_under(at, [50]) }
+  house.kernel.lets_shells_notice = true
+  house.run(5s)
+  expect house.kernel.paused.size == if house.plan.rules.pauses_foreground { 2 } else { 0 }
+}
+
+test "the option does nothing for a copy that's unsafe, or whose shell can't be held" {
+  var house = Household("ab ab ab ab ab", holding_rules)
+  house.jobs[0].hazard = each<Hazard>(:busy_shell, :hang_up, :cannot_hold(:under("tmux")))
+  house.put_under(1, [50, 51])
+  house.jobs[1].shells[each(0, 1)].is_stopped = true
+  house.put_under(2, [52, 53])
+  house.kernel.protected.add(house.jobs[2].shells[each(0, 1)].id)
+  for _ in 0..200 {
+    house.tick()
+    expect house.paused().all(pid => pid > 102) and house.held() == []
+  }
+
+  expect house.plan.exempt.values()[1..]
+    == [:at_risk(:cannot_hold(:stopped_shell)), :at_risk(:cannot_hold(:protected_shell))]
+}
