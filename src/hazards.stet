@@ -18,6 +18,7 @@ pub type Obstacle =
   | distracted_shell  // It, or something above it, is busy with another command.
   | stopped_shell
   | protected_shell
+  | woken_shell
 
 // What one look found out about the processes that aren't copies.
 pub type Surroundings {

@@ -61,3 +61,24 @@ test "the option does nothing for a copy that's unsafe, or whose shell can't be 
   expect house.plan.exempt.values()[1..]
     == [:at_risk(:cannot_hold(:stopped_shell)), :at_risk(:cannot_hold(:protected_shell))]
 }
+
+test "a woken shell's copies are resumed at the next look, and it's never held again" {
+  var house = Household("ab ab ab", holding_rules)
+  house.put_under(2, [50, 51])
+  house.run(5s)
+  expect house.held() == [50, 51]
+  house.wake(house.held_shells()[each(0, 1)], keeps_waiting: each(false, true))
+  house.start("ab")
+  house.put_under(3, [50, 51])
+  for _ in 0..200 {
+    house.tick()
+    expect house.paused().all(pid => pid < 102) and house.kernel.paused.all(id => id.pid >= 100)
+  }
+
+  expect house.plan.exempt.values() == List.filled(2, :at_risk(:cannot_hold(:woken_shell)))
+
+  // A copy that's started there with & takes turns.
+  house.start("ab")
+  house.run(2s)
+  expect house.plan.queue.find(house.jobs[4].id) is not none
+}

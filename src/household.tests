@@ -139,6 +139,19 @@ pub fn Household.put_under(edit self, at: Int, shells: [Pid]) {
   @jobs[at].shells = shells.map(pid => Shell { id: ProcessId { pid, start_time: 0 } })
 }
 
+// The shell sees that its child has stopped, and goes back to its prompt unless it has more to wait
+// for.
+pub fn Household.wake(edit self, id: ProcessId, keeps_waiting: Bool = false) {
+  if not @kernel.paused.swap_remove(id) { return }
+  for edit job in @jobs {
+    at = job.shells.find_where(shell => shell.id == id) else continue
+    job.shells[at].is_stopped = false
+    if keeps_waiting { continue }
+    job.shells.remove_range(0, at + 1)
+    if job.shells.is_empty() { job.hazard = none }
+  }
+}
+
 pub fn Household.held_shells(self) -> List<ProcessId> { @pauser.shells.keys() }
 
 // Each of the loop's files takes `file_time` at full speed.

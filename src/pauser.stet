@@ -32,10 +32,18 @@ pub type Pauser {
   // Those of them that are shells, in the order that they stopped, and what each was waiting in.
   pub readonly shells: Map<ProcessId, Wait?> = Map(),
   pub readonly refused: Set<ProcessId> = Set(),  // The system won't let these be paused.
+  pub readonly woken: Set<ProcessId> = Set(),    // Something else resumed these shells.
   pub readonly put_off: Set<ProcessId> = Set(),  // These weren't as the latest look had found them.
 }
 
 pub fn Pauser.new() -> Pauser { Pauser {} }
+
+// A held shell isn't signaled again, as a copy is, since it may have gone on to its next command.
+pub fn Pauser.note_woken_shells(edit self) {
+  for id, _ in @shells {
+    if onlooker.glance_at(id)?.is_stopped == false { @woken.add(id) }
+  }
+}
 
 // Pauses each of these jobs, and then resumes every other process that it had paused.
 pub fn Pauser.hold(edit self, jobs: [Team]) {

@@ -20,7 +20,11 @@ pub data Rules {
 }
 
 // What has come of pausing so far.
-pub data Pauses { held: Set<ProcessId> = Set(), refused: Set<ProcessId> = Set() }
+pub data Pauses {
+  held: Set<ProcessId> = Set(),
+  refused: Set<ProcessId> = Set(),
+  woken: Set<ProcessId> = Set(),
+}
 
 // The reasons for a job to be left as it is.
 pub type Exemption = stopped_by_another | protected | idle | at_risk(Hazard) | signaled
@@ -231,6 +235,9 @@ fn Planner.track(edit self, jobs: [Job], elapsed: Duration, pauses: Pauses) {
       followed = Tracker(job)
     }
 
+    // This goes by the last look, since a shell that has been woken may no longer be waiting.
+    if was_paused and has_woken_shell(followed.job, pauses) { followed.lose_shell() }
+
     // The patience is longer than a part of a trial, in which one job may starve the other.
     followed.observe(job, elapsed, was_paused, patience: @rules.turn / 2)
   }
@@ -288,7 +295,7 @@ fn exemption(followed: Tracker, pauses: Pauses, rules: Rules) -> Exemption? {
     :protected
   } else if not followed.is_busy {
     :idle
-  } else if hazard_of(followed.job, pauses) is some(hazard) and not rules.accepts(hazard) {
+  } else if hazard_of(followed, pauses) is some(hazard) and not rules.accepts(hazard) {
     :at_risk(hazard)
   } else if followed.is_answering() {
     :signaled
@@ -298,14 +305,21 @@ fn exemption(followed: Tracker, pauses: Pauses, rules: Rules) -> Exemption? {
 }
 
 // The survey can't tell who stopped a shell, or what has come of trying to.
-fn hazard_of(job: Job, pauses: Pauses) -> Hazard? {
-  if job.shells.any(shell => shell.is_stopped and not pauses.held.has(shell.id)) {
+fn hazard_of(followed: Tracker, pauses: Pauses) -> Hazard? {
+  job = followed.job
+  if followed.has_lost_shell or has_woken_shell(job, pauses) {
+    :cannot_hold(:woken_shell)
+  } else if job.shells.any(shell => shell.is_stopped and not pauses.held.has(shell.id)) {
     :cannot_hold(:stopped_shell)
   } else if job.shells.any(shell => pauses.refused.has(shell.id)) {
     :cannot_hold(:protected_shell)
   } else {
     job.hazard
   }
+}
+
+fn has_woken_shell(job: Job, pauses: Pauses) -> Bool {
+  job.shells.any(shell => pauses.woken.has(shell.id))
 }
 
 fn Rules.accepts(self, hazard: Hazard) -> Bool {

@@ -130,7 +130,13 @@ pub fn act_on(jobs: [Job], elapsed: Duration, edit plan: Planner, edit pauses: P
     }
   }
 
-  plan.step(jobs, elapsed, Pauses { held: copy pauses.held, refused: copy pauses.refused })
+  pauses.note_woken_shells()
+  plan.step(jobs, elapsed, Pauses {
+    held: copy pauses.held,
+    refused: copy pauses.refused,
+    woken: copy pauses.woken,
+  })
+
   groups = plan.to_pause()
   prove every group in groups {
     any job in jobs {

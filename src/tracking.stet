@@ -18,8 +18,9 @@ data Sample { time: Duration = 0s, bytes: Int = 0 }
 pub type Tracker {
   pub readonly job: Job,
   pub readonly is_busy: Bool = false,
-  pub readonly latest_bytes: Int = 0,  // moved between the last two looks
-  undecided: Sample = Sample {},       // what's been seen since `is_busy` was last set
+  pub readonly latest_bytes: Int = 0,         // moved between the last two looks
+  pub readonly has_lost_shell: Bool = false,  // That was woken, and found it paused.
+  undecided: Sample = Sample {},              // what's been seen since `is_busy` was last set
   recent: Deque<Sample> = Deque(),
   since_signal: Duration? = none,  // until it has gone back to copying
 }
@@ -85,6 +86,8 @@ pub fn Tracker.observe(
     @undecided = Sample {}
   }
 }
+
+pub fn Tracker.lose_shell(edit self) { @has_lost_shell = true }
 
 fn Tracker.follow_signal(edit self, job: Job, elapsed: Duration) {
   if job.members.any(member => member.has_signal) {

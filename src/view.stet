@@ -149,6 +149,7 @@ fn trouble(obstacle: Obstacle) -> Text {
     :distracted_shell => "A foreground copy is under a shell that could move on."
     :stopped_shell => "A foreground copy's shell was stopped by someone else."
     :protected_shell => "A foreground copy's shell can't be paused."
+    :woken_shell => "A foreground copy's shell was woken while it was held."
   }
 }
 

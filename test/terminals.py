@@ -23,14 +23,16 @@ for inherited in (signal.SIGHUP, signal.SIGINT, signal.SIGQUIT, signal.SIGTSTP):
     signal.signal(inherited, signal.SIG_DFL)
 
 
-def typed(shell, line):
-    """Returns the terminal, to which more can be written."""
+def open_terminal(shell):
     master, slave = pty.openpty()
     start([*shell.split(), "-i"], stdin=slave, stdout=slave, stderr=slave, start_new_session=True,
           preexec_fn=lambda: fcntl.ioctl(0, termios.TIOCSCTTY, 0))
     os.close(slave)
-    os.write(master, f"{line}\n".encode())
     return master
+
+
+def typed(shell, line):
+    os.write(open_terminal(shell), f"{line}\n".encode())
 
 
 def commands():
@@ -86,7 +88,7 @@ class Case:
 
     numbers = itertools.count()
 
-    def __init__(self, shell, line):
+    def __init__(self, shell, line, terminal=None):
         self.name = f"{shell}: {line}"
         self.feeds, self.fed, self.was_paused = {}, {}, False
         self.screen = b""
@@ -95,7 +97,12 @@ class Case:
         self.source = next(iter(self.feeds))
         line = line.replace("OUT", f"{self.source}.out").replace("MARK", f"touch {self.mark}")
         line = line.replace("STATUS", f"echo $? >{self.mark}")
-        self.terminal = typed(shell, line.replace("SLEEP", f"{SLEEP} 200"))
+        self.terminal = terminal or open_terminal(shell)
+        self.type(line)
+
+    def then(self, line):
+        """Types another case in the same terminal."""
+        return Case(self.name, line, self.terminal)
 
     def add_copy(self, word):
         source = f"{MEMORY}/{next(self.numbers)}"
