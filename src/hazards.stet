@@ -119,7 +119,13 @@ fn Surroundings.shells_above(self, process: Status, team: [Status]) -> List<Shel
     if line.has(parent) or not @is_in_wait_for(parent, line) { fail Obstacle.distracted_shell }
 
     id = parent.id() else fail Obstacle.protected_shell
-    found.insert(0, Shell { id, wait, is_stopped: parent.is_stopped })
+    found.insert(0, Shell {
+      id,
+      wait,
+      is_stopped: parent.is_stopped,
+      has_signal: procfs.has_signal_waiting(parent),
+    })
+
     line.push(parent)
   }
 }

@@ -1,6 +1,7 @@
 // Copies whose shells are held. The model's kernel panics at any pause that a shell could notice.
 import ./hazards { Hazard }
 import ./household { Household, holding_rules, usual_rules }
+import ./ids { Pid }
 import ./planner { Rules }
 
 fn Household.held(self) -> List<Int> { @held_shells().map(id => Int(id.pid)).sorted() }
@@ -81,4 +82,71 @@ test "a woken shell's copies are resumed at the next look, and it's never held a
   house.start("ab")
   house.run(2s)
   expect house.plan.queue.find(house.jobs[4].id) is not none
+}
+
+test "a held shell that's signaled is let go for a look with its copies, which spoils no trial" {
+  var house = Household("ab ab ab ab", holding_rules)
+  for at in 2..4 { house.put_under(at, [50, 51]) }
+  house.run(5s)
+  house.signal_shell(house.held_shells()[each(0, 1)])
+  house.tick()
+  expect house.paused() == [101] and house.held() == []
+  house.tick()
+  expect house.paused() == [101, 102, 103] and house.held() == [50, 51]
+  expect house.plan.known.cut_short.is_empty()
+}
+
+// The terminals that a copy may be typed in. The shell 52 is waiting for two others.
+const terminals: List<List<Pid>> = [[50], [51], [52, 53], [52, 54, 55]]
+
+type Deed =
+  | types(u8)
+  | ends(u8)
+  | wakes(u8, Bool)
+  | signals_shell(u8)
+  | signals_copy(u8)
+  | stops_copy(u8)
+
+type Lag = Int where 0 <= it <= 3
+type Deeds = List<(Deed, Lag)> where it.size <= 20
+
+fn Household.undergo(edit self, deed: Deed) {
+  count = @jobs.size
+  held = @held_shells()
+  match deed {
+    :types(n) => {
+      @start("ab")
+      @put_under(count, terminals[Int(n) % terminals.size])
+      for edit shell in @jobs[count].shells { shell.is_stopped = @kernel.paused.has(shell.id) }
+    }
+    :ends(n) if count > 0 => _ = @jobs.remove(Int(n) % count)
+    :wakes(n, keeps_waiting) if held.size > 0 => @wake(held[Int(n) % held.size], keeps_waiting)
+    :signals_shell(n) if held.size > 0 => @signal_shell(held[Int(n) % held.size])
+    :signals_copy(n) if count > 0 => @meddle(Int(n) % count, :is_signaled(:last))
+    :stops_copy(n) if count > 0 => @meddle(Int(n) % count, :is_stopped(:first))
+    else => {}
+  }
+}
+
+test "whatever happens, the shells that are held are just those of the paused copies" (
+  deeds: Deeds,
+) {
+  var house = Household("ab ab", Rules { turn: 6s, max_wait: 3, holds_shells: true })
+  for n in 0..4 { house.undergo(:types(u8(n))) }
+  house.run(each(2s, 9s))
+  var woken = Set<Int>()
+  for (deed, lag) in deeds {
+    before = Set.of(house.held())
+    house.undergo(deed)
+    woken.add_all(before.filter(pid => not house.kernel.paused.any(id => id.pid == pid)))
+    house.kernel.shell_lag = lag
+    for _ in 0..3 {
+      house.tick()
+      paused = house.jobs.filter(job => house.is_paused(job))
+      expect house.kernel.paused
+        == Set.of(paused.flat_map(job => job.processes() + job.shells.map(shell => shell.id)))
+      expect paused.all(job => not job.has_signal()) and not house.held().any(pid => woken.has(pid))
+      expect house.longest_pause <= 6s * 3 + 2s
+    }
+  }
 }

@@ -152,6 +152,15 @@ pub fn Household.wake(edit self, id: ProcessId, keeps_waiting: Bool = false) {
   }
 }
 
+// The shell catches the signal, and goes on waiting.
+pub fn Household.signal_shell(edit self, id: ProcessId) {
+  for edit job in @jobs {
+    for edit shell in job.shells {
+      if shell.id == id { shell.has_signal = shell.is_stopped }
+    }
+  }
+}
+
 pub fn Household.held_shells(self) -> List<ProcessId> { @pauser.shells.keys() }
 
 // Each of the loop's files takes `file_time` at full speed.
@@ -307,7 +316,10 @@ fn Household.look(edit self, elapsed: Duration) {
       if not member.is_stopped { member.has_signal = false }
     }
 
-    for edit shell in job.shells { shell.is_stopped = @kernel.is_stopped[shell.id] }
+    for edit shell in job.shells {
+      shell.is_stopped = @kernel.is_stopped[shell.id]
+      if not shell.is_stopped { shell.has_signal = false }
+    }
   }
 }
 

@@ -15,7 +15,12 @@ pub fn meddler_name(process: Status) -> Text? {
 }
 
 // A shell that would notice a copy's pause, unless it's paused first.
-pub data Shell { id: ProcessId, wait: Wait? = none, is_stopped: Bool = false }
+pub data Shell {
+  id: ProcessId,
+  wait: Wait? = none,
+  is_stopped: Bool = false,
+  has_signal: Bool = false,
+}
 
 // A script with job control may ignore Ctrl-Z too, but not SIGTERM.
 pub fn is_interactive(process: Status) -> Bool { process.ignores(:tstp) and process.ignores(:term) }

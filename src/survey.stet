@@ -57,7 +57,9 @@ pub fn Job.has(self, id: ProcessId) -> Bool {
   @members.any(member => member.id == id)
 }
 
-pub fn Job.has_signal(self) -> Bool { @members.any(member => member.has_signal) }
+pub fn Job.has_signal(self) -> Bool {
+  @members.any(member => member.has_signal) or @shells.any(shell => shell.has_signal)
+}
 
 pub fn Job.has_drives(self) -> Bool { not @sources.is_empty() or not @destinations.is_empty() }
 

@@ -89,6 +89,7 @@ pub fn Tracker.observe(
 
 pub fn Tracker.lose_shell(edit self) { @has_lost_shell = true }
 
+// A shell only needs one look for its own signal. After that it can be seen whether it still waits.
 fn Tracker.follow_signal(edit self, job: Job, elapsed: Duration) {
   if job.members.any(member => member.has_signal) {
     @since_signal = 0s
