@@ -177,22 +177,22 @@ def begin(cases):
         case.shells = ancestors_in_session(case.pid)
 
 
-def watch(*options):
-    return start_turns("--program", os.path.basename(DD), "--max-wait", "999", *options)
+def watch(*options, **streams):
+    return start_turns("--program", os.path.basename(DD), "--max-wait", "999", *options, **streams)
 
 
 crowd = []
 
 
-def watch_a_crowd(*options):
+def watch_a_crowd(*options, **streams):
     if not crowd:
         crowd.extend(start_copier(MEMORY, "heads", slot) for slot in range(2))
-    return watch(*options)
+    return watch(*options, **streams)
 
 
-def measure_the_drive(*options):
+def measure_the_drive(*options, **streams):
     """Starts turns on a trial of two copies, for which any other would wait for minutes."""
-    turns = watch_a_crowd("--turn", "600s", *options)
+    turns = watch_a_crowd("--turn", "600s", *options, **streams)
     wait_until(lambda: any(map(is_stopped, crowd)), "the trial has begun")
     return turns
 
