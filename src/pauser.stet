@@ -8,8 +8,12 @@ import ./onlooker
 import ./procfs { Wait }
 import ./shells { Shell }
 
-// The processes of a job, and the shells to hold while they're paused, outermost first.
-pub data Team { members: List<ProcessId>, shells: List<Shell> = [] }
+// What there is to pause for one job.
+pub data Team {
+  members: List<ProcessId>,
+  stopped: List<ProcessId> = [],  // those of them that the look found stopped
+  shells: List<Shell> = [],       // outermost first
+}
 
 pub fn Team.processes(self) -> List<ProcessId> { @shells.map(shell => shell.id) + @members }
 
@@ -119,9 +123,15 @@ pub fn Pauser.hold(edit self, jobs: [Team]) {
   @put_off.clear()
   for job in jobs { @hold_shells(job.shells) }
   ready = jobs.filter(job => job.shells.all(shell => @shells.has(shell.id)))
-  @pause_each(ready.flat_map(job => job.members))
+  @pause_each(ready.flat_map(job => @left_to_pause(job)))
   paused = @whole_jobs_among(jobs)
   @resume(@held.difference(paused))
+}
+
+// One that's held is signaled again if something has woken it. But that has to be before the look,
+// or else an `fg` may since have put it in the foreground.
+fn Pauser.left_to_pause(self, job: Team) -> List<ProcessId> {
+  job.members.filter(id => not (@held.has(id) and job.stopped.has(id)))
 }
 
 // A job that can't be paused whole isn't paused at all.
@@ -215,7 +225,6 @@ pub fn Pauser.resume_all(edit self) {
   @resume(@held)
 }
 
-// One that's already held is signaled again, in case something else has woken it.
 fn Pauser.pause(edit self, id: ProcessId, role: Role) {
   // The guardian has heard of a process before it's first stopped.
   claim before ProcessControl.signal_exact(pid, start_time, _) {

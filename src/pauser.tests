@@ -132,3 +132,10 @@ test "a job gets no signal if its shell has moved on, is refused or is slow to s
   pauser.hold([job([10], under: [6])])
   expect signals() == "stop 5, {sent}cont 5" and pauser.refused == Set.of(named([6]))
 }
+
+test "a paused process is only signaled again if the look found it running" {
+  var pauser = Pauser()
+  pauser.hold([job([10, 11])])
+  pauser.hold([Team { ..job([10, 11]), stopped: named([10]) }])
+  expect signals() == "stop 10, stop 11, stop 11" and pauser.held == Set.of(named([10, 11]))
+}

@@ -194,7 +194,11 @@ pub fn Planner.to_pause(self) -> List<Team> {
 }
 
 pub fn Rules.team_of(self, job: Job) -> Team {
-  Team { members: job.processes(), shells: if @holds_shells { job.shells } else { [] } }
+  Team {
+    members: job.processes(),
+    stopped: job.members.filter(member => member.is_stopped).map(member => member.id),
+    shells: if @holds_shells { job.shells } else { [] },
+  }
 }
 
 pub fn Planner.tracker(self, id: JobId) -> read Tracker {

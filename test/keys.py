@@ -117,3 +117,16 @@ for ending in (signal.SIGTERM, signal.SIGKILL):
     expect_prompts(cases)
     expect_to_stay_stopped(cases)
     bring_back_and_finish(cases)
+
+# A paused copy that's brought to the foreground has its shell held before it's paused again.
+turns = measure_the_drive("--hold-shells")
+cases = pause(cases_of("COPY &"))
+for case in cases:
+    case.type(f"fg; : >{case.mark}")
+feed_until_each(cases, lambda case, _: is_stopped(case.shells[0]) and case.is_paused(),
+                "each copy is paused with its shell")
+turns.terminate()
+turns.wait(10)
+feed_for(cases, 0.3)  # Nothing shows that every shell has had its chance to go on.
+expect_of_each(cases, lambda case: not case.has_left_mark(), "these went on too soon:")
+finish(cases)
