@@ -15,7 +15,11 @@ pub data Team {
   shells: List<Shell> = [],       // outermost first
 }
 
-pub fn Team.processes(self) -> List<ProcessId> { @shells.map(shell => shell.id) + @members }
+pub fn Team.processes(self) -> List<ProcessId> {
+  claim every id: ProcessId { result.has(id) == @has(id) }
+
+  @shells.map(shell => shell.id) + @members
+}
 
 pub type Role = member | shell
 
@@ -39,11 +43,26 @@ pub type Pauser {
   pub readonly woken: Set<ProcessId> = Set(),    // Something else resumed these shells.
   pub readonly put_off: Set<ProcessId> = Set(),  // These weren't as the latest look had found them.
 }
+  claim every id, _ in @shells { @held.has(id) }
 
 pub fn Pauser.new() -> Pauser { Pauser {} }
 
+// What has come of pausing so far.
+pub data Pauses {
+  held: Set<ProcessId> = Set(),
+  refused: Set<ProcessId> = Set(),
+  woken: Set<ProcessId> = Set(),
+}
+
+pub fn Pauser.so_far(self) -> Pauses { Pauses { held: @held, refused: @refused, woken: @woken } }
+
 // A held shell isn't signaled again, as a copy is, since it may have gone on to its next command.
 pub fn Pauser.note_woken_shells(edit self) {
+  claim identical(self, Pauser { ..old self, woken: @woken })
+  claim every id in old @woken { @woken.has(id) }
+  claim every id, _ in @shells { onlooker.glance_at(id) called }
+  claim every onlooker.glance_at(id) returned seen { seen?.is_stopped != false or @woken.has(id) }
+
   for id, _ in @shells {
     if onlooker.glance_at(id)?.is_stopped == false { @woken.add(id) }
   }
@@ -62,25 +81,27 @@ pub fn Pauser.hold(edit self, jobs: [Team]) {
     }
   }
 
-  // It stops no process but these.
+  // It stops no process but these, and none until the shells above it have been seen to stop.
   claim before ProcessControl.signal_exact(pid, start_time, what) {
-    if what is not :cont {
-      what is :stop and any job in jobs {
-        any id in job.processes() { id.pid == pid and id.start_time == start_time }
-      }
+    if what is :stop {
+      any job in jobs { job.is_ready_for(pid, start_time, old self) }
+    } else {
+      what is :cont or passes_on_ctrl_z(pid, start_time, what)
     }
   }
 
   claim every id: ProcessId {
     if was_sent(id, :stop) {
-      any job in jobs { job.processes().has(id) }
+      any job in jobs { job.has(id) }
     }
   }
 
   // A job is paused whole, and isn't resumed even for a moment.
   claim if succeeds {
     every id: ProcessId {
-      if @can_hold(id, jobs) { has_obeyed(id, :stop) and not was_sent(id, :cont) }
+      if @can_hold(id, jobs) {
+        (has_obeyed(id, :stop) or (old self).is_still_paused(id, jobs)) and not was_sent(id, :cont)
+      }
     }
   }
 
@@ -93,19 +114,17 @@ pub fn Pauser.hold(edit self, jobs: [Team]) {
     }
   }
 
-  // A job is only let off because the system refused to stop one of its processes.
+  // A job is only let off because the system refused to stop one of its processes, or for this look
+  // because one wasn't as expected.
+  claim every id in @put_off { @refused.has(id) or has_surprised(id) }
+  claim identical(@woken, old @woken)
   claim every id: ProcessId {
     @refused.has(id) == ((old @refused).has(id) or was_refused(id))
   }
 
   // However it comes to stop a process, the guardian has heard of that first.
   claim before ProcessControl.signal_exact(pid, start_time, what) {
-    if what is :stop {
-      (any id in old @held { id.pid == pid and id.start_time == start_time })
-        or any Guardian.watch(id, _) returned :noted {
-          id.pid == pid and id.start_time == start_time
-        }
-    }
+    if what is :stop { is_announced(pid, start_time, old self) }
   }
 
   // The guardian is told to forget a process only when it isn't paused, and always once it's
@@ -116,22 +135,67 @@ pub fn Pauser.hold(edit self, jobs: [Team]) {
 
   claim every id: ProcessId { not has_obeyed(id, :cont) or Guardian.forget(id) called }
 
-  claim if fails {
-    any Guardian.watch(_, _) returned answer { answer is not :noted }
-  }
+  claim if fails { has_lost_guardian() }
 
   @put_off.clear()
-  for job in jobs { @hold_shells(job.shells) }
-  ready = jobs.filter(job => job.shells.all(shell => @shells.has(shell.id)))
-  @pause_each(ready.flat_map(job => @left_to_pause(job)))
+  @pause_all(jobs)
   paused = @whole_jobs_among(jobs)
   @resume(@held.difference(paused))
 }
 
-// One that's held is signaled again if something has woken it. But that has to be before the look,
-// or else an `fg` may since have put it in the foreground.
-fn Pauser.left_to_pause(self, job: Team) -> List<ProcessId> {
-  job.members.filter(id => not (@held.has(id) and job.stopped.has(id)))
+fn Pauser.pause_all(edit self, jobs: [Team]) {
+  claim @has_only_paused(old self)
+  claim if fails { has_lost_guardian() }
+  claim every id: ProcessId {
+    if was_sent(id, :stop) {
+      any job in jobs { job.has(id) }
+    }
+  }
+
+  claim before Guardian.forget(id) { not (old @held).has(id) and not has_received(id, :stop) }
+  claim before ProcessControl.signal_exact(pid, start_time, what) {
+    what is :stop
+      and (any job in jobs { job.is_ready_for(pid, start_time, old self) })
+      and is_announced(pid, start_time, old self)
+  }
+
+  claim if succeeds {
+    every id: ProcessId {
+      if @can_hold(id, jobs) {
+        has_obeyed(id, :stop) or (old self).is_still_paused(id, jobs)
+      }
+    }
+  }
+
+  for at, job in jobs {
+    invariant @has_only_paused(old self) and @has_only_added_shells(old self)
+    invariant every earlier in jobs[..at] { @has_tried_shells_of(earlier) }
+    invariant every id: ProcessId {
+      if was_sent(id, :stop) {
+        any each in jobs { each.has(id) }
+      }
+    }
+
+    @hold_shells(job)
+  }
+
+  @pause_each(@left_to_pause(jobs))
+}
+
+// The processes of each job whose shells are held. One that's paused already is signaled again if
+// something woke it before the look. If that was since, it may have been an `fg`.
+fn Pauser.left_to_pause(self, jobs: [Team]) -> List<ProcessId> {
+  claim every id: ProcessId {
+    result.has(id) == any job in jobs {
+      job.members.has(id)
+        and not (@held.has(id) and job.stopped.has(id))
+        and every shell in job.shells { @shells.has(shell.id) }
+    }
+  }
+
+  jobs
+    .filter(job => job.shells.all(shell => @shells.has(shell.id)))
+    .flat_map(job => job.members.filter(id => not (@held.has(id) and job.stopped.has(id))))
 }
 
 // A job that can't be paused whole isn't paused at all.
@@ -146,22 +210,44 @@ fn Pauser.whole_jobs_among(self, jobs: [Team]) -> Set<ProcessId> {
   whole
 }
 
-fn Pauser.is_let_off(self, id: ProcessId) -> Bool { @refused.has(id) or @put_off.has(id) }
+pub fn Pauser.is_let_off(self, id: ProcessId) -> Bool { @refused.has(id) or @put_off.has(id) }
 
 // A shell that's still on its way to a stop would see its child stop, so each has to get there
 // before anything below it is signaled.
-fn Pauser.hold_shells(edit self, line: [Shell]) {
-  for shell in line {
+fn Pauser.hold_shells(edit self, job: Team) {
+  claim @has_only_paused(old self) and @has_only_added_shells(old self)
+  claim if succeeds { @has_tried_shells_of(job) } else { has_lost_guardian() }
+  claim every id: ProcessId {
+    if was_sent(id, :stop) { job.has(id) }
+  }
+
+  claim before Guardian.forget(id) { not (old @held).has(id) and not has_received(id, :stop) }
+  claim before ProcessControl.signal_exact(pid, start_time, what) {
+    what is :stop
+      and job.is_ready_for(pid, start_time, old self)
+      and is_announced(pid, start_time, old self)
+  }
+
+  for at, shell in job.shells {
+    invariant @has_only_paused(old self) and @has_only_added_shells(old self)
+    invariant every above in job.shells[..at] { @shells.has(above.id) }
+
     if @shells.has(shell.id) { continue }
     if @is_let_off(shell.id) { return }
-    if is_still_waiting(shell) { @pause(shell.id, :shell) }
-    if not @held.has(shell.id) or not comes_to_a_stop(shell.id) {
+    if not @stop_shell(shell) {
       @put_off.add(shell.id)
       return
     }
 
     @shells[shell.id] = shell.wait
   }
+}
+
+// Returns whether it has stopped.
+fn Pauser.stop_shell(edit self, shell: Shell) -> Bool {
+  if not is_still_waiting(shell) { return false }
+  @pause(shell.id, :shell)
+  @held.has(shell.id) and not @refused.has(shell.id) and comes_to_a_stop(shell.id)
 }
 
 // Since the look, it may have gone back to its prompt, or been stopped by its owner.
@@ -173,6 +259,10 @@ fn is_still_waiting(shell: Shell) -> Bool {
 const time_to_stop = 500ms
 
 fn comes_to_a_stop(id: ProcessId) -> Bool {
+  claim if result {
+    last onlooker.glance_at(id) returned some(glance) and glance.is_stopped
+  }
+
   deadline = Clock.monotonic() + time_to_stop
   while onlooker.glance_at(id) is some(glance) {
     if glance.is_stopped { return true }
@@ -183,30 +273,27 @@ fn comes_to_a_stop(id: ProcessId) -> Bool {
 }
 
 fn Pauser.pause_each(edit self, processes: [ProcessId]) {
-  claim ProcessControl.signal_exact(_, _, :cont) never called
+  claim @has_only_paused(old self) and identical(@shells, old @shells)
   claim before Guardian.forget(id) { not (old @held).has(id) and not has_received(id, :stop) }
-  claim every id: ProcessId {
-    @held.has(id) == ((old @held).has(id) or has_received(id, :stop))
-  }
-
-  claim every id: ProcessId {
-    @refused.has(id) == ((old @refused).has(id) or was_refused(id))
-  }
-
   claim if succeeds {
-    every id in processes { has_obeyed(id, :stop) or @refused.has(id) }
+    every id in processes { has_obeyed(id, :stop) or @is_let_off(id) }
+  } else {
+    has_lost_guardian()
+  }
+
+  claim every id: ProcessId {
+    if was_sent(id, :stop) { processes.has(id) }
+  }
+
+  claim before ProcessControl.signal_exact(pid, start_time, what) {
+    what is :stop
+      and (any id in processes { id.pid == pid and id.start_time == start_time })
+      and is_announced(pid, start_time, old self)
   }
 
   for at, id in processes {
-    invariant every each: ProcessId {
-      @held.has(each) == ((old @held).has(each) or has_received(each, :stop))
-    }
-
-    invariant every each in @held {
-      (old @held).has(each) or Guardian.watch(each, _) returned :noted
-    }
-
-    invariant every each in processes[..at] { has_obeyed(each, :stop) or @refused.has(each) }
+    invariant @has_only_paused(old self)
+    invariant every each in processes[..at] { has_obeyed(each, :stop) or @is_let_off(each) }
 
     // If its owner has stopped it since the look, the end of a pause would undo that.
     if not @held.has(id) and onlooker.glance_at(id)?.is_stopped == true {
@@ -248,9 +335,10 @@ fn Pauser.pause(edit self, id: ProcessId, role: Role) {
 // that nothing waits for it.
 fn Pauser.resume(edit self, processes: Set<ProcessId>) {
   claim before ProcessControl.signal_exact(pid, start_time, what) {
-    what is :cont
-      and not ProcessControl.signal_exact(pid, start_time, :cont) called
-      and any id in processes { id.pid == pid and id.start_time == start_time }
+    passes_on_ctrl_z(pid, start_time, what)
+      or (what is :cont
+        and not ProcessControl.signal_exact(pid, start_time, :cont) called
+        and any id in processes { id.pid == pid and id.start_time == start_time })
   }
 
   claim ProcessControl.signal_exact(_, _, :stop) never called
@@ -259,14 +347,25 @@ fn Pauser.resume(edit self, processes: Set<ProcessId>) {
     @held.has(id) == ((old @held).has(id) and not has_obeyed(id, :cont))
   }
 
-  claim identical(@refused, old @refused)
+  claim identical(self, Pauser { ..old self, held: @held, shells: @shells })
   claim before Guardian.forget(id) {
     processes.has(id) and (has_obeyed(id, :cont) or not (old @held).has(id))
   }
 
   claim every id in processes { @held.has(id) or Guardian.forget(id) called }
+  claim every id: ProcessId { not has_obeyed(id, :cont) or Guardian.forget(id) called }
 
-  for id in shells_last(processes, @shells.keys()) {
+  // A shell is only resumed after every copy, and every shell that was held later.
+  claim before end_pause(id) {
+    every other in processes {
+      if is_resumed_first(other, id, (old @shells).keys()) { was_sent(other, :cont) }
+    }
+  }
+
+  order = shells_last(processes, @shells.keys())
+  for at, id in order {
+    invariant every each: ProcessId { was_sent(each, :cont) == order[..at].has(each) }
+
     if end_pause(id) { @held.swap_remove(id) }
   }
 
@@ -279,14 +378,30 @@ fn Pauser.resume(edit self, processes: Set<ProcessId>) {
 // The order in which to resume these, so that no shell finds a child stopped. `held_shells` are in
 // the order that they stopped.
 pub fn shells_last(processes: Set<ProcessId>, held_shells: [ProcessId]) -> List<ProcessId> {
-  processes.keys().filter(id => not held_shells.has(id))
-    + held_shells.reversed().filter(id => processes.has(id))
+  claim every id: ProcessId { result.has(id) == processes.has(id) }
+  claim every i, a in result {
+    every j, b in result {
+      (i == j or a != b) and (i < j or not is_resumed_first(a, b, held_shells))
+    }
+  }
+
+  // Any that isn't a shell counts as coming after them all.
+  processes.keys().sorted_by(id => held_shells.size - (held_shells.find(id) else held_shells.size))
 }
 
 // Returns false if the system wouldn't resume it. SIGCONT wipes out a Ctrl-Z that was typed during
 // the pause, so that's sent again. Just leaving the process stopped wouldn't do, since it may catch
 // the signal, and bash only breaks out of a loop for SIGTSTP.
 pub fn end_pause(id: ProcessId) -> Bool {
+  claim before ProcessControl.signal_exact(pid, start_time, what) {
+    pid == id.pid
+      and start_time == id.start_time
+      and onlooker.glance_at(id) called
+      and ((what is :cont and not was_sent(id, :cont)) or passes_on_ctrl_z(pid, start_time, what))
+  }
+
+  claim was_sent(id, :tstp) == (has_received(id, :cont) and has_shown_ctrl_z(id.pid, id.start_time))
+
   has_ctrl_z = onlooker.glance_at(id)?.has_ctrl_z else false
   answer = ProcessControl.signal_exact(id.pid, id.start_time, :cont)
   if answer is :done and has_ctrl_z {

@@ -47,9 +47,105 @@ pub spec fn is_paused_by_us(pid: Int, start_time: Int) -> Bool {
     }
 }
 
-// Whether it's part of one of these jobs, all of whose processes the system lets us pause.
+pub spec fn Team.has(self, id: ProcessId) -> Bool {
+  @members.has(id) or any shell in @shells { shell.id == id }
+}
+
+// Whether it's part of one of these jobs, none of whose processes or shells is let off.
 pub spec fn Pauser.can_hold(self, id: ProcessId, jobs: [Team]) -> Bool {
   any job in jobs {
-    job.processes().has(id) and every each in job.processes() { not @is_let_off(each) }
+    job.has(id) and every each: ProcessId {
+      if job.has(each) { not @is_let_off(each) }
+    }
   }
+}
+
+// The look found it stopped, or it's a shell that's held.
+pub spec fn Pauser.is_still_paused(self, id: ProcessId, jobs: [Team]) -> Bool {
+  @shells.has(id) or (@held.has(id) and any job in jobs { job.stopped.has(id) })
+}
+
+// It's one of the job's processes, and each shell above it has been seen to stop.
+pub spec fn Team.is_ready_for(self, pid: Int, start_time: Int, earlier: Pauser) -> Bool {
+  ((any id in @members { id.pid == pid and id.start_time == start_time })
+      and have_stopped(@shells, earlier))
+    or any at, shell in @shells {
+      shell.id.pid == pid
+        and shell.id.start_time == start_time
+        and have_stopped(@shells[..at], earlier)
+    }
+}
+
+pub spec fn have_stopped(line: [Shell], earlier: Pauser) -> Bool {
+  every shell in line {
+    earlier.shells.has(shell.id) or comes_to_a_stop(shell.id) returned true
+  }
+}
+
+// It's a shell that had moved on or was slow to stop, or else someone had just stopped it.
+pub spec fn has_surprised(id: ProcessId) -> Bool {
+  (any is_still_waiting(shell) returned false { shell.id == id })
+    or comes_to_a_stop(id) returned false
+    or ProcessControl.signal_exact(id.pid, id.start_time, :stop) returned :failed(:missing)
+    or any onlooker.glance_at(seen) returned some(glance) { seen == id and glance.is_stopped }
+}
+
+pub spec fn has_shown_ctrl_z(pid: Int, start_time: Int) -> Bool {
+  any onlooker.glance_at(id) returned some(glance) {
+    id.pid == pid and id.start_time == start_time and glance.has_ctrl_z
+  }
+}
+
+// The signal is a Ctrl-Z that the process had been sent, and that resuming it has wiped out.
+pub spec fn passes_on_ctrl_z(pid: Int, start_time: Int, what: SignalKind) -> Bool {
+  what is :tstp
+    and has_shown_ctrl_z(pid, start_time)
+    and ProcessControl.signal_exact(pid, start_time, :cont) returned :done
+}
+
+// The guardian has heard of it.
+spec fn is_announced(pid: Int, start_time: Int, earlier: Pauser) -> Bool {
+  (any id in earlier.held { id.pid == pid and id.start_time == start_time })
+    or any Guardian.watch(id, _) returned :noted { id.pid == pid and id.start_time == start_time }
+}
+
+// It has resumed nothing, and has noted what came of each stop.
+spec fn Pauser.has_only_paused(self, earlier: Pauser) -> Bool {
+  ProcessControl.signal_exact(_, _, :cont) never called
+    and @accounts_for_every_stop()
+    and identical(@woken, earlier.woken)
+    and (every id: ProcessId {
+      @held.has(id) == (earlier.held.has(id) or has_received(id, :stop))
+    })
+    and (every id: ProcessId {
+      @refused.has(id) == (earlier.refused.has(id) or was_refused(id))
+    })
+    and (every id in @held {
+      earlier.held.has(id) or Guardian.watch(id, _) returned :noted
+    })
+    and (every id in earlier.put_off { @put_off.has(id) })
+    and every id in @put_off {
+      earlier.put_off.has(id) or @refused.has(id) or has_surprised(id)
+    }
+}
+
+// Each new shell has been signaled, and seen to stop.
+spec fn Pauser.has_only_added_shells(self, earlier: Pauser) -> Bool {
+  (every id, _ in earlier.shells { @shells.has(id) }) and every id, _ in @shells {
+    earlier.shells.has(id) or (has_obeyed(id, :stop) and comes_to_a_stop(id) returned true)
+  }
+}
+
+spec fn Pauser.has_tried_shells_of(self, job: Team) -> Bool {
+  (every shell in job.shells { @shells.has(shell.id) })
+    or any shell in job.shells { @is_let_off(shell.id) }
+}
+
+spec fn has_lost_guardian() -> Bool {
+  any Guardian.watch(_, _) returned answer { answer is not :noted }
+}
+
+// `shell` is one of the held shells, and the other is a later one, or isn't one at all.
+spec fn is_resumed_first(other: ProcessId, shell: ProcessId, held_shells: [ProcessId]) -> Bool {
+  held_shells.find(shell) is some(at) and (held_shells.find(other) else held_shells.size) > at
 }

@@ -4,7 +4,7 @@ part planner_terms, proofs/longest_pause
 import ./findings { Finding, Findings, OutsideLoad, common_drives, disturbs, is_of_shared_drives }
 import ./hazards { Hazard }
 import ./ids { Drive, JobId, ProcessId }
-import ./pauser { Team }
+import ./pauser { Pauses, Team }
 import ./rota { Entry, Limit, Request, Rivalry, Rota }
 import ./survey { Job }
 import ./tracking { Tracker }
@@ -17,13 +17,6 @@ pub data Rules {
   max_wait: Limit,
   holds_shells: Bool = false,
   pauses_foreground: Bool = false,
-}
-
-// What has come of pausing so far.
-pub data Pauses {
-  held: Set<ProcessId> = Set(),
-  refused: Set<ProcessId> = Set(),
-  woken: Set<ProcessId> = Set(),
 }
 
 // The reasons for a job to be left as it is.
@@ -194,6 +187,8 @@ pub fn Planner.to_pause(self) -> List<Team> {
 }
 
 pub fn Rules.team_of(self, job: Job) -> Team {
+  claim @is_team_of(result, job)
+
   Team {
     members: job.processes(),
     stopped: job.members.filter(member => member.is_stopped).map(member => member.id),
@@ -290,6 +285,7 @@ fn exemption(followed: Tracker, pauses: Pauses, rules: Rules) -> Exemption? {
   claim (result is none)
     == (followed.is_busy
       and not followed.is_answering()
+      and (rules.pauses_foreground or not followed.has_lost_shell)
       and may_be_paused(followed.job, pauses, rules))
 
   members = followed.job.members

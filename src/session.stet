@@ -2,8 +2,10 @@
 import tasks
 import unix { ProcessControl }
 import ./ids { ProcessId }
-import ./pauser { Pauser, Team, has_obeyed, has_received, is_paused_by_us, was_sent }
-import ./planner { Pauses, Planner, Rules }
+import ./pauser {
+  Pauser, Team, has_obeyed, has_received, is_paused_by_us, passes_on_ctrl_z, was_sent,
+}
+import ./planner { Planner, Rules, may_be_paused }
 import ./survey { Job, Scope }
 import ./view { Line }
 
@@ -36,9 +38,12 @@ pub fn conduct(scope: Scope, rules: Rules) {
     if what is :stop { ProcessControl.signal_exact(pid, start_time, :cont) called }
   }
 
-  // SIGCONT only ever undoes a stop of its own, and no other signal is sent.
+  // SIGCONT only ever undoes a stop of its own, and the only other signal is a Ctrl-Z that's passed
+  // on.
   claim before ProcessControl.signal_exact(pid, start_time, what) {
-    what is :stop or (what is :cont and is_paused_by_us(pid, start_time))
+    what is :stop
+      or (what is :cont and is_paused_by_us(pid, start_time))
+      or passes_on_ctrl_z(pid, start_time, what)
   }
 
   var pauses = Pauser()
@@ -58,7 +63,9 @@ fn take_turns(edit pauses: Pauser, scope: Scope, rules: Rules) {
   claim pauses.accounts_for_every_stop()
   claim every id in pauses.held { is_paused_by_us(id.pid, id.start_time) }
   claim before ProcessControl.signal_exact(pid, start_time, what) {
-    what is :stop or (what is :cont and is_paused_by_us(pid, start_time))
+    what is :stop
+      or (what is :cont and is_paused_by_us(pid, start_time))
+      or passes_on_ctrl_z(pid, start_time, what)
   }
 
   // Each look is acted on once, and nothing else here sends a signal.
@@ -83,13 +90,21 @@ fn take_turns(edit pauses: Pauser, scope: Scope, rules: Rules) {
   }
 }
 
-// Whether it's part of a job that has to wait, all of whose processes the system lets us pause.
+// Whether it's part of a job that has to wait or is one of its shells, and none of those is let
+// off.
 spec fn is_to_be_held(id: ProcessId, plan: Planner, pauses: Pauser) -> Bool {
   any job, followed in plan.trackers {
-    plan.is_waiting(job)
-      and followed.job.has(id)
-      and every member in followed.job.members { not pauses.refused.has(member.id) }
+    plan.is_waiting(job) and plan.rules.pauses_with(followed.job, id) and every each: ProcessId {
+      if plan.rules.pauses_with(followed.job, each) { not pauses.is_let_off(each) }
+    }
   }
+}
+
+spec fn was_found_paused(id: ProcessId, jobs: [Job], pauses: Pauser) -> Bool {
+  pauses.shells.has(id)
+    or (pauses.held.has(id) and any job in jobs {
+      any member in job.members { member.id == id and member.is_stopped }
+    })
 }
 
 // Asks the planner about one look at the jobs, and pauses and resumes them as it says.
@@ -99,31 +114,43 @@ pub fn act_on(jobs: [Job], elapsed: Duration, edit plan: Planner, edit pauses: P
   claim plan.is_sound() and plan.follows(old plan, elapsed) and plan.rests_for_a_third()
   claim pauses.accounts_for_every_stop() and pauses.is_up_to_date(old pauses)
 
-  // It only stops the processes of jobs that have to wait.
+  // It only stops the processes of jobs that have to wait, and with the option, their shells.
   claim every id: ProcessId {
     if was_sent(id, :stop) {
-      any job in jobs { job.has(id) and plan.is_waiting(job.id) }
+      any job in jobs { plan.rules.pauses_with(job, id) and plan.is_waiting(job.id) }
     }
   }
 
-  // It leaves alone all of a job that someone else has stopped, or that a pause could harm.
+  // It leaves alone all of a job that someone else has stopped or signaled, or that a pause could
+  // harm, and never holds a shell that has been woken.
   claim before ProcessControl.signal_exact(pid, start_time, what) {
     if what is :stop {
       any job in jobs {
-        (any member in job.members { member.id.pid == pid and member.id.start_time == start_time })
-          and (every member in job.members {
-            not member.is_stopped or (old pauses).held.has(member.id)
-          })
-          and (job.hazard is none or (old plan).rules.pauses_foreground)
+        (any id: ProcessId {
+          id.pid == pid and id.start_time == start_time and (old plan).rules.pauses_with(job, id)
+        }) and may_be_paused(job, (old pauses).so_far(), (old plan).rules)
       }
     }
   }
+
+  claim before ProcessControl.signal_exact(pid, start_time, what) {
+    match what {
+      :stop => true
+      :cont => not ProcessControl.signal_exact(pid, start_time, :cont) called
+        and (ProcessControl.signal_exact(pid, start_time, :stop) returned :done
+          or any id in (old pauses).held { id.pid == pid and id.start_time == start_time })
+      else => passes_on_ctrl_z(pid, start_time, what)
+    }
+  }
+
+  claim every id in (old pauses).woken { pauses.woken.has(id) }
 
   // It pauses the whole of each job that has to wait, and resumes every other process.
   claim if succeeds {
     every id: ProcessId {
       if is_to_be_held(id, plan, pauses) {
-        has_obeyed(id, :stop) and not was_sent(id, :cont)
+        (has_obeyed(id, :stop) or was_found_paused(id, jobs, old pauses))
+          and not was_sent(id, :cont)
       } else if (old pauses).held.has(id) or has_received(id, :stop) {
         was_sent(id, :cont)
       }
@@ -131,19 +158,13 @@ pub fn act_on(jobs: [Job], elapsed: Duration, edit plan: Planner, edit pauses: P
   }
 
   pauses.note_woken_shells()
-  plan.step(jobs, elapsed, Pauses {
-    held: copy pauses.held,
-    refused: copy pauses.refused,
-    woken: copy pauses.woken,
-  })
-
+  plan.step(jobs, elapsed, pauses.so_far())
   groups = plan.to_pause()
   prove every group in groups {
     any job in jobs {
-      group.members == job.processes()
+      plan.rules.is_team_of(group, job)
         and plan.is_waiting(job.id)
-        and (every member in job.members { not member.is_stopped or pauses.held.has(member.id) })
-        and (job.hazard is none or plan.rules.pauses_foreground)
+        and may_be_paused(job, pauses.so_far(), plan.rules)
     }
   }
 

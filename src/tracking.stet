@@ -44,6 +44,7 @@ pub spec fn Tracker.has_seen(self, job: Job) -> Bool {
   @job.id == job.id
     and @job.members == job.members
     and @job.hazard == job.hazard
+    and @job.shells == job.shells
     and (is_closed(job.sources, job.has_source_open) or @job.sources == job.sources)
     and (is_closed(job.destinations, job.has_destination_open)
       or @job.destinations == job.destinations)
