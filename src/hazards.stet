@@ -163,6 +163,10 @@ fn Surroundings.may_be_hung_up(self, group: Int, paused: [Status]) -> Bool {
   ties = @tree.processes.filter((_, each) => each.group == group and @is_tie(each)).values()
   if ties.is_empty() { return false }
 
+  // This is the usual case of a held shell's job, and needs nothing more from /proc.
+  pids = paused.map(process => process.pid)
+  if ties.any(tie => pids.has(tie.pid) and pids.has(tie.parent)) { return false }
+
   // An interactive shell only ends when its owner leaves it.
   lasting = @outlasting_pause_of(paused)
   not ties.any(tie => {
