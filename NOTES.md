@@ -1,5 +1,8 @@
 # Notes
 
+## Open questions about the spec
+1. **Should `--hold-shells` hold a script that has no job control, too?** It doesn't, since only the cp of `sh -c 'cp a b; touch mark'` is to be paused. So Ctrl-C on `sh -c 'cp a b & wait'` ends the script at once, and the system hangs up the copy if it's paused, where without `turns` it would have carried on. README.md gives that as a limit.
+
 ## Rules that must always hold
 1. A copy gets all its drives together or none of them, its compressor's included.
 2. No copy is passed over more than the set number of turns in a row, and a turn counts as a copy's only if it really ran in it. That holds however often it becomes unsafe and safe again. So no pause lasts longer than that many turns and a third, give or take the moment needed to notice the end of each.
@@ -16,9 +19,10 @@
 - Each turn goes to the copies that have waited longest, and the groups are picked one turn at a time. When that doesn't meet the limit on waiting, as with seven copies on one drive and a limit of five, the limit wins: copies that have reached it run, even beside each other.
 - A copy that a shell with job control is waiting for, in the foreground, in `$(...)` or by `& wait`, is `foreground`. So is one whose parent acts like such a shell, by giving it a process group of its own and waiting, and `--hold-shells` holds that parent as it would a shell.
 - A copy in a terminal's foreground whose parent can't be seen is `foreground` even with `--hold-shells`. So is any copy directly under tmux or screen, which would wake it.
-- A copy also stays `foreground` if its shell seems to be waiting for some other command, or if a pause of that shell would be `unsafe` for a copy in its place.
+- A copy also stays `foreground` if its shell seems to be waiting for some other command, or if a pause of that shell would be `unsafe` for a copy in its place. A shell that someone else stopped in `wait` can't be seen to be waiting, so its copies are `unsafe`.
+- A shell that takes over half a second to stop is let go, and its copy runs until the next look. A shell's wait is taken not to change while it's held.
 - A paused copy whose held shell is woken stays `foreground` for good, since that shell has gone on without it.
-- After Ctrl-C, Ctrl-\, Ctrl-Z or `kill`, a paused copy is left to run for two seconds, and then until it moves data again. If only its shell got the signal, it runs for one look. Either way it keeps its place. Other signals wait for its turn.
+- After Ctrl-C, Ctrl-\, Ctrl-Z or `kill`, a paused copy is left to run for two seconds, and then until it moves data again. If only its shell got the signal, it runs for one look. Either way it's shown as `running` and keeps its place, and it only cuts others' trial short if it goes on copying. Other signals wait for its turn.
 - A copy's script is whichever process would have it hung up by ending, which needn't be its parent, or a shell. `nohup` only counts if it covers every copy in the process group, whatever they're piped to, and any subshell or inner script that's seen to be waiting for one of them.
 - A script whose wait can't be seen is taken not to be waiting. That's so of a program that polls, of one other than xargs that has started another child since, and of bash when its latest job looks like a foreground command, as in `cp a b & sleep 9 & wait` on one line.
 - A shell in `read` or `$(...)` isn't at its prompt, and a script with `set -m` never is. A prompt or a wait can't be seen on a kernel without symbols, nor a script's wait on one that doesn't list a process's children, and the copy is then `unsafe`. The same goes for a prompt with no line editing, such as dash's, where the system doesn't let `turns` trace the shell.
