@@ -54,7 +54,11 @@ pub data Pauses {
   woken: Set<ProcessId> = Set(),
 }
 
-pub fn Pauser.so_far(self) -> Pauses { Pauses { held: @held, refused: @refused, woken: @woken } }
+pub fn Pauser.so_far(self) -> Pauses {
+  claim result.held == @held and result.refused == @refused and result.woken == @woken
+
+  Pauses { held: @held, refused: @refused, woken: @woken }
+}
 
 // A held shell isn't signaled again, as a copy is, since it may have gone on to its next command.
 pub fn Pauser.note_woken_shells(edit self) {
@@ -210,7 +214,11 @@ fn Pauser.whole_jobs_among(self, jobs: [Team]) -> Set<ProcessId> {
   whole
 }
 
-pub fn Pauser.is_let_off(self, id: ProcessId) -> Bool { @refused.has(id) or @put_off.has(id) }
+pub fn Pauser.is_let_off(self, id: ProcessId) -> Bool {
+  claim result == (@refused.has(id) or @put_off.has(id))
+
+  @refused.has(id) or @put_off.has(id)
+}
 
 // A shell that's still on its way to a stop would see its child stop, so each has to get there
 // before anything below it is signaled.
@@ -252,6 +260,11 @@ fn Pauser.stop_shell(edit self, shell: Shell) -> Bool {
 
 // Since the look, it may have gone back to its prompt, or been stopped by its owner.
 fn is_still_waiting(shell: Shell) -> Bool {
+  claim result
+    == (last onlooker.glance_at(shell.id) returned some(seen)
+      and seen.is_asleep
+      and seen.wait == shell.wait)
+
   onlooker.glance_at(shell.id) is some(glance) and glance.is_asleep and glance.wait == shell.wait
 }
 
