@@ -102,7 +102,8 @@ turns.wait(10)
 expect_to_stay_stopped(left)
 expect_of_each(script_stopped, lambda case: is_stopped(case.shells[0]), "these were resumed:")
 finish(script_killed + script_stopped + in_wait + brought_back)
-expect_of_each(script_killed + script_stopped, lambda case: not case.has_left_mark(), "these went on:")
+expect_of_each(script_killed + script_stopped, lambda case: not case.has_left_mark(),
+               "these went on:")
 
 # However turns ends, it doesn't undo a Ctrl-Z, even one that it has had no time to notice.
 for ending in (signal.SIGTERM, signal.SIGKILL):

@@ -11,11 +11,13 @@ unsafe = cases_of("SH -c 'COPY & SLEEP'", "SH -c 'COPY && MARK & SLEEP'", "(COPY
 # those that are running, so hangups.py can't judge these.
 unsafe += cases_of("SH -c 'nohup COPY & COPY & SLEEP'", "SH -c 'nohup READ | cat >OUT & SLEEP'")
 # Nor does it cover a subshell or an inner script that has more to do after the copy.
-unsafe += cases_of("SH -c 'nohup COPY && MARK & SLEEP'", "SH -c 'nohup COPY & nohup COPY && : & SLEEP'",
+unsafe += cases_of("SH -c 'nohup COPY && MARK & SLEEP'",
+                   "SH -c 'nohup COPY & nohup COPY && : & SLEEP'",
                    """SH -c 'SH -c "nohup COPY; MARK" & SLEEP'""")
 # The second copy ignores SIGQUIT as a background one would, but the script ends when that one does.
 unsafe += cases_of("""SH -c 'trap "" QUIT; COPY & COPY; :'""")
-waited_for_later = cases_of("SH -c 'COPY & SLEEP; wait'", "SH -c 'nohup COPY && MARK & SLEEP; wait'")
+waited_for_later = cases_of("SH -c 'COPY & SLEEP; wait'",
+                            "SH -c 'nohup COPY && MARK & SLEEP; wait'")
 safe = cases_of("SH -c 'COPY & wait'", "SH -c 'COPY; MARK'", "SH -c 'nohup COPY & SLEEP'",
                 "setsid SH -c 'COPY & SLEEP'", "COPY && MARK &", "SH -c 'COPY &'")
 safe += cases_of("SH -c 'nohup COPY; MARK'", "SH -c 'nohup COPY & nohup COPY; :'",
