@@ -116,8 +116,14 @@ fn Household.undergo(edit self, deed: Deed) {
   match deed {
     :types(n) => {
       @start("ab")
-      @put_under(count, terminals[Int(n) % terminals.size])
-      for edit shell in @jobs[count].shells { shell.is_stopped = @kernel.paused.has(shell.id) }
+      line = terminals[Int(n) % terminals.size]
+
+      // A shell that was woken is waiting again, and so for every copy that's under the inner one.
+      for at in 0..=count {
+        if at < count and @jobs[at].shells.last()?.id.pid != line.last() { continue }
+        @put_under(at, line)
+        for edit shell in @jobs[at].shells { shell.is_stopped = @kernel.paused.has(shell.id) }
+      }
     }
     :ends(n) if count > 0 => _ = @jobs.remove(Int(n) % count)
     :wakes(n, keeps_waiting) if held.size > 0 => @wake(held[Int(n) % held.size], keeps_waiting)
@@ -149,4 +155,22 @@ test "whatever happens, the shells that are held are just those of the paused co
       expect house.longest_pause <= 6s * 3 + 2s
     }
   }
+}
+
+test "an inner shell isn't held once a woken one is waiting for it again" {
+  var house = Household("ab ab", holding_rules)
+  house.undergo(:types(2))
+  house.run(5s)
+  house.undergo(:wakes(0, false))
+  house.tick()
+  house.start("ab")
+  house.put_under(3, [53])
+  for _ in 0..30 {
+    if house.held() != [53] { house.tick() }
+  }
+
+  expect house.held() == [53]
+  house.undergo(:types(2))
+  house.tick()
+  expect house.held() == []
 }
