@@ -1,7 +1,7 @@
 # Notes
 
 ## Open questions about the spec
-1. **Should `--hold-shells` hold a script that has no job control, too?** It doesn't, since only the cp of `sh -c 'cp a b; touch mark'` is to be paused. So Ctrl-C on `sh -c 'cp a b & wait'` ends the script at once, and the system hangs up the copy if it's paused, where without `turns` it would have carried on. README.md gives that as a limit.
+1. **Should a marked copy give way to a copy that has reached `--max-wait`?** `--first` is to put it ahead of copies that have waited longer, but rule 2 says that those can't be passed over again. So it does give way, and with the default limit it has five turns in six beside one rival, and can have as few as one in six beside five. Rivals that reach the limit in the same turn share that turn, even on a drive that's `better apart`, since keeping them apart would take one more turn from the marked copy. A higher `--max-wait` gives it more.
 
 ## Rules that must always hold
 1. A copy gets all its drives together or none of them, its compressor's included.
@@ -14,10 +14,14 @@
 8. Outside README.md's limits, and without `--foreground`, a pause never kills a copy or starts the command after it early.
 9. Outside those limits, and without `--foreground`, a shell that's waiting for a copy never notices its pause, even while `turns` quits, crashes or is killed.
 10. A shell is held only while a copy that it's waiting for is paused, give or take a look.
+11. When no copy is marked, the turns are just as they are without `--first`.
+12. A mark only changes who goes first. It never keeps apart copies that would be left to share without it, or pauses one that would be left alone.
 
 ## Other rules
-- Each turn goes to the copies that have waited longest, and the groups are picked one turn at a time. When that doesn't meet the limit on waiting, as with seven copies on one drive and a limit of five, the limit wins: copies that have reached it run, even beside each other.
-- A copy that a shell with job control is waiting for, in the foreground, in `$(...)` or by `& wait`, is `foreground`. So is one whose parent acts like such a shell, by giving it a process group of its own and waiting, and `--hold-shells` holds that parent as it would a shell.
+- Each turn goes to the marked copies and then to the others, in each case to those that have waited longest, and the groups are picked one turn at a time. When that doesn't meet the limit on waiting, as with seven copies on one drive and a limit of five, the limit wins: copies that have reached it run, even beside each other.
+- A copy is marked for as long as its command has the text, so a pipeline loses its mark if the part with that text ends. Marks play no part in choosing which copies to measure.
+- A marked copy that appears during a turn doesn't take the drives from a copy that has the turn, or from one that has already filled in.
+- A copy that a shell with job control is waiting for, in the foreground, in `$(...)` or by `& wait`, is `foreground`. So is one whose parent acts like such a shell, by giving it a process group of its own and waiting, and `--hold-shells` holds that parent as it would a shell. It doesn't hold a script without job control.
 - A copy in a terminal's foreground whose parent can't be seen is `foreground` even with `--hold-shells`. So is any copy directly under tmux or screen, which would wake it.
 - A copy also stays `foreground` if its shell seems to be waiting for some other command, or if a pause of that shell would be `unsafe` for a copy in its place. A shell that someone else stopped in `wait` can't be seen to be waiting, so its copies are `unsafe`.
 - A shell that takes over half a second to stop is let go, and its copy runs until the next look. A shell's wait is taken not to change while it's held.
@@ -34,7 +38,7 @@
 - Network and memory file systems are on no drive, unless `--drive` names them. One file system can be named under several drives, as for a RAID.
 - A copy that moves under 64 KiB in half a turn is `idle`, and is neither paused nor waited for. One that the system won't let us pause is `protected`, and is left alone too.
 - A turn ends at the first look after its time is up, and the next is a whole turn from then.
-- A copy that appears during a turn counts as passed over once. When drives come free during a turn, waiting copies fill in without losing their place.
+- A copy that appears during a turn counts as passed over once. When drives come free during a turn, waiting copies fill in, marked ones first, without losing their place.
 - A copy that becomes `unsafe` or `foreground` keeps its place, and goes on being counted, until it has run for one whole turn. Until then a turn doesn't end early for want of anyone waiting, except to begin a trial.
 - A trial counts as a turn for each of its two copies once that copy has run, though each rests for a third of it. Until then the second is shown as passed over, and it stays so if the turn ends first. Copies that share a drive with them wait.
 - A copy that has reached the limit is never the second of a trial, which might pass it over once more. If both copies have reached it, they're measured in a later turn.
