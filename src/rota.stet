@@ -34,9 +34,9 @@ pub fn Rivalry.separates(self, a: Entry, b: Entry) -> Bool {
       or @crowded.any(set => set.all(drive => a.drives.has(drive) and b.drives.has(drive))))
 }
 
-// Says for each entry whether it runs. Those that are `entitled` do, and then each of the others,
-// in order, unless a rival of it is running.
-fn admit(entries: [Entry], entitled: [Bool], rivalry: Rivalry) -> List<Bool> {
+// Says for each entry whether it runs. Those that are `entitled` do. Then so does each of the jobs
+// that are put `ahead`, and then each of the others, in order, unless a rival of it is running.
+fn admit(entries: [Entry], entitled: [Bool], rivalry: Rivalry, ahead: [JobId]) -> List<Bool> {
   require entitled.size == entries.size
   claim result.size == entries.size
   claim every i in 0..entries.size {
@@ -53,6 +53,12 @@ fn admit(entries: [Entry], entitled: [Bool], rivalry: Rivalry) -> List<Bool> {
   }
 
   var runs: List<Bool> = copy entitled
+  for at, entry in entries {
+    if ahead.has(entry.job) and not has_running_rival(entry, entries, runs, rivalry) {
+      runs[at] = true
+    }
+  }
+
   for at, entry in entries {
     if not has_running_rival(entry, entries, runs, rivalry) { runs[at] = true }
   }
@@ -222,10 +228,10 @@ fn longest_wait_first(entries: [Entry], aside: Map<JobId, Place>) -> List<Entry>
 
 pub fn Rota.is_overdue(self, entry: Entry) -> Bool { entry.passed_over >= @limit }
 
-// Gives the new turn to the jobs that are overdue or on trial, and to as many others as fit. One
-// that begins by `resting` has its drives kept for it, but is passed over until `give_turn`, since
-// the turn may end before it has run.
-pub fn Rota.begin_turn(edit self, rivalry: Rivalry, resting: JobId? = none) {
+// Gives the new turn to the jobs that are overdue or on trial, and to as many others as fit,
+// beginning with those that are put `ahead`. One that begins by `resting` has its drives kept for
+// it, but is passed over until `give_turn`, since the turn may end before it has run.
+pub fn Rota.begin_turn(edit self, rivalry: Rivalry, resting: JobId? = none, ahead: [JobId] = []) {
   proved require every entry in @entries {
     if resting == entry.job { not @is_overdue(entry) }
   }
@@ -247,7 +253,7 @@ pub fn Rota.begin_turn(edit self, rivalry: Rivalry, resting: JobId? = none) {
   }
 
   entitled = @entries.map(entry => @is_overdue(entry) or rivalry.on_trial.has(entry.job))
-  runs = admit(@entries, entitled, rivalry)
+  runs = admit(@entries, entitled, rivalry, ahead)
   counted = List.filled_by(@entries.size, at => Entry {
     ..@entries[at],
     passed_over: if runs[at] and resting != @entries[at].job {
@@ -310,9 +316,14 @@ pub fn Rota.give_turn(edit self, job: JobId) {
 }
 
 // Says for each entry whether it runs now. Those that have the turn do, apart from one that's
-// `resting` while its partner is measured alone. Others fill in where drives have come free, which
-// doesn't cost them their place.
-pub fn Rota.who_runs(self, rivalry: Rivalry, resting: JobId? = none) -> List<Bool> {
+// `resting` while its partner is measured alone. Others fill in where drives have come free,
+// beginning with those that are put `ahead`, which doesn't cost them their place.
+pub fn Rota.who_runs(
+  self,
+  rivalry: Rivalry,
+  resting: JobId? = none,
+  ahead: [JobId] = [],
+) -> List<Bool> {
   claim result.size == @entries.size
   claim every i, entry in @entries {
     if entry.passed_over == 0 and resting != entry.job { result[i] }
@@ -327,5 +338,6 @@ pub fn Rota.who_runs(self, rivalry: Rivalry, resting: JobId? = none) -> List<Boo
     }
   }
 
-  admit(@entries, @entries.map(entry => entry.passed_over == 0 and resting != entry.job), rivalry)
+  entitled = @entries.map(entry => entry.passed_over == 0 and resting != entry.job)
+  admit(@entries, entitled, rivalry, ahead)
 }

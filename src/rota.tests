@@ -18,20 +18,20 @@ fn rota_of(words: Str, limit: Limit = 5) -> Rota {
 fn all_crowded() -> Rivalry { Rivalry { crowded: [["a"], ["b"], ["c"], ["d"]] } }
 
 // The numbers of the jobs that run, in order.
-fn running(rota: Rota, rivalry: Rivalry, resting: JobId? = none) -> Text {
+fn running(rota: Rota, rivalry: Rivalry, resting: JobId? = none, ahead: [JobId] = []) -> Text {
   var numbers = List<Int>()
-  for at, runs in rota.who_runs(rivalry, resting) {
+  for at, runs in rota.who_runs(rivalry, resting, ahead) {
     if runs { numbers.push(rota.entries[at].job.pid - 100) }
   }
 
   numbers.sorted().map(number => "{number}").join("")
 }
 
-fn turns(take rota: Rota, rivalry: Rivalry, count: Size) -> Text {
+fn turns(take rota: Rota, rivalry: Rivalry, count: Size, ahead: [JobId] = []) -> Text {
   var groups = List<Text>()
   for _ in 0..count {
-    rota.begin_turn(rivalry)
-    groups.push(running(rota, rivalry))
+    rota.begin_turn(rivalry, ahead: ahead)
+    groups.push(running(rota, rivalry, ahead: ahead))
   }
 
   groups.join(" ")
@@ -76,6 +76,24 @@ test "jobs on trial have their drives to themselves" {
   expect running(rota, rivalry, resting: job(1)) == "023"
 }
 
+test "a job that's put ahead has every turn that the limit leaves" {
+  expect turns(rota_of("a a", limit: 3), all_crowded(), 8, [job(1)]) == "1 1 0 1 1 1 0 1"
+  expect turns(rota_of("a a a", limit: 3), all_crowded(), 8, [job(2)]) == "2 2 01 2 2 2 01 2"
+  expect turns(rota_of("a a", limit: 1), all_crowded(), 4, [job(1)]) == "01 1 0 1"
+}
+
+test "jobs that are put ahead take turns, and the others get the drives that are left" {
+  expect turns(rota_of("ab cd ac ad bd"), all_crowded(), 4, [job(3), job(2)]) == "24 3 24 3"
+}
+
+test "a job that's put ahead fills in first" {
+  var rota = rota_of("a a a")
+  rota.begin_turn(all_crowded())
+  expect running(rota, all_crowded(), ahead: [job(2)]) == "0"
+  rota.update(requests_of("a a a")[1..])
+  expect running(rota, all_crowded(), ahead: [job(2)]) == "2"
+}
+
 type Letter = a | b | c | d
 type SmallLimit = Int where 1 <= it <= 6
 
@@ -112,5 +130,26 @@ test "with no more jobs than the limit, a crowded drive never has two at once" (
     for letter in Letter.all {
       expect holders.count(entry => entry.drives.has(letter.name)) <= 1
     }
+  }
+}
+
+// Each job has the turn if it's overdue, or else if no job that was picked before it is its rival.
+test "overdue jobs are picked, then those put ahead and then the rest, longest wait first" (
+  limit: SmallLimit,
+  jobs: List<(Letter, Letter, Bool)>,
+) {
+  var rota = rota_of(words_of(jobs.map(each => (each.0, each.1))), limit)
+  ahead = List.filled_by(jobs.size, at => at).filter(at => jobs[at].2).map(at => job(at))
+  for _ in 0..12 {
+    var picked = rota.entries.filter(entry => entry.passed_over == limit)
+    for entry in rota.entries.sorted_by(each => (not ahead.has(each.job), -each.passed_over)) {
+      if not picked.any(other => other.drives.any(drive => entry.drives.has(drive))) {
+        picked.push(entry)
+      }
+    }
+
+    rota.begin_turn(all_crowded(), ahead: ahead)
+    holders = rota.entries.filter(entry => entry.passed_over == 0)
+    expect Set.of(holders.map(entry => entry.job)) == Set.of(picked.map(entry => entry.job))
   }
 }
