@@ -16,7 +16,7 @@ import ./guardian
 import ./ids { Pid }
 import ./listing
 import ./pauser { Guardian }
-import ./planner { Rules, TurnLength }
+import ./planner { Mark, Rules, TurnLength }
 import ./procfs
 import ./rota
 import ./session { Board }
@@ -27,6 +27,7 @@ data Options {
   drive: List<Placement>,    // say that a file system is on the drive of this name
   turn: TurnLength = 30s,    // how long a turn lasts
   max_wait: rota.Limit = 5,  // how many turns in a row a copy may be passed over
+  first: List<Mark>,         // give turns first to each copy whose command contains this
   program: List<Text>,       // watch this program, in place of cp, rsync and the like
   pid: List<Pid>,            // watch only the copy that this process is part of
   hold_shells: Bool,         // also pause copies that were typed plainly, along with their shells
@@ -38,6 +39,7 @@ Options is cli.Cli {
   drive as "--drive NAME=MOUNT"
   turn as "--turn DURATION"
   max_wait as "--max-wait TURNS"
+  first as "--first TEXT"
   program as "--program NAME"
   pid as "--pid PID"
 }
@@ -86,6 +88,7 @@ fn run(options: Options) -> u8 {
     max_wait: options.max_wait,
     holds_shells: options.hold_shells,
     pauses_foreground: options.foreground,
+    marks: options.first,
   }
 
   with Guardian = guardian.start(), Board = session.Latest() {

@@ -47,6 +47,12 @@ test "the list has the file systems and the copies, and a file's name can't driv
   })
 }
 
+test "marks don't change the list" with scenarios {
+  with_one_copy(() => {
+    expect run_command("--list --first {each("1998", "wedding")}") == run_command("--list")
+  })
+}
+
 test "a mistake in the options is refused" with scenarios {
   with_one_copy(() => {
     expect run_command("--drive old=/media") == CommandResult {
@@ -59,6 +65,8 @@ test "a mistake in the options is refused" with scenarios {
       "--pid 1",
       "--turn 0s",
       "--max-wait 0",
+      "--first ''",
+      "--first wedding --first=",
       "--hold-shells --foreground",
     ] {
       expect run_command(mistake).exit_code == 2

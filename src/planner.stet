@@ -4,6 +4,7 @@ part planner_terms, proofs/longest_pause
 import ./findings { Finding, Findings, OutsideLoad, common_drives, disturbs, is_of_shared_drives }
 import ./hazards { Hazard }
 import ./ids { Drive, JobId, ProcessId }
+import ./listing
 import ./pauser { Pauses, Team }
 import ./rota { Entry, Limit, Request, Rivalry, Rota }
 import ./survey { Job }
@@ -12,11 +13,14 @@ import ./trial { Trial }
 
 pub type TurnLength = Duration where it >= 1s, "must be at least 1s"
 
+pub type Mark = Text where not it.is_empty(), "can't be empty"
+
 pub data Rules {
   turn: TurnLength,
   max_wait: Limit,
   holds_shells: Bool = false,
   pauses_foreground: Bool = false,
+  marks: List<Mark> = [],  // A job goes first if its command has one of these.
 }
 
 // The reasons for a job to be left as it is.
@@ -32,6 +36,7 @@ pub type Planner {
   pub readonly rules: Rules,
   pub readonly trackers: Map<JobId, Tracker> = Map(),
   pub readonly exempt: Map<JobId, Exemption> = Map(),
+  pub readonly marked: List<JobId> = [],
   pub readonly queue: Rota,
   pub readonly known: Findings = Findings(),
   pub readonly on_trial: Trial? = none,
@@ -94,6 +99,7 @@ pub fn Planner.step(edit self, jobs: [Job], elapsed: Duration, pauses: Pauses) {
   late_starter = @on_trial?.second
   earlier_load = @outside_load()
   @track(jobs, elapsed, pauses)
+  @marked = @rules.marked_among(jobs)
   @update_queue(pauses)
   @shorten_skewed_findings()
   @pass_time(elapsed)  // This comes first, so that a new finding gets its whole lifetime.
@@ -146,7 +152,9 @@ fn Planner.may_end_turn_early(self) -> Bool {
 }
 
 // Says for each entry of the queue whether it should run now.
-fn Planner.who_runs(self) -> List<Bool> { @queue.who_runs(@rivalry(), @on_trial?.resting()) }
+fn Planner.who_runs(self) -> List<Bool> {
+  @queue.who_runs(@rivalry(), @on_trial?.resting(), @marked)
+}
 
 // The jobs that should be paused now.
 pub fn Planner.waiting(self) -> List<JobId> {
@@ -240,6 +248,14 @@ fn Planner.track(edit self, jobs: [Job], elapsed: Duration, pauses: Pauses) {
     // The patience is longer than a part of a trial, in which one job may starve the other.
     followed.observe(job, elapsed, was_paused, patience: @rules.turn / 2)
   }
+}
+
+fn Rules.marked_among(self, jobs: [Job]) -> List<JobId> {
+  if @marks.is_empty() { return [] }
+  jobs.filter_map(job => {
+    command = listing.command_of(job)
+    if @marks.any(mark => command.contains(mark)) { job.id } else { none }
+  })
 }
 
 fn Planner.update_queue(edit self, pauses: Pauses) {
@@ -448,7 +464,7 @@ fn Planner.begin_turn(edit self) {
 
   @known.forget_expired()
   @on_trial = @known.next_trial(@queue, @rules.turn)
-  @queue.begin_turn(@rivalry(), @on_trial?.resting())
+  @queue.begin_turn(@rivalry(), @on_trial?.resting(), @marked)
   @turn_age = 0s
 }
 
