@@ -25,6 +25,7 @@ pub fn lines(plan: Planner, held_shells: [ProcessId]) -> List<Line> {
 
   var notes = remarks(plan)
   if not held_shells.is_empty() { notes.insert(0, "Held shells: {names(held_shells)}") }
+  if not plan.rules.marks.is_empty() { notes.insert(0, "First: {marked_names(plan, shown)}") }
   if not notes.is_empty() { page.push(Line { text: "" }) }
   page + notes.map(note => Line { text: printf.replace_control_chars(note) })
 }
@@ -49,6 +50,11 @@ fn speed_text(bytes_per_second: F64) -> Text {
 
 fn names(processes: [ProcessId]) -> Text {
   processes.sorted_by(id => id.pid).map(id => "{id.pid}").join(", ")
+}
+
+fn marked_names(plan: Planner, shown: [Tracker]) -> Text {
+  marked = shown.map(followed => followed.job.id).filter(id => plan.marked.has(id))
+  if marked.is_empty() { "none" } else { names(marked) }
 }
 
 table exempt_state(reason: Exemption) -> Str {

@@ -1,4 +1,5 @@
 import ./household { Household, holding_rules, usual_rules }
+import ./planner { Rules }
 
 fn page(house: Household) -> Text {
   lines(house.plan, house.held_shells()).map(line => line.text).join("\n")
@@ -131,6 +132,48 @@ test "the display lists the shells that are held, lowest first" {
   expect page(house).contains("101  waiting") and page(house).contains("\n\nHeld shells: 90, 95\n")
   house.run(10s)
   expect page(house).contains("101  running") and not page(house).contains("Held")
+}
+
+test "the first line under the table has the marked copies, above the held shells" {
+  var house = Household("aB aC", Rules { ..holding_rules, marks: ["a C"] })
+  for at in 0..2 { house.put_under(at, [90 + at]) }
+  house.run(80s)
+  expect page(house) == """
+    Turn 3, 12 s left. Combined speed: 60.0 MB/s
+    Next: 101
+
+    PID  STATE         SPEED  DRIVES  TURNS  PASSED  COMMAND
+    100  waiting           -  a → B   ■··    2 of 5  cp a B
+    101  running   60.0 MB/s  a → C   ■■■    0 of 5  cp a C
+
+    First: 101
+    Held shells: 90
+    a: better apart (sharing gets 33% as much done as taking turns)
+    """
+}
+
+test "the marked copies in the table are listed lowest first, whatever their state" {
+  var house = Household("aB aC aD aE aF eF", Rules { ..usual_rules, marks: ["cp a"] })
+  house.jobs[0].hazard = :in_foreground
+  house.jobs[1].members[0].is_stopped = true
+  house.stalled = [102]
+  house.jobs[3].sources = []
+  house.jobs[3].destinations = []
+  house.jobs.reverse()
+  house.run(10s)
+  expect page(house).contains("\n\nFirst: 100, 101, 102, 104\n")
+}
+
+test "the display says when no copy is marked, unless none is running" {
+  var house = Household("aB eF", Rules { ..usual_rules, marks: ["a B"] })
+  house.run(5s)
+  expect page(house).ends_with("cp e F\n\nFirst: 100")
+  _ = house.jobs.remove(0)
+  house.tick()
+  expect page(house).ends_with("cp e F\n\nFirst: none")
+  house.jobs = []
+  house.tick()
+  expect page(house) == "No copies are running."
 }
 
 test "the option isn't suggested for a copy whose shell someone else has stopped" {
