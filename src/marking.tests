@@ -129,6 +129,43 @@ test "a marked copy fills in ahead of those that have waited longer" {
   house.finish_turn([wedding])
 }
 
+test "a marked copy that appears doesn't stop one that has filled in, and is the next to fill in" {
+  var house = taking_turns(4)
+  house.end(house.running()[0])
+  filler = house.running()
+  wedding = house.start_named("aa", "wedding")
+  house.run(3s)
+  expect house.running() == filler and house.next() == [wedding]
+  if each(true, false) { house.end(filler[0]) } else { house.finish_turn(filler) }
+
+  house.finish_turn([wedding])
+}
+
+test "a marked copy fills in first if it appears along with another, or just as drives come free" {
+  var house = taking_turns(3)
+  if each(true, false) { house.end(house.running()[0]) }
+  holder = house.running()
+  house.start("aa")
+  wedding = house.start_named("aa", "wedding")
+  house.tick()
+  house.end(holder[0])
+  house.finish_turn([wedding])
+}
+
+test "a marked copy that has filled in has the drives back after being unsafe for a moment" {
+  var house = taking_turns(3)
+  holder = house.running()
+  wedding = house.start_named("aa", "wedding")
+  house.run(3s)
+  house.end(holder[0])
+  house.jobs[2].hazard = :busy_shell
+  house.run(2s)
+  expect house.running().size == 2
+  house.jobs[2].hazard = none
+  house.tick()
+  house.finish_turn([wedding])
+}
+
 test "a mark pauses nothing on a drive that's fine together, or on other drives" {
   var house = Household("aD eF", wedding_first)
   _ = house.start_named("bD", "wedding")

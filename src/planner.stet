@@ -37,6 +37,8 @@ pub type Planner {
   pub readonly trackers: Map<JobId, Tracker> = Map(),
   pub readonly exempt: Map<JobId, Exemption> = Map(),
   pub readonly marked: List<JobId> = [],
+  // The marked jobs, apart from any that came during this turn and has yet to be put ahead.
+  pub readonly ahead: List<JobId> = [],
   pub readonly queue: Rota,
   pub readonly known: Findings = Findings(),
   pub readonly on_trial: Trial? = none,
@@ -98,13 +100,34 @@ pub fn Planner.step(edit self, jobs: [Job], elapsed: Duration, pauses: Pauses) {
 
   late_starter = @on_trial?.second
   earlier_load = @outside_load()
+  earlier_fillers = @fillers().map(entry => entry.job)
   @track(jobs, elapsed, pauses)
   @marked = @rules.marked_among(jobs)
   @update_queue(pauses)
   @shorten_skewed_findings()
   @pass_time(elapsed)  // This comes first, so that a new finding gets its whole lifetime.
   @continue_trial(elapsed, earlier_load)
+  @put_marked_ahead(earlier_fillers)
   @deal_turns(late_starter)
+}
+
+// The jobs that are running without having the turn.
+fn Planner.fillers(self) -> List<Entry> {
+  waiting = @waiting()
+  @queue.entries.filter(entry => entry.passed_over > 0 and not waiting.has(entry.job))
+}
+
+// One that comes during a turn isn't put ahead while a rival that has filled in goes on running.
+fn Planner.put_marked_ahead(edit self, earlier_fillers: [JobId]) {
+  claim identical(self, Planner { ..old self, ahead: @ahead })
+
+  staying = @fillers().filter(entry => earlier_fillers.has(entry.job))
+  rivalry = @rivalry()
+  @ahead = @marked.filter(job => {
+    if @ahead.has(job) { return true }
+    entry = @queue.find(job) else return false
+    not staying.any(filler => filler.job != job and rivalry.separates(entry, filler))
+  })
 }
 
 // `late_starter` was the second job of a trial at the last look.
@@ -153,7 +176,7 @@ fn Planner.may_end_turn_early(self) -> Bool {
 
 // Says for each entry of the queue whether it should run now.
 fn Planner.who_runs(self) -> List<Bool> {
-  @queue.who_runs(@rivalry(), @on_trial?.resting(), @marked)
+  @queue.who_runs(@rivalry(), @on_trial?.resting(), @ahead)
 }
 
 // The jobs that should be paused now.
@@ -464,7 +487,8 @@ fn Planner.begin_turn(edit self) {
 
   @known.forget_expired()
   @on_trial = @known.next_trial(@queue, @rules.turn)
-  @queue.begin_turn(@rivalry(), @on_trial?.resting(), @marked)
+  @ahead = @marked
+  @queue.begin_turn(@rivalry(), @on_trial?.resting(), @ahead)
   @turn_age = 0s
 }
 
