@@ -98,6 +98,12 @@ pub fn Planner.step(edit self, jobs: [Job], elapsed: Duration, pauses: Pauses) {
   claim (@turn_age == old @turn_age + elapsed and @has_kept_places(old @queue, 0))
     or (@turn_age == 0s and @has_kept_places(old @queue, 1))
 
+  // A marked job is put ahead for each new turn, and stays so. No other job ever is.
+  claim every job in @ahead { @marked.has(job) }
+  claim every job in old @ahead { @ahead.has(job) == @marked.has(job) }
+  claim @turn_age == old @turn_age + elapsed or @ahead == @marked
+  claim if @rules.marks.is_empty() { @marked.is_empty() }
+
   late_starter = @on_trial?.second
   earlier_load = @outside_load()
   earlier_fillers = @fillers().map(entry => entry.job)
@@ -120,6 +126,8 @@ fn Planner.fillers(self) -> List<Entry> {
 // One that comes during a turn isn't put ahead while a rival that has filled in goes on running.
 fn Planner.put_marked_ahead(edit self, earlier_fillers: [JobId]) {
   claim identical(self, Planner { ..old self, ahead: @ahead })
+  claim every job in @ahead { @marked.has(job) }
+  claim every job in old @ahead { @ahead.has(job) == @marked.has(job) }
 
   staying = @fillers().filter(entry => earlier_fillers.has(entry.job))
   rivalry = @rivalry()
@@ -150,6 +158,9 @@ fn Planner.deal_turns(edit self, late_starter: JobId?) {
     or (@turn_age == 0s and @queue.is_turn_after(old @queue))
   claim identical(@exempt, old @exempt)
   claim identical(@trackers, old @trackers) and @rules == old @rules
+  claim @marked == old @marked
+  claim (@turn_age == old @turn_age and @ahead == old @ahead)
+    or (@ahead == @marked and @has_put_marked_first(old @queue))
   claim @queue.has_jobs_of(old @queue)
   claim every i, entry in @queue.entries {
     if entry.passed_over == 0 and not @who_runs()[i] {
@@ -197,6 +208,17 @@ pub fn Planner.waiting(self) -> List<JobId> {
     if result.has(entry.job) {
       any other in @queue.entries {
         not result.has(other.job) and any drive in entry.drives { other.drives.has(drive) }
+      }
+    }
+  }
+
+  // A job that's been put ahead only waits for one that has the turn, or has been put ahead too.
+  claim every entry in @queue.entries {
+    if result.has(entry.job) and @ahead.has(entry.job) {
+      any other in @queue.entries {
+        not result.has(other.job)
+          and @has_reason_to_part(entry, other)
+          and (other.passed_over == 0 or @ahead.has(other.job))
       }
     }
   }
@@ -480,6 +502,10 @@ fn Planner.begin_turn(edit self) {
   claim every i, entry in @queue.entries {
     if entry.passed_over == 0 { @who_runs()[i] }
   }
+
+  // A marked job only misses the turn for one that has reached the limit, is on trial or is marked.
+  claim @ahead == @marked and @marked == old @marked
+  claim @has_put_marked_first(old @queue)
 
   if @on_trial is some(ended) {
     @known.add(ended.drives, ended.together_percent(), @rules.turn, @outside_load())

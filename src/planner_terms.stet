@@ -67,6 +67,25 @@ pub spec fn Planner.has_reason_to_part(self, a: Entry, b: Entry) -> Bool {
       })
 }
 
+pub spec fn Planner.is_on_trial(self, job: JobId) -> Bool {
+  @on_trial is some(current) and (job == current.first or job == current.second)
+}
+
+// A turn has begun. Each marked job has it, is being measured, or shares a drive with one that's
+// being measured, or that has the turn and is marked or had reached the limit.
+pub spec fn Planner.has_put_marked_first(self, earlier: Rota) -> Bool {
+  every entry in earlier.entries {
+    if @marked.has(entry.job) and not @queue.has_turn(entry.job) and not @is_on_trial(entry.job) {
+      any rival in earlier.entries {
+        (any drive in entry.drives { rival.drives.has(drive) })
+          and (@is_on_trial(rival.job)
+            or (@queue.has_turn(rival.job)
+              and (@marked.has(rival.job) or rival.passed_over >= earlier.limit)))
+      }
+    }
+  }
+}
+
 // Each group is what there is to pause for a job that has to wait, and each such job has a group.
 pub spec fn Planner.has_waiting_processes(self, groups: [Team]) -> Bool {
   (every group in groups {

@@ -45,21 +45,37 @@ fn admit(entries: [Entry], entitled: [Bool], rivalry: Rivalry, ahead: [JobId]) -
 
   claim waits_only_for_rivals(entries, result, rivalry)
   claim every i in 0..entries.size {
-    every j in 0..entries.size {
-      if i != j and result[i] and result[j] and rivalry.separates(entries[i], entries[j]) {
-        entitled[i] and entitled[j]
-      }
-    }
+    result[i] or gives_way(entries, i, result, entitled, rivalry, ahead)
   }
+
+  claim keeps_rivals_apart(entries, result, entitled, rivalry)
 
   var runs: List<Bool> = copy entitled
   for at, entry in entries {
+    invariant keeps_rivals_apart(entries, runs, entitled, rivalry)
+    invariant every i in 0..entries.size {
+      if i < at and ahead.has(entries[i].job) {
+        runs[i] or gives_way(entries, i, runs, entitled, rivalry, ahead)
+      } else {
+        runs[i] == entitled[i]
+      }
+    }
+
     if ahead.has(entry.job) and not has_running_rival(entry, entries, runs, rivalry) {
       runs[at] = true
     }
   }
 
   for at, entry in entries {
+    invariant keeps_rivals_apart(entries, runs, entitled, rivalry)
+    invariant every i in 0..entries.size {
+      if i < at or ahead.has(entries[i].job) {
+        runs[i] or gives_way(entries, i, runs, entitled, rivalry, ahead)
+      } else {
+        runs[i] == entitled[i]
+      }
+    }
+
     if not has_running_rival(entry, entries, runs, rivalry) { runs[at] = true }
   }
 
@@ -76,6 +92,52 @@ pub spec fn waits_only_for_rivals(entries: [Entry], runs: [Bool], rivalry: Rival
   runs.size == entries.size and every i in 0..entries.size {
     runs[i] or any j in 0..entries.size { runs[j] and rivalry.separates(entries[i], entries[j]) }
   }
+}
+
+// Two rivals only run together if both are entitled to.
+spec fn keeps_rivals_apart(
+  entries: [Entry],
+  runs: [Bool],
+  entitled: [Bool],
+  rivalry: Rivalry,
+) -> Bool {
+  runs.size == entries.size and entitled.size == entries.size and every i in 0..entries.size {
+    every j in 0..entries.size {
+      if i != j and runs[i] and runs[j] and rivalry.separates(entries[i], entries[j]) {
+        entitled[i] and entitled[j]
+      }
+    }
+  }
+}
+
+// A rival of the entry at `i` runs, and is entitled to or is picked before it.
+spec fn gives_way(
+  entries: [Entry],
+  i: Int,
+  runs: [Bool],
+  entitled: [Bool],
+  rivalry: Rivalry,
+  ahead: [JobId],
+) -> Bool {
+  runs.size == entries.size
+    and entitled.size == entries.size
+    and 0 <= i < entries.size
+    and any j in 0..entries.size {
+      runs[j]
+        and rivalry.separates(entries[i], entries[j])
+        and (entitled[j] or is_picked_before(entries, j, i, ahead))
+    }
+}
+
+// Jobs that are put ahead come before the rest, and otherwise the queue's order decides.
+pub spec fn is_picked_before(entries: [Entry], i: Int, j: Int, ahead: [JobId]) -> Bool {
+  0 <= i < entries.size
+    and 0 <= j < entries.size
+    and if ahead.has(entries[i].job) == ahead.has(entries[j].job) {
+      i < j
+    } else {
+      ahead.has(entries[i].job)
+    }
 }
 
 // The jobs that compete for drives, with the one that has waited longest first.
@@ -118,6 +180,10 @@ pub spec fn Rota.is_turn_after(self, earlier: Rota) -> Bool {
       before.job == entry.job and entry.passed_over == before.passed_over + 1
     }
   }
+}
+
+pub spec fn Rota.has_turn(self, job: JobId) -> Bool {
+  any entry in @entries { entry.job == job and entry.passed_over == 0 }
 }
 
 pub fn Rota.new(limit: Limit) -> Rota { Rota { limit } }
@@ -252,6 +318,17 @@ pub fn Rota.begin_turn(edit self, rivalry: Rivalry, resting: JobId? = none, ahea
     }
   }
 
+  // A job is only passed over for a rival that's overdue, is on trial or is picked before it.
+  claim every i, earlier in old @entries {
+    resting == earlier.job or @has_turn(earlier.job) or any j, rival in old @entries {
+      rivalry.separates(earlier, rival)
+        and (resting == rival.job or @has_turn(rival.job))
+        and (rival.passed_over >= @limit
+          or rivalry.on_trial.has(rival.job)
+          or is_picked_before(old @entries, j, i, ahead))
+    }
+  }
+
   entitled = @entries.map(entry => @is_overdue(entry) or rivalry.on_trial.has(entry.job))
   runs = admit(@entries, entitled, rivalry, ahead)
   counted = List.filled_by(@entries.size, at => Entry {
@@ -330,6 +407,23 @@ pub fn Rota.who_runs(
   }
 
   claim waits_only_for_rivals(@entries, result, rivalry)
+
+  // Rivals only run together if both have the turn, and fill in by the order of picking.
+  claim every i, a in @entries {
+    every j, b in @entries {
+      if i != j and result[i] and result[j] and rivalry.separates(a, b) {
+        a.passed_over == 0 and b.passed_over == 0
+      }
+    }
+  }
+
+  claim every i, entry in @entries {
+    result[i] or any j, rival in @entries {
+      result[j]
+        and rivalry.separates(entry, rival)
+        and (rival.passed_over == 0 or is_picked_before(@entries, j, i, ahead))
+    }
+  }
 
   // Whatever the rivalry says, a job only waits while another one is using one of its drives.
   claim every i, entry in @entries {
