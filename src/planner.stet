@@ -229,6 +229,8 @@ pub fn Planner.waiting(self) -> List<JobId> {
     if not runs[at] { jobs.push(entry.job) }
   }
 
+  // Each job is in the queue once, so what's known of its entry carries over to its id.
+  prove every i, entry in @queue.entries { jobs.has(entry.job) != runs[i] }
   jobs
 }
 

@@ -67,6 +67,7 @@ fn admit(entries: [Entry], entitled: [Bool], rivalry: Rivalry, ahead: [JobId]) -
   }
 
   for at, entry in entries {
+    // This goes on from where the first loop left off, with every job that's put ahead settled.
     invariant keeps_rivals_apart(entries, runs, entitled, rivalry)
     invariant every i in 0..entries.size {
       if i < at or ahead.has(entries[i].job) {
