@@ -45,3 +45,56 @@ The first three aren't among README.md's limits, though rules 4 and 8 of NOTES.m
 ### Seen, and harmless
 - With `--hold-shells`, the shell in `cp a b & while kill -0 $!; do sleep .1; done` is now and then held for a moment, with its copy, which is otherwise `unsafe`.
 - If ~/.cache is cleared while `turns` runs, a second one can start. Nothing was left paused when both had quit.
+
+## 2027-01-09, of 4bc22f1
+This looks where the review above didn't. The code is the same, and so are `/old`, `/new` and what the machine lacks. Where a drive is `better apart`, two of test/copier.py earned that result.
+
+These showed nothing wrong:
+- The full-screen display in tmux: sizes from 1×1 to 260×12, escapes and wide characters in a command, stray keys, and starting it with `&` and then `fg`.
+- Output that's stuck or full, a killed guardian, six other signals, `nohup turns`, and removing the program while it ran.
+- mv, and three tar copies through gzip or zstd, of 1.5 GB each, taking turns. All came out the same, byte for byte.
+- `Next:` for 25 turns of seven copies on two drives, `--max-wait` of 1 and 2, and six copies with 40,000 arguments each.
+- 46 ways to write a copy under `--list`, and some 35 ways for a script to leave one in the background, apart from those below.
+
+### Bugs
+**1. A live recording is paused like a copy, and loses most of what it's recording.**
+- *Input:* While two copies take turns on `/new` under `turns --turn 2s`, start `cat DEVICE > /new/tape`, as one does to record a tape from /dev/video0. There's no capture card here, so one cat read a raw pseudo-terminal and another a UDP socket. Each was sent 10,000,000 bytes at about 500 kB/s, by a sender that doesn't wait.
+- *Right answer:* Both files have 10,000,000 bytes, as they did without `turns`. A pause should only delay a copy, and README.md's limits don't warn of a source that can't wait. Someone gathering home videos may well be recording one meanwhile.
+- *What it did:* It showed both as `- → new`, and gave each one turn in four. The files had 2,718,144 and 2,335,000 bytes, and neither cat nor `turns` said anything.
+
+**2. A pipeline that branches is split into copies that wait for each other, and nearly stops.**
+- *Input:* With the default options, and `/new` known to be `better apart` from copies that have since ended, run `tar -czf - videos | tee >(tar -xzf - -C /new/a) | tar -xzf - -C /new/b` on 1.5 GB.
+- *Right answer:* It's one copy, and the only one, so it's never paused. NOTES.md says that processes are one copy if one feeds the other through pipes. It took 39 s without `turns`.
+- *What it did:* It showed two copies, with one `waiting` and the other `running` at 0 B/s. After 200 s, 255 MB of the 1,500 had been copied. Without `z`, and with `--turn 3s`, it took 21 s in place of 2.
+- `--list` is wrong for these too:
+
+| Input | Right answer | What `--list` showed |
+|-|-|-|
+| `tar -cf - videos \| tee >(gzip > /new/a.tgz) \| md5sum` | `old → new` | `old → -` |
+| `cat a.tar \| timeout 60 gzip \| dd of=/new/b` | one copy, `old → new` | two, `old → -` and `- → new` |
+
+**3. A pause kills the copy in two kinds of script that README.md's limits don't cover.** Rule 8 of NOTES.md rules that out. In each case another copy has the drive, COPY is a long dd, and it lived on without `turns`.
+
+| Input | Right answer | What it did |
+|-|-|-|
+| `(COPY & xargs sleep < list) &` in dash, or with `exec xargs` in bash, where `list` has `6` | The copy is `unsafe` and survives, as with `sleep 6` in place of xargs | It was paused, and died when xargs ended |
+| `dash -c 'trap : CHLD; COPY & wait; touch next'` | `next` is made when the copy has ended, as it is in bash | `next` was made early, and the copy died |
+
+**4. A busy cp is shown as `idle` at 0 B/s if its subshell has just read a large cached file.**
+- *Input:* With `big` a file of 6.3 GB in the system's cache, and `turns --turn 2s`, run `(cksum big && cp big copy) &` in bash, all on `/old`.
+- *Right answer:* `running`, at its true speed, as it is with `true` in place of cksum. NOTES.md keeps `idle` for a copy that moves under 64 KiB in half a turn.
+- *What it did:* While the file grew at 400 to 1,200 MB/s, it showed `idle` and 0 B/s, apart from a flash of 5.2 GB/s after each 2 GB. Two such copies never finished a measurement, so they shared the drive throughout. With the default turn, a drive under about 140 MB/s would be slow enough for this, though I had none to try.
+
+**More inputs for bug 2 of the review above,** since they may need more of its fix. In bash:
+- `dd if=a of=/new/b 2> >(tee err)` is `old → -`, and so are `cat a` and `tar -cf - videos` with `> /new/b 2> >(tee err)`.
+- A source can be lost too. After `while read -u 3 f; do dd if=a of=/new/b & done 3< /new/list`, the copy is `new → new`.
+
+### For the owner to decide
+1. **The two ends of a named pipe stall each other.** NOTES.md says that they're separate copies, but not what that costs. On a drive that's `better apart`, with `--turn 3s`, `tar -cf /new/fifo videos & tar -xf /new/fifo -C /new/b` took 12 s in place of 1, as in bug 2.
+2. **Two copies that get along speak for all the others.** The two oldest of six didn't slow each other, so their drive was `fine together`, and the other four crawled at an eighth of their speed for 60 turns. Two copies that are held to a low speed would do the same. Should a result be measured again when the copies change?
+3. **README.md's limit on `wait $!` holds for other languages too.** A Python script that starts some job, then a copy, and waits only for the job, killed its paused copy by ending. So did bash's `sleep 8 & p=$!; COPY & wait $p`, as README.md warns.
+4. **`--pid $!` often watches nothing, and doesn't say why.** After `tar -cf - videos | gzip > /new/z &` that's gzip's pid, and after `dd … && next &` it's a subshell's. Both give `No copies are running.`, as do a pid that doesn't exist and `--program /usr/bin/dd`. A wrong `--drive` is refused.
+
+### Seen, and harmless
+- Ctrl-Z on `turns | tee log` stops only tee, so there's no prompt until Ctrl-C. That resumes the copies.
+- While the terminal takes no output, the turns go on and q has no effect. `kill` resumes the copies at once.
