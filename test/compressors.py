@@ -1,56 +1,19 @@
 #!/usr/bin/env python3
 """The file that a real compressor reads or writes for a copy is one of the copy's drives."""
-import atexit
-import contextlib
 import os
 import re
 import shutil
-import signal
 import subprocess
-import tempfile
 
-from harness import DRIVES, HERE, MEMORY, PROGRAM, alias, is_stopped, start, wait_until
+from harness import alias, is_stopped, wait_until
+from sessions import STALLING, end, make_endless_sources, routes, run, session_of
 from terminals import commands, crowd_the_drive
 
-# With these, tar stands still after its first megabyte.
-STALLING = {**os.environ, "TAR_OPTIONS": "--checkpoint=100 --checkpoint-action=sleep=200"}
-
-
-def run(line, **options):
-    """Runs it in a session of its own, in which old is the drive `here` and new is `memory`."""
-    folder = tempfile.mkdtemp(dir=MEMORY)
-    paths = {"old": HERE, "new": folder}
-    shell = start(["sh", "-c", re.sub(r"\b(old|new)\b", lambda word: paths[word[0]], line)],
-                  stderr=subprocess.DEVNULL, start_new_session=True, **options)
-    atexit.register(end, shell.pid)
-    return shell.pid
-
-
-def end(session):
-    with contextlib.suppress(ProcessLookupError):
-        os.killpg(session, signal.SIGKILL)
-
-
-def session_of(pid):
-    with contextlib.suppress(ProcessLookupError):
-        return os.getsid(pid)
-
-
-def routes(session):
-    """--list pauses nothing, so it may watch the programs by their own names."""
-    listing = subprocess.check_output([PROGRAM, "--list", *DRIVES], text=True)
-    return [route for pid, route in re.findall(r"^(\d+) +(\S+ → \S+)", listing, re.M)
-            if session_of(int(pid)) == session]
-
-
-os.mkdir("videos")
-for name, size in (("videos/long.dv", 1 << 40), ("short.dv", 8 << 20)):
-    with open(name, "wb") as video:
-        video.truncate(size)
+make_endless_sources()
+with open("short.dv", "wb") as video:
+    video.truncate(8 << 20)
 for name in ("a.tar.xz", "a.tbz", "a.tgz", "a.tar.zst"):
     subprocess.check_call(["tar", "-caf", name, "short.dv"])
-os.mkfifo("a")  # This keeps its reader waiting.
-os.open("a", os.O_RDWR)
 
 ACROSS = ["here → memory"]
 for line, expected in [

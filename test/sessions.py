@@ -1,0 +1,54 @@
+"""Helpers for the scripts that run a line in a session of its own, and see how it's listed."""
+import atexit
+import contextlib
+import os
+import re
+import signal
+import subprocess
+import tempfile
+
+from harness import DRIVES, HERE, MEMORY, PROGRAM, start
+
+# With these, tar stands still after its first megabyte.
+STALLING = {**os.environ, "TAR_OPTIONS": "--checkpoint=100 --checkpoint-action=sleep=200"}
+
+
+def make_endless_sources():
+    os.mkdir("videos")
+    with open("videos/long.dv", "wb") as video:
+        video.truncate(1 << 40)
+    os.mkfifo("a")  # This keeps its reader waiting.
+    os.open("a", os.O_RDWR)
+
+
+def run(line, shell="sh", **options):
+    """Runs it in a session of its own, in which old is the drive `here` and new is `memory`."""
+    folder = tempfile.mkdtemp(dir=MEMORY)
+    paths = {"old": HERE, "new": folder}
+    leader = start([shell, "-c", re.sub(r"\b(old|new)\b", lambda word: paths[word[0]], line)],
+                   stderr=subprocess.DEVNULL, start_new_session=True, **options)
+    atexit.register(end, leader.pid)
+    return leader.pid
+
+
+def session_of(pid):
+    with contextlib.suppress(ProcessLookupError):
+        return os.getsid(pid)
+
+
+def members(session):
+    return [pid for pid in map(int, filter(str.isdigit, os.listdir("/proc")))
+            if session_of(pid) == session]
+
+
+def end(session):
+    for pid in members(session):
+        with contextlib.suppress(ProcessLookupError):
+            os.kill(pid, signal.SIGKILL)
+
+
+def routes(session):
+    """--list pauses nothing, so it may watch the programs by their own names."""
+    listing = subprocess.check_output([PROGRAM, "--list", *DRIVES], text=True)
+    return [route for pid, route in re.findall(r"^(\d+) +(\S+ → \S+)", listing, re.M)
+            if session_of(int(pid)) == session]
