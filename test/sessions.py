@@ -7,7 +7,7 @@ import signal
 import subprocess
 import tempfile
 
-from harness import DRIVES, HERE, MEMORY, PROGRAM, start
+from harness import DRIVES, HERE, MEMORY, PROGRAM, start, wait_until
 
 # With these, tar stands still after its first megabyte.
 STALLING = {**os.environ, "TAR_OPTIONS": "--checkpoint=100 --checkpoint-action=sleep=200"}
@@ -52,3 +52,26 @@ def routes(session):
     listing = subprocess.check_output([PROGRAM, "--list", *DRIVES], text=True)
     return [route for pid, route in re.findall(r"^(\d+) +(\S+ → \S+)", listing, re.M)
             if session_of(int(pid)) == session]
+
+
+def stands_still(session):
+    def states():
+        with contextlib.suppress(OSError):
+            return {pid: open(f"/proc/{pid}/stat").read().rpartition(")")[2].split()[0]
+                    for pid in members(session)}
+
+    before = states()
+    return before and set(before.values()) <= set("SZ") and states() == before
+
+
+def expect_routes(lines, are_right):
+    """Has bash run each line until it stands still, and judges the routes that are then listed."""
+    wrong = []
+    for line in lines:
+        session = run(line, "bash", env=STALLING)
+        try:
+            wait_until(lambda: stands_still(session) and are_right(routes(session)), line, 10)
+        except AssertionError:
+            wrong.append(f"{line}: {routes(session)}")
+        end(session)
+    assert not wrong, "\n".join(["these are listed wrongly:", *wrong])
