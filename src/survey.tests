@@ -20,9 +20,9 @@ fn disk_with_mounts() -> FakeDisk {
 
 with Fs, Disk, FileInfo, FileControl = disk_with_mounts(), Process = FakeProcess.new()
 
-// Each of `files` is a digit for the descriptor, < or >, one of the mounts / b c d n, v for /dev
-// or | for a pipe, and an inode. Every process is in the same group, as when a script starts them.
-// A fork is one that still runs its parent's program.
+// Each of `files` is a descriptor, < or >, one of the mounts / b c d n, v for /dev or | for a pipe,
+// an inode, and perhaps @ and a position. Every process is in the same group, as when a script
+// starts them. A fork is one that still runs its parent's program.
 fn start(pid: Int, command: Str, files: Str, parent: Int = 1, is_fork: Bool = false) {
   (name, _) = command.cut(' ')
   flags = if is_fork { 4194368 } else { 4194304 }
@@ -38,9 +38,12 @@ fn start(pid: Int, command: Str, files: Str, parent: Int = 1, is_fork: Bool = fa
   }
 
   for word in files.words() {
-    mount = 30 + ("/bcdnv|".find(word[2]) else panic("no such mount"))
-    info = "flags: {Int(word[1] == '>')}\nmnt_id: {mount}\nino: {word[3..]}\n"
-    Fs.files["/proc/{pid}/fdinfo/{word[..1]}"] = info.bytes
+    at = word.find_in(ascii_set("<>")) else panic("no direction")
+    mount = 30 + ("/bcdnv|".find(word[at + 1]) else panic("no such mount"))
+    (inode, position) = word[at + 2..].cut('@')
+    flags_line = "flags: {Int(word[at] == '>')}"
+    info = "pos: {position else "0"}\n{flags_line}\nmnt_id: {mount}\nino: {inode}\n"
+    Fs.files["/proc/{pid}/fdinfo/{word[..at]}"] = info.bytes
   }
 }
 
@@ -86,6 +89,7 @@ const usages: List<(Text, Text)> = [
   ("rsync -av a b", "3<b1 4>c1"),
   ("ddrescue a b", "8<b1 9>c1"),
   ("dd if=a", "0<b1 1>c1"),
+  ("dd if=a of=b", "0<b1 1>c1"),
   ("cat a b", "3<b1 1>c1"),
   ("cat -u", "0<b1 1>c1"),
   ("cat a -", "0<b1 1>c1"),
@@ -95,14 +99,22 @@ const usages: List<(Text, Text)> = [
   ("tar --create a", "3<b1 1>c1"),
   ("tar --cre a", "3<b1 1>c1"),
   ("tar fcv x.tar a", "3<b1 9>c1"),
+  ("tar gcf snap - a", "3<b1 1>c1"),
+  ("tar -cf- a", "3<b1 1>c1"),
+  ("tar -c --file - a", "3<b1 1>c1"),
+  ("tar -c --file=- a", "3<b1 1>c1"),
+  ("tar -cv --file=x.tar a", "3<b1 9>c1"),
   ("tar xv", "0<b1 4>c1"),
+  ("tar -xv -f - --files-from list", "0<b1 4>c1"),
   ("tar -xv -Cclips -- -c", "0<b1 4>c1"),
   ("tar -xvfclips.tar", "8<b1 4>c1"),
   ("tar --extract --verbose --checkpoint --file a.tar clips", "8<b1 4>c1"),
   ("tar -xOf a.tar", "8<b1 1>c1"),
   ("tar x --to-stdout", "0<b1 1>c1"),
   ("cpio -oH newc", "3<b1 1>c1"),
+  ("cpio -ovO x.cpio", "3<b1 9>c1"),
   ("cpio -iv -Hodc", "0<b1 4>c1"),
+  ("cpio -i -F x.cpio", "8<b1 4>c1"),
   ("cpio -i --to-stdout", "0<b1 1>c1"),
   ("cpio -pdv copies", "3<b1 4>c1"),
 ]
@@ -119,6 +131,44 @@ test "a copy's drives are those of its data, wherever its other streams lead" {
   source = if open.any(word => word.ends_with("b1")) { "/b" } else { "" }
   destination = if open.any(word => word.ends_with("c1")) { "/c" } else { "" }
   expect found() == ["[10] {source}>{destination}"]
+}
+
+// Something else that a process has open, such as a lock, a list or the pipe to its log.
+data Extra { writes: Bool, is_pipe: Bool, is_high: Bool }
+
+type Extras = List<Extra> where it.size <= 2
+
+fn words_for(extras: Extras) -> Text {
+  var words = ""
+  for at, Extra { writes, is_pipe, is_high } in extras {
+    words.add(" {if is_high { 63 - at } else { 6 + at }}{if writes { ">" } else { "<" }}")
+    words.add("{if is_pipe { "|" } else { "d" }}{90 + at}")
+  }
+
+  words
+}
+
+fn is_one_job_across(scope: Scope = Scope { programs: copying.usual_programs() }) -> Bool {
+  jobs(scope) is [job] and job.sources.has("/b") and job.destinations.has("/c")
+}
+
+test "the drives of a copy's data count, whatever else it has open" (extras: Extras) {
+  (command, data) = each(usages + [("my-copier", "0<b1@900 1>c1@900"), ("my-copier", "3<b1 4>c1")])
+  start(10, command, "0<d1 1>d2 2>d3 {data} {words_for(extras)}")
+  expect is_one_job_across(Scope { programs: copying.usual_programs() + ["my-copier"] })
+}
+
+test "so do those at the ends of a pipeline, whatever else each part has open" (
+  extras: [Extras; 3],
+) {
+  parts = each<[(Text, Text); 3]>(
+    [("gzip -d", "0<b1 1>|1"), ("dd", "0<|1 1>|2"), ("xz", "0<|2 1>c1")],
+    [("tar c .", "3<b1 1>|1"), ("pv", "0<|1 1>|2"), ("tar x", "0<|2 4>c1")],
+    [("zcat a", "3<b1 1>|1"), ("my-copier", "0<|1 1>|2"), ("zstd -o b", "0<|2 4>c1")],
+  )
+
+  for at, (command, data) in parts { start(10 + at, command, "{data} {words_for(extras[at])}") }
+  expect is_one_job_across(Scope { programs: copying.usual_programs() + ["my-copier"] })
 }
 
 test "the processes of an rsync are one job" {
