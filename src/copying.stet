@@ -1,4 +1,5 @@
 // Tells which of a process's open files it's copying between, as opposed to its logs and the like.
+import ./mounts { Mount }
 import ./procfs { Descriptor, Status }
 
 // The programs that count as copies, unless the owner names others.
@@ -20,89 +21,195 @@ const standard_input = 0
 const standard_output = 1
 const standard_error = 2
 
-pub data Ends { inputs: List<Descriptor>, outputs: List<Descriptor> }
+// A shell keeps its own descriptors from this one up.
+const first_spare_number = 10
 
-// `is_inherited` says whether the parent has the same descriptor, as it does for flock's lock.
-pub fn ends_of(
-  program: Str,
-  arguments: [Text],
-  open: [Descriptor],
-  is_inherited: fn(Descriptor) -> Bool,
-) -> Ends {
-  own = open.filter(file => {
+// What one process has open. `inherited` has the descriptors that its parent has too, as it does
+// for flock's lock.
+pub data Holdings { open: List<Descriptor>, inherited: List<Int>, table: List<Mount> }
+
+pub fn holdings_of(process: Status) -> Holdings? {
+  open = try procfs.descriptors_of(process.pid)
+  inherited = open.filter(file => procfs.descriptor_of(process.parent, file.number) == file)
+  Holdings {
+    open,
+    inherited: inherited.map(file => file.number),
+    table: try procfs.mounts_of(process.pid),
+  }
+}
+
+fn Holdings.stream(self, number: Int) -> read Descriptor? {
+  @open.first_where(file => file.number == number)
+}
+
+fn Holdings.is_same_as(self, file: Descriptor, number: Int) -> Bool {
+  @stream(number) is some(stream) and stream.is_same_file(file)
+}
+
+// The files that it may have opened for itself. One that a script left open, and then ended, can't
+// be told from those.
+fn Holdings.own_files(self) -> List<Descriptor> {
+  @open.filter(file => {
     file.number > standard_error
       and not file.is_folder
-      and not file.appends
-      and not is_inherited(file)
-      and not (is_compressor(program) and is_own_pipe(file, open))
+      and not @inherited.has(file.number)
+      and not @is_spare(file)
+  })
+}
+
+// After `2> >(tee log)`, a program has that pipe by the shell's number for it too.
+fn Holdings.is_spare(self, file: Descriptor) -> Bool {
+  file.number >= first_spare_number
+    and (@is_same_as(file, standard_output) or @is_same_as(file, standard_error))
+}
+
+// xz has both ends of a pipe, by which its signal handler wakes it.
+fn Holdings.has_both_ends(self, file: Descriptor) -> Bool {
+  @open.any(other => other.is_same_file(file) and other.writes != file.writes)
+}
+
+pub data Ends { inputs: List<Descriptor>, outputs: List<Descriptor> }
+
+// These have the process's data, and whatever can't be told from that.
+pub fn ends_of(program: Str, arguments: [Text], held: Holdings, bytes_moved: Int) -> Ends {
+  own = held.own_files().filter(file => {
+    not file.appends and not (is_compressor(program) and held.has_both_ends(file))
   })
 
   streams = if Program.from_name(program) is some(known) {
     streams_of(known, arguments)
   } else if is_compressor(program) {
-    Streams { input: true, output: true }
+    filter_streams(arguments)
   } else {
-    Streams { input: not is_log(open, standard_input), output: not is_log(open, standard_output) }
+    Streams { input: :unknown, output: :unknown }
   }
 
-  var inputs = own.filter(file => not file.writes), outputs = own.filter(file => file.writes)
-  if inputs.is_empty() and streams.input {
-    inputs = open.filter(file => file.number == standard_input)
+  inputs = own.filter(file => not file.writes)
+  outputs = own.filter(file => file.writes)
+  Ends {
+    inputs: held.with_stream(inputs, standard_input, streams.input, bytes_moved),
+    outputs: held.with_stream(outputs, standard_output, streams.output, bytes_moved),
   }
-
-  if outputs.is_empty() and streams.output {
-    outputs = open.filter(file => file.number == standard_output)
-  }
-
-  Ends { inputs, outputs }
 }
 
-// xz has both ends of a pipe, by which its signal handler wakes it.
-fn is_own_pipe(file: Descriptor, open: [Descriptor]) -> Bool {
-  open.any(other => other.is_same_file(file) and other.writes != file.writes)
+// Adds the standard stream to the process's own files at that end, if it may have data too.
+fn Holdings.with_stream(
+  self,
+  own: [Descriptor],
+  number: Int,
+  role: Role,
+  bytes_moved: Int,
+) -> List<Descriptor> {
+  stream = @stream(number) else return own
+  is_only_file = own.is_empty()
+  has_errors = @is_same_as(stream, standard_error)
+  has_data = match role {
+    :carries_data => true
+    :other => false
+    :reopened => is_only_file or not (has_errors or @inherited.has(number))
+
+    // A stream that goes where the errors go is likely a log, and a log is far shorter than data.
+    :unknown if stream.is_pipe(@table) => is_only_file or not has_errors
+    :unknown => (is_only_file and not has_errors) or stream.position > bytes_moved / 100
+  }
+
+  if has_data { own + [stream] } else { own }
 }
 
-// Which standard streams carry a program's data when it has no file of its own open at that end.
-// The others may be anything, such as a list of names or a log.
-data Streams { input: Bool, output: Bool }
+// What a program's command line says of one of its standard streams.
+type Role =
+  | carries_data
+  | other     // It may be anything else, such as a list of names or a log.
+  | reopened  // GNU's dd opens the file that it's given as this stream, but other dds don't.
+  | unknown
+
+data Streams { input: Role, output: Role }
+
+fn data_if(condition: Bool) -> Role {
+  if condition { :carries_data } else { :other }
+}
 
 fn streams_of(program: Program, arguments: [Text]) -> Streams {
   match program {
-    :cp | :mv | :rsync | :ddrescue => Streams { input: false, output: false }
-    :dd | :pv => Streams { input: true, output: true }
-    :cat => Streams {
-      input: arguments.has("-") or arguments.all(word => word.starts_with("-")),
-      output: true,
-    }
+    :cp | :mv | :rsync | :ddrescue => Streams { input: :other, output: :other }
+    :dd => Streams { input: dd_role("if=", arguments), output: dd_role("of=", arguments) }
+    :pv => filter_streams(arguments)
+    :cat => Streams { input: data_if(reads_standard_input(arguments)), output: :carries_data }
     :tar => {
-      var options = options_in(arguments, with_value: "bCfFgHIKLNTVX")
-      if arguments is [first, ..] and not first.starts_with("-") { options.letters.add(first) }
+      options = options_in(with_dashes(arguments), with_value: tar_letters_with_value)
+      streams_archive = options.value_of(["-f", "--file"]) is none | some("-")
       packs = options.has('c', "--create")
-      Streams { input: not packs, output: packs or options.has('O', "--to-stdout") }
+      Streams {
+        input: data_if(streams_archive and not packs),
+        output: data_if((streams_archive and packs) or options.has('O', "--to-stdout")),
+      }
     }
     :cpio => {
       options = options_in(arguments, with_value: "CDEFHIMOR")
+      streams_archive = options.value_of(["-F", "-I", "-O", "--file"]) is none | some("-")
       Streams {
-        input: options.has('i', "--extract"),
-        output: options.has('o', "--create") or options.has_long("--to-stdout"),
+        input: data_if(streams_archive and options.has('i', "--extract")),
+        output: data_if(
+          (streams_archive and options.has('o', "--create")) or options.has_long("--to-stdout")
+        ),
       }
     }
   }
 }
 
-data Options { letters: Text = "", names: List<Text> = [] }
+fn dd_role(operand: Str, arguments: [Text]) -> Role {
+  if arguments.any(word => word.starts_with(operand)) { :reopened } else { :carries_data }
+}
 
-// After a letter that takes a value, the rest of its word is that value.
+fn reads_standard_input(arguments: [Text]) -> Bool {
+  arguments.has("-") or arguments.all(word => word.starts_with("-"))
+}
+
+// For pv or a compressor. A word that isn't an option may be a file, or else an option's value.
+fn filter_streams(arguments: [Text]) -> Streams {
+  names_output = options_in(arguments, with_value: "o").value_of(["-o", "--output"]) is not none
+  Streams {
+    input: if reads_standard_input(arguments) { :carries_data } else { :unknown },
+    output: if names_output { :unknown } else { :carries_data },
+  }
+}
+
+const tar_letters_with_value = "bCfFgHIKLNTVX"
+
+// Rewrites tar's old style, as in `cfg a.tar snap`, to `-c -f a.tar -g snap`.
+fn with_dashes(arguments: [Text]) -> List<Text> {
+  first = arguments.first() else return []
+  if first.starts_with("-") { return arguments }
+  var words = List<Text>(), next = 1
+  for letter in first.chars {
+    words.push("-{letter}")
+    if tar_letters_with_value.chars.has(letter) and next < arguments.size {
+      words.push(arguments[next])
+      next += 1
+    }
+  }
+
+  words + arguments[next..]
+}
+
+// `values` has each long option, and each letter that takes a value, with what would be its value.
+data Options { letters: Text = "", values: Map<Text, Text> = Map() }
+
+// After a letter that takes a value, the rest of its word is that value, or else the next word.
 fn options_in(arguments: [Text], with_value: Str) -> Options {
   var options = Options {}
-  for word in arguments {
+  for at, word in arguments {
     if word == "--" { break }
+    next = arguments.get(at + 1) else ""
     if word.starts_with("--") {
-      options.names.push(word)
+      (name, value) = word.cut('=')
+      options.values[name] = value else next
     } else if word.strip_prefix("-") is some(letters) {
-      for letter in letters.chars {
-        if with_value.chars.has(letter) { break }
-        options.letters.push_char(letter)
+      end = letters.bytes.find_where(letter => with_value.has(letter)) else letters.size
+      options.letters.add(letters[..end])
+      if end < letters.size {
+        rest = letters[end + 1..]
+        options.values["-{Char(letters[end])}"] = if rest.is_empty() { next } else { rest }
       }
     }
   }
@@ -113,13 +220,10 @@ fn options_in(arguments: [Text], with_value: Str) -> Options {
 fn Options.has(self, letter: u8, name: Str) -> Bool { @letters.has(letter) or @has_long(name) }
 
 // A long option may be cut short.
-fn Options.has_long(self, name: Str) -> Bool { @names.any(given => name.starts_with(given)) }
+fn Options.has_long(self, name: Str) -> Bool { @values.any((given, _) => name.starts_with(given)) }
 
-// All that can be said of an unknown program: a stream that goes where the errors go is a log or a
-// terminal.
-fn is_log(open: [Descriptor], number: Int) -> Bool {
-  stream = open.first_where(file => file.number == number) else return false
-  open.any(file => file.number == standard_error and file.is_same_file(stream))
+fn Options.value_of(self, names: [Text]) -> Text? {
+  copy names.filter_map(name => copy @values.get(name)).first()
 }
 
 // The usual programs only share their work with forks of themselves, or through pipes. Any other

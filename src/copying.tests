@@ -1,6 +1,6 @@
 // Each word is a descriptor, from 0 up: r, w, a for append or d for a folder, and then its inode.
 // The result has the numbers of the inputs and the outputs.
-fn ends(command: Str, words: Str, inherited: Int? = none) -> Text {
+fn ends(command: Str, words: Str, inherited: [Int] = []) -> Text {
   var open = List<Descriptor>()
   for word in words.words() {
     open.push(Descriptor {
@@ -15,7 +15,8 @@ fn ends(command: Str, words: Str, inherited: Int? = none) -> Text {
   }
 
   line = command.words().map(word => "{word}")
-  found = ends_of(line[0], line[1..], open, file => inherited == file.number)
+  held = Holdings { open, inherited, table: mounts.parse("1 1 8:1 / / rw - ext4 /dev/sda1 rw") }
+  found = ends_of(line[0], line[1..], held, bytes_moved: 0)
   "{found.inputs.map(file => file.number)} {found.outputs.map(file => file.number)}"
 }
 
@@ -36,5 +37,15 @@ test "a filter copies through its standard streams" {
 }
 
 test "a file that the parent left open isn't a source" {
-  expect ends("cp", "r1 w2 w2 r3 r4 w5", inherited: 3) == "[4] [5]"
+  expect ends("cp", "r1 w2 w2 r3 r4 w5", inherited: [3]) == "[4] [5]"
 }
+
+test "a dd that doesn't open its files as its standard streams isn't copying through those" {
+  expect ends("dd if=a of=b", "r1 w2 w2 r3 w4", inherited: [0]) == "[3] [4]"
+}
+
+test "no command line makes the parser panic" (arguments: List<Text>) {
+  _ = streams_of(each(Program.all), arguments)
+}
+
+expect options_in(["-éféa"], with_value: "f").value_of(["-f"]) == "éa"

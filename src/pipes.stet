@@ -3,11 +3,8 @@ import graph
 import ./mounts { Mount }
 import ./procfs { Descriptor }
 
-// A pipe belongs to no mount that's listed. Nor does a socket, but that's open in both directions.
 pub fn among(files: [Descriptor], table: [Mount]) -> List<Int> {
-  files
-    .filter(file => file.reads != file.writes and not table.any(mount => mount.id == file.mount_id))
-    .filter_map(file => file.inode)
+  files.filter(file => file.is_pipe(table)).filter_map(file => file.inode)
 }
 
 // The pipes that one process has open. `input` is the one at its standard input, if any is.

@@ -53,12 +53,18 @@ pub data Descriptor {
   inode: Int?,  // Linux has given this since 5.14.
   reads: Bool,
   writes: Bool,
+  position: Int = 0,
   appends: Bool = false,
   is_folder: Bool = false,
 }
 
 pub fn Descriptor.is_same_file(self, other: Descriptor) -> Bool {
   @inode is not none and @inode == other.inode and @mount_id == other.mount_id
+}
+
+// A pipe belongs to no mount that's listed. Nor does a socket, but that's open in both directions.
+pub fn Descriptor.is_pipe(self, table: [Mount]) -> Bool {
+  @reads != @writes and not table.any(mount => mount.id == @mount_id)
 }
 
 // A process can end between any two reads, and another user's can't be read at all. Either way
@@ -202,6 +208,7 @@ fn parse_descriptor(number: Int, text: [u8], folder_bit: Int) -> Descriptor? {
     inode: field(text, "ino"),
     reads: (flags & 3) != 1,
     writes: (flags & 3) != 0,
+    position: field(text, "pos") else 0,
     appends: (flags & append_flag) != 0,
     is_folder: (flags & folder_bit) != 0,
   }

@@ -110,23 +110,19 @@ pub fn jobs(scope: Scope, held_shells: Map<ProcessId, Wait?> = Map()) -> List<Jo
 
 fn inspect(status: Status) -> Worker? {
   id = try status.id()
-  pid = id.pid
-  table = try procfs.mounts_of(pid)
-  command = try procfs.command_of(pid)
-  arguments = command.last_items(command.size - 1)
-  ends = copying.ends_of(status.name, arguments, try procfs.descriptors_of(pid), file => {
-    procfs.descriptor_of(status.parent, file.number) is some(same) and same.is_same_file(file)
-  })
-
+  held = try copying.holdings_of(status)
+  command = try procfs.command_of(id.pid)
+  bytes_moved = try procfs.bytes_moved_by(id.pid)
+  ends = copying.ends_of(status.name, command.last_items(command.size - 1), held, bytes_moved)
   Worker {
     id,
     status,
     command: command.join(" "),
-    bytes_moved: try procfs.bytes_moved_by(pid),
-    sources: mounts_under(ends.inputs, table),
-    destinations: mounts_under(ends.outputs, table),
-    reads_pipes: pipes.among(ends.inputs, table),
-    feeds_pipes: pipes.among(ends.outputs, table),
+    bytes_moved,
+    sources: mounts_under(ends.inputs, held.table),
+    destinations: mounts_under(ends.outputs, held.table),
+    reads_pipes: pipes.among(ends.inputs, held.table),
+    feeds_pipes: pipes.among(ends.outputs, held.table),
   }
 }
 

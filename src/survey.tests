@@ -223,7 +223,9 @@ fn start_stages(stages: Stages?, first: Int, mount: Str, is_source: Bool) -> Tex
   }
 
   own_pipe = if has_own_pipe { "3<|{first + 9} 4>|{first + 9}" } else { "" }
-  start(first, names[Int(name) % names.size], "{file} {toward_copy}|{first} 2>d2 {own_pipe}")
+  operands = if not opens_file { "" } else if is_source { " a" } else { " -o b" }
+  command = "{names[Int(name) % names.size]}{operands}"
+  start(first, command, "{file} {toward_copy}|{first} 2>d2 {own_pipe}")
   for at in first + 1..=first + others {
     start(at, "gpg", "{toward_file}|{at - 1} {toward_copy}|{at}")
   }
@@ -253,6 +255,18 @@ test "a file that flock holds for a copy isn't one of its drives" {
   start(9, "flock", "3</7")
   start(10, "cp", "3</7 4<b1 5>c1", parent: 9)
   expect found() == ["[10] /b>/c"]
+}
+
+test "a source counts though the parent has opened it too, by the same number" {
+  start(9, "python3", "3<b1")
+  start(10, "cp", "3<b1@900 4>c1", parent: 9)
+  expect found() == ["[10] /b>/c"]
+}
+
+test "the log of a program that the owner names doesn't count, as it's so much shorter" {
+  start(10, "my-copier", "0<d1@20 1>d2@900 2>{each("d2", "v1")} 3<b1 4>c1")
+  Fs.files["/proc/10/io"] = "rchar: 1000000".bytes
+  expect found(Scope { programs: ["my-copier"] }) == ["[10] /b>/c"]
 }
 
 test "the owner says which file systems share a drive, and what to watch" {
