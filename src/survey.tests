@@ -444,6 +444,25 @@ test "each end of a copy is wherever it last had a file open" (journey: Journey)
   expect route_after("cp", looks) == "{source} → {destination}"
 }
 
+test "a tar that's between two files keeps its destination, though its index is open" {
+  expect route_after("tar", ["0<b1 3>d1 4>c1", "0<b1 3>d1"]) == "/b → /c+/d"
+}
+
+test "each end keeps the drive that it last had a file open on, beside files that stay open" (
+  journey: Journey,
+) {
+  lasting = each("6<d8 7>d9", "6<n8 7>n9", "6<b8 7>c9")
+  looks = journey.map(((from, to)) => {
+    ["3<{from.mount}1", "4>{to.mount}2"].filter(word => word.size == 4).join(" ") + " {lasting}"
+  })
+
+  source = journey.last_where(look => look.0.drive is not none)?.0.drive else "-"
+  destination = journey.last_where(look => look.1.drive is not none)?.1.drive else "-"
+  (sources, destinations) = route_after("cp", looks).cut_text(" → ")
+  expect source == "-" or sources.contains(source)
+  expect destination == "-" or destinations?.contains(destination) == true
+}
+
 test "a process that can't be read is left out" {
   start(10, "cp", "3<b1 4>c1")
   Fs.denied = ["/proc/10/io"]
