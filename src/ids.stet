@@ -1,4 +1,4 @@
-// The names by which processes, jobs and drives are known.
+// The names by which processes, jobs, drives and files are known.
 
 // Process 1 is init, which is never a copy and can't be paused.
 pub type Pid = Int where it > 1
@@ -11,3 +11,6 @@ pub type JobId = ProcessId
 
 // The name that the owner gave a drive, or else the device of the one file system that it holds.
 pub type Drive = Text
+
+// Linux before 5.14 doesn't give the inode of an open file.
+pub data FileId { mount_id: Int, inode: Int? }

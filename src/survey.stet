@@ -3,7 +3,7 @@ import graph
 import ./copying
 import ./drives { DriveMap, Placement }
 import ./hazards { Hazard, Surroundings }
-import ./ids { Drive, JobId, Pid, ProcessId }
+import ./ids { Drive, FileId, JobId, Pid, ProcessId }
 import ./mounts { Mount }
 import ./pipes { Relay }
 import ./procfs { Descriptor, Status, Wait }
@@ -37,8 +37,8 @@ pub data Job {
   command: Text,
   sources: List<Drive>,
   destinations: List<Drive>,
-  has_source_open: Bool = false,
-  has_destination_open: Bool = false,
+  source_files: List<FileId> = [],
+  destination_files: List<FileId> = [],
   hazard: Hazard? = none,
   shells: List<Shell> = [],  // those to hold if it's in the foreground, outermost first
 }
@@ -70,14 +70,16 @@ fn end_name(names: [Drive]) -> Text {
   if names.is_empty() { "-" } else { names.join("+") }
 }
 
+data OpenFile { mount: Mount, inode: Int? }
+
 // One process of a copying program, or of a compressor.
 data Worker {
   id: ProcessId,
   status: Status,
   command: Text,
   bytes_moved: Int,
-  sources: List<Mount>,
-  destinations: List<Mount>,
+  sources: List<OpenFile>,
+  destinations: List<OpenFile>,
   reads_pipes: List<Int>,
   feeds_pipes: List<Int>,
 }
@@ -119,15 +121,23 @@ fn inspect(status: Status) -> Worker? {
     status,
     command: command.join(" "),
     bytes_moved,
-    sources: mounts_under(ends.inputs, held.table),
-    destinations: mounts_under(ends.outputs, held.table),
+    sources: files_among(ends.inputs, held.table),
+    destinations: files_among(ends.outputs, held.table),
     reads_pipes: pipes.among(ends.inputs, held.table),
     feeds_pipes: pipes.among(ends.outputs, held.table),
   }
 }
 
-fn mounts_under(files: [Descriptor], table: [Mount]) -> List<Mount> {
-  table.filter(mount => files.any(file => file.mount_id == mount.id))
+fn files_among(open: [Descriptor], table: [Mount]) -> List<OpenFile> {
+  open.filter_map(file => {
+    OpenFile { mount: try table.first_where(mount => mount.id == file.mount_id), inode: file.inode }
+  })
+}
+
+fn ids_of(files: [OpenFile]) -> List<FileId> {
+  files
+    .filter(file => file.mount.holds_files())
+    .map(file => FileId { mount_id: file.mount.id, inode: file.inode })
 }
 
 // The relays in the process group of each worker that uses a pipe.
@@ -185,10 +195,10 @@ fn job_of(team: [Worker], drive_map: DriveMap, surroundings: Surroundings) -> Jo
       bytes_moved: worker.bytes_moved,
     }),
     command: commands.join(" | "),
-    sources: drives.distinct(sources.flat_map(mount => drive_map.drives_of(mount))),
-    destinations: drives.distinct(destinations.flat_map(mount => drive_map.drives_of(mount))),
-    has_source_open: sources.any(mount => mount.holds_files()),
-    has_destination_open: destinations.any(mount => mount.holds_files()),
+    sources: drives.distinct(sources.flat_map(file => drive_map.drives_of(file.mount))),
+    destinations: drives.distinct(destinations.flat_map(file => drive_map.drives_of(file.mount))),
+    source_files: ids_of(sources),
+    destination_files: ids_of(destinations),
     hazard,
     shells: to_hold,
   }

@@ -1,6 +1,6 @@
 // Follows one job from look to look: its drives, its speed and whether it's doing anything.
 import ./drives
-import ./ids { Drive }
+import ./ids { Drive, FileId }
 import ./survey { Job }
 
 // A job that moves less than this, in the time that it's allowed, isn't competing for anything. It
@@ -35,19 +35,25 @@ pub fn Tracker.drives(self) -> List<Drive> {
   drives.distinct(@job.sources + @job.destinations)
 }
 
-spec fn is_closed(end: [Drive], has_file_open: Bool) -> Bool {
-  end.is_empty() and not has_file_open
+// An end of the job has no drive and no file that it didn't have at the last look.
+spec fn is_nothing_new(
+  end: [Drive],
+  files: [FileId],
+  earlier_end: [Drive],
+  earlier_files: [FileId],
+) -> Bool {
+  (every drive in end { earlier_end.has(drive) })
+    and every file in files { earlier_files.has(file) }
 }
 
-// It has the job as it was seen, apart from an end at which nothing was open.
+// It has the job as it was seen, with all of its drives, and perhaps some that it had before.
 pub spec fn Tracker.has_seen(self, job: Job) -> Bool {
   @job.id == job.id
     and @job.members == job.members
     and @job.hazard == job.hazard
     and @job.shells == job.shells
-    and (is_closed(job.sources, job.has_source_open) or @job.sources == job.sources)
-    and (is_closed(job.destinations, job.has_destination_open)
-      or @job.destinations == job.destinations)
+    and (every drive in job.sources { @job.sources.has(drive) })
+    and every drive in job.destinations { @job.destinations.has(drive) }
 }
 
 // Takes in a new look at the job, which was either paused or free to run for all of `elapsed`.
@@ -59,17 +65,33 @@ pub fn Tracker.observe(
   patience: Duration,
 ) {
   claim @has_seen(job)
-  claim if is_closed(job.sources, job.has_source_open) { @job.sources == old @job.sources }
-  claim if is_closed(job.destinations, job.has_destination_open) {
+  claim @job.source_files == job.source_files and @job.destination_files == job.destination_files
+  claim if is_nothing_new(job.sources, job.source_files, old @job.sources, old @job.source_files) {
+    @job.sources == old @job.sources
+  } else {
+    @job.sources == job.sources
+  }
+
+  claim if is_nothing_new(
+    job.destinations,
+    job.destination_files,
+    old @job.destinations,
+    old @job.destination_files,
+  ) {
     @job.destinations == old @job.destinations
+  } else {
+    @job.destinations == job.destinations
   }
 
   @latest_bytes = bytes_between(@job, job)
   @follow_signal(job, elapsed)
 
-  // A job that's between two files has nothing open, but is about to use the same drives again.
-  keeps_sources = job.sources.is_empty() and not job.has_source_open
-  keeps_destinations = job.destinations.is_empty() and not job.has_destination_open
+  // A job that's between two files has nothing open but a lock or the like, and is about to use the
+  // same drives again.
+  keeps_sources = job.sources.all(drive => @job.sources.has(drive))
+    and job.source_files.all(file => @job.source_files.has(file))
+  keeps_destinations = job.destinations.all(drive => @job.destinations.has(drive))
+    and job.destination_files.all(file => @job.destination_files.has(file))
   @job = Job {
     ..job,
     sources: if keeps_sources { @job.sources } else { job.sources },
