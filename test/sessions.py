@@ -16,6 +16,7 @@ STALLING = {**os.environ, "TAR_OPTIONS": "--checkpoint=100 --checkpoint-action=s
 def make_endless_sources():
     os.mkdir("videos")
     with open("videos/long.dv", "wb") as video:
+        video.write(os.urandom(2 << 20))  # A compressor would hold back zeros.
         video.truncate(1 << 40)
     os.mkfifo("a")  # This keeps its reader waiting.
     os.open("a", os.O_RDWR)
