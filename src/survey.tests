@@ -201,6 +201,57 @@ test "the ends of a pipeline are one job, whatever is between them" {
   expect found() == ["[10, 13] /b>/c", "[14, 15] /d>/c"]
 }
 
+// How a program that isn't a copy is plumbed in.
+type Plumbing = plainly | by_name | in_own_group | in_own_session
+
+// One program of a pipeline, which an earlier one feeds. With no plumbing it's a copy, unless it
+// has to feed several.
+data Stage { feeder: u8, plumbing: Plumbing? }
+
+type Pipeline = List<Stage> where 1 <= it.size <= 6
+
+// Pids count up from `first`, and each stage reads the pipe of that number. All write their errors
+// to one pipe. Returns the pids of the copies.
+fn start_pipeline(stages: Pipeline, first: Int) -> List<Int> {
+  var copies = List<Int>()
+  for at, Stage { plumbing, .. } in stages {
+    fed = List
+      .filled_by(stages.size, n => n)
+      .filter(later => later > at and Int(stages[later].feeder) % later == at)
+    pid = first + at
+    input = if at == 0 { "b{pid}" } else { "|{pid}" }
+    var files = if plumbing is some(:by_name) { "0<v1 3<{input}" } else { "0<{input}" }
+    files.add(" 1>c{pid} 2>|9 63>|9")
+    for n, later in fed {
+      files.add(" {if n == 0 { 1 } else { 3 + n }}>|{first + later}")
+    }
+
+    is_copy = plumbing is none and fed.size <= 1
+    if is_copy { copies.push(pid) }
+    start(pid, if is_copy { "dd" } else { "tee" }, files)
+    place = match plumbing {
+      some(:in_own_group) => "{pid} 5"
+      some(:in_own_session) if at > 0 => "{pid} {pid}"
+      else => "5 5"
+    }
+
+    Fs.files["/proc/{pid}/stat"] = Fs.files["/proc/{pid}/stat"].replace(" 5 5 ", " {place} ")
+  }
+
+  copies
+}
+
+test "the copies that share data by pipes are one job, and those that only share a log aren't" (
+  first: Pipeline,
+  second: Pipeline,
+) {
+  start(9, "cat", "0<|9 1>d1")
+  expected: List<List<Int>> = [[9], start_pipeline(first, 10), start_pipeline(second, 20)]
+  teams = jobs(Scope { programs: ["cat", "dd"] })
+    .map(job => job.members.map(member => Int(member.id.pid)))
+  expect teams == expected.filter(team => not team.is_empty())
+}
+
 const compressor_names = """
   gzip gunzip zcat uncompress bzip2 bunzip2 bzcat xz unxz xzcat lzma unlzma lzcat zstd unzstd
   zstdcat zstdmt
