@@ -63,12 +63,23 @@ fn Holdings.is_spare(self, file: Descriptor) -> Bool {
     and (@is_same_as(file, standard_output) or @is_same_as(file, standard_error))
 }
 
-// xz has both ends of a pipe, by which its signal handler wakes it.
+// xz has both ends of a pipe, by which its signal handler wakes it. So does make, to count its
+// jobs.
 fn Holdings.has_both_ends(self, file: Descriptor) -> Bool {
   @open.any(other => other.is_same_file(file) and other.writes != file.writes)
 }
 
 pub data Ends { inputs: List<Descriptor>, outputs: List<Descriptor> }
+
+// For a process that isn't a copy, these are all that might have data.
+pub fn Holdings.relay_ends(self) -> Ends {
+  own = @own_files().filter(file => not @has_both_ends(file))
+  Ends {
+    inputs: own.filter(file => not file.writes)
+      + @open.filter(file => file.number == standard_input),
+    outputs: own.filter(file => file.writes) + @open.filter(file => file.number == standard_output),
+  }
+}
 
 // These have the process's data, and whatever can't be told from that.
 pub fn ends_of(program: Str, arguments: [Text], held: Holdings, bytes_moved: Int) -> Ends {

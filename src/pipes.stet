@@ -1,14 +1,18 @@
-// Finds the pipes that join processes. A pipe is known by its inode.
+// Finds the pipes that join processes.
 import graph
+import ./copying
+import ./ids { FileId }
 import ./mounts { Mount }
-import ./procfs { Descriptor }
+import ./procfs { Descriptor, Status }
 
-pub fn among(files: [Descriptor], table: [Mount]) -> List<Int> {
-  files.filter(file => file.is_pipe(table)).filter_map(file => file.inode)
+pub type Pipe = FileId
+
+pub fn among(files: [Descriptor], table: [Mount]) -> List<Pipe> {
+  files.filter(file => file.is_pipe(table) and file.inode is not none).map(file => file.id())
 }
 
 // The pipes that one process has open. `input` is the one at its standard input, if any is.
-pub data Held { input: List<Int> = [], read: List<Int> = [], written: List<Int> = [] }
+pub data Held { input: List<Pipe> = [], read: List<Pipe> = [], written: List<Pipe> = [] }
 
 pub fn held_by(pid: Int) -> Held {
   table = procfs.mounts_of(pid) else return Held {}
@@ -20,21 +24,44 @@ pub fn held_by(pid: Int) -> Held {
   }
 }
 
-pub fn Held.feeds(self, others: [Int]) -> Bool { @written.any(pipe => others.has(pipe)) }
+pub fn Held.feeds(self, others: [Pipe]) -> Bool { @written.any(pipe => others.has(pipe)) }
 
-// A process in the middle of a pipeline, such as a gzip.
-pub data Relay { input: Int, output: Int }
+// A process that isn't a copy, and may pass data on, as gzip and tee do. `has_source` is whether it
+// has data of its own to pass, unlike a script that just holds pipes to the copies that it started.
+pub data Relay { inputs: List<Pipe>, outputs: List<Pipe>, has_source: Bool }
 
-pub fn relay_of(pid: Int, table: [Mount]) -> Relay? {
-  streams = [try procfs.descriptor_of(pid, 0), try procfs.descriptor_of(pid, 1)]
-  [input, output] = among(streams, table) else return none
-  Relay { input, output }
+pub fn relay_of(process: Status) -> Relay? {
+  held = try copying.holdings_of(process)
+  ends = held.relay_ends()
+  outputs = Set.of(among(ends.outputs, held.table)).keys()
+  if outputs.is_empty() { return none }
+  Relay {
+    inputs: among(ends.inputs, held.table),
+    outputs,
+    has_source: ends.inputs.any(file => {
+      if file.mount_in(held.table) is some(mount) {
+        mount.holds_files()
+      } else {
+        file.number == 0 and file.is_pipe(held.table)
+      }
+    }),
+  }
 }
 
 // The given pipes, and those that they lead to.
-pub fn downstream(starts: [Int], relays: [Relay]) -> Set<Int> {
+pub fn downstream(starts: [Pipe], relays: [Relay]) -> Set<Pipe> {
   graph.reachable(
     starts,
-    pipe => relays.filter(relay => relay.input == pipe).map(relay => relay.output),
+    pipe => relays.filter(relay => relay.inputs.has(pipe)).flat_map(relay => relay.outputs),
   )
+}
+
+// For each relay at which data branches, the pipes that it leads to.
+pub fn branches(relays: [Relay]) -> List<Set<Pipe>> {
+  sources = relays.filter(relay => relay.has_source)
+  with_data = downstream(sources.flat_map(relay => relay.outputs), relays)
+  relays
+    .filter(relay => relay.outputs.size > 1)
+    .filter(relay => relay.has_source or relay.inputs.any(pipe => with_data.has(pipe)))
+    .map(relay => downstream(relay.outputs, relays))
 }

@@ -2,7 +2,7 @@
 import io
 import system
 import unix
-import ./ids { Pid, ProcessId }
+import ./ids { FileId, Pid, ProcessId }
 import ./mounts { Mount }
 
 // The fields of /proc/PID/stat that matter here.
@@ -62,9 +62,15 @@ pub fn Descriptor.is_same_file(self, other: Descriptor) -> Bool {
   @inode is not none and @inode == other.inode and @mount_id == other.mount_id
 }
 
+pub fn Descriptor.id(self) -> FileId { FileId { mount_id: @mount_id, inode: @inode } }
+
+pub fn Descriptor.mount_in(self, table: [Mount]) -> read Mount? {
+  table.first_where(mount => mount.id == @mount_id)
+}
+
 // A pipe belongs to no mount that's listed. Nor does a socket, but that's open in both directions.
 pub fn Descriptor.is_pipe(self, table: [Mount]) -> Bool {
-  @reads != @writes and not table.any(mount => mount.id == @mount_id)
+  @reads != @writes and @mount_in(table) is none
 }
 
 // A process can end between any two reads, and another user's can't be read at all. Either way

@@ -5,7 +5,7 @@ import ./drives { DriveMap, Placement }
 import ./hazards { Hazard, Surroundings }
 import ./ids { Drive, FileId, JobId, Pid, ProcessId }
 import ./mounts { Mount }
-import ./pipes { Relay }
+import ./pipes { Pipe, Relay }
 import ./procfs { Descriptor, Status, Wait }
 import ./shells { Shell }
 
@@ -70,7 +70,7 @@ fn end_name(names: [Drive]) -> Text {
   if names.is_empty() { "-" } else { names.join("+") }
 }
 
-data OpenFile { mount: Mount, inode: Int? }
+data OpenFile { id: FileId, mount: Mount }
 
 // One process of a copying program, or of a compressor.
 data Worker {
@@ -80,11 +80,15 @@ data Worker {
   bytes_moved: Int,
   sources: List<OpenFile>,
   destinations: List<OpenFile>,
-  reads_pipes: List<Int>,
-  feeds_pipes: List<Int>,
+  reads_pipes: List<Pipe>,
+  feeds_pipes: List<Pipe>,
 }
 
-fn Worker.reads_any(self, reached: Set<Int>) -> Bool { @reads_pipes.any(pipe => reached.has(pipe)) }
+fn Worker.pipes(self) -> List<Pipe> { @reads_pipes + @feeds_pipes }
+
+fn Worker.reads_any(self, reached: Set<Pipe>) -> Bool {
+  @reads_pipes.any(pipe => reached.has(pipe))
+}
 
 // The kernel keeps only this much of a program's name.
 const max_name_bytes = 15
@@ -129,32 +133,35 @@ fn inspect(status: Status) -> Worker? {
 }
 
 fn files_among(open: [Descriptor], table: [Mount]) -> List<OpenFile> {
-  open.filter_map(file => {
-    OpenFile { mount: try table.first_where(mount => mount.id == file.mount_id), inode: file.inode }
-  })
+  open.filter_map(file => OpenFile { id: file.id(), mount: try file.mount_in(table) })
 }
 
 fn ids_of(files: [OpenFile]) -> List<FileId> {
-  files
-    .filter(file => file.mount.holds_files())
-    .map(file => FileId { mount_id: file.mount.id, inode: file.inode })
+  files.filter(file => file.mount.holds_files()).map(file => file.id)
 }
 
-// The relays in the process group of each worker that uses a pipe.
+// It would take too long to read all that every process has open. So these are the relays that
+// share a session with a worker that uses a pipe, or have a pipe as their standard input.
 fn relays_around(workers: [Worker], everyone: [Status]) -> List<Relay> {
-  piped = workers.filter(worker => not (worker.reads_pipes + worker.feeds_pipes).is_empty())
-  Map.of(piped, worker => (worker.status.group, worker.id.pid)).entry_list().flat_map(group => {
-    table = procfs.mounts_of(group.value) else return []
-    everyone
-      .filter(status => status.group == group.key)
-      .filter_map(status => pipes.relay_of(status.pid, table))
-  })
+  piped = workers.filter(worker => not worker.pipes().is_empty())
+  if piped.is_empty() { return [] }
+  pipe_mounts = Set.of(piped.flat_map(worker => worker.pipes()).map(pipe => pipe.mount_id))
+  sessions = Set.of(piped.map(worker => worker.status.session))
+  worker_pids = Set.of(workers.map(worker => worker.status.pid))
+  everyone
+    .filter(status => not worker_pids.has(status.pid))
+    .filter(status => {
+      sessions.has(status.session)
+        or (procfs.descriptor_of(status.pid, 0) is some(input) and pipe_mounts.has(input.mount_id))
+    })
+    .filter_map(status => pipes.relay_of(status))
 }
 
 // Gives each worker the files that a compressor reads or writes at the far end of its pipes.
 fn add_compressed_files(edit workers: List<Worker>, compressors: [Worker], relays: [Relay]) {
   // What comes out of another copy may be its log, as from `tar xv`.
-  filters = relays.filter(relay => not workers.any(worker => worker.reads_pipes.has(relay.input)))
+  read_by_workers = Set.of(workers.flat_map(worker => worker.reads_pipes))
+  filters = relays.filter(relay => not relay.inputs.any(pipe => read_by_workers.has(pipe)))
   reached_by_compressors = compressors.map(each => pipes.downstream(each.feeds_pipes, filters))
   for edit worker in workers {
     reached = pipes.downstream(worker.feeds_pipes, filters)
@@ -172,6 +179,13 @@ fn teams(workers: [Worker], relays: [Relay]) -> List<List<Worker>> {
     reached = pipes.downstream(a.feeds_pipes, relays)
     for j, b in workers {
       if copying.is_helper_of(b.status, a.status) or b.reads_any(reached) { _ = linked.union(i, j) }
+    }
+  }
+
+  for reached in pipes.branches(relays) {
+    first = workers.find_where(worker => worker.reads_any(reached)) else continue
+    for at, worker in workers {
+      if worker.reads_any(reached) { _ = linked.union(first, at) }
     }
   }
 

@@ -252,6 +252,13 @@ test "the copies that share data by pipes are one job, and those that only share
   expect teams == expected.filter(team => not team.is_empty())
 }
 
+test "copies aren't one job just because their script holds a pipe to each" {
+  start(9, "python3", "0<v1 1>|9 3>|1 4>|2 5<|3")
+  start(10, "dd", "0<|1 1>b1", parent: 9)
+  start(11, "dd", "0<|2 1>c1", parent: 9)
+  expect found() == ["[10] >/b", "[11] >/c"]
+}
+
 const compressor_names = """
   gzip gunzip zcat uncompress bzip2 bunzip2 bzcat xz unxz xzcat lzma unlzma lzcat zstd unzstd
   zstdcat zstdmt
