@@ -1,3 +1,5 @@
+import file_details
+import io
 import system { FakeDisk }
 import unix { FakeProcess, Process }
 import ./hazards { Obstacle }
@@ -20,9 +22,9 @@ fn disk_with_mounts() -> FakeDisk {
 
 with Fs, Disk, FileInfo, FileControl = disk_with_mounts(), Process = FakeProcess.new()
 
-// Each of `files` is a descriptor, < or >, one of the mounts / b c d n, v for /dev or | for a pipe,
-// an inode, and perhaps @ and a position. Every process is in the same group, as when a script
-// starts them. A fork is one that still runs its parent's program.
+// Each of `files` is a descriptor, < or > or = for both, one of the mounts / b c d n, v for /dev,
+// | for a pipe or s for a socket, an inode, and perhaps @ and a position. Every process is in the
+// same group, as when a script starts them. A fork is one that still runs its parent's program.
 fn start(pid: Int, command: Str, files: Str, parent: Int = 1, is_fork: Bool = false) {
   (name, _) = command.cut(' ')
   flags = if is_fork { 4194368 } else { 4194304 }
@@ -38,11 +40,11 @@ fn start(pid: Int, command: Str, files: Str, parent: Int = 1, is_fork: Bool = fa
   }
 
   for word in files.words() {
-    at = word.find_in(ascii_set("<>")) else panic("no direction")
-    mount = 30 + ("/bcdnv|".find(word[at + 1]) else panic("no such mount"))
+    at = word.find_in(ascii_set("<>=")) else panic("no direction")
+    mount = 30 + ("/bcdnv|s".find(word[at + 1]) else panic("no such mount"))
     (inode, position) = word[at + 2..].cut('@')
-    flags_line = "flags: {Int(word[at] == '>')}"
-    info = "pos: {position else "0"}\n{flags_line}\nmnt_id: {mount}\nino: {inode}\n"
+    mode = "<>=".find(word[at]) else panic("it's one of those")
+    info = "pos: {position else "0"}\nflags: {mode}\nmnt_id: {mount}\nino: {inode}\n"
     Fs.files["/proc/{pid}/fdinfo/{word[..at]}"] = info.bytes
   }
 }
@@ -307,6 +309,71 @@ test "a copy has the drives at both ends of its data, whatever compresses that o
 
   for at, (command, files) in commands { start(10 + at, command, files) }
   expect found() == ["{expected} /b>/c"]
+}
+
+// What a copy may read, as the mode, mount and inode of its descriptor, and where that leads.
+table Source | file: Str | target: Str      | can_wait: Bool {
+  video_file | "<b1"     | "/b/dev/video0"  | true
+  named_pipe | "<b1"     | "/b/pipe"        | true
+  pipe       | "<|1"     | "pipe:[1]"       | true
+  null       | "<v1"     | "/dev/null"      | true
+  disc       | "<v1"     | "/dev/sr0"       | true
+  tcp        | "=s70"    | "socket:[70]"    | true
+  udp        | "=s71"    | "socket:[71]"    | false
+  udp6       | "=s72"    | "socket:[72]"    | false
+  camera     | "<v1"     | "/dev/video0"    | false
+  zero       | "<v1"     | "/dev/zero"      | false
+  terminal   | "<v1"     | "/dev/pts/7"     | false
+  in_chroot  | "<v1"     | "/b/dev/urandom" | false
+}
+
+fn link(pid: Int, number: Str, target: Str) {
+  io.make_folders("/proc/{pid}/fd")
+  file_details.make_symlink(system.any_path(target), "/proc/{pid}/fd/{number}")
+}
+
+// Starts it on the terminal of the shell 9, which is its input unless the source is.
+fn start_reading(pid: Int, command: Str, source: Source, number: Str, files: Str) {
+  start(9, "bash", "0=v9 1=v9 2=v9")
+  start(pid, command, "0=v9 1=v9 2=v9 {number}{source.file} {files}", parent: 9)
+  link(pid, number, source.target)
+  if number != "0" { link(pid, "0", "/dev/pts/1") }
+  Fs.files["/proc/diskstats"] = "  11  0 sr0 70 0 0\n   8  0 sda 71 0 0\n".bytes
+  for (name, inode) in [("udp", 71), ("udp6", 72)] {
+    row = "  70: 0100007F:0046 00000000:0000 07 0:0 00:0 0  70  0 {inode} 2 0 70"
+    Fs.files["/proc/{pid}/net/{name}"] = "sl local_address\n{row}\n".bytes
+  }
+}
+
+fn hazards_found() -> List<Hazard?> {
+  jobs(Scope { programs: copying.usual_programs() + ["my-copier"] }).map(job => job.hazard)
+}
+
+test "a copy is at risk just when its source can't wait, however it reads that" {
+  (command, data) = each(usages + [("my-copier", "0<b1 1>c1"), ("my-copier", "3<b1 4>c1")])
+  (input, output) = (data[..1], data[5..])
+  source = each(Source.all)
+
+  // The usual programs can't open a socket, though they may be given one.
+  if source.file[0] == '=' and input != "0" and command != "my-copier" { return }
+  start_reading(10, command, source, input, "{output} {each("", "2>d3", "6<d4 7>d5")}")
+  expect hazards_found().map(hazard => hazard is none) == [source.can_wait]
+}
+
+test "so is a whole pipeline, whether a copy or a compressor reads the source" {
+  source = each(Source.all)
+  start_reading(10, each("cat", "gzip"), source, "0", "1>|2")
+  start(11, "gpg", "0<|2 1>|3")
+  start(12, "dd", "0<|3 1>c1")
+  expect hazards_found().map(hazard => hazard is none) == [source.can_wait]
+}
+
+test "merely having a terminal isn't a risk, even between two files" {
+  (command, data) = each(usages + [("tar -rf x.tar a", "3<b1 9=c1"), ("my-copier", "3<b1 4>c1")])
+  if not data.starts_with("3") { return }
+  start_reading(10, command, :video_file, "3", "{data} {each("", "2>d3")}")
+  _ = Fs.files.swap_remove("/proc/10/fdinfo/3")
+  expect hazards_found() == [none]
 }
 
 test "a file that flock holds for a copy isn't one of its drives" {
