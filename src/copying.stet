@@ -69,6 +69,13 @@ fn Holdings.has_both_ends(self, file: Descriptor) -> Bool {
   @open.any(other => other.is_same_file(file) and other.writes != file.writes)
 }
 
+// A socket or a device that it can read, other than its terminal.
+fn Holdings.is_two_way_source(self, file: Descriptor) -> Bool {
+  file.reads
+    and not file.is_file(@table)
+    and not [standard_input, standard_output, standard_error].any(at => @is_same_as(file, at))
+}
+
 pub data Ends { inputs: List<Descriptor>, outputs: List<Descriptor> }
 
 // For a process that isn't a copy, these are all that might have data.
@@ -95,7 +102,9 @@ pub fn ends_of(program: Str, arguments: [Text], held: Holdings, bytes_moved: Int
     Streams { input: :unknown, output: :unknown }
   }
 
-  inputs = own.filter(file => not file.writes)
+  // The usual programs open a source just for reading, but a recorder may open one both ways.
+  may_record = Program.from_name(program) is none and not is_compressor(program)
+  inputs = own.filter(file => not file.writes or (may_record and held.is_two_way_source(file)))
   outputs = own.filter(file => file.writes)
   Ends {
     inputs: held.with_stream(inputs, standard_input, streams.input, bytes_moved),
@@ -114,14 +123,21 @@ fn Holdings.with_stream(
   stream = @stream(number) else return own
   is_only_file = own.is_empty()
   has_errors = @is_same_as(stream, standard_error)
+  is_shared = has_errors or @inherited.has(number)
   has_data = match role {
     :carries_data => true
     :other => false
-    :reopened => is_only_file or not (has_errors or @inherited.has(number))
+    :reopened => is_only_file or not is_shared
 
     // A stream that goes where the errors go is likely a log, and a log is far shorter than data.
     :unknown if stream.is_pipe(@table) => is_only_file or not has_errors
-    :unknown => (is_only_file and not has_errors) or stream.position > bytes_moved / 100
+    :unknown if stream.is_file(@table) =>
+      (is_only_file and not has_errors) or stream.position > bytes_moved / 100
+
+    // A shell passes on its terminal open both ways, but opens `< DEVICE` just for reading.
+    :unknown if stream.writes and stream.mount_in(@table) is not none =>
+      is_only_file and not is_shared
+    :unknown => not has_errors
   }
 
   if has_data { own + [stream] } else { own }

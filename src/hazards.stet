@@ -10,6 +10,7 @@ pub type Hazard =
   | cannot_hold(Obstacle)  // It's in the foreground, and there's no help for that.
   | busy_shell             // Its shell might come to a `wait`, which wouldn't wait for it.
   | hang_up                // The system would kill it if its script ended.
+  | live_source            // What it reads may not wait for it.
 
 // The reasons that a foreground copy's shells can't be held.
 pub type Obstacle =
@@ -76,7 +77,14 @@ fn has_mortal_subshell(group: [Status], tree: Tree) -> Bool {
 
 // `team` is the processes of one copy. One that's in the foreground comes with the shells that
 // would have to be held, each after any that's waiting for it.
-pub fn Surroundings.hazard_of(self, team: [Status]) -> (Hazard?, List<Shell>) {
+pub fn Surroundings.hazard_of(
+  self,
+  team: [Status],
+  has_live_source: Bool,
+) -> (Hazard?, List<Shell>) {
+  // This comes first, since nothing that's done about its shell would make it safe.
+  if has_live_source { return (:live_source, []) }
+
   is_foreground = team.any(process => @sets_off_parent([process], @tree.wait_of(process.parent)))
   if not is_foreground { return (@hazard_beyond(team, []), []) }
 

@@ -49,7 +49,8 @@ test "without the option, no shell is held" {
 
 test "the option does nothing for a copy that's unsafe, or whose shell can't be held" {
   var house = Household("ab ab ab ab ab", holding_rules)
-  house.jobs[0].hazard = each<Hazard>(:busy_shell, :hang_up, :cannot_hold(:under("tmux")))
+  house.jobs[0].hazard =
+    each<Hazard>(:busy_shell, :hang_up, :live_source, :cannot_hold(:under("tmux")))
   house.put_under(1, [50, 51])
   house.jobs[1].shells[each(0, 1)].is_stopped = true
   house.put_under(2, [52, 53])

@@ -50,10 +50,10 @@ pub fn Mount.is_on_a_disk(self) -> Bool {
   @source.starts_with("/dev/") and @source != "/dev/fuse" and @kind is not "tmpfs" | "devtmpfs"
 }
 
+pub fn Mount.holds_devices(self) -> Bool { @point == "/dev" or @kind is "devtmpfs" | "devpts" }
+
 // Nothing that's open on the others says where a copy's files are.
-pub fn Mount.holds_files(self) -> Bool {
-  @point != "/dev" and @kind is not "devtmpfs" | "devpts" | "proc" | "sysfs"
-}
+pub fn Mount.holds_files(self) -> Bool { not @holds_devices() and @kind is not "proc" | "sysfs" }
 
 // Leaves out each mount that a later one covers.
 pub fn visible(table: [Mount]) -> List<Mount> {

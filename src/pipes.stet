@@ -2,6 +2,7 @@
 import graph
 import ./copying
 import ./ids { FileId }
+import ./live
 import ./mounts { Mount }
 import ./procfs { Descriptor, Status }
 
@@ -39,11 +40,9 @@ pub fn relay_of(process: Status) -> Relay? {
     inputs: among(ends.inputs, held.table),
     outputs,
     has_source: ends.inputs.any(file => {
-      if file.mount_in(held.table) is some(mount) {
-        mount.holds_files()
-      } else {
-        file.number == 0 and file.is_pipe(held.table)
-      }
+      file.is_file(held.table)
+        or (file.number == 0 and file.is_pipe(held.table))
+        or (not file.writes and live.is_live(process.pid, file, held.table))
     }),
   }
 }

@@ -68,6 +68,8 @@ pub fn Descriptor.mount_in(self, table: [Mount]) -> read Mount? {
   table.first_where(mount => mount.id == @mount_id)
 }
 
+pub fn Descriptor.is_file(self, table: [Mount]) -> Bool { @mount_in(table)?.holds_files() == true }
+
 // A pipe belongs to no mount that's listed. Nor does a socket, but that's open in both directions.
 pub fn Descriptor.is_pipe(self, table: [Mount]) -> Bool {
   @reads != @writes and @mount_in(table) is none
@@ -163,6 +165,14 @@ pub fn descriptors_of(pid: Int) -> List<Descriptor>? {
 
 pub fn descriptor_of(pid: Int, number: Int) -> Descriptor? {
   parse_descriptor(number, try read("/proc/{pid}/fdinfo/{number}"), folder_flag())
+}
+
+// The inodes of those in the process's network.
+pub fn udp_sockets_of(pid: Int) -> List<Int> {
+  ["udp", "udp6"].flat_map(name => {
+    table = read("/proc/{pid}/net/{name}") else return []
+    table.split('\n').filter_map(line => line.words().get(9)?.parse_digits(10))
+  })
 }
 
 const fork_without_exec_flag = 0x40

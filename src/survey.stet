@@ -4,6 +4,7 @@ import ./copying
 import ./drives { DriveMap, Placement }
 import ./hazards { Hazard, Surroundings }
 import ./ids { Drive, FileId, JobId, Pid, ProcessId }
+import ./live
 import ./mounts { Mount }
 import ./pipes { Pipe, Relay }
 import ./procfs { Descriptor, Status, Wait }
@@ -82,6 +83,7 @@ data Worker {
   destinations: List<OpenFile>,
   reads_pipes: List<Pipe>,
   feeds_pipes: List<Pipe>,
+  has_live_source: Bool,
 }
 
 fn Worker.pipes(self) -> List<Pipe> { @reads_pipes + @feeds_pipes }
@@ -129,6 +131,7 @@ fn inspect(status: Status) -> Worker? {
     destinations: files_among(ends.outputs, held.table),
     reads_pipes: pipes.among(ends.inputs, held.table),
     feeds_pipes: pipes.among(ends.outputs, held.table),
+    has_live_source: ends.inputs.any(file => live.is_live(id.pid, file, held.table)),
   }
 }
 
@@ -166,7 +169,11 @@ fn add_compressed_files(edit workers: List<Worker>, compressors: [Worker], relay
   for edit worker in workers {
     reached = pipes.downstream(worker.feeds_pipes, filters)
     for at, compressor in compressors {
-      if worker.reads_any(reached_by_compressors[at]) { worker.sources.extend(compressor.sources) }
+      if worker.reads_any(reached_by_compressors[at]) {
+        worker.sources.extend(compressor.sources)
+        if compressor.has_live_source { worker.has_live_source = true }
+      }
+
       if compressor.reads_any(reached) { worker.destinations.extend(compressor.destinations) }
     }
   }
@@ -199,7 +206,11 @@ fn job_of(team: [Worker], drive_map: DriveMap, surroundings: Surroundings) -> Jo
   commands.dedup()
   sources = team.flat_map(worker => worker.sources)
   destinations = team.flat_map(worker => worker.destinations)
-  (hazard, to_hold) = surroundings.hazard_of(team.map(worker => worker.status))
+  (hazard, to_hold) = surroundings.hazard_of(
+    team.map(worker => worker.status),
+    has_live_source: team.any(worker => worker.has_live_source),
+  )
+
   Job {
     id: team[0].id,
     members: team.map(worker => Member {

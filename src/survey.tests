@@ -11,7 +11,8 @@ const table = """
   32 30 8:33 / /c rw - ext4 /dev/sdc1 rw
   33 30 8:34 / /d rw - ext4 /dev/sdc2 rw
   34 30 0:50 / /n rw - nfs4 nas:/videos rw
-  35 30 0:5 / /dev rw - devtmpfs udev rw
+  35 30 0:1 / /dev rw - devtmpfs udev rw
+  38 35 0:27 / /dev/pts rw - devpts devpts rw
   """
 
 fn disk_with_mounts() -> FakeDisk {
@@ -23,8 +24,9 @@ fn disk_with_mounts() -> FakeDisk {
 with Fs, Disk, FileInfo, FileControl = disk_with_mounts(), Process = FakeProcess.new()
 
 // Each of `files` is a descriptor, < or > or = for both, one of the mounts / b c d n, v for /dev,
-// | for a pipe or s for a socket, an inode, and perhaps @ and a position. Every process is in the
-// same group, as when a script starts them. A fork is one that still runs its parent's program.
+// t for /dev/pts, | for a pipe or s for a socket, an inode, and perhaps @ and a position. Every
+// process is in the same group, as when a script starts them. A fork is one that still runs its
+// parent's program.
 fn start(pid: Int, command: Str, files: Str, parent: Int = 1, is_fork: Bool = false) {
   (name, _) = command.cut(' ')
   flags = if is_fork { 4194368 } else { 4194304 }
@@ -41,7 +43,7 @@ fn start(pid: Int, command: Str, files: Str, parent: Int = 1, is_fork: Bool = fa
 
   for word in files.words() {
     at = word.find_in(ascii_set("<>=")) else panic("no direction")
-    mount = 30 + ("/bcdnv|s".find(word[at + 1]) else panic("no such mount"))
+    mount = 30 + ("/bcdnv|st".find(word[at + 1]) else panic("no such mount"))
     (inode, position) = word[at + 2..].cut('@')
     mode = "<>=".find(word[at]) else panic("it's one of those")
     info = "pos: {position else "0"}\nflags: {mode}\nmnt_id: {mount}\nino: {inode}\n"
@@ -255,7 +257,7 @@ test "the copies that share data by pipes are one job, and those that only share
 }
 
 test "copies aren't one job just because their script holds a pipe to each" {
-  start(9, "python3", "0<v1 1>|9 3>|1 4>|2 5<|3")
+  start(9, "python3", "0<v{inode_of("null")} 1>|9 3>|1 4>|2 5<|3")
   start(10, "dd", "0<|1 1>b1", parent: 9)
   start(11, "dd", "0<|2 1>c1", parent: 9)
   expect found() == ["[10] >/b", "[11] >/c"]
@@ -311,35 +313,40 @@ test "a copy has the drives at both ends of its data, whatever compresses that o
   expect found() == ["{expected} /b>/c"]
 }
 
-// What a copy may read, as the mode, mount and inode of its descriptor, and where that leads.
-table Source | file: Str | target: Str      | can_wait: Bool {
-  video_file | "<b1"     | "/b/dev/video0"  | true
-  named_pipe | "<b1"     | "/b/pipe"        | true
-  pipe       | "<|1"     | "pipe:[1]"       | true
-  null       | "<v1"     | "/dev/null"      | true
-  disc       | "<v1"     | "/dev/sr0"       | true
-  tcp        | "=s70"    | "socket:[70]"    | true
-  udp        | "=s71"    | "socket:[71]"    | false
-  udp6       | "=s72"    | "socket:[72]"    | false
-  camera     | "<v1"     | "/dev/video0"    | false
-  zero       | "<v1"     | "/dev/zero"      | false
-  terminal   | "<v1"     | "/dev/pts/7"     | false
-  in_chroot  | "<v1"     | "/b/dev/urandom" | false
+// What a copy may read, as the mode and mount of its descriptor, and the name in /dev whose inode
+// it has. The fake has no block device, so a pipe stands in for one.
+table Source     | opening: Str | twin: Str | can_wait: Bool {
+  video_file     | "<b"         | "video0"  | true
+  pipe           | "<|"         | "video0"  | true
+  null           | "<v"         | "null"    | true
+  disc           | "<v"         | "sr0"     | true
+  tcp            | "=s"         | "null"    | true
+  udp            | "=s"         | "video0"  | false
+  udp6           | "=s"         | "tty"     | false
+  camera         | "<v"         | "video0"  | false
+  keyboard       | "<v"         | "tty"     | false
+  other_terminal | "<t"         | "null"    | false
 }
 
-fn link(pid: Int, number: Str, target: Str) {
-  io.make_folders("/proc/{pid}/fd")
-  file_details.make_symlink(system.any_path(target), "/proc/{pid}/fd/{number}")
+fn Source.hazard(self) -> Hazard? {
+  if @can_wait { none } else { :live_source }
+}
+
+fn inode_of(name: Str) -> Int {
+  if not io.exists("/dev/sr0") {
+    for device in ["video0", "tty"] { Fs.files["/dev/{device}"] = [] }
+    file_details.make_pipe("/dev/sr0", 0o600)
+  }
+
+  io.stat("/dev/{name}")?.inode else panic("it's in /dev")
 }
 
 // Starts it on the terminal of the shell 9, which is its input unless the source is.
 fn start_reading(pid: Int, command: Str, source: Source, number: Str, files: Str) {
-  start(9, "bash", "0=v9 1=v9 2=v9")
-  start(pid, command, "0=v9 1=v9 2=v9 {number}{source.file} {files}", parent: 9)
-  link(pid, number, source.target)
-  if number != "0" { link(pid, "0", "/dev/pts/1") }
-  Fs.files["/proc/diskstats"] = "  11  0 sr0 70 0 0\n   8  0 sda 71 0 0\n".bytes
-  for (name, inode) in [("udp", 71), ("udp6", 72)] {
+  start(9, "bash", "0=t99 1=t99 2=t99")
+  input = "{number}{source.opening}{inode_of(source.twin)}"
+  start(pid, command, "0=t99 1=t99 2=t99 {input} {files}", parent: 9)
+  for (name, inode) in [("udp", inode_of("video0")), ("udp6", inode_of("tty"))] {
     row = "  70: 0100007F:0046 00000000:0000 07 0:0 00:0 0  70  0 {inode} 2 0 70"
     Fs.files["/proc/{pid}/net/{name}"] = "sl local_address\n{row}\n".bytes
   }
@@ -355,17 +362,36 @@ test "a copy is at risk just when its source can't wait, however it reads that" 
   source = each(Source.all)
 
   // The usual programs can't open a socket, though they may be given one.
-  if source.file[0] == '=' and input != "0" and command != "my-copier" { return }
+  if source.opening[0] == '=' and input != "0" and command != "my-copier" { return }
   start_reading(10, command, source, input, "{output} {each("", "2>d3", "6<d4 7>d5")}")
-  expect hazards_found().map(hazard => hazard is none) == [source.can_wait]
+  expect hazards_found() == [source.hazard()]
 }
 
 test "so is a whole pipeline, whether a copy or a compressor reads the source" {
   source = each(Source.all)
-  start_reading(10, each("cat", "gzip"), source, "0", "1>|2")
-  start(11, "gpg", "0<|2 1>|3")
-  start(12, "dd", "0<|3 1>c1")
-  expect hazards_found().map(hazard => hazard is none) == [source.can_wait]
+  start_reading(10, each("cat", "gzip"), source, "0", "1>|81")
+  start(11, "gpg", "0<|81 1>|82")
+  start(12, "dd", "0<|82 1>c1")
+  expect hazards_found() == [source.hazard()]
+}
+
+test "a recording in the foreground has no shells to hold" {
+  start_under(["xterm", "bash"])
+  Fs.files["/proc/20/fdinfo/3"] = "flags: 0\nmnt_id: 35\nino: {inode_of("video0")}\n".bytes
+  expect hazard_and_shells() == (:live_source, [])
+}
+
+test "a program that the owner names may open a device both ways, and that may be its terminal" {
+  (name, hazard) = each<(Text, Hazard?)>(("video0", :live_source), ("tty", none))
+  start(10, "my-copier", "3=v{inode_of(name)} 4>c1")
+  expect hazards_found() == [hazard]
+}
+
+test "the branches of a tee that reads a device are one job" {
+  start_reading(10, "tee", :camera, "0", "1>|81 3>|82")
+  start(11, "dd", "0<|81 1>b1")
+  start(12, "dd", "0<|82 1>c1")
+  expect found() == ["[11, 12] >/b+/c"]
 }
 
 test "merely having a terminal isn't a risk, even between two files" {

@@ -62,7 +62,7 @@ table exempt_state(reason: Exemption) -> Str {
   :protected                                 => "protected"
   :idle                                      => "idle"
   :at_risk(:in_foreground | :cannot_hold(_)) => "foreground"
-  :at_risk(:busy_shell | :hang_up)           => "unsafe"
+  :at_risk(:busy_shell | :hang_up | :live_source) => "unsafe"
   :signaled                                  => "running"
 }
 
@@ -130,7 +130,9 @@ fn remarks(plan: Planner) -> List<Text> {
 
   risks =
     plan.exempt.filter_map((_, reason) => if reason is :at_risk(hazard) { hazard } else { none })
-  for hazard in risks.sorted_by(each => (each is :hang_up, each is :busy_shell)) {
+  for hazard in risks.sorted_by(
+    each => (each is :live_source, each is :hang_up, each is :busy_shell)
+  ) {
     notes.push_unique(explanation(hazard))
   }
 
@@ -145,6 +147,8 @@ fn explanation(hazard: Hazard) -> Text {
     :busy_shell =>
       "An unsafe copy's shell could move on. For turns, leave that shell at its prompt."
     :hang_up => "An unsafe copy could die with its script. For turns, `wait` for it or use nohup."
+    :live_source =>
+      "An unsafe copy reads a character device or a UDP socket, so a pause could lose data."
   }
 }
 

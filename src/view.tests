@@ -109,6 +109,22 @@ test "the display says why each kind of unsafe copy is, and what to do" {
     """
 }
 
+test "a recording is left running, and is told of no way to get turns" {
+  var house = Household("aB aC", each(usual_rules, holding_rules))
+  house.run(40s)
+  house.start("aD")
+  house.jobs[2].hazard = :live_source
+  for _ in 0..200 {
+    house.tick()
+    expect not house.paused().has(102)
+  }
+
+  expect page(house).contains("102  unsafe") and house.paused().size == 1
+  expect page(house).ends_with(
+    "turns)\nAn unsafe copy reads a character device or a UDP socket, so a pause could lose data."
+  )
+}
+
 test "the display says once why each kind of copy can't have its shell held, and what to do" {
   var house = Household("aB aC aD aE")
   house.jobs[0].hazard = :cannot_hold(:under("tmux"))

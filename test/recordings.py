@@ -54,9 +54,8 @@ def recording(line):
     sender, device = pty.openpty()
     tty.setraw(device)
     stream = Stream(line, open(sender, "wb"))
-    stream.device = os.ttyname(device)
     cat = f"sh -c 'echo $$ > {stream.pid_file}; exec \"$@\"' - {CAT}"
-    typed("bash", line.replace("CAT", cat).replace("DEVICE", stream.device)
+    typed("bash", line.replace("CAT", cat).replace("DEVICE", os.ttyname(device))
           .replace("TAPE", stream.output))
     wait_until(lambda: os.path.exists(stream.pid_file) and os.path.getsize(stream.pid_file), line)
     with open(stream.pid_file) as file:
@@ -124,7 +123,8 @@ turns.wait(10)
 
 for stream in recordings + [download]:
     if "gzip" in stream.name:
-        wait_until(lambda: f"wchar: {len(stream.sent)}\n" in open(f"/proc/{stream.pid}/io").read(),
+        written = os.path.getsize(stream.pid_file) + len(stream.sent)
+        wait_until(lambda: f"wchar: {written}\n" in open(f"/proc/{stream.pid}/io").read(),
                    "cat has passed it all on")
         stream.sender.close()
     wait_until(stream.is_whole, f"this is whole: {stream.name}")
