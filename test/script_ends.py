@@ -1,7 +1,7 @@
 #!/usr/bin/env python3
 """A copy that would be hung up if its script ended is only paused while the script waits for it."""
 from harness import report, wait_until
-from terminals import (begin, cases_of, crowd_the_drive, end_sleeps, expect_of_each,
+from terminals import (DD, begin, cases_of, crowd_the_drive, end_sleeps, expect_of_each,
                        feed_until_each, finish, watch)
 
 turns = crowd_the_drive()
@@ -16,6 +16,8 @@ unsafe += cases_of("SH -c 'nohup COPY && MARK & SLEEP'",
                    """SH -c 'SH -c "nohup COPY; MARK" & SLEEP'""")
 # The second copy ignores SIGQUIT as a background one would, but the script ends when that one does.
 unsafe += cases_of("""SH -c 'trap "" QUIT; COPY & COPY; :'""")
+# xargs doesn't wait for what its shell left behind.
+unsafe += cases_of("(COPY & xargs SLEEP </dev/null) &", "(COPY & exec xargs SLEEP </dev/null) &")
 waited_for_later = cases_of("SH -c 'COPY & SLEEP; wait'",
                             "SH -c 'nohup COPY && MARK & SLEEP; wait'")
 safe = cases_of("SH -c 'COPY & wait'", "SH -c 'COPY; MARK'", "SH -c 'nohup COPY & SLEEP'",
@@ -23,6 +25,8 @@ safe = cases_of("SH -c 'COPY & wait'", "SH -c 'COPY; MARK'", "SH -c 'nohup COPY 
 safe += cases_of("SH -c 'nohup COPY; MARK'", "SH -c 'nohup COPY & nohup COPY; :'",
                  """SH -c 'nohup SH -c "COPY; MARK" & SLEEP'""")
 safe += cases_of("""exec bash -c "exec -a -SH SH -i"\n(COPY & COPY & wait) &""")  # a login shell
+safe += cases_of(f"""printf '%s\\n' "COPY" "COPY" | cut -d' ' -f2- | xargs -P2 -L1 {DD} &""")
+safe += cases_of("""bash -c 'trap : CHLD; COPY & wait; MARK' &""")
 cases = unsafe + waited_for_later + safe
 begin(cases)
 
