@@ -7,11 +7,12 @@ import sys
 import time
 
 from harness import wait_until
-from terminals import Case, begin, crowd_the_drive, end_sleeps, feed_until_each, finish, send
+from terminals import DD, Case, begin, crowd_the_drive, end_sleeps, feed_until_each, finish, send
 
 STARTS = ["COPY &", "COPY && : &", "(COPY &);", "COPY & COPY &", "timeout 200 COPY &",
           "setsid COPY &", "nohup COPY &"]
-SEQUELS = ["SLEEP", "SLEEP; :", "answer=$(SLEEP)", ":; SLEEP & wait", "wait"]
+SEQUELS = ["SLEEP", "SLEEP; :", "answer=$(SLEEP)", ":; SLEEP & wait", "wait",
+           "exec xargs SLEEP </dev/null"]
 scripts = [f"{start} {sequel}" for start in STARTS for sequel in SEQUELS]
 scripts += [
     # A foreground command that looks like a background one, and one that's never the same twice.
@@ -25,6 +26,12 @@ scripts += [
     f"""COPY & {sys.executable} -c 'import os; os.system("SLEEP")' </dev/null; :""",
     "COPY >/dev/null & SLEEP </dev/null; :", 'dash -c "COPY & COPY & wait" & wait',
     """printf '%s\\n' "COPY" "COPY" | xargs -P2 -L1 env; :""",
+    # Other programs that take over a shell's children, and xargs in a script's background.
+    "COPY && : & exec script -qc 'SLEEP' /dev/null", "SLEEP | { COPY & exec xargs true; }",
+    "(COPY & exec xargs SLEEP </dev/null) & wait",
+    f"""printf '%s\\n' "COPY" "COPY" | cut -d' ' -f2- | xargs -P2 -L1 {DD} & wait""",
+    """printf '%s\\n' "COPY; :" "COPY; :" | xargs -P2 -I@ SH -c @; :""",
+    """printf '%s\\n' "COPY" "COPY" | xargs -P2 -L1 timeout 200; :""",
 ]
 
 # These are waiting, but /proc shows nothing to tell bash's last job from a foreground command.
