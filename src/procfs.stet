@@ -42,6 +42,15 @@ pub fn Status.controls(self, child: Status) -> Bool {
   @session == child.session and @group != child.group
 }
 
+// The kernel keeps only this much of a program's name.
+const max_name_bytes = 15
+
+pub fn Status.is_named(self, name: Str) -> Bool { name.first_bytes(max_name_bytes) == @name }
+
+pub fn Status.is_newer(self, other: Status) -> Bool {
+  (@start_time, @pid) > (other.start_time, other.pid)
+}
+
 // Process 1 has none, since it can't be part of a job.
 pub fn Status.id(self) -> ProcessId? {
   ProcessId { pid: try Pid.of(@pid), start_time: @start_time }

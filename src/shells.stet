@@ -80,7 +80,12 @@ pub fn Tree.waiting_for(self, awaited: [Status]) -> Set<Int> {
 
 // Whether the parent stays where it is for as long as this child is paused.
 pub fn Tree.is_waiting_for(self, parent: Status, child: Status) -> Bool {
-  if wrappers.has(parent.name) or parent.name == "xargs" { return true }
+  // These wait for what they start, but not for what a shell left to them by exec, which is older.
+  if wrappers.has(parent.name) {
+    return not @children_of(parent).any(other => other.is_newer(child))
+  }
+
+  if parent.name == "xargs" and @is_started_by(parent, child) { return true }
   (wait, children) =
     procfs.wait_and_children_of(parent.pid, @wait_when_held(parent.pid)) else return false
   at = children.find(child.pid) else return false
@@ -97,6 +102,27 @@ pub fn Tree.is_waiting_for(self, parent: Status, child: Status) -> Bool {
     }
     :on_terminal | :polling => false
   }
+}
+
+fn Tree.children_of(self, parent: Status) -> List<Status> {
+  @processes.filter((_, each) => each.parent == parent.pid).values()
+}
+
+// A shell has a background job ignore SIGQUIT, or gives it a group of its own. xargs does neither,
+// but it may be in the background itself, and a program such as timeout makes its own group.
+fn Tree.is_started_by(self, xargs: Status, child: Status) -> Bool {
+  was_told_to_ignore = child.ignores(:quit) and @children_of(child).all(each => each.ignores(:quit))
+  if child.is_fork or (was_told_to_ignore and not xargs.ignores(:quit)) { return false }
+  (not was_told_to_ignore and not xargs.controls(child)) or mentions(xargs, child)
+}
+
+// Whether its command line has the name of the other's program, as `xargs sh -c 'cp …'` has cp.
+fn mentions(process: Status, other: Status) -> Bool {
+  command = procfs.command_of(process.pid) else return false
+  command.join(" ").words().any(word => {
+    (whole, after_slash) = word.cut_last('/')
+    other.is_named(after_slash else whole)
+  })
 }
 
 fn is_one_pipeline(pids: [Int]) -> Bool {

@@ -92,12 +92,7 @@ fn Worker.reads_any(self, reached: Set<Pipe>) -> Bool {
   @reads_pipes.any(pipe => reached.has(pipe))
 }
 
-// The kernel keeps only this much of a program's name.
-const max_name_bytes = 15
-
-fn Scope.watches(self, process: Status) -> Bool {
-  @programs.any(name => name.first_bytes(max_name_bytes) == process.name)
-}
+fn Scope.watches(self, process: Status) -> Bool { @programs.any(name => process.is_named(name)) }
 
 // Returns the jobs, oldest first. `held_shells` has what each was waiting in when it was held.
 pub fn jobs(scope: Scope, held_shells: Map<ProcessId, Wait?> = Map()) -> List<Job> {

@@ -1,13 +1,17 @@
 #!/usr/bin/env python3
 """However a script starts a copy and whatever it does next, the copy is left alone just when a
 pause would have it hung up. The real kernel is the judge of that."""
+import os
 import shlex
+import shutil
 import signal
 import sys
 import time
 
 from harness import wait_until
 from terminals import DD, Case, begin, crowd_the_drive, end_sleeps, feed_until_each, finish, send
+
+os.symlink(shutil.which("timeout"), "sudo")  # Like sudo, it only waits for its own command.
 
 STARTS = ["COPY &", "COPY && : &", "(COPY &);", "COPY & COPY &", "timeout 200 COPY &",
           "setsid COPY &", "nohup COPY &"]
@@ -27,7 +31,7 @@ scripts += [
     "COPY >/dev/null & SLEEP </dev/null; :", 'dash -c "COPY & COPY & wait" & wait',
     """printf '%s\\n' "COPY" "COPY" | xargs -P2 -L1 env; :""",
     # Other programs that take over a shell's children, and xargs in a script's background.
-    "COPY && : & exec script -qc 'SLEEP' /dev/null", "SLEEP | { COPY & exec xargs true; }",
+    "COPY && : & exec ./sudo --foreground 200 SLEEP", "SLEEP | { COPY & exec xargs true; }",
     "(COPY & exec xargs SLEEP </dev/null) & wait",
     f"""printf '%s\\n' "COPY" "COPY" | cut -d' ' -f2- | xargs -P2 -L1 {DD} & wait""",
     """printf '%s\\n' "COPY; :" "COPY; :" | xargs -P2 -I@ SH -c @; :""",
