@@ -1,6 +1,6 @@
 // Finds the pipes that join processes.
 import graph
-import ./copying
+import ./copying { Holdings }
 import ./ids { FileId }
 import ./live
 import ./mounts { Mount }
@@ -27,8 +27,8 @@ pub fn held_by(pid: Int) -> Held {
 
 pub fn Held.feeds(self, others: [Pipe]) -> Bool { @written.any(pipe => others.has(pipe)) }
 
-// A process that isn't a copy, and may pass data on, as gzip and tee do. `has_source` is whether it
-// has data of its own to pass, unlike a script that just holds pipes to the copies that it started.
+// A process that may pass data on, as gzip and tee do. `has_source` is whether it has data of its
+// own to pass, unlike a script that just holds pipes to the copies that it started.
 pub data Relay { inputs: List<Pipe>, outputs: List<Pipe>, has_source: Bool }
 
 pub fn relay_of(process: Status) -> Relay? {
@@ -44,6 +44,15 @@ pub fn relay_of(process: Status) -> Relay? {
         or (file.number == 0 and file.is_pipe(held.table))
         or (not file.writes and live.is_live(process.pid, file, held.table))
     }),
+  }
+}
+
+// A copy's own files are accounted for, but what seems to be its log may be data that it passes on.
+pub fn relay_through(held: Holdings) -> Relay {
+  Relay {
+    inputs: among(held.open.filter(file => file.number == 0), held.table),
+    outputs: among(held.open.filter(file => file.number == 1), held.table),
+    has_source: false,
   }
 }
 

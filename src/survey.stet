@@ -83,6 +83,7 @@ data Worker {
   destinations: List<OpenFile>,
   reads_pipes: List<Pipe>,
   feeds_pipes: List<Pipe>,
+  as_relay: Relay,
   has_live_source: Bool,
 }
 
@@ -126,6 +127,7 @@ fn inspect(status: Status) -> Worker? {
     destinations: files_among(ends.outputs, held.table),
     reads_pipes: pipes.among(ends.inputs, held.table),
     feeds_pipes: pipes.among(ends.outputs, held.table),
+    as_relay: pipes.relay_through(held),
     has_live_source: ends.inputs.any(file => live.is_live(id.pid, file, held.table)),
   }
 }
@@ -146,13 +148,14 @@ fn relays_around(workers: [Worker], everyone: [Status]) -> List<Relay> {
   pipe_mounts = Set.of(piped.flat_map(worker => worker.pipes()).map(pipe => pipe.mount_id))
   sessions = Set.of(piped.map(worker => worker.status.session))
   worker_pids = Set.of(workers.map(worker => worker.status.pid))
-  everyone
+  others = everyone
     .filter(status => not worker_pids.has(status.pid))
     .filter(status => {
       sessions.has(status.session)
         or (procfs.descriptor_of(status.pid, 0) is some(input) and pipe_mounts.has(input.mount_id))
     })
     .filter_map(status => pipes.relay_of(status))
+  others + piped.map(worker => worker.as_relay)
 }
 
 // Gives each worker the files that a compressor reads or writes at the far end of its pipes.

@@ -256,6 +256,13 @@ test "the copies that share data by pipes are one job, and those that only share
   expect teams == expected.filter(team => not team.is_empty())
 }
 
+test "a copy passes on what comes through it, though its output seems to be a log" {
+  start(10, "cat a", "3<b1 1>|1")
+  start(11, each("tar --delete b", "my-copier"), "0<|1 1>|2 2>|2 3>n1")
+  start(12, "dd", "0<|2 1>c1")
+  expect found(Scope { programs: ["cat", "tar", "my-copier", "dd"] }) == ["[10, 11, 12] /b>/c"]
+}
+
 test "copies aren't one job just because their script holds a pipe to each" {
   start(9, "python3", "0<v{inode_of("null")} 1>|9 3>|1 4>|2 5<|3")
   start(10, "dd", "0<|1 1>b1", parent: 9)
