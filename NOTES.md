@@ -1,7 +1,8 @@
 # Notes
 
 ## Open questions about the spec
-1. **Should a marked copy give way to a copy that has reached `--max-wait`?** `--first` is to put it ahead of copies that have waited longer, but rule 2 says that those can't be passed over again. So it does give way, and with the default limit it has five turns in six beside one rival, and can have as few as one in six beside five. Rivals that reach the limit in the same turn share that turn, even on a drive that's `better apart`, since keeping them apart would take one more turn from the marked copy. A higher `--max-wait` gives it more.
+1. **Should a character device outside /dev be `unsafe` too?** One that was made elsewhere by mknod is taken for a file. Telling would mean following the links in /proc/PID/fd, for which package.stet would have to say `may read anything`, so it only adds /dev.
+2. **Should a file that only tee has open count as the copy's?** It doesn't, as README.md says of any program but a compressor, so `tar -c videos | tee /new/a.tar | md5sum` has no destination.
 
 ## Rules that must always hold
 1. A copy gets all its drives together or none of them, its compressor's included.
@@ -11,11 +12,13 @@
 5. Copies are kept apart only while they're being measured, or because a measurement showed that they do better apart.
 6. Outside README.md's limits, a copy or a shell that someone else stopped, before a pause or by Ctrl-Z during one, is never left running. No signal reaches a stranger that was given a finished copy's process id.
 7. Copies are never held up by measuring that goes on without end.
-8. Outside README.md's limits, and without `--foreground`, a pause never kills a copy or starts the command after it early.
+8. Outside README.md's limits, and without `--foreground`, a pause never changes what a copy writes, kills it or starts the command after it early.
 9. Outside those limits, and without `--foreground`, a shell that's waiting for a copy never notices its pause, even while `turns` quits, crashes or is killed.
 10. A shell is held only while a copy that it's waiting for is paused, give or take a look.
 11. When no copy is marked, the turns are just as they are without `--first`.
 12. A mark only changes who goes first. It never keeps apart copies that would be left to share without it, or pauses one that would be left alone.
+13. Programs that pass the same data along unnamed pipes are never made to wait for each other.
+14. The drives that a copy's data comes from and goes to always count as its own, whatever else it has open.
 
 ## Other rules
 - Each turn goes to the marked copies and then to the others, in each case to those that have waited longest, and the groups are picked one turn at a time. When that doesn't meet the limit on waiting, as with seven copies on one drive and a limit of five, the limit wins: copies that have reached it run, even beside each other.
@@ -29,11 +32,15 @@
 - After Ctrl-C, Ctrl-\, Ctrl-Z or `kill`, a paused copy is left to run for two seconds, and then until it moves data again. If only its shell got the signal, it runs for one look. Either way it's shown as `running` and keeps its place, and it only cuts others' trial short if it goes on copying. Other signals wait for its turn.
 - A copy's script is whichever process would have it hung up by ending, which needn't be its parent, or a shell. `nohup` only counts if it covers every copy in the process group, whatever they're piped to, and any subshell or inner script that's seen to be waiting for one of them.
 - A script whose wait can't be seen is taken not to be waiting. That's so of a program that polls, of one other than xargs that has started another child since, and of bash when its latest job looks like a foreground command, as in `cp a b & sleep 9 & wait` on one line.
+- xargs is only waiting for the copies that it started. If it's in a script's background, or a copy has its own process group, those are the ones whose program its command line names. sudo and the like are only waiting for their newest child.
 - A shell in `read` or `$(...)` isn't at its prompt, and a script with `set -m` never is. A prompt or a wait can't be seen on a kernel without symbols, nor a script's wait on one that doesn't list a process's children, and the copy is then `unsafe`. The same goes for a prompt with no line editing, such as dash's, where the system doesn't let `turns` trace the shell.
 - A shell that has left `turns` in the background isn't running it.
-- Processes are one copy if one started the other, as in rsync, or if one feeds the other through pipes, but not named ones. Linux before 5.14 doesn't say which pipe is which, and there the ends of a pipeline are separate copies, and a compressor's file isn't seen.
+- Processes are one copy if one started the other, as in rsync, or if one feeds the other through pipes, but not named ones. So are those that one program feeds by several pipes, unless it reads no file, device or piped input itself. A program in between is missed if it's in another session and doesn't have a pipe as its standard input.
+- Linux before 5.14 doesn't say which pipe, socket or device is which. There the ends of a pipeline are separate copies, a compressor's file isn't seen, and a copy that reads any socket or device is `unsafe`.
 - A copy counts as a new one when its oldest process ends, or when a process that was paused as part of another copy turns out to belong to it. Like any new copy, it's `idle` and runs until it has been seen to be busy.
-- A copy's drives are those of the files that it has open, apart from logs and files that its parent holds. Whether a standard stream has its data or a log goes by its command line, or for a program that isn't one of the usual ones, by whether errors go there too. It keeps its last source and destination until it's seen to open others, even on no drive.
+- A copy's drives are those of the files that it has open, apart from logs and files that its parent holds. It keeps its last source and destination until it's seen to open another file at that end, even on no drive.
+- Whether a standard stream has a copy's data or a log goes by its command line. For a program that isn't one of the usual ones, a file there counts if it has had over a hundredth of what the program has moved, or if it's the only one at that end and errors don't go there too. A pipe counts if it's the only one, or errors don't go there.
+- A copy is also `unsafe` if its compressor reads a character device or a UDP socket, or if it isn't one of the usual programs and has opened one both ways. A device in another /dev, such as a container's, is taken for a character device other than /dev/null.
 - A compressor is known by the names that its own package installs, such as zcat and unxz, so pigz isn't one. One that `--program` names is watched and paused like any other program.
 - Network and memory file systems are on no drive, unless `--drive` names them. One file system can be named under several drives, as for a RAID.
 - A copy that moves under 64 KiB in half a turn is `idle`, and is neither paused nor waited for. One that the system won't let us pause is `protected`, and is left alone too.
