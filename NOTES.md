@@ -18,7 +18,7 @@
 11. When no copy is marked, the turns are just as they are without `--first`.
 12. A mark only changes who goes first. It never keeps apart copies that would be left to share without it, or pauses one that would be left alone.
 13. Programs that pass the same data along unnamed pipes are never made to wait for each other.
-14. The drives that a copy's data comes from and goes to always count as its own, whatever else it has open.
+14. Outside README.md's limits, the drives that a copy's data comes from and goes to always count as its own, whatever else it has open.
 
 ## Other rules
 - Each turn goes to the marked copies and then to the others, in each case to those that have waited longest, and the groups are picked one turn at a time. When that doesn't meet the limit on waiting, as with seven copies on one drive and a limit of five, the limit wins: copies that have reached it run, even beside each other.
@@ -35,10 +35,10 @@
 - xargs is only waiting for the copies that it started. If it's in a script's background, or a copy has its own process group, those are the ones whose program its command line names. sudo and the like are only waiting for their newest child.
 - A shell in `read` or `$(...)` isn't at its prompt, and a script with `set -m` never is. A prompt or a wait can't be seen on a kernel without symbols, nor a script's wait on one that doesn't list a process's children, and the copy is then `unsafe`. The same goes for a prompt with no line editing, such as dash's, where the system doesn't let `turns` trace the shell.
 - A shell that has left `turns` in the background isn't running it.
-- Processes are one copy if one started the other, as in rsync, or if one feeds the other through pipes, but not named ones. So are those that one program feeds by several pipes, unless it reads no file, device or piped input itself. A program in between is missed if it's in another session and doesn't have a pipe as its standard input.
+- Processes are one copy if one started the other, as in rsync, or if one feeds the other through pipes, but not named ones. So are those that one program feeds by several pipes.
 - Linux before 5.14 doesn't say which pipe, socket or device is which. There the ends of a pipeline are separate copies, a compressor's file isn't seen, and a copy that reads any socket or device is `unsafe`.
 - A copy counts as a new one when its oldest process ends, or when a process that was paused as part of another copy turns out to belong to it. Like any new copy, it's `idle` and runs until it has been seen to be busy.
-- A copy's drives are those of the files that it has open, apart from logs and files that its parent holds. It keeps its last source and destination until it's seen to open another file at that end, even on no drive.
+- A copy's drives are those of the files that it has open, apart from logs and files that its parent holds. A file that it has opened itself to append to is taken for a log. It keeps its last source and destination until it's seen to open another file at that end, even on no drive.
 - Whether a standard stream has a copy's data or a log goes by its command line. For a program that isn't one of the usual ones, a file there counts if it has had over a hundredth of what the program has moved, or if it's the only one at that end and errors don't go there too. A pipe counts if it's the only one, or errors don't go there.
 - A copy is also `unsafe` if its compressor reads a character device or a UDP socket, or if it isn't one of the usual programs and has opened one both ways. A device in another /dev, such as a container's, is taken for a character device other than /dev/null.
 - A compressor is known by the names that its own package installs, such as zcat and unxz, so pigz isn't one. One that `--program` names is watched and paused like any other program.
