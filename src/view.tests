@@ -22,6 +22,13 @@ test "the display has the turns, the combined speed and who goes next" {
     """
 }
 
+test "only the last twelve turns are shown" {
+  var house = Household("aB aC")
+  house.run(30s * 14 + 10s)
+  expect page(house).starts_with("Turn 15,")
+  expect page(house).contains("  ■·■·■·■·■·■·  ") and page(house).contains("  ·■·■·■·■·■·■  ")
+}
+
 test "a busy process that uses no drive isn't shown, even as going next" {
   var house = Household("aB aC eF")
   house.jobs[2].sources = []

@@ -23,6 +23,9 @@ expect_routes([
 ], lambda routes: routes == ["here → memory"])
 expect_routes(["tee >(dd of=new/b) < a | dd of=new/c"], lambda routes: routes == ["- → memory"])
 
+# A file that only tee has open doesn't count.
+expect_routes(["tar -cf - videos | tee new/a.tar | md5sum"], lambda routes: routes == ["here → -"])
+
 # These only share a log, which is a copy of its own.
 expect_routes([
     f"(cat a | gzip > new/b & cat a | gzip > new/c & wait) {log}"

@@ -5,8 +5,8 @@ import re
 import shutil
 import subprocess
 
-from harness import alias, is_stopped, wait_until
-from sessions import STALLING, end, make_endless_sources, routes, run, session_of
+from harness import alias, is_stopped, start_turns, wait_until
+from sessions import STALLING, end, make_endless_sources, members, routes, run, session_of
 from terminals import commands, crowd_the_drive
 
 make_endless_sources()
@@ -42,6 +42,26 @@ for line, expected in [
         print(line, routes(session))
         raise
     end(session)
+
+# A compressor is a copy if the owner names it. These are kept from any other gzip by their pids.
+GZIP = "gzip -c old/videos/long.dv"
+session = run(f"{GZIP} > new/a.gz & {GZIP} > new/b.gz & wait")
+wait_until(lambda: routes(session, "--program", "gzip") == ACROSS * 2, "both are listed")
+assert routes(session) == []
+gzips = [pid for pid in members(session) if pid != session]
+turns = start_turns("--program", "gzip", *(f"--pid={pid}" for pid in gzips))
+rested = set()
+
+
+def has_each_rested():
+    rested.update(filter(is_stopped, gzips))
+    return rested == set(gzips)
+
+
+wait_until(has_each_rested, "each has been paused while the other is measured")
+turns.terminate()
+turns.wait(10)
+end(session)
 
 # It waits for the drive that only gzip has open.
 tar = alias(shutil.which("tar"), "tar")

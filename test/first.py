@@ -1,13 +1,14 @@
 #!/usr/bin/env python3
 """--first puts a real copy at the front, and lists it whatever its state."""
 import os
+import re
 import shutil
 import time
 from subprocess import DEVNULL, PIPE
 
 from harness import MEMORY, alias, report, start, wait_until
-from terminals import (Case, begin, crowd_the_drive, feed_for, feed_until_each, finish_unnoticed,
-                       held_shells, is_there_and_stopped, watch)
+from terminals import (DD, Case, begin, crowd_the_drive, feed_for, feed_until_each,
+                       finish_unnoticed, held_shells, is_there_and_stopped, watch)
 
 
 def end(turns):
@@ -72,3 +73,15 @@ for text, pids in [("wedding", (reader.pid, writer.pid)), ("Wedding", ["none"])]
     page = report().rpartition("Combined speed")[2]
     assert any(f"\n\nFirst: {pid}\n" in page for pid in pids) and "gzip" not in page, page
     end(turns)
+
+# A compressor in the middle isn't part of the command, so it can't be marked.
+cat = alias(shutil.which("cat"), "cat")
+os.mkfifo("a")
+os.open("a", os.O_RDWR)
+reader = start([cat, "a"], stdout=PIPE)
+gzip = start(["gzip"], stdin=reader.stdout, stdout=PIPE)
+start([DD, f"of={MEMORY}/b"], stdin=gzip.stdout)
+turns = watch("--program", os.path.basename(cat), f"--pid={reader.pid}", "--first", "gzip")
+ROW = rf"here → memory .* {re.escape(f'{cat} a | {DD} of={MEMORY}/b')}\n\nFirst: none\n"
+wait_until(lambda: re.search(ROW, report()), "the pipeline is listed, and isn't marked")
+end(turns)

@@ -7,13 +7,14 @@ import os
 import pty
 import re
 import shutil
+import signal
 import socket
 import time
 import tty
 
 from harness import MEMORY, alias, is_stopped, report, start, wait_until
-from terminals import (DD, ancestors_in_session, crowd, crowd_the_drive, expect_of_each,
-                       feed_until_each, is_there_and_stopped, typed, watch)
+from terminals import (DD, Case, ancestors_in_session, crowd, crowd_the_drive, expect_of_each,
+                       feed_until_each, is_there_and_stopped, pause, send, typed, watch)
 
 CAT = alias(shutil.which("cat"), "cat")
 WATCHING_CAT = ["--program", os.path.basename(CAT)]
@@ -100,6 +101,12 @@ feed_until_each([download], lambda stream, _: stream.was_paused, "a TCP copy tak
 for pid in crowd:
     feed_until_each(recordings, lambda *_: is_stopped(pid), "the other copies take turns", 60)
 expect_of_each(recordings, lambda stream: not stream.was_paused, "these were paused:")
+
+[discarder] = pause([Case("bash", ": >OUT; READ of=/dev/zero &")])  # It only writes to a device.
+feed_until_each([discarder], lambda case, page: re.search(
+    rf"^ *{case.pid} +waiting .* memory → - ", page, re.M), "it's shown as taking turns")
+assert not re.search(rf"^ *{discarder.pid} +unsafe", report(), re.M)
+send(discarder.pid, signal.SIGKILL)
 
 for device in ("/dev/urandom", "/dev/zero"):
     # A fast machine may finish it between two reports.

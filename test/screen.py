@@ -45,13 +45,18 @@ for slot, (shell, rest) in enumerate(zip(shells, ["", " & wait"])):
     shell.type(shlex.join(copier_command(MEMORY, "own-heads", slot)) + rest + "; touch went-on\n")
     wait_until(lambda: os.path.exists(f"{MEMORY}/own-heads.{slot}.out"), "the copy has begun")
 
-for quit_keys in ("q", "\x03", None):
+for quit_keys in ("q", "Q", "\x03", None):
     terminal = Terminal()
     turns = start_turns(**terminal.options)
     for text in ("better apart", "Next:", "A foreground copy isn't paused"):
         wait_until(lambda: terminal.shows(text, turns), f"the screen says {text}")
 
     wait_until(lambda: terminal.has_shown("") and any(map(is_stopped, copies)), "a copy is paused")
+    terminal.type("x")  # This does nothing.
+    for pid in copies:
+        wait_until(lambda: terminal.has_shown("") and is_stopped(pid), "the turns go on")
+    assert turns.poll() is None
+
     if quit_keys:
         terminal.type(quit_keys)
         wait_until(lambda: terminal.has_shown("\x1b[?1049l"), "the screen is restored")

@@ -48,9 +48,9 @@ def end(session):
             os.kill(pid, signal.SIGKILL)
 
 
-def routes(session):
+def routes(session, *options):
     """--list pauses nothing, so it may watch the programs by their own names."""
-    listing = subprocess.check_output([PROGRAM, "--list", *DRIVES], text=True)
+    listing = subprocess.check_output([PROGRAM, "--list", *DRIVES, *options], text=True)
     return [route for pid, route in re.findall(r"^(\d+) +(\S+ → \S+)", listing, re.M)
             if session_of(int(pid)) == session]
 
