@@ -43,9 +43,3 @@ test "a file that the parent left open isn't a source" {
 test "a dd that doesn't open its files as its standard streams isn't copying through those" {
   expect ends("dd if=a of=b", "r1 w2 w2 r3 w4", inherited: [0]) == "[3] [4]"
 }
-
-test "no command line makes the parser panic" (arguments: List<Text>) {
-  _ = streams_of(each(Program.all), arguments)
-}
-
-expect options_in(["-éféa"], with_value: "f").value_of(["-f"]) == "éa"

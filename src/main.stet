@@ -9,7 +9,6 @@ import system
 import tasks
 import terminal
 import unix { Terminal }
-import ./copying
 import ./display
 import ./drives { DriveMap, Placement }
 import ./guardian
@@ -18,6 +17,7 @@ import ./listing
 import ./pauser { Guardian }
 import ./planner { Mark, Rules, TurnLength }
 import ./procfs
+import ./programs
 import ./rota
 import ./session { Board }
 import ./survey { Scope }
@@ -55,9 +55,9 @@ claim never uses ProcessControl except [ProcessControl.signal_exact]
 claim never uses ProcessControl except [session.conduct, guardian.serve]
 
 fn Options.scope(self) -> Scope {
-  programs = if @program.is_empty() { copying.usual_programs() } else { @program }
+  watched = if @program.is_empty() { programs.usual_programs() } else { @program }
   chosen = if @pid.is_empty() { none } else { some(survey.processes_with(@pid)) }
-  Scope { programs, chosen, placements: @drive }
+  Scope { programs: watched, chosen, placements: @drive }
 }
 
 fn report_error(exit_code: u8, message: Str) -> u8 {

@@ -8,6 +8,7 @@ import ./live
 import ./mounts { Mount }
 import ./pipes { Pipe, Relay }
 import ./procfs { Descriptor, Status, Wait }
+import ./programs
 import ./shells { Shell }
 
 // What the owner asked to have watched. It's every run of the programs, unless some are `chosen`.
@@ -102,7 +103,7 @@ pub fn jobs(scope: Scope, held_shells: Map<ProcessId, Wait?> = Map()) -> List<Jo
   var workers =
     everyone.filter(status => scope.watches(status)).filter_map(status => inspect(status))
   compressors = everyone
-    .filter(status => copying.is_compressor(status.name) and not scope.watches(status))
+    .filter(status => programs.is_compressor(status.name) and not scope.watches(status))
     .filter_map(status => inspect(status))
   relays = relays_around(workers, everyone)
   add_compressed_files(edit workers, compressors, relays)
@@ -183,7 +184,9 @@ fn teams(workers: [Worker], relays: [Relay]) -> List<List<Worker>> {
   for i, a in workers {
     reached = pipes.downstream(a.feeds_pipes, relays)
     for j, b in workers {
-      if copying.is_helper_of(b.status, a.status) or b.reads_any(reached) { _ = linked.union(i, j) }
+      if programs.is_helper_of(b.status, a.status) or b.reads_any(reached) {
+        _ = linked.union(i, j)
+      }
     }
   }
 

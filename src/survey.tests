@@ -3,6 +3,7 @@ import io
 import system { FakeDisk }
 import unix { FakeProcess, Process }
 import ./hazards { Obstacle }
+import ./programs
 import ./tracking { Tracker }
 
 const table = """
@@ -59,7 +60,7 @@ fn stat_on_terminal(pid: Int, name: Str, parent: Int, foreground_group: Int) -> 
   ])
 }
 
-fn found(scope: Scope = Scope { programs: copying.usual_programs() }) -> List<Text> {
+fn found(scope: Scope = Scope { programs: programs.usual_programs() }) -> List<Text> {
   jobs(scope).map(job => {
     "{job.members.map(member => member.id.pid)} {job.sources.join("+")}>{job.destinations.join("+")}"
   })
@@ -152,14 +153,14 @@ fn words_for(extras: Extras) -> Text {
   words
 }
 
-fn is_one_job_across(scope: Scope = Scope { programs: copying.usual_programs() }) -> Bool {
+fn is_one_job_across(scope: Scope = Scope { programs: programs.usual_programs() }) -> Bool {
   jobs(scope) is [job] and job.sources.has("/b") and job.destinations.has("/c")
 }
 
 test "the drives of a copy's data count, whatever else it has open" (extras: Extras) {
   (command, data) = each(usages + [("my-copier", "0<b1@900 1>c1@900"), ("my-copier", "3<b1 4>c1")])
   start(10, command, "0<d1 1>d2 2>d3 {data} {words_for(extras)}")
-  expect is_one_job_across(Scope { programs: copying.usual_programs() + ["my-copier"] })
+  expect is_one_job_across(Scope { programs: programs.usual_programs() + ["my-copier"] })
 }
 
 test "so do those at the ends of a pipeline, whatever else each part has open" (
@@ -172,7 +173,7 @@ test "so do those at the ends of a pipeline, whatever else each part has open" (
   )
 
   for at, (command, data) in parts { start(10 + at, command, "{data} {words_for(extras[at])}") }
-  expect is_one_job_across(Scope { programs: copying.usual_programs() + ["my-copier"] })
+  expect is_one_job_across(Scope { programs: programs.usual_programs() + ["my-copier"] })
 }
 
 test "the processes of an rsync are one job" {
@@ -360,7 +361,7 @@ fn start_reading(pid: Int, command: Str, source: Source, number: Str, files: Str
 }
 
 fn hazards_found() -> List<Hazard?> {
-  jobs(Scope { programs: copying.usual_programs() + ["my-copier"] }).map(job => job.hazard)
+  jobs(Scope { programs: programs.usual_programs() + ["my-copier"] }).map(job => job.hazard)
 }
 
 test "a copy is at risk just when its source can't wait, however it reads that" {
@@ -637,7 +638,7 @@ type Neighbors = List<(u8, Few, Few)> where it.size <= 5
 test "copies that have nothing to do with each other are separate jobs, each with its forks" (
   neighbors: Neighbors,
 ) {
-  programs = copying.usual_programs()
+  programs = programs.usual_programs()
   var expected = List<List<Int>>()
   for at, (choice, parent, forks) in neighbors {
     name = programs[Int(choice) % programs.size]
