@@ -53,12 +53,8 @@ pub fn Surroundings.new(
 // they're piped to.
 fn is_fragile(group: [Status], copies: Set<Int>) -> Bool {
   mortal = group.filter(process => not process.ignores(:hup))
-  if mortal.any(process => copies.has(process.pid)) { return true }
-  survivors = group.filter(process => process.ignores(:hup)).map(each => pipes.held_by(each.pid))
-  mortal.any(process => {
-    held = pipes.held_by(process.pid)
-    survivors.any(other => other.feeds(held.read) or held.feeds(other.read))
-  })
+  mortal.any(process => copies.has(process.pid))
+    or pipes.are_joined(mortal, group.filter(process => process.ignores(:hup)))
 }
 
 // Nor is it enough while a subshell waits for a copy, since the commands after that would be lost.

@@ -1,4 +1,4 @@
-// The names by which processes, jobs, drives and files are known.
+// The names by which processes, jobs, drives, files and pipes are known.
 
 // Process 1 is init, which is never a copy and can't be paused.
 pub type Pid = Int where it > 1
@@ -14,3 +14,5 @@ pub type Drive = Text
 
 // Linux before 5.14 doesn't give the inode of an open file.
 pub data FileId { mount_id: Int, inode: Int? }
+
+pub type Pipe = FileId

@@ -1,57 +1,62 @@
 // Finds the pipes that join processes.
 import graph
-import ./copying { Holdings }
-import ./ids { FileId }
+import ./data_ends
+import ./ids { Pipe }
 import ./live
-import ./mounts { Mount }
-import ./procfs { Descriptor, Status }
+import ./open_files { OpenFiles }
+import ./procfs { Status, standard_input, standard_output }
 
-pub type Pipe = FileId
-
-pub fn among(files: [Descriptor], table: [Mount]) -> List<Pipe> {
-  files.filter(file => file.is_pipe(table) and file.inode is not none).map(file => file.id())
+// Whether the first process writes to a pipe that the second reads.
+pub fn feeds(writer: Int, reader: Int) -> Bool {
+  open_files.of(reader) is some(open) and writes_to_any(writer, open.pipes_read())
 }
 
-// The pipes that one process has open. `input` is the one at its standard input, if any is.
-pub data Held { input: List<Pipe> = [], read: List<Pipe> = [], written: List<Pipe> = [] }
-
-pub fn held_by(pid: Int) -> Held {
-  table = procfs.mounts_of(pid) else return Held {}
-  open = procfs.descriptors_of(pid) else return Held {}
-  Held {
-    input: among(open.filter(file => file.number == 0), table),
-    read: among(open.filter(file => file.reads), table),
-    written: among(open.filter(file => file.writes), table),
-  }
+// The same, where that pipe is the second's standard input.
+pub fn feeds_input_of(writer: Int, reader: Int) -> Bool {
+  open_files.of(reader) is some(open) and writes_to_any(writer, open.pipes_at(standard_input))
 }
 
-pub fn Held.feeds(self, others: [Pipe]) -> Bool { @written.any(pipe => others.has(pipe)) }
+fn writes_to_any(writer: Int, wanted: [Pipe]) -> Bool {
+  open_files.of(writer) is some(open) and open.pipes_written().any(pipe => wanted.has(pipe))
+}
+
+// Whether one of these processes feeds one of the others, or is fed by one.
+pub fn are_joined(these: [Status], others: [Status]) -> Bool {
+  files = others.filter_map(process => open_files.of(process.pid))
+  read = Set.of(files.flat_map(open => open.pipes_read()))
+  written = Set.of(files.flat_map(open => open.pipes_written()))
+  these.any(process => {
+    open = open_files.of(process.pid) else return false
+    open.pipes_read().any(pipe => written.has(pipe))
+      or open.pipes_written().any(pipe => read.has(pipe))
+  })
+}
 
 // A process that may pass data on, as gzip and tee do. `has_source` is whether it has data of its
 // own to pass, unlike a script that just holds pipes to the copies that it started.
 pub data Relay { inputs: List<Pipe>, outputs: List<Pipe>, has_source: Bool }
 
 pub fn relay_of(process: Status) -> Relay? {
-  held = try copying.holdings_of(process)
-  ends = held.relay_ends()
-  outputs = Set.of(among(ends.outputs, held.table)).keys()
+  open = try open_files.of(process.pid, process.parent)
+  ends = data_ends.of_other_program(open)
+  outputs = Set.of(open.pipes_among(ends.outputs)).keys()
   if outputs.is_empty() { return none }
   Relay {
-    inputs: among(ends.inputs, held.table),
+    inputs: open.pipes_among(ends.inputs),
     outputs,
     has_source: ends.inputs.any(file => {
-      file.is_file(held.table)
-        or (file.number == 0 and file.is_pipe(held.table))
-        or (not file.writes and live.is_live(process.pid, file, held.table))
+      file.is_file(open.table)
+        or (file.number == standard_input and file.is_pipe(open.table))
+        or (not file.writes and live.is_live(process.pid, file, open.table))
     }),
   }
 }
 
 // A copy's own files are accounted for, but what seems to be its log may be data that it passes on.
-pub fn relay_through(held: Holdings) -> Relay {
+pub fn relay_through(open: OpenFiles) -> Relay {
   Relay {
-    inputs: among(held.open.filter(file => file.number == 0), held.table),
-    outputs: among(held.open.filter(file => file.number == 1), held.table),
+    inputs: open.pipes_at(standard_input),
+    outputs: open.pipes_at(standard_output),
     has_source: false,
   }
 }

@@ -56,6 +56,10 @@ pub fn Status.id(self) -> ProcessId? {
   ProcessId { pid: try Pid.of(@pid), start_time: @start_time }
 }
 
+pub const standard_input = 0
+pub const standard_output = 1
+pub const standard_error = 2
+
 pub data Descriptor {
   number: Int,
   mount_id: Int,

@@ -3,7 +3,7 @@
 import graph
 import ./ids { ProcessId }
 import ./pipes
-import ./procfs { Status, Wait }
+import ./procfs { Status, Wait, standard_input }
 
 // These wait for their child, and if that stops they stop themselves, and stay stopped.
 pub const wrappers: List<Text> = ["sudo", "su", "runuser", "script", "nsenter"]
@@ -48,7 +48,10 @@ pub fn is_at_prompt(shell: Status) -> Bool {
   if not is_interactive(shell) or shell.group != shell.foreground_group { return false }
   match procfs.wait_of(shell.pid) {
     some(:polling) => not shell.blocks(:chld)
-    some(:on_terminal) => procfs.pending_read_of(shell.pid) is not (none | some((0, 1) | (_, 4096)))
+    some(:on_terminal) => {
+      (descriptor, size) = procfs.pending_read_of(shell.pid) else return false
+      not (descriptor == standard_input and size == 1) and size != 4096
+    }
     else => false
   }
 }
@@ -96,10 +99,7 @@ pub fn Tree.is_waiting_for(self, parent: Status, child: Status) -> Bool {
   match wait {
     :for_signal if program_of(parent) is "sh" | "dash" => true
     :for_child | :for_signal => @is_bash_job(newest, parent) or is_one_pipeline(children[at..])
-    :on_pipe => {
-      is_one_pipeline(children[at..])
-        and pipes.held_by(newest).feeds(pipes.held_by(parent.pid).read)
-    }
+    :on_pipe => is_one_pipeline(children[at..]) and pipes.feeds(newest, parent.pid)
     :on_terminal | :polling => false
   }
 }
@@ -127,7 +127,7 @@ fn mentions(process: Status, other: Status) -> Bool {
 
 fn is_one_pipeline(pids: [Int]) -> Bool {
   for at in 1..pids.size {
-    if not pipes.held_by(pids[at - 1]).feeds(pipes.held_by(pids[at]).input) { return false }
+    if not pipes.feeds_input_of(pids[at - 1], pids[at]) { return false }
   }
 
   true
@@ -153,7 +153,9 @@ fn Tree.is_bash_job(self, pid: Int, script: Status) -> Bool {
   }
 
   process.ignores(:int)
-    and not (procfs.descriptor_of(pid, 0) is some(input) and input.reads and input.writes)
+    and not (procfs.descriptor_of(pid, standard_input) is some(input)
+      and input.reads
+      and input.writes)
 }
 
 // This process, and each above it that's running it, however indirectly. One that has left it in

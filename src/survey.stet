@@ -1,13 +1,14 @@
 // Finds the copies that are running, and the drives that each is using.
 import graph
-import ./copying
+import ./data_ends
 import ./drives { DriveMap, Placement }
 import ./hazards { Hazard, Surroundings }
-import ./ids { Drive, FileId, JobId, Pid, ProcessId }
+import ./ids { Drive, FileId, JobId, Pid, Pipe, ProcessId }
 import ./live
 import ./mounts { Mount }
-import ./pipes { Pipe, Relay }
-import ./procfs { Descriptor, Status, Wait }
+import ./open_files
+import ./pipes { Relay }
+import ./procfs { Descriptor, Status, Wait, standard_input }
 import ./programs
 import ./shells { Shell }
 
@@ -115,21 +116,21 @@ pub fn jobs(scope: Scope, held_shells: Map<ProcessId, Wait?> = Map()) -> List<Jo
 
 fn inspect(status: Status) -> Worker? {
   id = try status.id()
-  held = try copying.holdings_of(status)
+  open = try open_files.of(id.pid, status.parent)
   command = try procfs.command_of(id.pid)
   bytes_moved = try procfs.bytes_moved_by(id.pid)
-  ends = copying.ends_of(status.name, command.last_items(command.size - 1), held, bytes_moved)
+  ends = data_ends.of_worker(status.name, command.last_items(command.size - 1), open, bytes_moved)
   Worker {
     id,
     status,
     command: command.join(" "),
     bytes_moved,
-    sources: files_among(ends.inputs, held.table),
-    destinations: files_among(ends.outputs, held.table),
-    reads_pipes: pipes.among(ends.inputs, held.table),
-    feeds_pipes: pipes.among(ends.outputs, held.table),
-    as_relay: pipes.relay_through(held),
-    has_live_source: ends.inputs.any(file => live.is_live(id.pid, file, held.table)),
+    sources: files_among(ends.inputs, open.table),
+    destinations: files_among(ends.outputs, open.table),
+    reads_pipes: open.pipes_among(ends.inputs),
+    feeds_pipes: open.pipes_among(ends.outputs),
+    as_relay: pipes.relay_through(open),
+    has_live_source: ends.inputs.any(file => live.is_live(id.pid, file, open.table)),
   }
 }
 
@@ -153,7 +154,8 @@ fn relays_around(workers: [Worker], everyone: [Status]) -> List<Relay> {
     .filter(status => not worker_pids.has(status.pid))
     .filter(status => {
       sessions.has(status.session)
-        or (procfs.descriptor_of(status.pid, 0) is some(input) and pipe_mounts.has(input.mount_id))
+        or (procfs.descriptor_of(status.pid, standard_input) is some(input)
+          and pipe_mounts.has(input.mount_id))
     })
     .filter_map(status => pipes.relay_of(status))
   others + piped.map(worker => worker.as_relay)

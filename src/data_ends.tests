@@ -1,3 +1,5 @@
+import ./mounts
+
 // Each word is a descriptor, from 0 up: r, w, a for append or d for a folder, and then its inode.
 // The result has the numbers of the inputs and the outputs.
 fn ends(command: Str, words: Str, inherited: [Int] = []) -> Text {
@@ -15,8 +17,9 @@ fn ends(command: Str, words: Str, inherited: [Int] = []) -> Text {
   }
 
   line = command.words().map(word => "{word}")
-  held = Holdings { open, inherited, table: mounts.parse("1 1 8:1 / / rw - ext4 /dev/sda1 rw") }
-  found = ends_of(line[0], line[1..], held, bytes_moved: 0)
+  table = mounts.parse("1 1 8:1 / / rw - ext4 /dev/sda1 rw")
+  files = OpenFiles { descriptors: open, inherited, table }
+  found = of_worker(line[0], line[1..], files, bytes_moved: 0)
   "{found.inputs.map(file => file.number)} {found.outputs.map(file => file.number)}"
 }
 
