@@ -206,12 +206,12 @@ test "the ends of a pipeline are one job, whatever is between them" {
   expect found() == ["[10, 13] /b>/c", "[14, 15] /d>/c"]
 }
 
-// How a program that isn't a copy is plumbed in.
-type Plumbing = plainly | by_name | in_own_group | in_own_session
+// How a program that isn't a copy is hooked up.
+type Hookup = plainly | by_name | in_own_group | in_own_session
 
-// One program of a pipeline, which an earlier one feeds. With no plumbing it's a copy, unless it
+// One program of a pipeline, which an earlier one feeds. With no hookup it's a copy, unless it
 // has to feed several.
-data Stage { feeder: u8, plumbing: Plumbing? }
+data Stage { feeder: u8, hookup: Hookup? }
 
 type Pipeline = List<Stage> where 1 <= it.size <= 6
 
@@ -219,22 +219,22 @@ type Pipeline = List<Stage> where 1 <= it.size <= 6
 // to one pipe. Returns the pids of the copies.
 fn start_pipeline(stages: Pipeline, first: Int) -> List<Int> {
   var copies = List<Int>()
-  for at, Stage { plumbing, .. } in stages {
+  for at, Stage { hookup, .. } in stages {
     fed = List
       .filled_by(stages.size, n => n)
       .filter(later => later > at and Int(stages[later].feeder) % later == at)
     pid = first + at
     input = if at == 0 { "b{pid}" } else { "|{pid}" }
-    var files = if plumbing is some(:by_name) { "0<v1 3<{input}" } else { "0<{input}" }
+    var files = if hookup is some(:by_name) { "0<v1 3<{input}" } else { "0<{input}" }
     files.add(" 1>c{pid} 2>|9 63>|9")
     for n, later in fed {
       files.add(" {if n == 0 { 1 } else { 3 + n }}>|{first + later}")
     }
 
-    is_copy = plumbing is none and fed.size <= 1
+    is_copy = hookup is none and fed.size <= 1
     if is_copy { copies.push(pid) }
     start(pid, if is_copy { "dd" } else { "tee" }, files)
-    place = match plumbing {
+    place = match hookup {
       some(:in_own_group) => "{pid} 5"
       some(:in_own_session) if at > 0 => "{pid} {pid}"
       else => "5 5"
