@@ -1,8 +1,10 @@
 // Tells whether pausing a copy could do it harm, from the processes around it.
 import ./ids { ProcessId }
 import ./pipes
+import ./process_tree { Tree }
 import ./procfs { Status, Wait }
-import ./shells { Shell, Tree }
+import ./shells { Shell }
+import ./waiting
 
 // The reasons that a pause could lose work.
 pub type Hazard =
@@ -40,7 +42,7 @@ pub fn Surroundings.new(
   }
 
   Surroundings {
-    running_turns: Set.of(tree.running_turns().map(process => process.pid)),
+    running_turns: Set.of(waiting.running_turns(tree).map(process => process.pid)),
     fragile_groups: Set.of(copies.map(process => process.group)).filter(group => {
       members = everyone.filter(process => process.group == group)
       is_fragile(members, tree.copies) or has_mortal_subshell(members, tree)
@@ -60,9 +62,9 @@ fn is_fragile(group: [Status], copies: Set<Int>) -> Bool {
 // Nor is it enough while a subshell waits for a copy, since the commands after that would be lost.
 // The group of an interactive shell's job isn't hung up before that job's own process has ended.
 fn has_mortal_subshell(group: [Status], tree: Tree) -> Bool {
-  waiting = tree.waiting_for(group.filter(process => tree.copies.has(process.pid)))
+  kept_alive = waiting.kept_alive_by(tree, group.filter(process => tree.copies.has(process.pid)))
   group.any(process => {
-    waiting.has(process.pid)
+    kept_alive.has(process.pid)
       and not process.ignores(:hup)
       and shells.is_shell(process)
       and not (tree.parent_of(process) is some(parent)
@@ -151,7 +153,7 @@ fn has_terminal(line: [Status]) -> Bool {
 // or this program, by exec.
 fn Surroundings.is_in_wait_for(self, shell: Status, line: [Status]) -> Bool {
   if @tree.copies.has(shell.pid) or procfs.own_pid() == shell.pid { return false }
-  has_terminal(line + [shell]) or @tree.is_waiting_for(shell, line[line.size - 1])
+  has_terminal(line + [shell]) or waiting.waits_for(@tree, shell, line[line.size - 1])
 }
 
 fn Surroundings.has_busy_shell(self, process: Status) -> Bool {
@@ -190,7 +192,7 @@ fn Surroundings.is_tie(self, process: Status) -> Bool {
 // The processes that won't end while the copy is paused: its own and its held shells, those that
 // are waiting for them, and those that are running this program, which resumes it before it ends.
 fn Surroundings.outlasting_pause_of(self, paused: [Status]) -> Set<Int> {
-  @tree.waiting_for(paused).union(@running_turns)
+  waiting.kept_alive_by(@tree, paused).union(@running_turns)
 }
 
 // Whether pausing the process would set off its parent. A shell with job control takes the pause

@@ -42,6 +42,11 @@ pub fn Status.controls(self, child: Status) -> Bool {
   @session == child.session and @group != child.group
 }
 
+// Whether one of these is in the foreground of this process's terminal.
+pub fn Status.has_given_terminal_to(self, others: [Status]) -> Bool {
+  others.any(other => other.group == @foreground_group)
+}
+
 // The kernel keeps only this much of a program's name.
 const max_name_bytes = 15
 
