@@ -73,26 +73,27 @@ fn has_mortal_subshell(group: [Status], tree: Tree) -> Bool {
   })
 }
 
-// `team` is the processes of one copy. One that's in the foreground comes with the shells that
+// `members` is the processes of one copy. One that's in the foreground comes with the shells that
 // would have to be held, each after any that's waiting for it.
 pub fn Surroundings.hazard_of(
   self,
-  team: [Status],
+  members: [Status],
   has_live_source: Bool,
 ) -> (Hazard?, List<Shell>) {
   // This comes first, since nothing that's done about its shell would make it safe.
   if has_live_source { return (:live_source, []) }
 
-  is_foreground = team.any(process => @sets_off_parent([process], @tree.wait_of(process.parent)))
-  if not is_foreground { return (@hazard_beyond(team, []), []) }
+  has_waiting_shell =
+    members.any(process => @sets_off_parent([process], @tree.wait_of(process.parent)))
+  if not has_waiting_shell { return (@hazard_beyond(members, []), []) }
 
   var to_hold = List<Shell>()
-  for process in team {
-    above = @shells_above(process, team) catch obstacle { return (:cannot_hold(obstacle), []) }
+  for process in members {
+    above = @shells_above(process, members) catch obstacle { return (:cannot_hold(obstacle), []) }
     to_hold.append(above.filter(shell => not to_hold.any(each => each.id == shell.id)))
   }
 
-  if @hazard_beyond(team, to_hold.map(shell => @tree.processes[shell.id.pid])) is not none {
+  if @hazard_beyond(members, to_hold.map(shell => @tree.processes[shell.id.pid])) is not none {
     return (:cannot_hold(:distracted_shell), [])
   }
 
@@ -101,19 +102,19 @@ pub fn Surroundings.hazard_of(
 
 // The harm that could still come of pausing all of these, none of which has a shell waiting for it
 // that isn't `held`.
-fn Surroundings.hazard_beyond(self, team: [Status], held: [Status]) -> Hazard? {
-  paused = team + held
+fn Surroundings.hazard_beyond(self, members: [Status], held: [Status]) -> Hazard? {
+  paused = members + held
   outermost = paused.filter(process => not held.any(shell => shell.pid == process.parent))
   if outermost.any(process => @has_busy_shell(process)) { return :busy_shell }
 
-  fragile = team.filter(process => @fragile_groups.has(process.group)) + held
+  fragile = members.filter(process => @fragile_groups.has(process.group)) + held
   if fragile.any(process => @may_be_hung_up(process.group, paused)) { return :hang_up }
   none
 }
 
 // The shell that's waiting for this process, any that's waiting for that one, and so on. The
 // outermost is first.
-fn Surroundings.shells_above(self, process: Status, team: [Status]) -> List<Shell> {
+fn Surroundings.shells_above(self, process: Status, members: [Status]) -> List<Shell> {
   var line: List<Status> = [process], found = List<Shell>()
   loop {
     child = copy line[line.size - 1]
@@ -121,8 +122,8 @@ fn Surroundings.shells_above(self, process: Status, team: [Status]) -> List<Shel
     if not @sets_off_parent(line, wait) { return found }
     parent = @tree.parent_of(child) else fail Obstacle.hidden_parent
     if shells.meddler_name(parent) is some(name) { fail Obstacle.under(name) }
-    if team.has(parent) and not parent.controls(child) { return found }
-    if line.has(parent) or not @is_in_wait_for(parent, line) { fail Obstacle.distracted_shell }
+    if members.has(parent) and not parent.controls(child) { return found }
+    if line.has(parent) or not @may_be_held_for(parent, line) { fail Obstacle.distracted_shell }
 
     id = parent.id() else fail Obstacle.protected_shell
     found.insert(0, Shell {
@@ -137,23 +138,38 @@ fn Surroundings.shells_above(self, process: Status, team: [Status]) -> List<Shel
 }
 
 // `line` is a process of a copy, and then the shells that are waiting for it, from the inside out.
-// This is about the last of them.
+// This is whether a pause of the last of them would set off its parent, which may be hidden.
 fn Surroundings.sets_off_parent(self, line: [Status], parent_wait: Wait?) -> Bool {
+  parent = @tree.parent_of(line[line.size - 1])
+    else return line.size > 1 or line.any(process => process.has_terminal())
+  reacts_to_pause(parent, parent_wait, line)
+}
+
+// A shell with job control takes a pause for Ctrl-Z, and goes on to its next command, both after a
+// foreground command and after `wait`. The parent's child is the last of the line.
+fn reacts_to_pause(parent: Status, parent_wait: Wait?, line: [Status]) -> Bool {
+  if shells.meddler_name(parent) is not none { return true }
+
+  // Such a shell gives a command a group of its own, except in $(...), where Ctrl-Z is ignored.
   child = line[line.size - 1]
-  is_parent_waiting = parent_wait is some(:for_child | :for_signal)
-  parent = @tree.parent_of(child) else return line.size > 1 or has_terminal(line)  // It's hidden.
-  is_in_foreground(child, parent, is_parent_waiting, has_terminal(line))
+  is_shell_job = parent.session == child.session
+    and (parent.group != child.group or parent.ignores(:tstp) or child.ignores(:tstp))
+  if not is_shell_job { return false }
+  if line.any(process => process.has_terminal()) { return true }
+
+  // Once an interactive shell, which ignores Ctrl-Z, has handed over its terminal, it's waiting for
+  // that other command, which may well be this program. A script needn't have a terminal at all.
+  is_busy_elsewhere = parent.ignores(:tstp) and parent.group != child.foreground_group
+  parent_wait is some(:for_child | :for_signal) and not is_busy_elsewhere
 }
 
-fn has_terminal(line: [Status]) -> Bool {
-  line.any(process => process.group == process.foreground_group)
-}
-
-// Whether it's this line that the shell is waiting for. A shell may also have become another copy,
-// or this program, by exec.
-fn Surroundings.is_in_wait_for(self, shell: Status, line: [Status]) -> Bool {
+// A shell is only held if it's this line that it's waiting for. It mustn't have become another
+// copy, or this program, by exec.
+fn Surroundings.may_be_held_for(self, shell: Status, line: [Status]) -> Bool {
   if @tree.copies.has(shell.pid) or procfs.own_pid() == shell.pid { return false }
-  has_terminal(line + [shell]) or waiting.waits_for(@tree, shell, line[line.size - 1])
+  shell.has_terminal()
+    or line.any(process => process.has_terminal())
+    or waiting.waits_for(@tree, shell, line[line.size - 1])
 }
 
 fn Surroundings.has_busy_shell(self, process: Status) -> Bool {
@@ -193,24 +209,4 @@ fn Surroundings.is_tie(self, process: Status) -> Bool {
 // are waiting for them, and those that are running this program, which resumes it before it ends.
 fn Surroundings.outlasting_pause_of(self, paused: [Status]) -> Set<Int> {
   waiting.kept_alive_by(@tree, paused).union(@running_turns)
-}
-
-// Whether pausing the process would set off its parent. A shell with job control takes the pause
-// for Ctrl-Z, and goes on to its next command, both after a foreground command and after `wait`.
-fn is_in_foreground(
-  process: Status,
-  shell: Status,
-  is_parent_waiting: Bool,
-  holds_terminal: Bool,
-) -> Bool {
-  if shells.meddler_name(shell) is not none { return true }
-
-  // Such a shell gives a command a group of its own, except in $(...), where Ctrl-Z is ignored.
-  is_shell_job = shell.session == process.session
-    and (shell.group != process.group or shell.ignores(:tstp) or process.ignores(:tstp))
-
-  // Once an interactive shell, which ignores Ctrl-Z, has handed over its terminal, it's waiting for
-  // that other command, which may well be this program. A script needn't have a terminal at all.
-  is_busy_elsewhere = shell.ignores(:tstp) and shell.group != process.foreground_group
-  is_shell_job and (holds_terminal or (is_parent_waiting and not is_busy_elsewhere))
 }

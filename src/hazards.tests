@@ -16,12 +16,12 @@ test "only a command that a shell is waiting for, or one under sudo, sets off it
 
   command = Status { ..shell, name: "cp", parent: 10, group: 20, ignored_signals: 0 }
   script = Status { ..shell, group: 20, ignored_signals: 0 }
-  expect is_in_foreground(command, shell, true, true)
-  expect not is_in_foreground(command, script, true, true)
-  expect is_in_foreground(command, Status { ..script, name: "sudo" }, false, true)
+  expect reacts_to_pause(shell, :for_child, [command])
+  expect not reacts_to_pause(script, :for_child, [command])
+  expect reacts_to_pause(Status { ..script, name: "sudo" }, none, [command])
 
   at_prompt = Status { ..command, foreground_group: 10 }
-  expect not is_in_foreground(at_prompt, shell, false, false)
-  expect is_in_foreground(at_prompt, shell, true, false)
-  expect not is_in_foreground(Status { ..command, foreground_group: 30 }, shell, true, false)
+  expect not reacts_to_pause(shell, none, [at_prompt])
+  expect reacts_to_pause(shell, :for_child, [at_prompt])
+  expect not reacts_to_pause(shell, :for_child, [Status { ..command, foreground_group: 30 }])
 }

@@ -42,6 +42,9 @@ pub fn Status.controls(self, child: Status) -> Bool {
   @session == child.session and @group != child.group
 }
 
+// Whether it's in the foreground of its own terminal.
+pub fn Status.has_terminal(self) -> Bool { @group == @foreground_group }
+
 // Whether one of these is in the foreground of this process's terminal.
 pub fn Status.has_given_terminal_to(self, others: [Status]) -> Bool {
   others.any(other => other.group == @foreground_group)

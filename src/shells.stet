@@ -44,7 +44,7 @@ pub fn has_job(parent: Status, child: Status) -> Bool {
 // `read` waits for the terminal too, but not in quite the same way. dash's asks for one byte of its
 // standard input, and bash's for one or for 4096, or else polls with SIGCHLD blocked.
 pub fn is_at_prompt(shell: Status) -> Bool {
-  if not is_interactive(shell) or shell.group != shell.foreground_group { return false }
+  if not is_interactive(shell) or not shell.has_terminal() { return false }
   match procfs.wait_of(shell.pid) {
     some(:polling) => not shell.blocks(:chld)
     some(:on_terminal) => {
