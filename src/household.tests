@@ -6,7 +6,7 @@ import ./pauser { Guardian, Pauser, Role }
 import ./planner { Planner, Rules }
 import ./session
 import ./shells { Shell }
-import ./survey { Job, Member }
+import ./survey { End, Job, Member }
 
 pub const usual_rules = Rules { turn: 30s, max_wait: 5 }
 
@@ -128,8 +128,8 @@ pub fn Household.start(edit self, word: Str) {
     id,
     members: [Member { id }, Member { id: helper }],
     command: "cp {word[..1]} {word[1..]}",
-    sources: [word[..1]],
-    destinations: [word[1..]],
+    source: End { drives: [word[..1]] },
+    destination: End { drives: [word[1..]] },
   })
 }
 
@@ -251,7 +251,9 @@ pub fn Household.paused(self) -> List<Int> {
   @jobs.filter(job => @is_paused(job)).map(job => job.id.pid)
 }
 
-pub fn uses(job: Job, drive: Str) -> Bool { job.sources.has(drive) or job.destinations.has(drive) }
+pub fn uses(job: Job, drive: Str) -> Bool {
+  job.source.drives.has(drive) or job.destination.drives.has(drive)
+}
 
 fn Household.is_moving(self, job: Job) -> Bool {
   not job.members.any(member => member.is_stopped) and not @stalled.has(job.id.pid)
@@ -263,7 +265,7 @@ pub fn Household.speed(self, job: Job) -> Int {
   if not @is_moving(job) { return 0 }
   if @has_only_fast_drives { return full_speed }
   var slowest = full_speed
-  for drive in job.sources + job.destinations {
+  for drive in job.source.drives + job.destination.drives {
     users = @jobs.count(other => @is_moving(other) and uses(other, drive))
     if users > 1 and drive[0] is 'a'..='z' { slowest = min(slowest, 20_000_000 / users) }
   }

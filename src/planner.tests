@@ -62,7 +62,7 @@ test "a copy that stands still gives up its turn" {
 test "a trial is dropped when a job ends or a third moves in" (ends: Bool) {
   var house = Household("aB aC eF")
   house.run(15s)
-  if ends { _ = house.jobs.remove(0) } else { house.jobs[2].sources = ["a"] }
+  if ends { _ = house.jobs.remove(0) } else { house.jobs[2].source.drives = ["a"] }
   house.run(20s)
   expect house.results() == []
 }
@@ -208,8 +208,8 @@ test "a trial counts as cut short whatever the reason" {
     :ends => _ = house.jobs.remove(0)
     :goes_idle => house.stalled = [house.jobs[0].id.pid]
     :is_stopped => house.jobs[0].members[0].is_stopped = true
-    :changes_drives => house.jobs[0].sources = ["g"]
-    :is_joined => house.jobs[2].sources = ["a"]
+    :changes_drives => house.jobs[0].source.drives = ["g"]
+    :is_joined => house.jobs[2].source.drives = ["a"]
   }
 
   house.run(if upset is :goes_idle { 26s } else { 1s })
@@ -351,7 +351,7 @@ fn Household.apply(edit self, event: Event) {
   match event {
     :start(from, to) => @start("{from.letter}{to.letter}")
     :finish(n) if count > 0 => _ = @jobs.remove(Int(n) % count)
-    :move(n, to) if count > 0 => @jobs[Int(n) % count].sources = [to.letter]
+    :move(n, to) if count > 0 => @jobs[Int(n) % count].source.drives = [to.letter]
     :stall(n) if count > 0 => @stalled = [@jobs[Int(n) % count].id.pid]
     :meddle(n, meddling) if count > 0 => @meddle(Int(n) % count, meddling)
     else => {}
@@ -376,7 +376,9 @@ test "whatever the copies do, each is paused whole, for a rival, and within the 
         expect seconds <= 9 * max_wait + 3
         expect not house.is_paused(job) or house.jobs.any(other => {
           not house.is_paused(other)
-            and (job.sources + job.destinations).any(drive => household.uses(other, drive))
+            and (job.source.drives + job.destination.drives).any(
+              drive => household.uses(other, drive)
+            )
         })
       }
     }
@@ -545,7 +547,7 @@ test "whatever is done to the copies, each is paused whole or left alone whole" 
 }
 
 fn shared_drives(a: Job, b: Job) -> List<Text> {
-  (a.sources + a.destinations).filter(drive => household.uses(b, drive))
+  (a.source.drives + a.destination.drives).filter(drive => household.uses(b, drive))
 }
 
 // Whether it's one of a trial's two copies, or shares a drive with one.
@@ -656,7 +658,7 @@ test "whatever a copy that can't be paused does, a result is the true one" (
   if is_protected {
     // Until a stop has been refused, it's like any copy that runs for a look before it's paused.
     house.meddle(2, :is_protected(:first))
-    house.jobs[2].sources = ["a"]
+    house.jobs[2].source.drives = ["a"]
     house.run(3s)
     expect house.plan.exempt.values() == [:protected]
   } else {
@@ -666,7 +668,7 @@ test "whatever a copy that can't be paused does, a result is the true one" (
   house.run(each(2s, 11s))
   for (disk, looks) in visits {
     if disk is some(from) {
-      house.jobs[2].sources = [from.letter]
+      house.jobs[2].source.drives = [from.letter]
       if not house.is_paused(house.jobs[2]) { house.meddle(2, :is_resumed) }
     } else {
       house.meddle(2, :is_stopped(:first))
@@ -773,7 +775,7 @@ test "a result that nothing skewed lasts its sixty turns, whatever comes and goe
   var house = Household("aB aC eF")
   house.jobs[2].hazard = :in_foreground
   _ = house.time_until_results_change()
-  house.jobs[2].sources = ["a"]
+  house.jobs[2].source.drives = ["a"]
   house.run(30s * 15)
   _ = house.jobs.remove(2)
   expect house.results() == ["a 33"] and house.time_until_results_change() == 30s * 45
@@ -796,7 +798,7 @@ test "whatever the third copy does, a result lasts for as long as it stays busy,
   var house = measured_beside(hazard, Rules { turn: 6s, max_wait: 5 })
   var age = 0s, lifetime = 6s * 60
   for (errand, stands_still, looks) in errands + [(Errand.shared_drive, false, u8(255)); 2] {
-    house.jobs[2].sources = [errand.drive]
+    house.jobs[2].source.drives = [errand.drive]
     house.stalled = if stands_still { [102] } else { [] }
     for _ in 0..looks {
       house.tick()

@@ -151,7 +151,7 @@ pub spec fn Planner.has_valid_queue(self, pauses: Pauses) -> Bool {
 
 pub spec fn may_be_queued(drives: [Drive], job: Job, pauses: Pauses, rules: Rules) -> Bool {
   may_be_paused(job, pauses, rules) and every drive: Drive {
-    drives.has(drive) == (job.sources.has(drive) or job.destinations.has(drive))
+    drives.has(drive) == (job.source.drives.has(drive) or job.destination.drives.has(drive))
   }
 }
 
@@ -197,7 +197,7 @@ pub spec fn Planner.has_lost(self, load: OutsideLoad) -> Bool {
       or not (@trackers.get(id) is some(followed)
         and followed.is_busy
         and any drive in load.drives {
-          followed.job.sources.has(drive) or followed.job.destinations.has(drive)
+          followed.job.source.drives.has(drive) or followed.job.destination.drives.has(drive)
         })
   }
 }

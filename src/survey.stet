@@ -28,17 +28,23 @@ pub data Member {
   bytes_moved: Int = 0,
 }
 
+// The files that a job, or its compressor, has open at one end of the copy, and their drives. An
+// end with no drives is either between two files, or has one open on something like a network file
+// system.
+pub data End { drives: List<Drive> = [], files: List<FileId> = [] }
+
+// A dash is an end that isn't on a drive.
+fn End.name(self) -> Text {
+  if @drives.is_empty() { "-" } else { @drives.join("+") }
+}
+
 // The processes that work on one copy, such as the three of an rsync or both ends of a pipeline.
-// The drives are those that it, or its compressor, has files open on at this moment. An end with no
-// drives is either between two files, or has one open on something like a network file system.
 pub data Job {
   id: JobId,
   members: List<Member>,
   command: Text,
-  sources: List<Drive>,
-  destinations: List<Drive>,
-  source_files: List<FileId> = [],
-  destination_files: List<FileId> = [],
+  source: End,
+  destination: End,
   hazard: Hazard? = none,
   shells: List<Shell> = [],  // those to hold if it's in the foreground, outermost first
 }
@@ -61,14 +67,12 @@ pub fn Job.has_signal(self) -> Bool {
   @members.any(member => member.has_signal) or @shells.any(shell => shell.has_signal)
 }
 
-pub fn Job.has_drives(self) -> Bool { not @sources.is_empty() or not @destinations.is_empty() }
-
-// Such as `attic → usb`. A dash is an end that isn't on a drive.
-pub fn Job.route(self) -> Text { "{end_name(@sources)} → {end_name(@destinations)}" }
-
-fn end_name(names: [Drive]) -> Text {
-  if names.is_empty() { "-" } else { names.join("+") }
+pub fn Job.has_drives(self) -> Bool {
+  not @source.drives.is_empty() or not @destination.drives.is_empty()
 }
+
+// Such as `attic → usb`.
+pub fn Job.route(self) -> Text { "{@source.name()} → {@destination.name()}" }
 
 fn Scope.watches(self, process: Status) -> Bool { @programs.any(name => process.is_named(name)) }
 
@@ -110,8 +114,6 @@ fn grouped_by_job(watched: [Worker], plumbing: Plumbing) -> List<List<Worker>> {
 fn job_of(members: [Worker], drive_map: DriveMap, surroundings: Surroundings) -> Job {
   var commands = members.map(worker => worker.command)
   commands.dedup()
-  sources = members.flat_map(worker => worker.sources)
-  destinations = members.flat_map(worker => worker.destinations)
   (hazard, to_hold) = surroundings.hazard_of(
     members.map(worker => worker.status),
     has_live_source: members.any(worker => worker.has_live_source),
@@ -126,15 +128,16 @@ fn job_of(members: [Worker], drive_map: DriveMap, surroundings: Surroundings) ->
       bytes_moved: worker.bytes_moved,
     }),
     command: commands.join(" | "),
-    sources: drives.distinct(sources.flat_map(file => drive_map.drives_of(file.mount))),
-    destinations: drives.distinct(destinations.flat_map(file => drive_map.drives_of(file.mount))),
-    source_files: ids_of(sources),
-    destination_files: ids_of(destinations),
+    source: end_of(members.flat_map(worker => worker.sources), drive_map),
+    destination: end_of(members.flat_map(worker => worker.destinations), drive_map),
     hazard,
     shells: to_hold,
   }
 }
 
-fn ids_of(files: [DataFile]) -> List<FileId> {
-  files.filter(file => file.mount.holds_files()).map(file => file.id)
+fn end_of(files: [DataFile], drive_map: DriveMap) -> End {
+  End {
+    drives: drives.distinct(files.flat_map(file => drive_map.drives_of(file.mount))),
+    files: files.filter(file => file.mount.holds_files()).map(file => file.id),
+  }
 }

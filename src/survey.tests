@@ -62,7 +62,7 @@ fn stat_on_terminal(pid: Int, name: Str, parent: Int, foreground_group: Int) -> 
 
 fn found(scope: Scope = Scope { programs: programs.usual_programs() }) -> List<Text> {
   jobs(scope).map(job => {
-    "{job.members.map(member => member.id.pid)} {job.sources.join("+")}>{job.destinations.join("+")}"
+    "{job.members.map(member => member.id.pid)} {job.source.drives.join("+")}>{job.destination.drives.join("+")}"
   })
 }
 
@@ -154,7 +154,7 @@ fn words_for(extras: Extras) -> Text {
 }
 
 fn is_one_job_across(scope: Scope = Scope { programs: programs.usual_programs() }) -> Bool {
-  jobs(scope) is [job] and job.sources.has("/b") and job.destinations.has("/c")
+  jobs(scope) is [job] and job.source.drives.has("/b") and job.destination.drives.has("/c")
 }
 
 test "the drives of a copy's data count, whatever else it has open" (extras: Extras) {

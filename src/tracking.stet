@@ -1,7 +1,7 @@
 // Follows one job from look to look: its drives, its speed and whether it's doing anything.
 import ./drives
-import ./ids { Drive, FileId }
-import ./survey { Job }
+import ./ids { Drive }
+import ./survey { End, Job }
 
 // A job that moves less than this, in the time that it's allowed, isn't competing for anything. It
 // may be waiting at a prompt, or be a cat that's saving a log.
@@ -29,21 +29,22 @@ pub fn Tracker.new(job: Job) -> Tracker { Tracker { job } }
 
 pub fn Tracker.drives(self) -> List<Drive> {
   claim every drive: Drive {
-    result.has(drive) == (@job.sources.has(drive) or @job.destinations.has(drive))
+    result.has(drive) == (@job.source.drives.has(drive) or @job.destination.drives.has(drive))
   }
 
-  drives.distinct(@job.sources + @job.destinations)
+  drives.distinct(@job.source.drives + @job.destination.drives)
 }
 
 // An end of the job has no drive and no file that it didn't have at the last look.
-spec fn is_nothing_new(
-  end: [Drive],
-  files: [FileId],
-  earlier_end: [Drive],
-  earlier_files: [FileId],
-) -> Bool {
-  (every drive in end { earlier_end.has(drive) })
-    and every file in files { earlier_files.has(file) }
+spec fn is_nothing_new(seen: End, earlier: End) -> Bool {
+  (every drive in seen.drives { earlier.drives.has(drive) })
+    and every file in seen.files { earlier.files.has(file) }
+}
+
+// The end has the files that were seen. It keeps its earlier drives just if nothing there is new.
+spec fn is_brought_up_to_date(end: End, seen: End, earlier: End) -> Bool {
+  end.files == seen.files
+    and end.drives == if is_nothing_new(seen, earlier) { earlier.drives } else { seen.drives }
 }
 
 // It has the job as it was seen, with all of its drives, and perhaps some that it had before.
@@ -52,8 +53,8 @@ pub spec fn Tracker.has_seen(self, job: Job) -> Bool {
     and @job.members == job.members
     and @job.hazard == job.hazard
     and @job.shells == job.shells
-    and (every drive in job.sources { @job.sources.has(drive) })
-    and every drive in job.destinations { @job.destinations.has(drive) }
+    and (every drive in job.source.drives { @job.source.drives.has(drive) })
+    and every drive in job.destination.drives { @job.destination.drives.has(drive) }
 }
 
 // Takes in a new look at the job, which was either paused or free to run for all of `elapsed`.
@@ -65,37 +66,15 @@ pub fn Tracker.observe(
   patience: Duration,
 ) {
   claim @has_seen(job)
-  claim @job.source_files == job.source_files and @job.destination_files == job.destination_files
-  claim if is_nothing_new(job.sources, job.source_files, old @job.sources, old @job.source_files) {
-    @job.sources == old @job.sources
-  } else {
-    @job.sources == job.sources
-  }
-
-  claim if is_nothing_new(
-    job.destinations,
-    job.destination_files,
-    old @job.destinations,
-    old @job.destination_files,
-  ) {
-    @job.destinations == old @job.destinations
-  } else {
-    @job.destinations == job.destinations
-  }
+  claim is_brought_up_to_date(@job.source, job.source, old @job.source)
+  claim is_brought_up_to_date(@job.destination, job.destination, old @job.destination)
 
   @latest_bytes = bytes_between(@job, job)
   @follow_signal(job, elapsed)
-
-  // A job that's between two files has nothing open but a lock or the like, and is about to use the
-  // same drives again.
-  keeps_sources = job.sources.all(drive => @job.sources.has(drive))
-    and job.source_files.all(file => @job.source_files.has(file))
-  keeps_destinations = job.destinations.all(drive => @job.destinations.has(drive))
-    and job.destination_files.all(file => @job.destination_files.has(file))
   @job = Job {
     ..job,
-    sources: if keeps_sources { @job.sources } else { job.sources },
-    destinations: if keeps_destinations { @job.destinations } else { job.destinations },
+    source: end_after(@job.source, job.source),
+    destination: end_after(@job.destination, job.destination),
   }
 
   @recent.push_back(Sample { time: elapsed, bytes: @latest_bytes })
@@ -108,6 +87,16 @@ pub fn Tracker.observe(
     @is_busy = @undecided.bytes >= busy_bytes
     @undecided = Sample {}
   }
+}
+
+// A job that's between two files has nothing open but a lock or the like, and is about to use the
+// same drives again.
+fn end_after(take earlier: End, seen: End) -> End {
+  claim is_brought_up_to_date(result, seen, earlier)
+
+  keeps_drives = seen.drives.all(drive => earlier.drives.has(drive))
+    and seen.files.all(file => earlier.files.has(file))
+  if keeps_drives { End { ..seen, drives: earlier.drives } } else { seen }
 }
 
 pub fn Tracker.lose_shell(edit self) { @has_lost_shell = true }

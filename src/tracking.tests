@@ -10,7 +10,13 @@ fn look(counters: [Int], sources: [Drive] = [], destinations: [Drive] = []) -> J
     bytes_moved: counters[at],
   })
 
-  Job { id: members[0].id, members, command: "cp", sources, destinations }
+  Job {
+    id: members[0].id,
+    members,
+    command: "cp",
+    source: End { drives: sources },
+    destination: End { drives: destinations },
+  }
 }
 
 fn Tracker.run(edit self, job: Job) { @observe(job, 1s, was_paused: false, patience: 3s) }

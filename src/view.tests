@@ -31,8 +31,8 @@ test "only the last twelve turns are shown" {
 
 test "a busy process that uses no drive isn't shown, even as going next" {
   var house = Household("aB aC eF")
-  house.jobs[2].sources = []
-  house.jobs[2].destinations = []
+  house.jobs[2].source.drives = []
+  house.jobs[2].destination.drives = []
   house.run(40s)
   expect page(house).contains("Next: 101\n") and not page(house).contains("102")
 }
@@ -180,8 +180,8 @@ test "the marked copies in the table are listed lowest first, whatever their sta
   house.jobs[0].hazard = :in_foreground
   house.jobs[1].members[0].is_stopped = true
   house.stalled = [102]
-  house.jobs[3].sources = []
-  house.jobs[3].destinations = []
+  house.jobs[3].source.drives = []
+  house.jobs[3].destination.drives = []
   house.jobs.reverse()
   house.run(10s)
   expect page(house).contains("\n\nFirst: 100, 101, 102, 104\n")
@@ -210,7 +210,7 @@ test "the option isn't suggested for a copy whose shell someone else has stopped
 
 test "a drive's name can't drive the terminal" {
   var house = Household("aB aC")
-  for edit job in house.jobs { job.sources = ["/media/\u{1b}[2J"] }
+  for edit job in house.jobs { job.source.drives = ["/media/\u{1b}[2J"] }
   house.run(each(5s, 40s))
   expect page(house).contains("\n/media/\u{fffd}[2J: ") and not page(house).contains("\u{1b}")
 }
