@@ -23,6 +23,3 @@ pub fn report(drive_map: DriveMap, jobs: [Job]) -> Text {
 
   "{unicode.format_table(mounts, [])}\n{found}"
 }
-
-// The command as the report shows it, since a table replaces or drops what's unsafe to print.
-pub fn command_of(job: Job) -> Text { unicode.format_table([[job.command]], []).trim_suffix("\n") }

@@ -14,8 +14,9 @@ import ./drives { DriveMap, Placement }
 import ./guardian
 import ./ids { Pid }
 import ./listing
+import ./marking { Mark }
 import ./pauser { Guardian }
-import ./planner { Mark, Rules, TurnLength }
+import ./planner { Rules, TurnLength }
 import ./procfs
 import ./programs
 import ./rota

@@ -1,4 +1,5 @@
 // Copies that are marked by --first.
+import unicode
 import ./household { Household, usual_rules }
 import ./planner { Rules }
 
@@ -221,6 +222,23 @@ test "a mark is any part of the command as it's listed, with case counting and n
   house.jobs[0].command = command
   house.tick()
   expect house.plan.marked.has(house.jobs[0].id) == is_marked
+}
+
+test "a command is matched just as a table shows it" (before: Text, after: Text) {
+  odd = each(
+    "",
+    " ",
+    "\t",
+    "\n",
+    "\u{85}",
+    "\u{61c}",
+    "\u{200e}",
+    "\u{200f}",
+    "\u{2028}",
+    "\u{202e}",
+  )
+  command = "{before}{odd}{after}"
+  expect "{as_listed(command)}\n" == unicode.format_table([[command]], [])
 }
 
 test "with no copy marked, or every copy, the turns are as they are without the option" {

@@ -4,7 +4,7 @@ part planner_terms, proofs/longest_pause
 import ./findings { Finding, Findings, OutsideLoad, common_drives, disturbs, is_of_shared_drives }
 import ./hazards { Hazard }
 import ./ids { Drive, JobId, ProcessId }
-import ./listing
+import ./marking { Mark }
 import ./pauser { Pauses, Team }
 import ./rota { Entry, Limit, Request, Rivalry, Rota }
 import ./survey { Job }
@@ -12,8 +12,6 @@ import ./tracking { Tracker }
 import ./trial { Trial }
 
 pub type TurnLength = Duration where it >= 1s, "must be at least 1s"
-
-pub type Mark = Text where not it.is_empty(), "can't be empty"
 
 pub data Rules {
   turn: TurnLength,
@@ -108,7 +106,7 @@ pub fn Planner.step(edit self, jobs: [Job], elapsed: Duration, pauses: Pauses) {
   earlier_load = @outside_load()
   earlier_fillers = @fillers().map(entry => entry.job)
   @track(jobs, elapsed, pauses)
-  @marked = @rules.marked_among(jobs)
+  @marked = marking.marked_among(jobs, @rules.marks)
   @update_queue(pauses)
   @shorten_skewed_findings()
   @pass_time(elapsed)  // This comes first, so that a new finding gets its whole lifetime.
@@ -295,14 +293,6 @@ fn Planner.track(edit self, jobs: [Job], elapsed: Duration, pauses: Pauses) {
     // The patience is longer than a part of a trial, in which one job may starve the other.
     followed.observe(job, elapsed, was_paused, patience: @rules.turn / 2)
   }
-}
-
-fn Rules.marked_among(self, jobs: [Job]) -> List<JobId> {
-  if @marks.is_empty() { return [] }
-  jobs.filter_map(job => {
-    command = listing.command_of(job)
-    if @marks.any(mark => command.contains(mark)) { job.id } else { none }
-  })
 }
 
 fn Planner.update_queue(edit self, pauses: Pauses) {
