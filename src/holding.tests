@@ -2,7 +2,7 @@
 import ./hazards { Hazard }
 import ./household { Household, holding_rules, usual_rules }
 import ./ids { Pid }
-import ./planner { Rules }
+import ./rules { Rules }
 
 fn Household.held(self) -> List<Int> { @held_shells().map(id => Int(id.pid)).sorted() }
 

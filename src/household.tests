@@ -3,7 +3,8 @@ import unix { ProcessControl, SignalKind }
 import ./ids { JobId, Pid, ProcessId }
 import ./onlooker { Glance, Onlooker }
 import ./pauser { Guardian, Pauser, Role }
-import ./planner { Planner, Rules }
+import ./planner { Planner }
+import ./rules { Rules }
 import ./session
 import ./shells { Shell }
 import ./survey { End, Job, Member }

@@ -16,10 +16,10 @@ import ./ids { Pid }
 import ./listing
 import ./marking { Mark }
 import ./pauser { Guardian }
-import ./planner { Rules, TurnLength }
 import ./procfs
 import ./programs
 import ./rota
+import ./rules { Rules, TurnLength }
 import ./session { Board }
 import ./survey { Scope }
 

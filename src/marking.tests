@@ -1,7 +1,7 @@
 // Copies that are marked by --first.
 import unicode
 import ./household { Household, usual_rules }
-import ./planner { Rules }
+import ./rules { Rules }
 
 const wedding_first = Rules { ..usual_rules, marks: ["wedding"] }
 

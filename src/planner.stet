@@ -1,31 +1,16 @@
 // Turns a series of looks at the jobs into turns. It touches neither the system nor the clock.
 part planner_terms, proofs/longest_pause
 
+import ./exemptions { Exemption, exemption_of, has_woken_shell }
 import ./findings { Finding, Findings, OutsideLoad, common_drives, disturbs, is_of_shared_drives }
-import ./hazards { Hazard }
 import ./ids { Drive, JobId, ProcessId }
-import ./marking { Mark }
+import ./marking
 import ./pauser { Pauses, Team }
-import ./rota { Entry, Limit, Request, Rivalry, Rota }
+import ./rota { Entry, Request, Rivalry, Rota }
+import ./rules { Rules, may_be_paused }
 import ./survey { Job }
 import ./tracking { Tracker }
 import ./trial { Trial }
-
-pub type TurnLength = Duration where it >= 1s, "must be at least 1s"
-
-pub data Rules {
-  turn: TurnLength,
-  max_wait: Limit,
-  holds_shells: Bool = false,
-  pauses_foreground: Bool = false,
-  marks: List<Mark> = [],  // A job goes first if its command has one of these.
-}
-
-// The reasons for a job to be left as it is.
-pub type Exemption = stopped_by_another | protected | idle | at_risk(Hazard) | signaled
-
-// Such a job may be back at any moment, so it keeps its place in the queue.
-fn Exemption.is_passing(self) -> Bool { self is :at_risk(_) | :signaled }
 
 // How many turns are remembered for the display.
 const history_size = 12
@@ -239,16 +224,6 @@ pub fn Planner.to_pause(self) -> List<Team> {
   @waiting().map(id => @rules.team_of(@tracker(id).job))
 }
 
-pub fn Rules.team_of(self, job: Job) -> Team {
-  claim @is_team_of(result, job)
-
-  Team {
-    members: job.processes(),
-    stopped: job.members.filter(member => member.is_stopped).map(member => member.id),
-    shells: if @holds_shells { job.shells } else { [] },
-  }
-}
-
 pub fn Planner.tracker(self, id: JobId) -> read Tracker {
   @trackers.get(id) else panic("every job in the queue is tracked")
 }
@@ -324,59 +299,14 @@ fn Planner.update_queue(edit self, pauses: Pauses) {
       not _rest.has(request.job) and not @exempt.has(request.job)
     }
 
-    if exemption(followed, pauses, @rules) is some(reason) {
+    if exemption_of(followed, pauses, @rules) is some(reason) {
       @exempt[id] = reason
     } else if followed.job.has_drives() {
       requests.push(Request { job: id, drives: followed.drives() })
     }
   }
 
-  @queue.update(requests, set_aside: @exempt.filter((_, reason) => reason.is_passing()).keys())
-}
-
-fn exemption(followed: Tracker, pauses: Pauses, rules: Rules) -> Exemption? {
-  claim (result is none)
-    == (followed.is_busy
-      and not followed.is_answering()
-      and (rules.pauses_foreground or not followed.has_lost_shell)
-      and may_be_paused(followed.job, pauses, rules))
-
-  members = followed.job.members
-  if members.any(member => member.is_stopped and not pauses.held.has(member.id)) {
-    :stopped_by_another
-  } else if members.any(member => pauses.refused.has(member.id)) {
-    :protected
-  } else if not followed.is_busy {
-    :idle
-  } else if hazard_of(followed, pauses) is some(hazard) and not rules.accepts(hazard) {
-    :at_risk(hazard)
-  } else if followed.is_answering() {
-    :signaled
-  } else {
-    none
-  }
-}
-
-// The survey can't tell who stopped a shell, or what has come of trying to.
-fn hazard_of(followed: Tracker, pauses: Pauses) -> Hazard? {
-  job = followed.job
-  if followed.has_lost_shell or has_woken_shell(job, pauses) {
-    :cannot_hold(:woken_shell)
-  } else if job.shells.any(shell => shell.is_stopped and not pauses.held.has(shell.id)) {
-    :cannot_hold(:stopped_shell)
-  } else if job.shells.any(shell => pauses.refused.has(shell.id)) {
-    :cannot_hold(:protected_shell)
-  } else {
-    job.hazard
-  }
-}
-
-fn has_woken_shell(job: Job, pauses: Pauses) -> Bool {
-  job.shells.any(shell => pauses.woken.has(shell.id))
-}
-
-fn Rules.accepts(self, hazard: Hazard) -> Bool {
-  @pauses_foreground or (@holds_shells and hazard is :in_foreground)
+  @queue.update(requests, set_aside: @exempt.filter((_, reason) => reason.keeps_place()).keys())
 }
 
 fn Planner.continue_trial(edit self, elapsed: Duration, earlier_load: OutsideLoad) {

@@ -1,3 +1,4 @@
+import ./hazards { Hazard }
 import ./household { Household, Meddling, usual_rules }
 
 fn Household.results(self) -> List<Text> {

@@ -98,46 +98,11 @@ pub spec fn Planner.has_waiting_processes(self, groups: [Team]) -> Bool {
     }
 }
 
-pub spec fn Rules.is_team_of(self, team: Team, job: Job) -> Bool {
-  team.shells == (if @holds_shells { job.shells } else { [] })
-    and (every id: ProcessId { team.members.has(id) == job.has(id) })
-    and every id in team.stopped {
-      any member in job.members { member.id == id and member.is_stopped }
-    }
-}
-
-// It's one of the job's processes, or with the option, one of its shells.
-pub spec fn Rules.pauses_with(self, job: Job, id: ProcessId) -> Bool {
-  job.has(id) or (@holds_shells and any shell in job.shells { shell.id == id })
-}
-
 // It has a tracker for each of these jobs, and for no other.
 pub spec fn Planner.has_seen(self, jobs: [Job]) -> Bool {
   (every job in jobs { @trackers.has(job.id) }) and every id, followed in @trackers {
     any job in jobs { job.id == id and followed.has_seen(job) }
   }
-}
-
-// Nobody else has stopped any of it, no signal is waiting for it or its shells, and a pause can't
-// harm it unless the owner accepts that.
-pub spec fn may_be_paused(job: Job, pauses: Pauses, rules: Rules) -> Bool {
-  (rules.pauses_foreground or is_harmless(job, pauses, rules))
-    and (every shell in job.shells { not shell.has_signal })
-    and every member in job.members {
-      (pauses.held.has(member.id) or not member.is_stopped)
-        and not pauses.refused.has(member.id)
-        and not member.has_signal
-    }
-}
-
-// It has no hazard, or else only shells that are waiting for it, all of which will be held.
-pub spec fn is_harmless(job: Job, pauses: Pauses, rules: Rules) -> Bool {
-  (job.hazard is none or (rules.holds_shells and job.hazard is some(:in_foreground)))
-    and every shell in job.shells {
-      (pauses.held.has(shell.id) or not shell.is_stopped)
-        and not pauses.refused.has(shell.id)
-        and not pauses.woken.has(shell.id)
-    }
 }
 
 // Each job in the queue may be paused, and is there with all of its drives and no others.

@@ -5,7 +5,8 @@ import ./ids { ProcessId }
 import ./pauser {
   Pauser, Team, has_obeyed, has_received, is_paused_by_us, passes_on_ctrl_z, was_sent,
 }
-import ./planner { Planner, Rules, may_be_paused }
+import ./planner { Planner }
+import ./rules { Rules, may_be_paused }
 import ./survey { Job, Scope }
 import ./view { Line }
 

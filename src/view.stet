@@ -1,10 +1,11 @@
 // Words the state of the turns as lines of text, for a screen or a log.
 import printf
 import unicode
+import ./exemptions { Exemption }
 import ./findings { Finding }
 import ./hazards { Hazard, Obstacle }
 import ./ids { JobId, ProcessId }
-import ./planner { Exemption, Planner }
+import ./planner { Planner }
 import ./tracking { Tracker }
 
 pub type Tone = title | plain | running | waiting | faint

@@ -1,5 +1,5 @@
 import ./household { Household, holding_rules, usual_rules }
-import ./planner { Rules }
+import ./rules { Rules }
 
 fn page(house: Household) -> Text {
   lines(house.plan, house.held_shells()).map(line => line.text).join("\n")
