@@ -1,6 +1,7 @@
 // Remembers what trials have shown, and picks the next one. A finding is about a set of drives and
 // not about two jobs, so it outlasts them and spares every other pair there a trial.
-import ./ids { Drive, JobId }
+import ./ids { Drive }
+import ./outside_load { OutsideLoad }
 import ./rota { Entry, Rota, share_a_drive }
 import ./trial { Trial, is_better_apart }
 
@@ -10,9 +11,6 @@ const shortest_lifetime_turns = 10
 
 // When this many trials of a set of drives are cut short in a row, its finding is unclear.
 const max_tries = 3
-
-// The drives of a trial's two jobs, and each copy that's busy on one and can't be made to wait.
-pub data OutsideLoad { drives: List<Drive> = [], copies: List<(JobId, Drive)> = [] }
 
 pub data Finding {
   drives: List<Drive>,

@@ -2,9 +2,10 @@
 part planner_terms, proofs/longest_pause
 
 import ./exemptions { Exemption, exemption_of, has_woken_shell }
-import ./findings { Finding, Findings, OutsideLoad, common_drives, disturbs, is_of_shared_drives }
+import ./findings { Finding, Findings, common_drives, disturbs, is_of_shared_drives }
 import ./ids { Drive, JobId, ProcessId }
 import ./marking
+import ./outside_load { OutsideLoad }
 import ./pauser { Pauses, Team }
 import ./rota { Entry, Request, Rivalry, Rota }
 import ./rules { Rules, may_be_paused }
@@ -88,7 +89,7 @@ pub fn Planner.step(edit self, jobs: [Job], elapsed: Duration, pauses: Pauses) {
   claim if @rules.marks.is_empty() { @marked.is_empty() }
 
   late_starter = @on_trial?.second
-  earlier_load = @outside_load()
+  earlier_load = @load_on_trial()
   earlier_fillers = @fillers().map(entry => entry.job)
   @track(jobs, elapsed, pauses)
   @marked = marking.marked_among(jobs, @rules.marks)
@@ -326,7 +327,7 @@ fn Planner.continue_trial(edit self, elapsed: Duration, earlier_load: OutsideLoa
         == (earlier.first, earlier.second, earlier.drives, earlier.length)
   }
 
-  is_load_steady = @outside_load().copies == earlier_load.copies
+  is_load_steady = @load_on_trial().copies == earlier_load.copies
   var current = @on_trial.take() else return
   if not is_load_steady or not is_undisturbed(current, @queue) {
     @known.note_cut_short(current.drives, @rules.turn, earlier_load)
@@ -341,20 +342,9 @@ fn Planner.continue_trial(edit self, elapsed: Duration, earlier_load: OutsideLoa
   @on_trial = current
 }
 
-// The parts of a trial can only be compared while the same copies are in this.
-fn Planner.outside_load(self) -> OutsideLoad {
+fn Planner.load_on_trial(self) -> OutsideLoad {
   current = @on_trial else return OutsideLoad {}
-  measured = [current.first, current.second].filter_map(job => @queue.find(job)?.drives)
-  var load = OutsideLoad { drives: measured.flat_map(drives => drives) }
-  for id, followed in @trackers {
-    cannot_wait = @exempt.get(id) is some(:protected | :at_risk(_) | :signaled)
-    if not cannot_wait or not followed.is_competing() { continue }
-    for drive in followed.drives() {
-      if load.drives.has(drive) { load.copies.push((id, drive)) }
-    }
-  }
-
-  load
+  outside_load.beside(current, @queue, @trackers, @exempt)
 }
 
 fn Planner.shorten_skewed_findings(edit self) {
@@ -366,18 +356,8 @@ fn Planner.shorten_skewed_findings(edit self) {
 
   claim every finding in old @known.all { @known.keeps(finding, @time_due(finding), 0s) }
 
-  @known.shorten(@known.all.map(finding => finding.load).filter(load => not @is_still_there(load)))
-}
-
-fn Planner.is_still_there(self, load: OutsideLoad) -> Bool {
-  claim result != @has_lost(load)
-
-  load.copies.all(((id, _)) => {
-    @trackers.get(id) is some(followed)
-      and followed.is_busy
-      and @exempt.has(id)
-      and followed.drives().any(drive => load.drives.has(drive))
-  })
+  loads = @known.all.map(finding => finding.load)
+  @known.shorten(loads.filter(load => not load.is_still_there(@trackers, @exempt)))
 }
 
 // A trial is worthless once one of its jobs has gone or changed drives, or a third job that has
@@ -430,7 +410,7 @@ fn Planner.begin_turn(edit self) {
   claim @has_put_marked_first(old @queue)
 
   if @on_trial is some(ended) {
-    @known.add(ended.drives, ended.together_percent(), @rules.turn, @outside_load())
+    @known.add(ended.drives, ended.together_percent(), @rules.turn, @load_on_trial())
   }
 
   @known.forget_expired()

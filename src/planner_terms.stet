@@ -152,17 +152,9 @@ pub spec fn Planner.has_kept_places(self, earlier: Rota, turns: Int) -> Bool {
 }
 
 pub spec fn Planner.time_due(self, finding: Finding) -> Duration {
-  if @has_lost(finding.load) { finding.least_time_left } else { finding.time_left }
-}
-
-// One of the copies in the load has ended, is idle, has left all of its drives or can be paused.
-pub spec fn Planner.has_lost(self, load: OutsideLoad) -> Bool {
-  any (id, _) in load.copies {
-    not @exempt.has(id)
-      or not (@trackers.get(id) is some(followed)
-        and followed.is_busy
-        and any drive in load.drives {
-          followed.job.source.drives.has(drive) or followed.job.destination.drives.has(drive)
-        })
+  if finding.load.has_lost_a_copy(@trackers, @exempt) {
+    finding.least_time_left
+  } else {
+    finding.time_left
   }
 }
