@@ -1,17 +1,12 @@
+import ./fake_proc { ignored_by_interactive_bash, plain_status }
+
 test "only a command that a shell is waiting for, or one under sudo, sets off its parent" {
   shell = Status {
-    pid: 10,
-    start_time: 0,
-    name: "bash",
-    is_stopped: false,
-    is_asleep: true,
-    is_fork: false,
-    parent: 1,
+    ..plain_status(10, "bash"),
     group: 10,
     session: 10,
     foreground_group: 20,
-    blocked_signals: 0,
-    ignored_signals: 0x384004,
+    ignored_signals: ignored_by_interactive_bash,
   }
 
   command = Status { ..shell, name: "cp", parent: 10, group: 20, ignored_signals: 0 }

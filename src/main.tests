@@ -1,5 +1,6 @@
 // These tests run the real main on a simulated machine. The scripts in test/ use real processes.
 import server/scenarios { CommandResult, run_command }
+import ./fake_proc { files_of, plain_status }
 
 const mount_table = """
   20 1 0:5 / /proc rw - proc proc rw
@@ -9,20 +10,10 @@ const mount_table = """
   """
 
 fn with_one_copy(scene: fn()) {
-  files = [
-    ("/proc/self/mountinfo", mount_table),
-    ("/proc/70/mountinfo", mount_table),
-    (
-      "/proc/70/stat",
-      "70 (cp) S 1 70 70 0 -1 0 0 0 0 0 0 0 0 0 20 0 1 0 500 0 0 0 0 0 0 0 0 0 0 0",
-    ),
-    ("/proc/70/cmdline", "cp\u{0}1998.dv\u{0}\u{1b}[2J\u{0}"),
-    ("/proc/70/io", "rchar: 0\n"),
-    ("/proc/70/fdinfo/3", "flags: 0\nmnt_id: 31\nino: 1\n"),
-    ("/proc/70/fdinfo/4", "flags: 1\nmnt_id: 30\nino: 2\n"),
-  ]
-
-  scenarios.run(main, autostart: false, files: files.map(x => (x.0, x.1.bytes)), scene)
+  command = "cp 1998.dv \u{1b}[2J"
+  var files = files_of(plain_status(70, "cp"), command, "3<b1 4>/2", mount_table)
+  files.push(("/proc/self/mountinfo", mount_table.bytes))
+  scenarios.run(main, autostart: false, files: files.map(file => (file.0[..], file.1[..])), scene)
 }
 
 test "the list has the file systems and the copies, and a file's name can't drive the terminal"

@@ -1,12 +1,14 @@
 import system { FakeDisk }
 import unix { FakeProcess, Process }
+import ./fake_proc { ignored_by_interactive_bash }
 
 with Fs, Disk, FileInfo, FileControl = FakeDisk.new(), Process = FakeProcess.new()
 
+// This is a real line, so that the parser isn't only checked against the fake's own.
 fn stat(name: Str, state: Str) -> List<u8> {
   concat([
     "7 ({name}) {state} 5 7 3 34816 9 4194304 134 0 0 0 0 0 0 0 20 0 1 0 11186 2990080 410",
-    " 18446744073709551615 1 2 3 0 0 0 65536 3686404 1266761467 1 0 0 17 0 0 0 0 0 0\n",
+    " 18446744073709551615 1 2 3 0 0 0 65536 {ignored_by_interactive_bash} 1266761467 1 0 0 17 0 0 0 0 0 0\n",
   ])
 }
 
@@ -23,7 +25,7 @@ test "a process can't pass off its name as other fields" {
     session: 3,
     foreground_group: 9,
     blocked_signals: 0x10000,
-    ignored_signals: 0x384004,
+    ignored_signals: ignored_by_interactive_bash,
   }
 }
 

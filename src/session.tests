@@ -1,28 +1,16 @@
 // These tests run the real loop, on a simulated clock and a fake /proc.
 import sim
-import system { At, FakeDisk }
+import system { At }
 import unix { FakeProcess, Process }
+import ./fake_proc { disk_with_mounts, plain_status, set_status }
 import ./household
 import ./pauser { Guardian }
-
-const mount_table = "30 1 8:1 / / rw - ext4 /dev/sda1 rw\n"
+import ./procfs { Status }
 
 // Three copies on one drive. The owner has stopped the last.
 const pids = [10, 11, 12]
 
-fn disk_with_copies() -> FakeDisk {
-  var disk = FakeDisk.new()
-  disk.files["/proc/self/mountinfo"] = mount_table.bytes
-  for pid in pids {
-    disk.files["/proc/{pid}/mountinfo"] = mount_table.bytes
-    disk.files["/proc/{pid}/cmdline"] = "cp".bytes
-    disk.files["/proc/{pid}/fdinfo/3"] = "flags: 0\nmnt_id: 30\nino: {pid}\n".bytes
-  }
-
-  disk
-}
-
-with Fs, Disk, FileInfo, FileControl = disk_with_copies(),
+with Fs, Disk, FileInfo, FileControl = disk_with_mounts(),
   Process, ProcessControl = FakeProcess { live_pids: pids },
   Guardian = household.Sentry {},
   Board = Latest()
@@ -60,11 +48,13 @@ fn copy_for_a_minute() -> List<Duration> {
   while Clock.monotonic() - start < 1m {
     moved = elapsed.ms() * if pids.count(pid => not is_stopped(pid)) > 1 { 2_000 } else { 20_000 }
     for at, pid in pids {
-      state = if is_stopped(pid) { "T" } else { "R" }
       if not is_stopped(pid) { counters[at] += moved }
       Fs.files["/proc/{pid}/io"] = "rchar: {counters[at]}\n".bytes
-      Fs.files["/proc/{pid}/stat"] =
-        "{pid} (cp) {state} 1 5 5 0 -1 0 0 0 0 0 0 0 0 0 20 0 1 0 7 0 0 0 0 0 0 0 0 0 0 0".bytes
+      set_status(Status {
+        ..plain_status(pid, "cp"),
+        is_stopped: is_stopped(pid),
+        is_asleep: false,
+      })
     }
 
     if is_stopped(10) {
@@ -85,6 +75,7 @@ fn copy_for_a_minute() -> List<Duration> {
 test "turns go by the clock however slow the looks are, and quitting resumes what was paused" {
   sim.set_max_delay(0ms)  // Only the delays below take time.
   delay = each(0s, 100ms)
+  for pid in pids { fake_proc.start(pid, "cp", "3</{pid}") }
   rules = Rules { turn: 9s, max_wait: 5 }
   (pauses, _) = tasks.race(copy_for_a_minute, () => {
     with Fs = SlowProc { delay } { conduct(Scope { programs: ["cp"] }, rules) }

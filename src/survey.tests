@@ -1,64 +1,15 @@
 import file_details
 import io
-import system { FakeDisk }
 import unix { FakeProcess, Process }
+import ./fake_proc {
+  disk_with_mounts, ignored_by_interactive_bash, just_sigquit, plain_status, set_status, start,
+  status,
+}
 import ./hazards { Obstacle }
 import ./programs
 import ./tracking { Tracker }
 
-const table = """
-  30 1 8:1 / / rw - ext4 /dev/sda1 rw
-  31 30 8:17 / /b rw - ext4 /dev/sdb1 rw
-  32 30 8:33 / /c rw - ext4 /dev/sdc1 rw
-  33 30 8:34 / /d rw - ext4 /dev/sdc2 rw
-  34 30 0:50 / /n rw - nfs4 nas:/videos rw
-  35 30 0:1 / /dev rw - devtmpfs udev rw
-  38 35 0:27 / /dev/pts rw - devpts devpts rw
-  """
-
-fn disk_with_mounts() -> FakeDisk {
-  var disk = FakeDisk.new()
-  disk.files["/proc/self/mountinfo"] = table.bytes
-  disk
-}
-
 with Fs, Disk, FileInfo, FileControl = disk_with_mounts(), Process = FakeProcess.new()
-
-// Each of `files` is a descriptor, < or > or = for both, one of the mounts / b c d n, v for /dev,
-// t for /dev/pts, | for a pipe or s for a socket, an inode, and perhaps @ and a position. Every
-// process is in the same group, as when a script starts them. A fork is one that still runs its
-// parent's program.
-fn start(pid: Int, command: Str, files: Str, parent: Int = 1, is_fork: Bool = false) {
-  (name, _) = command.cut(' ')
-  flags = if is_fork { 4194368 } else { 4194304 }
-  stat =
-    "{pid} ({name}) S {parent} 5 5 0 -1 {flags} 0 0 0 0 0 0 0 0 20 0 1 0 {pid}{" 0".repeat(11)}"
-  for (file, text) in [
-    ("stat", stat),
-    ("cmdline", "{command} ".replace(" ", "\u{0}")),
-    ("io", "rchar: 0"),
-    ("mountinfo", table),
-  ] {
-    Fs.files["/proc/{pid}/{file}"] = text.bytes
-  }
-
-  for word in files.words() {
-    at = word.find_in(ascii_set("<>=")) else panic("no direction")
-    mount = 30 + ("/bcdnv|st".find(word[at + 1]) else panic("no such mount"))
-    (inode, position) = word[at + 2..].cut('@')
-    mode = "<>=".find(word[at]) else panic("it's one of those")
-    info = "pos: {position else "0"}\nflags: {mode}\nmnt_id: {mount}\nino: {inode}\n"
-    Fs.files["/proc/{pid}/fdinfo/{word[..at]}"] = info.bytes
-  }
-}
-
-// A process that leads a group of its own, and ignores Ctrl-Z if it's a shell.
-fn stat_on_terminal(pid: Int, name: Str, parent: Int, foreground_group: Int) -> List<u8> {
-  concat([
-    "{pid} ({name}) S {parent} {pid} 1 34816 {foreground_group} 0 0 0 0 0 0 0 0 0 20 0 1 0 {pid}",
-    " 0 0 0 0 0 0 0 0 0 0 {if name == "bash" { 3686404 } else { 0 }} 0",
-  ])
-}
 
 fn found(scope: Scope = Scope { programs: programs.usual_programs() }) -> List<Text> {
   jobs(scope).map(job => {
@@ -234,13 +185,12 @@ fn start_pipeline(stages: Pipeline, first: Int) -> List<Int> {
     is_copy = hookup is none and fed.size <= 1
     if is_copy { copies.push(pid) }
     start(pid, if is_copy { "dd" } else { "tee" }, files)
-    place = match hookup {
-      some(:in_own_group) => "{pid} 5"
-      some(:in_own_session) if at > 0 => "{pid} {pid}"
-      else => "5 5"
+    match hookup {
+      some(:in_own_group) => set_status(Status { ..status(pid), group: pid })
+      some(:in_own_session) if at > 0 =>
+        set_status(Status { ..status(pid), group: pid, session: pid })
+      else => {}
     }
-
-    Fs.files["/proc/{pid}/stat"] = Fs.files["/proc/{pid}/stat"].replace(" 5 5 ", " {place} ")
   }
 
   copies
@@ -441,7 +391,7 @@ test "the owner says which file systems share a drive, and what to watch" {
 // Gives the pid to a copy that has only just begun.
 fn start_later(pid: Int) {
   start(pid, "cp", "3<b1 4>c1")
-  Fs.files["/proc/{pid}/stat"] = Fs.files["/proc/{pid}/stat"].replace(" 1 0 {pid} ", " 1 0 999 ")
+  set_status(Status { ..status(pid), start_time: 999 })
 }
 
 test "--pid doesn't pass to a stranger that's given the pid" {
@@ -477,11 +427,23 @@ test "with --pid, just the processes that had those pids at the start are ever w
   expect found(scope) == expected
 }
 
+// Has the process lead a group of its own on a terminal, and be interactive if it's bash.
+fn put_on_terminal(pid: Int, name: Str, parent: Int, foreground_group: Int) {
+  set_status(Status {
+    ..plain_status(pid, name),
+    parent,
+    group: pid,
+    session: 1,
+    foreground_group,
+    ignored_signals: if name == "bash" { ignored_by_interactive_bash } else { 0 },
+  })
+}
+
 test "a foreground copy is known as one if its shell is process 1 or can't be read" {
   shell = each(1, 9)
   start(10, "cp", "3<b1 4>c1")
-  Fs.files["/proc/10/stat"] = stat_on_terminal(10, "cp", shell, foreground_group: 10)
-  Fs.files["/proc/{shell}/stat"] = stat_on_terminal(shell, "bash", 0, foreground_group: 10)
+  put_on_terminal(10, "cp", shell, foreground_group: 10)
+  put_on_terminal(shell, "bash", 0, foreground_group: 10)
   is_hidden = each(false, true)
   if is_hidden { Fs.denied = ["/proc/{shell}/stat"] }
 
@@ -496,13 +458,12 @@ fn start_under(names: [Text], foreground_group: Int = 20) {
   start(10, names[0], "", parent: 0)
   for at in 1..names.size {
     start(10 + at, names[at], "")
-    Fs.files["/proc/{10 + at}/stat"] =
-      stat_on_terminal(10 + at, names[at], 9 + at, foreground_group)
+    put_on_terminal(10 + at, names[at], 9 + at, foreground_group)
     Fs.files["/proc/{10 + at}/wchan"] = "do_wait".bytes
   }
 
   start(20, "cp", "3<b1 4>c1")
-  Fs.files["/proc/20/stat"] = stat_on_terminal(20, "cp", 9 + names.size, foreground_group)
+  put_on_terminal(20, "cp", 9 + names.size, foreground_group)
 }
 
 fn hazard_and_shells() -> (Hazard?, List<Int>) {
@@ -517,7 +478,7 @@ test "a foreground copy comes with each shell that's waiting, from the outside i
 
 test "a held shell is still in the wait that it was held in" {
   start_under(["xterm", "bash"], foreground_group: 11)
-  Fs.files["/proc/11/stat"] = Fs.files["/proc/11/stat"].replace(") S ", ") T ")
+  set_status(Status { ..status(11), is_stopped: true, is_asleep: false })
   Fs.files["/proc/11/wchan"] = "do_signal_stop".bytes
   (wait, hazard) = each<(Wait, Hazard)>((:for_child, :in_foreground), (:on_pipe, :busy_shell))
   var held_shells = Map<ProcessId, Wait?>()
@@ -541,7 +502,7 @@ test "no shell is held if it or the copy is directly under a program that would 
 test "tmux and screen are known by the names of their servers" {
   (server, name) = each(("tmux: server", "tmux"), ("SCREEN", "screen"))
   start_under(["xterm", "bash"])
-  Fs.files["/proc/10/stat"] = Fs.files["/proc/10/stat"].replace("xterm", server)
+  set_status(Status { ..status(10), name: server })
   expect hazard_and_shells() == (:cannot_hold(:under(name)), [])
 }
 
@@ -676,17 +637,23 @@ test "however processes are related, each is in just one job, with its parent an
 
 // Puts the process in the group of the script 9, which the shell 8 started.
 fn start_in_script(pid: Int, name: Str, parent: Int, ignored: Int) {
-  start(pid, name, "0<v1 3<b{pid}")
-  Fs.files["/proc/{pid}/stat"] = concat([
-    "{pid} ({name}) S {parent} {min(pid, 9)} 8 34816 9 0 0 0 0 0 0 0 0 0 20 0 1 0 {pid}",
-    " 0 0 0 0 0 0 0 0 0 0 {ignored} 0",
-  ])
+  start(pid, name, "0<v1 3<b{pid}", parent)
+  set_status(Status {
+    ..status(pid),
+    group: min(pid, 9),
+    session: 8,
+    foreground_group: 9,
+    ignored_signals: ignored,
+  })
 }
 
 test "bash is known to be in `wait` though its last rsync catches SIGINT, if the kernel says enough" {
-  start_in_script(8, "bash", parent: 1, ignored: 0x384004)
-  start_in_script(9, "backup.sh", parent: 8, ignored: 4)
-  for pid in [10, 11] { start_in_script(pid, "rsync", parent: 9, ignored: 4) }
+  start_in_script(8, "bash", parent: 1, ignored: ignored_by_interactive_bash)
+  start_in_script(9, "backup.sh", parent: 8, ignored: just_sigquit)
+  for pid in [10, 11] {
+    start_in_script(pid, "rsync", parent: 9, ignored: just_sigquit)
+  }
+
   Fs.files["/proc/9/wchan"] = "do_wait".bytes
   Fs.files["/proc/9/task/9/children"] = "10 11 ".bytes
   scope = Scope { programs: ["rsync"] }
