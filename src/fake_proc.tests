@@ -1,4 +1,6 @@
 // A fake /proc, for the tests to start processes in.
+import file_details
+import io
 import system { FakeDisk }
 import unix { FakeProcess, Process }
 import ./procfs { Status }
@@ -94,3 +96,13 @@ pub fn start(pid: Int, command: Str, descriptors: Str, parent: Int = 1, is_fork:
 pub fn status(pid: Int) -> Status { procfs.status_of(pid) else panic("{pid} was started") }
 
 pub fn set_status(process: Status) { Fs.files["/proc/{process.pid}/stat"] = stat_line(process) }
+
+// Of null, tty, video0 or sr0 in /dev.
+pub fn inode_of(name: Str) -> Int {
+  if not io.exists("/dev/sr0") {
+    for device in ["video0", "tty"] { Fs.files["/dev/{device}"] = [] }
+    file_details.make_pipe("/dev/sr0", 0o600)
+  }
+
+  io.stat("/dev/{name}")?.inode else panic("it's in /dev")
+}
