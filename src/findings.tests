@@ -1,17 +1,4 @@
-import ./ids { JobId }
-import ./rota { Request }
-
-// Each word is a job, and each of its letters is a drive.
-fn rota_of(words: Str, limit: rota.Limit = 5) -> Rota {
-  all = words.words().list()
-  var queue = Rota(limit)
-  queue.update(List.filled_by(all.size, at => Request {
-    job: JobId { pid: 100 + at, start_time: 0 },
-    drives: all[at].char_list().map(letter => "{letter}"),
-  }))
-
-  queue
-}
+import ./queues { rota_of }
 
 fn Findings.next(self, queue: Rota) -> Text {
   chosen = @next_trial(queue, 30s) else return "nothing"

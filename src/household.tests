@@ -329,3 +329,7 @@ fn Household.look(edit self, elapsed: Duration) {
 pub fn Household.run(edit self, time: Duration) {
   for _ in 0..time.seconds() { @tick() }
 }
+
+pub fn Household.results(self) -> List<Text> {
+  @plan.known.all.map(finding => "{finding.drives.join("")} {finding.together_percent else -1}")
+}

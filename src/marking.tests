@@ -2,6 +2,7 @@
 import unicode
 import ./household { Household, usual_rules }
 import ./rules { Rules }
+import ./stories { Disk, Pace, SmallLimit, Story, shared_drives }
 
 const wedding_first = Rules { ..usual_rules, marks: ["wedding"] }
 
@@ -254,5 +255,76 @@ test "with no copy marked, or every copy, the turns are as they are without the 
     house.tick()
     plain.tick()
     expect house.paused() == plain.paused() and house.next() == plain.next()
+  }
+}
+
+// Copies from `a` are marked, so "ab" is and "ba" isn't.
+fn with_marks(max_wait: SmallLimit) -> Household {
+  Household("ba ab bc ac ba", Rules { turn: 9s, max_wait, marks: ["cp a"] })
+}
+
+fn is_marked(job: Job) -> Bool { job.command.starts_with("cp a") }
+
+test "whatever is marked, a copy is only paused for a rival, and within the limit" (
+  max_wait: SmallLimit,
+  has_only_fast_drives: Bool,
+  pace: Pace,
+  story: Story,
+) {
+  var house = with_marks(max_wait)
+  house.has_only_fast_drives = has_only_fast_drives
+  house.run(each(0s, 40s))
+  stories.play_at(edit house, pace, story, (now, _) => {
+    stories.expect_pauses_within_limit(now)
+    for job in now.jobs {
+      if not now.is_paused(job) or stories.is_near_trial(now, job) { continue }
+      expect not has_only_fast_drives and now.jobs.any(other => {
+        common = shared_drives(job, other)
+        not now.is_paused(other)
+          and now.plan.known.crowded().any(set => set.all(drive => common.has(drive)))
+      })
+    }
+  })
+}
+
+test "a marked copy only misses a turn for a trial, another marked copy or one at the limit" (
+  max_wait: SmallLimit,
+  story: Story,
+) {
+  var house = with_marks(max_wait)
+  house.run(each(0s, 40s))
+  var before = house.plan.queue
+  stories.play(edit house, story, now => {
+    for job in now.jobs {
+      if now.plan.turn_age > 0s or not is_marked(job) or not now.is_paused(job) { continue }
+      expect stories.is_near_trial(now, job) or now.jobs.any(other => {
+        // One that has only just come has missed the turn that it came in.
+        missed = before.place_of(other.id)?.passed_over else 1
+        not now.is_paused(other)
+          and not shared_drives(job, other).is_empty()
+          and (is_marked(other) or missed == max_wait)
+      })
+    }
+
+    before = now.plan.queue
+  })
+}
+
+test "whichever copies have ended in a turn, a marked copy that then starts pauses none" (
+  max_wait: SmallLimit,
+  turns: SmallLimit,
+  ending: (u8, u8),
+  to: Disk,
+) {
+  var house = with_marks(max_wait)
+  house.run(9s * (6 + turns) + 2s)
+  for n in [ending.0, ending.1] { stories.apply(edit house, :finish(n)) }
+  house.tick()
+  paused = house.paused()
+  house.start("a{to.letter}")
+  for _ in 0..5 {
+    house.tick()
+    if house.plan.turn_age == 0s or house.plan.on_trial is not none { break }
+    expect house.paused().filter(pid => pid < 105) == paused
   }
 }

@@ -1,19 +1,4 @@
-fn job(number: Size) -> JobId { JobId { pid: number + 100, start_time: 0 } }
-
-// Each word is a job, and each of its letters is a drive.
-fn requests_of(words: Str) -> List<Request> {
-  all = words.words().list()
-  List.filled_by(all.size, at => Request {
-    job: job(at),
-    drives: all[at].char_list().map(letter => "{letter}"),
-  })
-}
-
-fn rota_of(words: Str, limit: Limit = 5) -> Rota {
-  var rota = Rota(limit)
-  rota.update(requests_of(words))
-  rota
-}
+import ./queues { job, requests_of, rota_of }
 
 fn all_crowded() -> Rivalry { Rivalry { crowded: [["a"], ["b"], ["c"], ["d"]] } }
 
