@@ -6,9 +6,10 @@ import shutil
 import signal
 import time
 
-from harness import MEMORY, alias, start, wait_until
-from sessions import expect_routes, make_endless_sources, members
-from terminals import crowd, crowd_the_drive, is_there_and_stopped
+from crowds import crowd, crowd_the_drive
+from harness import MEMORY, alias, start, wait_until, watching
+from processes import is_there_and_stopped, members
+from sessions import expect_routes, make_endless_sources
 
 make_endless_sources()
 expect_routes([
@@ -37,7 +38,7 @@ with open("clips/1994.dv", "wb") as clip:
     clip.write(os.urandom(4 << 20))
 
 tar = alias(shutil.which("tar"), "tar")
-crowd_the_drive("--program", os.path.basename(tar))
+crowd_the_drive(*watching(tar))
 for pid in crowd:
     os.kill(pid, signal.SIGKILL)
 

@@ -1,8 +1,8 @@
 #!/usr/bin/env python3
 """A copy that was typed with `&` is only paused while its shell is at the prompt."""
-from harness import report, wait_until
-from terminals import (begin, cases_of, crowd_the_drive, end_sleeps, expect_of_each,
-                       feed_until_each, finish, watch)
+from crowds import crowd_the_drive, watch
+from harness import end_turns, report, wait_until
+from terminals import begin, cases_of, end_sleeps, expect_of_each, feed_until_each, finish
 
 
 def wait_for_state(cases, state):
@@ -31,8 +31,7 @@ for case in cases:
 wait_for_state(cases, "unsafe")
 end_sleeps()
 wait_for_state(cases, "waiting")
-turns.terminate()
-turns.wait(10)
+end_turns(turns)
 finish(cases)
 
 # The owner can have such copies paused all the same.

@@ -1,13 +1,13 @@
 #!/usr/bin/env python3
 """The file that a real compressor reads or writes for a copy is one of the copy's drives."""
-import os
 import re
 import shutil
 import subprocess
 
-from harness import alias, is_stopped, start_turns, wait_until
-from sessions import STALLING, end, make_endless_sources, members, routes, run, session_of
-from terminals import commands, crowd_the_drive
+from crowds import crowd_the_drive
+from harness import alias, end_turns, start_turns, wait_until, watching
+from processes import commands, is_stopped, members, session_of
+from sessions import STALLING, end, make_endless_sources, routes, run
 
 make_endless_sources()
 with open("short.dv", "wb") as video:
@@ -59,13 +59,12 @@ def has_each_rested():
 
 
 wait_until(has_each_rested, "each has been paused while the other is measured")
-turns.terminate()
-turns.wait(10)
+end_turns(turns)
 end(session)
 
 # It waits for the drive that only gzip has open.
 tar = alias(shutil.which("tar"), "tar")
-crowd_the_drive("--program", os.path.basename(tar))
+crowd_the_drive(*watching(tar))
 session = run(f"{tar} -czf new/a.tgz old/videos")
 wait_until(lambda: any(session_of(pid) == session and words[0] == tar and is_stopped(pid)
                        for pid, words in commands().items()), "tar is paused", seconds=20)

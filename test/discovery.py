@@ -1,20 +1,17 @@
 #!/usr/bin/env python3
 """Checks that the drives of real copying programs are found through the real /proc."""
 import os
-import re
 import shutil
-import subprocess
 from subprocess import PIPE
 
-from harness import MEMORY, PROGRAM, alias, start, wait_until, watching
+from harness import DD, MEMORY, alias, listed, start, wait_until, watching
 
-cp, dd, tar = (alias(shutil.which(name), name) for name in ("cp", "dd", "tar"))
+cp, tar = (alias(shutil.which(name), name) for name in ("cp", "tar"))
 
 
 def found():
     """Returns the drives of each job, by its pid."""
-    listing = subprocess.check_output([PROGRAM, "--list", *watching(cp, dd, tar)], text=True)
-    return {int(pid): route for pid, route in re.findall(r"^(\d+) +(\S+ → \S+)", listing, re.M)}
+    return {copy.pid: copy.route for copy in listed(*watching(cp, DD, tar))}
 
 
 def endless(path):
@@ -26,11 +23,11 @@ def endless(path):
 
 with open("log", "w") as log:
     logged = start([cp, "-v", endless(f"{MEMORY}/a"), f"{MEMORY}/a.out"], stdout=log)
-across = start([dd, f"if={endless('b')}", f"of={MEMORY}/b.out"])
+across = start([DD, f"if={endless('b')}", f"of={MEMORY}/b.out"])
 
-reader = start([dd, f"if={endless(f'{MEMORY}/c')}"], stdout=PIPE)
+reader = start([DD, f"if={endless(f'{MEMORY}/c')}"], stdout=PIPE)
 relay = start(["gzip"], stdin=reader.stdout, stdout=PIPE)
-writer = start([dd, "of=c.out"], stdin=relay.stdout)
+writer = start([DD, "of=c.out"], stdin=relay.stdout)
 
 unpacker = start([tar, "-xf", endless("d.tar"), "-C", MEMORY])
 

@@ -3,11 +3,11 @@
 import os
 import subprocess
 
-from harness import COPIER, PROGRAM, watching
+from harness import COPIER, DRIVES, PROGRAM, watching
 
 
 def exit_code(*arguments, **options):
-    command = [PROGRAM, *watching(COPIER), "--turn", "1s", *arguments]
+    command = [PROGRAM, *DRIVES, *watching(COPIER), "--turn", "1s", *arguments]
     return subprocess.run(command, stdin=subprocess.DEVNULL, timeout=20, **options).returncode
 
 

@@ -6,15 +6,11 @@ import shutil
 import time
 from subprocess import DEVNULL, PIPE
 
-from harness import MEMORY, alias, report, start, wait_until
-from terminals import (DD, Case, begin, crowd_the_drive, feed_for, feed_until_each,
-                       finish_unnoticed, held_shells, is_there_and_stopped, watch)
-
-
-def end(turns):
-    turns.terminate()
-    turns.wait(10)
-
+from crowds import crowd_the_drive, watch
+from harness import (DD, MEMORY, alias, end_turns, held_shells, latest_page, report, start,
+                     wait_until, watching)
+from processes import is_there_and_stopped
+from terminals import Case, begin, feed_for, feed_until_each, finish_unnoticed
 
 holiday, wedding = cases = [Case("bash", "COPY; STATUS") for _ in range(2)]
 begin(cases)
@@ -41,7 +37,7 @@ feed_until_each(cases, lambda case, page: has_the_turn(case, page) and " 2 of 99
                 "the marked copy has the turn")
 deadline = time.monotonic() + 4
 feed_until_each(cases, has_kept_it_for_two_turns, "it has had two more")
-end(turns)
+end_turns(turns)
 finish_unnoticed([holiday])
 
 wedding.was_paused = False
@@ -54,7 +50,7 @@ wedding.press("\x1a")
 feed_until_each([wedding], lambda case, page: case.state(page) == "stopped" and LINE in page,
                 "it's listed as stopped")
 feed_for([wedding], 2)
-end(turns)
+end_turns(turns)
 assert wedding.is_paused()
 
 # A pipeline is one copy, whichever end has the text. A compressor by itself isn't one.
@@ -68,11 +64,11 @@ writer = start([tar, "-xf", "-", "-C", f"{MEMORY}/wedding", "--checkpoint=100",
                 "--checkpoint-action=sleep=200"], stdin=reader.stdout)
 gzip = start(["gzip", "-c", "wedding"], stdout=DEVNULL)
 for text, pids in [("wedding", (reader.pid, writer.pid)), ("Wedding", ["none"])]:
-    turns = watch("--program", os.path.basename(tar), "--first", text)
+    turns = watch(*watching(tar), "--first", text)
     wait_until(lambda: " | " in report(), "the pipeline is listed")
-    page = report().rpartition("Combined speed")[2]
+    page = latest_page()
     assert any(f"\n\nFirst: {pid}\n" in page for pid in pids) and "gzip" not in page, page
-    end(turns)
+    end_turns(turns)
 
 # A compressor in the middle isn't part of the command, so it can't be marked.
 cat = alias(shutil.which("cat"), "cat")
@@ -81,7 +77,7 @@ os.open("a", os.O_RDWR)
 reader = start([cat, "a"], stdout=PIPE)
 gzip = start(["gzip"], stdin=reader.stdout, stdout=PIPE)
 start([DD, f"of={MEMORY}/b"], stdin=gzip.stdout)
-turns = watch("--program", os.path.basename(cat), f"--pid={reader.pid}", "--first", "gzip")
+turns = watch(*watching(cat), f"--pid={reader.pid}", "--first", "gzip")
 ROW = rf"here → memory .* {re.escape(f'{cat} a | {DD} of={MEMORY}/b')}\n\nFirst: none\n"
 wait_until(lambda: re.search(ROW, report()), "the pipeline is listed, and isn't marked")
-end(turns)
+end_turns(turns)

@@ -8,8 +8,10 @@ import signal
 import sys
 import time
 
-from harness import wait_until
-from terminals import DD, Case, begin, crowd_the_drive, end_sleeps, feed_until_each, finish, send
+from crowds import crowd_the_drive
+from harness import DD, end_turns, wait_until
+from processes import send
+from terminals import Case, begin, end_sleeps, feed_until_each, finish
 
 os.symlink(shutil.which("timeout"), "sudo")  # Like sudo, it only waits for its own command.
 
@@ -64,6 +66,5 @@ end_sleeps()
 feed_until_each(spared, lambda case, _: case.has_ended(), "the system has killed them")
 time.sleep(1)  # Nothing shows that every other script has had its chance to end.
 
-turns.terminate()
-turns.wait(10)
+end_turns(turns)
 finish(others)

@@ -3,7 +3,9 @@
 Every script gives its copies a name of its own, so that nothing else on the machine is paused.
 """
 import atexit
+import collections
 import os
+import re
 import shutil
 import subprocess
 import sys
@@ -33,7 +35,7 @@ def alias(program, tag):
 
 
 def watching(*aliases):
-    return DRIVES + [word for path in aliases for word in ("--program", os.path.basename(path))]
+    return [word for path in aliases for word in ("--program", os.path.basename(path))]
 
 
 def start(command, **options):
@@ -50,6 +52,7 @@ def wait_until(condition, what, seconds=40):
 
 
 COPIER = alias(sys.executable, "py")
+DD = alias(shutil.which("dd"), "dd")
 
 
 def copier_command(folder, heads, slot):
@@ -71,8 +74,13 @@ def start_copier(folder, heads, slot):
 
 def start_turns(*arguments, **options):
     with open("report", "w") as report:
-        command = [PROGRAM, *watching(COPIER), "--turn", "2s", *arguments]
+        command = [PROGRAM, *DRIVES, *watching(COPIER), "--turn", "2s", *arguments]
         return start(command, **{"stdout": report, **options})
+
+
+def end_turns(turns):
+    turns.terminate()
+    turns.wait(10)
 
 
 def report():
@@ -80,6 +88,25 @@ def report():
         return file.read()
 
 
-def is_stopped(pid):
-    with open(f"/proc/{pid}/stat") as file:
-        return file.read().rpartition(")")[2].split()[0] == "T"
+def latest_page():
+    return report().rpartition("Combined speed")[2] if os.path.exists("report") else ""
+
+
+def state_in(page, pid):
+    row = re.search(rf"^ *{pid} +(\w+)", page, re.M)
+    return row and row[1]
+
+
+def held_shells(page):
+    line = re.search("^Held shells: (.*)", page, re.M)
+    return set(map(int, line[1].split(", "))) if line else set()
+
+
+Listed = collections.namedtuple("Listed", "pid route command")
+
+
+def listed(*options):
+    """Returns the copies that --list shows."""
+    listing = subprocess.check_output([PROGRAM, "--list", *DRIVES, *options], text=True)
+    return [Listed(int(pid), route, command)
+            for pid, route, command in re.findall(r"^(\d+) +(\S+ → \S+) *(.*)", listing, re.M)]

@@ -4,12 +4,12 @@ import os
 import shutil
 import tarfile
 
-from harness import MEMORY, alias, report
-from terminals import (Case, begin, cases_of, crowd_the_drive, expect_of_each, feed_until_each,
-                       finish_unnoticed, held_shells, is_there_and_stopped)
+from crowds import crowd_the_drive
+from harness import MEMORY, alias, end_turns, held_shells, report, watching
+from processes import is_there_and_stopped
+from terminals import Case, begin, cases_of, expect_of_each, feed_until_each, finish_unnoticed
 
 TAR = alias(shutil.which("tar"), "tar")
-WATCHING_TAR = ["--program", os.path.basename(TAR)]
 with open(f"{MEMORY}/clip", "wb") as clip:
     clip.write(bytes(65_536))
 
@@ -44,13 +44,12 @@ unsafe = cases_of("COPY & SLEEP")
 cases = foreground + scripted + unsafe
 begin(cases)
 
-turns = crowd_the_drive(*WATCHING_TAR)
+turns = crowd_the_drive(*watching(TAR))
 feed_until_each(cases, lambda case, page: case in scripted + unsafe
                 or case.state(page) == "foreground", "each copy is in the foreground")
 expect_of_each(foreground, lambda case: not case.was_paused, "these were paused:")
 assert "--hold-shells" in report() and "Held" not in report()
-turns.terminate()
-turns.wait(10)
+end_turns(turns)
 
 
 def is_paused_with_its_shells(case, page):
@@ -66,7 +65,7 @@ def has_its_turn(case, page):
             and not any(map(is_there_and_stopped, [case.pid, *case.shells])))
 
 
-turns = crowd_the_drive("--hold-shells", "--max-wait", "2", *WATCHING_TAR)
+turns = crowd_the_drive("--hold-shells", "--max-wait", "2", *watching(TAR))
 feed_until_each(cases, is_paused_with_its_shells, "each copy is paused with its shells")
 for case in foreground:
     case.type(f"test -e {case.mark} && : >{case.mark}.later")

@@ -4,9 +4,10 @@ import os
 import resource
 import signal
 
-from harness import is_stopped
-from terminals import (Case, cases_of, expect_of_each, feed_for, feed_until_each, finish,
-                       measure_the_drive, pause, send)
+from crowds import measure_the_drive
+from harness import end_turns
+from processes import is_stopped, send
+from terminals import Case, cases_of, expect_of_each, feed_for, feed_until_each, finish, pause
 
 resource.setrlimit(resource.RLIMIT_CORE, (0, 0))
 CTRL_C, CTRL_BACKSLASH, CTRL_Z = "\x03", "\x1c", "\x1a"
@@ -55,8 +56,7 @@ for case in killed:
 expect_soon(interrupted + quit + killed, lambda case: case.has_ended(), "each copy has ended")
 expect_to_stay_stopped(deaf)
 expect_of_each(interrupted, lambda case: not case.has_left_mark(), "these went on:")
-turns.terminate()
-turns.wait(10)
+end_turns(turns)
 expect_to_stay_stopped(stopped)
 bring_back_and_finish(stopped)
 finish(deaf)
@@ -97,8 +97,7 @@ press(CTRL_Z, script_stopped)
 for case in script_killed:
     send(case.shells[0], signal.SIGTERM)
 expect_prompts(script_killed + script_stopped)
-turns.terminate()
-turns.wait(10)
+end_turns(turns)
 expect_to_stay_stopped(left)
 expect_of_each(script_stopped, lambda case: is_stopped(case.shells[0]), "these were resumed:")
 finish(script_killed + script_stopped + in_wait + brought_back)
@@ -126,8 +125,7 @@ for case in cases:
     case.type(f"fg; : >{case.mark}")
 feed_until_each(cases, lambda case, _: is_stopped(case.shells[0]) and case.is_paused(),
                 "each copy is paused with its shell")
-turns.terminate()
-turns.wait(10)
+end_turns(turns)
 feed_for(cases, 0.3)  # Nothing shows that every shell has had its chance to go on.
 expect_of_each(cases, lambda case: not case.has_left_mark(), "these went on too soon:")
 finish(cases)

@@ -6,8 +6,8 @@ import shlex
 import signal
 import time
 
-from harness import (MEMORY, copier_command, is_stopped, report, start, start_copier, start_turns,
-                     wait_until)
+from harness import MEMORY, copier_command, report, start, start_copier, start_turns, wait_until
+from processes import is_stopped
 
 long_copy = start_copier(MEMORY, "long", 0)
 for heads in ("left", "right"):

@@ -3,9 +3,9 @@
 import os
 import time
 
-from harness import wait_until
-from terminals import (Case, begin, cases_of, crowd_the_drive, end_sleeps, expect_of_each,
-                       feed_until_each, finish)
+from crowds import crowd_the_drive
+from harness import end_turns, wait_until
+from terminals import Case, begin, cases_of, end_sleeps, expect_of_each, feed_until_each, finish
 
 # Each of these lasts until the sleeps are ended, a line is typed and there's a file named over.
 INTERLUDES = ["SLEEP", "SLEEP | cat", "(SLEEP; :)", "answer=$(SLEEP)", "cat", "read line",
@@ -38,8 +38,7 @@ for case in cases:
 time.sleep(1)  # Nothing shows that every shell has had its chance to go on.
 expect_of_each(cases, lambda case: not case.has_left_mark(), "these went on too soon:")
 
-turns.terminate()
-turns.wait(10)
+end_turns(turns)
 finish(cases + at_prompt)
 try:
     wait_until(lambda: all(case.has_left_mark() for case in cases), "the next commands have run")

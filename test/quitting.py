@@ -5,7 +5,8 @@ import os
 import signal
 import subprocess
 
-from harness import MEMORY, is_stopped, start_copier, start_turns, wait_until
+from harness import MEMORY, start_copier, start_turns, wait_until
+from processes import is_stopped
 
 copies = [start_copier(MEMORY, "heads", slot) for slot in range(3)]
 

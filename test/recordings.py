@@ -12,12 +12,12 @@ import socket
 import time
 import tty
 
-from harness import MEMORY, alias, is_stopped, report, start, wait_until
-from terminals import (DD, Case, ancestors_in_session, crowd, crowd_the_drive, expect_of_each,
-                       feed_until_each, is_there_and_stopped, pause, send, typed, watch)
+from crowds import crowd, crowd_the_drive, watch
+from harness import DD, MEMORY, alias, end_turns, report, start, state_in, wait_until, watching
+from processes import ancestors_in_session, is_stopped, is_there_and_stopped, send
+from terminals import Case, expect_of_each, feed_until_each, pause, typed
 
 CAT = alias(shutil.which("cat"), "cat")
-WATCHING_CAT = ["--program", os.path.basename(CAT)]
 numbers = itertools.count()
 
 
@@ -41,8 +41,7 @@ class Stream:
         return any(map(is_there_and_stopped, [self.pid, *ancestors_in_session(self.pid)]))
 
     def state(self, page):
-        row = re.search(rf"^ *{self.pid} +(\w+)", page, re.M)
-        return row and row[1]
+        return state_in(page, self.pid)
 
     def is_whole(self):
         with contextlib.suppress(EOFError):
@@ -88,7 +87,7 @@ def is_settled(stream, page):
     return stream.was_paused or stream.state(page) == "unsafe"
 
 
-turns = crowd_the_drive("--hold-shells", *WATCHING_CAT)
+turns = crowd_the_drive("--hold-shells", *watching(CAT))
 recordings = [from_udp(), *map(recording, [
     "CAT DEVICE > TAPE &", "CAT < DEVICE > TAPE &", "CAT DEVICE | gzip > TAPE &",
     "nohup CAT DEVICE > TAPE 2> /dev/null &", "CAT DEVICE > TAPE"])]
@@ -119,14 +118,12 @@ for device in ("/dev/urandom", "/dev/zero"):
         os.remove(f"{MEMORY}/img")
         was_shown = re.search(rf"^ *{dd.pid} +unsafe", report(), re.M)
 
-turns.terminate()
-turns.wait(10)
+end_turns(turns)
 
 # The owner can have them paused all the same.
-turns = watch("--foreground", *WATCHING_CAT)
+turns = watch("--foreground", *watching(CAT))
 feed_until_each(recordings[:2], lambda stream, _: stream.was_paused, "each recording is paused")
-turns.terminate()
-turns.wait(10)
+end_turns(turns)
 
 for stream in recordings + [download]:
     if "gzip" in stream.name:

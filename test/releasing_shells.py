@@ -4,9 +4,9 @@ import os
 import pty
 import signal
 
-from harness import is_stopped
-from terminals import (cases_of, feed_for, feed_until_each, finish_unnoticed, measure_the_drive,
-                       pause)
+from crowds import measure_the_drive
+from processes import is_stopped
+from terminals import cases_of, feed_for, feed_until_each, finish_unnoticed, pause
 
 for ending in ("q", signal.SIGTERM, signal.SIGHUP, signal.SIGKILL):
     keyboard, screen = pty.openpty()

@@ -2,8 +2,10 @@
 """Without a terminal, a report is only printed if it's new, and has its reasons in a fixed order."""
 import time
 
-from harness import MEMORY, report, wait_until
-from terminals import DD, Case, begin, commands, feed_until_each, typed, watch
+from crowds import watch
+from harness import DD, MEMORY, report, wait_until
+from processes import commands
+from terminals import Case, begin, feed_until_each, typed
 
 turns = watch("--turn", "1s")
 wait_until(report, "there's a report")

@@ -5,14 +5,15 @@ import re
 import shlex
 import sys
 
-from harness import HERE, PROGRAM, watching
-from terminals import DD, Case, begin, commands, feed_until_each, is_there_and_stopped
+from harness import DD, DRIVES, HERE, PROGRAM, watching
+from processes import commands, is_there_and_stopped
+from terminals import Case, begin, feed_until_each
 
 
 def case_of(shell, form, way):
     """Each case has a turns of its own, which watches just its two copies."""
     home = f"{HERE}/home.{next(Case.numbers)}"
-    turns = shlex.join([PROGRAM, *watching(DD), "--turn", "3s"]) + " --pid $a --pid $b"
+    turns = shlex.join([PROGRAM, *DRIVES, *watching(DD), "--turn", "3s"]) + " --pid $a --pid $b"
     line = f"export HOME={home}; COPY & a=$!; COPY & b=$!; {way}"
     line = line.replace("TURNS", turns).replace("LOG", f"{home}.log")
     case = Case(shell, f"{shell} -c {shlex.quote(line)}" if form == "script" else line)

@@ -10,8 +10,8 @@ import signal
 import struct
 import termios
 
-from harness import (MEMORY, copier_command, is_stopped, start, start_copier, start_turns,
-                     wait_until)
+from harness import MEMORY, copier_command, start, start_copier, start_turns, wait_until
+from processes import is_stopped
 
 
 class Terminal:

@@ -1,8 +1,8 @@
 #!/usr/bin/env python3
 """A copy that would be hung up if its script ended is only paused while the script waits for it."""
-from harness import report, wait_until
-from terminals import (DD, begin, cases_of, crowd_the_drive, end_sleeps, expect_of_each,
-                       feed_until_each, finish, watch)
+from crowds import crowd_the_drive, watch
+from harness import DD, end_turns, report, wait_until
+from terminals import begin, cases_of, end_sleeps, expect_of_each, feed_until_each, finish
 
 turns = crowd_the_drive()
 unsafe = cases_of("SH -c 'COPY & SLEEP'", "SH -c 'COPY && MARK & SLEEP'", "(COPY & SLEEP) &",
@@ -37,8 +37,7 @@ assert "its script" in report()
 
 end_sleeps()
 feed_until_each(waited_for_later, lambda case, _: case.was_paused, "a copy takes turns after all")
-turns.terminate()
-turns.wait(10)
+end_turns(turns)
 expect_of_each(cases, lambda case: not case.has_left_mark(), "these went on too soon:")
 finish(cases)
 marking = [case for case in cases if "MARK" in case.name]

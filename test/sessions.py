@@ -7,7 +7,8 @@ import signal
 import subprocess
 import tempfile
 
-from harness import DRIVES, HERE, MEMORY, PROGRAM, start, wait_until
+from harness import HERE, MEMORY, listed, start, wait_until
+from processes import members, send, session_of, stat
 
 # With these, tar stands still after its first megabyte.
 STALLING = {**os.environ, "TAR_OPTIONS": "--checkpoint=100 --checkpoint-action=sleep=200"}
@@ -32,34 +33,20 @@ def run(line, shell="sh", **options):
     return leader.pid
 
 
-def session_of(pid):
-    with contextlib.suppress(ProcessLookupError):
-        return os.getsid(pid)
-
-
-def members(session):
-    return [pid for pid in map(int, filter(str.isdigit, os.listdir("/proc")))
-            if session_of(pid) == session]
-
-
 def end(session):
     for pid in members(session):
-        with contextlib.suppress(ProcessLookupError):
-            os.kill(pid, signal.SIGKILL)
+        send(pid, signal.SIGKILL)
 
 
 def routes(session, *options):
     """--list pauses nothing, so it may watch the programs by their own names."""
-    listing = subprocess.check_output([PROGRAM, "--list", *DRIVES, *options], text=True)
-    return [route for pid, route in re.findall(r"^(\d+) +(\S+ → \S+)", listing, re.M)
-            if session_of(int(pid)) == session]
+    return [copy.route for copy in listed(*options) if session_of(copy.pid) == session]
 
 
 def stands_still(session):
     def states():
         with contextlib.suppress(OSError):
-            return {pid: open(f"/proc/{pid}/stat").read().rpartition(")")[2].split()[0]
-                    for pid in members(session)}
+            return {pid: stat(pid).state for pid in members(session)}
 
     before = states()
     return before and set(before.values()) <= set("SZ") and states() == before

@@ -9,8 +9,9 @@ import signal
 import subprocess
 import time
 
-from harness import MEMORY, PROGRAM, report, start, wait_until, watching
-from terminals import DD, is_there_and_stopped, typed
+from harness import DD, MEMORY, end_turns, listed, report, start, start_turns, wait_until, watching
+from processes import is_there_and_stopped, stat
+from terminals import typed
 
 
 def script_in_foreground(shell, line):
@@ -44,9 +45,8 @@ class Copy:
         run(shell, form.replace("COPY", command) + f"; : >{self.went_on}")
 
     def find(self, listing):
-        self.pid = int(re.search(rf"^(\d+) .* if={self.source} ", listing, re.M)[1])
-        with open(f"/proc/{self.pid}/status") as file:
-            self.parent = int(re.search(r"PPid:\s+(\d+)", file.read())[1])
+        self.pid = next(copy.pid for copy in listing if f" if={self.source} " in copy.command)
+        self.parent = stat(self.pid).parent
         for pid in (self.pid, self.parent):
             atexit.register(kill, os.pidfd_open(pid))
 
@@ -79,10 +79,6 @@ cases = [(shell, run, options + form)
 copies = [Copy(number, *case) for number, case in enumerate(cases)]
 
 
-def listing():
-    return subprocess.check_output([PROGRAM, "--list", *watching(DD)], text=True)
-
-
 def feed_until(condition, what):
     def feed_and_check():
         for copy in copies:
@@ -91,11 +87,6 @@ def feed_until(condition, what):
         return condition()
 
     wait_until(feed_and_check, what)
-
-
-def start_turns(*options):
-    with open("report", "w") as output:
-        return start([PROGRAM, *watching(DD), "--turn", "6s", *options], stdout=output)
 
 
 def is_each_paused_or_left_alone():
@@ -107,28 +98,30 @@ def is_each_paused_or_left_alone():
                for copy in copies)
 
 
-wait_until(lambda: listing().count(DD) == len(copies), "every copy has begun")
-everyone = listing()
+wait_until(lambda: sum(copy.command.count(DD) for copy in listed(*watching(DD))) == len(copies),
+           "every copy has begun")
+everyone = listed(*watching(DD))
 for copy in copies:
     copy.find(everyone)
 
+OPTIONS = [*watching(DD), "--turn", "6s"]
+
 # They're all on one drive, so the first trial pauses every one that may be paused.
-turns = start_turns()
+turns = start_turns(*OPTIONS)
 feed_until(is_each_paused_or_left_alone, "each copy has been paused or is left alone")
 time.sleep(0.5)
 harmed = [copy.name for copy in copies if copy.has_set_off_its_shell()]
 assert not harmed, "\n".join(["these set off their shells:", *harmed])
-turns.terminate()
-turns.wait(10)
+end_turns(turns)
 spared = [copy for copy in copies if not copy.was_paused]
 
 # The owner can have such copies paused all the same. One of these two has to rest for a trial.
 pair = [copy for copy in spared if copy.name.endswith("typed: COPY")]
-turns = start_turns("--foreground", "--max-wait", "4", *(f"--pid={copy.pid}" for copy in pair))
+turns = start_turns(*OPTIONS, "--foreground", "--max-wait", "4",
+                    *(f"--pid={copy.pid}" for copy in pair))
 feed_until(lambda: " of 4" in report(), "the limit is shown")
 feed_until(lambda: any(copy.has_set_off_its_shell() for copy in pair), "one is paused")
-turns.terminate()
-turns.wait(10)
+end_turns(turns)
 assert [copy for copy in copies if f" if={copy.source} " in report()] == pair
 
 # Each one that was left alone was so for a reason.

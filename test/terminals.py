@@ -12,9 +12,9 @@ import signal
 import termios
 import time
 
-from harness import MEMORY, alias, is_stopped, report, start, start_copier, start_turns, wait_until
+from harness import DD, MEMORY, alias, latest_page, start, state_in, wait_until
+from processes import ancestors_in_session, commands, is_there_and_stopped, send
 
-DD = alias(shutil.which("dd"), "dd")
 SLEEP = alias(shutil.which("sleep"), "sleep")
 BLOCK = 16_384
 
@@ -33,38 +33,6 @@ def open_terminal(shell):
 
 def typed(shell, line):
     os.write(open_terminal(shell), f"{line}\n".encode())
-
-
-def commands():
-    """Returns the words of each process's command, by its pid."""
-    found = {}
-    for name in filter(str.isdigit, os.listdir("/proc")):
-        with contextlib.suppress(OSError), open(f"/proc/{name}/cmdline", errors="replace") as file:
-            found[int(name)] = file.read().split("\0")
-    return found
-
-
-def send(pid, what):
-    with contextlib.suppress(ProcessLookupError):
-        os.kill(pid, what)
-
-
-def is_there_and_stopped(pid):
-    with contextlib.suppress(FileNotFoundError, ProcessLookupError):
-        return is_stopped(pid)
-
-
-def ancestors_in_session(pid):
-    with contextlib.suppress(OSError), open(f"/proc/{pid}/stat") as file:
-        parent = int(file.read().rpartition(")")[2].split()[1])
-        if parent > 1 and os.getsid(parent) == os.getsid(pid):
-            return [parent, *ancestors_in_session(parent)]
-    return []
-
-
-def held_shells(page):
-    line = re.search("^Held shells: (.*)", page, re.M)
-    return set(map(int, line[1].split(", "))) if line else set()
 
 
 def end_sleeps():
@@ -157,8 +125,7 @@ class Case:
             return file.read().strip()
 
     def state(self, page):
-        row = re.search(rf"^ *{self.pid} +(\w+)", page, re.M)
-        return row and row[1]
+        return state_in(page, self.pid)
 
 
 def cases_of(*lines):
@@ -177,39 +144,12 @@ def begin(cases):
         case.shells = ancestors_in_session(case.pid)
 
 
-def watch(*options, **streams):
-    return start_turns("--program", os.path.basename(DD), "--max-wait", "999", *options, **streams)
-
-
-crowd = []
-
-
-def watch_a_crowd(*options, **streams):
-    if not crowd:
-        crowd.extend(start_copier(MEMORY, "heads", slot) for slot in range(2))
-    return watch(*options, **streams)
-
-
-def measure_the_drive(*options, **streams):
-    """Starts turns on a trial of two copies, for which any other would wait for minutes."""
-    turns = watch_a_crowd("--turn", "600s", *options, **streams)
-    wait_until(lambda: any(map(is_stopped, crowd)), "the trial has begun")
-    return turns
-
-
-def crowd_the_drive(*options):
-    """Starts turns, and has two copies earn a result by which any other would have to wait."""
-    turns = watch_a_crowd(*options)
-    wait_until(lambda: "memory: better apart" in report(), "the drive is measured")
-    return turns
-
-
 def feed_until_each(cases, condition, what, seconds=40):
     """Keeps the copies busy until the condition has held for each, given the latest report."""
     left = set(cases)
 
     def feed_and_check():
-        page = report().rpartition("Combined speed")[2] if os.path.exists("report") else ""
+        page = latest_page()
         for case in cases:
             case.feed()
             case.was_paused = case.was_paused or case.is_paused()

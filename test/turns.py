@@ -4,7 +4,8 @@ import os
 import signal
 import subprocess
 
-from harness import HERE, MEMORY, is_stopped, report, start_copier, start_turns, wait_until
+from harness import HERE, MEMORY, report, start_copier, start_turns, wait_until
+from processes import is_stopped
 
 rivals = [start_copier(MEMORY, "heads", slot) for slot in range(3)]
 friends = [start_copier(HERE, heads, 0) for heads in ("left", "right")]

@@ -5,9 +5,10 @@ import shutil
 import signal
 import subprocess
 
-from harness import HERE
-from terminals import (begin, cases_of, crowd_the_drive, expect_of_each, feed_until_each,
-                       is_there_and_stopped, pause, send)
+from crowds import crowd_the_drive
+from harness import HERE, end_turns
+from processes import is_there_and_stopped, send
+from terminals import begin, cases_of, expect_of_each, feed_until_each, pause
 
 
 def expect_left_alone(cases, *reasons):
@@ -48,6 +49,5 @@ for case in woken:
     case.was_paused = False
 expect_left_alone(woken + later, "woken")
 
-turns.terminate()
-turns.wait(10)
+end_turns(turns)
 expect_of_each(stopped, lambda case: is_there_and_stopped(case.shells[0]), "these were resumed:")
