@@ -13,9 +13,10 @@ import time
 sys.path.insert(0, os.path.join(os.path.dirname(os.path.abspath(__file__)), "../test"))
 
 from crowds import crowd, crowd_the_drive
+from feeding import begin, feed_until_each
 from harness import start
 from processes import is_stopped, send
-from terminals import begin, cases_of, feed_until_each, finish_unnoticed
+from terminals import cases_of, finish_unnoticed
 
 cases = cases_of("COPY; STATUS", "SH -i\nCOPY; STATUS", "COPY & COPY & wait; STATUS",
                  "x=$(COPY); STATUS", "SH -c 'set -m; COPY; STATUS'")

@@ -1,8 +1,9 @@
 #!/usr/bin/env python3
 """A copy that was typed with `&` is only paused while its shell is at the prompt."""
 from crowds import crowd_the_drive, watch
+from feeding import begin, end_sleeps, expect_of_each, feed_until_each, finish
 from harness import end_turns, report, wait_until
-from terminals import begin, cases_of, end_sleeps, expect_of_each, feed_until_each, finish
+from terminals import cases_of
 
 
 def wait_for_state(cases, state):

@@ -7,10 +7,11 @@ import time
 from subprocess import DEVNULL, PIPE
 
 from crowds import crowd_the_drive, watch
+from feeding import begin, feed_for, feed_until_each
 from harness import (DD, MEMORY, alias, end_turns, held_shells, latest_page, report, start,
                      wait_until, watching)
 from processes import is_there_and_stopped
-from terminals import Case, begin, feed_for, feed_until_each, finish_unnoticed
+from terminals import Case, finish_unnoticed
 
 holiday, wedding = cases = [Case("bash", "COPY; STATUS") for _ in range(2)]
 begin(cases)

@@ -9,9 +9,10 @@ import sys
 import time
 
 from crowds import crowd_the_drive
+from feeding import begin, end_sleeps, feed_until_each, finish
 from harness import DD, end_turns, wait_until
 from processes import send
-from terminals import Case, begin, end_sleeps, feed_until_each, finish
+from terminals import Case
 
 os.symlink(shutil.which("timeout"), "sudo")  # Like sudo, it only waits for its own command.
 

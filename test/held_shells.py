@@ -5,9 +5,10 @@ import shutil
 import tarfile
 
 from crowds import crowd_the_drive
+from feeding import begin, expect_of_each, feed_until_each
 from harness import MEMORY, alias, end_turns, held_shells, report, watching
 from processes import is_there_and_stopped
-from terminals import Case, begin, cases_of, expect_of_each, feed_until_each, finish_unnoticed
+from terminals import Case, cases_of, finish_unnoticed
 
 TAR = alias(shutil.which("tar"), "tar")
 with open(f"{MEMORY}/clip", "wb") as clip:
@@ -38,7 +39,7 @@ LINES = ["COPY", "COPY | tee log", "x=$(COPY)", "for i in 1; do COPY; done", "CO
 SCRIPTS = ["SH -c 'set -m; COPY; STATUS'", "SH -c 'set -m; COPY & wait; STATUS'",
            "bash -c 'set -m; COPY; STATUS' & wait"]
 foreground = cases_of(*(f"{line}; STATUS" for line in LINES), *SCRIPTS)
-foreground += [Archive(shell, "COPY; STATUS") for shell in ("bash", "dash")]
+foreground += cases_of("COPY; STATUS", kind=Archive)
 scripted = cases_of("SH -c 'COPY; STATUS'")
 unsafe = cases_of("COPY & SLEEP")
 cases = foreground + scripted + unsafe

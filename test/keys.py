@@ -5,9 +5,10 @@ import resource
 import signal
 
 from crowds import measure_the_drive
+from feeding import expect_of_each, feed_for, feed_until_each, finish, pause
 from harness import end_turns
 from processes import is_stopped, send
-from terminals import Case, cases_of, expect_of_each, feed_for, feed_until_each, finish, pause
+from terminals import Case, cases_of
 
 resource.setrlimit(resource.RLIMIT_CORE, (0, 0))
 CTRL_C, CTRL_BACKSLASH, CTRL_Z = "\x03", "\x1c", "\x1a"

@@ -4,8 +4,9 @@ import os
 import time
 
 from crowds import crowd_the_drive
+from feeding import begin, end_sleeps, expect_of_each, feed_until_each, finish
 from harness import end_turns, wait_until
-from terminals import Case, begin, cases_of, end_sleeps, expect_of_each, feed_until_each, finish
+from terminals import Case, cases_of
 
 # Each of these lasts until the sleeps are ended, a line is typed and there's a file named over.
 INTERLUDES = ["SLEEP", "SLEEP | cat", "(SLEEP; :)", "answer=$(SLEEP)", "cat", "read line",

@@ -2,7 +2,6 @@
 """A copy from a character device or a UDP socket is never paused, and other copies still are."""
 import contextlib
 import gzip
-import itertools
 import os
 import pty
 import re
@@ -13,20 +12,21 @@ import time
 import tty
 
 from crowds import crowd, crowd_the_drive, watch
-from harness import DD, MEMORY, alias, end_turns, report, start, state_in, wait_until, watching
+from feeding import FedCopy, expect_of_each, feed_until_each, numbers, pause
+from harness import DD, MEMORY, alias, end_turns, report, start, wait_until, watching
 from processes import ancestors_in_session, is_stopped, is_there_and_stopped, send
-from terminals import Case, expect_of_each, feed_until_each, pause, typed
+from terminals import Case, typed
 
 CAT = alias(shutil.which("cat"), "cat")
-numbers = itertools.count()
 
 
-class Stream:
+class Stream(FedCopy):
     """A cat that's fed by `sender`. That keeps count of what fits, so that a busy machine can't
     lose any."""
 
     def __init__(self, name, sender):
-        self.name, self.sender, self.sent, self.was_paused = name, sender, b"", False
+        super().__init__(name)
+        self.sender, self.sent = sender, b""
         self.output, self.pid_file = (f"{MEMORY}/{next(numbers)}" for _ in range(2))
         os.set_blocking(sender.fileno(), False)
 
@@ -39,9 +39,6 @@ class Stream:
 
     def is_paused(self):
         return any(map(is_there_and_stopped, [self.pid, *ancestors_in_session(self.pid)]))
-
-    def state(self, page):
-        return state_in(page, self.pid)
 
     def is_whole(self):
         with contextlib.suppress(EOFError):

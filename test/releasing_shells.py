@@ -5,8 +5,9 @@ import pty
 import signal
 
 from crowds import measure_the_drive
+from feeding import feed_for, feed_until_each, pause
 from processes import is_stopped
-from terminals import cases_of, feed_for, feed_until_each, finish_unnoticed, pause
+from terminals import cases_of, finish_unnoticed
 
 for ending in ("q", signal.SIGTERM, signal.SIGHUP, signal.SIGKILL):
     keyboard, screen = pty.openpty()

@@ -1,11 +1,12 @@
 #!/usr/bin/env python3
-"""Without a terminal, a report is only printed if it's new, and has its reasons in a fixed order."""
+"""Without a terminal, a report is only printed if it's new. Its reasons come in a fixed order."""
 import time
 
 from crowds import watch
+from feeding import begin, feed_until_each
 from harness import DD, MEMORY, report, wait_until
 from processes import commands
-from terminals import Case, begin, feed_until_each, typed
+from terminals import Case, typed
 
 turns = watch("--turn", "1s")
 wait_until(report, "there's a report")

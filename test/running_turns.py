@@ -5,32 +5,36 @@ import re
 import shlex
 import sys
 
+from feeding import begin, feed_until_each, numbers
 from harness import DD, DRIVES, HERE, PROGRAM, watching
 from processes import commands, is_there_and_stopped
-from terminals import Case, begin, feed_until_each
+from terminals import Case, cases_of
 
 
-def case_of(shell, form, way):
-    """Each case has a turns of its own, which watches just its two copies."""
-    home = f"{HERE}/home.{next(Case.numbers)}"
-    turns = shlex.join([PROGRAM, *DRIVES, *watching(DD), "--turn", "3s"]) + " --pid $a --pid $b"
-    line = f"export HOME={home}; COPY & a=$!; COPY & b=$!; {way}"
-    line = line.replace("TURNS", turns).replace("LOG", f"{home}.log")
-    case = Case(shell, f"{shell} -c {shlex.quote(line)}" if form == "script" else line)
-    case.name, case.log = f"{shell}, {form}: {way}", f"{home}.log"
-    return case
+class WithOwnTurns(Case):
+    """TURNS in its line watches just the copies $a and $b, and has FOLDER as its home."""
+
+    def __init__(self, shell, line):
+        home = f"{HERE}/home.{next(numbers)}"
+        self.log = f"{home}.log"
+        turns = " ".join([PROGRAM, *DRIVES, *watching(DD), "--turn 3s --pid $a --pid $b"])
+        super().__init__(
+            shell, line.replace("FOLDER", home).replace("LOG", self.log).replace("TURNS", turns))
+        self.name = f"{shell}: {line}"
 
 
-def cases_of(*ways):
-    return [case_of(shell, form, way)
-            for shell in ("bash", "dash") for form in ("typed", "script") for way in ways]
+def typed_and_in_scripts(*ways):
+    lines = [f"export HOME=FOLDER; COPY & a=$!; COPY & b=$!; {way}" for way in ways]
+    return cases_of(*lines, *(f"SH -c {shlex.quote(line)}" for line in lines), kind=WithOwnTurns)
 
 
 RUN = f'{sys.executable} -c "import subprocess, sys; subprocess.run(sys.argv[1:], timeout=200)"'
-running = cases_of("TURNS", "TURNS; :", "TURNS | tee LOG", "(TURNS; :); :", "answer=$(TURNS)",
-                   "timeout 200 TURNS >LOG </dev/null", f"{RUN} TURNS")
-gone_on = cases_of("TURNS >LOG & SLEEP", "TURNS >LOG & SLEEP; wait $a $b",
-                   "timeout 200 TURNS >LOG & SLEEP", "(TURNS >LOG & SLEEP; :); :")
+running = typed_and_in_scripts(
+    "TURNS", "TURNS; :", "TURNS | tee LOG", "(TURNS; :); :", "answer=$(TURNS)",
+    "timeout 200 TURNS >LOG </dev/null", f"{RUN} TURNS")
+gone_on = typed_and_in_scripts(
+    "TURNS >LOG & SLEEP", "TURNS >LOG & SLEEP; wait $a $b",
+    "timeout 200 TURNS >LOG & SLEEP", "(TURNS >LOG & SLEEP; :); :")
 cases = running + gone_on
 begin(cases)
 pids = {words[1]: pid for pid, words in commands().items() if words[0] == DD}

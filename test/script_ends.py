@@ -1,8 +1,9 @@
 #!/usr/bin/env python3
 """A copy that would be hung up if its script ended is only paused while the script waits for it."""
 from crowds import crowd_the_drive, watch
+from feeding import begin, end_sleeps, expect_of_each, feed_until_each, finish
 from harness import DD, end_turns, report, wait_until
-from terminals import begin, cases_of, end_sleeps, expect_of_each, feed_until_each, finish
+from terminals import cases_of
 
 turns = crowd_the_drive()
 unsafe = cases_of("SH -c 'COPY & SLEEP'", "SH -c 'COPY && MARK & SLEEP'", "(COPY & SLEEP) &",

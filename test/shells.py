@@ -3,13 +3,13 @@
 import atexit
 import contextlib
 import os
-import re
 import shlex
 import signal
 import subprocess
 import time
 
-from harness import DD, MEMORY, end_turns, listed, report, start, start_turns, wait_until, watching
+from feeding import Line, expect_of_each, feed_until_each
+from harness import DD, end_turns, listed, report, start, start_turns, wait_until, watching
 from processes import is_there_and_stopped, stat
 from terminals import typed
 
@@ -32,17 +32,17 @@ def kill(process):
         signal.pidfd_send_signal(process, signal.SIGKILL)
 
 
-class Copy:
-    """A dd that goes on for as long as it's fed. The command after it leaves a file."""
+class Copy(Line):
+    """A dd that writes to no file, and then a shell's own command that leaves the mark."""
 
-    def __init__(self, number, shell, run, form):
-        self.name = f"{shell}, {run.__name__}: {form}"
-        self.source, self.went_on = f"{MEMORY}/{number}", f"went-on.{number}"
-        self.was_paused = False
-        os.mkfifo(self.source)
-        self.feed = os.open(self.source, os.O_RDWR | os.O_NONBLOCK)
-        command = f"{DD} if={self.source} of=/dev/null bs=64k"
-        run(shell, form.replace("COPY", command) + f"; : >{self.went_on}")
+    block = 65_536
+
+    def __init__(self, shell, run, form):
+        super().__init__(f"{shell}, {run.__name__}: {form}", form)
+        run(shell, f"{self.text}; : >{self.mark}")
+
+    def command_for(self, _word, source):
+        return f"{DD} if={source} of=/dev/null bs=64k"
 
     def find(self, listing):
         self.pid = next(copy.pid for copy in listing if f" if={self.source} " in copy.command)
@@ -50,11 +50,8 @@ class Copy:
         for pid in (self.pid, self.parent):
             atexit.register(kill, os.pidfd_open(pid))
 
-    def is_left_alone(self, page):
-        return re.search(rf"^ *{self.pid} +foreground", page, re.M)
-
     def has_set_off_its_shell(self):
-        return os.path.exists(self.went_on) or is_there_and_stopped(self.parent)
+        return self.has_left_mark() or is_there_and_stopped(self.parent)
 
 
 FORMS = ["COPY", "COPY & wait", "COPY & wait $!", "(COPY; :)", "(COPY & wait)", "timeout 99 COPY",
@@ -76,27 +73,7 @@ cases = [(shell, run, options + form)
          for options in ("", "set -m; ")
          for form in FORMS
          if can_be_tried(shell, run, options + form)]
-copies = [Copy(number, *case) for number, case in enumerate(cases)]
-
-
-def feed_until(condition, what):
-    def feed_and_check():
-        for copy in copies:
-            with contextlib.suppress(BlockingIOError):
-                os.write(copy.feed, bytes(65_536))
-        return condition()
-
-    wait_until(feed_and_check, what)
-
-
-def is_each_paused_or_left_alone():
-    page = report()
-    for copy in copies:
-        copy.was_paused = copy.was_paused or is_there_and_stopped(copy.pid)
-
-    return all(copy.was_paused or copy.is_left_alone(page) or os.path.exists(copy.went_on)
-               for copy in copies)
-
+copies = [Copy(*case) for case in cases]
 
 wait_until(lambda: sum(copy.command.count(DD) for copy in listed(*watching(DD))) == len(copies),
            "every copy has begun")
@@ -108,10 +85,10 @@ OPTIONS = [*watching(DD), "--turn", "6s"]
 
 # They're all on one drive, so the first trial pauses every one that may be paused.
 turns = start_turns(*OPTIONS)
-feed_until(is_each_paused_or_left_alone, "each copy has been paused or is left alone")
+feed_until_each(copies, lambda copy, page: copy.was_paused or copy.state(page) == "foreground"
+                or copy.has_left_mark(), "each copy has been paused or is left alone")
 time.sleep(0.5)
-harmed = [copy.name for copy in copies if copy.has_set_off_its_shell()]
-assert not harmed, "\n".join(["these set off their shells:", *harmed])
+expect_of_each(copies, lambda copy: not copy.has_set_off_its_shell(), "these set off their shells:")
 end_turns(turns)
 spared = [copy for copy in copies if not copy.was_paused]
 
@@ -119,8 +96,8 @@ spared = [copy for copy in copies if not copy.was_paused]
 pair = [copy for copy in spared if copy.name.endswith("typed: COPY")]
 turns = start_turns(*OPTIONS, "--foreground", "--max-wait", "4",
                     *(f"--pid={copy.pid}" for copy in pair))
-feed_until(lambda: " of 4" in report(), "the limit is shown")
-feed_until(lambda: any(copy.has_set_off_its_shell() for copy in pair), "one is paused")
+feed_until_each(copies, lambda _, page: " of 4" in page, "the limit is shown")
+feed_until_each(copies, lambda *_: any(map(Copy.has_set_off_its_shell, pair)), "one is paused")
 end_turns(turns)
 assert [copy for copy in copies if f" if={copy.source} " in report()] == pair
 

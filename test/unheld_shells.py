@@ -6,9 +6,10 @@ import signal
 import subprocess
 
 from crowds import crowd_the_drive
+from feeding import begin, expect_of_each, feed_until_each, pause
 from harness import HERE, end_turns
 from processes import is_there_and_stopped, send
-from terminals import begin, cases_of, expect_of_each, feed_until_each, pause
+from terminals import cases_of
 
 
 def expect_left_alone(cases, *reasons):
