@@ -9,18 +9,18 @@ import ./pauser { Guardian, NoGuardian, Role }
 // The argument that makes this program act as the guardian.
 pub const argument = "--guardian"
 
-pub type Pipe { input: net.ConnId }
+pub type Connection { input: net.ConnId }
 
-pub fn start() -> Pipe {
+pub fn start() -> Connection {
   // In a session of its own, it outlives the terminal and doesn't get Ctrl-C.
   options = exec.Start { input: :pipe, group: :new_session, input_permit: exec.any_input() }
   :started(child) = exec.start_detached("/proc/self/exe --guardian", options)
     else fail NoGuardian {}
-  Pipe { input: Exec.stream(child, :input) else panic("the input is a pipe") }
+  Connection { input: Exec.stream(child, :input) else panic("the input is a pipe") }
 }
 
 // Each line is short enough for the kernel to deliver it whole or not at all.
-pub Pipe is Guardian {
+pub Connection is Guardian {
   fn watch(self, id: ProcessId, role: Role) -> Guardian.watch {
     verb = if role is :shell { "hold" } else { "watch" }
     @input.add("{verb} {id.pid} {id.start_time}\n") catch _ { return :gone }

@@ -8,7 +8,7 @@ import ./onlooker
 import ./procfs { Wait }
 import ./shells { Shell }
 
-// What there is to pause for one job.
+// What there is to pause for one job: its own processes, and the shells to hold with them.
 pub data Team {
   members: List<ProcessId>,
   stopped: List<ProcessId> = [],  // those of them that the look found stopped
@@ -72,8 +72,8 @@ pub fn Pauser.note_woken_shells(edit self) {
   }
 }
 
-// Pauses each of these jobs, and then resumes every other process that it had paused.
-pub fn Pauser.hold(edit self, jobs: [Team]) {
+// Pauses each of these teams, and then resumes every other process that it had paused.
+pub fn Pauser.hold(edit self, teams: [Team]) {
   claim @accounts_for_every_stop() and @is_up_to_date(old self)
 
   // It resumes no process that it hadn't stopped, and none twice.
@@ -88,7 +88,7 @@ pub fn Pauser.hold(edit self, jobs: [Team]) {
   // It stops no process but these, and none until the shells above it have been seen to stop.
   claim before ProcessControl.signal_exact(pid, start_time, what) {
     if what is :stop {
-      any job in jobs { job.is_ready_for(pid, start_time, old self) }
+      any team in teams { team.is_ready_for(pid, start_time, old self) }
     } else {
       what is :cont or passes_on_ctrl_z(pid, start_time, what)
     }
@@ -96,15 +96,15 @@ pub fn Pauser.hold(edit self, jobs: [Team]) {
 
   claim every id: ProcessId {
     if was_sent(id, :stop) {
-      any job in jobs { job.has(id) }
+      any team in teams { team.has(id) }
     }
   }
 
   // A job is paused whole, and isn't resumed even for a moment.
   claim if succeeds {
     every id: ProcessId {
-      if @can_hold(id, jobs) {
-        (has_obeyed(id, :stop) or (old self).is_still_paused(id, jobs)) and not was_sent(id, :cont)
+      if @can_hold(id, teams) {
+        (has_obeyed(id, :stop) or (old self).is_still_paused(id, teams)) and not was_sent(id, :cont)
       }
     }
   }
@@ -112,7 +112,7 @@ pub fn Pauser.hold(edit self, jobs: [Team]) {
   // Every other process is resumed, and only stays on the list if the system wouldn't do that.
   claim if succeeds {
     every id: ProcessId {
-      if not @can_hold(id, jobs) and ((old @held).has(id) or has_received(id, :stop)) {
+      if not @can_hold(id, teams) and ((old @held).has(id) or has_received(id, :stop)) {
         was_sent(id, :cont) and @held.has(id) != has_obeyed(id, :cont)
       }
     }
@@ -142,73 +142,73 @@ pub fn Pauser.hold(edit self, jobs: [Team]) {
   claim if fails { has_lost_guardian() }
 
   @put_off.clear()
-  @pause_all(jobs)
-  paused = @whole_jobs_among(jobs)
+  @pause_all(teams)
+  paused = @whole_teams_among(teams)
   @resume(@held.difference(paused))
 }
 
-fn Pauser.pause_all(edit self, jobs: [Team]) {
+fn Pauser.pause_all(edit self, teams: [Team]) {
   claim @has_only_paused(old self)
   claim if fails { has_lost_guardian() }
   claim every id: ProcessId {
     if was_sent(id, :stop) {
-      any job in jobs { job.has(id) }
+      any team in teams { team.has(id) }
     }
   }
 
   claim before Guardian.forget(id) { not (old @held).has(id) and not has_received(id, :stop) }
   claim before ProcessControl.signal_exact(pid, start_time, what) {
     what is :stop
-      and (any job in jobs { job.is_ready_for(pid, start_time, old self) })
+      and (any team in teams { team.is_ready_for(pid, start_time, old self) })
       and is_announced(pid, start_time, old self)
   }
 
   claim if succeeds {
     every id: ProcessId {
-      if @can_hold(id, jobs) {
-        has_obeyed(id, :stop) or (old self).is_still_paused(id, jobs)
+      if @can_hold(id, teams) {
+        has_obeyed(id, :stop) or (old self).is_still_paused(id, teams)
       }
     }
   }
 
-  for at, job in jobs {
+  for at, team in teams {
     invariant @has_only_paused(old self) and @has_only_added_shells(old self)
-    invariant every earlier in jobs[..at] { @has_tried_shells_of(earlier) }
+    invariant every earlier in teams[..at] { @has_tried_shells_of(earlier) }
     invariant every id: ProcessId {
       if was_sent(id, :stop) {
-        any each in jobs { each.has(id) }
+        any each in teams { each.has(id) }
       }
     }
 
-    @hold_shells(job)
+    @hold_shells(team)
   }
 
-  @pause_each(@left_to_pause(jobs))
+  @pause_each(@left_to_pause(teams))
 }
 
 // The processes of each job whose shells are held. One that's paused already is signaled again if
 // something woke it before the look. If that was since, it may have been an `fg`.
-fn Pauser.left_to_pause(self, jobs: [Team]) -> List<ProcessId> {
+fn Pauser.left_to_pause(self, teams: [Team]) -> List<ProcessId> {
   claim every id: ProcessId {
-    result.has(id) == any job in jobs {
-      job.members.has(id)
-        and not (@held.has(id) and job.stopped.has(id))
-        and every shell in job.shells { @shells.has(shell.id) }
+    result.has(id) == any team in teams {
+      team.members.has(id)
+        and not (@held.has(id) and team.stopped.has(id))
+        and every shell in team.shells { @shells.has(shell.id) }
     }
   }
 
-  jobs
-    .filter(job => job.shells.all(shell => @shells.has(shell.id)))
-    .flat_map(job => job.members.filter(id => not (@held.has(id) and job.stopped.has(id))))
+  teams
+    .filter(team => team.shells.all(shell => @shells.has(shell.id)))
+    .flat_map(team => team.members.filter(id => not (@held.has(id) and team.stopped.has(id))))
 }
 
 // A job that can't be paused whole isn't paused at all.
-fn Pauser.whole_jobs_among(self, jobs: [Team]) -> Set<ProcessId> {
-  claim every id: ProcessId { result.has(id) == @can_hold(id, jobs) }
+fn Pauser.whole_teams_among(self, teams: [Team]) -> Set<ProcessId> {
+  claim every id: ProcessId { result.has(id) == @can_hold(id, teams) }
 
   var whole = Set<ProcessId>()
-  for job in jobs {
-    if not job.processes().any(id => @is_let_off(id)) { whole.extend(job.processes()) }
+  for team in teams {
+    if not team.processes().any(id => @is_let_off(id)) { whole.extend(team.processes()) }
   }
 
   whole
@@ -222,23 +222,23 @@ pub fn Pauser.is_let_off(self, id: ProcessId) -> Bool {
 
 // A shell that's still on its way to a stop would see its child stop, so each has to get there
 // before anything below it is signaled.
-fn Pauser.hold_shells(edit self, job: Team) {
+fn Pauser.hold_shells(edit self, team: Team) {
   claim @has_only_paused(old self) and @has_only_added_shells(old self)
-  claim if succeeds { @has_tried_shells_of(job) } else { has_lost_guardian() }
+  claim if succeeds { @has_tried_shells_of(team) } else { has_lost_guardian() }
   claim every id: ProcessId {
-    if was_sent(id, :stop) { job.has(id) }
+    if was_sent(id, :stop) { team.has(id) }
   }
 
   claim before Guardian.forget(id) { not (old @held).has(id) and not has_received(id, :stop) }
   claim before ProcessControl.signal_exact(pid, start_time, what) {
     what is :stop
-      and job.is_ready_for(pid, start_time, old self)
+      and team.is_ready_for(pid, start_time, old self)
       and is_announced(pid, start_time, old self)
   }
 
-  for at, shell in job.shells {
+  for at, shell in team.shells {
     invariant @has_only_paused(old self) and @has_only_added_shells(old self)
-    invariant every above in job.shells[..at] { @shells.has(above.id) }
+    invariant every above in team.shells[..at] { @shells.has(above.id) }
 
     if @shells.has(shell.id) { continue }
     if @is_let_off(shell.id) { return }

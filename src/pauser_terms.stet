@@ -51,21 +51,21 @@ pub spec fn Team.has(self, id: ProcessId) -> Bool {
   @members.has(id) or any shell in @shells { shell.id == id }
 }
 
-// Whether it's part of one of these jobs, none of whose processes or shells is let off.
-pub spec fn Pauser.can_hold(self, id: ProcessId, jobs: [Team]) -> Bool {
-  any job in jobs {
-    job.has(id) and every each: ProcessId {
-      if job.has(each) { not @is_let_off(each) }
+// Whether it's part of one of these teams, none of whose processes or shells is let off.
+pub spec fn Pauser.can_hold(self, id: ProcessId, teams: [Team]) -> Bool {
+  any team in teams {
+    team.has(id) and every each: ProcessId {
+      if team.has(each) { not @is_let_off(each) }
     }
   }
 }
 
 // The look found it stopped, or it's a shell that's held.
-pub spec fn Pauser.is_still_paused(self, id: ProcessId, jobs: [Team]) -> Bool {
-  @shells.has(id) or (@held.has(id) and any job in jobs { job.stopped.has(id) })
+pub spec fn Pauser.is_still_paused(self, id: ProcessId, teams: [Team]) -> Bool {
+  @shells.has(id) or (@held.has(id) and any team in teams { team.stopped.has(id) })
 }
 
-// It's one of the job's processes, and each shell above it has been seen to stop.
+// It's one of the team's processes, and each shell above it has been seen to stop.
 pub spec fn Team.is_ready_for(self, pid: Int, start_time: Int, earlier: Pauser) -> Bool {
   ((any id in @members { id.pid == pid and id.start_time == start_time })
       and have_stopped(@shells, earlier))
@@ -136,9 +136,9 @@ spec fn Pauser.has_only_added_shells(self, earlier: Pauser) -> Bool {
   }
 }
 
-spec fn Pauser.has_tried_shells_of(self, job: Team) -> Bool {
-  (every shell in job.shells { @shells.has(shell.id) })
-    or any shell in job.shells { @is_let_off(shell.id) }
+spec fn Pauser.has_tried_shells_of(self, team: Team) -> Bool {
+  (every shell in team.shells { @shells.has(shell.id) })
+    or any shell in team.shells { @is_let_off(shell.id) }
 }
 
 spec fn has_lost_guardian() -> Bool {

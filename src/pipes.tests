@@ -60,9 +60,9 @@ test "the copies that share data by pipes are one job, and those that only share
 ) {
   start(9, "cat", "0<|9 1>d1")
   expected: List<List<Int>> = [[9], start_pipeline(first, 10), start_pipeline(second, 20)]
-  teams = jobs(Scope { programs: ["cat", "dd"] })
+  by_job = jobs(Scope { programs: ["cat", "dd"] })
     .map(job => job.members.map(member => Int(member.id.pid)))
-  expect teams == expected.filter(team => not team.is_empty())
+  expect by_job == expected.filter(pids => not pids.is_empty())
 }
 
 test "a copy passes on what comes through it, though its output seems to be a log" {

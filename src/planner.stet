@@ -42,7 +42,7 @@ pub fn Planner.new(rules: Rules) -> Planner {
 pub fn Planner.step(edit self, jobs: [Job], elapsed: Duration, pauses: Pauses) {
   require elapsed >= 0s
   proved require @is_sound()
-  claim @has_seen(jobs) and @has_valid_queue(pauses) and @keeps_teams(old self, pauses)
+  claim @has_seen(jobs) and @has_valid_queue(pauses) and @keeps_members(old self, pauses)
 
   // A turn ends at the first look after its time is up, however late that is.
   claim @is_sound() and @follows(old self, elapsed)
@@ -242,12 +242,12 @@ pub fn Planner.next_turn(self) -> List<JobId> {
 }
 
 fn Planner.track(edit self, jobs: [Job], elapsed: Duration, pauses: Pauses) {
-  claim @has_seen(jobs) and @keeps_teams(old self, pauses)
+  claim @has_seen(jobs) and @keeps_members(old self, pauses)
   claim identical(self, Planner { ..old self, trackers: @trackers })
 
   @trackers.retain((id, _) => jobs.any(job => job.id == id))
   for at, job in jobs {
-    invariant @keeps_teams(old self, pauses)
+    invariant @keeps_members(old self, pauses)
     invariant every each in jobs[..at] { @trackers.has(each.id) }
     invariant every id, followed in @trackers {
       (any each in jobs[..at] { each.id == id and followed.has_seen(each) })

@@ -86,14 +86,14 @@ pub spec fn Planner.has_put_marked_first(self, earlier: Rota) -> Bool {
   }
 }
 
-// Each group is what there is to pause for a job that has to wait, and each such job has a group.
-pub spec fn Planner.has_waiting_processes(self, groups: [Team]) -> Bool {
-  (every group in groups {
-    any id, followed in @trackers { @is_waiting(id) and @rules.is_team_of(group, followed.job) }
+// Each team is what there is to pause for a job that has to wait, and each such job has a team.
+pub spec fn Planner.has_waiting_processes(self, teams: [Team]) -> Bool {
+  (every team in teams {
+    any id, followed in @trackers { @is_waiting(id) and @rules.is_team_of(team, followed.job) }
   })
     and every id, followed in @trackers {
       if @is_waiting(id) {
-        any group in groups { @rules.is_team_of(group, followed.job) }
+        any team in teams { @rules.is_team_of(team, followed.job) }
       }
     }
 }
@@ -122,7 +122,7 @@ pub spec fn may_be_queued(drives: [Drive], job: Job, pauses: Pauses, rules: Rule
 
 // Each paused process of a busy job was in that same job at the last look, so the job's wait covers
 // the process's.
-pub spec fn Planner.keeps_teams(self, earlier: Planner, pauses: Pauses) -> Bool {
+pub spec fn Planner.keeps_members(self, earlier: Planner, pauses: Pauses) -> Bool {
   every id, followed in @trackers {
     every member in followed.job.members {
       if followed.is_busy and pauses.held.has(member.id) {

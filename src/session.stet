@@ -160,23 +160,23 @@ pub fn act_on(jobs: [Job], elapsed: Duration, edit plan: Planner, edit pauses: P
 
   pauses.note_woken_shells()
   plan.step(jobs, elapsed, pauses.so_far())
-  groups = plan.to_pause()
-  prove every group in groups {
+  teams = plan.to_pause()
+  prove every team in teams {
     any job in jobs {
-      plan.rules.is_team_of(group, job)
+      plan.rules.is_team_of(team, job)
         and plan.is_waiting(job.id)
         and may_be_paused(job, pauses.so_far(), plan.rules)
     }
   }
 
-  pauses.hold(groups)
-  proof holding_follows_the_plan(plan, groups, pauses)
+  pauses.hold(teams)
+  proof holding_follows_the_plan(plan, teams, pauses)
 }
 
-proof fn holding_follows_the_plan(plan: Planner, groups: [Team], pauses: Pauser) {
-  require plan.has_waiting_processes(groups)
+proof fn holding_follows_the_plan(plan: Planner, teams: [Team], pauses: Pauser) {
+  require plan.has_waiting_processes(teams)
   claim every id: ProcessId {
-    is_to_be_held(id, plan, pauses) == pauses.can_hold(id, groups)
+    is_to_be_held(id, plan, pauses) == pauses.can_hold(id, teams)
   }
 }
 

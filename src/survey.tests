@@ -126,13 +126,13 @@ test "however processes are related, each is in just one job, with its parent an
     start(10 + at, "cat", "0<|{reads} 1>|{feeds + 2}", parent: 8 + parent * 2, is_fork: true)
   }
 
-  teams =
+  by_job =
     jobs(Scope { programs: ["cat"] }).map(job => job.members.map(member => Int(member.id.pid)))
-  expect teams.flat_map(team => team).sorted() == List.filled_by(family.size, at => 10 + at)
+  expect by_job.flat_map(pids => pids).sorted() == List.filled_by(family.size, at => 10 + at)
   for at, (parent, reads, _) in family {
-    team = teams.first_where(each => each.has(10 + at)) else panic("it's in a job")
+    pids = by_job.first_where(each => each.has(10 + at)) else panic("it's in a job")
     for other, (_, _, feeds) in family {
-      expect team.has(10 + other) or (10 + other != 8 + parent * 2 and feeds + 2 != reads)
+      expect pids.has(10 + other) or (10 + other != 8 + parent * 2 and feeds + 2 != reads)
     }
   }
 }

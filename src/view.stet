@@ -86,7 +86,7 @@ fn job_table(plan: Planner, shown: [Tracker], waiting: [JobId]) -> List<Line> {
       state,
       if tone is :waiting { "-" } else { speed_text(followed.bytes_per_second()).pad_start(10) },
       followed.job.route(),
-      turn_marks(plan, id),
+      turn_symbols(plan, id),
       if plan.queue.find(id) is some(entry) {
         "{entry.passed_over} of {plan.queue.limit}"
       } else {
@@ -101,11 +101,11 @@ fn job_table(plan: Planner, shown: [Tracker], waiting: [JobId]) -> List<Line> {
 }
 
 // A block for each turn that the job had, and a dot for each that it missed.
-fn turn_marks(plan: Planner, id: JobId) -> Text {
-  var marks = ""
+fn turn_symbols(plan: Planner, id: JobId) -> Text {
+  var symbols = ""
   for turn in plan.history {
     entry = turn.first_where(each => each.job == id)
-    marks.add(
+    symbols.add(
       if entry is some(seen) {
         if seen.passed_over == 0 { "■" } else { "·" }
       } else {
@@ -114,7 +114,7 @@ fn turn_marks(plan: Planner, id: JobId) -> Text {
     )
   }
 
-  marks
+  symbols
 }
 
 fn remarks(plan: Planner) -> List<Text> {
