@@ -23,6 +23,7 @@ fn writes_to_any(writer: Int, wanted: [Pipe]) -> Bool {
 
 // Whether one of these processes feeds one of the others, or is fed by one.
 pub fn are_joined(these: [Status], others: [Status]) -> Bool {
+  if these.is_empty() or others.is_empty() { return false }
   files = others.filter_map(process => open_files.of(process.pid))
   read = Set.of(files.flat_map(open => open.pipes_read()))
   written = Set.of(files.flat_map(open => open.pipes_written()))

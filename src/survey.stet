@@ -96,10 +96,11 @@ pub fn jobs(scope: Scope, held_shells: Map<ProcessId, Wait?> = Map()) -> List<Jo
 // Processes that depend on each other have to be paused together, or neither would get anywhere.
 fn grouped_by_job(watched: [Worker], plumbing: Plumbing) -> List<List<Worker>> {
   var linked = graph.UnionFind.new()
-  for i, a in watched {
-    for j, b in watched {
-      if programs.is_helper_of(b.status, a.status) { _ = linked.union(i, j) }
-    }
+  var position_of = Map<Int, Int>()
+  for at, worker in watched { position_of[worker.status.pid] = at }
+  for at, worker in watched {
+    parent = position_of.get(worker.status.parent) else continue
+    if programs.is_helper_of(worker.status, watched[parent].status) { _ = linked.union(parent, at) }
   }
 
   for positions in plumbing.sharing_data(watched) {
